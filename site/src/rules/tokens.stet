@@ -1,0 +1,57 @@
+// Cuts a line into words, numbers and symbols, which is how labels and times are compared.
+
+pub type Shape = word | number | symbol
+
+// `text` is in lower case, and `gap` counts the spaces before it. A tab is a symbol.
+pub data Token { shape: Shape, text: Text, start: Int, end: Int, gap: Int }
+
+fn shape_of(char: Char) -> Shape {
+  match char {
+    '0'..='9' => :number
+    'a'..='z' | 'A'..='Z' | '\u{c0}'..='\u{1fff}' | '\u{3040}'..='\u{d7a3}' => :word
+    else => :symbol
+  }
+}
+
+pub fn tokenize(line: Str) -> List<Token> {
+  var tokens = List<Token>(), at = 0, gap = 0
+  for char in line.chars {
+    text = "{char}".lower_ascii()
+    start = at
+    at += text.size
+    if char == ' ' {
+      gap += 1
+      continue
+    }
+
+    shape = shape_of(char)
+    if gap == 0 and shape != :symbol and tokens.last()?.shape == shape {
+      edit last = tokens[tokens.size - 1]
+      last.text += text
+      last.end = at
+    } else {
+      tokens.push(Token { shape, text, start, end: at, gap })
+    }
+
+    gap = 0
+  }
+
+  tokens
+}
+
+pub fn Token.is_dash(self) -> Bool { @text is "-" | "–" | "—" }
+
+// It's empty past either end of the line.
+pub fn text_at(line: [Token], at: Int) -> Text { line.get(at)?.text else "" }
+
+// The same, but it's also empty if there's a space before that token.
+pub fn joined_at(line: [Token], at: Int) -> Text {
+  if line.get(at)?.gap == 0 { line[at].text } else { "" }
+}
+
+test "tokens keep their places in bytes" {
+  tokens = tokenize("Arrêt  #12–B")
+  expect tokens.map(token => token.text) == ["arrêt", "#", "12", "–", "b"]
+  expect tokens.map(token => token.start) == [0, 8, 9, 11, 14]
+  expect tokens.map(token => token.gap) == [0, 2, 0, 0, 0]
+}

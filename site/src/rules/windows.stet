@@ -1,0 +1,187 @@
+// Time windows. Every word has to be understood, so "not before 3pm" is never read as "3pm".
+import time { Date }
+import zone
+import ./dates { Calendar }
+import ./tokens { Token }
+
+const noon = 12 * 60
+const last_minute = 24 * 60 - 1
+
+pub type Minute = Int where 0 <= it <= last_minute
+
+// A time on the clock at the stop, whatever zone that's in.
+pub data LocalTime { date: Date, minute: Minute }
+LocalTime is Ordered
+
+pub data TimeWindow { opens: LocalTime, closes: LocalTime }
+
+pub fn LocalTime.clock(self) -> Text { "{(@minute / 60).zero_pad(2)}:{(@minute % 60).zero_pad(2)}" }
+
+fn LocalTime.day(self) -> Text { zone.format("%a %b %-d", @date.start_of_day()) }
+
+pub fn TimeWindow.show(self) -> Text {
+  is_all_day = @opens.minute == 0 and @closes.minute == last_minute
+  if @opens.date != @closes.date {
+    if is_all_day { return "{@opens.day()} – {@closes.day()}" }
+    return "{@opens.day()}, {@opens.clock()} – {@closes.day()}, {@closes.clock()}"
+  }
+
+  hours = if is_all_day {
+    "any time"
+  } else if @opens == @closes {
+    "at {@opens.clock()}"
+  } else {
+    "{@opens.clock()}–{@closes.clock()}"
+  }
+
+  "{@opens.day()}, {hours}"
+}
+
+// How a time is written. "8" and "8:30" are vague, since they could be morning or evening.
+type Dial = vague | am_pm | full_day
+
+data Hour { minute: Minute, dial: Dial, is_bare_number: Bool }
+
+type Part = date(Date) | hour(Hour) | from | until
+
+pub fn read_window(text: Str, calendar: Calendar) -> TimeWindow? {
+  parts = try read_parts(tokens.tokenize(text), calendar)
+  match parts {
+    [:date(date), :from, :hour(hour)] | [:from, :hour(hour), :date(date)] =>
+      return between(date, try hour.alone(), date, last_minute)
+    [:date(date), :until, :hour(hour)] | [:until, :hour(hour), :date(date)] =>
+      return between(date, 0, date, try hour.alone())
+    else => {}
+  }
+
+  // In "from 8 until 12" those words add nothing, but "before 3/4" mustn't be read as "3/4".
+  is_open_ended = parts.has(:from) or parts.has(:until)
+  match parts.filter(part => part is not :from | :until) {
+    [:date(date)] if not is_open_ended => between(date, 0, date, last_minute)
+    [:date(date), :hour(hour)] | [:hour(hour), :date(date)] if not is_open_ended =>
+      between(date, try hour.alone(), date, hour.minute)
+    [:date(date), :hour(a), :hour(b)] | [:hour(a), :hour(b), :date(date)] => on_day(date, a, b)
+    [:date(first), :date(last)] => between(first, 0, last, last_minute)
+    [:date(first), :hour(a), :date(last), :hour(b)] =>
+      between(first, try a.alone(), last, try b.alone())
+    else => none
+  }
+}
+
+fn between(first: Date, opens: Minute, last: Date, closes: Minute) -> TimeWindow? {
+  window = TimeWindow {
+    opens: LocalTime { date: first, minute: opens },
+    closes: LocalTime { date: last, minute: closes },
+  }
+
+  if window.opens <= window.closes { window } else { none }
+}
+
+// Docks keep daytime hours, so 6 to 12 are taken as they stand. 1 to 5 could be either.
+fn Hour.by_day(self) -> Minute? {
+  if @dial == :vague and @minute < 6 * 60 { none } else { @minute }
+}
+
+fn Hour.alone(self) -> Minute? {
+  if @is_bare_number { none } else { @by_day() }
+}
+
+fn Hour.readings(self) -> List<Minute> {
+  if @dial == :vague { [@minute % noon, @minute % noon + noon] } else { [@minute] }
+}
+
+// Each end settles the other, as in "1-4pm" and "8-3". A window may run past midnight.
+fn on_day(date: Date, start: Hour, end: Hour) -> TimeWindow? {
+  opens = if start.dial == :vague and end.dial == :am_pm {
+    try start.readings().last_where(minute => minute < end.minute)
+  } else {
+    try start.by_day()
+  }
+
+  // "7-7" is twelve hours, where "10:00-10:00" is an appointment.
+  earliest = if end.is_bare_number { opens + 1 } else { opens }
+  if end.readings().first_where(minute => minute >= earliest) is some(closes) {
+    return between(date, opens, date, closes)
+  }
+
+  between(date, opens, try date.plus_days(1), end.readings()[0])
+}
+
+// A zone is taken to be the stop's own, so it changes nothing.
+fn is_zone(word: Str) -> Bool {
+  ["e", "c", "m", "p"].any(region => word.strip_prefix(region) is some("t" | "st" | "dt"))
+}
+
+fn is_filler(token: Token) -> Bool {
+  token.is_dash()
+    or token.text is "," | "." | "(" | ")" | "@" | "at" | "on" | "to" | "between" | "and"
+    or token.text is "hrs" | "appt" | "fcfs" | "local"
+    or is_zone(token.text)
+}
+
+fn read_parts(all: [Token], calendar: Calendar) -> List<Part>? {
+  var parts = List<Part>(), weekdays = List<Int>(), at = 0
+  while at < all.size {
+    if calendar.read_date(all[at..]) is some((date, size)) {
+      parts.push(:date(date))
+      at += size
+
+      // "Mar 10-12" names two days, and its 12 isn't noon.
+      if tokens.joined_at(all, at) is "-" | "–" { _ = try calendar.read_date(all[at + 1..]) }
+    } else if read_hour(all[at..]) is some((hour, size)) {
+      parts.push(:hour(hour))
+      at += size
+    } else {
+      match all[at].text {
+        "from" | "after" => parts.push(:from)
+        "by" | "before" | "until" => parts.push(:until)
+        else => if not is_filler(all[at]) { weekdays.push(try dates.weekday_named(all[at].text)) }
+      }
+
+      at += 1
+    }
+  }
+
+  // A weekday that disagrees with its date often means that the day and month are swapped.
+  for weekday in weekdays {
+    if not parts.any(part => part is :date(date) and date.weekday() == weekday) { return none }
+  }
+
+  parts
+}
+
+// Reads "8", "0830", "8:30 pm" or "8h30", and also returns how many tokens it took.
+fn read_hour(rest: [Token]) -> (Hour, Int)? {
+  digits = tokens.text_at(rest, 0)
+  if digits == "noon" {
+    return (Hour { minute: noon, dial: :am_pm, is_bare_number: false }, 1)
+  }
+
+  var hour = try digits.to_int(), minute = 0, size = 1
+  if digits.size is 3 | 4 {
+    (hour, minute) = (hour / 100, hour % 100)
+  } else if tokens.joined_at(rest, 1) is ":" | "h" and tokens.joined_at(rest, 2).size == 2 {
+    (minute, size) = (try rest[2].text.to_int(), 3)
+  }
+
+  if hour > 23 or minute > 59 { return none }
+  is_vague = 1 <= hour <= 12 and digits.size < 4 and not digits.starts_with("0")
+  var dial: Dial = if is_vague { :vague } else { :full_day }
+  if read_half_day(rest[size..]) is some((is_afternoon, more)) {
+    if hour is not 1..=12 { return none }
+    hour = hour % 12 + if is_afternoon { 12 } else { 0 }
+    size += more
+    dial = :am_pm
+  }
+
+  is_bare_number = size == 1 and digits.size <= 2
+  (Hour { minute: try Minute.of(hour * 60 + minute), dial, is_bare_number }, size)
+}
+
+// Reads "am" or "p.m.", as whether it's the afternoon and how many tokens it took.
+fn read_half_day(rest: [Token]) -> (Bool, Int)? {
+  word = tokens.text_at(rest, 0)
+  if word is not "am" | "pm" | "a" | "p" { return none }
+  is_dotted = tokens.joined_at(rest, 1) == "." and tokens.joined_at(rest, 2) == "m"
+  (word.starts_with("p"), if is_dotted { 3 } else { 1 })
+}

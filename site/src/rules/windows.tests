@@ -1,0 +1,94 @@
+const sent = Date.of(2027, 3, 1) else panic("that's a date")
+
+fn shown(text: Str, is_day_first: Bool = false) -> Text? {
+  read_window(text, Calendar { sent, is_day_first })?.show()
+}
+
+test "one window can be written in many ways" {
+  text = each(
+    "03/04/2027 08:00-12:00",
+    "3/4/27 8-12",
+    "Thu 3/4, 8am - noon",
+    "2027-03-04 0800–1200 hrs",
+    "March 4th, 2027 between 8:00 a.m. and 12:00 p.m.",
+    "4-Mar-2027 from 08h00 until 12h00",
+    "8 to 12 pm on Mar. 4 (Thursday)",
+  )
+
+  expect shown(text) == "Thu Mar 4, 08:00–12:00"
+}
+
+test "the layout says whether the day comes first" {
+  expect shown("04.03.2027", is_day_first: true) == "Thu Mar 4, any time"
+  expect shown("04.03.2027") == "Sat Apr 3, any time"
+  expect shown("2027-03-04", is_day_first: true) == "Thu Mar 4, any time"
+}
+
+test "each end of a window settles the other" {
+  expect shown("3/4 1-4pm") == "Thu Mar 4, 13:00–16:00"
+  expect shown("3/4 8-4pm") == "Thu Mar 4, 08:00–16:00"
+  expect shown("3/4 7:00-3:30") == "Thu Mar 4, 07:00–15:30"
+  expect shown("3/4 10:00-23:00") == "Thu Mar 4, 10:00–23:00"
+  expect shown("3/4 7-7") == "Thu Mar 4, 07:00–19:00"
+  expect shown("3/4 10:00-10:00") == "Thu Mar 4, at 10:00"
+  expect shown("3/4 12am-12:30pm") == "Thu Mar 4, 00:00–12:30"
+  expect shown("Mar 4 2030-2200") == "Thu Mar 4, 20:30–22:00"
+}
+
+test "a window may be an appointment, have one end, or span days" {
+  expect shown("3/4 appt 2:15 PM") == "Thu Mar 4, at 14:15"
+  expect shown("3/4 by 14:00") == "Thu Mar 4, 00:00–14:00"
+  expect shown("after 2pm on 3/4") == "Thu Mar 4, 14:00–23:59"
+  expect shown("3/4 22:00-02:00") == "Thu Mar 4, 22:00 – Fri Mar 5, 02:00"
+  expect shown("3/4 08:00 - 3/6 17:00") == "Thu Mar 4, 08:00 – Sat Mar 6, 17:00"
+  expect shown("3/4-3/5") == "Thu Mar 4 – Fri Mar 5"
+}
+
+test "a date with no year is the nearest to the email's" {
+  window = read_window("12/30", Calendar { sent, is_day_first: false })
+  expect window?.opens.date == Date.of(2026, 12, 30)
+}
+
+test "a window that's open to doubt is refused" {
+  text = each(
+    "",
+    "ASAP",
+    "08:00-12:00",
+    "2/30 08:00",
+    "13/1/2027",
+    "Fri 3/4 08:00",
+    "3/4 not before 3pm",
+    "before 3/4",
+    "3/4 1-4",
+    "3/4 3:00",
+    "3/4 25:00",
+    "Mar 10-12",
+    "Mar 10-12 14:00",
+    "3/5 - 3/4",
+    "3/4/2072",
+    "Mar 4 2030",
+    "3/4 8-10, 1-3",
+  )
+
+  expect shown(text) is none
+}
+
+type Piece = number(u8) | year | month | slash | dash | colon | space | pm | until
+
+test "no window closes before it opens" (pieces: List<Piece>) {
+  words = pieces.map(piece => match piece {
+    :number(n) => "{n % 32}"
+    :year => "2027"
+    :month => "Mar"
+    :slash => "/"
+    :dash => "-"
+    :colon => ":"
+    :space => " "
+    :pm => "pm"
+    :until => " until "
+  })
+
+  if read_window("3/4 {words.join("")}", Calendar { sent, is_day_first: false }) is some(window) {
+    expect window.opens <= window.closes
+  }
+}
