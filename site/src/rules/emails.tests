@@ -1,0 +1,54 @@
+const today = Date { year: 2027, month: 3, day: 1 }
+
+fn own_text(text: Str) -> List<Text> { Email(text).own.filter(line => not line.is_empty()) }
+
+test "the header gives the sender, the subject and the day" {
+  email = Email(
+    "From: \"Ruiz, Ana\" <Ana@Acme.example>\r\nSent: Friday, February 26, 2027 4:02 PM\r\nSubject: Load: 12\r\n\r\nHello"
+  )
+  expect email.sender() == Sender { name: "Ruiz, Ana", address: "ana@acme.example" }
+  expect email.subject() == "Load: 12"
+  expect email.sent(today) == Date.of(2027, 2, 26)
+  expect email.own == ["", "", "", "", "Hello"]
+}
+
+test "a header's date is used only if it's plain which day it is" {
+  expect Email("Subject: A\nDate: Thu, 7 Jan 2027 10:00:00 -0600").sent(today)
+    == Date.of(2027, 1, 7)
+  expect Email("Subject: A\nDate: 1/2/2027").sent(today) is none
+}
+
+test "colleagues share a company, and people at Gmail don't" {
+  expect Email("From: Ann [mailto:ann@acme.example]").sender()?.company() == "acme.example"
+  expect Email("From: ann@gmail.com").sender()?.company() == "ann@gmail.com"
+}
+
+test "a load's own From and To aren't taken for a header" {
+  expect own_text("From: Fresno\nTo: Reno\n\nFrom: Elko\nDate: 3/4").size == 4
+}
+
+test "everything under the start of an older message is quoted" {
+  opening = each(
+    "-----Original Message-----",
+    "---------- Forwarded message ---------",
+    "Begin forwarded message:",
+    "On Mon, Mar 1, 2027 at 9:00 AM Ann <ann@acme.example> wrote:",
+    "---- On Mon, 01 Mar 2027 Ann wrote ----",
+    "Le 1 mars 2027, Ann a écrit\u{a0}:",
+    "Am 01.03.2027 schrieb Ann:",
+    "From: Ann <ann@acme.example>",
+    "From: Ann Ruiz\nSent: Monday",
+    "*From:* Ann Ruiz\n*Date:* Monday\n*To:* Bo\n*Subject:* Load",
+  )
+
+  expect own_text("From: bo@acme.example\n\nNew\n{opening}\n\nPickup 1\nPallets: 4") == ["New"]
+}
+
+test "an older header straight under the email's own is quoted" {
+  expect own_text("From: bo@acme.example\nSubject: Fw\nFrom: ann@acme.example\n\nPickup 1")
+    .is_empty()
+}
+
+test "an answer between quoted lines is kept" {
+  expect own_text("> Pallets: 4\nPallets: 6\n  >> Ann wrote:\nThanks") == ["Pallets: 6", "Thanks"]
+}

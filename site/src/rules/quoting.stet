@@ -1,0 +1,75 @@
+// Tells what an email says itself from the older messages that it quotes.
+
+// What mail programs write above the message that's being answered or forwarded.
+const banners: List<Text> = [
+  "original message", "forwarded message", "begin forwarded message", "previous message",
+  "message d'origine", "message transféré", "mensaje original", "mensaje reenviado",
+  "ursprüngliche nachricht",
+]
+
+const attributions: List<Text> = ["wrote:", "writes:", "a écrit :", "a écrit:", "escribió:"]
+
+const decoration = ascii_set(" \t-_=*:")
+
+// It's like "-----Original Message-----" or "On Monday, Ann wrote:".
+fn announces_history(line: Str) -> Bool {
+  lower = line.trim().lower_ascii()
+  plain = lower.trim_chars(decoration)
+  banners.any(banner => plain.starts_with(banner))
+    or attributions.any(ending => lower.ends_with(ending))
+    or (plain.starts_with("on ") and plain.ends_with(" wrote"))
+    or (plain.starts_with("am ") and plain.contains(" schrieb "))
+}
+
+// Gives "sent" for "Sent: Monday", and for the "*Sent:* Monday" that bold text turns into.
+pub fn header_name(line: Str) -> Text {
+  (name, rest) = line.cut(':')
+  if rest is none { "" } else { name.trim_chars(decoration).lower_ascii() }
+}
+
+// Outlook just repeats the older message's header. "From: Fresno" alone may be part of a load.
+fn repeats_header(rest: [Text]) -> Bool {
+  first = rest.first() else return false
+  if header_name(first) is not "from" | "de" | "von" { return false }
+  first.has('@') or rest[..min(rest.size, 6)].any(line => {
+    header_name(line) is "sent" | "subject" | "objet" | "asunto" | "betreff"
+  })
+}
+
+fn opens_history(lines: [Text], at: Int) -> Bool {
+  // A banner that's itself behind a ">" ends with that quotation, and an answer may follow it.
+  not has_quote_mark(lines[at]) and (announces_history(lines[at]) or repeats_header(lines[at..]))
+}
+
+fn has_quote_mark(line: Str) -> Bool { line.trim_start().starts_with(">") }
+
+// A line is quoted if it has a ">", or if an older message begins on it or anywhere above it.
+pub spec fn is_quoted(lines: [Text], body_start: Int, at: Int) -> Bool {
+  has_quote_mark(lines[at]) or any above in body_start..=at { opens_history(lines, above) }
+}
+
+// Blanks the header and all that's quoted. The other lines keep their numbers.
+pub fn own_lines(lines: [Text], body_start: Size) -> List<Text> {
+  claim result.size == lines.size
+  claim every at in 0..lines.size {
+    if at < body_start or is_quoted(lines, body_start, at) {
+      result[at] == ""
+    } else {
+      result[at] == lines[at]
+    }
+  }
+
+  var own = List<Text>(), is_history = false
+  for at, line in lines {
+    invariant is_history == any above in body_start..at { opens_history(lines, above) }
+    invariant own.size == at and every done in 0..at {
+      own[done]
+        == if done < body_start or is_quoted(lines, body_start, done) { "" } else { lines[done] }
+    }
+
+    if at >= body_start and opens_history(lines, at) { is_history = true }
+    own.push(if at < body_start or is_history or has_quote_mark(line) { "" } else { line })
+  }
+
+  own
+}
