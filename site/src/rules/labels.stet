@@ -1,0 +1,127 @@
+// Finds a layout's labels on one line, and the value that goes with each.
+import ./layouts { Hit, Label }
+import ./phrases { match_words, past_colon, past_leader, span_of, starts_any_label, starts_phrase }
+import ./stops { Span }
+import ./tokens { Token, text_at }
+
+// A label with its words worked out, since they're compared with every word of an email.
+pub data Sought { label: Label, words: List<Text> }
+
+pub fn Sought.new(label: Label) -> Sought { Sought { label, words: phrases.words_of(label.text) } }
+
+// These are positions among the line's tokens.
+data Found { label: Label, start: Int, end: Int, value_start: Int }
+
+pub fn find_hits(line: [Token], number: Int, sought: [Sought], has_heading: Bool) -> List<Hit> {
+  all = find_labels(line, sought)
+
+  // A word such as "at" is only a label on a line that's plainly about a stop.
+  if not has_heading and all.all(found => found.label.place == :inline) { return [] }
+
+  var hits = List<Hit>()
+  for index, found in all {
+    end = value_end(line, found, all[index + 1..])
+    at = span_of(line, number, found.start, found.end)
+    value: List<Span> = if found.value_start < end {
+      [span_of(line, number, found.value_start, end)]
+    } else {
+      []
+    }
+
+    // "Pallets: 12 pallets" is one count, even if a layout knows both of those labels.
+    is_repeat = hits.any(
+      hit => hit.label.field == found.label.field and hit.value.any(span => span.overlaps(at))
+    )
+    if not is_repeat { hits.push(Hit { label: found.label, at, value }) }
+  }
+
+  hits
+}
+
+fn find_labels(line: [Token], sought: [Sought]) -> List<Found> {
+  var all = List<Found>(), at = 0
+  while at < line.size {
+    longest = sought.filter_map(one => one.find_at(line, at)).max_by(found => found.end)
+    at = longest?.end else (at + 1)
+    if longest is some(found) { all.push(found) }
+  }
+
+  all
+}
+
+fn Sought.find_at(self, line: [Token], start: Int) -> Found? {
+  if @label.place == :trailing {
+    // The label in "1 pallet" is the one that was learned from "12 pallets".
+    if line[start].text.trim_suffix("s") != @words.join(" ").trim_suffix("s") { return none }
+    return Found {
+      label: @label,
+      start,
+      end: start + 1,
+      value_start: try number_start(line, start),
+    }
+  }
+
+  end = try match_words(line, start, @words)
+  if @label.place != :inline and not starts_phrase(line, start) { return none }
+  bare_start = past_leader(line, end)
+  value_start = try match @label.place {
+    :colon => past_colon(line, end)
+    :inline => some(past_colon(line, end) else bare_start)
+    :leading if not starts_any_label(line, start) => some(bare_start)
+    :above if line.count(token => token.shape == :word) == @words.size => some(line.size)
+    else => none
+  }
+
+  Found { label: @label, start, end, value_start }
+}
+
+// Where the number before `end` starts. It takes in all of "10 to 12" or "2 x 500", so that those
+// are refused when they're read, and not taken for their last part.
+pub fn number_start(line: [Token], end: Int) -> Int? {
+  if line.get(end - 1)?.shape != :number { return none }
+  var start = end - 1
+  while start > 0 {
+    before = line[start - 1]
+    is_tight = line[start].gap == 0
+    is_link = before.is_dash()
+      or before.text is "to" | "or" | "of" | "x" | "×" | "+"
+      or (is_tight and before.text is "," | "." | "/")
+    if is_link and line.get(start - 2)?.shape == :number {
+      start -= 2
+    } else if before.shape == :number and line[start].text.size == 3 and line[start].gap == 1 {
+      start -= 1
+    } else {
+      return if is_tight and before.text is "-" | "." { start - 1 } else { start }
+    }
+  }
+
+  start
+}
+
+fn value_end(line: [Token], found: Found, later: [Found]) -> Int {
+  if found.label.place == :trailing {
+    // "500 lbs each" isn't the weight of the stop, so the word that spoils it is kept.
+    is_rate = text_at(line, found.end) is "each" | "ea" | "per"
+      or (text_at(line, found.end) == "/" and line.get(found.end + 1)?.shape == :word)
+    return if is_rate { found.end + 1 } else { found.end }
+  }
+
+  next = later.first_where(
+    other => other.label.place != :trailing or other.label.field != found.label.field
+  )
+  limit = next.map(other => min(other.start, other.value_start)) else line.size
+  var end = found.value_start
+  while end < limit and not ends_value(line, end, found) { end += 1 }
+  while end > found.value_start and is_loose_end(line[end - 1]) { end -= 1 }
+  end
+}
+
+// A label that the layout doesn't know ends a value too, if it's set apart. In an address a comma
+// isn't enough for that, since the street may follow an "Attn:".
+fn ends_value(line: [Token], at: Int, found: Found) -> Bool {
+  if phrases.is_separator(line[at].text) { return true }
+  is_apart = line[at].gap > 1 or (found.label.field != :address and is_loose_end(line[at - 1]))
+  is_apart and starts_any_label(line, at)
+}
+
+pub fn is_loose_end(token: Token) -> Bool { token.is_dash() or token.text is "," | ";" | "/" | "(" }

@@ -1,0 +1,57 @@
+// What the page knows about one sender's emails. It has words to look for, and no positions.
+import ./amounts { Unit }
+import ./stops { Field, Kind, Source, Span }
+
+// Where a label stands in relation to its value.
+pub table Place | description: Str {
+  colon         | "before a colon"
+  leading       | "before the value"
+  inline        | "within a line"
+  above         | "on the line above"
+  trailing      | "after the number"
+  column        | "heading a column"
+}
+
+pub data Label { field: Field, place: Place, text: Text }
+
+// The labels that together give one value, such as "Date" and "Hours". A stop needs all of them.
+pub data Wording { field: Field, labels: List<Label> }
+
+// The words that begin a stop, such as "Pickup" or "Consignee".
+pub data Heading { kind: Kind, text: Text }
+
+// How a sender writes what could be read in two ways.
+pub data Habits {
+  is_day_first: Bool = false,
+  has_decimal_comma: Bool = false,
+  bare_unit: Unit? = none,
+}
+
+pub data Layout {
+  key id: Int = 0,
+  name: Text = "",
+  // A domain, or a whole address. It's none if the email that it was taught on had no sender.
+  company: Text? = none,
+  headings: List<Heading> = [],
+  wordings: List<Wording> = [],
+  // The fields whose values run on over several lines.
+  wrapping: List<Field> = [],
+  habits: Habits = Habits {},
+}
+
+pub fn Layout.labels(self) -> List<Label> {
+  var labels = List<Label>()
+  for label in @wordings.flat_map(wording => wording.labels) {
+    if not labels.has(label) { labels.push(label) }
+  }
+
+  labels
+}
+
+// A label that was found in an email. `value` is empty if nothing was written for it.
+pub data Hit { label: Label, at: Span, value: List<Span> }
+
+pub fn Hit.source(self) -> Source { Source { field: @label.field, label: @at, value: @value } }
+
+// A heading that was found in an email.
+pub data Opening { heading: Heading, at: Span }
