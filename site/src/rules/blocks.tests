@@ -1,0 +1,66 @@
+import ./emails { Email }
+import ./layouts { Heading, Label, Place }
+
+const known: List<Heading> = [
+  Heading { kind: :pickup, text: "Pickup" },
+  Heading { kind: :delivery, text: "Drop" },
+]
+
+// Gives the values of each stop, and then those of each run of strays.
+fn outline(text: Str, place: Place = :colon, wrapping: [Field] = []) -> List<Text> {
+  email = Email(text)
+  wanted = Field.all.map(field => Label { field, place, text: field.name })
+  grouping = group(scanning.scan(email, known, wanted, wrapping))
+  grouping.blocks.map(block => "{block.opening.heading.kind.name}: {values(email, block.hits)}")
+    + grouping.strays.map(run => "stray: {values(email, run)}")
+}
+
+fn values(email: Email, hits: [Hit]) -> Text {
+  in_order = hits.sorted_by(hit => Int(hit.label.field))
+  in_order.map(hit => hit.value.map(span => email.text_at(span)).join("/")).join(" ")
+}
+
+test "labels belong to the heading above them" {
+  text = "Weight: 9\n1. PICKUP\nPallets: 4\nAddress: A\n\nDrop #2 - Reno\n\nAddress: B"
+  expect outline(text) == ["pickup: A 4", "delivery: B", "stray: 9"]
+}
+
+test "a heading's word doesn't always begin a stop" {
+  text = each("Pickup date: 3/4", "Pickup #88213", "Pickup #: 5", "Drop-trailer", "Call at pickup")
+  expect outline(text).is_empty()
+}
+
+test "a signature's address isn't part of the last stop" {
+  stop = "Drop\nAddress: A\nWindow: W\nPallets: 4\nWeight: 9\n"
+  expect outline("{stop}\nAnn\nAddress: HQ") == ["delivery: A W 4 9", "stray: HQ"]
+  expect outline("{stop}Address: B") == ["delivery: A B W 4 9"]
+}
+
+test "a value may be under its label, but is never taken from the next label" {
+  expect outline("Drop\nPallets:\n4\nThanks") == ["delivery: 4"]
+  expect outline("Drop\nPallets:\nCases: 40") == ["delivery: "]
+}
+
+test "an address runs on if the layout says so, or if it was plainly wrapped" {
+  text = "Drop\nAddress: Acme\n12 Main St\nPhone: 555"
+  expect outline(text, wrapping: [:address]) == ["delivery: Acme/12 Main St"]
+  expect outline(text) == ["delivery: Acme"]
+  expect outline("Drop\nAddress: Acme,\n12 Main St\nReno NV 89502\nCall first")
+    == ["delivery: Acme/12 Main St/Reno NV 89502"]
+}
+
+test "a table is read by the names of its columns, in any order" {
+  text = each(
+    "Type | Address | Pallets\n---|---|---\nPickup | A | 4\nDrop | B | 3\n | Total | 7",
+    "Pallets\tType\tAddress\n4\tPickup\tA\n3\tDrop\tB",
+    "Address   Pallets  Type\nA         4        Pickup\nB         3        Drop",
+  )
+
+  expect outline(text, place: :column) == ["pickup: A 4", "delivery: B 3"]
+}
+
+test "a cell isn't read if its column is renamed, or its row doesn't line up" {
+  expect outline("Type | Address | Cases\nDrop | B | 3", place: :column) == ["delivery: B"]
+  expect outline("Type | Address | Pallets | Weight\nDrop | B | 900", place: :column)
+    == ["delivery: "]
+}

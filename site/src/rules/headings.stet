@@ -1,0 +1,40 @@
+// Finds the words that begin a stop.
+import ./layouts { Heading, Opening }
+import ./phrases
+import ./tables
+import ./tokens { Token, joined_at, text_at }
+
+// A heading is the first words of a line, or of any cell in a table's row.
+pub fn find_opening(line: [Token], number: Int, headings: [Heading], is_row: Bool) -> Opening? {
+  if tables.is_header(line) { return none }
+  first = try line.find_where(token => token.shape == :word)
+  starts: List<Int> = if is_row {
+    [first] + tables.cells_of(line).map(cell => cell.start)
+  } else {
+    [first]
+  }
+
+  for start in starts {
+    openings = headings.filter_map(heading => {
+      end = try phrases.match_words(line, start, phrases.words_of(heading.text))
+      if not ends_heading(line, end) { return none }
+      some(Opening { heading, at: phrases.span_of(line, number, start, end) })
+    })
+
+    if openings.max_by(opening => opening.at.end) is some(longest) { return longest }
+  }
+
+  none
+}
+
+// "Pickup 2" and "Pickup:" begin a stop, but "Pickup date", "Pickup/drop" and "Pickup #88213"
+// don't.
+fn ends_heading(line: [Token], end: Int) -> Bool {
+  next = line.get(end) else return true
+  if next.gap > 1 or phrases.is_preposition(line[end - 1].text) { return true }
+  match next.text {
+    "#" => text_at(line, end + 1).to_int() is some(0..=99)
+    "/" | "-" => next.gap > 0 or joined_at(line, end + 1).is_empty() or line[end + 1].shape != :word
+    else => next.shape != :word
+  }
+}

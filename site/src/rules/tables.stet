@@ -1,0 +1,45 @@
+// Tables in an email. A cell is read by the name of its column, and never by which column it is.
+import ./tokens { Token }
+
+// These are positions among the line's tokens. They're equal if the cell is empty.
+pub data Cell { start: Int, end: Int }
+
+// Cells are divided by bars or tabs, or else by runs of spaces.
+pub fn cells_of(line: [Token]) -> List<Cell> {
+  is_ruled = line.any(token => token.text is "|" | "\t")
+  var cells = List<Cell>(), start = 0
+  for at, token in line {
+    if token.text is "|" | "\t" {
+      cells.push(Cell { start, end: at })
+      start = at + 1
+    } else if not is_ruled and at > 0 and token.gap > 1 {
+      cells.push(Cell { start, end: at })
+      start = at
+    }
+  }
+
+  cells.push(Cell { start, end: line.size })
+  cells
+}
+
+pub fn is_header(line: [Token]) -> Bool {
+  named =
+    cells_of(line).count(cell => line[cell.start..cell.end].any(token => token.shape == :word))
+  named >= 3 and line.all(token => token.shape != :number and token.text != ":")
+}
+
+// For each line that's a row of a table, gives the line that names its columns. A row with too
+// many or too few cells has none, since there's no telling which of them is which.
+pub fn find_headers(lines: [List<Token>]) -> List<Int?> {
+  var headers = List<Int?>(), latest: Int? = none, width = 0
+  for number, line in lines {
+    if is_header(line) { (latest, width) = (number, cells_of(line).size) }
+    first_word = line.first_where(token => token.shape == :word)?.text
+    is_row = latest != number
+      and cells_of(line).size == width
+      and first_word is not none | some("total" | "totals")
+    headers.push(if is_row { latest } else { none })
+  }
+
+  headers
+}
