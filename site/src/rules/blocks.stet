@@ -9,6 +9,10 @@ pub data Block { opening: Opening, hits: List<Hit> }
 pub data Grouping { blocks: List<Block>, strays: List<List<Hit>> }
 
 pub fn group(lines: [Line]) -> Grouping {
+  claim every block in result.blocks {
+    any line in lines { line.opening == block.opening }
+  }
+
   var blocks = List<Block>(), strays = List<List<Hit>>(), run = List<Hit>(), is_apart = false
   for line in lines {
     if line.opening is some(opening) {

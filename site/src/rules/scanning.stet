@@ -11,6 +11,12 @@ import ./tokens { Token }
 pub data Line { tokens: List<Token>, opening: Opening?, hits: List<Hit> }
 
 pub fn scan(email: Email, known: [Heading], wanted: [Label], wrapping: [Field]) -> List<Line> {
+  claim every line in result {
+    if line.opening is some(opening) {
+      0 <= opening.at.line < email.own.size and email.own[opening.at.line] != ""
+    }
+  }
+
   all = email.own.map(line => tokens.tokenize(line))
   headers = tables.find_headers(all)
   sought = wanted.map(label => Sought(label))

@@ -14,6 +14,8 @@ fn shape_of(char: Char) -> Shape {
 }
 
 pub fn tokenize(line: Str) -> List<Token> {
+  claim if line == "" { result.is_empty() }
+
   var tokens = List<Token>(), at = 0, gap = 0
   for char in line.chars {
     text = "{char}".lower_ascii()

@@ -1,0 +1,180 @@
+// Reads an email's stops with a layout, and says what's lacking where it can't.
+import time { Date }
+import ./amounts { Grams, Pallets, Unit }
+import ./blocks { Block }
+import ./dates { Calendar }
+import ./emails { Email }
+import ./layouts { Hit, Label, Layout, Wording }
+import ./phrases
+import ./quoting
+import ./scanning
+import ./stops { Field, Kind, Source, Span, Stop }
+import ./windows { TimeWindow }
+
+// Why a value is missing. `no_label` has the label that was expected, if the layout has any.
+pub type Gap = no_label(Text?) | repeated(label: Text) | blank | unreadable(text: Text)
+
+pub type Value<T> = known(T) | missing(Gap)
+
+pub fn Value.gap(self) -> Gap? {
+  if self is :missing(gap) { gap } else { none }
+}
+
+// A stop as far as it could be read.
+pub data Draft {
+  kind: Kind,
+  address: Value<Text>,
+  window: Value<TimeWindow>,
+  pallets: Value<Pallets>,
+  grams: Value<Grams>,
+  heading: Span,
+  sources: List<Source>,
+}
+
+pub fn Draft.gap(self, field: Field) -> Gap? {
+  match field {
+    :address => @address.gap()
+    :window => @window.gap()
+    :pallets => @pallets.gap()
+    :weight => @grams.gap()
+  }
+}
+
+pub fn Draft.stop(self) -> Stop? {
+  (:known(address), :known(window)) = (@address, @window) else return none
+  (:known(pallets), :known(grams)) = (@pallets, @grams) else return none
+  Stop { kind: @kind, address, window, pallets, grams, heading: @heading, sources: @sources }
+}
+
+pub data Reading { drafts: List<Draft> = [], strays: List<List<Hit>> = [] }
+
+// The first label of something that looks like a stop, but has no heading.
+pub fn Reading.headless(self) -> Span? {
+  hit = try (try @strays.first_where(blocks.looks_like_stop)).first()
+  hit.value.first() else hit.at
+}
+
+// The stops in the email's order, unless any of them couldn't be read.
+pub fn Reading.route(self) -> List<Stop>? {
+  claim if result is some(route) {
+    route.size == @drafts.size and every at in 0..route.size { @drafts[at].stop() == route[at] }
+  }
+
+  if @headless() is not none { return none }
+  var found = List<Stop>()
+  for draft in @drafts { found.push(try draft.stop()) }
+  found
+}
+
+// `today` stands in for the email's own date, if it has none.
+pub fn read_email(email: Email, layout: Layout, today: Date) -> Reading {
+  // Quoted older messages never add stops.
+  claim every draft in result.drafts {
+    0 <= draft.heading.line < email.lines.size
+      and not quoting.is_quoted(email.lines, email.body_start, draft.heading.line)
+  }
+
+  calendar = Calendar {
+    sent: email.sent(today) else today,
+    is_day_first: layout.habits.is_day_first,
+  }
+
+  grouping = blocks.group(scanning.scan(email, layout.headings, layout.labels(), layout.wrapping))
+  drafts = grouping.blocks.map(block => read_block(email, layout, calendar, block))
+  Reading { drafts, strays: grouping.strays }
+}
+
+// The block has every label of one of the ways in which the layout gives this field.
+spec fn has_labels(layout: Layout, block: Block, field: Field) -> Bool {
+  any wording in layout.wordings {
+    wording.field == field and wording.labels.size > 0 and every label in wording.labels {
+      any hit in block.hits { hit.label == label }
+    }
+  }
+}
+
+fn read_block(email: Email, layout: Layout, calendar: Calendar, block: Block) -> Draft {
+  // A block that's missing a required label never becomes a stop.
+  claim if result.stop() is not none {
+    every field: Field { has_labels(layout, block, field) }
+  }
+
+  claim result.heading == block.opening.at
+
+  unit = unit_in_label(block) else layout.habits.bare_unit
+  has_comma = layout.habits.has_decimal_comma
+  Draft {
+    kind: block.opening.heading.kind,
+    address: parsed(field_text(email, layout, block, :address), read_address),
+    window: parsed(
+      field_text(email, layout, block, :window),
+      text => windows.read_window(text, calendar),
+    ),
+    pallets: parsed(field_text(email, layout, block, :pallets), amounts.read_pallets),
+    grams: parsed(
+      field_text(email, layout, block, :weight),
+      text => amounts.read_weight(text, unit, has_comma),
+    ),
+    heading: block.opening.at,
+    sources: block.hits.map(hit => hit.source()),
+  }
+}
+
+fn parsed<T: Owned>(written: Value<Text>, parse: fn(Str) -> T?) -> Value<T> {
+  match written {
+    :known(text) => :known(parse(text) else return :missing(:unreadable(text)))
+    :missing(gap) => :missing(gap)
+  }
+}
+
+fn field_text(email: Email, layout: Layout, block: Block, field: Field) -> Value<Text> {
+  claim if result is :known(_) { has_labels(layout, block, field) }
+
+  wordings = layout.wordings.filter(wording => wording.field == field)
+  hits = block.hits.filter(hit => hit.label.field == field)
+  if not wordings.any(wording => is_exactly(wording, hits)) {
+    return :missing(mismatch(wordings, hits))
+  }
+
+  if hits.any(hit => hit.value.is_empty()) { return :missing(:blank) }
+
+  parts = hits.flat_map(hit => hit.value).map(span => email.text_at(span))
+  :known(parts.map(part => part.trim_suffix(",")).join(if field == :address { ", " } else { " " }))
+}
+
+fn is_exactly(wording: Wording, hits: [Hit]) -> Bool {
+  0 < hits.size == wording.labels.size
+    and wording.labels.all(label => not is_lacking(wording, label, hits))
+}
+
+// A wording can have one label twice, as with "Address 1" and "Address 2".
+fn is_lacking(wording: Wording, label: Label, hits: [Hit]) -> Bool {
+  hits.count(hit => hit.label == label) < wording.labels.count(other => other == label)
+}
+
+fn mismatch(wordings: [Wording], hits: [Hit]) -> Gap {
+  nearest = wordings.min_by(wording => -hits.count(hit => wording.labels.has(hit.label)))
+    else return :no_label(none)
+  match nearest.labels.first_where(label => is_lacking(nearest, label, hits)) {
+    some(label) => :no_label(label.text)
+    none => :repeated(hits.last()?.label.text else return :no_label(none))
+  }
+}
+
+// A label such as "Gross (kg)" gives the unit of a bare number.
+fn unit_in_label(block: Block) -> Unit? {
+  hit = try block.hits.first_where(hit => hit.label.field == :weight)
+  phrases.words_of(hit.label.text).filter_map(word => amounts.unit_named(word)).last()
+}
+
+// "TBD" and "Same as above" aren't places that a driver can find.
+fn read_address(text: Str) -> Text? {
+  has_detail = text.has(',') or text.bytes.any(byte => byte.is_digit())
+  words = phrases.words_of(text)
+  is_pending = words.has("tbd") or words.has("tba") or words.has("tbc")
+  if has_detail and words.size >= 2 and not is_pending {
+    text.words().list().join(" ")
+  } else {
+    none
+  }
+}

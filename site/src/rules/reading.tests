@@ -1,0 +1,103 @@
+import ./layouts { Heading }
+
+const today = Date { year: 2027, month: 3, day: 1 }
+
+fn wording(field: Field, texts: [Text]) -> Wording {
+  Wording { field, labels: texts.map(text => Label { field, place: :colon, text }) }
+}
+
+const layout = Layout {
+  headings: [Heading { kind: :pickup, text: "Pickup" }, Heading { kind: :delivery, text: "Drop" }],
+  wordings: [
+    wording(:address, ["Site"]),
+    wording(:window, ["Date", "Hours"]),
+    wording(:pallets, ["Pallets"]),
+    wording(:weight, ["Weight"]),
+    wording(:weight, ["Gross (kg)"]),
+  ],
+}
+
+const pickup = "Pickup\nSite: 12  Main St\nDate: 3/4\nHours: 8-12\nPallets: 4\nWeight: 900 lb\n"
+
+fn read_text(text: Str) -> Reading { read_email(Email(text), layout, today) }
+
+fn gap_after(written: Str, instead: Str, field: Field) -> Gap? {
+  reading = read_text(pickup.replace(written, instead))
+  if reading.route() is none { reading.drafts[0].gap(field) } else { none }
+}
+
+test "a stop is read, and knows where each value came from" {
+  stop = read_text(pickup).drafts[0].stop() else panic("it's complete")
+  expect (stop.kind, stop.address, stop.pallets) == (:pickup, "12 Main St", 4)
+  expect stop.window.show() == "Thu Mar 4, 08:00–12:00"
+  expect amounts.pounds(stop.grams) == 900
+  expect stop.sources[3] == Source {
+    field: :pallets,
+    label: Span { line: 4, start: 0, end: 7 },
+    value: [Span { line: 4, start: 9, end: 10 }],
+  }
+}
+
+test "a label may give the unit" {
+  expect read_text(pickup.replace("Weight: 900 lb", "Gross (kg): 900")).drafts[0].grams
+    == :known(900_000)
+}
+
+test "a value in the usual place isn't read without its label" {
+  expect gap_after("Pallets: ", each("", "Cases: ", "Empty pallets: "), :pallets)
+    == :no_label("Pallets")
+  expect gap_after("Hours: ", "Closed: ", :window) == :no_label("Hours")
+}
+
+test "a value that's repeated, blank or unclear isn't read" {
+  expect gap_after("Pallets: 4", "Pallets: 4\nPallets: 5", :pallets) == :repeated("Pallets")
+  expect gap_after("Pallets: 4", "Pallets:", :pallets) == :blank
+  expect gap_after("900 lb", "900", :weight) == :unreadable("900")
+  expect gap_after("12  Main St", "Same as last time", :address) == :unreadable("Same as last time")
+}
+
+test "a stop under an unknown heading holds the email, and a total doesn't" {
+  unknown = pickup.replace("Pickup", "Crossdock")
+  expect read_text(each("{pickup}\n{unknown}", "{unknown}\n{pickup}", "{pickup}{unknown}")).route()
+    is none
+  expect read_text("{pickup}\nIn all\nPallets: 4\nWeight: 900 lb").route()?.size == 1
+}
+
+data Planned { kind: Kind, pallets: Pallets, pounds: u16, turn: u8 }
+
+// The labelled lines come in a different order from one stop to the next.
+fn Planned.lines(self) -> List<Text> {
+  labelled: List<Text> = [
+    "Site: 1 Dock Rd",
+    "Date: 3/4",
+    "Hours: 8-12",
+    "Pallets: {@pallets}",
+    "Weight: {Int(@pounds) + 1} lb",
+  ]
+  heading: List<Text> = [if @kind == :pickup { "Pickup" } else { "Drop" }]
+  heading + labelled[@turn % 5..] + labelled[..@turn % 5]
+}
+
+fn written(plan: [Planned]) -> List<Text> { plan.flat_map(stop => stop.lines()) }
+
+test "the stops are those that were written, whatever is quoted round them" (
+  plan: List<Planned>,
+  older: List<Planned>,
+) {
+  marked = written(older).map(line => "> {line}").join("\n")
+  text = "{marked}\n{written(plan).join("\n")}\nOn Monday, Ann wrote:\n{written(older).join("\n")}"
+  route = read_text(text).route() else panic("every stop is complete")
+  expect route.map(stop => (stop.kind, stop.pallets, amounts.pounds(stop.grams)))
+    == plan.map(stop => (stop.kind, stop.pallets, Int(stop.pounds) + 1))
+}
+
+test "losing any one label or heading leaves no route" (
+  first: Planned,
+  rest: List<Planned>,
+  pick: u16,
+) {
+  var lines = written([first] + rest)
+  at = Int(pick) % lines.size
+  lines[at] = Text(lines[at].cut(':').1 else "")
+  expect read_text(lines.join("\n")).route() is none
+}
