@@ -57,7 +57,9 @@ fn guesses(text: Str, line: [Token], span: Span, field: Field) -> List<(Place, T
   var all = List<(Place, Text)>()
 
   // People often drag over the label too, so its colon may be inside the highlight.
-  if last_label_word(line, end) is some(word) { all.push((:colon, phrase_to(text, line, word))) }
+  if last_label_word(line, end) is some(word) and not runs_into_value(line, word) {
+    all.push((:colon, phrase_to(text, line, word)))
+  }
 
   for token in line[start..min(end + 1, line.size)] {
     if names_unit(field, token.text) { all.push((:trailing, text[token.start..token.end])) }
@@ -71,6 +73,15 @@ fn guesses(text: Str, line: [Token], span: Span, field: Field) -> List<(Place, T
 
   all.push((:inline, text[line[before].start..line[before].end]))
   all
+}
+
+// In "Weight: 900 lb Pallets: 6", the phrase "lb Pallets" is more than a label.
+fn runs_into_value(line: [Token], word: Int) -> Bool {
+  start = phrases.phrase_start(line, word)
+  start < word
+    and line[start].gap < 2
+    and line.get(start - 1)?.shape == :number
+    and last_label_word(line, start) is not none
 }
 
 pub fn names_unit(field: Field, word: Str) -> Bool {
@@ -103,18 +114,22 @@ fn leads_to(label: Label, line: [Token], span: Span) -> Bool {
   if label.field is :address | :window { return true }
 
   // In "Freight: 12 pallets, 900 lb", the label "Freight" leads to more than either number.
-  extra = line.filter(
-    token => value.start <= token.start < value.end and not (span.start <= token.start < span.end)
-  )
-  extra.all(token => token.shape == :symbol or names_unit(label.field, token.text))
+  for at, token in line {
+    is_extra = value.start <= token.start < value.end and not (span.start <= token.start < span.end)
+    if not is_extra or token.shape == :symbol or names_unit(label.field, token.text) { continue }
+
+    // Another label does no harm, since it will end this value once it's been taught.
+    return token.start >= span.end and phrases.starts_any_label(line[at..], 0)
+  }
+
+  true
 }
 
 fn label_above(email: Email, field: Field, span: Span) -> Label? {
   starts_line = tokenize(email.own[span.line][..span.start]).all(token => token.shape == :symbol)
   text = try email.own.get(span.line - 1)
   line = tokenize(text)
-  words = line.filter(token => token.shape == :word)
-  if not starts_line or words.size is not 1..=4 { return none }
+  if not starts_line or phrases.words_of(text).size is not 1..=4 { return none }
 
   if last_label_word(line, line.size) is some(word) {
     has_value = phrases.past_colon(line, word + 1) != line.size
@@ -125,9 +140,5 @@ fn label_above(email: Email, field: Field, span: Span) -> Label? {
     }
   }
 
-  Label {
-    field,
-    place: :above,
-    text: words.map(word => Text(text[word.start..word.end])).join(" "),
-  }
+  Label { field, place: :above, text: phrases.as_written(text) }
 }

@@ -40,12 +40,17 @@ pub data Layout {
 }
 
 pub fn Layout.labels(self) -> List<Label> {
-  var labels = List<Label>()
-  for label in @wordings.flat_map(wording => wording.labels) {
-    if not labels.has(label) { labels.push(label) }
+  distinct(@wordings.flat_map(wording => wording.labels))
+}
+
+// Keeps the first of each item.
+pub fn distinct<T: Equal + Copy + Owned>(items: [T]) -> List<T> {
+  var kept = List<T>()
+  for item in items {
+    if not kept.has(item) { kept.push(item) }
   }
 
-  labels
+  kept
 }
 
 // A label that was found in an email. `value` is empty if nothing was written for it.

@@ -6,6 +6,12 @@ pub fn words_of(text: Str) -> List<Text> {
   tokens.tokenize(text).filter(token => token.shape == :word).map(token => token.text)
 }
 
+// The same words with their capitals, so "Stop 1 - Pickup" gives "Stop Pickup".
+pub fn as_written(text: Str) -> Text {
+  words = tokens.tokenize(text).filter(token => token.shape == :word)
+  words.map(word => Text(text[word.start..word.end])).join(" ")
+}
+
 pub fn is_separator(text: Str) -> Bool { text is "|" | "\t" | "•" | "·" }
 
 pub fn is_preposition(word: Str) -> Bool {
