@@ -7,7 +7,7 @@ pub const rounding_pounds = 50
 
 pub type PalletLimit = Int where 1 <= it <= 100, "Enter from 1 to 100 pallets."
 pub type WeightLimit = Int where 1 <= it <= 500_000, "Enter from 1 to 500,000 pounds."
-pub data Trailer { name: Text, max_pallets: PalletLimit, max_pounds: WeightLimit }
+pub data Trailer { key id: Int, name: Text, max_pallets: PalletLimit, max_pounds: WeightLimit }
 
 pub fn total_pallets(route: [Stop], kind: Kind) -> Int {
   route.sum(stop => if stop.kind == kind { Int(stop.pallets) } else { 0 })

@@ -3,7 +3,7 @@ import ./amounts { Pallets }
 import ./stops { Span }
 import ./windows { LocalTime, TimeWindow }
 
-const van = Trailer { name: "Van", max_pallets: 26, max_pounds: 45_000 }
+const van = Trailer { id: 1, name: "Van", max_pallets: 26, max_pounds: 45_000 }
 
 fn stop(kind: Kind, pallets: Pallets, weight: Str = "1 lb") -> Stop {
   at = LocalTime { date: Date { year: 2027, month: 3, day: 4 }, minute: 0 }

@@ -1,0 +1,96 @@
+// All that's saved: the emails, the layouts and the trailers.
+import json { Json }
+import time { Date }
+import ./emails
+import ./layouts { Layout }
+import ./loads { Load, Trailer }
+
+// The browser has about 5 MB for everything, and a load request is seldom over 5 KB.
+pub const max_email_bytes = 100_000
+
+// An email, and what the dispatcher has decided about it. Its id is its load number.
+pub data Request {
+  key id: Int,
+  text: Text,
+  received: Date,
+  trailer_id: Int,
+  // This is the layout that was picked by hand, if one was.
+  layout_id: Int? = none,
+  // The lines that its stops begin on, if they've been put in another order.
+  order: List<Int> = [],
+  // The text as it came, if it has been corrected since.
+  original: Text? = none,
+  // A released load keeps its own stops and trailer, whatever is taught or changed later.
+  released: Load? = none,
+  is_sample: Bool = false,
+}
+
+pub fn Request.number(self) -> Text { "L-{@id}" }
+
+// No number or id is ever used twice.
+pub data Desk {
+  requests: List<Request>,
+  layouts: List<Layout>,
+  trailers: List<Trailer>,
+  next_load: Int,
+  next_id: Int,
+} where trailers.size > 0
+
+pub Desk is Json
+
+pub type Intake = added(id: Int) | duplicate(id: Int) | empty | too_long
+
+pub fn Desk.receive(edit self, pasted: Str, today: Date) -> Intake {
+  if pasted.size > max_email_bytes { return :too_long }
+  text = emails.tidy(pasted)
+  if text.is_empty() { return :empty }
+  if @requests.first_where(other => other.text == text or other.original == text) is some(same) {
+    return :duplicate(same.id)
+  }
+
+  @requests.push(Request { id: @next_load, text, received: today, trailer_id: @trailers[0].id })
+  @next_load += 1
+  :added(@next_load - 1)
+}
+
+pub fn Desk.request(self, id: Int) -> Request? {
+  @requests.first_where(request => request.id == id)
+}
+
+pub type Revision = trailer(id: Int) | layout(id: Int?) | order(List<Int>) | text(Text)
+
+pub fn Desk.revise(edit self, id: Int, revision: Revision) {
+  claim @requests.size == old @requests.size
+  claim every at in 0..@requests.size {
+    if (old @requests)[at].released is not none { @requests[at] == (old @requests)[at] }
+  }
+
+  at = @requests.find_where(request => request.id == id and request.released is none) else return
+  edit request = @requests[at]
+  match revision {
+    :trailer(trailer_id) => request.trailer_id = trailer_id
+    :layout(layout_id) => request.layout_id = layout_id
+    :order(order) => request.order = order
+    :text(text) => request.correct(emails.tidy(text))
+  }
+}
+
+fn Request.correct(edit self, text: Str) {
+  if text == @text { return }
+  first = @original else @text
+  @original = if first == text { none } else { first }
+  @text = text
+  @order = []
+}
+
+// A layout whose id isn't among the saved ones is given a new one. Returns its id.
+pub fn Desk.save_layout(edit self, layout: Layout) -> Int {
+  if @layouts.find_where(saved => saved.id == layout.id) is some(at) {
+    @layouts[at] = layout
+    return layout.id
+  }
+
+  @layouts.push(Layout { ..layout, id: @next_id })
+  @next_id += 1
+  @next_id - 1
+}

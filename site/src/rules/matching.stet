@@ -1,0 +1,40 @@
+// Chooses the saved layout that an email is read with.
+import time { Date }
+import ./emails { Email }
+import ./layouts { Layout }
+import ./reading { Reading }
+import ./stops { Field }
+
+pub fn choose_layout(email: Email, saved: [Layout], today: Date) -> Layout? {
+  // Another sender's layout is never chosen, since the same labels may hide other habits.
+  claim if result is some(layout) and email.sender() is some(sender) {
+    layout.company == sender.company()
+  }
+
+  sender = email.sender() else return by_labels_alone(email, saved, today)
+  best(email, saved.filter(layout => layout.company == sender.company()), today)
+}
+
+// Of two that do equally well, it's the newer.
+fn best(email: Email, choices: [Layout], today: Date) -> Layout? {
+  choices.max_by(layout => (values_read(reading.read_email(email, layout, today)), layout.id))
+}
+
+fn values_read(found: Reading) -> Int {
+  found.drafts.sum(draft => Field.all.count(field => draft.gap(field) is none))
+}
+
+// People often copy just the body. A layout then has to read most of it, and no other layout may
+// make different stops of it.
+fn by_labels_alone(email: Email, saved: [Layout], today: Date) -> Layout? {
+  layout = try best(email, saved, today)
+  found = reading.read_email(email, layout, today)
+  reads_most = values_read(found) * 2 > found.drafts.size * Field.all.size
+  has_rival = saved.any(other => {
+    reading.read_email(email, other, today).route() is some(route)
+      and not route.is_empty()
+      and found.route() != route
+  })
+
+  if reads_most and not has_rival { layout } else { none }
+}

@@ -1,0 +1,34 @@
+import ../samples/samples
+import ./layouts { Habits }
+
+fn chosen(text: Str, more: [Layout] = []) -> Text? {
+  choose_layout(Email(text), samples.first_desk().layouts + more, samples.received)?.name
+}
+
+fn body(text: Str) -> Text { text.cut_text("\n\n").1 else "" }
+
+test "an email is matched to its own company's layout" {
+  expect chosen(each(samples.valley_run, samples.valley_renamed)) == "Valley Crest"
+  expect chosen(samples.harbor_first) is none
+  expect chosen(samples.valley_run.replace("@valleycrest", "@other")) is none
+}
+
+test "a company with two layouts gets the one that reads the email" {
+  table_layout = Layout { ..samples.first_desk().layouts[1], id: 9, company: "valleycrest.example" }
+  expect chosen(samples.valley_run, more: [table_layout]) == "Valley Crest"
+  expect chosen(samples.nordlac.replace("@nordlac", "@valleycrest"), more: [table_layout])
+    == "Nordlac Paper"
+}
+
+test "a body with no header is matched by its labels" {
+  expect chosen(body(samples.prairie)) == "Prairie Feed"
+  expect chosen(body(samples.valley_renamed)) == "Valley Crest"
+  expect chosen(each(body(samples.harbor_first), "Lunch?")) is none
+}
+
+test "it isn't matched if two layouts would give it different dates" {
+  month_first = Layout { ..samples.first_desk().layouts[1], id: 9, habits: Habits {} }
+  text = body(samples.nordlac).replace("13/01", "12/01")
+  expect chosen(text) == "Nordlac Paper"
+  expect chosen(text, more: [month_first]) is none
+}
