@@ -94,3 +94,5 @@ pub fn Email.zone(self, at: Int) -> Zone {
 }
 
 pub fn Email.text_at(self, span: Span) -> Text { @own[span.line][span.start..span.end] }
+
+pub fn Email.has_quotes(self) -> Bool { @own[@body_start..] != @lines[@body_start..] }

@@ -1,0 +1,94 @@
+// Says in a dispatcher's words why a load is held, and what else is worth a look.
+import ./loads { Fault, Refusal, Trailer }
+import ./reading { Gap, Reading }
+import ./reviews { Review }
+import ./stops { Field, Stop }
+
+pub fn why_held(review: Review) -> Text? {
+  match review.verdict {
+    :untaught => "No saved layout fits this email."
+    :incomplete => why_incomplete(review.reading)
+    :refused(refusal) => why_refused(review, refusal)
+    :ready(_) | :released(_) => none
+  }
+}
+
+fn why_incomplete(found: Reading) -> Text {
+  for at, draft in found.drafts {
+    for field in Field.all {
+      if draft.gap(field) is some(gap) { return "Stop {at + 1}: {describe_gap(field, gap)}." }
+    }
+  }
+
+  span = found.headless() else panic("an incomplete email has a gap or lacks a heading")
+  "Line {span.line + 1} seems to be part of a stop, but nothing says if it's a pickup or a delivery."
+}
+
+pub fn describe_gap(field: Field, gap: Gap) -> Text {
+  match gap {
+    :no_label(some(label)) => "No “{label}” label"
+    :no_label(none) => "No {field.noun} yet"
+    :repeated(label) => "“{label}” gives a second {field.noun}"
+    :blank => "The {field.noun} is blank"
+    :unreadable(text) => "“{text}” isn't a clear {field.noun}"
+  }
+}
+
+pub fn count_pallets(count: Int) -> Text { count.with_noun("pallet", "pallets") }
+
+fn why_refused(review: Review, refusal: Refusal) -> Text {
+  route = review.reading.route() else panic("only a whole route is checked")
+  match refusal {
+    :no_stops if review.email.has_quotes() =>
+      "This email has no stops of its own. Quoted and forwarded messages aren't read."
+    :no_stops => "No stops were found in this email."
+    :after_stop(at, fault) => describe_fault(route, at, fault, review.trailer)
+    :undelivered(left) => {
+      (on, off) = (loads.total_pallets(route, :pickup), loads.total_pallets(route, :delivery))
+      "{count_pallets(left)} would be left aboard: {on} picked up, and only {off} delivered."
+    }
+  }
+}
+
+fn describe_fault(route: [Stop], at: Int, fault: Fault, trailer: Trailer) -> Text {
+  (before, after) = (loads.aboard_after(route[..at]), loads.aboard_after(route[..=at]))
+  match fault {
+    :short_of_pallets => "Stop {at + 1} delivers {count_pallets(route[at].pallets)}, with only {before.pallets} aboard."
+    :too_many_pallets => "Stop {at + 1} makes it {after.pallets} pallets, and the {trailer.name} holds {trailer.max_pallets}."
+    :short_of_weight =>
+      "Stop {at + 1} delivers {(-after.pounds).with_commas()} lb more than is aboard."
+    :too_heavy => "Stop {at + 1} makes it {after.pounds.with_commas()} lb, and the {trailer.name} carries {trailer.max_pounds.with_commas()}."
+  }
+}
+
+// The first stop that closes before an earlier one opens, after the position of that earlier one.
+pub fn time_clash(route: [Stop]) -> (Int, Int)? {
+  for later, stop in route {
+    earlier =
+      route[..later].find_where(other => stop.window.closes < other.window.opens) else continue
+    return (earlier, later)
+  }
+
+  none
+}
+
+// These don't hold a load, since each can have an innocent cause.
+pub fn cautions(review: Review) -> List<Text> {
+  route = review.reading.route() else return []
+  var notes = List<Text>()
+  if time_clash(route) is some((earlier, later)) {
+    notes.push("Stop {later + 1} closes before stop {earlier + 1} opens.")
+  }
+
+  left = loads.aboard_after(route)
+  if left.pallets == 0 and left.pounds > loads.rounding_pounds {
+    notes.push("The deliveries weigh {left.pounds.with_commas()} lb less than the pickups.")
+  }
+
+  for run in review.reading.strays {
+    line = (run[0].value.first() else run[0].at).line
+    notes.push("“{run[0].label.text}” on line {line + 1} is outside every stop, and wasn't used.")
+  }
+
+  notes
+}

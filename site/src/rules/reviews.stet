@@ -1,0 +1,97 @@
+// Takes an email from its text to a verdict, and releases it if that allows.
+import ./desk { Desk, Request }
+import ./emails { Email }
+import ./layouts { Layout }
+import ./loads { Load, Refusal, Trailer }
+import ./matching
+import ./reading { Draft, Reading }
+import ./stops { Stop }
+
+// An email is `incomplete` if any of its stops couldn't be read.
+pub type Verdict = untaught | incomplete | refused(Refusal) | ready(Load) | released(Load)
+
+// The reading's drafts are in the order that they'll be driven.
+pub data Review {
+  email: Email,
+  layout: Layout?,
+  reading: Reading,
+  trailer: Trailer,
+  verdict: Verdict,
+}
+
+pub fn review(request: Request, saved: [Layout], trailers: [Trailer]) -> Review {
+  // What can be released is just what was read, with no stop left out.
+  claim if result.verdict is :ready(load) {
+    result.reading.route() == load.route and load.trailer == result.trailer
+  }
+
+  email = Email(request.text)
+  if request.released is some(load) {
+    kept = Reading { drafts: load.route.map(as_draft) }
+    return Review {
+      email,
+      layout: none,
+      reading: kept,
+      trailer: load.trailer,
+      verdict: :released(load),
+    }
+  }
+
+  trailer = trailers.first_where(one => one.id == request.trailer_id) else trailers[0]
+  layout = saved.first_where(one => request.layout_id == one.id)
+    else matching.choose_layout(email, saved, request.received)
+    else return Review { email, layout: none, reading: Reading {}, trailer, verdict: :untaught }
+
+  var found = reading.read_email(email, layout, request.received)
+  found.drafts = in_order(found.drafts, request.order)
+  Review { email, layout, verdict: judge(found, trailer), reading: found, trailer }
+}
+
+fn judge(found: Reading, trailer: Trailer) -> Verdict {
+  route = found.route() else return :incomplete
+  :ready(loads.check(route, trailer) catch refusal { return :refused(refusal) })
+}
+
+// An order that was made for other stops, before a layout changed, is ignored.
+fn in_order(drafts: [Draft], order: [Int]) -> List<Draft> {
+  claim is_permutation(result, drafts)
+
+  if not drafts.all(draft => order.has(draft.heading.line)) { return drafts }
+  drafts.sorted_by(draft => order.find(draft.heading.line) else 0)
+}
+
+fn as_draft(stop: Stop) -> Draft {
+  claim result.stop() == stop
+
+  Draft {
+    kind: stop.kind,
+    address: :known(stop.address),
+    window: :known(stop.window),
+    pallets: :known(stop.pallets),
+    grams: :known(stop.grams),
+    heading: stop.heading,
+    sources: stop.sources,
+  }
+}
+
+// The order in which the windows close, with pickups first if they tie.
+pub fn time_order(route: [Stop]) -> List<Int> {
+  route.sorted_by(stop => (stop.window.closes, Int(stop.kind))).map(stop => stop.heading.line)
+}
+
+// `seen` is the load that was on the screen. It's refused if another tab has changed it since.
+pub fn release(edit saved: Desk, id: Int, seen: Load) -> Bool {
+  at = saved.requests.find_where(request => request.id == id) else return false
+  if review(saved.requests[at], saved.layouts, saved.trailers).verdict != :ready(seen) {
+    return false
+  }
+
+  saved.requests[at].released = seen
+  true
+}
+
+pub fn recall(edit saved: Desk, id: Int) {
+  for edit request in saved.requests {
+    if request.id == id { request.released = none }
+  }
+}
