@@ -95,4 +95,10 @@ pub fn Email.zone(self, at: Int) -> Zone {
 
 pub fn Email.text_at(self, span: Span) -> Text { @own[span.line][span.start..span.end] }
 
-pub fn Email.has_quotes(self) -> Bool { @own[@body_start..] != @lines[@body_start..] }
+pub fn Email.first_quoted(self) -> Int? {
+  for at in 0..@lines.size {
+    if @zone(at) == :quoted { return at }
+  }
+
+  none
+}

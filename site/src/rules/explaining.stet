@@ -1,8 +1,20 @@
 // Says in a dispatcher's words why a load is held, and what else is worth a look.
-import ./loads { Fault, Refusal, Trailer }
-import ./reading { Gap, Reading }
+import ./amounts
+import ./loads { Fault, Load, Refusal, Trailer }
+import ./reading { Draft, Gap, Reading }
 import ./reviews { Review }
 import ./stops { Field, Stop }
+
+pub fn summary(load: Load) -> Text {
+  route = load.route
+  (on, off) = (loads.total_pallets(route, :pickup), loads.total_pallets(route, :delivery))
+  var heaviest = 0
+  for made in 1..=route.size {
+    heaviest = max(heaviest, loads.aboard_after(route[..made]).pounds)
+  }
+
+  "{route.size} stops. {count_pallets(on)} on, {off} off. {heaviest.with_commas()} lb at its heaviest."
+}
 
 pub fn why_held(review: Review) -> Text? {
   match review.verdict {
@@ -24,7 +36,18 @@ fn why_incomplete(found: Reading) -> Text {
   "Line {span.line + 1} seems to be part of a stop, but nothing says if it's a pickup or a delivery."
 }
 
-pub fn describe_gap(field: Field, gap: Gap) -> Text {
+// A field's value in the page's own units, or why it has none.
+pub fn describe(draft: Draft, field: Field) -> Text {
+  match field {
+    :address if draft.address is :known(address) => address
+    :window if draft.window is :known(window) => window.show()
+    :pallets if draft.pallets is :known(count) => count_pallets(count)
+    :weight if draft.grams is :known(grams) => amounts.show_weight(grams)
+    else => describe_gap(field, draft.gap(field) else panic("a value is known or missing"))
+  }
+}
+
+fn describe_gap(field: Field, gap: Gap) -> Text {
   match gap {
     :no_label(some(label)) => "No “{label}” label"
     :no_label(none) => "No {field.noun} yet"
@@ -39,7 +62,7 @@ pub fn count_pallets(count: Int) -> Text { count.with_noun("pallet", "pallets") 
 fn why_refused(review: Review, refusal: Refusal) -> Text {
   route = review.reading.route() else panic("only a whole route is checked")
   match refusal {
-    :no_stops if review.email.has_quotes() =>
+    :no_stops if review.email.first_quoted() is not none =>
       "This email has no stops of its own. Quoted and forwarded messages aren't read."
     :no_stops => "No stops were found in this email."
     :after_stop(at, fault) => describe_fault(route, at, fault, review.trailer)

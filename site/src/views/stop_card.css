@@ -1,0 +1,38 @@
+.stop {
+  display: flex;
+  flex: 1;
+  flex-wrap: wrap;
+  gap: 0.5rem 0.6rem;
+  min-width: 0;
+  padding: 0.7rem 0.8rem;
+  border: 1px solid var(--border);
+  border-radius: var(--radius);
+  background: var(--card);
+  font-size: 0.85rem;
+}
+
+.sequence {
+  display: grid;
+  place-content: center;
+  width: 1.6rem;
+  height: 1.6rem;
+  border: 2px solid var(--foreground);
+  border-radius: 50%;
+  font-weight: 700;
+}
+
+[data-kind="pickup"] .sequence { background: var(--foreground); color: var(--card); }
+.facts { display: grid; flex: 1 1 12rem; gap: 0.2rem; justify-items: start; align-content: start; }
+.when, .freight { display: flex; flex-wrap: wrap; gap: 0.2rem 0.35rem; align-items: baseline; }
+.kind { padding-left: 0.35rem; font-size: 0.72rem; letter-spacing: 0.06em; text-transform: uppercase; }
+
+.fact {
+  padding: 0.1rem 0.35rem;
+  border-radius: 4px;
+  background: var(--wash);
+  font-size: inherit;
+  text-align: start;
+  overflow-wrap: anywhere;
+}
+
+.fact.gap { outline: 1px dashed var(--bad); outline-offset: -1px; background: none; color: var(--bad); }

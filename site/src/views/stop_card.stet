@@ -1,0 +1,27 @@
+// One stop, as far as it could be read.
+import ../rules/explaining
+import ../rules/reading { Draft }
+import ../rules/stops { Field }
+
+pub view StopCard(number: Int, draft: Draft) {
+  <div class="stop" data-kind={draft.kind} data-stop={number}>
+    <span class="sequence">"{number}"</span>
+    <div class="facts">
+      <div class="when">
+        <strong class="kind">{draft.kind.title}</strong>
+        <Fact draft={draft} field={:window}/>
+      </div>
+      <Fact draft={draft} field={:address}/>
+      <div class="freight">
+        <Fact draft={draft} field={:pallets}/>
+        <Fact draft={draft} field={:weight}/>
+      </div>
+    </div>
+  </div>
+}
+
+view Fact(draft: Draft, field: Field) {
+  <span class="fact" class.gap={draft.gap(field) is not none} data-pen={field}>
+    {explaining.describe(draft, field)}
+  </span>
+}
