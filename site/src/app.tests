@@ -1,5 +1,5 @@
-import test_tabs { css, open_tab }
-import ./steps { banner, facts, open_load }
+import test_tabs { BrowserTab, css, open_tab }
+import ./steps { banner, facts, go_to, open_load }
 
 with test_tabs
 
@@ -36,4 +36,47 @@ test "an email that's missing a label is held" {
   tab = open_load(1004)
   expect banner(tab) == "Stop 1: No “Pallets” label."
   expect facts(tab, :pallets) == ["No “Pallets” label", "No “Pallets” label"]
+}
+
+// How many places of each sort the truck has at a stop.
+fn places(tab: BrowserTab, stop: Int) -> List<Int> {
+  ["riding", "loaded", "unloaded", "short", "over", "empty"].map(
+    place => tab.count(css("[data-stop='{stop}'] [data-place={place}]"))
+  )
+}
+
+test "the truck shows what's aboard after each stop" {
+  tab = open_tab("/")
+  expect tab.texts(css(".truck b"))
+    == ["14", "23,800", "24", "40,300", "15", "25,000", "12", "19,900", "0", "0"]
+  expect places(tab, 2) == [14, 10, 0, 0, 0, 2]
+  expect places(tab, 3) == [15, 0, 9, 0, 0, 2]
+  expect tab.attribute(css("[data-stop='2'] .scale div"), "style")?.contains("89%") == true
+  expect tab.count(css(".truck .wrong")) == 0
+}
+
+test "the truck shows pallets that don't fit, and pallets that aren't there" {
+  tab = open_tab("/")
+  tab.type("Trailer", "26′ box truck")
+  expect places(tab, 1) == [0, 12, 0, 0, 2, 0]
+  go_to(tab, 1002)
+  expect places(tab, 2) == [0, 0, 8, 6, 0, 12]
+  expect tab.texts(css("figcaption .wrong")) == ["-6 of 26 aboard", "-12,000 lb"]
+}
+
+test "a load that's too heavy for the van is ready on the flatbed, and stays so" {
+  tab = open_load(1003)
+  expect banner(tab) == "Stop 2 makes it 46,297 lb, and the 53′ van carries 45,000."
+  tab.type("Trailer", "48′ flatbed")
+  tab.reload()
+  go_to(tab, 1003)
+  expect banner(tab) == "4 stops. 20 pallets on, 20 off. 46,297 lb at its heaviest."
+}
+
+test "a layout can be picked by hand, and left to the page again" {
+  tab = open_tab("/")
+  tab.type("Layout", "Nordlac Paper")
+  expect banner(tab) == "No stops were found in this email."
+  tab.type("Layout", "Match for me")
+  expect tab.is_visible("Ready to release")
 }

@@ -1,6 +1,6 @@
 // The desk, which is saved in the browser, and the email that's open on it.
 import storage
-import ./rules/desk { Request }
+import ./rules/desk { Request, Revision }
 import ./samples/samples
 
 live slot = storage.slot("desk", samples.first_desk(), area: :unsent)
@@ -16,3 +16,5 @@ pub live current: Request? =
   @requests.first_where(request => @open_id == request.id) else @requests.last()
 
 pub fn open(id: Int) { @open_id = id }
+
+pub fn revise(id: Int, revision: Revision) { @slot.change(saved => saved.revise(id, revision)) }

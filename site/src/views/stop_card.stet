@@ -1,9 +1,12 @@
 // One stop, as far as it could be read.
 import ../rules/explaining
+import ../rules/loads { Trailer }
 import ../rules/reading { Draft }
-import ../rules/stops { Field }
+import ../rules/stops { Field, Stop }
+import ./truck { Truck }
 
-pub view StopCard(number: Int, draft: Draft) {
+// `route` is none while any stop is incomplete, since what's aboard isn't known then.
+pub view StopCard(number: Int, draft: Draft, route: List<Stop>?, trailer: Trailer) {
   <div class="stop" data-kind={draft.kind} data-stop={number}>
     <span class="sequence">"{number}"</span>
     <div class="facts">
@@ -17,6 +20,13 @@ pub view StopCard(number: Int, draft: Draft) {
         <Fact draft={draft} field={:weight}/>
       </div>
     </div>
+    if route is some(all) and number <= all.size {
+      <Truck
+        before={loads.aboard_after(all[..number - 1])}
+        after={loads.aboard_after(all[..number])}
+        trailer={trailer}
+      />
+    }
   </div>
 }
 

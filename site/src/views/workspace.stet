@@ -1,7 +1,7 @@
 // The open email, beside the stops that were read from it.
 import ../rules/desk { Request }
 import ../rules/explaining
-import ../rules/reviews
+import ../rules/reviews { Review }
 import ../state
 import ./letter { Letter }
 import ./side_by_side { SideBySide }
@@ -10,6 +10,7 @@ import ./stop_card { StopCard }
 
 pub view Workspace(request: Request) {
   live review = reviews.review(request, state.layouts, state.trailers)
+  live route = @review.reading.route()
 
   <article class="workspace">
     <header>
@@ -17,14 +18,42 @@ pub view Workspace(request: Request) {
         <h2>{@review.email.subject() else "No subject"}</h2>
         <p>"{request.number()} · {@review.email.sender()?.address else "No sender"}"</p>
       </hgroup>
+      if request.released is none { <Choices request={request} review={@review}/> }
     </header>
     <SideBySide>
       view email() { <Letter email={@review.email}/> }
       view stops() {
         <StatusBanner review={@review}></StatusBanner>
         for at, note in explaining.cautions(@review) key at { <Caution>{note}</Caution> }
-        for at, draft in @review.reading.drafts key at { <StopCard number={at + 1} draft={draft}/> }
+        for at, draft in @review.reading.drafts key at {
+          <StopCard number={at + 1} draft={draft} route={@route} trailer={@review.trailer}/>
+        }
       }
     </SideBySide>
   </article>
+}
+
+view Choices(request: Request, review: Review) {
+  // A layout that was picked by hand may have been deleted since.
+  live picked = if request.layout_id == review.layout?.id { request.layout_id } else { none }
+
+  <label>
+    "Layout"
+    <select value={@picked} on.change={state.revise(request.id, :layout(value))}>
+      <option value="">
+        if @picked is none and review.layout is some(layout) {
+          "Matched: {layout.name}"
+        } else {
+          "Match for me"
+        }
+      </option>
+      for layout in state.layouts { <option value="{layout.id}">{layout.name}</option> }
+    </select>
+  </label>
+  <label>
+    "Trailer"
+    <select value={review.trailer.id} on.change={state.revise(request.id, :trailer(value))}>
+      for trailer in state.trailers { <option value="{trailer.id}">{trailer.name}</option> }
+    </select>
+  </label>
 }
