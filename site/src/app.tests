@@ -1,4 +1,5 @@
 import test_tabs { BrowserTab, css, open_tab }
+import ./samples/samples
 import ./steps { banner, facts, go_to, open_load }
 
 with test_tabs
@@ -79,4 +80,19 @@ test "a layout can be picked by hand, and left to the page again" {
   expect banner(tab) == "No stops were found in this email."
   tab.type("Layout", "Match for me")
   expect tab.is_visible("Ready to release")
+}
+
+test "a value leads to its text and its label, and the text leads back" {
+  tab = open_load(1003)
+  tab.hover("18,519 lb")
+  expect tab.texts(css(".letter .traced")) == ["Gross (kg)", "8 400"]
+  expect tab.attribute("18,519 lb", "data-tip") == "Line 9, Gross (kg): “8 400”"
+  tab.hover(css("mark", text: "5"))
+  expect tab.texts(css(".fact.traced")) == ["5 pallets"]
+}
+
+test "marking an email leaves its text as it was" {
+  tab = open_load(1002)
+  expect tab.texts(css(".line")).filter(line => not line.is_empty())
+    == samples.prairie.lines().filter(line => not line.is_empty()).map(line => Text(line))
 }

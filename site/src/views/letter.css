@@ -31,3 +31,10 @@
   color: var(--muted-foreground);
   font: 600 0.75rem var(--font-sans);
 }
+
+.line { scroll-margin: 4rem; }
+mark { padding: 0.1rem 0; border-radius: 3px; background: var(--wash); color: inherit; }
+b { color: var(--ink); }
+b[data-pen="pickup"], b[data-pen="delivery"] { color: inherit; }
+mark.traced { box-shadow: 0 0 0 2px var(--ink); }
+b.traced { text-decoration: underline 2px; text-underline-offset: 3px; }

@@ -36,3 +36,4 @@
 }
 
 .fact.gap { outline: 1px dashed var(--bad); outline-offset: -1px; background: none; color: var(--bad); }
+.fact.traced { box-shadow: 0 0 0 2px var(--ink); }

@@ -1,37 +1,62 @@
 // One stop, as far as it could be read.
+import ../rules/emails { Email }
 import ../rules/explaining
-import ../rules/loads { Trailer }
+import ../rules/lessons
+import ../rules/loads
 import ../rules/reading { Draft }
-import ../rules/stops { Field, Stop }
+import ../rules/reviews { Review }
+import ../rules/stops { Field }
+import ../rules/tracing { Trace }
 import ./truck { Truck }
 
-// `route` is none while any stop is incomplete, since what's aboard isn't known then.
-pub view StopCard(number: Int, draft: Draft, route: List<Stop>?, trailer: Trailer) {
-  <div class="stop" data-kind={draft.kind} data-stop={number}>
-    <span class="sequence">"{number}"</span>
+pub view StopCard(draft: Draft, review: Review, edit traced: Trace?) {
+  at = review.reading.drafts.find_where(other => other.heading == draft.heading) else return
+
+  <div class="stop" id="stop-at-{draft.heading.line}" data-kind={draft.kind} data-stop={at + 1}>
+    <span class="sequence">"{at + 1}"</span>
     <div class="facts">
       <div class="when">
         <strong class="kind">{draft.kind.title}</strong>
-        <Fact draft={draft} field={:window}/>
+        <Fact draft={draft} field={:window} email={review.email} traced={edit @traced}/>
       </div>
-      <Fact draft={draft} field={:address}/>
+      <Fact draft={draft} field={:address} email={review.email} traced={edit @traced}/>
       <div class="freight">
-        <Fact draft={draft} field={:pallets}/>
-        <Fact draft={draft} field={:weight}/>
+        <Fact draft={draft} field={:pallets} email={review.email} traced={edit @traced}/>
+        <Fact draft={draft} field={:weight} email={review.email} traced={edit @traced}/>
       </div>
     </div>
-    if route is some(all) and number <= all.size {
+    // What's aboard isn't known until every stop has been read.
+    if review.reading.route() is some(route) {
       <Truck
-        before={loads.aboard_after(all[..number - 1])}
-        after={loads.aboard_after(all[..number])}
-        trailer={trailer}
+        before={loads.aboard_after(route[..at])}
+        after={loads.aboard_after(route[..=at])}
+        trailer={review.trailer}
       />
     }
   </div>
 }
 
-view Fact(draft: Draft, field: Field) {
-  <span class="fact" class.gap={draft.gap(field) is not none} data-pen={field}>
+view Fact(draft: Draft, field: Field, email: Email, edit traced: Trace?) {
+  live own = Trace { stop_line: draft.heading.line, pen: lessons.pen_for(field) }
+
+  fn show_in_email() {
+    @traced = @own
+    spans = draft.sources.filter(source => source.field == field).flat_map(source => source.value)
+    Window.scroll_into_view("line-{(spans.first() else draft.heading).line}")
+  }
+
+  quote = tracing.cite(email, draft.sources, field)
+
+  <button
+    type="button"
+    class="plain fact"
+    class.gap={draft.gap(field) is not none}
+    class.traced={@traced == @own}
+    data-pen={field}
+    data-tip={if not quote.is_empty() { quote }}
+    on.pointerenter={@traced = @own}
+    on.click={show_in_email()}
+  >
     {explaining.describe(draft, field)}
-  </span>
+  </button>
 }

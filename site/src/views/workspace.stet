@@ -2,15 +2,16 @@
 import ../rules/desk { Request }
 import ../rules/explaining
 import ../rules/reviews { Review }
+import ../rules/tracing { Trace }
 import ../state
-import ./letter { Letter }
+import ./letter { TracedLetter }
 import ./side_by_side { SideBySide }
 import ./status { Caution, StatusBanner }
 import ./stop_card { StopCard }
 
 pub view Workspace(request: Request) {
   live review = reviews.review(request, state.layouts, state.trailers)
-  live route = @review.reading.route()
+  var traced: Trace? = none
 
   <article class="workspace">
     <header>
@@ -21,12 +22,18 @@ pub view Workspace(request: Request) {
       if request.released is none { <Choices request={request} review={@review}/> }
     </header>
     <SideBySide>
-      view email() { <Letter email={@review.email}/> }
+      view email() {
+        <TracedLetter
+          email={@review.email}
+          strokes={tracing.strokes(@review.reading.drafts)}
+          traced={edit @traced}
+        />
+      }
       view stops() {
         <StatusBanner review={@review}></StatusBanner>
         for at, note in explaining.cautions(@review) key at { <Caution>{note}</Caution> }
         for at, draft in @review.reading.drafts key at {
-          <StopCard number={at + 1} draft={draft} route={@route} trailer={@review.trailer}/>
+          <StopCard draft={draft} review={@review} traced={edit @traced}/>
         }
       }
     </SideBySide>

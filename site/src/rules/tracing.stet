@@ -1,0 +1,56 @@
+// Ties each value on a stop to the text that it was read from.
+import ./emails { Email }
+import ./layouts
+import ./lessons { Pen, pen_for }
+import ./reading { Draft }
+import ./stops { Field, Source, Span }
+
+// One value of the stop whose heading is on `stop_line`.
+pub data Trace { stop_line: Int, pen: Pen }
+
+pub data Stroke { span: Span, trace: Trace, is_label: Bool }
+
+pub fn strokes(drafts: [Draft]) -> List<Stroke> {
+  var all = List<Stroke>()
+  for draft in drafts {
+    stop_line = draft.heading.line
+    pen: Pen = if draft.kind == :pickup { :pickup } else { :delivery }
+    all.push(Stroke { span: draft.heading, trace: Trace { stop_line, pen }, is_label: true })
+    for source in draft.sources {
+      of_field = Trace { stop_line, pen: pen_for(source.field) }
+      for span in source.value { all.push(Stroke { span, trace: of_field, is_label: false }) }
+      all.push(Stroke { span: source.label, trace: of_field, is_label: true })
+    }
+  }
+
+  all
+}
+
+// A piece may have several strokes, as a column's name has one for each row. The first is drawn.
+pub data Piece { text: Text, strokes: List<Stroke> }
+
+// Cuts a line wherever a stroke starts or ends.
+pub fn pieces(text: Str, line: Int, all: [Stroke]) -> List<Piece> {
+  here = all.filter(stroke => stroke.span.line == line)
+  edges =
+    here.map(stroke => stroke.span.start) + here.map(stroke => stroke.span.end) + [0, text.size]
+  cuts = layouts.distinct(edges).sorted()
+  List.filled_by(cuts.size - 1, at => {
+    span = Span { line, start: cuts[at], end: cuts[at + 1] }
+    Piece {
+      text: text[span.start..span.end],
+      strokes: here.filter(stroke => stroke.span.overlaps(span)),
+    }
+  })
+}
+
+// Quotes a field as the shipper wrote it, with its line and its label.
+pub fn cite(email: Email, sources: [Source], field: Field) -> Text {
+  quotes = sources.filter(source => source.field == field).map(source => {
+    written = source.value.map(span => email.text_at(span)).join(" ")
+    line = (source.value.first() else source.label).line
+    "Line {line + 1}, {email.text_at(source.label)}: “{written}”"
+  })
+
+  quotes.join("; ")
+}
