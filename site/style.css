@@ -37,6 +37,13 @@
 .top h1 { display: flex; gap: 0.6rem; align-items: center; margin: 0; font-size: 1.05rem; }
 .top h1 svg { width: 1.5rem; height: 1.5rem; color: var(--road-line); }
 
+.top .paste { margin-left: auto; border: 0; background: var(--road-line); color: var(--asphalt); font-weight: 600; }
+.top .paste:hover { filter: brightness(1.08); }
+.top > :focus-visible { outline-color: #fff; }
+
+dialog.roomy { width: min(48rem, 94vw); max-width: none; }
+textarea.typed { min-height: 16rem; max-height: 55dvh; font: 0.8rem/1.6 var(--font-typed); }
+
 @media screen and (min-width: 1101px) {
   .app { display: grid; grid-template-rows: auto minmax(0, 1fr); height: 100dvh; }
 }

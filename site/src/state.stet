@@ -1,6 +1,8 @@
 // The desk, which is saved in the browser, and the email that's open on it.
+import locale
 import storage
-import ./rules/desk { Request, Revision }
+import widgets/toasts
+import ./rules/desk { Intake, Request, Revision }
 import ./samples/samples
 
 live slot = storage.slot("desk", samples.first_desk(), area: :unsent)
@@ -18,3 +20,19 @@ pub live current: Request? =
 pub fn open(id: Int) { @open_id = id }
 
 pub fn revise(id: Int, revision: Revision) { @slot.change(saved => saved.revise(id, revision)) }
+
+pub fn receive(text: Str) -> Intake {
+  today = locale.local_date(Clock.now()) else panic("the device has a date")
+  intake = @slot.change(saved => saved.receive(text, today))
+  if intake is :added(id) | :duplicate(id) { open(id) }
+  intake
+}
+
+pub action remove_requests(gone: List<Request>) {
+  overlap if running
+
+  @slot.change(saved => saved.requests.retain(request => not gone.any(one => one.id == request.id)))
+  if await toasts.show_with_button("Deleted {gone.size.with_noun("email", "emails")}.", "Undo") {
+    @slot.change(saved => saved.restore(gone))
+  }
+}

@@ -57,6 +57,16 @@ pub fn Desk.request(self, id: Int) -> Request? {
   @requests.first_where(request => request.id == id)
 }
 
+// Puts deleted emails back, except any that have been pasted again since.
+pub fn Desk.restore(edit self, gone: [Request]) {
+  for request in gone {
+    is_back = @requests.any(other => other.id == request.id or other.text == request.text)
+    if not is_back { @requests.push(request) }
+  }
+
+  @requests.sort_by(request => request.id)
+}
+
 pub type Revision = trailer(id: Int) | layout(id: Int?) | order(List<Int>) | text(Text)
 
 pub fn Desk.revise(edit self, id: Int, revision: Revision) {

@@ -1,7 +1,9 @@
 // The list of emails, beside the one that's open.
+import uploads
 import ../rules/desk { Request }
 import ../rules/reviews
 import ../state
+import ./intake
 import ./status { StatusBadge }
 import ./workspace { Workspace }
 
@@ -11,6 +13,15 @@ pub view Inbox() {
       <ul>
         for request in state.requests.reversed() { <Row request={request}/> }
       </ul>
+      <uploads.DropZone class="inlet" on.files={intake.open_files(value)}>
+        <p>"Paste an email anywhere on the page, or drop .eml files here."</p>
+        samples = state.requests.filter(request => request.is_sample)
+        if not samples.is_empty() {
+          <button class="link" on.click={state.remove_requests(samples)}>
+            "Remove the sample emails"
+          </button>
+        }
+      </uploads.DropZone>
     </nav>
     if state.current is some(request) {
       <Workspace key={request.id} request={request}/>

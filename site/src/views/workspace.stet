@@ -1,4 +1,5 @@
 // The open email, beside the stops that were read from it.
+import icons { Icon }
 import ../rules/desk { Request }
 import ../rules/explaining
 import ../rules/reviews { Review }
@@ -20,6 +21,14 @@ pub view Workspace(request: Request) {
         <p>"{request.number()} · {@review.email.sender()?.address else "No sender"}"</p>
       </hgroup>
       if request.released is none { <Choices request={request} review={@review}/> }
+      <button
+        class="ghost icon"
+        aria-label="Delete email"
+        data-tip="Delete email"
+        on.click={state.remove_requests([request])}
+      >
+        <Icon name={icons.trash_2}/>
+      </button>
     </header>
     <SideBySide>
       view email() {

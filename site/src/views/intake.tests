@@ -1,0 +1,63 @@
+import test_tabs { css, open_tab }
+import ../samples/samples
+import ../steps { banner }
+
+with test_tabs
+
+const next_week = samples.valley_run.replace("88213", "88300")
+
+test "a pasted email is opened, and read with its sender's layout" {
+  tab = open_tab("/")
+  tab.click("Paste an email")
+  expect tab.is_disabled("Read it")
+  tab.paste("Email text", next_week)
+  tab.press("escape")
+  expect tab.count(css(".mail")) == 7
+  tab.click("Paste an email")
+  tab.click("Read it")
+  expect tab.is_visible("L-1008 · marisol@valleycrest.example")
+    and tab.is_visible("Ready to release")
+}
+
+test "an email that's pasted on the page twice is added once" {
+  tab = open_tab("/")
+  tab.paste(css("h1"), next_week)
+  tab.paste(css("h1"), next_week)
+  expect tab.count(css(".mail")) == 8
+  expect tab.is_visible("That email is already here, as L-1008.")
+}
+
+test "dropped files are read, and one with no text is reported" {
+  tab = open_tab("/")
+  tab.add_file("load.eml", "message/rfc822", next_week.bytes)
+  tab.add_file("scan.png", "image/png", [0x89, 0xff])
+  tab.drop_files(css(".drop-zone"), ["load.eml", "scan.png"])
+  expect tab.count(css(".mail")) == 8 and banner(tab).starts_with("5 stops.")
+  expect tab.has_text(css(".toast"), "scan.png has no plain text")
+}
+
+test "a deleted email can be brought back to its place" {
+  tab = steps.open_load(1003)
+  tab.click("Delete email")
+  expect tab.count(css(".mail")) == 6
+  tab.click("Undo")
+  expect tab.texts(css(".mail small"))[4] == "L-1003"
+}
+
+test "removing the samples keeps one's own emails, and an empty inbox says what to do" {
+  tab = open_tab("/")
+  tab.paste(css("h1"), next_week)
+  tab.click("Remove the sample emails")
+  expect tab.texts(css(".mail small")) == ["L-1008"]
+  tab.click("Delete email")
+  tab.reload()
+  expect tab.is_visible("The inbox is empty")
+}
+
+test "two tabs share one inbox, and never hand out the same number" {
+  (first, second) = (open_tab("/"), open_tab("/"))
+  first.paste(css("h1"), "One")
+  second.paste(css("h1"), "Two")
+  expect first.texts(css(".mail small"))[..2] == ["L-1009", "L-1008"]
+  expect first.is_visible("L-1008 · No sender")
+}
