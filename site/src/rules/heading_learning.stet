@@ -6,7 +6,7 @@ import ./layouts { Heading, Label }
 import ./scanning
 import ./stops { Kind }
 import ./tables
-import ./tokens
+import ./tokens { Token }
 
 const pickup_words: List<Text> = [
   "Pickup", "Pick up", "PU", "P/U", "Shipper", "Origin", "Collect", "Collection", "Loading",
@@ -31,6 +31,8 @@ fn usual_headings() -> List<Heading> {
 }
 
 const usual = usual_headings()
+
+pub fn is_usual(line: [Token]) -> Bool { headings.find_opening(line, 0, usual, false) is not none }
 
 // The usual words for a pickup or a delivery that begin this email's lines, in order.
 fn candidates(email: Email, known: [Heading]) -> List<Heading> {

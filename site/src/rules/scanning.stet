@@ -91,6 +91,9 @@ pub fn is_plain(line: [Token]) -> Bool {
 // A sender whose addresses fit on one line may still have a long one wrapped.
 fn goes_on_with_address(so_far: [Line]) -> Bool {
   (previous, line) = (so_far[so_far.size - 2].tokens, so_far[so_far.size - 1].tokens)
-  ends_in_zip = line.last() is some(last) and last.shape == :number and last.text.size == 5
-  ends_in_zip or previous.last()?.text == "," or line[0].start > so_far[0].tokens[0].start
+  ends_in_zip(line) or previous.last()?.text == "," or line[0].start > so_far[0].tokens[0].start
+}
+
+pub fn ends_in_zip(line: [Token]) -> Bool {
+  line.last() is some(last) and last.shape == :number and last.text.size == 5
 }
