@@ -12,7 +12,9 @@ const config = site.Config { base: "./" }
 view Page() {
   <div
     class="app"
-    on.paste={if not page.exists("input:focus, dialog") { _ = intake.take_in(event.text) }}
+    on.paste={
+      if not event.in_text_field and not page.exists("dialog") { _ = intake.take_in(event.text) }
+    }
   >
     <header class="top">
       <h1><Icon name={icons.truck}/>"Load Emails to Stops"</h1>

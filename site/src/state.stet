@@ -3,6 +3,7 @@ import locale
 import storage
 import widgets/toasts
 import ./rules/desk { Intake, Request, Revision }
+import ./rules/layouts { Layout }
 import ./samples/samples
 
 live slot = storage.slot("desk", samples.first_desk(), area: :unsent)
@@ -35,4 +36,11 @@ pub action remove_requests(gone: List<Request>) {
   if await toasts.show_with_button("Deleted {gone.size.with_noun("email", "emails")}.", "Undo") {
     @slot.change(saved => saved.restore(gone))
   }
+}
+
+pub fn save_layout(layout: Layout, taught_on: Int) {
+  @slot.change(saved => {
+    id = saved.save_layout(layout)
+    saved.revise(taught_on, :layout(id))
+  })
 }

@@ -1,5 +1,6 @@
 // Says in a dispatcher's words why a load is held, and what else is worth a look.
 import ./amounts
+import ./layouts { Label }
 import ./loads { Fault, Load, Refusal, Trailer }
 import ./reading { Draft, Gap, Reading }
 import ./reviews { Review }
@@ -55,6 +56,10 @@ fn describe_gap(field: Field, gap: Gap) -> Text {
     :blank => "The {field.noun} is blank"
     :unreadable(text) => "“{text}” isn't a clear {field.noun}"
   }
+}
+
+pub fn describe_labels(labels: [Label]) -> Text {
+  labels.map(label => "“{label.text}” {label.place.description}").join(", with ")
 }
 
 pub fn count_pallets(count: Int) -> Text { count.with_noun("pallet", "pallets") }

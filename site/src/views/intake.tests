@@ -38,6 +38,7 @@ test "dropped files are read, and one with no text is reported" {
 
 test "a deleted email can be brought back to its place" {
   tab = steps.open_load(1003)
+  tab.click("More")
   tab.click("Delete email")
   expect tab.count(css(".mail")) == 6
   tab.click("Undo")
@@ -49,6 +50,7 @@ test "removing the samples keeps one's own emails, and an empty inbox says what 
   tab.paste(css("h1"), next_week)
   tab.click("Remove the sample emails")
   expect tab.texts(css(".mail small")) == ["L-1008"]
+  tab.click("More")
   tab.click("Delete email")
   tab.reload()
   expect tab.is_visible("The inbox is empty")

@@ -1,18 +1,40 @@
 // The open email, beside the stops that were read from it.
 import icons { Icon }
+import widgets/menus
+import widgets/toasts
 import ../rules/desk { Request }
-import ../rules/explaining
+import ../rules/layouts { Layout }
 import ../rules/reviews { Review }
+import ../rules/teaching { Lesson }
 import ../rules/tracing { Trace }
 import ../state
+import ./classroom { Classroom }
 import ./letter { TracedLetter }
+import ./route { Route }
 import ./side_by_side { SideBySide }
-import ./status { Caution, StatusBanner }
-import ./stop_card { StopCard }
+
+// Lessons that are under way outlast a look at another email. Each is kept under its email's text,
+// since its highlights are places in just that text.
+var lessons = Map<Text, Lesson>()
 
 pub view Workspace(request: Request) {
   live review = reviews.review(request, state.layouts, state.trailers)
+  live is_teaching = request.released is none and @lessons.has(request.text)
+
   var traced: Trace? = none
+
+  fn begin_lesson(base: Layout?) {
+    @lessons[request.text] =
+      base.map(layout => Lesson.adding_to(layout)) else Lesson.from_scratch(@review.email)
+  }
+
+  fn end_lesson() { _ = @lessons.swap_remove(request.text) }
+
+  fn save(layout: Layout) {
+    state.save_layout(layout, request.id)
+    toasts.show("Saved the layout “{layout.name}”.", kind: :success)
+    end_lesson()
+  }
 
   <article class="workspace">
     <header>
@@ -20,33 +42,52 @@ pub view Workspace(request: Request) {
         <h2>{@review.email.subject() else "No subject"}</h2>
         <p>"{request.number()} · {@review.email.sender()?.address else "No sender"}"</p>
       </hgroup>
-      if request.released is none { <Choices request={request} review={@review}/> }
-      <button
-        class="ghost icon"
-        aria-label="Delete email"
-        data-tip="Delete email"
-        on.click={state.remove_requests([request])}
-      >
-        <Icon name={icons.trash_2}/>
-      </button>
+      if request.released is none and not @is_teaching {
+        <Choices request={request} review={@review}/>
+      }
+      <More
+        request={request}
+        review={@review}
+        is_teaching={@is_teaching}
+        on.teach={begin_lesson(value)}
+      />
     </header>
-    <SideBySide>
-      view email() {
-        <TracedLetter
-          email={@review.email}
-          strokes={tracing.strokes(@review.reading.drafts)}
-          traced={edit @traced}
-        />
-      }
-      view stops() {
-        <StatusBanner review={@review}></StatusBanner>
-        for at, note in explaining.cautions(@review) key at { <Caution>{note}</Caution> }
-        for at, draft in @review.reading.drafts key at {
-          <StopCard draft={draft} review={@review} traced={edit @traced}/>
+    if @is_teaching {
+      <Classroom
+        request={request}
+        lesson={edit @lessons[request.text]}
+        on.save={save(value)}
+        on.cancel={end_lesson()}
+      />
+    } else {
+      <SideBySide>
+        view email() {
+          <TracedLetter
+            email={@review.email}
+            strokes={tracing.strokes(@review.reading.drafts)}
+            traced={edit @traced}
+          />
         }
-      }
-    </SideBySide>
+        view stops() {
+          <Route review={@review} traced={edit @traced} on.teach={begin_lesson(value)}/>
+        }
+      </SideBySide>
+    }
   </article>
+}
+
+// `on.teach` has the layout to add to, or none for a new one.
+view More(request: Request, review: Review, is_teaching: Bool, on.teach: Layout?) {
+  <menus.Menu class="ghost icon" aria-label="More">
+    view label() { <Icon name={icons.ellipsis}/> }
+    if request.released is none and not is_teaching {
+      if review.layout is some(layout) {
+        <menus.MenuItem on.click={on.teach(layout)}>"Adjust this layout"</menus.MenuItem>
+      }
+      <menus.MenuItem on.click={on.teach(none)}>"Teach a new layout"</menus.MenuItem>
+    }
+    <menus.MenuItem on.click={state.remove_requests([request])}>"Delete email"</menus.MenuItem>
+  </menus.Menu>
 }
 
 view Choices(request: Request, review: Review) {

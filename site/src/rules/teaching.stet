@@ -1,0 +1,80 @@
+// A lesson that's under way: what has been highlighted and chosen, and what to ask for next.
+import time { Date }
+import ./amounts { Unit }
+import ./emails { Email }
+import ./layouts { Habits, Layout }
+import ./lessons { Mark, Pen, pen_for }
+import ./reading { Reading }
+import ./stops { Field }
+
+// A habit that's none is guessed from the email.
+pub data Lesson {
+  base: Layout,
+  name: Text,
+  marks: List<Mark> = [],
+  is_day_first: Bool? = none,
+  has_decimal_comma: Bool? = none,
+  bare_unit: Unit? = none,
+}
+
+pub fn Lesson.from_scratch(email: Email) -> Lesson {
+  sender = email.sender()
+  Lesson { base: Layout { company: sender?.company() }, name: sender?.name else "" }
+}
+
+pub fn Lesson.adding_to(base: Layout) -> Lesson {
+  Habits { is_day_first, has_decimal_comma, bare_unit } = base.habits
+  Lesson { base, name: base.name, is_day_first, has_decimal_comma, bare_unit }
+}
+
+// A highlight replaces any that it touches. Returns false if there's nothing to learn from it.
+pub fn Lesson.add(edit self, email: Email, mark: Mark) -> Bool {
+  if mark.labels(email).is_empty() and mark.heading(email) is none { return false }
+  @marks.retain(other => not other.touches(mark.spans))
+  @marks.push(mark)
+  true
+}
+
+pub fn Lesson.layout(self, email: Email, today: Date) -> Layout {
+  learned = lessons.learn(email, @base, @marks)
+  guess = lessons.guess_habits(email, learned, today)
+  habits = Habits {
+    is_day_first: @is_day_first else guess.is_day_first,
+    has_decimal_comma: @has_decimal_comma else guess.has_decimal_comma,
+    bare_unit: @bare_unit,
+  }
+
+  Layout { ..learned, name: @name.trim(), habits }
+}
+
+// A layout is worth saving once it finds stops and has a label for every field. The email may
+// still be held, through no fault of the layout's.
+pub fn is_usable(layout: Layout, found: Reading) -> Bool {
+  untaught_field(layout) is none and not found.drafts.is_empty()
+}
+
+fn untaught_field(layout: Layout) -> Field? {
+  Field.all.first_where(field => not layout.wordings.any(wording => wording.field == field))
+}
+
+pub data Prompt { pen: Pen, text: Text }
+
+pub fn next_prompt(layout: Layout, found: Reading) -> Prompt? {
+  if untaught_field(layout) is some(field) {
+    return Prompt { pen: pen_for(field), text: "Highlight the first stop's {field.noun}." }
+  }
+
+  for pen in Pen.all {
+    kind = pen.kind else continue
+    if not found.drafts.any(draft => draft.kind == kind) {
+      return Prompt { pen, text: "Highlight the words that begin a {kind.name}." }
+    }
+  }
+
+  for at, draft in found.drafts {
+    field = Field.all.first_where(one => draft.gap(one) is some(:no_label(_))) else continue
+    return Prompt { pen: pen_for(field), text: "Highlight the {field.noun} in stop {at + 1}." }
+  }
+
+  none
+}

@@ -1,0 +1,86 @@
+import test_tabs { BrowserTab, css }
+import ../samples/samples
+import ../steps { banner, facts, go_to, open_load }
+
+with test_tabs
+
+fn word(line: Int, text: Str) -> Text { css(".line[data-number='{line}'] .word", text: text) }
+
+fn advice(tab: BrowserTab) -> Text { tab.texts(css(".advice")).join("") }
+
+fn harbor_lesson() -> BrowserTab {
+  tab = open_load(1006)
+  tab.click("Teach this layout")
+  tab
+}
+
+test "four clicks teach a layout, and the sender's other email is then read too" {
+  tab = harbor_lesson()
+  expect advice(tab) == "Highlight the first stop's address."
+  for (line, text) in [(8, "Wharf"), (10, "0800-1100"), (11, "16")] { tab.click(word(line, text)) }
+  expect tab.is_disabled("Save layout")
+  tab.click(word(11, "15,200"))
+  expect tab.texts(css(".learned li"))[3] == "Weight “Gross wt” before a colon"
+  expect advice(tab) == "Every stop is read. Check them, and save the layout."
+  tab.click("Save layout")
+  expect banner(tab) == "3 stops. 16 pallets on, 16 off. 33,510 lb at its heaviest."
+  expect facts(tab, :address)[2]
+    == "Lookout Tile & Stone, 340 Riverfront Pkwy, Chattanooga, TN 37402"
+  tab.reload()
+  go_to(tab, 1001)
+  expect banner(tab) == "2 pallets would be left aboard: 12 picked up, and only 10 delivered."
+}
+
+test "a drag highlights just the words that it crosses" {
+  tab = harbor_lesson()
+  tab.drag(word(7, "Works"), word(7, "Harbor"))
+  expect tab.texts(css(".word.marked")) == ["Harbor", "Tile", "Works"]
+  expect advice(tab) == "Highlight the first stop's time window."
+}
+
+test "a drag that's let go outside the email highlights nothing" {
+  tab = harbor_lesson()
+  tab.drag(word(7, "Harbor"), css("h1"))
+  tab.hover(word(8, "Wharf"))
+  expect tab.count(css(".marked")) == 0
+}
+
+test "a double click makes one highlight, which can be removed" {
+  tab = harbor_lesson()
+  tab.double_click(word(8, "Wharf"))
+  expect tab.texts(css(".learned li")) == ["Address “Location” before a colon"]
+  tab.click("Remove highlight 1")
+  expect advice(tab) == "Highlight the first stop's address."
+}
+
+test "a lesson outlasts a look at another email, and Cancel saves nothing" {
+  tab = harbor_lesson()
+  tab.click(word(8, "Wharf"))
+  go_to(tab, 1007)
+  go_to(tab, 1006)
+  expect tab.count(css(".learned li")) == 1
+  tab.click("Cancel")
+  expect tab.is_visible("A layout to learn")
+}
+
+test "a renamed label can be taught with the keys alone" {
+  tab = open_load(1004)
+  tab.click("Teach a label")
+  expect advice(tab) == "Highlight the pallet count in stop 1."
+  tab.press_in("Words to highlight", "down")
+  tab.press("enter")
+  expect advice(tab).starts_with("There's no label by that text")
+  for key in ["down", "down", "down", "down", "right", "shift+right", "enter"] { tab.press(key) }
+  tab.click("Save layout")
+  expect banner(tab) == "2 stops. 20 pallets on, 20 off. 33,000 lb at its heaviest."
+}
+
+test "a weight with no unit is held until its unit is chosen" {
+  tab = open_load(1007)
+  tab.paste(css("h1"), samples.valley_reply.replace("30,600 lbs", "1000"))
+  expect banner(tab) == "Stop 1: “1000” isn't a clear weight."
+  tab.click("More")
+  tab.click("Adjust this layout")
+  tab.type("Weights with no unit", "are kilograms")
+  expect facts(tab, :weight) == ["2,205 lb", "2,205 lb"]
+}
