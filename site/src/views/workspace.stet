@@ -9,6 +9,7 @@ import ../rules/teaching { Lesson }
 import ../rules/tracing { Trace }
 import ../state
 import ./classroom { Classroom }
+import ./correction { CorrectionDialog, Corrections }
 import ./letter { TracedLetter }
 import ./route { Route }
 import ./side_by_side { SideBySide }
@@ -22,6 +23,7 @@ pub view Workspace(request: Request) {
   live is_teaching = request.released is none and @lessons.has(request.text)
 
   var traced: Trace? = none
+  var is_correcting = false
 
   fn begin_lesson(base: Layout?) {
     @lessons[request.text] =
@@ -49,6 +51,7 @@ pub view Workspace(request: Request) {
         request={request}
         review={@review}
         is_teaching={@is_teaching}
+        on.correct={@is_correcting = true}
         on.teach={begin_lesson(value)}
       />
     </header>
@@ -62,6 +65,7 @@ pub view Workspace(request: Request) {
     } else {
       <SideBySide>
         view email() {
+          <Corrections request={request}/>
           <TracedLetter
             email={@review.email}
             strokes={tracing.strokes(@review.reading.drafts)}
@@ -69,15 +73,24 @@ pub view Workspace(request: Request) {
           />
         }
         view stops() {
-          <Route review={@review} traced={edit @traced} on.teach={begin_lesson(value)}/>
+          <Route
+            request={request}
+            review={@review}
+            traced={edit @traced}
+            on.correct={@is_correcting = true}
+            on.teach={begin_lesson(value)}
+          />
         }
       </SideBySide>
+    }
+    if @is_correcting and request.released is none {
+      <CorrectionDialog request={request} on.close={@is_correcting = false}/>
     }
   </article>
 }
 
 // `on.teach` has the layout to add to, or none for a new one.
-view More(request: Request, review: Review, is_teaching: Bool, on.teach: Layout?) {
+view More(request: Request, review: Review, is_teaching: Bool, on.teach: Layout?, on.correct) {
   <menus.Menu class="ghost icon" aria-label="More">
     view label() { <Icon name={icons.ellipsis}/> }
     if request.released is none and not is_teaching {
@@ -85,6 +98,7 @@ view More(request: Request, review: Review, is_teaching: Bool, on.teach: Layout?
         <menus.MenuItem on.click={on.teach(layout)}>"Adjust this layout"</menus.MenuItem>
       }
       <menus.MenuItem on.click={on.teach(none)}>"Teach a new layout"</menus.MenuItem>
+      <menus.MenuItem on.click={on.correct()}>"Correct the text"</menus.MenuItem>
     }
     <menus.MenuItem on.click={state.remove_requests([request])}>"Delete email"</menus.MenuItem>
   </menus.Menu>
