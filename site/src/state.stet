@@ -4,6 +4,8 @@ import storage
 import widgets/toasts
 import ./rules/desk { Intake, Request, Revision }
 import ./rules/layouts { Layout }
+import ./rules/loads { Load }
+import ./rules/reviews
 import ./samples/samples
 
 live slot = storage.slot("desk", samples.first_desk(), area: :unsent)
@@ -44,3 +46,9 @@ pub fn save_layout(layout: Layout, taught_on: Int) {
     saved.revise(taught_on, :layout(id))
   })
 }
+
+pub fn release(id: Int, seen: Load) -> Bool {
+  @slot.change(saved => reviews.release(edit saved, id, seen))
+}
+
+pub fn recall(id: Int) { @slot.change(saved => reviews.recall(edit saved, id)) }

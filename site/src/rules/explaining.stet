@@ -19,7 +19,7 @@ pub fn summary(load: Load) -> Text {
 
 pub fn why_held(review: Review) -> Text? {
   match review.verdict {
-    :untaught => "No saved layout fits this email."
+    :untaught => "No saved layout fits. Highlight one stop, and the page finds the others."
     :incomplete => why_incomplete(review.reading)
     :refused(refusal) => why_refused(review, refusal)
     :ready(_) | :released(_) => none

@@ -52,7 +52,7 @@ fn candidates(email: Email, known: [Heading]) -> List<Heading> {
 // Returns `known`, and the usual words that this email needs as well. Not all of those begin a
 // stop: under "PICKUP 1" there may be a "Shipper:". So a word is dropped if the stops read just as
 // well without it, unless it's the last of its kind.
-pub fn learn_headings(email: Email, known: List<Heading>, wanted: [Label]) -> List<Heading> {
+pub fn learn_headings(email: Email, take known: List<Heading>, wanted: [Label]) -> List<Heading> {
   guessed = candidates(email, known)
   var kept = known + guessed
   for guess in reverse guessed {

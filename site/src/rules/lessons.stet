@@ -78,8 +78,8 @@ fn as_known(label: Label, known: [Label]) -> Label {
 // Labels of one field that share a stop are parts of one value, such as "Date" and "Hours". Those
 // in different stops are different ways to say it, such as "Ready" and "Deliver by".
 fn wording_of(taught: Taught, found: [Block]) -> Wording {
-  block = found.first_where(one => one.hits.any(hit => taught.mark.touches(hit.value)))
-  nearby = block?.hits.map(hit => hit.label) else List<Label>()
+  marked = found.filter(block => block.hits.any(hit => taught.mark.touches(hit.value)))
+  nearby = marked.flat_map(block => block.hits).map(hit => hit.label)
   others = nearby.filter(label => label.field == taught.field and not taught.labels.has(label))
   Wording {
     field: taught.field,
@@ -93,7 +93,7 @@ pub fn guess_habits(email: Email, layout: Layout, today: Date) -> Habits {
   sent = email.sent(today) else today
   [american, european] = [false, true].map(is_on => {
     habits = Habits { is_day_first: is_on, has_decimal_comma: is_on, bare_unit: :pound }
-    reading.read_email(email, Layout { ..layout, habits }, today).drafts
+    reading.read_email(email, Layout { ..copy layout, habits }, today).drafts
   }) else panic("there are two readings")
 
   Habits {

@@ -95,3 +95,18 @@ pub fn recall(edit saved: Desk, id: Int) {
     if request.id == id { request.released = none }
   }
 }
+
+// A reply often revises a load that has gone out, and releasing both would send two trucks.
+pub fn released_twin(request: Request, all: [Request]) -> Request? {
+  own = try thread(request)
+  all.first_where(
+    other => other.id != request.id and other.released is not none and thread(other) == own
+  )
+}
+
+fn thread(request: Request) -> (Text, Text)? {
+  email = Email(request.text)
+  subject = (try email.subject()).lower_ascii()
+  words = subject.words().list().filter(word => word is not "re:" | "fw:" | "fwd:")
+  ((try email.sender()).company(), words.join(" "))
+}

@@ -124,12 +124,12 @@ view Painted(
   strokes: [Stroke],
   ...span,
 ) {
-  mark = marks.first_where(one => one.touches([span]))
+  marked_with = marks.first_where(one => one.touches([span]))?.pen
   stroke = strokes.first_where(one => one.span.overlaps(span))
   is_selected = selected.any(one => one.overlaps(span))
   <span
-    data-pen={if is_selected { none } else { mark?.pen else stroke?.trace.pen }}
-    class.marked={is_selected or mark is not none}
+    data-pen={if is_selected { none } else { marked_with else stroke?.trace.pen }}
+    class.marked={is_selected or marked_with is not none}
     class.found={stroke?.is_label == false}
     class.label={stroke?.is_label == true}
     ...

@@ -42,7 +42,6 @@ view TracedPiece(piece: Piece, edit traced: Trace?) {
       data-pen={stroke.trace.pen}
       class.traced={is_traced}
       on.pointerenter={@traced = stroke.trace}
-      on.click={Window.scroll_into_view("stop-at-{stroke.trace.stop_line}")}
     >
       {piece.text}
     </mark>

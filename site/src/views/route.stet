@@ -1,11 +1,14 @@
 // Where a load stands, what can be done about it, and its stops.
 import extra/sortable { Sortable }
+import widgets/toasts
 import ../rules/desk { Request }
 import ../rules/explaining
 import ../rules/layouts { Layout }
+import ../rules/loads { Load }
 import ../rules/reviews { Review }
 import ../rules/tracing { Trace }
 import ../state
+import ./driver_sheet { DriverSheet }
 import ./status { Caution, StatusBanner }
 import ./stop_card { StopCard }
 
@@ -17,6 +20,7 @@ pub view Route(
   on.correct,
 ) {
   live order = review.reading.drafts.map(draft => draft.heading.line)
+  live twin = reviews.released_twin(request, state.requests)?.number()
 
   fn move_stop(move: sortable.Move<Int>) {
     var lines = @order
@@ -33,6 +37,9 @@ pub view Route(
     />
   </StatusBanner>
   for at, note in explaining.cautions(review) key at { <Caution>{note}</Caution> }
+  if @twin is some(number) {
+    <Caution>"{number} has the same sender and subject, and is already released."</Caution>
+  }
   if request.released is none and @order != @order.sorted() {
     <Caution>
       "These stops have been moved."
@@ -41,7 +48,11 @@ pub view Route(
       </button>
     </Caution>
   }
-  if not @order.is_empty() {
+  if request.released is not none {
+    for at, draft in review.reading.drafts key at {
+      <StopCard draft={draft} review={review} traced={edit @traced}/>
+    }
+  } else if not @order.is_empty() {
     <Sortable
       class="route"
       items={review.reading.drafts}
@@ -59,13 +70,35 @@ pub view Route(
 }
 
 view NextSteps(request: Request, review: Review, on.teach: Layout?, on.correct) {
+  var is_sheet_open = false
+
+  fn release(load: Load) {
+    @is_sheet_open = state.release(request.id, load)
+    if not @is_sheet_open {
+      toasts.show("This load has changed in another tab. Look again.", kind: :warning)
+    }
+  }
+
   match review.verdict {
     :untaught => <button class="primary" on.click={on.teach(none)}>"Teach this layout"</button>
     :incomplete => <button class="primary" on.click={on.teach(review.layout)}>
       "Teach a label"
     </button>
     :refused(:no_stops) => <button on.click={on.teach(none)}>"Teach this layout"</button>
-    else => {}
+    :refused(_) => {}
+    :ready(load) => <button class="primary" on.click={release(load)}>"Release"</button>
+    :released(load) => {
+      <button class="ghost" on.click={state.recall(request.id)}>"Recall"</button>
+      <button class="primary" on.click={@is_sheet_open = true}>"Driver sheet"</button>
+      if @is_sheet_open {
+        <DriverSheet
+          number={request.number()}
+          email={review.email}
+          load={load}
+          on.close={@is_sheet_open = false}
+        />
+      }
+    }
   }
   if request.released is none
       and review.reading.route() is some(route)

@@ -1,4 +1,4 @@
-import test_tabs { css }
+import test_tabs { css, role }
 import ../samples/samples
 import ../steps { banner, facts, open_load }
 
@@ -25,7 +25,8 @@ test "a delivery that's moved ahead of its pickup holds the load" {
 test "a correction is read in place of the original, which can be brought back" {
   tab = open_load(1003)
   tab.click("Correct the text")
-  tab.type("Email text", samples.nordlac.replace("12 600", "11 600").replace("15 750", "14 750"))
+  tab.type("Email text", "")
+  tab.paste("Email text", samples.nordlac.replace("12 600", "11 600").replace("15 750", "14 750"))
   tab.click("Save correction")
   expect banner(tab) == "4 stops. 20 pallets on, 20 off. 44,092 lb at its heaviest."
   expect tab.is_visible("This text was corrected by hand")
@@ -34,4 +35,47 @@ test "a correction is read in place of the original, which can be brought back" 
   }
 
   expect banner(tab).contains("46,297") and tab.count(css(".corrections")) == 0
+}
+
+test "only a load that's ready can be released" {
+  tab = open_load(1007)
+  expect tab.count(role(:button, name: "Release")) == 1
+  for held in 1001..=1004 {
+    steps.go_to(tab, held)
+    expect tab.count(role(:button, name: "Release")) == 0
+  }
+}
+
+test "releasing a load opens its driver's sheet" {
+  tab = open_load(1002)
+  tab.click("Put in time order")
+  tab.click("Release")
+  expect tab.texts(css(".orders")) == [
+    "1. Pickup · Wed Jan 13, 07:00–09:00 Prairie Feed, 2 Elevator Rd, Salina KS Load 8 pallets, 16,000 lb. Leave with 8 pallets, 16,000 lb.",
+    "2. Pickup · Wed Jan 13, 13:00–15:00 Cloud Salt, 45 Mill St, Concordia KS Load 6 pallets, 12,000 lb. Leave with 14 pallets, 28,000 lb.",
+    "3. Delivery · Thu Jan 14, 08:00–11:00 Platte Co-op, 710 Rail St, York NE Unload 14 pallets, 28,000 lb. Leave empty.",
+  ]
+
+  tab.click("Copy as text")
+  sheet = tab.copied() else ""
+  expect sheet.starts_with("Load L-1002, 53′ van\n\n1. Pickup: Wed Jan 13, 07:00–09:00\nPrairie")
+  expect sheet.ends_with("York NE\nUnload 14 pallets, 28,000 lb. Leave empty.")
+}
+
+test "a released load is locked and still traced, until it's recalled" {
+  tab = open_load(1007)
+  tab.click("Release")
+  tab.reload()
+  expect tab.count(css("select, .route")) == 0
+  expect tab.attribute("5,100 lb", "data-tip") == "Line 29, Weight: “5,100 lbs”"
+  tab.click("Recall")
+  expect tab.count(css("select, .route")) == 3
+}
+
+test "a reply to a released load is pointed out" {
+  tab = open_load(1007)
+  tab.click("Release")
+  tab.click("Close")
+  tab.paste(css("h1"), samples.valley_run.replace("Subject: ", "Subject: RE: "))
+  expect tab.is_visible("L-1007 has the same sender and subject, and is already released.")
 }

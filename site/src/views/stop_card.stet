@@ -12,7 +12,7 @@ import ./truck { Truck }
 pub view StopCard(draft: Draft, review: Review, edit traced: Trace?) {
   at = review.reading.drafts.find_where(other => other.heading == draft.heading) else return
 
-  <div class="stop" id="stop-at-{draft.heading.line}" data-kind={draft.kind} data-stop={at + 1}>
+  <div class="stop" data-kind={draft.kind} data-stop={at + 1}>
     <span class="sequence">"{at + 1}"</span>
     <div class="facts">
       <div class="when">

@@ -1,0 +1,38 @@
+// What comes out of a released load. Each of these takes a Load, so none can be made for a held
+// one.
+import ./amounts
+import ./explaining { count_pallets }
+import ./loads { Load }
+import ./stops { Stop }
+
+pub data Instruction { title: Text, address: Text, window: Text, work: Text, leave_with: Text }
+
+pub fn instructions(load: Load) -> List<Instruction> {
+  List.filled_by(load.route.size, at => {
+    stop = load.route[at]
+    left = loads.aboard_after(load.route[..=at])
+    Instruction {
+      title: "{at + 1}. {stop.kind.title}",
+      address: stop.address,
+      window: stop.window.show(),
+      work: describe_work(stop),
+      leave_with: if left.pallets == 0 {
+        "Leave empty"
+      } else {
+        "Leave with {count_pallets(left.pallets)}, {left.pounds.with_commas()} lb"
+      },
+    }
+  })
+}
+
+fn describe_work(stop: Stop) -> Text {
+  verb = if stop.kind == :pickup { "Load" } else { "Unload" }
+  "{verb} {count_pallets(stop.pallets)}, {amounts.show_weight(stop.grams)}"
+}
+
+// The driver's sheet as a text message.
+pub fn sheet_text(number: Str, load: Load) -> Text {
+  steps = instructions(load)
+    .map(step => "{step.title}: {step.window}\n{step.address}\n{step.work}. {step.leave_with}.")
+  "Load {number}, {load.trailer.name}\n\n{steps.join("\n\n")}"
+}

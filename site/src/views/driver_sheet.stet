@@ -1,0 +1,47 @@
+// The sheet that a driver takes along. While it's open, it's all that the page prints.
+import icons { Icon }
+import widgets/dialog
+import ../rules/emails { Email }
+import ../rules/loads { Load }
+import ../rules/paperwork
+import ./copying
+import ./truck { Truck }
+
+pub view DriverSheet(number: Str, email: Email, load: Load, on.close) {
+  <dialog.AlertDialog class="roomy" aria-label="Sheet for {number}" on.close={on.close()}>
+    <header>
+      <hgroup>
+        <h2>"Load {number}"</h2>
+        <p>"{load.trailer.name} · {email.subject() else "No subject"}"</p>
+      </hgroup>
+      <div class="row tools">
+        <button class="primary" on.click={Window.print()}>
+          <Icon name={icons.printer}/>"Print"
+        </button>
+        <button on.click={copying.copy_text(paperwork.sheet_text(number, load))}>
+          "Copy as text"
+        </button>
+        <button class="ghost icon" aria-label="Close" on.click={on.close()}>
+          <Icon name={icons.x}/>
+        </button>
+      </div>
+    </header>
+    <ol class="steps">
+      for at, step in paperwork.instructions(load) key at {
+        <li>
+          <div class="orders">
+            <h3>"{step.title} · {step.window}"</h3>
+            <p>{step.address}</p>
+            <p><strong>"{step.work}."</strong>" {step.leave_with}."</p>
+          </div>
+          <Truck
+            before={loads.aboard_after(load.route[..at])}
+            after={loads.aboard_after(load.route[..=at])}
+            trailer={load.trailer}
+          />
+          <div class="blanks"><span>"In"</span><span>"Out"</span><span>"Signed by"</span></div>
+        </li>
+      }
+    </ol>
+  </dialog.AlertDialog>
+}
