@@ -39,7 +39,17 @@
 
 .top .paste { margin-left: auto; border: 0; background: var(--road-line); color: var(--asphalt); font-weight: 600; }
 .top .paste:hover { filter: brightness(1.08); }
-.top > :focus-visible { outline-color: #fff; }
+.top > :focus-visible, .top [role="tab"]:focus-visible { outline-color: #fff; }
+
+.top [role="tablist"] { border: 0; box-shadow: none; }
+.top [role="tab"] { color: #b9c2cf; }
+.top [role="tab"]:is(:hover, [aria-selected="true"]) { color: #fff; }
+.top [role="tab"][aria-selected="true"] { border-color: var(--road-line); }
+main > [role="tabpanel"] { height: 100%; margin: 0; padding: 0; overflow-y: auto; }
+
+.screen { display: grid; grid-template-columns: minmax(0, 1fr); gap: 1rem; max-width: 88rem; margin: auto; padding: 1.5rem 1rem; }
+.screen > header { display: flex; flex-wrap: wrap; gap: 0.5rem; align-items: center; }
+.screen > header hgroup { flex: 1 1 20rem; margin: 0; }
 
 dialog.roomy { width: min(48rem, 94vw); max-width: none; }
 textarea.typed { min-height: 16rem; max-height: 55dvh; font: 0.8rem/1.6 var(--font-typed); }

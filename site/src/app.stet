@@ -2,8 +2,11 @@
 import icons { Icon }
 import page
 import site
+import widgets/tabs
 import widgets/toasts
 import widgets/tooltips
+import ./state
+import ./views/dispatch { Dispatch }
 import ./views/inbox { Inbox }
 import ./views/intake
 
@@ -18,9 +21,25 @@ view Page() {
   >
     <header class="top">
       <h1><Icon name={icons.truck}/>"Load Emails to Stops"</h1>
+      <tabs.Tabs
+        id="screens"
+        aria-label="Screens"
+        items={state.Screen.all}
+        selected={state.screen}
+        on.select={state.show(value)}
+      >
+        view label(screen) { {screen.title} }
+      </tabs.Tabs>
       <intake.PasteButton/>
     </header>
-    <main><Inbox/></main>
+    <main>
+      <tabs.Panel id="screens">
+        match state.screen {
+          :inbox => <Inbox/>
+          :dispatch => <Dispatch/>
+        }
+      </tabs.Panel>
+    </main>
     <tooltips.Tooltips/>
     <toasts.ToastList/>
   </div>

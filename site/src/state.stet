@@ -14,13 +14,21 @@ pub live requests = @slot.value.requests
 pub live layouts = @slot.value.layouts
 pub live trailers = @slot.value.trailers
 
+pub table Screen | title: Str {
+  inbox          | "Inbox"
+  dispatch       | "Dispatch rows"
+}
+
+pub var screen = Screen.inbox
 var open_id: Int? = none
 
 // It's the newest, until another is opened.
 pub live current: Request? =
   @requests.first_where(request => @open_id == request.id) else @requests.last()
 
-pub fn open(id: Int) { @open_id = id }
+pub fn show(next: Screen) { @screen = next }
+
+pub fn open(id: Int) { (@screen, @open_id) = (:inbox, id) }
 
 pub fn revise(id: Int, revision: Revision) { @slot.change(saved => saved.revise(id, revision)) }
 

@@ -1,0 +1,59 @@
+import csv
+import test_tabs { BrowserTab, css, open_tab }
+import ../samples/samples
+import ../steps { go_to, open_load }
+
+with test_tabs
+
+fn release(tab: BrowserTab) {
+  tab.click("Release")
+  tab.click("Close")
+}
+
+test "only released loads have rows, and each row leads back to its email" {
+  tab = open_load(1003)
+  tab.click("Dispatch rows")
+  expect tab.is_disabled("Download CSV")
+  tab.click("Inbox")
+  tab.type("Trailer", "48′ flatbed")
+  release(tab)
+  go_to(tab, 1007)
+  tab.click("Dispatch rows")
+  rows = tab.texts(css("tbody tr"))
+  expect rows.size == 4
+  expect rows[2]
+    == "L-1003 3 Delivery Maple Press, 55 Pine St, Burlington, VT 2027-01-13 08:00 2027-01-13 10:00 5 11,574 15 34,723"
+  tab.click(css("tbody tr:first-child button"))
+  expect tab.is_visible("L-1003 · luc@nordlac.example")
+}
+
+test "a search exports the whole of each load that it finds" {
+  tab = open_load(1007)
+  release(tab)
+  go_to(tab, 1005)
+  release(tab)
+  tab.click("Dispatch rows")
+  tab.type(css("input[type=search]"), "Portland")
+  test_tabs.wait(1s)
+  tab.click("Copy rows")
+  cells = clipboard_text.read(tab.copied() else "")
+  expect cells.map(row => row[..13].join("|")) == [
+    "load|stop|type|address|opens|closes|pallets|weight_lb|pallets_aboard|weight_aboard_lb|trailer|sender|subject",
+    "L-1005|1|Pickup|Valley Crest Packing, 410 Orchard Rd, Fresno, CA 93706|2027-01-11 08:00|2027-01-11 12:00|18|30600|18|30600|53′ van|marisol@valleycrest.example|RE: Tender 88190, lemons",
+    "L-1005|2|Delivery|Rose City Produce, 61 Marine Dr, Portland, OR 97217|2027-01-13 00:00|2027-01-13 10:00|18|30600|0|0|53′ van|marisol@valleycrest.example|RE: Tender 88190, lemons",
+  ]
+}
+
+data Exported { address: Text, source: Text }
+Exported is csv.Csv
+
+test "the file cites its sources, and can't smuggle in a formula" {
+  tab = open_tab("/")
+  tab.paste(css("h1"), samples.valley_reply.replace("Rose City", "=Rose City"))
+  release(tab)
+  tab.click("Dispatch rows")
+  tab.click("Download CSV")
+  rows = csv.decode<Exported>(tab.downloads()[0].body.utf8_lossy(), ',')
+  expect rows.size == 2 and rows[1].address.starts_with("'=Rose")
+  expect rows[1].source.ends_with("Line 16, Pallets: “18”; Line 17, Weight: “30,600 lbs”")
+}
