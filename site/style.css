@@ -51,6 +51,8 @@ main > [role="tabpanel"] { height: 100%; margin: 0; padding: 0; overflow-y: auto
 .screen > header { display: flex; flex-wrap: wrap; gap: 0.5rem; align-items: center; }
 .screen > header hgroup { flex: 1 1 20rem; margin: 0; }
 
+.cards { display: grid; grid-template-columns: repeat(auto-fill, minmax(min(23rem, 100%), 1fr)); gap: 1rem; }
+
 dialog.roomy { width: min(48rem, 94vw); max-width: none; }
 textarea.typed { min-height: 16rem; max-height: 55dvh; font: 0.8rem/1.6 var(--font-typed); }
 

@@ -2,13 +2,16 @@
 import icons { Icon }
 import page
 import site
+import widgets/dialog
 import widgets/tabs
 import widgets/toasts
 import widgets/tooltips
 import ./state
 import ./views/dispatch { Dispatch }
+import ./views/fleet { Fleet }
 import ./views/inbox { Inbox }
 import ./views/intake
+import ./views/library { Library }
 
 const config = site.Config { base: "./" }
 
@@ -37,10 +40,13 @@ view Page() {
         match state.screen {
           :inbox => <Inbox/>
           :dispatch => <Dispatch/>
+          :library => <Library/>
+          :fleet => <Fleet/>
         }
       </tabs.Panel>
     </main>
     <tooltips.Tooltips/>
     <toasts.ToastList/>
+    <dialog.ConfirmDialog/>
   </div>
 }

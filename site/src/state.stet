@@ -3,8 +3,8 @@ import locale
 import storage
 import widgets/toasts
 import ./rules/desk { Intake, Request, Revision }
-import ./rules/layouts { Layout }
-import ./rules/loads { Load }
+import ./rules/layouts { Layout, Wording }
+import ./rules/loads { Load, Trailer }
 import ./rules/reviews
 import ./samples/samples
 
@@ -17,6 +17,8 @@ pub live trailers = @slot.value.trailers
 pub table Screen | title: Str {
   inbox          | "Inbox"
   dispatch       | "Dispatch rows"
+  library        | "Layouts"
+  fleet          | "Trailers"
 }
 
 pub var screen = Screen.inbox
@@ -60,3 +62,36 @@ pub fn release(id: Int, seen: Load) -> Bool {
 }
 
 pub fn recall(id: Int) { @slot.change(saved => reviews.recall(edit saved, id)) }
+
+pub fn remove_layout(id: Int) {
+  @slot.change(saved => saved.layouts.retain(layout => layout.id != id))
+}
+
+pub fn forget_wording(layout_id: Int, wording: Wording) {
+  @slot.change(
+    saved => for edit layout in saved.layouts {
+      if layout.id == layout_id { layout.wordings.retain(other => other != wording) }
+    }
+  )
+}
+
+pub fn add_trailer() {
+  @slot.change(saved => {
+    saved.trailers.push(Trailer { ..saved.trailers[0], id: saved.next_id, name: "New trailer" })
+    saved.next_id += 1
+  })
+}
+
+pub fn update_trailer(changed: Trailer) {
+  @slot.change(
+    saved => for edit trailer in saved.trailers {
+      if trailer.id == changed.id { trailer = changed }
+    }
+  )
+}
+
+pub fn remove_trailer(id: Int) {
+  @slot.change(saved => if saved.trailers.size > 1 {
+    saved.trailers.retain(trailer => trailer.id != id)
+  })
+}
