@@ -44,17 +44,24 @@
 .top [role="tablist"] { border: 0; box-shadow: none; }
 .top [role="tab"] { color: #b9c2cf; }
 .top [role="tab"]:is(:hover, [aria-selected="true"]) { color: #fff; }
-.top [role="tab"][aria-selected="true"] { border-color: var(--road-line); }
+.top [role="tab"][aria-selected="true"] { --foreground: var(--road-line); }
 main > [role="tabpanel"] { height: 100%; margin: 0; padding: 0; overflow-y: auto; }
 
 .screen { display: grid; grid-template-columns: minmax(0, 1fr); gap: 1rem; max-width: 88rem; margin: auto; padding: 1.5rem 1rem; }
 .screen > header { display: flex; flex-wrap: wrap; gap: 0.5rem; align-items: center; }
+.screen > header h2 { font-size: 1.35rem; }
 .screen > header hgroup { flex: 1 1 20rem; margin: 0; }
 
 .cards { display: grid; grid-template-columns: repeat(auto-fill, minmax(min(23rem, 100%), 1fr)); gap: 1rem; }
 
 dialog.roomy { width: min(48rem, 94vw); max-width: none; }
 textarea.typed { min-height: 16rem; max-height: 55dvh; font: 0.8rem/1.6 var(--font-typed); }
+
+@media (max-width: 760px) {
+  .top { column-gap: 0.5rem; padding: 0.6rem 0.75rem 0; }
+  .top h1 { font-size: 0.95rem; }
+  .top [role="tablist"] { flex-basis: 100%; order: 1; }
+}
 
 @media screen and (min-width: 1101px) {
   .app { display: grid; grid-template-rows: auto minmax(0, 1fr); height: 100dvh; }

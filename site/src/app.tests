@@ -96,3 +96,13 @@ test "marking an email leaves its text as it was" {
   expect tab.texts(css(".line")).filter(line => not line.is_empty())
     == samples.prairie.lines().filter(line => not line.is_empty()).map(line => Text(line))
 }
+
+test "every screen fits a phone" {
+  tab = open_load(1003)
+  tab.resize(390, 800)
+  for screen in ["Inbox", "Dispatch rows", "Layouts", "Trailers"] {
+    tab.click(screen)
+    expect not tab.overflows_horizontally(css("html"))
+    expect not tab.overflows_horizontally(css("[role=tabpanel]"))
+  }
+}

@@ -1,3 +1,4 @@
+.stops-first { display: flex; flex-direction: column-reverse; }
 .email { background: var(--card); }
 
 .stops {

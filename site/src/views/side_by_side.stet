@@ -15,9 +15,9 @@ task follow_width {
   }
 }
 
-pub view SideBySide(email: view(), stops: view()) {
+pub view SideBySide(email: view(), stops: view(), stops_first: Bool = false) {
   if @is_narrow {
-    <div>
+    <div class.stops-first={stops_first}>
       <section class="email" aria-label="Email">email()</section>
       <section class="stops" aria-label="Stops">stops()</section>
     </div>

@@ -18,6 +18,7 @@
 h3 { margin: 0; color: var(--tone); font-size: 1rem; }
 p { margin: 0; font-size: 0.875rem; }
 .row { --gap: 0.5rem; }
+.row > :global(button:not(.primary, .ghost)) { border: 1px solid var(--border); background: var(--card); }
 .row:empty { display: none; }
 
 .caution { display: flex; gap: 0.5rem; align-items: center; padding: 0 0.25rem; font-size: 0.875rem; }

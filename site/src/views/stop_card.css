@@ -22,7 +22,7 @@
 }
 
 [data-kind="pickup"] .sequence { background: var(--foreground); color: var(--card); }
-.facts { display: grid; flex: 1 1 12rem; gap: 0.2rem; justify-items: start; align-content: start; }
+.facts { display: grid; flex: 1 1 10.5rem; gap: 0.2rem; justify-items: start; align-content: start; }
 .when, .freight { display: flex; flex-wrap: wrap; gap: 0.2rem 0.35rem; align-items: baseline; }
 .kind { padding-left: 0.35rem; font-size: 0.72rem; letter-spacing: 0.06em; text-transform: uppercase; }
 

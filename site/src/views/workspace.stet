@@ -63,7 +63,7 @@ pub view Workspace(request: Request) {
         on.cancel={end_lesson()}
       />
     } else {
-      <SideBySide>
+      <SideBySide stops_first={true}>
         view email() {
           <Corrections request={request}/>
           <TracedLetter
