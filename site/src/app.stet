@@ -15,6 +15,16 @@ import ./views/library { Library }
 
 const config = site.Config { base: "./" }
 
+task report_unreadable {
+  run while state.is_unreadable
+
+  toasts.show(
+    "What this browser had saved couldn't be read, so these are the samples.",
+    kind: :error,
+    duration: 0s,
+  )
+}
+
 view Page() {
   <div
     class="app"

@@ -13,6 +13,7 @@ live slot = storage.slot("desk", samples.first_desk(), area: :unsent)
 pub live requests = @slot.value.requests
 pub live layouts = @slot.value.layouts
 pub live trailers = @slot.value.trailers
+pub live is_unreadable = @slot.is_unreadable
 
 pub table Screen | title: Str {
   inbox          | "Inbox"

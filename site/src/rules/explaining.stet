@@ -19,6 +19,7 @@ pub fn summary(load: Load) -> Text {
 
 pub fn why_held(review: Review) -> Text? {
   match review.verdict {
+    :untaught if review.email.own.all(line => line.is_blank()) => why_refused(review, :no_stops)
     :untaught => "No saved layout fits. Highlight one stop, and the page finds the others."
     :incomplete => why_incomplete(review.reading)
     :refused(refusal) => why_refused(review, refusal)
@@ -67,8 +68,7 @@ pub fn count_pallets(count: Int) -> Text { count.with_noun("pallet", "pallets") 
 fn why_refused(review: Review, refusal: Refusal) -> Text {
   route = review.reading.route() else panic("only a whole route is checked")
   match refusal {
-    :no_stops if review.email.first_quoted() is not none =>
-      "This email has no stops of its own. Quoted and forwarded messages aren't read."
+    :no_stops if review.email.first_quoted() is not none => "This email has no stops of its own. To read a forwarded message, paste it by itself, starting at its From line."
     :no_stops => "No stops were found in this email."
     :after_stop(at, fault) => describe_fault(route, at, fault, review.trailer)
     :undelivered(left) => {
@@ -102,8 +102,14 @@ pub fn time_clash(route: [Stop]) -> (Int, Int)? {
 
 // These don't hold a load, since each can have an innocent cause.
 pub fn cautions(review: Review) -> List<Text> {
-  route = review.reading.route() else return []
   var notes = List<Text>()
+  if review.email.sender() is none
+      and review.layout is some(layout)
+      and layout.company is not none {
+    notes.push("There's no From line, so check that this is from {layout.name}.")
+  }
+
+  route = review.reading.route() else return notes
   if time_clash(route) is some((earlier, later)) {
     notes.push("Stop {later + 1} closes before stop {earlier + 1} opens.")
   }

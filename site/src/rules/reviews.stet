@@ -110,3 +110,9 @@ fn thread(request: Request) -> (Text, Text)? {
   words = subject.words().list().filter(word => word is not "re:" | "fw:" | "fwd:")
   ((try email.sender()).company(), words.join(" "))
 }
+
+// The first trailer on which a refused load would pass.
+pub fn Review.trailer_that_fits(self, trailers: [Trailer]) -> Trailer? {
+  if @verdict is not :refused(_) { return none }
+  trailers.first_where(trailer => judge(@reading, trailer) is :ready(_))
+}

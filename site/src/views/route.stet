@@ -107,6 +107,14 @@ view NextSteps(request: Request, review: Review, on.teach: Layout?, on.correct) 
       "Put in time order"
     </button>
   }
+  if review.trailer_that_fits(state.trailers) is some(trailer) {
+    <button on.click={state.revise(request.id, :trailer(trailer.id))}>
+      "Use the {trailer.name}"
+    </button>
+  }
+  if review.verdict == :incomplete and review.email.sender() is none {
+    <button on.click={on.teach(none)}>"It's another shipper"</button>
+  }
   if review.verdict is :incomplete | :refused(_) {
     <button on.click={on.correct()}>"Correct the text"</button>
   }

@@ -79,3 +79,34 @@ test "a reply to a released load is pointed out" {
   tab.paste(css("h1"), samples.valley_run.replace("Subject: ", "Subject: RE: "))
   expect tab.is_visible("L-1007 has the same sender and subject, and is already released.")
 }
+
+test "a trailer is offered only if the load would pass on it" {
+  tab = open_load(1002)
+  expect tab.count("Use the 48′ flatbed") == 0
+  steps.go_to(tab, 1003)
+  tab.click("Use the 48′ flatbed")
+  expect tab.is_visible("Ready to release")
+}
+
+test "a match by labels alone is pointed out" {
+  tab = open_load(1007)
+  tab.paste(css("h1"), samples.valley_renamed.cut_text("\n\n").1 else "")
+  expect tab.is_visible("There's no From line, so check that this is from Valley Crest.")
+  tab.click("It's another shipper")
+  expect tab.value("Layout name") == ""
+}
+
+test "a forward says how its message can be read" {
+  tab = open_load(1007)
+  tab.paste(css("h1"), "From: boss@us.example\n\n{samples.prairie}")
+  expect banner(tab).ends_with("paste it by itself, starting at its From line.")
+}
+
+test "a released load that's been tampered with isn't shown" {
+  tab = open_load(1007)
+  tab.click("Release")
+  saved = tab.stored(:unsent, "desk") else panic("it was saved")
+  tab.store(:unsent, "desk", saved.replace(`"pallets":14`, `"pallets":13`))
+  tab.reload()
+  expect tab.has_text(css(".toast"), "couldn't be read") and tab.is_visible("Ready to release")
+}
