@@ -64,3 +64,8 @@ test "a cell isn't read if its column is renamed, or its row doesn't line up" {
   expect outline("Type | Address | Pallets | Weight\nDrop | B | 900", place: :column)
     == ["delivery: "]
 }
+
+test "an address runs on to its ZIP code, and no further" {
+  text = "Drop\nAddress: Acme, Inc.\n12 Main St\nReno NV 89502\nPO 88213"
+  expect outline(text) == ["delivery: Acme, Inc./12 Main St/Reno NV 89502"]
+}

@@ -22,6 +22,10 @@ fn number_of(names: [Text], word: Str) -> Int? {
 
 pub fn weekday_named(word: Str) -> Int? { number_of(weekdays, word) }
 
+pub fn may_start_date(token: Token) -> Bool {
+  token.shape == :number or number_of(months + weekdays, token.text) is not none
+}
+
 // Reads the date at the start of `rest`, and also returns how many tokens it took.
 pub fn Calendar.read_date(self, rest: [Token]) -> (Date, Int)? {
   written = try (@in_numbers(rest) else with_month_name(rest))

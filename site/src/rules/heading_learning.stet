@@ -3,6 +3,7 @@ import ./blocks
 import ./emails { Email }
 import ./headings
 import ./layouts { Heading, Label }
+import ./phrases
 import ./scanning
 import ./stops { Kind }
 import ./tables
@@ -30,23 +31,47 @@ fn usual_headings() -> List<Heading> {
   })
 }
 
-const usual = usual_headings()
+const usual = usual_headings().map(heading => (phrases.words_of(heading.text), heading))
 
-pub fn is_usual(line: [Token]) -> Bool { headings.find_opening(line, 0, usual, false) is not none }
+// Those whose words are all on this line, which spares trying hundreds on each.
+fn usual_on(line: [Token]) -> List<Heading> {
+  present = Set.of(line.map(token => token.text))
+  usual.filter(one => one.0.all(word => present.has(word))).map(one => one.1)
+}
 
-// The usual words for a pickup or a delivery that begin this email's lines, in order.
+pub fn is_usual(line: [Token]) -> Bool {
+  headings.find_opening(line, 0, usual_on(line), false) is not none
+}
+
+// A heading that stands by itself is likelier than one that's a label too, such as "Shipper:".
+// The least likely is a label that only starts with a usual word, such as "Pickup address:".
+type Rank = alone | label | longer_label
+
+// The headings that this email may have, with the likeliest first.
 fn candidates(email: Email, known: [Heading]) -> List<Heading> {
   lines = email.own.map(line => tokens.tokenize(line))
   headers = tables.find_headers(lines)
-  var found = List<Heading>()
+  var found = List<(Rank, Heading)>()
   for number, line in lines {
     is_row = headers[number] is not none
     if headings.find_opening(line, number, known, is_row) is not none { continue }
-    opening = headings.find_opening(line, number, usual, is_row) else continue
-    if not found.has(opening.heading) { found.push(opening.heading) }
+    found.push(candidate_on(email.own[number], line, is_row) else continue)
   }
 
-  found
+  layouts.distinct(found.sorted_by(one => Int(one.0)).map(one => one.1))
+}
+
+fn candidate_on(text: Str, line: [Token], is_row: Bool) -> (Rank, Heading)? {
+  (label, value) = text.cut(':')
+  if headings.find_opening(line, 0, usual_on(line), is_row) is some(opening) {
+    is_label = value is not none and opening.at.end == label.size
+    return (if is_label { :label } else { :alone }, opening.heading)
+  }
+
+  words = phrases.as_written(label)
+  start = try usual_on(line)
+    .first_where(heading => words.lower_ascii().starts_with("{heading.text.lower_ascii()} "))
+  if value is none { none } else { (:longer_label, Heading { kind: start.kind, text: words }) }
 }
 
 // Returns `known`, and the usual words that this email needs as well. Not all of those begin a

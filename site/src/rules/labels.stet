@@ -63,7 +63,8 @@ fn Sought.find_at(self, line: [Token], start: Int) -> Found? {
 
   end = try match_words(line, start, @words)
   if @label.place != :inline and not starts_phrase(line, start) { return none }
-  bare_start = past_leader(line, end)
+  bare_start =
+    past_leader(line, if @label.field == :address { past_stop_number(line, end) } else { end })
   value_start = try match @label.place {
     :colon => past_colon(line, end)
     :inline => some(past_colon(line, end) else bare_start)
@@ -73,6 +74,13 @@ fn Sought.find_at(self, line: [Token], start: Int) -> Found? {
   }
 
   Found { label: @label, start, end, value_start }
+}
+
+// The 2 in "Pickup 2 - Acme" isn't part of the address.
+fn past_stop_number(line: [Token], from: Int) -> Int {
+  at = if text_at(line, from) == "#" { from + 1 } else { from }
+  has_dash = line.get(at + 1) is some(next) and next.is_dash() and next.gap > 0
+  if has_dash and text_at(line, at).to_int() is some(0..=99) { at + 1 } else { from }
 }
 
 // Where the number before `end` starts. It takes in all of "10 to 12" or "2 x 500", so that those

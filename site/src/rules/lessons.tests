@@ -112,3 +112,8 @@ test "a sender's habits are guessed from what's likely" {
   expect layout.habits == Habits { is_day_first: true, has_decimal_comma: true }
   expect teach(plain, usual_marks).habits == Habits {}
 }
+
+test "a shipper's name at the top isn't taken for the first stop's heading" {
+  layout = teach("Shipper: Acme\n\n{plain}", usual_marks)
+  expect route("Shipper: Acme\n\n{plain}\n\n{plain}", layout) == two_stops + two_stops
+}

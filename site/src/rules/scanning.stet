@@ -67,19 +67,19 @@ fn lines_below(lines: [Line], number: Int, wrapping: [Field]) -> List<Span> {
   hit = lines[number].hits.last() else return []
   if hit.label.place is :column | :trailing { return [] }
 
-  var spans = List<Span>()
-  for below in number + 1..lines.size {
-    line = lines[below]
-    if line.opening is not none or not line.hits.is_empty() or not is_plain(line.tokens) { break }
-    carries_on = (hit.value.is_empty() and spans.is_empty())
-      or wrapping.has(hit.label.field)
-      or (hit.label.field == :address and goes_on_with_address(lines[number..=below]))
-    if not carries_on { break }
-    first = line.tokens.find_where(token => token.text != "\t") else break
-    spans.push(span_of(line.tokens, below, first, line.tokens.size))
-  }
+  free = free_lines(lines[number + 1..])
+  var count = if hit.value.is_empty() { min(free.size, 1) } else { 0 }
+  if wrapping.has(hit.label.field) { count = free.size }
+  if hit.label.field == :address { count = address_lines(lines[number].tokens, free, count) }
+  List.filled_by(count, at => span_of(free[at], number + 1 + at, 0, free[at].size))
+}
 
-  spans
+// The lines before the next heading, label or blank line.
+fn free_lines(rest: [Line]) -> List<List<Token>> {
+  end = rest.find_where(
+    line => line.opening is not none or not line.hits.is_empty() or not is_plain(line.tokens)
+  )
+  rest[..end else rest.size].map(line => line.tokens)
 }
 
 // Whether a line has something to say, and no label of its own.
@@ -88,12 +88,22 @@ pub fn is_plain(line: [Token]) -> Bool {
   line[first].text == "attn" or not phrases.starts_any_label(line, first)
 }
 
-// A sender whose addresses fit on one line may still have a long one wrapped.
-fn goes_on_with_address(so_far: [Line]) -> Bool {
-  (previous, line) = (so_far[so_far.size - 2].tokens, so_far[so_far.size - 1].tokens)
-  ends_in_zip(line) or previous.last()?.text == "," or line[0].start > so_far[0].tokens[0].start
+// An address ends at its ZIP code, whatever is usual for its sender. One with no ZIP code also
+// goes on after a comma, and over indented lines.
+fn address_lines(labelled: [Token], free: [List<Token>], usual: Int) -> Int {
+  if ends_in_zip(labelled) { return 0 }
+  if free.find_where(line => ends_in_zip(line)) is some(last) { return last + 1 }
+  for at in usual..free.size {
+    ending = if at == 0 { labelled.last()?.text } else { free[at - 1].last()?.text }
+    if ending != "," and free[at][0].start <= labelled[0].start { return at }
+  }
+
+  free.size
 }
 
+// It has to follow a state's two letters, so that "PO Box 12345" doesn't end an address.
 pub fn ends_in_zip(line: [Token]) -> Bool {
-  line.last() is some(last) and last.shape == :number and last.text.size == 5
+  zip = tokens.text_at(line, line.size - 1)
+  state = tokens.text_at(line, line.size - 2)
+  zip.size == 5 and zip.to_int() is not none and state.size == 2 and state != "po"
 }

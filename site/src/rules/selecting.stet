@@ -1,4 +1,5 @@
 // What a drag or a click over an email's words highlights.
+import ./dates
 import ./emails { Email }
 import ./heading_learning
 import ./label_learning { last_label_word, names_unit }
@@ -78,18 +79,33 @@ fn stretch_around(line: [Token], number: Int, at: Int, field: Field) -> Span {
   in_sentence = if value_start is none { some(field) } else { none }
   var start = at, end = at + 1
   while start > (value_start else 0)
-      and not follows_dots(line, start)
+      and not is_set_apart(line, start)
       and not is_edge(line[start - 1], in_sentence) {
     start -= 1
   }
 
-  while end < line.size and not is_edge(line[end], in_sentence) { end += 1 }
+  while end < line.size and not is_set_apart(line, end) and not is_edge(line[end], in_sentence) {
+    end += 1
+  }
+
+  // With no colon to go by, any words before a date are its label.
+  while in_sentence == :window and start < at and not dates.may_start_date(line[start]) {
+    start += 1
+  }
+
   span_of(line, number, start, end)
 }
 
+fn is_set_apart(line: [Token], at: Int) -> Bool {
+  follows_dots(line, at)
+    or line[at].gap > 2
+    or (line[at].gap == 2 and phrases.starts_any_label(line, at))
+}
+
 fn is_edge(token: Token, in_sentence: Field?) -> Bool {
+  links_address = phrases.is_preposition(token.text) or (token.is_dash() and token.gap > 0)
   phrases.is_separator(token.text)
-    or (in_sentence == :address and phrases.is_preposition(token.text))
+    or (in_sentence == :address and links_address)
     or (in_sentence == :window and token.text == "on")
 }
 
@@ -128,7 +144,20 @@ fn address_around(lines: [List<Token>], number: Int, at: Int) -> List<Span> {
 }
 
 fn is_loose(line: [Token]) -> Bool {
-  scanning.is_plain(line) and not heading_learning.is_usual(line)
+  scanning.is_plain(line) and not heading_learning.is_usual(line) and not has_other_value(line)
+}
+
+// Whether it has a date, a time or an amount, or is a row of a form.
+fn has_other_value(line: [Token]) -> Bool {
+  for at in 1..line.size {
+    text = line[at].text
+    marks_number = text is "/" | ":" or names_unit(:pallets, text) or names_unit(:weight, text)
+    if (line[at - 1].shape == :number and marks_number) or text == "\t" or is_set_apart(line, at) {
+      return true
+    }
+  }
+
+  false
 }
 
 fn ends_in_value(line: [Token]) -> Bool {
