@@ -106,3 +106,8 @@ test "every screen fits a phone" {
     expect not tab.overflows_horizontally(css("[role=tabpanel]"))
   }
 }
+
+test "clicking and typing at random breaks nothing" {
+  set_time_limit(120s)
+  open_tab("/").run_random_steps(60)
+}

@@ -18,7 +18,10 @@ import ./stop_card { StopCard }
 
 pub view Classroom(request: Request, edit lesson: Lesson, on.save: Layout, on.cancel) {
   live message = Email(request.text)
-  live layout = @lesson.layout(@message, request.received)
+
+  // The name is left out, so that typing it doesn't learn everything again at each key.
+  live unnamed = Lesson { ..@lesson, name: "" }
+  live layout = @unnamed.layout(@message, request.received)
   live preview = reviews.review(
     Request { ..request, layout_id: @layout.id, order: [] },
     [@layout],
@@ -101,7 +104,7 @@ pub view Classroom(request: Request, edit lesson: Lesson, on.save: Layout, on.ca
         email={@message}
         habits={@layout.habits}
         is_usable={teaching.is_usable(@layout, @preview.reading)}
-        on.save={on.save(@layout)}
+        on.save={on.save(@lesson.layout(@message, request.received))}
         on.cancel={on.cancel()}
       />
       for at, draft in @preview.reading.drafts key at {

@@ -84,3 +84,14 @@ test "a weight with no unit is held until its unit is chosen" {
   tab.type("Weights with no unit", "are kilograms")
   expect facts(tab, :weight) == ["2,205 lb", "2,205 lb"]
 }
+
+test "an email of nearly the largest size can be taught" {
+  set_time_limit(120s)
+  tab = open_load(1007)
+  terms = "\nThe carrier agrees to all of the terms that are set out in the contract of carriage."
+  tab.paste(css("h1"), samples.harbor_first + terms.repeat(1150))
+  tab.click("Teach this layout")
+  tab.click(word(8, "Wharf"))
+  tab.type("Layout name", "Harbor")
+  expect facts(tab, :address)[0] == "Harbor Tile Works, 77 Wharf Ave, Savannah, GA 31408"
+}

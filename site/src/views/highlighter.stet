@@ -6,6 +6,9 @@ import ../rules/stops { Span }
 import ../rules/tracing { Stroke }
 import ./letter { Letter }
 
+// Each word is an element, and pages of terms and conditions would make a drag lag.
+const most_words_drawn = 800
+
 // `on.pick` has the first and the last word, which are the same for a click.
 pub view Highlighter(
   email: Email,
@@ -70,7 +73,7 @@ pub view Highlighter(
       drop_selection()
     }
   >
-    <Letter email={email}>
+    <Letter email={email} is_lazy={@words.size > most_words_drawn}>
       view own_line(number) {
         for at, word in @lines[number] key at {
           // The space before a word is painted only if it's inside a highlight.

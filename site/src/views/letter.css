@@ -3,6 +3,7 @@
 .line {
   position: relative;
   min-height: 1lh;
+  scroll-margin: 9rem 0 4rem;
   padding-left: 3rem;
   white-space: pre-wrap;
   overflow-wrap: anywhere;
@@ -32,7 +33,6 @@
   font: 600 0.75rem var(--font-sans);
 }
 
-.line { scroll-margin: 4rem; }
 mark { padding: 0.1rem 0; border-radius: 3px; background: var(--wash); color: inherit; }
 b { color: var(--ink); }
 b[data-pen="pickup"], b[data-pen="delivery"] { color: inherit; }

@@ -2,20 +2,32 @@
 import ../rules/emails { Email }
 import ../rules/tracing { Piece, Stroke, Trace }
 
-// `own_line` draws a line of the email's own words, given its number.
-pub view Letter(email: Email, own_line: view(Int)) {
+// `own_line` draws a line of the email's own words, given its number. If it `is_lazy`, only the
+// lines near the screen are drawn.
+pub view Letter(email: Email, own_line: view(Int), is_lazy: Bool = false) {
   live fold = email.first_quoted()
 
   <div class="letter">
-    for number, text in email.lines key number {
-      zone = email.zone(number)
-      if @fold == number {
-        <p class="fold">"Quoted from an older message, and never read"</p>
+    if is_lazy {
+      for number in 0..email.lines.size row_height 23 {
+        <Line email={email} number={number} is_fold={@fold == number}>own_line(number)</Line>
       }
-      <div class="line" id="line-{number}" data-zone={zone} data-number={number + 1}>
-        if zone == :own { own_line(number) } else { {text} }
-      </div>
+    } else {
+      for number in 0..email.lines.size {
+        <Line email={email} number={number} is_fold={@fold == number}>own_line(number)</Line>
+      }
     }
+  </div>
+}
+
+view Line(email: Email, number: Int, is_fold: Bool, children: view()) {
+  zone = email.zone(number)
+
+  if is_fold {
+    <p class="fold">"Quoted from an older message, and never read"</p>
+  }
+  <div class="line" id="line-{number}" data-zone={zone} data-number={number + 1}>
+    if zone == :own { children() } else { {email.lines[number]} }
   </div>
 }
 
