@@ -101,6 +101,13 @@ fn read_block(email: Email, layout: Layout, calendar: Calendar, block: Block) ->
 
   claim result.heading == block.opening.at
 
+  // Nor does a stop have a value that can't be traced to some text.
+  claim if result.stop() is not none {
+    every field: Field {
+      any source in result.sources { source.field == field and source.value.size > 0 }
+    }
+  }
+
   unit = unit_in_label(block) else layout.habits.bare_unit
   has_comma = layout.habits.has_decimal_comma
   Draft {
@@ -129,6 +136,9 @@ fn parsed<T: Owned>(written: Value<Text>, parse: fn(Str) -> T?) -> Value<T> {
 
 fn field_text(email: Email, layout: Layout, block: Block, field: Field) -> Value<Text> {
   claim if result is :known(_) { has_labels(layout, block, field) }
+  claim if result is :known(_) {
+    any hit in block.hits { hit.label.field == field and hit.value.size > 0 }
+  }
 
   wordings = layout.wordings.filter(wording => wording.field == field)
   hits = block.hits.filter(hit => hit.label.field == field)

@@ -45,6 +45,8 @@ data Hour { minute: Minute, dial: Dial, is_bare_number: Bool }
 type Part = date(Date) | hour(Hour) | from | until
 
 pub fn read_window(text: Str, calendar: Calendar) -> TimeWindow? {
+  claim if result is some(window) { window.opens <= window.closes }
+
   parts = try read_parts(tokens.tokenize(text), calendar)
   match parts {
     [:date(date), :from, :hour(hour)] | [:from, :hour(hour), :date(date)] =>
