@@ -50,6 +50,11 @@ pub fn read_pallets(text: Str) -> Pallets? {
 pub fn read_weight(text: Str, implied: Unit?, has_decimal_comma: Bool) -> Grams? {
   (number, rest) = number_and_rest(text)
   unit = try if rest.is_empty() { implied } else { unit_named(rest) }
+
+  // "4.200 kg" is 4,200 in the other notation, and taking it for 4.2 would overload the truck.
+  decimals = number.cut(if has_decimal_comma { ',' } else { '.' }).1
+  if unit != :tonne and decimals?.size == 3 { return none }
+
   thousandths = try read_thousandths(number, has_decimal_comma)
   nanograms = try thousandths.checked_mul(unit.micrograms)
   Grams.of((nanograms / 500_000_000 + 1) / 2)

@@ -33,3 +33,9 @@ test "whole pounds come back as they were written" (count: u16) {
     expect in_pounds("{Int(count).with_commas()} lb") == Int(count)
   }
 }
+
+test "thousands in the other notation aren't taken for decimals" {
+  expect in_pounds("4.200 kg") is none
+  expect in_pounds("4,200 kg", has_decimal_comma: true) is none
+  expect in_pounds("4.200 t") == 9259
+}

@@ -52,3 +52,7 @@ test "an older header straight under the email's own is quoted" {
 test "an answer between quoted lines is kept" {
   expect own_text("> Pallets: 4\nPallets: 6\n  >> Ann wrote:\nThanks") == ["Pallets: 6", "Thanks"]
 }
+
+test "a sentence about an older message doesn't start one" {
+  expect own_text("Original message had the wrong count.\nPallets: 6").size == 2
+}

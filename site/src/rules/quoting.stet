@@ -15,7 +15,7 @@ const decoration = ascii_set(" \t-_=*:")
 fn announces_history(line: Str) -> Bool {
   lower = line.trim().lower_ascii()
   plain = lower.trim_chars(decoration)
-  banners.any(banner => plain.starts_with(banner))
+  banners.any(banner => plain == banner or (lower.starts_with("--") and plain.starts_with(banner)))
     or attributions.any(ending => lower.ends_with(ending))
     or (plain.starts_with("on ") and plain.ends_with(" wrote"))
     or (plain.starts_with("am ") and plain.contains(" schrieb "))
