@@ -66,3 +66,9 @@ textarea.typed { min-height: 16rem; max-height: 55dvh; font: 0.8rem/1.6 var(--fo
 @media screen and (min-width: 1101px) {
   .app { display: grid; grid-template-rows: auto minmax(0, 1fr); height: 100dvh; }
 }
+
+/* A driver's sheet prints without the email behind it, which may name the rate. */
+@media print {
+  .app:has(dialog) { height: 0; overflow: hidden; visibility: hidden; }
+  dialog { visibility: visible; print-color-adjust: exact; }
+}

@@ -8,7 +8,6 @@ import ../rules/loads { Load }
 import ../rules/reviews { Review }
 import ../rules/tracing { Trace }
 import ../state
-import ./driver_sheet { DriverSheet }
 import ./status { Caution, StatusBanner }
 import ./stop_card { StopCard }
 
@@ -18,6 +17,7 @@ pub view Route(
   edit traced: Trace?,
   on.teach: Layout?,
   on.correct,
+  on.sheet,
 ) {
   live order = review.reading.drafts.map(draft => draft.heading.line)
   live twin = reviews.released_twin(request, state.requests)?.number()
@@ -34,6 +34,7 @@ pub view Route(
       review={review}
       on.teach={on.teach(value)}
       on.correct={on.correct()}
+      on.sheet={on.sheet()}
     />
   </StatusBanner>
   for at, note in explaining.cautions(review) key at { <Caution>{note}</Caution> }
@@ -69,12 +70,11 @@ pub view Route(
   }
 }
 
-view NextSteps(request: Request, review: Review, on.teach: Layout?, on.correct) {
-  var is_sheet_open = false
-
+view NextSteps(request: Request, review: Review, on.teach: Layout?, on.correct, on.sheet) {
   fn release(load: Load) {
-    @is_sheet_open = state.release(request.id, load)
-    if not @is_sheet_open {
+    if state.release(request.id, load) {
+      on.sheet()
+    } else {
       toasts.show("This load has changed in another tab. Look again.", kind: :warning)
     }
   }
@@ -89,15 +89,7 @@ view NextSteps(request: Request, review: Review, on.teach: Layout?, on.correct) 
     :ready(load) => <button class="primary" on.click={release(load)}>"Release"</button>
     :released(load) => {
       <button class="ghost" on.click={state.recall(request.id)}>"Recall"</button>
-      <button class="primary" on.click={@is_sheet_open = true}>"Driver sheet"</button>
-      if @is_sheet_open {
-        <DriverSheet
-          number={request.number()}
-          email={review.email}
-          load={load}
-          on.close={@is_sheet_open = false}
-        />
-      }
+      <button class="primary" on.click={on.sheet()}>"Driver sheet"</button>
     }
   }
   if request.released is none

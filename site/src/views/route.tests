@@ -110,3 +110,12 @@ test "a released load that's been tampered with isn't shown" {
   tab.reload()
   expect tab.has_text(css(".toast"), "couldn't be read") and tab.is_visible("Ready to release")
 }
+
+test "the sheet is all that prints, and stays open as the page takes the paper's width" {
+  tab = open_load(1007)
+  tab.click("Release")
+  tab.resize(720, 960)
+  expect tab.is_visible(css(".letter"))
+  tab.set_printing(true)
+  expect tab.texts(css(".orders")).size == 5 and not tab.is_visible(css(".letter"))
+}

@@ -10,6 +10,7 @@ import ../rules/tracing { Trace }
 import ../state
 import ./classroom { Classroom }
 import ./correction { CorrectionDialog, Corrections }
+import ./driver_sheet { DriverSheet }
 import ./letter { TracedLetter }
 import ./route { Route }
 import ./side_by_side { SideBySide }
@@ -24,6 +25,7 @@ pub view Workspace(request: Request) {
 
   var traced: Trace? = none
   var is_correcting = false
+  var is_sheet_open = false
 
   fn begin_lesson(base: Layout?) {
     @lessons[request.text] =
@@ -74,6 +76,7 @@ pub view Workspace(request: Request) {
         }
         view stops() {
           <Route
+            on.sheet={@is_sheet_open = true}
             request={request}
             review={@review}
             traced={edit @traced}
@@ -85,6 +88,14 @@ pub view Workspace(request: Request) {
     }
     if @is_correcting and request.released is none {
       <CorrectionDialog request={request} on.close={@is_correcting = false}/>
+    }
+    if @is_sheet_open and request.released is some(load) {
+      <DriverSheet
+        number={request.number()}
+        email={@review.email}
+        load={load}
+        on.close={@is_sheet_open = false}
+      />
     }
   </article>
 }
