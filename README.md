@@ -1,12 +1,60 @@
 # Load Emails to Stops
 
-A web page, written in Stet. Its tests and `stet run` need Node 22.15 or later.
+A page for dispatchers that turns shippers' freight emails into ordered pickups and deliveries. It learns each sender's layout from a few highlights, and draws what's on the truck after every stop. It has no server, and keeps everything in the browser. It's written in Stet, whose pages are experimental.
 
-    stet run --watch    # serves it at http://127.0.0.1:8080, and shows each change that you save
-    stet test           # checks the code and runs its tests
+    stet run --watch    # serves it on port 8080, and needs Node 22.15 or later
+    stet test           # some of the tests need Chromium
+    stet prove
     stet release        # writes the site to site/dist
 
-- site/ is the page. There, src/app.stet is its code, src/app.tests has its tests, index.html has its title and style.css has its styles.
-- `stet new src server` adds a server, if you need one. `stet run --watch` then serves the app at http://127.0.0.1:8081, and the release is out/main.
-- package.stet limits what the page can access.
-- AGENTS.md has instructions for coding agents. `stet doc first page` prints the guide to the language and to pages.
+## Using it
+
+The first visit has seven made-up emails. L-1006 is a good one to teach.
+
+1. **Paste** an email anywhere on the page, or open a .eml file.
+2. **Teach** a new sender by clicking or dragging over one stop's address, time window, pallets and weight. The page learns the labels near them, and finds the other stops. It reads labelled lines, tables and one-line sentences.
+3. **Check** the stops. Point at a value to see the text that it came from. A held load says why, and you can teach a label, pick another trailer, reorder the stops or correct the text.
+4. **Release** the load to print or copy its driver's sheet. Its stops join **Dispatch rows**, which you can copy or download as CSV.
+
+## Open questions
+
+The brief leaves these open, and this is what the page does for now.
+
+- **Is a forwarded email an older message?** It's taken to be one. To read it, paste it by itself.
+- **Must weights balance, as pallets do?** Not exactly. Delivering over 50 lb more than is aboard holds a load. Weight that's left at the end only gets a warning.
+- **What sets the order of the stops?** The email does, until someone moves them. Windows that can't be met in that order get a warning, but don't hold the load.
+- **Which columns does the dispatch system want?** There's a row for each stop, with weights in pounds and a column that quotes each value's source.
+
+## The rules
+
+| It's proved that | This part is only tested |
+|-|-|
+| On a released load, the pallets delivered equal those picked up, and the count aboard is never negative. | Reading a count from its text |
+| After each stop, a released load is within its trailer's pallets, and its payload to the nearest pound. | Reading a weight, and converting its unit to grams |
+| The check accepts any route that has a stop, keeps those two rules, and never delivers over 50 lb more than is aboard. | The sentence that explains a hold |
+| A stop is only read if a layout's labels for all four values were found in its block, each value with some text as its source. A load is only ready if all of its stops were read. | Finding the labels, the text that goes with them, and where a block starts and ends |
+| No stop begins on a quoted line, which is one that starts with ">", or any from the start of an older message on. | Recognizing that start, such as "Original Message", "… wrote:" or a repeated header |
+| Reordering never drops or repeats a stop. | Which order results |
+| No time window that's read closes before it opens. | Reading dates and times |
+| If an email has a sender, the page never picks a layout that was saved for another company. | Working out the company from the From line |
+
+Learning a layout, saving, the sheets and rows, and all that the page draws are only tested. The page tests read back its figures and the truck's picture.
+
+## What else you'd notice
+
+- A value that's open to doubt holds the email: "10-12 pallets", "500 lbs each", "3 tons", a weekday that disagrees with its date, or a weight whose unit isn't in the text, the label or the layout. Every stop needs at least one pallet and a weight.
+- Times are the stop's own, and zones aren't converted. With no am or pm, 6 to 12 are daytime hours. A date with no year is the nearest to the email's.
+- Only labelled values are read. A remark such as "stop 2 is canceled" isn't, and an older message that's pasted with no mark or header can't be told from a new one. So read an email before you release it.
+- Colleagues share a layout by their domain, except at hosts such as Gmail. An email with no From line is matched by its labels.
+- A released load stays as it is until it's recalled or its email is deleted, whatever happens to its layout or trailer.
+- An email can be up to 100 KB, and the browser keeps about 5 MB in all. A .eml file needs a plain-text part.
+
+## The code
+
+site/src/rules has the rules, with no vars or views. An email goes through `emails`, `matching`, `scanning`, `blocks`, `reading` and `loads`, and `reviews` ties those together. Learning starts in `teaching`. site/src/state.stet saves the desk, and site/src/views draws it.
+
+It uses Stet's look, data_table, sortable, panes, diff_view, uploads, icons, dialog, toasts, tabs, menus and tooltips. These might have fitted, but were left:
+
+- **code_view** marks whole lines, and an email needs words that take colors and hear the pointer.
+- **combobox** is for finding by typing, and the lists of layouts and trailers are short enough for a select.
+- **shortcuts** is for page-wide commands, and the highlighter's keys apply only while it has the focus.
