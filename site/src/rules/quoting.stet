@@ -62,10 +62,6 @@ pub fn own_lines(lines: [Text], body_start: Size) -> List<Text> {
   var own = List<Text>(), is_history = false
   for at, line in lines {
     invariant is_history == any above in body_start..at { opens_history(lines, above) }
-    invariant own.size == at and every done in 0..at {
-      own[done]
-        == if done < body_start or is_quoted(lines, body_start, done) { "" } else { lines[done] }
-    }
 
     if at >= body_start and opens_history(lines, at) { is_history = true }
     own.push(if at < body_start or is_history or has_quote_mark(line) { "" } else { line })

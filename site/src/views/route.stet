@@ -87,7 +87,7 @@ view NextSteps(request: Request, review: Review, on.teach: Layout?, on.correct, 
     :refused(:no_stops) => <button on.click={on.teach(none)}>"Teach this layout"</button>
     :refused(_) => {}
     :ready(load) => <button class="primary" on.click={release(load)}>"Release"</button>
-    :released(load) => {
+    :released(_) => {
       <button class="ghost" on.click={state.recall(request.id)}>"Recall"</button>
       <button class="primary" on.click={on.sheet()}>"Driver sheet"</button>
     }
