@@ -1,5 +1,6 @@
 import ../samples/samples
 import ./explaining { cautions, why_held }
+import ./stops { Field }
 
 fn reviewed(text: Str, order: List<Int> = [], trailer_id: Int = 1) -> Review {
   saved = samples.first_desk()
@@ -55,4 +56,59 @@ test "a load is released only as it was seen, and then outlasts its layout" {
   expect release(edit saved, 1007, seen)
   expect not release(edit saved, 1007, seen)
   expect review(saved.requests[6], [], saved.trailers[2..]).verdict == :released(seen)
+}
+
+const tender_top = """
+  From: Marisol Vega <marisol@valleycrest.example>
+  Date: Fri, 8 Jan 2027 07:00:00 -0800
+  Subject: Tender 88300
+  """
+
+const tender_stops = """
+  PICKUP 1
+  Address: Acme, 15 Mill Rd, Fresno, CA 93706
+  Ready: 1/12 6-9am
+  Pallets: 10
+  Weight: 9,000 lbs
+
+  DELIVERY 1
+  Address: Bolt, 20 Bay St, Reno, NV 89502
+  Due: 1/14 6-9am
+  Pallets: 10
+  Weight: 9,000 lbs
+  """
+
+const tender_addresses: List<Text> = [
+  "Acme, 15 Mill Rd, Fresno, CA 93706",
+  "Bolt, 20 Bay St, Reno, NV 89502",
+]
+
+fn tender(body: Str) -> Review { reviewed("{tender_top}\n\n{body}") }
+
+// What each stop shows for a field. It's empty unless the load is ready.
+fn ready(found: Review, field: Field) -> List<Text> {
+  if found.verdict is not :ready(_) { return [] }
+  found.reading.drafts.map(draft => explaining.describe(draft, field))
+}
+
+test "a delivery doesn't get the address in the signature" {
+  signed =
+    "{tender_stops}\n\nThanks,\nValley Crest Packing\nAddress: 410 Orchard Rd, Fresno, CA 93706"
+  expect ready(tender(signed), :address) == tender_addresses
+  expect why_held(tender(signed.replace("Address: Bolt", "Ship to: Bolt")))
+    == "Stop 2: No “Address” label."
+}
+
+test "a delivery doesn't get the weight of the whole load" {
+  unweighed = tender_stops.trim_suffix("\nWeight: 9,000 lbs")
+  found = tender("{unweighed}\n\nLOAD TOTALS\nWeight: 9,000 lbs")
+  expect why_held(found) == "Stop 2: No “Weight” label."
+}
+
+test "a stop may have a blank line after each of its lines" {
+  found = tender(tender_stops.replace("93706", "93706\nPO: 4471").replace("\n", "\n\n"))
+  expect ready(found, :address) == tender_addresses and cautions(found).is_empty()
+  for field in Field.all {
+    expect ready(found, field) == ready(tender(tender_stops), field)
+  }
 }
