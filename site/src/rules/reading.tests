@@ -101,3 +101,39 @@ test "losing any one label or heading leaves no route" (
   lines[at] = Text(lines[at].cut(':').1 else "")
   expect read_text(lines.join("\n")).route() is none
 }
+
+// How something that isn't a stop may begin, under one.
+table Aside | opening: Str {
+  signature | "\nThanks,\nValley Crest Packing\n"
+  spaced    | "\n\nThanks,\n\nAnn\n\nPhone: 555\n\n"
+  ruled_off | "-- \nAnn\n"
+  job_title | "\nAnn Ruiz | Dispatch | Valley Crest\n"
+  one_line  | "\nValley Crest Packing | "
+  totals    | "\nLOAD TOTALS\n"
+  titled    | "\n*Load totals:*\n\n"
+  billing   | "\nBill to: Valley Crest\n"
+  after_po  | "\nPO: 4471\n\nRegards\n"
+}
+
+test "a stop has just its own labels, whatever is under it" (
+  plan: [Planned; 3],
+  aside: Aside,
+  is_spaced: Bool,
+) {
+  (short, lost) = (each(0..3), each(1..=5))
+  var text = ""
+  for at, stop in plan {
+    var lines = stop.lines()
+    below = if at == short { aside.opening + lines.remove(lost) } else { "" }
+    lines.insert(2, "PO: 4471")
+    text += "{lines.join(if is_spaced { "\n\n" } else { "\n" })}\n{below}\n"
+  }
+
+  found = read_text(text)
+  label = Text(plan[short].lines()[lost].cut(':').0)
+  expect found.drafts.size == 3
+  for at, draft in found.drafts {
+    gaps = Field.all.filter_map(field => draft.gap(field))
+    if at == short { expect gaps == [:no_label(label)] } else { expect gaps.is_empty() }
+  }
+}
