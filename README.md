@@ -40,6 +40,12 @@ The brief leaves these open, and this is what the page does for now.
 
 Learning a layout, saving, the sheets and rows, and all that the page draws are only tested. The page tests read back its figures and the truck's picture.
 
+## How an email is read
+
+**A stop ends at a blank line,** or at a ruled one such as "--", unless the next line begins with a label. If the layout doesn't know that label, as with "PO: 4471", the line needs a value and another blank line under it. A blank line straight under a heading such as "PICKUP 1" doesn't count. A label beyond the end isn't used, so a stop that needed it is held.
+
+That rule has a limit. A signature or a total is still taken for part of the stop if there's no blank line above it, or if it passes that test, as a bare "Address: …" does. A stop that lacks that label would then use it. The other way round, a stop is held if a paragraph in its middle fails the test, until the blank line is removed.
+
 ## What else you'd notice
 
 - A value that's open to doubt holds the email: "10-12 pallets", "500 lbs each", "3 tons", a weekday that disagrees with its date, or a weight whose unit isn't in the text, the label or the layout. Every stop needs at least one pallet and a weight.

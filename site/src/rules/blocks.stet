@@ -1,5 +1,6 @@
 // Groups the labels that were found under the headings that they follow.
 import ./layouts { Hit, Opening }
+import ./phrases
 import ./scanning { Line }
 import ./stops { Field }
 
@@ -14,14 +15,18 @@ pub fn group(lines: [Line]) -> Grouping {
   }
 
   var blocks = List<Block>(), strays = List<List<Hit>>(), run = List<Hit>(), is_apart = false
-  for line in lines {
+  var is_open = false
+  for at, line in lines {
     if line.opening is some(opening) {
       blocks.push(Block { opening, hits: [] })
       strays.push(replace(edit run, []))
+      is_open = true
+    } else if ends_stop(lines, at) {
+      is_open = false
     }
 
     for hit in line.hits {
-      if run.is_empty() and blocks.last() is some(block) and block.takes(hit, is_apart) {
+      if is_open and run.is_empty() and blocks[blocks.size - 1].takes(hit, is_apart) {
         blocks[blocks.size - 1].hits.push(hit)
       } else {
         run.push(hit)
@@ -33,6 +38,32 @@ pub fn group(lines: [Line]) -> Grouping {
 
   strays.push(run)
   Grouping { blocks, strays: strays.filter(hits => not hits.is_empty()) }
+}
+
+// A blank line ends a stop, unless it's straight under a bare heading or the stop plainly carries
+// on after it. This is true of the first line that has words after such an end.
+fn ends_stop(lines: [Line], at: Int) -> Bool {
+  if lines[at].is_blank() { return false }
+  above = lines[..at].find_last_where(line => not line.is_blank()) else return false
+  is_under_heading = lines[above].opening is not none and lines[above].hits.is_empty()
+  above < at - 1 and not is_under_heading and not carries_on(lines, at)
+}
+
+fn carries_on(lines: [Line], at: Int) -> Bool {
+  names_columns = lines[at + 1..].first_where(line => not line.is_blank()) is some(row)
+    and row.hits.any(hit => hit.at.line == at)
+
+  // "PO: 4471" is part of a stop, but a "Bill to:" with more lines under it begins something else.
+  stands_alone = lines.get(at + 1)?.is_blank() else true
+  lines[at].starts_with_hit() or names_columns or (stands_alone and is_labelled(lines[at]))
+}
+
+// It takes a value too, since "Load totals:" by itself is a title.
+fn is_labelled(line: Line) -> Bool {
+  word = line.tokens.find_where(token => token.shape == :word) else return false
+  colon = line.tokens.find_where(token => token.text is ":" | "=") else return false
+  phrases.starts_any_label(line.tokens, word)
+    and line.tokens[colon..].any(token => token.shape != :symbol)
 }
 
 // Once a stop has all that it needs, a label that comes again after a blank line is something else,

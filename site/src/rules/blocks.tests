@@ -69,3 +69,24 @@ test "an address runs on to its ZIP code, and no further" {
   text = "Drop\nAddress: Acme, Inc.\n12 Main St\nReno NV 89502\nPO 88213"
   expect outline(text) == ["delivery: Acme, Inc./12 Main St/Reno NV 89502"]
 }
+
+test "a stop carries on past a blank line under its heading, or before one of its labels" {
+  text = each(
+    "Drop\n----\n\nAcme Foods\nAddress: A\nPallets: 4",
+    "Drop\nAddress: A\nPO: 7\n\n2) Pallets: 4\nTemp: 34F",
+    "Drop\nPallets: 4\nDo not stack\nAddress: A",
+    "Drop\nAddress: A\n> Pallets: 3\nPallets: 4",
+  )
+
+  expect outline(text) == ["delivery: A 4"]
+}
+
+test "a stop carries on past a blank line into a table of its own" {
+  text = "Drop\nDock 2\n\nItem | Pallets | Weight{each("\n", "\n\n")}Limes | 4 | 9"
+  expect outline(text, place: :column) == ["delivery: 4 9"]
+}
+
+test "a sentence under a stop doesn't give it a number" {
+  expect outline("Drop 4 pallets\n\nIn all it's 9 weight", place: :trailing)
+    == ["delivery: 4 pallets", "stray: 9 weight"]
+}

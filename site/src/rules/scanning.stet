@@ -10,6 +10,15 @@ import ./tokens { Token }
 
 pub data Line { tokens: List<Token>, opening: Opening?, hits: List<Hit> }
 
+// A ruled line, such as the "--" above a signature, counts as blank.
+pub fn Line.is_blank(self) -> Bool { @tokens.all(token => token.shape == :symbol) }
+
+// Whether its first word is one of the layout's labels, or it's a row under them.
+pub fn Line.starts_with_hit(self) -> Bool {
+  start = @tokens.first_where(token => token.shape == :word)?.start
+  @hits.any(hit => hit.label.place == :column or start == hit.at.start)
+}
+
 pub fn scan(email: Email, known: [Heading], wanted: [Label], wrapping: [Field]) -> List<Line> {
   claim every line in result {
     if line.opening is some(opening) {
