@@ -109,7 +109,25 @@ pub fn cautions(review: Review) -> List<Text> {
     notes.push("There's no From line, so check that this is from {layout.name}.")
   }
 
-  route = review.reading.route() else return notes
+  route = review.reading.route()
+  if route is some(whole) { notes += route_cautions(whole) }
+
+  // A stop can be held for a label that's in plain sight, but beyond its end.
+  lacking = Field.all.filter(field => {
+    review.reading.drafts.any(draft => draft.gap(field) is some(:no_label(_)))
+  })
+
+  for run in review.reading.strays {
+    hit = run.first_where(one => route is not none or lacking.has(one.label.field)) else continue
+    line = (hit.value.first() else hit.at).line
+    notes.push("“{hit.label.text}” on line {line + 1} is outside every stop, and wasn't used.")
+  }
+
+  notes
+}
+
+fn route_cautions(route: [Stop]) -> List<Text> {
+  var notes = List<Text>()
   if time_clash(route) is some((earlier, later)) {
     notes.push("Stop {later + 1} closes before stop {earlier + 1} opens.")
   }
@@ -117,11 +135,6 @@ pub fn cautions(review: Review) -> List<Text> {
   left = loads.aboard_after(route)
   if left.pallets == 0 and left.pounds > loads.rounding_pounds {
     notes.push("The deliveries weigh {left.pounds.with_commas()} lb less than the pickups.")
-  }
-
-  for run in review.reading.strays {
-    line = (run[0].value.first() else run[0].at).line
-    notes.push("“{run[0].label.text}” on line {line + 1} is outside every stop, and wasn't used.")
   }
 
   notes

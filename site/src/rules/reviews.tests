@@ -103,6 +103,7 @@ test "a delivery doesn't get the weight of the whole load" {
   unweighed = tender_stops.trim_suffix("\nWeight: 9,000 lbs")
   found = tender("{unweighed}\n\nLOAD TOTALS\nWeight: 9,000 lbs")
   expect why_held(found) == "Stop 2: No “Weight” label."
+  expect cautions(found) == ["“Weight” on line 17 is outside every stop, and wasn't used."]
 }
 
 test "a stop may have a blank line after each of its lines" {
