@@ -113,3 +113,26 @@ test "a stop may have a blank line after each of its lines" {
     expect ready(found, field) == ready(tender(tender_stops), field)
   }
 }
+
+fn with_pickup_at(address: Str) -> Review {
+  tender(tender_stops.replace(tender_addresses[0], address))
+}
+
+test "an address keeps the line with its city and its code" {
+  city = each(
+    "Fresno, CA 93706-1234",
+    "Toronto, ON M5V 2T6",
+    "Fresno, California 93706",
+    "Fresno, CA 93706 USA",
+  )
+
+  found = with_pickup_at("Acme, 15 Mill Rd\n{city}\nCall first")
+  expect ready(found, :address) == ["Acme, 15 Mill Rd, {city}", tender_addresses[1]]
+  expect cautions(found).is_empty()
+}
+
+test "a line that's left out of an address with no code is pointed out" {
+  found = with_pickup_at("Acme, 15 Mill Rd\nFresno, CA")
+  expect ready(found, :address) == ["Acme, 15 Mill Rd", tender_addresses[1]]
+  expect cautions(found) == ["Line 7 was left out of stop 1's address, but may be part of it."]
+}
