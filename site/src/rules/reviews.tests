@@ -136,3 +136,79 @@ test "a line that's left out of an address with no code is pointed out" {
   expect ready(found, :address) == ["Acme, 15 Mill Rd", tender_addresses[1]]
   expect cautions(found) == ["Line 7 was left out of stop 1's address, but may be part of it."]
 }
+
+// Lines that have no postal code, though most have something like one.
+table Uncoded | text: Str {
+  street      | "15000 Mill Rd"
+  company     | "Acme Co., 80123 Mill Rd"
+  named_state | "Port of Virginia 12345 Terminal Blvd"
+  branch      | "Acme of Fresno, CA"
+  warehouse   | "Sierra Grocers DC 60123"
+  box         | "PO Box 93706"
+  long_box    | "P.O. Box 93706-1234"
+  order       | "Order no 88213"
+  long_order  | "PO 882134471"
+  order_id    | "Order ID 83213"
+  order_code  | "Order # K1A0B1"
+}
+
+table Coded   | text: Str {
+  plain       | "Reno NV 89502"
+  plus_four   | "Fresno, CA 93706-1234"
+  nine_digits | "Fresno CA 937061234"
+  spelled     | "Raleigh North Carolina 27601"
+  shortened   | "Fresno, Calif. 93706"
+  dotted      | "Washington, D.C., 20001."
+  country     | "Boise ID 83702 United States"
+  with_dock   | "Fresno, CA 93706 Dock 4"
+  by_itself   | "Fresno, CA\n93706"
+  canadian    | "Toronto, Ontario M5V 2T6, Canada"
+  tight       | "Montréal QC h2x1y4"
+}
+
+// Its weight is on the address's own line, if the form has two columns.
+fn with_address_lines(take address: List<Text>, has_columns: Bool) -> Review {
+  weight = "Weight: 9,000 lbs"
+  if has_columns { address[0] += "   {weight}" } else { address.push(weight) }
+  pickup = "PICKUP 1\nAddress: {address.join("\n")}\nReady: 1/12 6-9am\nPallets: 10"
+  tender("{pickup}\n\n{tender_stops.cut_text("\n\n").1 else panic("it has a delivery")}")
+}
+
+test "an address is all of its lines down to its code, and no more" (
+  above: List<Uncoded>,
+  below: List<Uncoded>,
+  has_columns: Bool,
+) {
+  coded = each(Coded.all).text.lines().map(line => Text(line))
+  lines = above.map(line => Text(line.text)) + coded
+  found = with_address_lines(lines + below.map(line => Text(line.text)), has_columns)
+  expect ready(found, :address) == [lines.join(", "), tender_addresses[1]]
+  expect cautions(found).is_empty()
+}
+
+test "an address with no code keeps each line under it, or says where it stopped" (
+  below: List<(Uncoded, Bool)>,
+  has_columns: Bool,
+) {
+  lines = [Text("Acme, Dock 2")]
+    + below.map(((line, is_indented)) => "{if is_indented { "  " } else { "" }}{line.text}")
+  found = with_address_lines(lines, has_columns)
+  address = ready(found, :address)[0]
+  prefixes =
+    List.filled_by(lines.size, at => lines[..=at].map(line => Text(line.trim())).join(", "))
+  kept = (prefixes.find(address) else panic("the address is its first lines")) + 1
+  if kept == lines.size {
+    expect cautions(found).is_empty()
+  } else {
+    expect cautions(found) is [note] and note.starts_with("Line {6 + kept} was left out")
+  }
+}
+
+test "a line under a row or a sentence is pointed out too" {
+  row = samples.nordlac.replace(", Albany, NY", "").replace("15 750", "15 750\nAlbany, NY 12207")
+  expect cautions(reviewed(row, trailer_id: 2))
+    == ["Line 12 was left out of stop 4's address, but may be part of it."]
+  sentence = samples.prairie.replace(", York NE", "").replace("8-11am.", "8-11am.\nYork NE")
+  expect cautions(reviewed(sentence, order: [6, 11, 7]))
+    == ["Line 9 was left out of stop 3's address, but may be part of it."]
+}
