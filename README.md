@@ -46,6 +46,8 @@ Learning a layout, saving, the sheets and rows, and all that the page draws are 
 
 That rule has a limit. A signature or a total is still taken for part of the stop if there's no blank line above it, or if it passes that test, as a bare "Address: …" does. A stop that lacks that label would then use it. The other way round, a stop is held if a paragraph in its middle fails the test, until the blank line is removed.
 
+**An address takes the unlabelled lines straight under it,** down to the whole line that has its ZIP code or Canadian postal code. A ZIP code is five or nine digits after a state's name or abbreviation, so a PO box or an order number isn't one, and nor is the number in "Fresno 93706".
+
 ## What else you'd notice
 
 - A value that's open to doubt holds the email: "10-12 pallets", "500 lbs each", "3 tons", a weekday that disagrees with its date, or a weight whose unit isn't in the text, the label or the layout. Every stop needs at least one pallet and a weight.

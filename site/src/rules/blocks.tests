@@ -70,6 +70,11 @@ test "an address runs on to its ZIP code, and no further" {
   expect outline(text) == ["delivery: Acme, Inc./12 Main St/Reno NV 89502"]
 }
 
+test "an address ends at its code even if its sender's addresses wrap" {
+  text = "Drop\nAddress:\nAcme\nToronto ON M5V 2T6\nCall first"
+  expect outline(text, wrapping: [:address]) == ["delivery: Acme/Toronto ON M5V 2T6"]
+}
+
 test "a stop carries on past a blank line under its heading, or before one of its labels" {
   text = each(
     "Drop\n----\n\nAcme Foods\nAddress: A\nPallets: 4",

@@ -1,6 +1,7 @@
 // Finds a layout's labels on one line, and the value that goes with each.
 import ./layouts { Hit, Label }
 import ./phrases { match_words, past_colon, past_leader, span_of, starts_any_label, starts_phrase }
+import ./postal_codes
 import ./stops { Span }
 import ./tokens { Token, text_at }
 
@@ -53,6 +54,7 @@ fn Sought.find_at(self, line: [Token], start: Int) -> Found? {
   if @label.place == :trailing {
     // The label in "1 pallet" is the one that was learned from "12 pallets".
     if line[start].text.trim_suffix("s") != @words.join(" ").trim_suffix("s") { return none }
+    if postal_codes.is_code_letter(line, start) { return none }
     return Found {
       label: @label,
       start,

@@ -58,3 +58,7 @@ test "a small word is a label only on a line about a stop" {
   expect values("Collect 4 at 12 Main St on 3/4", known, has_heading: true) == ["12 Main St", "3/4"]
   expect values("Call me at the office on Monday", known).is_empty()
 }
+
+test "a postal code isn't a weight in tonnes" {
+  expect values("Toronto, ON M5T 2T6 | 3t", [label(:weight, :trailing, "t")]) == ["3t"]
+}

@@ -4,6 +4,7 @@ import ./headings
 import ./labels { Sought }
 import ./layouts { Heading, Hit, Label, Opening }
 import ./phrases { span_of }
+import ./postal_codes { has_code }
 import ./stops { Field, Span }
 import ./tables
 import ./tokens { Token }
@@ -42,9 +43,7 @@ pub fn scan(email: Email, known: [Heading], wanted: [Label], wrapping: [Field]) 
   }
 
   for number in 0..lines.size {
-    more = lines_below(lines, number, wrapping)
-    count = lines[number].hits.size
-    if count > 0 { lines[number].hits[count - 1].value += more }
+    lines[number].hits = with_lines_below(lines, number, wrapping)
   }
 
   lines
@@ -71,16 +70,25 @@ fn column_hits(all: [List<Token>], header: Int, row: Int, sought: [Sought]) -> L
   hits
 }
 
-// The lines that carry on the last value of this one, or that hold it if only its label is here.
-fn lines_below(lines: [Line], number: Int, wrapping: [Field]) -> List<Span> {
-  hit = lines[number].hits.last() else return []
-  if hit.label.place is :column | :trailing { return [] }
-
+// A line's hits, with the unlabelled lines under it added to the value that they belong to.
+fn with_lines_below(lines: [Line], number: Int, wrapping: [Field]) -> List<Hit> {
+  line = lines[number]
+  last = line.hits.last() else return []
   free = free_lines(lines[number + 1..])
-  var count = if hit.value.is_empty() { min(free.size, 1) } else { 0 }
-  if wrapping.has(hit.label.field) { count = free.size }
-  if hit.label.field == :address { count = address_lines(lines[number].tokens, free, count) }
-  List.filled_by(count, at => span_of(free[at], number + 1 + at, 0, free[at].size))
+  var hits = line.hits, owner = hits.size - 1
+  var count = usual_lines(line.tokens, last, free, wrapping)
+
+  // An address ends at its postal code, whatever is usual for its sender. It can run on beside a
+  // form's other labels, but not from a table's cell or the middle of a sentence.
+  if hits.find_last_where(hit => hit.label.field == :address) is some(at) {
+    place = hits[at].label.place
+    can_run_on = place != :column and (at == owner or (count == 0 and place != :inline))
+    to_code = lines_to_code(line.tokens, hits[at], free)
+    if can_run_on and to_code is some(needed) { (owner, count) = (at, needed) }
+  }
+
+  hits[owner].value += List.filled_by(count, at => span_of(free[at], number + 1 + at, 0, free[at].size))
+  hits
 }
 
 // The lines before the next heading, label or blank line.
@@ -97,12 +105,14 @@ pub fn is_plain(line: [Token]) -> Bool {
   line[first].text == "attn" or not phrases.starts_any_label(line, first)
 }
 
-// An address ends at its ZIP code, whatever is usual for its sender. One with no ZIP code also
-// goes on after a comma, and over indented lines.
-fn address_lines(labelled: [Token], free: [List<Token>], usual: Int) -> Int {
-  if ends_in_zip(labelled) { return 0 }
-  if free.find_where(line => ends_in_zip(line)) is some(last) { return last + 1 }
-  for at in usual..free.size {
+// How many lines carry on a line's last value, or hold it if only its label is on that line. An
+// address also goes on after a comma, and over indented lines.
+fn usual_lines(labelled: [Token], last: Hit, free: [List<Token>], wrapping: [Field]) -> Int {
+  if last.label.place is :column | :trailing { return 0 }
+  if wrapping.has(last.label.field) { return free.size }
+  needed = if last.value.is_empty() { min(free.size, 1) } else { 0 }
+  if last.label.field != :address { return needed }
+  for at in needed..free.size {
     ending = if at == 0 { labelled.last()?.text } else { free[at - 1].last()?.text }
     if ending != "," and free[at][0].start <= labelled[0].start { return at }
   }
@@ -110,9 +120,13 @@ fn address_lines(labelled: [Token], free: [List<Token>], usual: Int) -> Int {
   free.size
 }
 
-// It has to follow a state's two letters, so that "PO Box 12345" doesn't end an address.
-pub fn ends_in_zip(line: [Token]) -> Bool {
-  zip = tokens.text_at(line, line.size - 1)
-  state = tokens.text_at(line, line.size - 2)
-  zip.size == 5 and zip.to_int() is not none and state.size == 2 and state != "po"
+// How many lines an address needs to reach its postal code, if it has one.
+fn lines_to_code(labelled: [Token], address: Hit, free: [List<Token>]) -> Int? {
+  own = labelled.filter(token => address.value.any(span => span.start <= token.start < span.end))
+  if has_code(own, []) { return 0 }
+  for at, line in free {
+    if has_code(line, if at == 0 { own } else { free[at - 1] }) { return at + 1 }
+  }
+
+  none
 }

@@ -5,6 +5,7 @@ import ./heading_learning
 import ./label_learning { last_label_word, names_unit }
 import ./labels
 import ./phrases { span_of }
+import ./postal_codes
 import ./scanning
 import ./stops { Field, Span }
 import ./tables
@@ -124,7 +125,7 @@ fn address_around(lines: [List<Token>], number: Int, at: Int) -> List<Span> {
 
   while last + 1 < lines.size
       and is_loose(lines[last + 1])
-      and not scanning.ends_in_zip(lines[last]) {
+      and not postal_codes.has_code(lines[last], lines.get(last - 1) else []) {
     last += 1
   }
 
@@ -150,6 +151,7 @@ fn is_loose(line: [Token]) -> Bool {
 // Whether it has a date, a time or an amount, or is a row of a form.
 fn has_other_value(line: [Token]) -> Bool {
   for at in 1..line.size {
+    if postal_codes.is_code_letter(line, at) { continue }
     text = line[at].text
     marks_number = text is "/" | ":" or names_unit(:pallets, text) or names_unit(:weight, text)
     if (line[at - 1].shape == :number and marks_number) or text == "\t" or is_set_apart(line, at) {

@@ -27,6 +27,11 @@ test "a click takes all the lines of an address" {
   expect click(text, each("Acme", "Main", "NV"), :address) == "Acme/12 Main St/Reno NV 89502"
 }
 
+test "a click takes an address as far as it will be read" {
+  city = each("Reno, NV 89502-1234", "Toronto, ON M5V 2T6", "Reno, Nevada 89502 USA")
+  expect click("Site: 12 Main St\n{city}\nCall first", "Main", :address) == "12 Main St/{city}"
+}
+
 test "a click in a table takes its cell" {
   expect click("Type   Site   Skids\nDrop   12 Main St   4", "Main", :address) == "12 Main St"
 }
