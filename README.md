@@ -46,7 +46,7 @@ Learning a layout, saving, the sheets and rows, and all that the page draws are 
 
 That rule has a limit. A signature or a total is still taken for part of the stop if there's no blank line above it, or if it passes that test, as a bare "Address: …" does. A stop that lacks that label would then use it. The other way round, a stop is held if a paragraph in its middle fails the test, until the blank line is removed.
 
-**An address takes the unlabelled lines straight under it,** down to the whole line that has its ZIP code or Canadian postal code. A ZIP code is five or nine digits after a state's name or abbreviation, so a PO box or an order number isn't one, and nor is the number in "Fresno 93706".
+**An address takes the unlabelled lines straight under it,** down to the whole line that has its ZIP code or Canadian postal code. A ZIP code is five or nine digits after a state's name or abbreviation, so a PO box or an order number isn't one, and nor is the number in "Fresno 93706". An address with no code runs on only after a comma, over indented lines, or if its layout was taught that addresses wrap. If an unlabelled line straight under it is left out, a warning gives that line's number. An address in a table's cell or in the middle of a sentence never runs on, and gets the same warning.
 
 ## What else you'd notice
 

@@ -109,6 +109,12 @@ pub fn cautions(review: Review) -> List<Text> {
     notes.push("There's no From line, so check that this is from {layout.name}.")
   }
 
+  for at, draft in review.reading.drafts {
+    for line in draft.left_out {
+      notes.push("Line {line + 1} was left out of stop {at + 1}'s address, but may be part of it.")
+    }
+  }
+
   route = review.reading.route()
   if route is some(whole) { notes += route_cautions(whole) }
 

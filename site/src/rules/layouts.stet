@@ -54,7 +54,13 @@ pub fn distinct<T: Equal + Copy + Owned>(items: [T]) -> List<T> {
 }
 
 // A label that was found in an email. `value` is empty if nothing was written for it.
-pub data Hit { label: Label, at: Span, value: List<Span> }
+pub data Hit {
+  label: Label,
+  at: Span,
+  value: List<Span>,
+  // The unlabelled line straight under an address, if there's no telling whether it's part of it.
+  left_out: Int? = none,
+}
 
 pub fn Hit.source(self) -> Source { Source { field: @label.field, label: @at, value: @value } }
 

@@ -29,6 +29,8 @@ pub data Draft {
   grams: Value<Grams>,
   heading: Span,
   sources: List<Source>,
+  // The lines that weren't taken into its address, but may be part of it.
+  left_out: List<Int> = [],
 }
 
 pub fn Draft.gap(self, field: Field) -> Gap? {
@@ -124,6 +126,7 @@ fn read_block(email: Email, layout: Layout, calendar: Calendar, block: Block) ->
     ),
     heading: block.opening.at,
     sources: block.hits.map(hit => hit.source()),
+    left_out: block.hits.filter_map(hit => hit.left_out),
   }
 }
 

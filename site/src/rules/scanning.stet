@@ -20,6 +20,10 @@ pub fn Line.starts_with_hit(self) -> Bool {
   @hits.any(hit => hit.label.place == :column or start == hit.at.start)
 }
 
+fn Line.starts_unlabelled(self) -> Bool {
+  @opening is none and is_plain(@tokens) and not @starts_with_hit()
+}
+
 pub fn scan(email: Email, known: [Heading], wanted: [Label], wrapping: [Field]) -> List<Line> {
   claim every line in result {
     if line.opening is some(opening) {
@@ -84,7 +88,12 @@ fn with_lines_below(lines: [Line], number: Int, wrapping: [Field]) -> List<Hit> 
     place = hits[at].label.place
     can_run_on = place != :column and (at == owner or (count == 0 and place != :inline))
     to_code = lines_to_code(line.tokens, hits[at], free)
-    if can_run_on and to_code is some(needed) { (owner, count) = (at, needed) }
+    below = number + 1 + count
+    if can_run_on and to_code is some(needed) {
+      (owner, count) = (at, needed)
+    } else if to_code != 0 and below < lines.size and lines[below].starts_unlabelled() {
+      hits[at].left_out = below
+    }
   }
 
   hits[owner].value += List.filled_by(count, at => span_of(free[at], number + 1 + at, 0, free[at].size))

@@ -63,3 +63,16 @@ test "two tabs share one inbox, and never hand out the same number" {
   expect first.texts(css(".mail small"))[..2] == ["L-1009", "L-1008"]
   expect first.is_visible("L-1008 · No sender")
 }
+
+test "a line that an address left out is pointed out beside its stops" {
+  tab = open_tab("/")
+  text = samples.valley_reply.replace(", Fresno, CA 93706", "\nFresno, CA")
+  tab.paste(css("h1"), text.replace(", Portland, OR 97217", "\nPortland, OR 97217-1234"))
+  expect tab.is_visible("Ready to release")
+  expect steps.facts(tab, :address) == [
+    "Valley Crest Packing, 410 Orchard Rd",
+    "Rose City Produce, 61 Marine Dr, Portland, OR 97217-1234",
+  ]
+  expect tab.texts(css(".caution"))
+    == ["Line 9 was left out of stop 1's address, but may be part of it."]
+}
