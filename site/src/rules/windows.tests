@@ -44,6 +44,21 @@ test "a window may be an appointment, have one end, or span days" {
   expect shown("3/4-3/5") == "Thu Mar 4 – Fri Mar 5"
 }
 
+test "a night window keeps its length" {
+  expect shown("1/12 22:00-10:00") == "Tue Jan 12, 22:00 – Wed Jan 13, 10:00"
+  expect shown("1/12 20:00-10:00") == "Tue Jan 12, 20:00 – Wed Jan 13, 10:00"
+  expect shown("1/12 18:00-6:00") == "Tue Jan 12, 18:00 – Wed Jan 13, 06:00"
+  expect shown("1/12 00:00-12:00") == "Tue Jan 12, 00:00–12:00"
+}
+
+test "only an opening at 0 or 13 to 23 puts a closing on the 24-hour clock" {
+  expect shown("1/12 08:00-5:00") == "Tue Jan 12, 08:00–17:00"
+  expect shown("1/12 1230-5") == "Tue Jan 12, 12:30–17:00"
+  expect shown("1/12 2pm-5:00") == "Tue Jan 12, 14:00–17:00"
+  expect shown("1/12 14:00-5pm") == "Tue Jan 12, 14:00–17:00"
+  expect shown("1/12 14:00-14:00") == "Tue Jan 12, at 14:00"
+}
+
 test "a date with no year is the nearest to the email's" {
   window = read_window("12/30", Calendar { sent, is_day_first: false })
   expect window?.opens.date == Date.of(2026, 12, 30)
