@@ -94,6 +94,19 @@ fn Hour.readings(self) -> List<Minute> {
 
 // Each end settles the other, as in "1-4pm" and "8-3". A window may run past midnight.
 fn on_day(date: Date, start: Hour, end: Hour) -> TimeWindow? {
+  // One that opens at 0 or at 13 to 23 on the 24-hour clock has just the times that are written.
+  spec is_overnight =
+    end.minute < start.minute or (end.minute == start.minute and end.is_bare_number)
+  spec closing_day = if is_overnight { date.plus_days(1) } else { some(date) }
+  claim if start.dial == :full_day
+      and start.minute / 60 is 0 | 13..=23
+      and closing_day is some(day) {
+    result == TimeWindow {
+      opens: LocalTime { date, minute: start.minute },
+      closes: LocalTime { date: day, minute: end.minute },
+    }
+  }
+
   opens = if start.dial == :vague and end.dial == :am_pm {
     try start.readings().last_where(minute => minute < end.minute)
   } else {

@@ -30,6 +30,7 @@ test "each end of a window settles the other" {
   expect shown("3/4 7:00-3:30") == "Thu Mar 4, 07:00–15:30"
   expect shown("3/4 10:00-23:00") == "Thu Mar 4, 10:00–23:00"
   expect shown("3/4 7-7") == "Thu Mar 4, 07:00–19:00"
+  expect shown("3/4 18-18") == "Thu Mar 4, 18:00 – Fri Mar 5, 18:00"
   expect shown("3/4 10:00-10:00") == "Thu Mar 4, at 10:00"
   expect shown("3/4 12am-12:30pm") == "Thu Mar 4, 00:00–12:30"
   expect shown("Mar 4 2030-2200") == "Thu Mar 4, 20:30–22:00"
@@ -105,5 +106,42 @@ test "no window closes before it opens" (pieces: List<Piece>) {
 
   if read_window("3/4 {words.join("")}", Calendar { sent, is_day_first: false }) is some(window) {
     expect window.opens <= window.closes
+  }
+}
+
+table Notation | mark: Str | has_zero: Bool {
+  padded       | ":"       | true
+  short        | ":"       | false
+  military     | ""        | true
+  clipped      | ""        | false
+  french       | "h"       | false
+}
+
+fn Notation.write(self, minute: Minute) -> Text {
+  "{(minute / 60).zero_pad(if @has_zero { 2 } else { 1 })}{@mark}{(minute % 60).zero_pad(2)}"
+}
+
+type PastHour = Int where 0 <= it < 60
+
+test "a window on the 24-hour clock closes at the time that's written" (
+  past: (PastHour, PastHour),
+  notations: (Notation, Notation),
+) {
+  for first in 0..24 {
+    if first is 1..=12 { continue }
+    for last in 0..24 {
+      (opens, closes) = (first * 60 + past.0, last * 60 + past.1)
+      day = if closes < opens { 2 } else { 1 }
+      written = TimeWindow {
+        opens: LocalTime { date: sent, minute: opens },
+        closes: LocalTime { date: Date { year: 2027, month: 3, day }, minute: closes },
+      }
+
+      (a, b) = (notations.0.write(opens), notations.1.write(closes))
+      for text in ["3/1 {a}-{b}", "from {a} until {b} on 3/1", "3/1 {a} - 3/{day} {b}"] {
+        expect (text, read_window(text, Calendar { sent, is_day_first: false }))
+          == (text, some(written))
+      }
+    }
   }
 }
