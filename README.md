@@ -48,10 +48,12 @@ That rule has a limit. A signature or a total is still taken for part of the sto
 
 **An address takes the unlabelled lines straight under it,** down to the whole line that has its ZIP code or Canadian postal code. A ZIP code is five or nine digits after a state's name or abbreviation, so a PO box or an order number isn't one, and nor is the number in "Fresno 93706". An address with no code runs on only after a comma, over indented lines, or if its layout was taught that addresses wrap. If an unlabelled line straight under it is left out, a warning gives that line's number. An address in a table's cell or in the middle of a sentence never runs on, and gets the same warning.
 
+**A window that opens at 0 or at 13 to 23 is on the 24-hour clock,** and so is its closing time, unless that has am or pm. A closing that's earlier than the opening is on the next day, so "22:00-10:00" is twelve hours. In other windows with no am or pm, 6 to 12 are daytime hours, and "08:00-5:00" closes at 17:00.
+
 ## What else you'd notice
 
 - A value that's open to doubt holds the email: "10-12 pallets", "500 lbs each", "3 tons", a weekday that disagrees with its date, or a weight whose unit isn't in the text, the label or the layout. Every stop needs at least one pallet and a weight.
-- Times are the stop's own, and zones aren't converted. With no am or pm, 6 to 12 are daytime hours. A date with no year is the nearest to the email's.
+- Times are the stop's own, and zones aren't converted. A date with no year is the nearest to the email's.
 - Only labelled values are read. A remark such as "stop 2 is canceled" isn't, and an older message that's pasted with no mark or header can't be told from a new one. So read an email before you release it.
 - Colleagues share a layout by their domain, except at hosts such as Gmail. An email with no From line is matched by its labels.
 - A released load stays as it is until it's recalled or its email is deleted, whatever happens to its layout or trailer.

@@ -65,7 +65,7 @@ pub fn read_window(text: Str, calendar: Calendar) -> TimeWindow? {
     [:date(date), :hour(a), :hour(b)] | [:hour(a), :hour(b), :date(date)] => on_day(date, a, b)
     [:date(first), :date(last)] => between(first, 0, last, last_minute)
     [:date(first), :hour(a), :date(last), :hour(b)] =>
-      between(first, try a.alone(), last, try b.alone())
+      between(first, try a.alone(), last, try b.closing(a).alone())
     else => none
   }
 }
@@ -86,6 +86,12 @@ fn Hour.by_day(self) -> Minute? {
 
 fn Hour.alone(self) -> Minute? {
   if @is_bare_number { none } else { @by_day() }
+}
+
+// If a window opens at an hour that only a 24-hour clock has, it closes by that clock too.
+fn Hour.closing(self, start: Hour) -> Hour {
+  is_settled = start.dial == :full_day and start.minute / 60 is not 1..=12
+  if is_settled and @dial == :vague { Hour { ..self, dial: :full_day } } else { self }
 }
 
 fn Hour.readings(self) -> List<Minute> {
@@ -115,11 +121,12 @@ fn on_day(date: Date, start: Hour, end: Hour) -> TimeWindow? {
 
   // "7-7" is twelve hours, where "10:00-10:00" is an appointment.
   earliest = if end.is_bare_number { opens + 1 } else { opens }
-  if end.readings().first_where(minute => minute >= earliest) is some(closes) {
+  choices = end.closing(start).readings()
+  if choices.first_where(minute => minute >= earliest) is some(closes) {
     return between(date, opens, date, closes)
   }
 
-  between(date, opens, try date.plus_days(1), end.readings()[0])
+  between(date, opens, try date.plus_days(1), choices[0])
 }
 
 // A zone is taken to be the stop's own, so it changes nothing.
