@@ -212,3 +212,22 @@ test "a line under a row or a sentence is pointed out too" {
   expect cautions(reviewed(sentence, order: [6, 11, 7]))
     == ["Line 9 was left out of stop 3's address, but may be part of it."]
 }
+
+test "an older message with no quote marks adds no stops" {
+  opening = each(
+    "Marisol Vega wrote on 1/7/2027 3:20 PM:",
+    "Quoting Marisol Vega <marisol@valleycrest.example>:",
+    "----- Reply message -----",
+    ">>> Marisol Vega <marisol@valleycrest.example> 1/7/2027 3:20 PM >>>",
+  )
+
+  :ready(load) =
+    tender("{tender_stops}\n\n{opening}\n\n{tender_stops}").verdict else panic("it's ready")
+  expect explaining.summary(load) == "2 stops. 10 pallets on, 10 off. 9,000 lb at its heaviest."
+}
+
+test "a sentence that says “wrote on” or “quoting” hides no stops" {
+  sentence =
+    each("As I wrote on Monday, here are the stops:", "Quoting you the usual rate for these:")
+  expect ready(tender("{sentence}\n{tender_stops}"), :address) == tender_addresses
+}
