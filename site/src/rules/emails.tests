@@ -56,3 +56,72 @@ test "an answer between quoted lines is kept" {
 test "a sentence about an older message doesn't start one" {
   expect own_text("Original message had the wrong count.\nPallets: 6").size == 2
 }
+
+table Writer | written: Str {
+  full       | "Marisol Vega"
+  inverted   | "\"Vega, Marisol I.\""
+  lower      | "dispatch"
+  company    | "Fruit of the Valley AS"
+  department | "Valley Crest Rates"
+  accented   | "José de la Peña"
+}
+
+table Stamp | written: Str {
+  american  | "1/7/2027 3:20 PM"
+  seconds   | "01/07/27 03:20:15 p.m."
+  european  | "07.01.2027 15:20"
+  iso       | "2027-01-07 15:20 -0800"
+  spelled   | "Thursday, January 7th, 2027 at 3:20pm PST"
+  mail      | "Thu, 7 Jan 2027 23:20:00 +0000 (UTC)"
+}
+
+test "a reply's own words end at any opening that's known, whoever wrote it and when" (
+  writer: Writer,
+  stamp: Stamp,
+  is_indented: Bool,
+) {
+  (name, when) = (writer.written, stamp.written)
+  mailbox = "{name} <ann@acme.example>"
+  opening = each(
+    "On {when}, {mailbox} wrote:",
+    "From: {name}\nSent: {when}",
+    "{name} wrote on {when}:",
+    "{mailbox} wrote on {when}:",
+    "Quoting {mailbox}:",
+    "Quoting ann@acme.example:",
+    "-----Reply Message-----",
+    ">>> {mailbox} {when} >>>",
+    ">>> {name} {when} >>>",
+  )
+
+  pad = if is_indented { "  " } else { "" }
+  expect own_text("New\n> Old\nAnswer\n{pad}{opening}{pad}\nPickup 1\n\nPallets: 4")
+    == ["New", "Answer"]
+
+  // Behind a ">", it ends with that quotation.
+  mark = each(">", "> ", ">>> ")
+  marked = opening.lines().map(line => "{mark}{line}").join("\n")
+  expect own_text("New\n{marked}\n> Old\nAnswer\n> Old") == ["New", "Answer"]
+}
+
+test "a line that only resembles an opening doesn't end a reply" (stamp: Stamp) {
+  when = stamp.written
+  line = each(
+    "As I wrote on {when}:",
+    "As Marisol wrote on {when}:",
+    "Here are the stops we wrote on {when}:",
+    "Marisol wrote on {when} that these are the stops:",
+    "Marisol wrote on {when}.",
+    "The driver wrote on BOL 4471:",
+    "Quoting Tender 88300:",
+    "Quoting $2.10 a mile @ 300 miles:",
+    "Quoting for Reno is done by ann@acme.example:",
+    "Quoting the rate agreed with Ann <ann@acme.example>:",
+    "Thanks for quoting Ann <ann@acme.example>:",
+    ">>>",
+    ">>> URGENT: deliver by 3:00 >>>",
+    ">>> Ann <ann@acme.example>",
+  )
+
+  expect own_text("New\n{line}\nPickup 1").last() == "Pickup 1"
+}
