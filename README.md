@@ -50,11 +50,22 @@ That rule has a limit. A signature or a total is still taken for part of the sto
 
 **A window that opens at 0 or at 13 to 23 is on the 24-hour clock,** and so is its closing time, unless that has am or pm. A closing that's earlier than the opening is on the next day, so "22:00-10:00" is twelve hours. In other windows with no am or pm, 6 to 12 are daytime hours, and "08:00-5:00" closes at 17:00.
 
+**An older message is never read.** A line that starts with ">" is skipped, and an answer between such lines is read. Nothing is read from any of these openings on, unless the opening is itself behind a ">":
+
+- "Original Message", "Forwarded message", "Begin forwarded message", "Previous message", "Reply message", "Message d'origine", "Message transféré", "Mensaje original", "Mensaje reenviado" or "Ursprüngliche Nachricht", alone on its line or after dashes
+- A line that ends in "wrote:", "writes:", "a écrit :" or "escribió:", or that reads "On … wrote" or "Am … schrieb …"
+- "Ann wrote on 1/7/2027 3:20 PM:", with only a date and perhaps a time before the colon
+- `Quoting Ann <ann@acme.example>:`, which needs the email address
+- `>>> Ann <ann@acme.example> 1/7/2027 3:20 PM >>>`, which needs the address, or the date and time
+- A second header: a "From:", "De:" or "Von:" line that has an email address, or a "Sent:" or a subject in the next five lines
+
+The page knows no others, so an older message that begins in any other way is read as new. A sentence such as "As I wrote on 1/7:" or "Quoting you the usual rate:" isn't an opening.
+
 ## What else you'd notice
 
 - A value that's open to doubt holds the email: "10-12 pallets", "500 lbs each", "3 tons", a weekday that disagrees with its date, or a weight whose unit isn't in the text, the label or the layout. Every stop needs at least one pallet and a weight.
 - Times are the stop's own, and zones aren't converted. A date with no year is the nearest to the email's.
-- Only labelled values are read. A remark such as "stop 2 is canceled" isn't, and an older message that's pasted with no mark or header can't be told from a new one. So read an email before you release it.
+- Only labelled values are read. A remark such as "stop 2 is canceled" isn't, so read an email before you release it.
 - Colleagues share a layout by their domain, except at hosts such as Gmail. An email with no From line is matched by its labels.
 - A released load stays as it is until it's recalled or its email is deleted, whatever happens to its layout or trailer.
 - An email can be up to 100 KB, and the browser keeps about 5 MB in all. A .eml file needs a plain-text part.

@@ -1,9 +1,12 @@
 // Tells what an email says itself from the older messages that it quotes.
+import ./dates
+import ./tokens
+import ./windows
 
 // What mail programs write above the message that's being answered or forwarded.
 const banners: List<Text> = [
   "original message", "forwarded message", "begin forwarded message", "previous message",
-  "message d'origine", "message transféré", "mensaje original", "mensaje reenviado",
+  "reply message",  "message d'origine", "message transféré", "mensaje original", "mensaje reenviado",
   "ursprüngliche nachricht",
 ]
 
@@ -19,6 +22,43 @@ fn announces_history(line: Str) -> Bool {
     or attributions.any(ending => lower.ends_with(ending))
     or (plain.starts_with("on ") and plain.ends_with(" wrote"))
     or (plain.starts_with("am ") and plain.contains(" schrieb "))
+    or names_writer(line.trim())
+}
+
+// It's like "Ann wrote on 1/7/2027 3:20 PM:" or "Quoting Ann <ann@acme.example>:".
+fn names_writer(line: Str) -> Bool {
+  text = line.strip_suffix(":") else return false
+  if text.cut_text(" wrote on ") is (writer, some(when)) { return is_date(when) and not is_prose(writer) }
+  writer = text.strip_prefix("Quoting ") else return false
+  writer.has('@') and (writer.ends_with(">") or not writer.has(' ')) and not is_prose(writer)
+}
+
+// Whether it's a date, perhaps with a time, and nothing more.
+fn is_date(text: Str) -> Bool {
+  all = tokens.tokenize(text)
+  all.any(token => token.shape == :number) and all.all(token => {
+    token.shape == :symbol
+      or dates.may_start_date(token)
+      or windows.is_zone(token.text)
+      or token.text is "st" | "nd" | "rd" | "th" | "at" | "am" | "pm" | "a" | "p" | "m" | "h"
+      or token.text is "utc" | "gmt" | "bst" | "cet" | "cest"
+  })
+}
+
+// Whether what stands in place of a writer is part of a sentence, such as "As I" or "you the rate".
+fn is_prose(writer: Str) -> Bool {
+  words = writer.words().list()
+  words.first() is some("As" | "as" | "Like" | "like")
+    or words.last() is some("I" | "i" | "We" | "we" | "You")
+    or words.any(word => word is "you" | "your" | "rate" | "rates" | "price")
+}
+
+// GroupWise writes ">>> Ann <ann@acme.example> 1/7/2027 3:20 PM >>>", and may leave out the address.
+fn is_between_arrows(line: Str) -> Bool {
+  rest = line.trim().strip_prefix(">>> ") else return false
+  inner = rest.strip_suffix(">>>") else return false
+  has_stamp = inner.has(':') and tokens.tokenize(inner).count(token => token.shape == :number) >= 4
+  not has_quote_mark(inner) and (inner.has('@') or has_stamp)
 }
 
 // Gives "sent" for "Sent: Monday", and for the "*Sent:* Monday" that bold text turns into.
@@ -37,6 +77,8 @@ fn repeats_header(rest: [Text]) -> Bool {
 }
 
 fn opens_history(lines: [Text], at: Int) -> Bool {
+  if is_between_arrows(lines[at]) { return true }
+
   // A banner that's itself behind a ">" ends with that quotation, and an answer may follow it.
   not has_quote_mark(lines[at]) and (announces_history(lines[at]) or repeats_header(lines[at..]))
 }

@@ -130,7 +130,7 @@ fn on_day(date: Date, start: Hour, end: Hour) -> TimeWindow? {
 }
 
 // A zone is taken to be the stop's own, so it changes nothing.
-fn is_zone(word: Str) -> Bool {
+pub fn is_zone(word: Str) -> Bool {
   ["e", "c", "m", "p"].any(region => word.strip_prefix(region) is some("t" | "st" | "dt"))
 }
 
