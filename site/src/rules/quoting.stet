@@ -5,8 +5,15 @@ import ./windows
 
 // What mail programs write above the message that's being answered or forwarded.
 const banners: List<Text> = [
-  "original message", "forwarded message", "begin forwarded message", "previous message",
-  "reply message",  "message d'origine", "message transféré", "mensaje original", "mensaje reenviado",
+  "original message",
+  "forwarded message",
+  "begin forwarded message",
+  "previous message",
+  "reply message",
+  "message d'origine",
+  "message transféré",
+  "mensaje original",
+  "mensaje reenviado",
   "ursprüngliche nachricht",
 ]
 
@@ -28,7 +35,10 @@ fn announces_history(line: Str) -> Bool {
 // It's like "Ann wrote on 1/7/2027 3:20 PM:" or "Quoting Ann <ann@acme.example>:".
 fn names_writer(line: Str) -> Bool {
   text = line.strip_suffix(":") else return false
-  if text.cut_text(" wrote on ") is (writer, some(when)) { return is_date(when) and not is_prose(writer) }
+  if text.cut_text(" wrote on ") is (writer, some(when)) {
+    return is_date(when) and not is_prose(writer)
+  }
+
   writer = text.strip_prefix("Quoting ") else return false
   writer.has('@') and (writer.ends_with(">") or not writer.has(' ')) and not is_prose(writer)
 }
@@ -53,7 +63,8 @@ fn is_prose(writer: Str) -> Bool {
     or words.any(word => word is "you" | "your" | "rate" | "rates" | "price")
 }
 
-// GroupWise writes ">>> Ann <ann@acme.example> 1/7/2027 3:20 PM >>>", and may leave out the address.
+// GroupWise writes ">>> Ann <ann@acme.example> 1/7/2027 3:20 PM >>>", and may leave out the
+// address.
 fn is_between_arrows(line: Str) -> Bool {
   rest = line.trim().strip_prefix(">>> ") else return false
   inner = rest.strip_suffix(">>>") else return false

@@ -96,7 +96,10 @@ fn with_lines_below(lines: [Line], number: Int, wrapping: [Field]) -> List<Hit> 
     }
   }
 
-  hits[owner].value += List.filled_by(count, at => span_of(free[at], number + 1 + at, 0, free[at].size))
+  hits[owner].value += List.filled_by(
+    count,
+    at => span_of(free[at], number + 1 + at, 0, free[at].size),
+  )
   hits
 }
 
