@@ -9,24 +9,65 @@ pub data Block { opening: Opening, hits: List<Hit> }
 // Each list in `strays` is a run of labels that belong to no stop.
 pub data Grouping { blocks: List<Block>, strays: List<List<Hit>> }
 
+// The label is on the heading's line or under it, with no other heading or end of a stop between.
+spec fn is_within(lines: [Line], opening: Opening, hit: Hit) -> Bool {
+  any first in 0..lines.size {
+    lines[first].opening == opening and any last in first..lines.size {
+      lines[last].hits.has(hit) and is_unbroken(lines, first, last)
+    }
+  }
+}
+
+spec fn is_unbroken(lines: [Line], first: Int, last: Int) -> Bool {
+  every at in first + 1..=last { lines[at].opening is none and not ends_stop(lines, at) }
+}
+
 pub fn group(lines: [Line]) -> Grouping {
   claim every block in result.blocks {
     any line in lines { line.opening == block.opening }
   }
 
+  // No stop borrows a label from beyond its own end.
+  claim every block in result.blocks {
+    every hit in block.hits { is_within(lines, block.opening, hit) }
+  }
+
   var blocks = List<Block>(), strays = List<List<Hit>>(), run = List<Hit>(), is_apart = false
   var is_open = false
+  spec var first = 0
   for at, line in lines {
+    invariant every block in blocks {
+      every own in block.hits { is_within(lines, block.opening, own) }
+    }
+
+    invariant if is_open {
+      0 <= first < at
+        and blocks.size > 0
+        and lines[first].opening == blocks[blocks.size - 1].opening
+        and is_unbroken(lines, first, at - 1)
+    }
+
     if line.opening is some(opening) {
       blocks.push(Block { opening, hits: [] })
       strays.push(replace(edit run, []))
       is_open = true
+      spec first = at
     } else if ends_stop(lines, at) {
       is_open = false
     }
 
     for hit in line.hits {
+      invariant every block in blocks {
+        every own in block.hits { is_within(lines, block.opening, own) }
+      }
+
+      invariant if is_open {
+        blocks.size > 0 and lines[first].opening == blocks[blocks.size - 1].opening
+      }
+
       if is_open and run.is_empty() and blocks[blocks.size - 1].takes(hit, is_apart) {
+        prove lines[at].hits.has(hit) and is_unbroken(lines, first, at)
+        prove is_within(lines, blocks[blocks.size - 1].opening, hit)
         blocks[blocks.size - 1].hits.push(hit)
       } else {
         run.push(hit)
