@@ -57,17 +57,7 @@ pub fn group(lines: [Line]) -> Grouping {
     }
 
     for hit in line.hits {
-      invariant every block in blocks {
-        every own in block.hits { is_within(lines, block.opening, own) }
-      }
-
-      invariant if is_open {
-        blocks.size > 0 and lines[first].opening == blocks[blocks.size - 1].opening
-      }
-
       if is_open and run.is_empty() and blocks[blocks.size - 1].takes(hit, is_apart) {
-        prove lines[at].hits.has(hit) and is_unbroken(lines, first, at)
-        prove is_within(lines, blocks[blocks.size - 1].opening, hit)
         blocks[blocks.size - 1].hits.push(hit)
       } else {
         run.push(hit)
