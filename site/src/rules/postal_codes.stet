@@ -64,7 +64,7 @@ fn state_ending(before: [Token]) -> (Text, Int)? {
 
 // Whether a code has only its last four digits after it, and then a country or punctuation.
 fn ends_address(code: [Token]) -> Bool {
-  four = if joined_at(code, 1) == "-" { 2 } else { 1 }
+  four = if joined_at(code, 1) is "-" | "–" { 2 } else { 1 }
   has_four = text_at(code, four).size == 4 and code[four].shape == :number
   next = code.get(if has_four { four + 1 } else { 1 }) else return true
   next.text is "us" | "usa" | "u" | "united"

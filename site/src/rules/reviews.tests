@@ -155,6 +155,7 @@ table Uncoded | text: Str {
 table Coded   | text: Str {
   plain       | "Reno NV 89502"
   plus_four   | "Fresno, CA 93706-1234"
+  long_dash   | "Fresno CA 93706–1234"
   nine_digits | "Fresno CA 937061234"
   spelled     | "Raleigh North Carolina 27601"
   shortened   | "Fresno, Calif. 93706"
