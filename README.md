@@ -18,35 +18,38 @@ The first visit has seven made-up emails. L-1006 is a good one to teach.
 
 ## Open questions
 
-The brief leaves these open, and this is what the page does for now.
-
-- **Is a forwarded email an older message?** It's taken to be one. To read it, paste it by itself.
-- **Must weights balance, as pallets do?** Not exactly. Delivering over 50 lb more than is aboard holds a load. Weight that's left at the end only gets a warning.
-- **What sets the order of the stops?** The email does, until someone moves them. Windows that can't be met in that order get a warning, but don't hold the load.
-- **Which columns does the dispatch system want?** There's a row for each stop, with weights in pounds and a column that quotes each value's source.
+- **Is "18-18" a whole day or an appointment?** It's read as a whole day, and "18:00-18:00" as an appointment.
+- **Should a ZIP code count with no state before it?** "Fresno 93706" can't be told from "Tender 88300", so it's treated as a line with no code.
 
 ## The rules
+
+- A forwarded email is an older message. To read it, paste it by itself.
+- Weight that's left at the end only gets a warning. Delivering over 50 lb more than is aboard holds a load.
+- Stops keep the email's order until someone moves them. Windows that can't be met in that order get a warning, but don't hold the load.
+- The dispatch rows have a row for each stop, with weights in pounds and a column that quotes each value's source.
 
 | It's proved that | This part is only tested |
 |-|-|
 | On a released load, the pallets delivered equal those picked up, and the count aboard is never negative. | Reading a count from its text |
 | After each stop, a released load is within its trailer's pallets, and its payload to the nearest pound. | Reading a weight, and converting its unit to grams |
 | The check accepts any route that has a stop, keeps those two rules, and never delivers over 50 lb more than is aboard. | The sentence that explains a hold |
-| A stop is only read if a layout's labels for all four values were found in its block, each value with some text as its source. A load is only ready if all of its stops were read. | Finding the labels, the text that goes with them, and where a block starts and ends |
+| A stop is only read if a layout's labels for all four values were found in its block, each value with some text as its source. A load is only ready if all of its stops were read. | Finding the labels and the text that goes with them, including an address's lines and the warning about one that's left out |
+| A stop only gets labels from the lines between its heading and its end. | Recognizing a heading, and the line that ends a stop |
 | No stop begins on a quoted line, which is one that starts with ">", or any from the start of an older message on. | Recognizing that start, such as "Original Message", "… wrote:" or a repeated header |
 | Reordering never drops or repeats a stop. | Which order results |
 | No time window that's read closes before it opens. | Reading dates and times |
+| A window of one date and two times that opens at 0 or 13 to 23 on the 24-hour clock has just those times, and closes the next day if the second is earlier. | Reading each time and its clock from the text, and a window with two dates |
 | If an email has a sender, the page never picks a layout that was saved for another company. | Working out the company from the From line |
 
 Learning a layout, saving, the sheets and rows, and all that the page draws are only tested. The page tests read back its figures and the truck's picture.
 
 ## How an email is read
 
-**A stop ends at a blank line,** or at a ruled one such as "--", unless the next line begins with a label. If the layout doesn't know that label, as with "PO: 4471", the line needs a value and another blank line under it. A blank line straight under a heading such as "PICKUP 1" doesn't count. A label beyond the end isn't used, so a stop that needed it is held.
+**A stop ends at a blank line,** or at a ruled one such as "--", unless the next line begins with a label. If the layout doesn't know that label, as with "PO: 4471", the line needs a colon, a value and another blank line under it. A blank line straight under a heading such as "PICKUP 1" doesn't count. A label beyond the end isn't used, so a stop that needed it is held.
 
 That rule has a limit. A signature or a total is still taken for part of the stop if there's no blank line above it, or if it passes that test, as a bare "Address: …" does. A stop that lacks that label would then use it. The other way round, a stop is held if a paragraph in its middle fails the test, until the blank line is removed.
 
-**An address takes the unlabelled lines straight under it,** down to the whole line that has its ZIP code or Canadian postal code. A ZIP code is five or nine digits after a state's name or abbreviation, so a PO box or an order number isn't one, and nor is the number in "Fresno 93706". An address with no code runs on only after a comma, over indented lines, or if its layout was taught that addresses wrap. If an unlabelled line straight under it is left out, a warning gives that line's number. An address in a table's cell or in the middle of a sentence never runs on, and gets the same warning.
+**An address takes the unlabelled lines straight under it,** down to the whole line that has its ZIP code or Canadian postal code. A ZIP code is five or nine digits after a state's name or abbreviation, so a PO box or an order number isn't one. An address with no code runs on only after a comma, over indented lines, or if its layout was taught that addresses wrap. If an unlabelled line straight under it is left out, a warning gives that line's number. An address in a table's cell or in the middle of a sentence never runs on, and gets the same warning. A signature straight under an address with no code is taken into it, if the signature has one.
 
 **A window that opens at 0 or at 13 to 23 is on the 24-hour clock,** and so is its closing time, unless that has am or pm. A closing that's earlier than the opening is on the next day, so "22:00-10:00" is twelve hours. In other windows with no am or pm, 6 to 12 are daytime hours, and "08:00-5:00" closes at 17:00.
 
