@@ -1,4 +1,5 @@
 import ../samples/samples
+import ./dispatch_rows { rows_of }
 import ./explaining { cautions, why_held }
 import ./stops { Field }
 
@@ -231,4 +232,17 @@ test "a sentence that says “wrote on” or “quoting” hides no stops" {
   sentence =
     each("As I wrote on Monday, here are the stops:", "Quoting you the usual rate for these:")
   expect ready(tender("{sentence}\n{tender_stops}"), :address) == tender_addresses
+}
+
+test "a released load keeps its stops and rows, whichever of its lines now count as quoted" {
+  text = "{tender_top}\n\n{tender_stops}\n\n{tender_stops}"
+  :ready(load) = reviewed(text).verdict else panic("it's ready")
+  before = Request { id: 1, text, received: samples.received, trailer_id: 1, released: load }
+
+  // This stands for an opening that the page didn't know when the load was released.
+  var lines = text.lines().map(line => Text(line))
+  lines[each(3, 9, 15, 21)] = "----- Reply message -----"
+  after = Request { ..before, text: lines.join("\n") }
+  expect review(after, [], [load.trailer]).verdict == :released(load)
+  expect rows_of([after]).size == 4 and rows_of([after]) == rows_of([before])
 }
