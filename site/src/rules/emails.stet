@@ -95,6 +95,9 @@ pub fn Email.zone(self, at: Int) -> Zone {
 
 pub fn Email.text_at(self, span: Span) -> Text { @own[span.line][span.start..span.end] }
 
+// A released load's spans were saved, and may be on lines that have since come to count as quoted.
+pub fn Email.written_at(self, span: Span) -> Text { @lines[span.line][span.start..span.end] }
+
 pub fn Email.first_quoted(self) -> Int? {
   for at in 0..@lines.size {
     if @zone(at) == :quoted { return at }

@@ -47,9 +47,9 @@ pub fn pieces(text: Str, line: Int, all: [Stroke]) -> List<Piece> {
 // Quotes a field as the shipper wrote it, with its line and its label.
 pub fn cite(email: Email, sources: [Source], field: Field) -> Text {
   quotes = sources.filter(source => source.field == field).map(source => {
-    written = source.value.map(span => email.text_at(span)).join(" ")
+    written = source.value.map(span => email.written_at(span)).join(" ")
     line = (source.value.first() else source.label).line
-    "Line {line + 1}, {email.text_at(source.label)}: “{written}”"
+    "Line {line + 1}, {email.written_at(source.label)}: “{written}”"
   })
 
   quotes.join("; ")
