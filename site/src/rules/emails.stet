@@ -12,9 +12,24 @@ pub type Email {
   pub readonly own: List<Text>,
 }
   claim @own.size == @lines.size
+  claim @body_start <= @lines.size and is_one_header(@lines, @body_start)
   claim every at in 0..@lines.size {
-    if quoting.is_quoted(@lines, @body_start, at) { @own[at] == "" }
+    if quoting.is_own(@lines, @body_start, at) { @own[at] == @lines[at] } else { @own[at] == "" }
   }
+
+// Older messages are only looked for under the header, so it mustn't reach into one. It has nothing
+// but a header's lines, and none of them twice.
+spec fn is_one_header(lines: [Text], size: Int) -> Bool {
+  every at in 0..size { continues_header(lines, at) }
+}
+
+spec fn continues_header(lines: [Text], at: Int) -> Bool {
+  name = header_name(lines[at])
+  name is "from" | "to" | "cc" | "reply-to" | "subject" | "date" | "sent" | "importance"
+    and every above in 0..at { header_name(lines[above]) != name }
+}
+
+pub spec fn Email.is_own(self, line: Int) -> Bool { quoting.is_own(@lines, @body_start, line) }
 
 // Evens out the line ends and the unusual spaces that mail programs put on the clipboard.
 pub fn tidy(text: Str) -> Text {
@@ -25,6 +40,8 @@ pub fn tidy(text: Str) -> Text {
 }
 
 pub fn Email.new(text: Str) -> Email {
+  claim result.lines == tidy(text).lines()
+
   plain = tidy(text)
   lines = plain.lines().map(line => Text(line))
   body_start = header_size(lines)
@@ -32,6 +49,9 @@ pub fn Email.new(text: Str) -> Email {
 }
 
 fn header_size(lines: [Text]) -> Size {
+  claim result <= lines.size and is_one_header(lines, result)
+  claim if 0 < result < lines.size { not continues_header(lines, result) }
+
   var names = List<Text>()
   for line in lines {
     name = header_name(line)

@@ -49,6 +49,13 @@ test "an older header straight under the email's own is quoted" {
     .is_empty()
 }
 
+test "a header ends at an opening, even with no blank line between them" {
+  opening = each("-----Original Message-----", "Ann wrote:", "Begin forwarded message:")
+  email = Email("From: bo@acme.example\n{opening}\nSubject: Old\nPickup 1")
+  expect email.body_start == 1 and email.subject() is none
+  expect email.own == ["", "", "", ""]
+}
+
 test "an answer between quoted lines is kept" {
   expect own_text("> Pallets: 4\nPallets: 6\n  >> Ann wrote:\nThanks") == ["Pallets: 6", "Thanks"]
 }

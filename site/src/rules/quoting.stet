@@ -98,7 +98,13 @@ fn has_quote_mark(line: Str) -> Bool { line.trim_start().starts_with(">") }
 
 // A line is quoted if it has a ">", or if an older message begins on it or anywhere above it.
 pub spec fn is_quoted(lines: [Text], body_start: Int, at: Int) -> Bool {
-  has_quote_mark(lines[at]) or any above in body_start..=at { opens_history(lines, above) }
+  lines[at].trim_start().starts_with(">")
+    or any above in body_start..=at { opens_history(lines, above) }
+}
+
+// An email's own lines are those under its header that aren't quoted.
+pub spec fn is_own(lines: [Text], body_start: Int, at: Int) -> Bool {
+  body_start <= at < lines.size and not is_quoted(lines, body_start, at)
 }
 
 // Blanks the header and all that's quoted. The other lines keep their numbers.
