@@ -2,15 +2,19 @@
 import ./layouts { Hit, Opening }
 import ./phrases
 import ./scanning { Line }
-import ./stops { Field }
+import ./stops { Field, Source }
 
 pub data Block { opening: Opening, hits: List<Hit> }
+
+pub spec fn Block.sources(self) -> [Source] {
+  @hits.map(hit => Source { field: hit.label.field, label: hit.at, value: hit.value })
+}
 
 // Each list in `strays` is a run of labels that belong to no stop.
 pub data Grouping { blocks: List<Block>, strays: List<List<Hit>> }
 
 // The label is on the heading's line or under it, with no other heading or end of a stop between.
-spec fn is_within(lines: [Line], opening: Opening, hit: Hit) -> Bool {
+pub spec fn is_within(lines: [Line], opening: Opening, hit: Hit) -> Bool {
   any first in 0..lines.size {
     lines[first].opening == opening and any last in first..lines.size {
       lines[last].hits.has(hit) and is_unbroken(lines, first, last)

@@ -6,7 +6,9 @@ import ./tokens { Token, joined_at, text_at }
 
 // A heading is the first words of a line, or of any cell in a table's row.
 pub fn find_opening(line: [Token], number: Int, headings: [Heading], is_row: Bool) -> Opening? {
-  claim if result is some(opening) { opening.at.line == number and not line.is_empty() }
+  claim if result is some(opening) {
+    opening.at.line == number and headings.has(opening.heading) and tokens.says_something(line)
+  }
 
   if tables.is_header(line) { return none }
   first = try line.find_where(token => token.shape == :word)

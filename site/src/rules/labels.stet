@@ -14,6 +14,9 @@ pub fn Sought.new(label: Label) -> Sought { Sought { label, words: phrases.words
 data Found { label: Label, start: Int, end: Int, value_start: Int }
 
 pub fn find_hits(line: [Token], number: Int, sought: [Sought], has_heading: Bool) -> List<Hit> {
+  claim every hit in result { hit.at.line == number and hit.has_value_on(number) }
+  claim result.is_empty() or has_heading or tokens.says_something(line)
+
   all = find_labels(line, sought)
 
   // A word such as "at" is only a label on a line that's plainly about a stop.
@@ -40,6 +43,8 @@ pub fn find_hits(line: [Token], number: Int, sought: [Sought], has_heading: Bool
 }
 
 fn find_labels(line: [Token], sought: [Sought]) -> List<Found> {
+  claim every found in result { found.label.place == :inline or tokens.says_something(line) }
+
   var all = List<Found>(), at = 0
   while at < line.size {
     longest = sought.filter_map(one => one.find_at(line, at)).max_by(found => found.end)
@@ -51,6 +56,10 @@ fn find_labels(line: [Token], sought: [Sought]) -> List<Found> {
 }
 
 fn Sought.find_at(self, line: [Token], start: Int) -> Found? {
+  claim if result is some(found) {
+    found.label == @label and (@label.place == :inline or tokens.says_something(line))
+  }
+
   if @label.place == :trailing {
     // The label in "1 pallet" is the one that was learned from "12 pallets".
     if line[start].text.trim_suffix("s") != @words.join(" ").trim_suffix("s") { return none }

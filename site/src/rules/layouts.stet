@@ -64,5 +64,9 @@ pub data Hit {
 
 pub fn Hit.source(self) -> Source { Source { field: @label.field, label: @at, value: @value } }
 
+pub spec fn Hit.has_value_on(self, line: Int) -> Bool {
+  every span in @value { span.line == line }
+}
+
 // A heading that was found in an email.
 pub data Opening { heading: Heading, at: Span }

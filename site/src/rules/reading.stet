@@ -4,9 +4,9 @@ import ./amounts { Grams, Pallets, Unit }
 import ./blocks { Block }
 import ./dates { Calendar }
 import ./emails { Email }
+import ./fidelity
 import ./layouts { Hit, Label, Layout, Wording }
 import ./phrases
-import ./quoting
 import ./scanning
 import ./stops { Field, Kind, Source, Span, Stop }
 import ./windows { TimeWindow }
@@ -70,18 +70,22 @@ pub fn Reading.route(self) -> List<Stop>? {
 
 // `today` stands in for the email's own date, if it has none.
 pub fn read_email(email: Email, layout: Layout, today: Date) -> Reading {
-  // Quoted older messages never add stops.
-  claim every draft in result.drafts {
-    0 <= draft.heading.line < email.lines.size
-      and not quoting.is_quoted(email.lines, email.body_start, draft.heading.line)
-  }
+  // Quoted older messages never add stops, or add to them.
+  claim every draft in result.drafts { fidelity.is_unquoted(email, draft.heading, draft.sources) }
 
   calendar = Calendar {
     sent: email.sent(today) else today,
     is_day_first: layout.habits.is_day_first,
   }
 
-  grouping = blocks.group(scanning.scan(email, layout.headings, layout.labels(), layout.wrapping))
+  lines = scanning.scan(email, layout.headings, layout.labels(), layout.wrapping)
+  grouping = blocks.group(lines)
+  prove every block in grouping.blocks {
+    fidelity.is_unquoted(email, block.opening.at, block.sources())
+  } by {
+    fidelity.block_is_unquoted(email, lines, block)
+  }
+
   drafts = grouping.blocks.map(block => read_block(email, layout, calendar, block))
   Reading { drafts, strays: grouping.strays }
 }
@@ -102,6 +106,7 @@ fn read_block(email: Email, layout: Layout, calendar: Calendar, block: Block) ->
   }
 
   claim result.heading == block.opening.at
+  claim result.sources == block.sources()
 
   // Nor does a stop have a value that can't be traced to some text.
   claim if result.stop() is not none {

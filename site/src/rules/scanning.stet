@@ -24,18 +24,53 @@ fn Line.starts_unlabelled(self) -> Bool {
   @opening is none and is_plain(@tokens) and not @starts_with_hit()
 }
 
-pub fn scan(email: Email, known: [Heading], wanted: [Label], wrapping: [Field]) -> List<Line> {
-  claim every line in result {
-    if line.opening is some(opening) {
-      0 <= opening.at.line < email.own.size and email.own[opening.at.line] != ""
-    }
+// A value is on the line of its hit, or runs on from it without passing a heading or a blank line.
+pub spec fn runs_on(lines: [Line], first: Int, last: Int) -> Bool {
+  0 <= first <= last < lines.size
+    and every at in first..=last { not lines[at].is_blank() }
+    and every at in first + 1..=last { lines[at].opening is none }
+}
+
+// Its label may be further up, at the top of a column.
+pub spec fn is_in_place(lines: [Line], number: Int, hit: Hit) -> Bool {
+  0 <= hit.at.line <= number < lines.size
+    and not lines[hit.at.line].is_blank()
+    and every span in hit.value { runs_on(lines, number, span.line) }
+}
+
+pub spec fn has_hits_in_place(lines: [Line]) -> Bool {
+  every number, line in lines {
+    every hit in line.hits { is_in_place(lines, number, hit) }
   }
+}
+
+pub spec fn has_headings_in_place(lines: [Line]) -> Bool {
+  every number, line in lines {
+    if line.opening is some(opening) { opening.at.line == number and not line.is_blank() }
+  }
+}
+
+pub spec fn has_only_own_words(lines: [Line], email: Email) -> Bool {
+  every number, line in lines { line.is_blank() or email.is_own(number) }
+}
+
+pub fn scan(email: Email, known: [Heading], wanted: [Label], wrapping: [Field]) -> List<Line> {
+  claim result.size == email.lines.size
+  claim has_only_own_words(result, email)
+  claim has_headings_in_place(result) and has_hits_in_place(result)
 
   all = email.own.map(line => tokens.tokenize(line))
+  prove every number, line in all { line.is_empty() or email.is_own(number) }
   headers = tables.find_headers(all)
   sought = wanted.map(label => Sought(label))
   var lines = List<Line>()
   for number, line in all {
+    invariant lines.size == number and every at, done in lines { done.tokens == all[at] }
+    invariant has_headings_in_place(lines)
+    invariant every at, done in lines {
+      every hit in done.hits { is_on_line(all, at, hit) }
+    }
+
     opening = headings.find_opening(line, number, known, headers[number] is not none)
     var hits =
       headers[number].map(header => column_hits(all, header, number, sought)) else List<Hit>()
@@ -43,17 +78,31 @@ pub fn scan(email: Email, known: [Heading], wanted: [Label], wrapping: [Field]) 
       hits = labels.find_hits(line, number, sought, opening is not none)
     }
 
+    prove every hit in hits { is_on_line(all, number, hit) }
     lines.push(Line { tokens: line, opening, hits })
   }
 
   for number in 0..lines.size {
+    invariant lines.size == all.size and every at, line in lines { line.tokens == all[at] }
+    invariant has_headings_in_place(lines) and has_hits_in_place(lines)
+
     lines[number].hits = with_lines_below(lines, number, wrapping)
   }
 
   lines
 }
 
+// A hit as it's first found, before any lines under it are added.
+spec fn is_on_line(all: [List<Token>], number: Int, hit: Hit) -> Bool {
+  0 <= hit.at.line <= number < all.size
+    and tokens.says_something(all[hit.at.line])
+    and tokens.says_something(all[number])
+    and hit.has_value_on(number)
+}
+
 fn column_hits(all: [List<Token>], header: Int, row: Int, sought: [Sought]) -> List<Hit> {
+  claim every hit in result { hit.at.line == header and hit.has_value_on(row) }
+
   cells = tables.cells_of(all[row])
   var hits = List<Hit>()
   for index, column in tables.cells_of(all[header]) {
@@ -76,6 +125,13 @@ fn column_hits(all: [List<Token>], header: Int, row: Int, sought: [Sought]) -> L
 
 // A line's hits, with the unlabelled lines under it added to the value that they belong to.
 fn with_lines_below(lines: [Line], number: Int, wrapping: [Field]) -> List<Hit> {
+  proved require 0 <= number < lines.size
+  proved require every hit in lines[number].hits {
+    is_in_place(lines, number, hit) and not lines[number].is_blank()
+  }
+
+  claim every hit in result { is_in_place(lines, number, hit) }
+
   line = lines[number]
   last = line.hits.last() else return []
   free = free_lines(lines[number + 1..])

@@ -23,16 +23,38 @@ pub fn cells_of(line: [Token]) -> List<Cell> {
 }
 
 pub fn is_header(line: [Token]) -> Bool {
+  claim if result { tokens.says_something(line) }
+
   named =
     cells_of(line).count(cell => line[cell.start..cell.end].any(token => token.shape == :word))
   named >= 3 and line.all(token => token.shape != :number and token.text != ":")
 }
 
+spec fn is_row_under(lines: [List<Token>], header: Int, row: Int) -> Bool {
+  0 <= header < row < lines.size
+    and tokens.says_something(lines[header])
+    and tokens.says_something(lines[row])
+}
+
 // For each line that's a row of a table, gives the line that names its columns. A row with too
 // many or too few cells has none, since there's no telling which of them is which.
 pub fn find_headers(lines: [List<Token>]) -> List<Int?> {
+  claim result.size == lines.size
+  claim every row, found in result {
+    if found is some(header) { is_row_under(lines, header, row) }
+  }
+
   var headers = List<Int?>(), latest: Int? = none, width = 0
   for number, line in lines {
+    invariant if latest is some(header) {
+      0 <= header < number and tokens.says_something(lines[header])
+    }
+
+    invariant headers.size == number
+    invariant every row, found in headers {
+      if found is some(header) { is_row_under(lines, header, row) }
+    }
+
     if is_header(line) { (latest, width) = (number, cells_of(line).size) }
     first_word = line.first_where(token => token.shape == :word)?.text
     is_row = latest != number

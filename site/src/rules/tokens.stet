@@ -41,6 +41,10 @@ pub fn tokenize(line: Str) -> List<Token> {
   tokens
 }
 
+pub spec fn says_something(line: [Token]) -> Bool {
+  any token in line { token.shape != :symbol }
+}
+
 pub fn Token.is_dash(self) -> Bool { @text is "-" | "–" | "—" }
 
 // It's empty past either end of the line.
