@@ -26,9 +26,23 @@ spec fn is_unbroken(lines: [Line], first: Int, last: Int) -> Bool {
   every at in first + 1..=last { lines[at].opening is none and not ends_stop(lines, at) }
 }
 
+pub spec fn openings(lines: [Line]) -> [Opening] { lines.filter_map(line => line.opening) }
+
+spec fn is_placed(hit: Hit, blocks: [Block], strays: [List<Hit>]) -> Bool {
+  any block in blocks { block.hits.has(hit) } or any run in strays { run.has(hit) }
+}
+
 pub fn group(lines: [Line]) -> Grouping {
   claim every block in result.blocks {
     any line in lines { line.opening == block.opening }
+  }
+
+  // Each heading begins one stop, in the email's order.
+  claim result.blocks.map(block => block.opening) == openings(lines)
+
+  // Each label is in a stop or among the strays, where it can still hold the load.
+  claim every line in lines {
+    every hit in line.hits { is_placed(hit, result.blocks, result.strays) }
   }
 
   // No stop borrows a label from beyond its own end.
@@ -40,6 +54,11 @@ pub fn group(lines: [Line]) -> Grouping {
   var is_open = false
   spec var first = 0
   for at, line in lines {
+    invariant blocks.map(block => block.opening) == openings(lines[..at])
+    invariant every done in lines[..at] {
+      every hit in done.hits { run.has(hit) or is_placed(hit, blocks, strays) }
+    }
+
     invariant every block in blocks {
       every own in block.hits { is_within(lines, block.opening, own) }
     }
@@ -60,7 +79,12 @@ pub fn group(lines: [Line]) -> Grouping {
       is_open = false
     }
 
-    for hit in line.hits {
+    for taken, hit in line.hits {
+      invariant every own in line.hits[..taken] { run.has(own) or is_placed(own, blocks, strays) }
+      invariant every done in lines[..at] {
+        every own in done.hits { run.has(own) or is_placed(own, blocks, strays) }
+      }
+
       if is_open and run.is_empty() and blocks[blocks.size - 1].takes(hit, is_apart) {
         blocks[blocks.size - 1].hits.push(hit)
       } else {
@@ -108,8 +132,22 @@ fn Block.takes(self, hit: Hit, is_apart: Bool) -> Bool {
   not (is_apart and is_complete and @hits.any(own => own.label == hit.label))
 }
 
+spec fn gives(run: [Hit], field: Field) -> Bool {
+  any hit in run { hit.label.field == field }
+}
+
 // Whether there's so much in a run of strays that it must be a stop whose heading wasn't known.
 pub fn looks_like_stop(run: [Hit]) -> Bool {
+  spec window = gives(run, :window)
+  spec pallets = gives(run, :pallets)
+  spec weight = gives(run, :weight)
+  claim result
+    == if gives(run, :address) {
+      window or pallets or weight
+    } else {
+      window and pallets and weight
+    }
+
   fields = Field.all.filter(field => run.any(hit => hit.label.field == field))
   fields.size >= if fields.has(:address) { 2 } else { 3 }
 }

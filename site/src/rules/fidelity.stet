@@ -2,7 +2,12 @@
 import ./blocks { Block }
 import ./emails { Email }
 import ./scanning { Line }
-import ./stops { Source, Span }
+import ./stops { Kind, Source, Span }
+
+// The kind and the place of each heading that was found, in the email's order.
+pub spec fn headings(lines: [Line]) -> [(Kind, Span)] {
+  blocks.openings(lines).map(opening => (opening.heading.kind, opening.at))
+}
 
 // None of a stop's heading, labels and values is quoted, or is in the email's header.
 pub spec fn is_unquoted(email: Email, heading: Span, sources: [Source]) -> Bool {

@@ -7,7 +7,7 @@ import ./emails { Email }
 import ./fidelity
 import ./layouts { Hit, Label, Layout, Wording }
 import ./phrases
-import ./scanning
+import ./scanning { Line }
 import ./stops { Field, Kind, Source, Span, Stop }
 import ./windows { TimeWindow }
 
@@ -43,6 +43,13 @@ pub fn Draft.gap(self, field: Field) -> Gap? {
 }
 
 pub fn Draft.stop(self) -> Stop? {
+  claim (result is none) == any field: Field { @gap(field) is not none }
+  claim if result is some(stop) {
+    (stop.kind, stop.heading, stop.sources) == (@kind, @heading, @sources)
+      and (@address, @window) == (:known(stop.address), :known(stop.window))
+      and (@pallets, @grams) == (:known(stop.pallets), :known(stop.grams))
+  }
+
   (:known(address), :known(window)) = (@address, @window) else return none
   (:known(pallets), :known(grams)) = (@pallets, @grams) else return none
   Stop { kind: @kind, address, window, pallets, grams, heading: @heading, sources: @sources }
@@ -58,6 +65,9 @@ pub fn Reading.headless(self) -> Span? {
 
 // The stops in the email's order, unless any of them couldn't be read.
 pub fn Reading.route(self) -> List<Stop>? {
+  claim (result is none)
+    == (any draft in @drafts { draft.stop() is none }
+      or any run in @strays { blocks.looks_like_stop(run) })
   claim if result is some(route) {
     route.size == @drafts.size and every at in 0..route.size { @drafts[at].stop() == route[at] }
   }
@@ -68,8 +78,16 @@ pub fn Reading.route(self) -> List<Stop>? {
   found
 }
 
+pub fn scanned(email: Email, layout: Layout) -> List<Line> {
+  scanning.scan(email, layout.headings, layout.labels(), layout.wrapping)
+}
+
 // `today` stands in for the email's own date, if it has none.
 pub fn read_email(email: Email, layout: Layout, today: Date) -> Reading {
+  // Each heading that's found gives one draft of its own kind, in the email's order.
+  claim result.drafts.map(draft => (draft.kind, draft.heading))
+    == fidelity.headings(scanned(email, layout))
+
   // Quoted older messages never add stops, or add to them.
   claim every draft in result.drafts { fidelity.is_unquoted(email, draft.heading, draft.sources) }
 
@@ -78,7 +96,7 @@ pub fn read_email(email: Email, layout: Layout, today: Date) -> Reading {
     is_day_first: layout.habits.is_day_first,
   }
 
-  lines = scanning.scan(email, layout.headings, layout.labels(), layout.wrapping)
+  lines = scanned(email, layout)
   grouping = blocks.group(lines)
   prove every block in grouping.blocks {
     fidelity.is_unquoted(email, block.opening.at, block.sources())
@@ -105,7 +123,7 @@ fn read_block(email: Email, layout: Layout, calendar: Calendar, block: Block) ->
     every field: Field { has_labels(layout, block, field) }
   }
 
-  claim result.heading == block.opening.at
+  claim result.kind == block.opening.heading.kind and result.heading == block.opening.at
   claim result.sources == block.sources()
 
   // Nor does a stop have a value that can't be traced to some text.
