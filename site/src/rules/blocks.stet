@@ -22,7 +22,7 @@ pub spec fn is_within(lines: [Line], opening: Opening, hit: Hit) -> Bool {
   }
 }
 
-spec fn is_unbroken(lines: [Line], first: Int, last: Int) -> Bool {
+pub spec fn is_unbroken(lines: [Line], first: Int, last: Int) -> Bool {
   every at in first + 1..=last { lines[at].opening is none and not ends_stop(lines, at) }
 }
 

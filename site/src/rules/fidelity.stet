@@ -1,8 +1,9 @@
 // What the claims mean when they say that a stop is true to its email. Nothing here runs.
 import ./blocks { Block }
 import ./emails { Email }
+import ./layouts { Label, Layout }
 import ./scanning { Line }
-import ./stops { Kind, Source, Span }
+import ./stops { Field, Kind, Source, Span, Stop }
 
 // The kind and the place of each heading that was found, in the email's order.
 pub spec fn headings(lines: [Line]) -> [(Kind, Span)] {
@@ -11,6 +12,8 @@ pub spec fn headings(lines: [Line]) -> [(Kind, Span)] {
 
 // None of a stop's heading, labels and values is quoted, or is in the email's header.
 pub spec fn is_unquoted(email: Email, heading: Span, sources: [Source]) -> Bool {
+  opaque
+
   email.is_own(heading.line) and every source in sources {
     email.is_own(source.label.line) and every span in source.value { email.is_own(span.line) }
   }
@@ -22,4 +25,97 @@ pub proof fn block_is_unquoted(email: Email, lines: [Line], block: Block) {
   require any line in lines { line.opening == block.opening }
   require every hit in block.hits { blocks.is_within(lines, block.opening, hit) }
   claim is_unquoted(email, block.opening.at, block.sources())
+
+  prove email.is_own(block.opening.at.line)
+  prove every hit in block.hits {
+    any number in 0..lines.size { scanning.is_in_place(lines, number, hit) }
+  }
+
+  prove every hit in block.hits { email.is_own(hit.at.line) }
+  prove every hit in block.hits {
+    every span in hit.value { email.is_own(span.line) }
+  }
+}
+
+// The block has every label of one of the ways in which the layout gives this field.
+pub spec fn has_labels(layout: Layout, block: Block, field: Field) -> Bool {
+  any wording in layout.wordings {
+    wording.field == field and wording.labels.size > 0 and every label in wording.labels {
+      any hit in block.hits { hit.label == label }
+    }
+  }
+}
+
+// The line is the heading's own or is under it, with no other heading or end of a stop between.
+spec fn is_in_stop(lines: [Line], heading: Span, line: Int) -> Bool {
+  0 <= heading.line <= line < lines.size and blocks.is_unbroken(lines, heading.line, line)
+}
+
+// Every line of every value is between the stop's heading and its end.
+pub spec fn is_bounded(lines: [Line], heading: Span, sources: [Source]) -> Bool {
+  every source in sources {
+    every span in source.value { is_in_stop(lines, heading, span.line) }
+  }
+}
+
+// For each of the four fields, the stop has every label of one of the layout's wordings.
+pub spec fn is_labelled(layout: Layout, lines: [Line], heading: Span, sources: [Source]) -> Bool {
+  every field: Field {
+    any wording in layout.wordings {
+      wording.field == field
+        and wording.labels.size > 0
+        and every label in wording.labels { cites(lines, heading, sources, label) }
+    }
+  }
+}
+
+// The label was found for one of the stop's lines, and what it led to is among the sources.
+spec fn cites(lines: [Line], heading: Span, sources: [Source], label: Label) -> Bool {
+  any at in 0..lines.size {
+    is_in_stop(lines, heading, at)
+      and any hit in lines[at].hits { hit.label == label and sources.has(hit.source()) }
+  }
+}
+
+proof fn block_is_bounded(lines: [Line], block: Block) {
+  require scanning.has_headings_in_place(lines) and scanning.has_hits_in_place(lines)
+  require every hit in block.hits { blocks.is_within(lines, block.opening, hit) }
+  claim is_bounded(lines, block.opening.at, block.sources())
+}
+
+proof fn block_is_labelled(layout: Layout, lines: [Line], block: Block) {
+  require scanning.has_headings_in_place(lines)
+  require every hit in block.hits { blocks.is_within(lines, block.opening, hit) }
+  require every field: Field { has_labels(layout, block, field) }
+  claim is_labelled(layout, lines, block.opening.at, block.sources())
+
+  prove every at, hit in block.hits { block.sources()[at] == hit.source() }
+  prove every hit in block.hits { cites(lines, block.opening.at, block.sources(), hit.label) }
+}
+
+// This is all of the above, for a stop that was read in full.
+pub spec fn is_faithful(stop: Stop, email: Email, layout: Layout, lines: [Line]) -> Bool {
+  opaque
+
+  is_unquoted(email, stop.heading, stop.sources)
+    and is_bounded(lines, stop.heading, stop.sources)
+    and is_labelled(layout, lines, stop.heading, stop.sources)
+}
+
+pub proof fn stop_is_faithful(
+  stop: Stop,
+  email: Email,
+  layout: Layout,
+  lines: [Line],
+  block: Block,
+) {
+  require scanning.has_headings_in_place(lines) and scanning.has_hits_in_place(lines)
+  require every hit in block.hits { blocks.is_within(lines, block.opening, hit) }
+  require every field: Field { has_labels(layout, block, field) }
+  require stop.heading == block.opening.at and stop.sources == block.sources()
+  require is_unquoted(email, stop.heading, stop.sources)
+  claim is_faithful(stop, email, layout, lines)
+
+  block_is_bounded(lines, block)
+  block_is_labelled(layout, lines, block)
 }

@@ -96,10 +96,15 @@ fn opens_history(lines: [Text], at: Int) -> Bool {
 
 fn has_quote_mark(line: Str) -> Bool { line.trim_start().starts_with(">") }
 
+// This has an answer for any line, so the proofs that use it needn't show that the call returns.
+spec fn is_opening(lines: [Text], at: Int) -> Bool {
+  opens_history(lines, at) returns _ and opens_history(lines, at)
+}
+
 // A line is quoted if it has a ">", or if an older message begins on it or anywhere above it.
 pub spec fn is_quoted(lines: [Text], body_start: Int, at: Int) -> Bool {
   lines[at].trim_start().starts_with(">")
-    or any above in body_start..=at { opens_history(lines, above) }
+    or any above in body_start..=at { is_opening(lines, above) }
 }
 
 // An email's own lines are those under its header that aren't quoted.
@@ -120,7 +125,7 @@ pub fn own_lines(lines: [Text], body_start: Size) -> List<Text> {
 
   var own = List<Text>(), is_history = false
   for at, line in lines {
-    invariant is_history == any above in body_start..at { opens_history(lines, above) }
+    invariant is_history == any above in body_start..at { is_opening(lines, above) }
 
     if at >= body_start and opens_history(lines, at) { is_history = true }
     own.push(if at < body_start or is_history or has_quote_mark(line) { "" } else { line })

@@ -4,7 +4,7 @@ import ./amounts { Grams, Pallets, Unit }
 import ./blocks { Block }
 import ./dates { Calendar }
 import ./emails { Email }
-import ./fidelity
+import ./fidelity { has_labels }
 import ./layouts { Hit, Label, Layout, Wording }
 import ./phrases
 import ./scanning { Line }
@@ -55,6 +55,10 @@ pub fn Draft.stop(self) -> Stop? {
   Stop { kind: @kind, address, window, pallets, grams, heading: @heading, sources: @sources }
 }
 
+pub spec fn headings(drafts: [Draft]) -> [(Kind, Span)] {
+  drafts.map(draft => (draft.kind, draft.heading))
+}
+
 pub data Reading { drafts: List<Draft> = [], strays: List<List<Hit>> = [] }
 
 // The first label of something that looks like a stop, but has no heading.
@@ -85,11 +89,15 @@ pub fn scanned(email: Email, layout: Layout) -> List<Line> {
 // `today` stands in for the email's own date, if it has none.
 pub fn read_email(email: Email, layout: Layout, today: Date) -> Reading {
   // Each heading that's found gives one draft of its own kind, in the email's order.
-  claim result.drafts.map(draft => (draft.kind, draft.heading))
-    == fidelity.headings(scanned(email, layout))
+  claim headings(result.drafts) == fidelity.headings(scanned(email, layout))
 
   // Quoted older messages never add stops, or add to them.
   claim every draft in result.drafts { fidelity.is_unquoted(email, draft.heading, draft.sources) }
+  claim every draft in result.drafts {
+    if draft.stop() is some(stop) {
+      fidelity.is_faithful(stop, email, layout, scanned(email, layout))
+    }
+  }
 
   calendar = Calendar {
     sent: email.sent(today) else today,
@@ -98,23 +106,20 @@ pub fn read_email(email: Email, layout: Layout, today: Date) -> Reading {
 
   lines = scanned(email, layout)
   grouping = blocks.group(lines)
-  prove every block in grouping.blocks {
-    fidelity.is_unquoted(email, block.opening.at, block.sources())
-  } by {
-    fidelity.block_is_unquoted(email, lines, block)
+  drafts = grouping.blocks.map(block => read_block(email, layout, calendar, block))
+  prove every at, draft in drafts { fidelity.is_unquoted(email, draft.heading, draft.sources) } by {
+    fidelity.block_is_unquoted(email, lines, grouping.blocks[at])
   }
 
-  drafts = grouping.blocks.map(block => read_block(email, layout, calendar, block))
-  Reading { drafts, strays: grouping.strays }
-}
-
-// The block has every label of one of the ways in which the layout gives this field.
-spec fn has_labels(layout: Layout, block: Block, field: Field) -> Bool {
-  any wording in layout.wordings {
-    wording.field == field and wording.labels.size > 0 and every label in wording.labels {
-      any hit in block.hits { hit.label == label }
+  prove every at, draft in drafts {
+    if draft.stop() is some(stop) { fidelity.is_faithful(stop, email, layout, lines) }
+  } by {
+    if draft.stop() is some(stop) {
+      fidelity.stop_is_faithful(stop, email, layout, lines, grouping.blocks[at])
     }
   }
+
+  Reading { drafts, strays: grouping.strays }
 }
 
 fn read_block(email: Email, layout: Layout, calendar: Calendar, block: Block) -> Draft {

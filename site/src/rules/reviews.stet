@@ -1,6 +1,7 @@
 // Takes an email from its text to a verdict, and releases it if that allows.
 import ./desk { Desk, Request }
 import ./emails { Email }
+import ./fidelity
 import ./layouts { Layout }
 import ./loads { Load, Refusal, Trailer }
 import ./matching
@@ -25,6 +26,31 @@ pub fn review(request: Request, saved: [Layout], trailers: [Trailer]) -> Review 
     result.reading.route() == load.route and load.trailer == result.trailer
   }
 
+  claim result.email == Email(request.text)
+
+  // A ready load has one stop for each heading that was found, and no other.
+  claim if result.verdict is :ready(load) {
+    result.layout is some(layout)
+      and is_permutation(
+        load.route.map(stop => (stop.kind, stop.heading)),
+        fidelity.headings(reading.scanned(result.email, layout)),
+      )
+  }
+
+  // Each has all its labels, and takes nothing from a quoted line or from beyond its own end.
+  claim if result.verdict is :ready(load) {
+    result.layout is some(layout) and every stop in load.route {
+      fidelity.is_faithful(stop, result.email, layout, reading.scanned(result.email, layout))
+    }
+  }
+
+  // Not even a held load shows anything from a quoted line.
+  claim if request.released is none {
+    every draft in result.reading.drafts {
+      fidelity.is_unquoted(result.email, draft.heading, draft.sources)
+    }
+  }
+
   email = Email(request.text)
   if request.released is some(load) {
     kept = Reading { drafts: load.route.map(as_draft) }
@@ -44,10 +70,30 @@ pub fn review(request: Request, saved: [Layout], trailers: [Trailer]) -> Review 
 
   var found = reading.read_email(email, layout, request.received)
   found.drafts = in_order(found.drafts, request.order)
+  prove is_permutation(
+    reading.headings(found.drafts),
+    fidelity.headings(reading.scanned(email, layout)),
+  )
+  prove every draft in found.drafts { fidelity.is_unquoted(email, draft.heading, draft.sources) }
+  prove every draft in found.drafts {
+    if draft.stop() is some(stop) {
+      fidelity.is_faithful(stop, email, layout, reading.scanned(email, layout))
+    }
+  }
+
   Review { email, layout, verdict: judge(found, trailer), reading: found, trailer }
 }
 
 fn judge(found: Reading, trailer: Trailer) -> Verdict {
+  claim if result is :ready(load) {
+    found.route() == load.route
+      and load.trailer == trailer
+      and load.route.map(stop => (stop.kind, stop.heading)) == reading.headings(found.drafts)
+      and every stop in load.route {
+        any draft in found.drafts { draft.stop() == stop }
+      }
+  }
+
   route = found.route() else return :incomplete
   :ready(loads.check(route, trailer) catch refusal { return :refused(refusal) })
 }
@@ -55,6 +101,7 @@ fn judge(found: Reading, trailer: Trailer) -> Verdict {
 // An order that was made for other stops, before a layout changed, is ignored.
 fn in_order(drafts: [Draft], order: [Int]) -> List<Draft> {
   claim is_permutation(result, drafts)
+  claim is_permutation(reading.headings(result), reading.headings(drafts))
 
   if not drafts.all(draft => order.has(draft.heading.line)) { return drafts }
   drafts.sorted_by(draft => order.find(draft.heading.line) else 0)
