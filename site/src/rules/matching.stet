@@ -11,6 +11,13 @@ pub fn choose_layout(email: Email, saved: [Layout], today: Date) -> Layout? {
     layout.company == sender.company()
   }
 
+  claim if result is some(layout) { saved.has(layout) }
+
+  // A sender who has a layout always gets one.
+  claim if result is none and email.sender() is some(sender) {
+    every layout in saved { layout.company != sender.company() }
+  }
+
   sender = email.sender() else return by_labels_alone(email, saved, today)
   best(email, saved.filter(layout => layout.company == sender.company()), today)
 }

@@ -26,6 +26,44 @@ pub fn review(request: Request, saved: [Layout], trailers: [Trailer]) -> Review 
     result.reading.route() == load.route and load.trailer == result.trailer
   }
 
+  // A load isn't held without cause.
+  claim if result.layout is not none and result.reading.route() is some(route) {
+    if loads.check(route, result.trailer) returns load { result.verdict == :ready(load) }
+  }
+
+  // A released load is shown as it was saved, whatever the layouts and trailers are now.
+  claim match request.released {
+    some(load) => result.verdict == :released(load)
+      and result.reading.route() == load.route
+      and result.trailer == load.trailer
+    none => result.verdict is not :released(_)
+  }
+
+  // Any other is checked against the trailer that was picked, or the first if that's gone.
+  claim if request.released is none {
+    if any trailer in trailers { trailer.id == request.trailer_id } {
+      trailers.has(result.trailer) and result.trailer.id == request.trailer_id
+    } else {
+      trailers.first() == result.trailer
+    }
+  }
+
+  // Another company's layout is only used if it was picked by hand.
+  claim if result.layout is some(layout) {
+    saved.has(layout)
+      and if any picked in saved { request.layout_id == picked.id } {
+        request.layout_id == layout.id
+      } else if result.email.sender() is some(sender) {
+        layout.company == sender.company()
+      }
+  }
+
+  // Stops keep the email's order until someone moves them.
+  claim if request.order.is_empty() and result.layout is some(layout) {
+    reading.headings(result.reading.drafts)
+      == fidelity.headings(reading.scanned(result.email, layout))
+  }
+
   claim result.email == Email(request.text)
 
   // A ready load has one stop for each heading that was found, and no other.
@@ -102,6 +140,14 @@ fn judge(found: Reading, trailer: Trailer) -> Verdict {
 fn in_order(drafts: [Draft], order: [Int]) -> List<Draft> {
   claim is_permutation(result, drafts)
   claim is_permutation(reading.headings(result), reading.headings(drafts))
+  claim if every draft in drafts { order.has(draft.heading.line) } {
+    every at in 1..result.size {
+      (order.find(result[at - 1].heading.line) else 0)
+        <= (order.find(result[at].heading.line) else 0)
+    }
+  } else {
+    result == drafts
+  }
 
   if not drafts.all(draft => order.has(draft.heading.line)) { return drafts }
   drafts.sorted_by(draft => order.find(draft.heading.line) else 0)
