@@ -38,9 +38,25 @@ pub data Desk {
 
 pub Desk is Json
 
+// Each released load is still there, with its email just as it was.
+pub spec fn keeps_released(was: [Request], now: [Request]) -> Bool {
+  every request in was { request.released is none or now.has(request) }
+}
+
 pub type Intake = added(id: Int) | duplicate(id: Int) | empty | too_long
 
 pub fn Desk.receive(edit self, pasted: Str, today: Date) -> Intake {
+  claim if result is :added(id) {
+    id == old @next_load
+      and @next_load == id + 1
+      and @requests.last() is some(last)
+      and last.id == id
+      and last.released is none
+      and @requests == old @requests + [last]
+  } else {
+    identical(self, old self)
+  }
+
   if pasted.size > max_email_bytes { return :too_long }
   text = emails.tidy(pasted)
   if text.is_empty() { return :empty }
@@ -59,6 +75,9 @@ pub fn Desk.request(self, id: Int) -> Request? {
 
 // Puts deleted emails back, except any that have been pasted again since.
 pub fn Desk.restore(edit self, gone: [Request]) {
+  claim every request in old @requests { @requests.has(request) }
+  claim every request in @requests { (old @requests).has(request) or gone.has(request) }
+
   for request in gone {
     is_back = @requests.any(other => other.id == request.id or other.text == request.text)
     if not is_back { @requests.push(request) }
@@ -73,6 +92,11 @@ pub fn Desk.revise(edit self, id: Int, revision: Revision) {
   claim @requests.size == old @requests.size
   claim every at in 0..@requests.size {
     if (old @requests)[at].released is not none { @requests[at] == (old @requests)[at] }
+  }
+
+  // Nor does it release a load, or touch another email.
+  claim every at, request in old @requests {
+    @requests[at].released == request.released and (request.id == id or @requests[at] == request)
   }
 
   at = @requests.find_where(request => request.id == id and request.released is none) else return
@@ -95,6 +119,8 @@ fn Request.correct(edit self, text: Str) {
 
 // A layout whose id isn't among the saved ones is given a new one. Returns its id.
 pub fn Desk.save_layout(edit self, layout: Layout) -> Int {
+  claim @requests == old @requests
+
   if @layouts.find_where(saved => saved.id == layout.id) is some(at) {
     @layouts[at] = layout
     return layout.id

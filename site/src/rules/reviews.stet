@@ -174,6 +174,29 @@ pub fn time_order(route: [Stop]) -> List<Int> {
 
 // `seen` is the load that was on the screen. It's refused if another tab has changed it since.
 pub fn release(edit saved: Desk, id: Int, seen: Load) -> Bool {
+  spec was = old saved
+  spec place = was.requests.find_where(request => request.id == id)
+
+  // It's released just when its own email gives that very load, ready.
+  claim result
+    == (place is some(own)
+      and review(was.requests[own], was.layouts, was.trailers).verdict == :ready(seen))
+
+  // That load is saved with that email, and nothing else changes.
+  claim identical(saved, Desk { ..was, requests: saved.requests })
+  claim saved.requests.size == was.requests.size and every at, request in was.requests {
+    saved.requests[at]
+      == if result and place == at { Request { ..request, released: seen } } else { request }
+  }
+
+  // No load that has gone out is replaced, and none goes out with a stop from an older message.
+  claim desk.keeps_released(was.requests, saved.requests)
+  claim if result and place is some(own) {
+    every stop in seen.route {
+      fidelity.is_unquoted(Email(was.requests[own].text), stop.heading, stop.sources)
+    }
+  }
+
   at = saved.requests.find_where(request => request.id == id) else return false
   if review(saved.requests[at], saved.layouts, saved.trailers).verdict != :ready(seen) {
     return false
@@ -184,6 +207,13 @@ pub fn release(edit saved: Desk, id: Int, seen: Load) -> Bool {
 }
 
 pub fn recall(edit saved: Desk, id: Int) {
+  spec was = old saved
+  claim identical(saved, Desk { ..was, requests: saved.requests })
+  claim saved.requests.size == was.requests.size and every at, request in was.requests {
+    saved.requests[at]
+      == if request.id == id { Request { ..request, released: none } } else { request }
+  }
+
   for edit request in saved.requests {
     if request.id == id { request.released = none }
   }

@@ -57,3 +57,42 @@ test "the file cites its sources, and can't smuggle in a formula" {
   expect rows.size == 2 and rows[1].address.starts_with("'=Rose")
   expect rows[1].source.ends_with("Line 16, Pallets: “18”; Line 17, Weight: “30,600 lbs”")
 }
+
+fn copied_rows(tab: BrowserTab) -> Text {
+  tab.click("Dispatch rows")
+  tab.click("Copy rows")
+  tab.copied() else panic("they were copied")
+}
+
+test "a released load's rows outlast all that's done to its trailer, its layout and other loads" {
+  tab = open_load(1007)
+  release(tab)
+  rows = copied_rows(tab)
+  expect clipboard_text.read(rows).size == 6
+
+  tab.click("Inbox")
+  go_to(tab, 1005)
+  for step in ["Release", "Close", "Recall", "Trailers"] { tab.click(step) }
+  tab.type(css("[data-trailer='1'] [name=pallets]"), "1")
+  tab.click("Save")
+  tab.click(css("[data-trailer='1'] button", text: "Delete"))
+  for step in ["Layouts", "Forget “Due” before a colon", "Forget", "Inbox"] { tab.click(step) }
+  go_to(tab, 1007)
+  for step in ["More", "Delete email", "Undo"] { tab.click(step) }
+  tab.reload()
+  expect copied_rows(tab) == rows
+}
+
+test "a load that one tab releases can't be corrected or released again in the others" {
+  (first, correcting, watching) = (open_load(1007), open_load(1007), open_load(1007))
+  for step in ["More", "Correct the text"] { correcting.click(step) }
+  correcting.type("Email text", "Canceled")
+  expect correcting.count("Save correction") == 1 and watching.count("Release") == 1
+
+  release(first)
+  expect correcting.count("Save correction") == 0 and watching.count("Release") == 0
+  expect clipboard_text.read(copied_rows(first)).size == 6
+
+  watching.click("Recall")
+  expect first.is_disabled("Download CSV")
+}
