@@ -44,8 +44,39 @@ data Hour { minute: Minute, dial: Dial, is_bare_number: Bool }
 
 type Part = date(Date) | hour(Hour) | from | until
 
+spec fn opens_by_full_day(start: Hour) -> Bool {
+  start.dial == :full_day and start.minute / 60 is 0 | 13..=23
+}
+
+// It's none only if it would close after the calendar's last day.
+spec fn as_written(date: Date, start: Hour, end: Hour) -> TimeWindow? {
+  is_overnight = end.minute < start.minute or (end.minute == start.minute and end.is_bare_number)
+  day = if is_overnight { try date.plus_days(1) } else { date }
+  TimeWindow {
+    opens: LocalTime { date, minute: start.minute },
+    closes: LocalTime { date: day, minute: end.minute },
+  }
+}
+
 pub fn read_window(text: Str, calendar: Calendar) -> TimeWindow? {
   claim if result is some(window) { window.opens <= window.closes }
+
+  // One that opens at 0 or at 13 to 23 on the 24-hour clock has just the times that are written.
+  claim if read_parts(tokens.tokenize(text), calendar) is some(written) {
+    match written.filter(part => part is not :from | :until) {
+      [:date(date), :hour(start), :hour(end)]
+        | [:hour(start), :hour(end), :date(date)] => if opens_by_full_day(start)
+            and as_written(date, start, end) is some(window) {
+              result == window
+            }
+      [:date(first), :hour(start), :date(last), :hour(end)] => if opens_by_full_day(start)
+          and result is some(window) {
+        window.opens == LocalTime { date: first, minute: start.minute }
+          and window.closes == LocalTime { date: last, minute: end.minute }
+      }
+      else => true
+    }
+  }
 
   parts = try read_parts(tokens.tokenize(text), calendar)
   match parts {
@@ -100,17 +131,8 @@ fn Hour.readings(self) -> List<Minute> {
 
 // Each end settles the other, as in "1-4pm" and "8-3". A window may run past midnight.
 fn on_day(date: Date, start: Hour, end: Hour) -> TimeWindow? {
-  // One that opens at 0 or at 13 to 23 on the 24-hour clock has just the times that are written.
-  spec is_overnight =
-    end.minute < start.minute or (end.minute == start.minute and end.is_bare_number)
-  spec closing_day = if is_overnight { date.plus_days(1) } else { some(date) }
-  claim if start.dial == :full_day
-      and start.minute / 60 is 0 | 13..=23
-      and closing_day is some(day) {
-    result == TimeWindow {
-      opens: LocalTime { date, minute: start.minute },
-      closes: LocalTime { date: day, minute: end.minute },
-    }
+  claim if opens_by_full_day(start) and as_written(date, start, end) is some(window) {
+    result == window
   }
 
   opens = if start.dial == :vague and end.dial == :am_pm {
@@ -174,6 +196,20 @@ fn read_parts(all: [Token], calendar: Calendar) -> List<Part>? {
 
 // Reads "8", "0830", "8:30 pm" or "8h30", and also returns how many tokens it took.
 fn read_hour(rest: [Token]) -> (Hour, Int)? {
+  // "22:15" and "0:15" are on the 24-hour clock, and are the minute that they say.
+  claim if result is some((found, _))
+      and rest is [hours, colon, minutes, ..]
+      and hours.text.size <= 2
+      and hours.text.to_int() is some(whole)
+      and whole is 0 | 13..=23
+      and colon.text == ":"
+      and colon.gap == 0
+      and minutes.gap == 0
+      and minutes.text.size == 2
+      and minutes.text.to_int() is some(past) {
+    found.dial == :full_day and found.minute == whole * 60 + past
+  }
+
   digits = tokens.text_at(rest, 0)
   if digits == "noon" {
     return (Hour { minute: noon, dial: :am_pm, is_bare_number: false }, 1)
