@@ -58,16 +58,48 @@ spec fn as_written(date: Date, start: Hour, end: Hour) -> TimeWindow? {
   }
 }
 
+// No "from" comes after a time, and each "until" is between two.
+spec fn is_forward(written: [Part]) -> Bool {
+  every at, part in written {
+    match part {
+      :from => not has_hour(written[..at])
+      :until => has_hour(written[..at]) and has_hour(written[at..])
+      else => true
+    }
+  }
+}
+
+spec fn has_hour(parts: [Part]) -> Bool {
+  any part in parts { part is :hour(_) }
+}
+
+spec fn unmarked(parts: [Part]) -> [Part] { parts.filter(part => part is not :from | :until) }
+
+// A time is the first in its window whether or not the marks are left out.
+proof fn hour_keeps_its_turn(parts: [Part], at: Size) {
+  require at < parts.size and parts[at] is :hour(_)
+  claim any place in 0..unmarked(parts).size {
+    unmarked(parts)[place] == parts[at]
+      and has_hour(unmarked(parts)[..place]) == has_hour(parts[..at])
+  }
+
+  before = unmarked(parts[..at])
+  prove parts == parts[..at] + [parts[at]] + parts[at + 1..]
+  prove unmarked(parts) == before + [parts[at]] + unmarked(parts[at + 1..])
+  prove unmarked(parts)[before.size] == parts[at] and unmarked(parts)[..before.size] == before
+  prove has_hour(before) == has_hour(parts[..at])
+}
+
 pub fn read_window(text: Str, calendar: Calendar) -> TimeWindow? {
   claim if result is some(window) { window.opens <= window.closes }
 
   // One that opens at 0 or at 13 to 23 on the 24-hour clock has just the times that are written.
   claim if read_parts(tokens.tokenize(text), calendar) is some(written) {
-    match written.filter(part => part is not :from | :until) {
+    match unmarked(written) {
       [:date(date), :hour(start), :hour(end)]
         | [:hour(start), :hour(end), :date(date)] => if opens_by_full_day(start)
             and as_written(date, start, end) is some(window) {
-              result == window
+              result == window or (result is none and not is_forward(written))
             }
       [:date(first), :hour(start), :date(last), :hour(end)] => if opens_by_full_day(start)
           and result is some(window) {
@@ -75,6 +107,16 @@ pub fn read_window(text: Str, calendar: Calendar) -> TimeWindow? {
           and window.closes == LocalTime { date: last, minute: end.minute }
       }
       else => true
+    }
+  }
+
+  // No truck is sent before a time that's marked "after", or after one that's marked "before".
+  claim if result is some(window) and read_parts(tokens.tokenize(text), calendar) is some(written) {
+    every at in 1..written.size {
+      if written[at] is :hour(hour) and hour.dial != :vague {
+        (written[at - 1] != :from or window.opens.minute == hour.minute)
+          and (written[at - 1] != :until or window.closes.minute == hour.minute)
+      }
     }
   }
 
@@ -89,7 +131,31 @@ pub fn read_window(text: Str, calendar: Calendar) -> TimeWindow? {
 
   // In "from 8 until 12" those words add nothing, but "before 3/4" mustn't be read as "3/4".
   is_open_ended = parts.has(:from) or parts.has(:until)
-  match parts.filter(part => part is not :from | :until) {
+  if is_open_ended and not marks_ends_in_order(parts) { return none }
+  prove every at in 1..parts.size {
+    if parts[at] is :hour(_) and parts[at - 1] is :from | :until {
+      any place in 0..unmarked(parts).size {
+        unmarked(parts)[place] == parts[at]
+          and has_hour(unmarked(parts)[..place]) == (parts[at - 1] == :until)
+      }
+    }
+  } by {
+    hour_keeps_its_turn(parts, at)
+  }
+
+  from_ends(parts.filter(part => part is not :from | :until), is_open_ended)
+}
+
+fn from_ends(ends: [Part], is_open_ended: Bool) -> TimeWindow? {
+  claim if result is some(window) {
+    every at, part in ends {
+      if part is :hour(hour) and hour.dial != :vague {
+        hour.minute == if has_hour(ends[..at]) { window.closes.minute } else { window.opens.minute }
+      }
+    }
+  }
+
+  match ends {
     [:date(date)] if not is_open_ended => between(date, 0, date, last_minute)
     [:date(date), :hour(hour)] | [:hour(hour), :date(date)] if not is_open_ended =>
       between(date, try hour.alone(), date, hour.minute)
@@ -99,6 +165,18 @@ pub fn read_window(text: Str, calendar: Calendar) -> TimeWindow? {
       between(first, try a.alone(), last, try b.closing(a).alone())
     else => none
   }
+}
+
+// Of two ends, only the first may have "from" and only the second "until". Otherwise "before 10am
+// and after 2pm" would be read as the hours between them.
+fn marks_ends_in_order(parts: [Part]) -> Bool {
+  claim if has_hour(parts) { result == is_forward(parts) }
+
+  has_hours = parts.any(part => part is :hour(_))
+  ends = parts.map(part => if has_hours { part is :hour(_) } else { part is :date(_) })
+  first = ends.find(true) else return false
+  last = ends.find_last_where(is_end => is_end) else return false
+  not (parts[first..].has(:from) or parts[..first].has(:until) or parts[last..].has(:until))
 }
 
 fn between(first: Date, opens: Minute, last: Date, closes: Minute) -> TimeWindow? {

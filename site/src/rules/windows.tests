@@ -89,6 +89,29 @@ test "a window that's open to doubt is refused" {
   expect shown(text) is none
 }
 
+test "a window isn't read as the hours that its words rule out" {
+  text = each(
+    "3/4 before 10am and after 2pm",
+    "3/4 by 14:00, from 08:00",
+    "3/4 by 14:00, from 22:00",
+    "3/4 after 8am, after 2pm",
+    "3/4 by 10am, by 2pm",
+    "by 3/4 from 3/5",
+    "before 3/4 8-12",
+    "by 3/4 08:00, from 3/5 10:00",
+  )
+
+  expect shown(text) is none
+}
+
+test "either end of a window may be marked" {
+  text = each("3/4 from 8-12", "3/4 8 until 12", "3/4 after 8am and before noon", "from 3/4 8-12")
+  expect shown(text) == "Thu Mar 4, 08:00–12:00"
+  expect shown("from 3/4 until 3/5") == "Thu Mar 4 – Fri Mar 5"
+  expect shown(each("from 3/4 08:00 until 3/5 10:00", "3/4 after 08:00, 3/5 by 10:00"))
+    == "Thu Mar 4, 08:00 – Fri Mar 5, 10:00"
+}
+
 type Piece = number(u8) | year | month | slash | dash | colon | space | pm | until
 
 test "no window closes before it opens" (pieces: List<Piece>) {
