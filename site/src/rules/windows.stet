@@ -265,11 +265,15 @@ fn read_parts(all: [Token], calendar: Calendar) -> List<Part>? {
   }
 
   // A weekday that disagrees with its date often means that the day and month are swapped.
-  for weekday in weekdays {
-    if not parts.any(part => part is :date(date) and date.weekday() == weekday) { return none }
+  actual =
+    parts.filter_map(part => if part is :date(date) { some(Int(date.weekday())) } else { none })
+  agrees = if weekdays.size == actual.size {
+    weekdays == actual
+  } else {
+    weekdays.all(day => actual.has(day))
   }
 
-  parts
+  if agrees { parts } else { none }
 }
 
 // Reads "8", "0830", "8:30 pm" or "8h30", and also returns how many tokens it took.
@@ -291,6 +295,11 @@ fn read_hour(rest: [Token]) -> (Hour, Int)? {
   digits = tokens.text_at(rest, 0)
   if digits == "noon" {
     return (Hour { minute: noon, dial: :am_pm, is_bare_number: false }, 1)
+  }
+
+  // "14.15" isn't from 14 to 15. It may be a time or a date, so it isn't read at all.
+  if tokens.joined_at(rest, 1) == "." and tokens.joined_at(rest, 2).to_int() is not none {
+    return none
   }
 
   var hour = try digits.to_int(), minute = 0, size = 1

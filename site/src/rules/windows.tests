@@ -112,6 +112,19 @@ test "either end of a window may be marked" {
     == "Thu Mar 4, 08:00 – Fri Mar 5, 10:00"
 }
 
+test "a time with a dot isn't read as a window from its hours to its minutes" {
+  (hour, minute) = (each(0..24), each("00", "10", "15", "20", "30"))
+  expect shown(each("3/4 {hour}.{minute}", "3/4 {hour}.{minute} pm")) is none
+  expect shown("04.03.2027 14-15.", is_day_first: true) == "Thu Mar 4, 14:00–15:00"
+}
+
+test "each of two weekdays has to agree with its own date" {
+  expect shown(each("Thu 3/4 - Fri 3/5", "3/4 (Thu) - 3/5 (Fri)", "3/4 - Fri 3/5"))
+    == "Thu Mar 4 – Fri Mar 5"
+  expect shown(each("Thu 3/4 - Thu 3/5", "Fri 3/4 - Thu 3/5", "Fri 3/4 22:00 - Fri 3/5 06:00"))
+    is none
+}
+
 type Piece = number(u8) | year | month | slash | dash | colon | space | pm | until
 
 test "no window closes before it opens" (pieces: List<Piece>) {
