@@ -25,6 +25,11 @@ pub fn is_pallet_word(word: Str) -> Bool {
   word.trim_suffix("s") is "pallet" | "plt" | "pal" | "skid" | "skd" | "palette" | "tarima"
 }
 
+// A pound is 453.59237 grams.
+pub spec fn is_nearest_pound(weight: Int, grams: Int) -> Bool {
+  (weight * 45_359_237 - grams * 100_000).abs() * 2 < 45_359_237
+}
+
 // Rounds to the nearest pound.
 pub fn pounds(grams: Int) -> Int { (grams * 100_000 + 22_679_618).floor_div(45_359_237) }
 

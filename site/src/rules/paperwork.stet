@@ -7,7 +7,40 @@ import ./stops { Stop }
 
 pub data Instruction { title: Text, address: Text, window: Text, work: Text, leave_with: Text }
 
+spec fn pallet_words(count: Int) -> [u8] {
+  decimal_with_commas(count) + if count == 1 { " pallet" } else { " pallets" }
+}
+
+// The step has the values of the stop at `at`, and what's aboard once that's made.
+spec fn is_step_of(step: Instruction, load: Load, at: Int) -> Bool {
+  stop = load.route[at]
+  left = loads.aboard_after(load.route[..=at])
+  (kind, verb) = if stop.kind == :pickup { ("Pickup", "Load ") } else { ("Delivery", "Unload ") }
+  step.title == "{at + 1}. {kind}"
+    and step.address == stop.address
+    and step.window == stop.window.show()
+    and step.work
+      == verb
+        + pallet_words(stop.pallets)
+        + ", "
+        + decimal_with_commas(amounts.pounds(stop.grams))
+        + " lb"
+    and if left.pallets == 0 {
+      step.leave_with == "Leave empty"
+    } else {
+      step.leave_with
+        == "Leave with "
+          + pallet_words(left.pallets)
+          + ", "
+          + decimal_with_commas(left.pounds)
+          + " lb"
+    }
+}
+
 pub fn instructions(load: Load) -> List<Instruction> {
+  // The sheet has each stop once, in order.
+  claim result.size == load.route.size and every at, step in result { is_step_of(step, load, at) }
+
   List.filled_by(load.route.size, at => {
     stop = load.route[at]
     left = loads.aboard_after(load.route[..=at])

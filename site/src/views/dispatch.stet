@@ -26,10 +26,8 @@ pub view Dispatch() {
 
   live table = data_table.table(@rows, row => "{row.load}/{row.stop}", @columns)
 
-  // A search never splits a load, since half of one wouldn't balance.
   fn whole_loads() -> List<dispatch_rows.DispatchRow> {
-    wanted = Set.of(@table.matching_rows().map(row => row.id))
-    @rows.filter(row => wanted.has(row.id))
+    dispatch_rows.whole_loads(@rows, @table.matching_rows())
   }
 
   <div class="screen">
