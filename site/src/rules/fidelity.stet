@@ -69,6 +69,13 @@ pub spec fn is_labelled(layout: Layout, lines: [Line], heading: Span, sources: [
   }
 }
 
+// Each of the four fields has some text.
+spec fn is_sourced(sources: [Source]) -> Bool {
+  every field: Field {
+    any source in sources { source.field == field and source.value.size > 0 }
+  }
+}
+
 // The label was found for one of the stop's lines, and what it led to is among the sources.
 spec fn cites(lines: [Line], heading: Span, sources: [Source], label: Label) -> Bool {
   any at in 0..lines.size {
@@ -100,6 +107,7 @@ pub spec fn is_faithful(stop: Stop, email: Email, layout: Layout, lines: [Line])
   is_unquoted(email, stop.heading, stop.sources)
     and is_bounded(lines, stop.heading, stop.sources)
     and is_labelled(layout, lines, stop.heading, stop.sources)
+    and is_sourced(stop.sources)
 }
 
 pub proof fn stop_is_faithful(
@@ -113,7 +121,7 @@ pub proof fn stop_is_faithful(
   require every hit in block.hits { blocks.is_within(lines, block.opening, hit) }
   require every field: Field { has_labels(layout, block, field) }
   require stop.heading == block.opening.at and stop.sources == block.sources()
-  require is_unquoted(email, stop.heading, stop.sources)
+  require is_unquoted(email, stop.heading, stop.sources) and is_sourced(stop.sources)
   claim is_faithful(stop, email, layout, lines)
 
   block_is_bounded(lines, block)

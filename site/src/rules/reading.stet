@@ -87,6 +87,10 @@ pub fn scanned(email: Email, layout: Layout) -> List<Line> {
 }
 
 // `today` stands in for the email's own date, if it has none.
+pub fn calendar_for(email: Email, layout: Layout, today: Date) -> Calendar {
+  Calendar { sent: email.sent(today) else today, is_day_first: layout.habits.is_day_first }
+}
+
 pub fn read_email(email: Email, layout: Layout, today: Date) -> Reading {
   // Each heading that's found gives one draft of its own kind, in the email's order.
   claim headings(result.drafts) == fidelity.headings(scanned(email, layout))
@@ -99,11 +103,13 @@ pub fn read_email(email: Email, layout: Layout, today: Date) -> Reading {
     }
   }
 
-  calendar = Calendar {
-    sent: email.sent(today) else today,
-    is_day_first: layout.habits.is_day_first,
+  claim every draft in result.drafts {
+    if draft.stop() is some(stop) {
+      is_as_cited(stop, email, layout, calendar_for(email, layout, today))
+    }
   }
 
+  calendar = calendar_for(email, layout, today)
   lines = scanned(email, layout)
   grouping = blocks.group(lines)
   drafts = grouping.blocks.map(block => read_block(email, layout, calendar, block))
@@ -122,6 +128,18 @@ pub fn read_email(email: Email, layout: Layout, today: Date) -> Reading {
   Reading { drafts, strays: grouping.strays }
 }
 
+// Each value was read from the text that's cited for it, by the layout's habits.
+pub spec fn is_as_cited(stop: Stop, email: Email, layout: Layout, calendar: Calendar) -> Bool {
+  opaque
+
+  weight = cited_text(email, stop.sources, :weight)
+  has_comma = layout.habits.has_decimal_comma
+  read_address(cited_text(email, stop.sources, :address)) == stop.address
+    and windows.read_window(cited_text(email, stop.sources, :window), calendar) == stop.window
+    and amounts.read_pallets(cited_text(email, stop.sources, :pallets)) == stop.pallets
+    and any unit: Unit? { amounts.read_weight(weight, unit, has_comma) == stop.grams }
+}
+
 fn read_block(email: Email, layout: Layout, calendar: Calendar, block: Block) -> Draft {
   // A block that's missing a required label never becomes a stop.
   claim if result.stop() is not none {
@@ -138,9 +156,11 @@ fn read_block(email: Email, layout: Layout, calendar: Calendar, block: Block) ->
     }
   }
 
+  claim if result.stop() is some(stop) { is_as_cited(stop, email, layout, calendar) }
+
   unit = unit_in_label(block) else layout.habits.bare_unit
   has_comma = layout.habits.has_decimal_comma
-  Draft {
+  draft = Draft {
     kind: block.opening.heading.kind,
     address: parsed(field_text(email, layout, block, :address), read_address),
     window: parsed(
@@ -153,9 +173,16 @@ fn read_block(email: Email, layout: Layout, calendar: Calendar, block: Block) ->
       text => amounts.read_weight(text, unit, has_comma),
     ),
     heading: block.opening.at,
-    sources: block.hits.map(hit => hit.source()),
+    sources: sources_of(block),
     left_out: block.hits.filter_map(hit => hit.left_out),
   }
+
+  // This is the unit that `is_as_cited` asks for.
+  prove if draft.grams is :known(grams) {
+    amounts.read_weight(cited_text(email, draft.sources, :weight), unit, has_comma) == grams
+  }
+
+  draft
 }
 
 fn parsed<T: Owned>(written: Value<Text>, parse: fn(Str) -> T?) -> Value<T> {
@@ -171,6 +198,8 @@ fn field_text(email: Email, layout: Layout, block: Block, field: Field) -> Value
     any hit in block.hits { hit.label.field == field and hit.value.size > 0 }
   }
 
+  claim if result is :known(text) { text == cited_text(email, sources_of(block), field) }
+
   wordings = layout.wordings.filter(wording => wording.field == field)
   hits = block.hits.filter(hit => hit.label.field == field)
   if not wordings.any(wording => is_exactly(wording, hits)) {
@@ -179,8 +208,16 @@ fn field_text(email: Email, layout: Layout, block: Block, field: Field) -> Value
 
   if hits.any(hit => hit.value.is_empty()) { return :missing(:blank) }
 
-  parts = hits.flat_map(hit => hit.value).map(span => email.text_at(span))
-  :known(parts.map(part => part.trim_suffix(",")).join(if field == :address { ", " } else { " " }))
+  :known(cited_text(email, sources_of(block), field))
+}
+
+fn sources_of(block: Block) -> List<Source> { block.hits.map(hit => hit.source()) }
+
+// The text at a field's sources, which is what the page highlights for it.
+fn cited_text(email: Email, sources: [Source], field: Field) -> Text {
+  spans = sources.filter(source => source.field == field).flat_map(source => source.value)
+  parts = spans.map(span => email.text_at(span))
+  parts.map(part => part.trim_suffix(",")).join(if field == :address { ", " } else { " " })
 }
 
 fn is_exactly(wording: Wording, hits: [Hit]) -> Bool {

@@ -82,6 +82,18 @@ pub fn review(request: Request, saved: [Layout], trailers: [Trailer]) -> Review 
     }
   }
 
+  // Its values are those of the text that the page cites for them.
+  claim if result.verdict is :ready(load) {
+    result.layout is some(layout) and every stop in load.route {
+      reading.is_as_cited(
+        stop,
+        result.email,
+        layout,
+        reading.calendar_for(result.email, layout, request.received),
+      )
+    }
+  }
+
   // Not even a held load shows anything from a quoted line.
   claim if request.released is none {
     every draft in result.reading.drafts {
