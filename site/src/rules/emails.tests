@@ -20,7 +20,12 @@ test "a header's date is used only if it's plain which day it is" {
 
 test "colleagues share a company, and people at Gmail don't" {
   expect Email("From: Ann [mailto:ann@acme.example]").sender()?.company() == "acme.example"
-  expect Email("From: ann@gmail.com").sender()?.company() == "ann@gmail.com"
+  host = each("gmail", "outlook", "hotmail", "yahoo", "aol", "icloud")
+  expect Email("From: ann@{host}.com").sender()?.company() == "ann@{host}.com"
+}
+
+test "the company is that of the address, and not of a name that looks like one" {
+  expect Email("From: \"bo@bolt.example\" <ann@acme.example>").sender()?.company() == "acme.example"
 }
 
 test "a load's own From and To aren't taken for a header" {
@@ -42,6 +47,44 @@ test "everything under the start of an older message is quoted" {
   )
 
   expect own_text("From: bo@acme.example\n\nNew\n{opening}\n\nPickup 1\nPallets: 4") == ["New"]
+}
+
+test "each banner that README.md lists begins an older message" {
+  banner = each(
+    "Original Message",
+    "Forwarded message",
+    "Begin forwarded message",
+    "Previous message",
+    "Reply message",
+    "Message d'origine",
+    "Message transféré",
+    "Mensaje original",
+    "Mensaje reenviado",
+    "Ursprüngliche Nachricht",
+  )
+
+  opening = each("{banner}", "----- {banner} -----", "----- {banner} from Ann -----")
+  expect own_text("New\n{opening}\nPickup 1") == ["New"]
+}
+
+test "each ending that README.md lists begins an older message" {
+  ending = each("wrote:", "writes:", "a écrit :", "a écrit:", "escribió:")
+  expect own_text("New\nAnn {ending}\nPickup 1") == ["New"]
+}
+
+test "a second header has an address, or a time or subject within five lines" {
+  from = each("From", "De", "Von")
+  expect own_text("New\n{from}: ann@acme.example\nPickup 1") == ["New"]
+
+  name = each("Sent", "Subject", "Objet", "Asunto", "Betreff")
+  expect own_text("New\n{from}: Ann\n{"Bo\n".repeat(4)}{name}: Monday\nPickup 1") == ["New"]
+  expect own_text("New\n{from}: Ann\n{"Bo\n".repeat(5)}{name}: Monday\nPickup 1").size == 9
+}
+
+test "no odd space or line end hides a quotation" {
+  (odd, end) =
+    (each("\u{a0}", "\u{2009}", "\u{202f}", "\u{200b}", "\u{feff}", "\t"), each("\n", "\r\n", "\r"))
+  expect own_text("New{end}{odd}> Old{end}Answer{end}Ann wrote:{odd}{end}Old") == ["New", "Answer"]
 }
 
 test "an older header straight under the email's own is quoted" {
