@@ -59,6 +59,11 @@ test "a table is read by the names of its columns, in any order" {
   expect outline(text, place: :column) == ["pickup: A 4", "delivery: B 3"]
 }
 
+test "a second table is read by its own columns" {
+  text = "Type | Pallets | Weight\nPickup | 4 | 900\nTotals | 4 | 900\n\nType | Weight | Pallets\nDrop | 800 | 3"
+  expect outline(text, place: :column) == ["pickup: 4 900", "delivery: 3 800"]
+}
+
 test "a cell isn't read if its column is renamed, or its row doesn't line up" {
   expect outline("Type | Address | Cases\nDrop | B | 3", place: :column) == ["delivery: B"]
   expect outline("Type | Address | Pallets | Weight\nDrop | B | 900", place: :column)

@@ -20,3 +20,9 @@ test "a file's encodings are undone, and its routing headers are dropped" {
   expect as_pasted(file) == "From: a@b.example\nSubject: Québec\n\nPallets: 12"
   expect as_pasted("Content-Type: text/html\r\n\r\n<p>Pallets: 12</p>") is none
 }
+
+test "a file that's cut short isn't read" {
+  start = "Content-Type: multipart/mixed; boundary=b\r\n\r\n--b\r\n\r\nPallets: 12\r\n"
+  expect as_pasted("{start}--b--\r\n") == "\nPallets: 12"
+  expect as_pasted(start) is none
+}

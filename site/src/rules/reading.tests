@@ -43,6 +43,32 @@ test "a label may give the unit" {
     == :known(900_000)
 }
 
+test "a layout's unit is only used if neither the text nor its label has one" {
+  in_tonnes = Layout { ..layout, habits: layouts.Habits { bare_unit: :tonne } }
+  weight = each("Weight: 2", "Gross (kg): 2000", "Weight: 2000 kg", "Gross (kg): 2 t")
+  email = Email(pickup.replace("Weight: 900 lb", weight))
+  expect read_email(email, in_tonnes, today).drafts[0].grams == :known(2_000_000)
+}
+
+test "a date with no year is the nearest to the day that the email was sent" {
+  for (sent, year) in [("20 Dec 2025", 2026), ("1 Jun 2025", 2025), ("unknown", 2027)] {
+    stop = read_text("Subject: Limes\nDate: {sent}\n\n{pickup}").drafts[0].stop()
+    expect stop?.window.opens.date == Date.of(year, 3, 4)
+  }
+}
+
+test "an address that's still to be confirmed isn't read" {
+  address = "{each("TBD", "TBA", "tbc")}, Reno"
+  expect gap_after("12  Main St", address, :address) == :unreadable(address)
+}
+
+test "of two headings that begin alike, the longer decides a stop's kind" {
+  longer = Heading { kind: :pickup, text: "Drop - Reload" }
+  both = Layout { ..layout, headings: layout.headings + [longer] }
+  email = Email(pickup.replace("Pickup", "Drop - Reload"))
+  expect read_email(email, both, today).drafts[0].kind == :pickup
+}
+
 test "a value in the usual place isn't read without its label" {
   expect gap_after("Pallets: ", each("", "Cases: ", "Empty pallets: "), :pallets)
     == :no_label("Pallets")
@@ -61,6 +87,11 @@ test "a stop under an unknown heading holds the email, and a total doesn't" {
   expect read_text(each("{pickup}\n{unknown}", "{unknown}\n{pickup}", "{pickup}{unknown}")).route()
     is none
   expect read_text("{pickup}\nIn all\nPallets: 4\nWeight: 900 lb").route()?.size == 1
+}
+
+test "a stop with no heading holds the email, even with remarks between its lines" {
+  scattered = pickup.replace("Pickup", "Crossdock").replace("\n", "\n\nCall first\n")
+  expect read_text("{pickup}\n{scattered}").route() is none
 }
 
 data Planned { kind: Kind, pallets: Pallets, pounds: u16, turn: u8 }

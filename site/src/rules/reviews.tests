@@ -2,6 +2,7 @@ import ../samples/samples
 import ./dispatch_rows { rows_of }
 import ./explaining { cautions, why_held }
 import ./stops { Field }
+import ./tracing
 
 fn reviewed(text: Str, order: List<Int> = [], trailer_id: Int = 1) -> Review {
   saved = samples.first_desk()
@@ -23,6 +24,12 @@ test "each thing that holds a load is explained" {
     == "Stop 5 delivers 1,100 lb more than is aboard."
   expect why_held(reviewed(run.replace("DELIVERY 2", "TRANSFER")))?.starts_with("Line 26 seems")
     == true
+}
+
+test "a weight for each pallet isn't taken for the stop's" {
+  rate = "12,000 lbs{each(" each", " ea", " per pallet", "/pallet")}"
+  found = reviewed(samples.prairie.replace("12,000 lbs", rate))
+  expect found.reading.drafts[2].gap(:weight) is some(:unreadable(_))
 }
 
 test "a reply that only quotes a load has no stops" {
@@ -130,6 +137,12 @@ test "an address keeps the line with its city and its code" {
   found = with_pickup_at("Acme, 15 Mill Rd\n{city}\nCall first")
   expect ready(found, :address) == ["Acme, 15 Mill Rd, {city}", tender_addresses[1]]
   expect cautions(found).is_empty()
+}
+
+test "every line of an address is cited" {
+  found = with_pickup_at("Acme, 15 Mill Rd\nFresno, CA 93706")
+  expect tracing.cite(found.email, found.reading.drafts[0].sources, :address)
+    == "Line 6, Address: “Acme, 15 Mill Rd Fresno, CA 93706”"
 }
 
 test "a line that's left out of an address with no code is pointed out" {
