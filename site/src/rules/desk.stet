@@ -120,6 +120,13 @@ fn Request.correct(edit self, text: Str) {
 // A layout whose id isn't among the saved ones is given a new one. Returns its id.
 pub fn Desk.save_layout(edit self, layout: Layout) -> Int {
   claim @requests == old @requests
+  claim @layouts.has(Layout { ..layout, id: result })
+  claim every other in old @layouts { other.id == layout.id or @layouts.has(other) }
+  claim if any other in old @layouts { other.id == layout.id } {
+    result == layout.id
+  } else {
+    result == old @next_id and @next_id == result + 1
+  }
 
   if @layouts.find_where(saved => saved.id == layout.id) is some(at) {
     @layouts[at] = layout

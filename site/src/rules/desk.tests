@@ -19,3 +19,25 @@ test "a correction keeps the text as it first came" {
   desk.revise(1008, :text("One"))
   expect desk.request(1008)?.original is none
 }
+
+test "an email may be just as long as the limit" {
+  var desk = first_desk()
+  expect desk.receive("x".repeat(100_000), received) == :added(1008)
+}
+
+test "a correction forgets the order, since the lines may now begin other stops" {
+  var desk = first_desk()
+  desk.revise(1002, :order([6, 11, 7]))
+  desk.revise(1002, :text(samples.prairie))
+  expect desk.request(1002)?.order == [6, 11, 7]
+  desk.revise(1002, :text(samples.prairie.replace("Hi all", "Hi\nall")))
+  expect desk.request(1002)?.order.size == 0
+}
+
+test "a deleted email isn't brought back twice, and its number isn't used again" {
+  var desk = first_desk()
+  gone = desk.requests.remove(6)
+  expect desk.receive(gone.text, received) == :added(1008)
+  desk.restore([gone, Request { ..gone, id: 1001, text: "Other" }])
+  expect desk.requests.map(request => request.id) == [1001, 1002, 1003, 1004, 1005, 1006, 1008]
+}

@@ -91,6 +91,16 @@ fn describe_fault(route: [Stop], at: Int, fault: Fault, trailer: Trailer) -> Tex
 
 // The first stop that closes before an earlier one opens, after the position of that earlier one.
 pub fn time_clash(route: [Stop]) -> (Int, Int)? {
+  claim match result {
+    some((first, second)) =>
+      0 <= first < second < route.size and route[second].window.closes < route[first].window.opens
+    none => every second in 0..route.size {
+      every first in 0..second {
+        not (route[second].window.closes < route[first].window.opens)
+      }
+    }
+  }
+
   for later, stop in route {
     earlier =
       route[..later].find_where(other => stop.window.closes < other.window.opens) else continue

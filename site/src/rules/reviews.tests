@@ -99,6 +99,20 @@ fn ready(found: Review, field: Field) -> List<Text> {
   found.reading.drafts.map(draft => explaining.describe(draft, field))
 }
 
+test "time order goes by when windows close, with pickups first if they tie" {
+  for (due, lines) in [("1/12 6-9am", [4, 10]), ("1/12 5-10am", [4, 10]), ("1/12 7-8am", [10, 4])] {
+    route = tender(tender_stops.replace("1/14 6-9am", due)).reading.route() else panic("it's read")
+    expect time_order(route) == lines and time_order(route.reversed()) == lines
+  }
+}
+
+test "weight that's left over is pointed out from 51 lb" {
+  unweighed = tender_stops.trim_suffix("9,000 lbs")
+  expect cautions(tender("{unweighed}8,950 lbs")).is_empty()
+  expect cautions(tender("{unweighed}8,949 lbs"))
+    == ["The deliveries weigh 51 lb less than the pickups."]
+}
+
 test "a delivery doesn't get the address in the signature" {
   signed =
     "{tender_stops}\n\nThanks,\nValley Crest Packing\nAddress: 410 Orchard Rd, Fresno, CA 93706"

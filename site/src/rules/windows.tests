@@ -63,6 +63,8 @@ test "only an opening at 0 or 13 to 23 puts a closing on the 24-hour clock" {
 test "a date with no year is the nearest to the email's" {
   window = read_window("12/30", Calendar { sent, is_day_first: false })
   expect window?.opens.date == Date.of(2026, 12, 30)
+  december = Calendar { sent: Date { year: 2027, month: 12, day: 30 }, is_day_first: false }
+  expect read_window("1/3", december)?.opens.date == Date.of(2028, 1, 3)
 }
 
 test "a window that's open to doubt is refused" {
