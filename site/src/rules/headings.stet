@@ -4,13 +4,20 @@ import ./phrases
 import ./tables
 import ./tokens { Token, joined_at, text_at }
 
-// A heading is the first words of a line, or of any cell in a table's row.
-pub fn find_opening(line: [Token], number: Int, headings: [Heading], is_row: Bool) -> Opening? {
+// A heading is the first words of a line, or of any cell in a table's row. A line that looks
+// like the names of columns has none, unless `may_name_columns` rules that out.
+pub fn find_opening(
+  line: [Token],
+  number: Int,
+  headings: [Heading],
+  is_row: Bool,
+  may_name_columns: Bool = true,
+) -> Opening? {
   claim if result is some(opening) {
     opening.at.line == number and headings.has(opening.heading) and tokens.says_something(line)
   }
 
-  if tables.is_header(line) { return none }
+  if may_name_columns and tables.is_header(line) { return none }
   first = try line.find_where(token => token.shape == :word)
   starts: List<Int> = if is_row {
     [first] + tables.cells_of(line).map(cell => cell.start)

@@ -62,6 +62,8 @@ pub fn scan(email: Email, known: [Heading], wanted: [Label], wrapping: [Field]) 
   all = email.own.map(line => tokens.tokenize(line))
   prove every number, line in all { line.is_empty() or email.is_own(number) }
   headers = tables.find_headers(all)
+  above_rows = Set.of(headers.filter_map(header => header))
+  reads_columns = wanted.any(label => label.place == :column)
   sought = wanted.map(label => Sought(label))
   var lines = List<Line>()
   for number, line in all {
@@ -71,7 +73,11 @@ pub fn scan(email: Email, known: [Heading], wanted: [Label], wrapping: [Field]) 
       every hit in done.hits { is_on_line(all, at, hit) }
     }
 
-    opening = headings.find_opening(line, number, known, headers[number] is not none)
+    // A row that doesn't line up, or has no figures, can't be read. Its heading is still found, so
+    // that it holds the load.
+    is_row = headers[number] is not none or (reads_columns and tables.cells_of(line).size >= 3)
+    opening =
+      headings.find_opening(line, number, known, is_row, may_name_columns: above_rows.has(number))
     var hits =
       headers[number].map(header => column_hits(all, header, number, sought)) else List<Hit>()
     if hits.is_empty() and not tables.is_header(line) {
