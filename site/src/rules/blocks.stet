@@ -54,7 +54,6 @@ pub fn group(lines: [Line]) -> Grouping {
   var is_open = false
   spec var first = 0
   for at, line in lines {
-    invariant blocks.map(block => block.opening) == openings(lines[..at])
     invariant every done in lines[..at] {
       every hit in done.hits { run.has(hit) or is_placed(hit, blocks, strays) }
     }

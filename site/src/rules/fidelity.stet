@@ -95,9 +95,6 @@ proof fn block_is_labelled(layout: Layout, lines: [Line], block: Block) {
   require every hit in block.hits { blocks.is_within(lines, block.opening, hit) }
   require every field: Field { has_labels(layout, block, field) }
   claim is_labelled(layout, lines, block.opening.at, block.sources())
-
-  prove every at, hit in block.hits { block.sources()[at] == hit.source() }
-  prove every hit in block.hits { cites(lines, block.opening.at, block.sources(), hit.label) }
 }
 
 // This is all of the above, for a stop that was read in full.

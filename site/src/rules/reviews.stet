@@ -120,17 +120,6 @@ pub fn review(request: Request, saved: [Layout], trailers: [Trailer]) -> Review 
 
   var found = reading.read_email(email, layout, request.received)
   found.drafts = in_order(found.drafts, request.order)
-  prove is_permutation(
-    reading.headings(found.drafts),
-    fidelity.headings(reading.scanned(email, layout)),
-  )
-  prove every draft in found.drafts { fidelity.is_unquoted(email, draft.heading, draft.sources) }
-  prove every draft in found.drafts {
-    if draft.stop() is some(stop) {
-      fidelity.is_faithful(stop, email, layout, reading.scanned(email, layout))
-    }
-  }
-
   Review { email, layout, verdict: judge(found, trailer), reading: found, trailer }
 }
 

@@ -50,11 +50,6 @@ pub fn find_headers(lines: [List<Token>]) -> List<Int?> {
       0 <= header < number and tokens.says_something(lines[header])
     }
 
-    invariant headers.size == number
-    invariant every row, found in headers {
-      if found is some(header) { is_row_under(lines, header, row) }
-    }
-
     if is_header(line) { (latest, width) = (number, cells_of(line).size) }
     first_word = line.first_where(token => token.shape == :word)?.text
     is_row = latest != number

@@ -85,8 +85,6 @@ proof fn hour_keeps_its_turn(parts: [Part], at: Size) {
 
   before = unmarked(parts[..at])
   prove parts == parts[..at] + [parts[at]] + parts[at + 1..]
-  prove unmarked(parts) == before + [parts[at]] + unmarked(parts[at + 1..])
-  prove unmarked(parts)[before.size] == parts[at] and unmarked(parts)[..before.size] == before
   prove has_hour(before) == has_hour(parts[..at])
 }
 
@@ -147,6 +145,9 @@ pub fn read_window(text: Str, calendar: Calendar) -> TimeWindow? {
 }
 
 fn from_ends(ends: [Part], is_open_ended: Bool) -> TimeWindow? {
+  claim if result is some(window) { window.opens <= window.closes }
+
+  // Its first time opens it and its second closes it, unless they have to be settled first.
   claim if result is some(window) {
     every at, part in ends {
       if part is :hour(hour) and hour.dial != :vague {
