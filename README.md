@@ -20,6 +20,8 @@ The first visit has seven made-up emails. L-1006 is a good one to teach.
 
 - **Is "18-18" a whole day or an appointment?** It's read as a whole day, and "18:00-18:00" as an appointment.
 - **Should a ZIP code count with no state before it?** "Fresno 93706" can't be told from "Tender 88300", so it's treated as a line with no code.
+- **Is "3/4 and 3/8" two days or five?** Two dates or two times are read as a window's ends, whatever joins them, so it's five.
+- **Should "14.15" be read as a time?** It holds the email, as "08.00-12.00" does, since "8.10" may be a date.
 
 ## The rules
 
@@ -28,20 +30,34 @@ The first visit has seven made-up emails. L-1006 is a good one to teach.
 - Stops keep the email's order until someone moves them. Windows that can't be met in that order get a warning, but don't hold the load.
 - The dispatch rows have a row for each stop, with weights in pounds and a column that quotes each value's source.
 
+## What's proved
+
+"A ready load" is one that `review` calls ready, and that's the function whose verdict the page shows. The proofs cover calls that return, so that nothing panics or hangs is only tested.
+
 | It's proved that | This part is only tested |
 |-|-|
-| On a released load, the pallets delivered equal those picked up, and the count aboard is never negative. | Reading a count from its text |
-| After each stop, a released load is within its trailer's pallets, and its payload to the nearest pound. | Reading a weight, and converting its unit to grams |
-| The check accepts any route that has a stop, keeps those two rules, and never delivers over 50 lb more than is aboard. | The sentence that explains a hold |
-| A stop is only read if a layout's labels for all four values were found in its block, each value with some text as its source. A load is only ready if all of its stops were read. | Finding the labels and the text that goes with them, including an address's lines and the warning about one that's left out |
-| A stop only gets labels from the lines between its heading and its end. | Recognizing a heading, and the line that ends a stop |
-| No stop begins on a quoted line, which is one that starts with ">", or any from the start of an older message on. | Recognizing that start, such as "Original Message", "… wrote:" or a repeated header |
-| Reordering never drops or repeats a stop. | Which order results |
+| On a ready or released load, the pallets delivered equal those picked up, and the count aboard is never negative. | Reading a count from its text |
+| After each stop, such a load is within its trailer's pallets, and its payload to the nearest pound. It's checked against the trailer that was picked, or the first if that's gone. | Reading a weight, and converting its unit to grams |
+| A load is ready if all of it was read, and it has a stop, keeps those two rules, and never delivers over 50 lb more than is aboard. | That a well-written email is read, and the sentence that explains a hold |
+| A ready load has one stop for each heading that was found, of that heading's kind, and no other. | Recognizing a heading, and holding a load for a stop that has no known heading |
+| Each stop of a ready load has its layout's labels for all four values, and some text for each value. | Finding the labels and the text that goes with them, including a table's cells, an address's lines and the warning about one that's left out |
+| Every line of those values is between the stop's heading and its end. | Recognizing the line that ends a stop |
+| Each of those values was read from the text that the stop gives as its source. | Joining and reading that text, choosing its unit and year, and highlighting and quoting it |
+| A ready or held load takes no heading, label or value from the header or from a quoted line, which is one that starts with ">", or any from the start of an older message on. | Tidying spaces and line ends, and recognizing that start, such as "Original Message", "… wrote:" or a repeated header |
+| The header has only lines such as From, To and Subject, and none twice, so a second From line is never part of it. | Reading a line's name |
+| Stops keep the email's order until someone moves them, and moving them never drops or repeats one. | Which order a move gives |
+| A load is released only if its own email gives that very load as ready, and then it always is. Nothing else changes. Recalling changes only that load. | That the page releases in no other way, and what several tabs do at once |
+| Pasting, correcting or restoring an email, picking its trailer, layout or order, and saving a layout never change a released load. | The same for changing a trailer, forgetting a label and deleting |
+| The dispatch rows and the driver's sheet have each stop of a released load once, in order, with its own kind, address, window, pallets and pounds, and what's then aboard. No other load has rows. | Writing a date or a time, a row's sender, subject and source, and joining the sheet into a text message |
+| An export has whole loads, with each value under its own column's name. | The search, and writing the CSV or the clipboard's text |
 | No time window that's read closes before it opens. | Reading dates and times |
-| A window of one date and two times that opens at 0 or 13 to 23 on the 24-hour clock has just those times, and closes the next day if the second is earlier. | Reading each time and its clock from the text, and a window with two dates |
-| If an email has a sender, the page never picks a layout that was saved for another company. | Working out the company from the From line |
+| A window of two times that opens at 0 or 13 to 23 on the 24-hour clock has just those times. With one date, it closes the next day if the second is earlier, and is only refused if a word such as "by" is out of place. | Cutting the text into dates, times and such words |
+| A time straight after "from" or "after" opens its window, and one after "by", "before" or "until" closes it, if it has am or pm or is on the 24-hour clock. | The same, and a time such as "8" that could be either |
+| If an email has a sender, another company's layout is only used if it was picked by hand. | Working out the company from the From line |
 
-Learning a layout, saving, the sheets and rows, and all that the page draws are only tested. The page tests read back its figures and the truck's picture.
+A saved load's pallets and weights are checked again each time that it's read from the browser's storage. It isn't compared with its email again, so the rules on reading are those that held when it was released.
+
+Learning a layout, saving, and all that the page draws are only tested. The page tests read back its figures and the truck's picture. dispatch_rows.tests generates loads, writes each as labelled lines, a table and sentences, and compares its rows and sheet with what was planned.
 
 ## How an email is read
 
@@ -52,6 +68,10 @@ That rule has a limit. A signature or a total is still taken for part of the sto
 **An address takes the unlabelled lines straight under it,** down to the whole line that has its ZIP code or Canadian postal code. A ZIP code is five or nine digits after a state's name or abbreviation, so a PO box or an order number isn't one. An address with no code runs on only after a comma, over indented lines, or if its layout was taught that addresses wrap. If an unlabelled line straight under it is left out, a warning gives that line's number. An address in a table's cell or in the middle of a sentence never runs on, and gets the same warning. A signature straight under an address with no code is taken into it, if the signature has one.
 
 **A window that opens at 0 or at 13 to 23 is on the 24-hour clock,** and so is its closing time, unless that has am or pm. A closing that's earlier than the opening is on the next day, so "22:00-10:00" is twelve hours. In other windows with no am or pm, 6 to 12 are daytime hours, and "08:00-5:00" closes at 17:00.
+
+**Of a window's two ends, "from" or "after" may only come before the first,** and "by", "before" or "until" only between them. So "before 10am and after 2pm", "by 14:00, from 08:00" and "by 3/4 8-12" hold the email.
+
+**A table's row that can't be read holds the email,** if one of its cells begins with a heading such as "PU". That goes for a row with too many or too few cells, or with no figures. A line of three or more cells with no figures is only taken for the names of columns if there's a row under it, so a signature such as "Pickup | Delivery | Storage" holds the email too.
 
 **An older message is never read.** A line that starts with ">" is skipped, and an answer between such lines is read. Nothing is read from any of these openings on, unless the opening is itself behind a ">":
 
@@ -75,7 +95,7 @@ The page knows no others, so an older message that begins in any other way is re
 
 ## The code
 
-site/src/rules has the rules, with no vars or views. An email goes through `emails`, `matching`, `scanning`, `blocks`, `reading` and `loads`, and `reviews` ties those together. Learning starts in `teaching`. site/src/state.stet saves the desk, and site/src/views draws it.
+site/src/rules has the rules, with no vars or views. An email goes through `emails`, `matching`, `scanning`, `blocks`, `reading` and `loads`, and `reviews` ties those together. `fidelity` defines what the claims mean by a stop that's true to its email. Learning starts in `teaching`. site/src/state.stet saves the desk, and site/src/views draws it.
 
 It uses Stet's look, data_table, sortable, panes, diff_view, uploads, icons, dialog, toasts, tabs, menus and tooltips. These might have fitted, but were left:
 
