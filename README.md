@@ -20,7 +20,7 @@ The first visit has seven made-up emails. L-1006 is a good one to teach.
 
 - **Is "18-18" a whole day or an appointment?** It's read as a whole day, and "18:00-18:00" as an appointment.
 - **Should a ZIP code count with no state before it?** "Fresno 93706" can't be told from "Tender 88300", so it's treated as a line with no code.
-- **Is "3/4 and 3/8" two days or five?** Two dates or two times are read as a window's ends, whatever joins them, so it's five.
+- **Is "3/4 and 3/8" two days or five?** Two dates or two times are read as a window's ends, even with "and" or a comma between them, so it's five.
 - **Should "14.15" be read as a time?** It holds the email, as "08.00-12.00" does, since "8.10" may be a date.
 
 ## The rules
@@ -43,7 +43,7 @@ The first visit has seven made-up emails. L-1006 is a good one to teach.
 | Each stop of a ready load has its layout's labels for all four values, and some text for each value. | Finding the labels and the text that goes with them, including a table's cells, an address's lines and the warning about one that's left out |
 | Every line of those values is between the stop's heading and its end. | Recognizing the line that ends a stop |
 | Each of those values was read from the text that the stop gives as its source. | Joining and reading that text, choosing its unit and year, and highlighting and quoting it |
-| A ready or held load takes no heading, label or value from the header or from a quoted line, which is one that starts with ">", or any from the start of an older message on. | Tidying spaces and line ends, and recognizing that start, such as "Original Message", "… wrote:" or a repeated header |
+| A ready load takes no heading, label or value from the header or from a quoted line, which is one that starts with ">", or any from the start of an older message on. Nor does a held load give such a line as a source. | Tidying spaces and line ends, and recognizing that start, such as "Original Message", "… wrote:" or a repeated header |
 | The header has only lines such as From, To and Subject, and none twice, so a second From line is never part of it. | Reading a line's name |
 | Stops keep the email's order until someone moves them, and moving them never drops or repeats one. | Which order a move gives |
 | A load is released only if its own email gives that very load as ready, and then it always is. Nothing else changes. Recalling changes only that load. | That the page releases in no other way, and what several tabs do at once |
@@ -51,7 +51,7 @@ The first visit has seven made-up emails. L-1006 is a good one to teach.
 | The dispatch rows and the driver's sheet have each stop of a released load once, in order, with its own kind, address, window, pallets and pounds, and what's then aboard. No other load has rows. | Writing a date or a time, a row's sender, subject and source, and joining the sheet into a text message |
 | An export has whole loads, with each value under its own column's name. | The search, and writing the CSV or the clipboard's text |
 | No time window that's read closes before it opens. | Reading dates and times |
-| A window of two times that opens at 0 or 13 to 23 on the 24-hour clock has just those times. With one date, it closes the next day if the second is earlier, and is only refused if a word such as "by" is out of place. | Cutting the text into dates, times and such words |
+| A window of two times that opens at 0 or 13 to 23 on the 24-hour clock has just those times. With one date, it closes the next day if the second is earlier, and once its parts are read, it's only refused if a word such as "by" is out of place. | Reading the text as dates, times and such words, and checking its weekdays |
 | A time straight after "from" or "after" opens its window, and one after "by", "before" or "until" closes it, if it has am or pm or is on the 24-hour clock. | The same, and a time such as "8" that could be either |
 | If an email has a sender, another company's layout is only used if it was picked by hand. | Working out the company from the From line |
 
