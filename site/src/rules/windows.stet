@@ -58,6 +58,21 @@ spec fn as_written(date: Date, start: Hour, end: Hour) -> TimeWindow? {
   }
 }
 
+spec fn has_written_times(ends: [Part], found: TimeWindow?) -> Bool {
+  match ends {
+    [:date(date), :hour(start), :hour(end)] | [:hour(start), :hour(end), :date(date)] => {
+      window = as_written(date, start, end) else return true
+      not opens_by_full_day(start) or found == window
+    }
+    [:date(first), :hour(start), :date(last), :hour(end)] if opens_by_full_day(start) => {
+      window = found else return true
+      window.opens == LocalTime { date: first, minute: start.minute }
+        and window.closes == LocalTime { date: last, minute: end.minute }
+    }
+    else => true
+  }
+}
+
 // No "from" comes after a time, and each "until" is between two.
 spec fn is_forward(written: [Part]) -> Bool {
   every at, part in written {
@@ -93,19 +108,7 @@ pub fn read_window(text: Str, calendar: Calendar) -> TimeWindow? {
 
   // One that opens at 0 or at 13 to 23 on the 24-hour clock has just the times that are written.
   claim if read_parts(tokens.tokenize(text), calendar) is some(written) {
-    match unmarked(written) {
-      [:date(date), :hour(start), :hour(end)]
-        | [:hour(start), :hour(end), :date(date)] => if opens_by_full_day(start)
-            and as_written(date, start, end) is some(window) {
-              result == window or (result is none and not is_forward(written))
-            }
-      [:date(first), :hour(start), :date(last), :hour(end)] => if opens_by_full_day(start)
-          and result is some(window) {
-        window.opens == LocalTime { date: first, minute: start.minute }
-          and window.closes == LocalTime { date: last, minute: end.minute }
-      }
-      else => true
-    }
+    has_written_times(unmarked(written), result) or (result is none and not is_forward(written))
   }
 
   // No truck is sent before a time that's marked "after", or after one that's marked "before".
@@ -146,6 +149,7 @@ pub fn read_window(text: Str, calendar: Calendar) -> TimeWindow? {
 
 fn from_ends(ends: [Part], is_open_ended: Bool) -> TimeWindow? {
   claim if result is some(window) { window.opens <= window.closes }
+  claim has_written_times(ends, result)
 
   // Its first time opens it and its second closes it, unless they have to be settled first.
   claim if result is some(window) {
