@@ -117,3 +117,22 @@ test "a shipper's name at the top isn't taken for the first stop's heading" {
   layout = teach("Shipper: Acme\n\n{plain}", usual_marks)
   expect route("Shipper: Acme\n\n{plain}\n\n{plain}", layout) == two_stops + two_stops
 }
+
+fn tabled(count_name: Str, has_outer_bars: Bool = false) -> Text {
+  rows: List<Text> = [
+    "Type | Site | When | {count_name} | Weight",
+    "PU | 1 Mill Rd | 3/4 8-12 | 6 | 900 lb",
+    "DEL | 2 Bay St | 3/5 9-11 | 6 | 900 lb",
+  ]
+
+  rows.map(row => if has_outer_bars { "| {row} |" } else { row }).join("\n")
+}
+
+test "a column named “#” isn't mistaken for one named “$”" {
+  expect route(tabled("$"), teach(tabled("#"), usual_marks)).is_empty()
+}
+
+test "a column named “#” can be taught in a table with outer bars" {
+  text = tabled("#", has_outer_bars: true)
+  expect route(text, teach(text, usual_marks)) == two_stops
+}
