@@ -136,3 +136,13 @@ test "a column named “#” can be taught in a table with outer bars" {
   text = tabled("#", has_outer_bars: true)
   expect route(text, teach(text, usual_marks)) == two_stops
 }
+
+test "a column is read just when its own name has been taught" {
+  names = ["Qty", "Qty (ea)", "Cases", "#", "$", "%", "#/$"]
+  (taught, written) = (each(names), each(names))
+  layout = teach(tabled(taught, has_outer_bars: each(false, true)), usual_marks)
+  text = tabled(written, has_outer_bars: each(false, true))
+  expect route(text, layout) == if written == taught { two_stops } else { [] }
+  expect route(text, teach(text, [(:pallets, "6")], base: layout)) == two_stops
+  expect route(tabled(""), layout).is_empty()
+}
