@@ -8,7 +8,7 @@ import ./tokens { Token, text_at }
 // A label with its words worked out, since they're compared with every word of an email.
 pub data Sought { label: Label, words: List<Text> }
 
-pub fn Sought.new(label: Label) -> Sought { Sought { label, words: phrases.words_of(label.text) } }
+pub fn Sought.new(label: Label) -> Sought { Sought { label, words: label.words() } }
 
 // These are positions among the line's tokens.
 data Found { label: Label, start: Int, end: Int, value_start: Int }

@@ -1,6 +1,8 @@
 // What the page knows about one sender's emails. It has words to look for, and no positions.
 import ./amounts { Unit }
+import ./phrases
 import ./stops { Field, Kind, Source, Span }
+import ./tokens
 
 // Where a label stands in relation to its value.
 pub table Place | description: Str {
@@ -13,6 +15,11 @@ pub table Place | description: Str {
 }
 
 pub data Label { field: Field, place: Place, text: Text }
+
+// What a label is compared by. Only a column's name can do without a word.
+pub fn Label.words(self) -> List<Text> {
+  if @place == :column { phrases.name_key(tokens.tokenize(@text)) } else { phrases.words_of(@text) }
+}
 
 // The labels that together give one value, such as "Date" and "Hours". A stop needs all of them.
 pub data Wording { field: Field, labels: List<Label> }

@@ -70,8 +70,7 @@ pub fn learn(email: Email, base: Layout, marks: [Mark]) -> Layout {
 // "PALLETS" is the label that's already known as "Pallets".
 fn as_known(label: Label, known: [Label]) -> Label {
   known.first_where(other => {
-    (other.field, other.place) == (label.field, label.place)
-      and words_of(other.text) == words_of(label.text)
+    (other.field, other.place) == (label.field, label.place) and other.words() == label.words()
   }) else label
 }
 

@@ -6,7 +6,13 @@ pub fn words_of(text: Str) -> List<Text> {
   tokens.tokenize(text).filter(token => token.shape == :word).map(token => token.text)
 }
 
-// The same words with their capitals, so "Stop 1 - Pickup" gives "Stop Pickup".
+// What one name is told from another by. That's its words, or its symbols if it's like "#".
+pub fn name_key(name: [Token]) -> List<Text> {
+  has_words = name.any(token => token.shape == :word)
+  name.filter(token => token.shape == :word or not has_words).map(token => token.text)
+}
+
+// Its words with their capitals, so "Stop 1 - Pickup" gives "Stop Pickup".
 pub fn as_written(text: Str) -> Text {
   words = tokens.tokenize(text).filter(token => token.shape == :word)
   words.map(word => Text(text[word.start..word.end])).join(" ")

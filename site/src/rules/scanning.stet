@@ -112,8 +112,7 @@ fn column_hits(all: [List<Token>], header: Int, row: Int, sought: [Sought]) -> L
   cells = tables.cells_of(all[row])
   var hits = List<Hit>()
   for index, column in tables.cells_of(all[header]) {
-    name = all[header][column.start..column.end]
-    words = name.filter(token => token.shape == :word).map(token => token.text)
+    words = phrases.name_key(all[header][column.start..column.end])
     label = sought.first_where(one => one.label.place == :column and one.words == words)?.label
       else continue
     cell = cells[index]
