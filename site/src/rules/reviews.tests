@@ -32,6 +32,19 @@ test "a weight for each pallet isn't taken for the stop's" {
   expect found.reading.drafts[2].gap(:weight) is some(:unreadable(_))
 }
 
+const sentences = """
+  From: dale@prairiefeed.example
+
+  Pick up 8 pallets (16,000 lbs) at Feed, 2 Mill Rd, Salina, KS 67401 on Jan 13 7-9am.
+  Drop 8 pallets (16,000 lbs) at Co-op, 7 Rail St, York, NE 68467 on Jan 14 8-11am.
+  """
+
+test "a weight isn't read from its last three digits" {
+  expect why_held(reviewed(sentences)) is none
+  expect why_held(reviewed(sentences.replace("16,000", "46'500")))
+    == "Stop 1: “46'500 lbs” isn't a clear weight."
+}
+
 fn with_row_added(cells: Str, is_type_first: Bool) -> Review {
   rows = [
     ("Type", "Site | Slot | Skids | Gross (kg)"),
