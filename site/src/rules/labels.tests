@@ -53,6 +53,19 @@ test "a range or a rate is kept whole, so that it's refused later" {
   expect values(line, [pallets_after, pounds_after]) == [line]
 }
 
+test "a number before its label is never just the end of a figure, a range or a product" {
+  tight = "!\"#$%&'*+,-./:;<=>?@^_`~’·\u{2007}\u{2008}"
+  spaced: List<Text> = ["-", "~", "+", "*", "@", "x", "to", "or", "of", "and", "thru", "through"]
+  links = tight.chars.list().map(char => "{char}") + spaced.map(link => " {link} ")
+  for link in links {
+    amount = "16{link}500 lbs"
+    expect values("Load ({amount}) here", [pounds_after]) == [amount]
+  }
+
+  apart = each(", ", ": ", " (", "(", "|", "\t", " • ")
+  expect values("Dock 16{apart}500 lbs", [pounds_after]) == ["500 lbs"]
+}
+
 test "a small word is a label only on a line about a stop" {
   known = [label(:address, :inline, "at"), label(:window, :inline, "on")]
   expect values("Collect 4 at 12 Main St on 3/4", known, has_heading: true) == ["12 Main St", "3/4"]
