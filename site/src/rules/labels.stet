@@ -94,18 +94,15 @@ fn past_stop_number(line: [Token], from: Int) -> Int {
   if has_dash and text_at(line, at).to_int() is some(0..=99) { at + 1 } else { from }
 }
 
-// Where the number before `end` starts. It takes in all of "10 to 12" or "2 x 500", so that those
-// are refused when they're read, and not taken for their last part.
+// Where the number before `end` starts. It takes in all of "10 to 12", "2 x 500" or "16'500", so
+// that those are refused when they're read, and not taken for their last part.
 pub fn number_start(line: [Token], end: Int) -> Int? {
   if line.get(end - 1)?.shape != :number { return none }
   var start = end - 1
   while start > 0 {
     before = line[start - 1]
     is_tight = line[start].gap == 0
-    is_link = before.is_dash()
-      or before.text is "to" | "or" | "of" | "x" | "×" | "+"
-      or (is_tight and before.text is "," | "." | "/")
-    if is_link and line.get(start - 2)?.shape == :number {
+    if links_numbers(before, is_tight) and line.get(start - 2)?.shape == :number {
       start -= 2
     } else if before.shape == :number and line[start].text.size == 3 and line[start].gap == 1 {
       start -= 1
@@ -115,6 +112,17 @@ pub fn number_start(line: [Token], end: Int) -> Int? {
   }
 
   start
+}
+
+// Whether this makes one amount of the numbers round it. It `is_tight` if no space follows it.
+fn links_numbers(link: Token, is_tight: Bool) -> Bool {
+  match link.text {
+    "to" | "thru" | "through" | "or" | "and" | "of" | "x" | "×" | "+" | "~" | "@" => true
+    "|" | "\t" | "(" => false
+    "," | "." | "/" => is_tight
+    "*" => is_tight == (link.gap == 0)
+    else => link.is_dash() or (link.shape == :symbol and is_tight and link.gap == 0)
+  }
 }
 
 fn value_end(line: [Token], found: Found, later: [Found]) -> Int {
