@@ -156,6 +156,11 @@ test "weight that's left over is pointed out from 51 lb" {
     == ["The deliveries weigh 51 lb less than the pickups."]
 }
 
+test "a stop isn't open at any time because its hours wrapped onto the next line" {
+  wrapped = reviewed(sentences.replace("Jan 13 7-9am", "Jan 13\n7-9am"))
+  expect why_held(wrapped) == "Stop 1: The time on line 4 wasn't read."
+}
+
 test "a delivery doesn't get the address in the signature" {
   signed =
     "{tender_stops}\n\nThanks,\nValley Crest Packing\nAddress: 410 Orchard Rd, Fresno, CA 93706"
