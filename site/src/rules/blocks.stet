@@ -98,6 +98,15 @@ pub fn group(lines: [Line]) -> Grouping {
   Grouping { blocks, strays: strays.filter(hits => not hits.is_empty()) }
 }
 
+// The first line that's beyond the stop.
+pub fn Block.end(self, lines: [Line]) -> Int {
+  for at in @opening.at.line + 1..lines.size {
+    if lines[at].opening is not none or ends_stop(lines, at) { return at }
+  }
+
+  lines.size
+}
+
 // A blank line ends a stop, unless it's straight under a bare heading or the stop plainly carries
 // on after it. This is true of the first line that has words after such an end.
 fn ends_stop(lines: [Line], at: Int) -> Bool {

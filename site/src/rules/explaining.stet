@@ -56,6 +56,7 @@ fn describe_gap(field: Field, gap: Gap) -> Text {
     :repeated(label) => "“{label}” gives a second {field.noun}"
     :blank => "The {field.noun} is blank"
     :unreadable(text) => "“{text}” isn't a clear {field.noun}"
+    :unread_time(line) => "The time on line {line + 1} wasn't read"
   }
 }
 
@@ -122,6 +123,10 @@ pub fn cautions(review: Review) -> List<Text> {
   for at, draft in review.reading.drafts {
     for line in draft.left_out {
       notes.push("Line {line + 1} was left out of stop {at + 1}'s address, but may be part of it.")
+    }
+
+    if draft.window is :known(_) and draft.leftovers.time is some(line) {
+      notes.push("Line {line + 1} has a time that isn't in stop {at + 1}'s window.")
     }
   }
 

@@ -6,13 +6,19 @@ import ./dates { Calendar }
 import ./emails { Email }
 import ./fidelity { has_labels }
 import ./layouts { Hit, Label, Layout, Wording }
+import ./leftovers { Leftovers }
 import ./phrases
 import ./scanning { Line }
 import ./stops { Field, Kind, Source, Span, Stop }
 import ./windows { TimeWindow }
 
 // Why a value is missing. `no_label` has the label that was expected, if the layout has any.
-pub type Gap = no_label(Text?) | repeated(label: Text) | blank | unreadable(text: Text)
+pub type Gap =
+  | no_label(Text?)
+  | repeated(label: Text)
+  | blank
+  | unreadable(text: Text)
+  | unread_time(line: Int)
 
 pub type Value<T> = known(T) | missing(Gap)
 
@@ -31,6 +37,7 @@ pub data Draft {
   sources: List<Source>,
   // The lines that weren't taken into its address, but may be part of it.
   left_out: List<Int> = [],
+  leftovers: Leftovers = Leftovers {},
 }
 
 pub fn Draft.gap(self, field: Field) -> Gap? {
@@ -112,7 +119,9 @@ pub fn read_email(email: Email, layout: Layout, today: Date) -> Reading {
   calendar = calendar_for(email, layout, today)
   lines = scanned(email, layout)
   grouping = blocks.group(lines)
-  drafts = grouping.blocks.map(block => read_block(email, layout, calendar, block))
+  drafts = grouping.blocks.map(
+    block => read_block(email, layout, calendar, block, leftovers.find(lines, block))
+  )
   prove every at, draft in drafts { fidelity.is_unquoted(email, draft.heading, draft.sources) } by {
     fidelity.block_is_unquoted(email, lines, grouping.blocks[at])
   }
@@ -140,7 +149,13 @@ pub spec fn is_as_cited(stop: Stop, email: Email, layout: Layout, calendar: Cale
     and any unit: Unit? { amounts.read_weight(weight, unit, has_comma) == stop.grams }
 }
 
-fn read_block(email: Email, layout: Layout, calendar: Calendar, block: Block) -> Draft {
+fn read_block(
+  email: Email,
+  layout: Layout,
+  calendar: Calendar,
+  block: Block,
+  unread: Leftovers,
+) -> Draft {
   // A block that's missing a required label never becomes a stop.
   claim if result.stop() is not none {
     every field: Field { has_labels(layout, block, field) }
@@ -160,13 +175,13 @@ fn read_block(email: Email, layout: Layout, calendar: Calendar, block: Block) ->
 
   unit = unit_in_label(block) else layout.habits.bare_unit
   has_comma = layout.habits.has_decimal_comma
+  window =
+    parsed(field_text(email, layout, block, :window), text => windows.read_window(text, calendar))
+
   draft = Draft {
     kind: block.opening.heading.kind,
     address: parsed(field_text(email, layout, block, :address), read_address),
-    window: parsed(
-      field_text(email, layout, block, :window),
-      text => windows.read_window(text, calendar),
-    ),
+    window: with_all_hours(window, unread),
     pallets: parsed(field_text(email, layout, block, :pallets), amounts.read_pallets),
     grams: parsed(
       field_text(email, layout, block, :weight),
@@ -175,6 +190,7 @@ fn read_block(email: Email, layout: Layout, calendar: Calendar, block: Block) ->
     heading: block.opening.at,
     sources: sources_of(block),
     left_out: block.hits.filter_map(hit => hit.left_out),
+    leftovers: unread,
   }
 
   // This is the unit that `is_as_cited` asks for.
@@ -183,6 +199,15 @@ fn read_block(email: Email, layout: Layout, calendar: Calendar, block: Block) ->
   }
 
   draft
+}
+
+// A date by itself means any time of day, which is in doubt if the stop has a time somewhere else.
+fn with_all_hours(take window: Value<TimeWindow>, unread: Leftovers) -> Value<TimeWindow> {
+  if window is :known(found) and found.is_all_day() and unread.time is some(line) {
+    return :missing(:unread_time(line))
+  }
+
+  window
 }
 
 fn parsed<T: Owned>(written: Value<Text>, parse: fn(Str) -> T?) -> Value<T> {

@@ -76,5 +76,10 @@ pub fn next_prompt(layout: Layout, found: Reading) -> Prompt? {
     return Prompt { pen: pen_for(field), text: "Highlight the {field.noun} in stop {at + 1}." }
   }
 
+  for draft in found.drafts {
+    some(:unread_time(line)) = draft.gap(:window) else continue
+    return Prompt { pen: :window, text: "Highlight the time on line {line + 1} too." }
+  }
+
   none
 }

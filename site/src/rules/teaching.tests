@@ -120,3 +120,9 @@ test "whatever is clicked in a damaged email, all that's read is traced to its o
     expect email.zone(stroke.span.line) == :own and not email.text_at(stroke.span).is_empty()
   }
 }
+
+test "hours that have a label of their own are asked for" {
+  text = "PICKUP\nSite: Acme, 15 Mill Rd\nDay: 1/12\nHours: 8-12\nSkids: 6\nLbs: 900\n\n"
+    + "DROP\nSite: Bolt, 20 Bay St\nDay: 1/13\nHours: 9-11\nSkids: 6\nLbs: 900"
+  expect follow_prompts(text, ["Mill", "1/12", "6", "900", "8-12"]) == two_stops
+}

@@ -19,14 +19,15 @@ pub fn LocalTime.clock(self) -> Text { "{(@minute / 60).zero_pad(2)}:{(@minute %
 
 fn LocalTime.day(self) -> Text { zone.format("%a %b %-d", @date.start_of_day()) }
 
+pub fn TimeWindow.is_all_day(self) -> Bool { @opens.minute == 0 and @closes.minute == last_minute }
+
 pub fn TimeWindow.show(self) -> Text {
-  is_all_day = @opens.minute == 0 and @closes.minute == last_minute
   if @opens.date != @closes.date {
-    if is_all_day { return "{@opens.day()} – {@closes.day()}" }
+    if @is_all_day() { return "{@opens.day()} – {@closes.day()}" }
     return "{@opens.day()}, {@opens.clock()} – {@closes.day()}, {@closes.clock()}"
   }
 
-  hours = if is_all_day {
+  hours = if @is_all_day() {
     "any time"
   } else if @opens == @closes {
     "at {@opens.clock()}"
@@ -239,7 +240,7 @@ pub fn is_zone(word: Str) -> Bool {
   ["e", "c", "m", "p"].any(region => word.strip_prefix(region) is some("t" | "st" | "dt"))
 }
 
-fn is_filler(token: Token) -> Bool {
+pub fn is_filler(token: Token) -> Bool {
   token.is_dash()
     or token.text is "," | "." | "(" | ")" | "@" | "at" | "on" | "to" | "between" | "and"
     or token.text is "hrs" | "appt" | "fcfs" | "local"

@@ -1,0 +1,97 @@
+// Looks through the text in a stop that no label leads to, for what casts doubt on its values. None
+// of it is ever read as a value.
+import ./blocks { Block }
+import ./scanning { Line }
+import ./tokens { Token, joined_at, text_at }
+import ./windows
+
+// `time` is the first line that has a time of day.
+pub data Leftovers { time: Int? = none }
+
+pub fn find(lines: [Line], block: Block) -> Leftovers {
+  stretches = unread(lines, block)
+  Leftovers { time: stretches.first_where(stretch => has_time(stretch.tokens))?.line }
+}
+
+data Stretch { line: Int, tokens: List<Token> }
+
+// The stretches of a stop's lines that lie between its values.
+fn unread(lines: [Line], block: Block) -> List<Stretch> {
+  first = block.opening.at.line
+  own = lines[first..block.end(lines)]
+  var is_read = own.map(line => List.filled(line.tokens.size, false))
+  for span in block.hits.flat_map(hit => hit.value) {
+    line = lines[span.line].tokens
+    start = line.partition_point(token => token.start < span.start)
+    end = line.partition_point(token => token.start < span.end)
+    is_read[span.line - first][start..end].fill(true)
+  }
+
+  var stretches = List<Stretch>()
+  for offset, line in own {
+    var start = 0
+    for end in 0..=line.tokens.size {
+      if end < line.tokens.size and not is_read[offset][end] { continue }
+      if start < end {
+        stretches.push(Stretch { line: first + offset, tokens: line.tokens[start..end] })
+      }
+
+      start = end + 1
+    }
+  }
+
+  stretches
+}
+
+fn has_time(text: [Token]) -> Bool {
+  for at in 0..text.size {
+    continues_figure = text[at].gap == 0 and is_figure_mark(text, at - 1, at - 2)
+    if starts_time(text[at..]) or (not continues_figure and starts_hours(text[at..])) {
+      return true
+    }
+  }
+
+  false
+}
+
+// Whether the token at `mark` joins the number at `other` to a figure, as in "559-555" or "1/13".
+fn is_figure_mark(text: [Token], mark: Int, other: Int) -> Bool {
+  text_at(text, mark) is "-" | "–" | "/" | "." and text.get(other)?.shape == :number
+}
+
+// It's like "14:00" or "7am", which can be nothing else.
+pub fn starts_time(rest: [Token]) -> Bool {
+  if text_at(rest, 0) == "noon" { return true }
+  size = clock_size(rest) else return false
+  is_dotted = text_at(rest, size) is "a" | "p" and joined_at(rest, size + 2) == "m"
+  (size == 3 and rest[1].text != ".") or text_at(rest, size) is "am" | "pm" or is_dotted
+}
+
+// It's like "8-12" or "0800 to 1100", but not "2-3 days".
+fn starts_hours(rest: [Token]) -> Bool {
+  link = end_size(rest) else return false
+  if not (rest.get(link) is some(token) and (token.is_dash() or token.text == "to")) {
+    return false
+  }
+
+  end = link + 1 + (end_size(rest[link + 1..]) else return false)
+  next = rest.get(end) else return true
+  if next.shape == :word { return windows.is_filler(next) }
+  next.gap > 0 or not is_figure_mark(rest, end, end + 1)
+}
+
+// One end of some hours may be like "8a".
+fn end_size(rest: [Token]) -> Int? {
+  size = try clock_size(rest)
+  if joined_at(rest, size) is "a" | "p" { size + 1 } else { size }
+}
+
+// How many tokens an "8", "0830", "8:30" or "8.30" takes.
+fn clock_size(rest: [Token]) -> Int? {
+  digits = text_at(rest, 0)
+  if (digits.size, try digits.to_int()) is not (1 | 2, 0..=24) | (4, 0..=2400) { return none }
+  minutes = joined_at(rest, 2)
+  has_minutes =
+    joined_at(rest, 1) is ":" | "h" | "." and minutes.size == 2 and minutes.to_int() is not none
+  if has_minutes { 3 } else { 1 }
+}
