@@ -32,6 +32,11 @@ test "a weight for each pallet isn't taken for the stop's" {
   expect found.reading.drafts[2].gap(:weight) is some(:unreadable(_))
 }
 
+test "a dot after its unit doesn't make a weight for each pallet the stop's" {
+  found = reviewed(sentences.replace("16,000 lbs", "6,000 lbs. each"))
+  expect why_held(found) == "Stop 1: The weight may be for each pallet."
+}
+
 const sentences = """
   From: dale@prairiefeed.example
 
