@@ -37,6 +37,29 @@ test "a dot after its unit doesn't make a weight for each pallet the stop's" {
   expect why_held(found) == "Stop 1: The weight may be for each pallet."
 }
 
+fn with_weight(text: Str, is_labelled: Bool) -> Review {
+  if is_labelled { return tender(tender_stops.replace("9,000 lbs", text)) }
+  reviewed(sentences.replace("(16,000 lbs)", "in all, {text}"))
+}
+
+test "a weight is held whatever stands between it and its word for each pallet" {
+  gap = each(" ", ". ", ", ", ") ", " (", " - ", " | ", "\t", "\n")
+  rate = each("each", "EA.", "apiece", "per pallet", "a skid", "/plt", "each pallet")
+  found = with_weight("900 lbs{gap}{rate}", is_labelled: each(false, true))
+  expect found.reading.drafts[0].gap(:weight) is not none
+}
+
+test "a weight is held if its word for each pallet comes first" {
+  rate = each("each", "each weighing", "each one is", "weight per pallet:", "x")
+  found = with_weight("{rate} 900 lbs", is_labelled: each(false, true))
+  expect found.reading.drafts[0].gap(:weight) is not none
+}
+
+test "a remark under a weight doesn't make it each pallet's" {
+  remark = each("Each pallet is wrapped", "Per our call, no lumpers", "A pallet jack is needed")
+  expect why_held(with_weight("900 lbs\n{remark}", is_labelled: true)) is none
+}
+
 const sentences = """
   From: dale@prairiefeed.example
 
