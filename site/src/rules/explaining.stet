@@ -57,6 +57,7 @@ fn describe_gap(field: Field, gap: Gap) -> Text {
     :blank => "The {field.noun} is blank"
     :unreadable(text) => "“{text}” isn't a clear {field.noun}"
     :unread_time(line) => "The time on line {line + 1} wasn't read"
+    :per_pallet => "The weight may be for each pallet"
   }
 }
 

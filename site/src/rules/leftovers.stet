@@ -1,16 +1,27 @@
 // Looks through the text in a stop that no label leads to, for what casts doubt on its values. None
 // of it is ever read as a value.
+import ./amounts { is_pallet_word }
 import ./blocks { Block }
+import ./phrases
 import ./scanning { Line }
+import ./stops { Span }
 import ./tokens { Token, joined_at, text_at }
 import ./windows
 
 // `time` is the first line that has a time of day.
-pub data Leftovers { time: Int? = none }
+pub data Leftovers { time: Int? = none, is_weight_per_pallet: Bool = false }
 
 pub fn find(lines: [Line], block: Block) -> Leftovers {
   stretches = unread(lines, block)
-  Leftovers { time: stretches.first_where(stretch => has_time(stretch.tokens))?.line }
+  Leftovers {
+    time: stretches.first_where(stretch => has_time(stretch.tokens))?.line,
+    is_weight_per_pallet: block.hits.any(hit => {
+      // The cell beside a weight's has a meaning of its own, such as "EA" for the unit of sale.
+      hit.label.field == :weight
+        and hit.label.place != :column
+        and hit.value.any(span => is_rate(lines, span))
+    }),
+  }
 }
 
 data Stretch { line: Int, tokens: List<Token> }
@@ -94,4 +105,41 @@ fn clock_size(rest: [Token]) -> Int? {
   has_minutes =
     joined_at(rest, 1) is ":" | "h" | "." and minutes.size == 2 and minutes.to_int() is not none
   if has_minutes { 3 } else { 1 }
+}
+
+// Whether the words round a weight make it like "500 lbs. each" or "each weighing 500 lbs".
+fn is_rate(lines: [Line], weight: Span) -> Bool {
+  line = lines[weight.line].tokens
+  before = line[..line.partition_point(token => token.start < weight.start)]
+  edge = before.find_last_where(token => token.shape == :number or phrases.is_separator(token.text))
+  for at in (edge else 0)..before.size {
+    if rate_size(before[at..]) is not none { return true }
+  }
+
+  if before.last()?.text is some("x" | "×") { return true }
+  after = past_symbols(line[line.partition_point(token => token.start < weight.end)..])
+  if not after.is_empty() { return rate_size(after) is not none }
+
+  // A mail program may have wrapped the line, but "Each pallet is wrapped" is a remark.
+  below = past_symbols(lines.get(weight.line + 1)?.tokens else List<Token>())
+  next = below.get(rate_size(below) else return false) else return true
+  next.shape != :word or phrases.is_preposition(next.text)
+}
+
+fn past_symbols(rest: [Token]) -> [Token] {
+  for at in 0..rest.size {
+    if rest[at].shape != :symbol or rate_size(rest[at..]) is not none { return rest[at..] }
+  }
+
+  rest[rest.size..]
+}
+
+// How many tokens an "each" or a "per pallet" takes.
+fn rate_size(rest: [Token]) -> Int? {
+  names_pallet = is_pallet_word(text_at(rest, 1))
+  match text_at(rest, 0) {
+    "each" | "per" | "a" | "/" if names_pallet => 2
+    "each" | "ea" | "apiece" => 1
+    else => none
+  }
 }

@@ -19,6 +19,7 @@ pub type Gap =
   | blank
   | unreadable(text: Text)
   | unread_time(line: Int)
+  | per_pallet
 
 pub type Value<T> = known(T) | missing(Gap)
 
@@ -178,15 +179,17 @@ fn read_block(
   window =
     parsed(field_text(email, layout, block, :window), text => windows.read_window(text, calendar))
 
+  grams = parsed(
+    field_text(email, layout, block, :weight),
+    text => amounts.read_weight(text, unit, has_comma),
+  )
+
   draft = Draft {
     kind: block.opening.heading.kind,
     address: parsed(field_text(email, layout, block, :address), read_address),
     window: with_all_hours(window, unread),
     pallets: parsed(field_text(email, layout, block, :pallets), amounts.read_pallets),
-    grams: parsed(
-      field_text(email, layout, block, :weight),
-      text => amounts.read_weight(text, unit, has_comma),
-    ),
+    grams: for_whole_stop(grams, unread),
     heading: block.opening.at,
     sources: sources_of(block),
     left_out: block.hits.filter_map(hit => hit.left_out),
@@ -194,8 +197,8 @@ fn read_block(
   }
 
   // This is the unit that `is_as_cited` asks for.
-  prove if draft.grams is :known(grams) {
-    amounts.read_weight(cited_text(email, draft.sources, :weight), unit, has_comma) == grams
+  prove if draft.grams is :known(found) {
+    amounts.read_weight(cited_text(email, draft.sources, :weight), unit, has_comma) == found
   }
 
   draft
@@ -208,6 +211,10 @@ fn with_all_hours(take window: Value<TimeWindow>, unread: Leftovers) -> Value<Ti
   }
 
   window
+}
+
+fn for_whole_stop(take grams: Value<Grams>, unread: Leftovers) -> Value<Grams> {
+  if grams is :known(_) and unread.is_weight_per_pallet { :missing(:per_pallet) } else { grams }
 }
 
 fn parsed<T: Owned>(written: Value<Text>, parse: fn(Str) -> T?) -> Value<T> {
