@@ -299,6 +299,11 @@ test "every line of an address is cited" {
     == "Line 6, Address: “Acme, 15 Mill Rd Fresno, CA 93706”"
 }
 
+test "a city that's beyond a bar isn't dropped in silence" {
+  found = with_pickup_at("15 Mill Rd | Fresno, CA 93706")
+  expect cautions(found) == ["Line 6 has a postal code that isn't in stop 1's address."]
+}
+
 test "a line that's left out of an address with no code is pointed out" {
   found = with_pickup_at("Acme, 15 Mill Rd\nFresno, CA")
   expect ready(found, :address) == ["Acme, 15 Mill Rd", tender_addresses[1]]
