@@ -340,6 +340,22 @@ table Coded   | text: Str {
   tight       | "Montréal QC h2x1y4"
 }
 
+test "no postal code in a stop is lost in silence, wherever it stands" {
+  coded = each(Coded.all.filter(one => one != :by_itself)).text
+  (gap, line) = each(
+    (" | ", 6),
+    ("\t", 6),
+    (" • ", 6),
+    ("   City: ", 6),
+    ("\nCity: ", 7),
+    ("\nSuite: 4\n", 8),
+    (", Elko, NV 89801\nShip to: Cole, 2 Elm St, ", 7),
+  )
+
+  expect cautions(with_pickup_at("15 Mill Rd{gap}{coded}"))
+    == ["Line {line} has a postal code that isn't in stop 1's address."]
+}
+
 // Its weight is on the address's own line, if the form has two columns.
 fn with_address_lines(take address: List<Text>, has_columns: Bool) -> Review {
   weight = "Weight: 9,000 lbs"
