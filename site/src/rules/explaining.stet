@@ -126,6 +126,12 @@ pub fn cautions(review: Review) -> List<Text> {
       notes.push("Line {line + 1} was left out of stop {at + 1}'s address, but may be part of it.")
     }
 
+    if draft.address is :known(_)
+        and draft.leftovers.code is some(line)
+        and not draft.left_out.has(line) {
+      notes.push("Line {line + 1} has a postal code that isn't in stop {at + 1}'s address.")
+    }
+
     if draft.window is :known(_) and draft.leftovers.time is some(line) {
       notes.push("Line {line + 1} has a time that isn't in stop {at + 1}'s window.")
     }

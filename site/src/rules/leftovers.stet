@@ -3,18 +3,20 @@
 import ./amounts { is_pallet_word }
 import ./blocks { Block }
 import ./phrases
+import ./postal_codes
 import ./scanning { Line }
 import ./stops { Span }
 import ./tokens { Token, joined_at, text_at }
 import ./windows
 
-// `time` is the first line that has a time of day.
-pub data Leftovers { time: Int? = none, is_weight_per_pallet: Bool = false }
+// `time` is the first line that has a time of day, and `code` the first that has a postal code.
+pub data Leftovers { time: Int? = none, code: Int? = none, is_weight_per_pallet: Bool = false }
 
 pub fn find(lines: [Line], block: Block) -> Leftovers {
   stretches = unread(lines, block)
   Leftovers {
     time: stretches.first_where(stretch => has_time(stretch.tokens))?.line,
+    code: stretches.first_where(stretch => postal_codes.has_code(stretch.tokens, []))?.line,
     is_weight_per_pallet: block.hits.any(hit => {
       // The cell beside a weight's has a meaning of its own, such as "EA" for the unit of sale.
       hit.label.field == :weight
