@@ -268,6 +268,12 @@ test "a delivery doesn't get the weight of the whole load" {
   expect cautions(found) == ["“Weight” on line 17 is outside every stop, and wasn't used."]
 }
 
+test "a signature with no blank line above it doesn't give a delivery its address" {
+  renamed = tender_stops.replace("Address: Bolt", "Ship to: Bolt")
+  found = tender("{renamed}\nThanks,\nMarisol\nAddress: 410 Orchard Rd, Fresno, CA 93706")
+  expect why_held(found) == "Stop 2: No “Address” label."
+}
+
 test "a stop may have a blank line after each of its lines" {
   found = tender(tender_stops.replace("93706", "93706\nPO: 4471").replace("\n", "\n\n"))
   expect ready(found, :address) == tender_addresses and cautions(found).is_empty()
