@@ -163,6 +163,14 @@ table Aside | opening: Str {
   titled    | "\n*Load totals:*\n\n"
   billing   | "\nBill to: Valley Crest\n"
   after_po  | "\nPO: 4471\n\nRegards\n"
+  thanks    | "Thanks,\nAnn\n"
+  named     | "Thank you! Ann Ruiz\n"
+  regards   | "*Best regards*\nValley Crest Packing | "
+  best      | "Best,\nAnn\n"
+  phone     | "Sent from my iPhone\n"
+  all_stops | "LOAD TOTALS\n"
+  same_line | "Totals: "
+  grand     | "Grand total - "
 }
 
 test "a stop has just its own labels, whatever is under it" (
@@ -186,4 +194,16 @@ test "a stop has just its own labels, whatever is under it" (
     gaps = Field.all.filter_map(field => draft.gap(field))
     if at == short { expect gaps == [:no_label(label)] } else { expect gaps.is_empty() }
   }
+}
+
+test "a line that only begins like a sign-off or a total doesn't end a stop" {
+  line = each("Best Buy", "Total Wine", "Total cases: 400", "Cheers Liquor", "Thanks for calling")
+  expect gap_after("Pallets: 4", "{line}\nPallets: 4", :pallets) is none
+}
+
+test "an address doesn't run on into a signature" {
+  text =
+    pickup.replace("Site: 12  Main St\n", "") + "Site: 12 Main St\nThanks,\nAnn\nReno, NV 89502"
+  found = read_text(text).drafts[0]
+  expect found.address == :known("12 Main St") and found.left_out.is_empty()
 }
