@@ -108,9 +108,11 @@ pub fn Block.end(self, lines: [Line]) -> Int {
 }
 
 // A blank line ends a stop, unless it's straight under a bare heading or the stop plainly carries
-// on after it. This is true of the first line that has words after such an end.
+// on after it. This is true of the first line that has words after such an end, and of a sign-off
+// or the title of some totals, which needs no blank line.
 fn ends_stop(lines: [Line], at: Int) -> Bool {
   if lines[at].is_blank() { return false }
+  if phrases.begins_closing(lines[at].tokens) and not lines[at].starts_with_hit() { return true }
   above = lines[..at].find_last_where(line => not line.is_blank()) else return false
   is_under_heading = lines[above].opening is not none and lines[above].hits.is_empty()
   above < at - 1 and not is_under_heading and not carries_on(lines, at)

@@ -106,6 +106,22 @@ pub fn starts_any_label(line: [Token], at: Int) -> Bool {
   past_colon(line, end) is not none or (text_at(line, end) == "#" and text_at(line, end + 1) == ":")
 }
 
+const closings = [
+  "thanks", "thank you", "many thanks", "regards", "best regards", "kind regards", "warm regards",
+  "best", "sincerely", "cheers", "merci", "cordialement", "gracias", "saludos",
+  "sent from my iphone", "totals", "load total", "load totals", "grand total",
+].map(text => words_of(text))
+
+// Whether a line begins a signature or the whole load's totals. "Best Buy" doesn't.
+pub fn begins_closing(line: [Token]) -> Bool {
+  first = line.find_where(token => token.shape != :symbol) else return false
+  closings.any(words => {
+    end = match_words(line, first, words) else return false
+    next = line.get(end) else return true
+    next.text is "," | "!" | "." | ":" | "*" or (next.is_dash() and next.gap > 0)
+  })
+}
+
 pub fn span_of(line: [Token], number: Int, start: Int, end: Int) -> Span {
   Span { line: number, start: line[start].start, end: line[end - 1].end }
 }

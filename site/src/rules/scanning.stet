@@ -24,11 +24,14 @@ fn Line.starts_unlabelled(self) -> Bool {
   @opening is none and is_plain(@tokens) and not @starts_with_hit()
 }
 
-// A value is on the line of its hit, or runs on from it without passing a heading or a blank line.
+// A value is on the line of its hit, or runs on from it without passing a heading, a sign-off or a
+// blank line.
 pub spec fn runs_on(lines: [Line], first: Int, last: Int) -> Bool {
   0 <= first <= last < lines.size
     and every at in first..=last { not lines[at].is_blank() }
-    and every at in first + 1..=last { lines[at].opening is none }
+    and every at in first + 1..=last {
+      lines[at].opening is none and not phrases.begins_closing(lines[at].tokens)
+    }
 }
 
 // Its label may be further up, at the top of a column.
@@ -172,9 +175,10 @@ fn free_lines(rest: [Line]) -> List<List<Token>> {
   rest[..end else rest.size].map(line => line.tokens)
 }
 
-// Whether a line has something to say, and no label of its own.
+// Whether a line has something to say, and is neither labelled nor a sign-off.
 pub fn is_plain(line: [Token]) -> Bool {
   first = line.find_where(token => token.shape != :symbol) else return false
+  if phrases.begins_closing(line) { return false }
   line[first].text == "attn" or not phrases.starts_any_label(line, first)
 }
 
