@@ -422,6 +422,17 @@ test "an older message with no quote marks adds no stops" {
   expect explaining.summary(load) == "2 stops. 10 pallets on, 10 off. 9,000 lb at its heaviest."
 }
 
+test "an older message adds no stops if its opening is bold, verbless or double-spaced" {
+  opening = each(
+    "*Marisol Vega wrote:*",
+    "2027-01-07 15:20 GMT-08:00 Marisol Vega <marisol@valleycrest.example>:",
+    "From: Marisol Vega\n\nDate: Thursday\n\nTo: Dispatch\n\nSubject: Tender",
+  )
+
+  expect ready(tender("{tender_stops}\n\n{opening}\n\n{tender_stops}"), :address)
+    == tender_addresses
+}
+
 test "a sentence that says “wrote on” or “quoting” hides no stops" {
   sentence =
     each("As I wrote on Monday, here are the stops:", "Quoting you the usual rate for these:")
