@@ -140,6 +140,21 @@ test "a reply's own words end at any opening that's known, whoever wrote it and 
     "Quoting {mailbox}:",
     "Quoting ann@acme.example:",
     "-----Reply Message-----",
+    "*{name} wrote:*",
+    "On {when}, {mailbox} wrote:Hello",
+    "{when} {mailbox}:",
+    "Il giorno {when} {mailbox} ha scritto:",
+    "Op {when} schreef {mailbox}:",
+    "Em {when}, {mailbox} escreveu:",
+    "{mailbox} schrieb am {when}:",
+    "Den {when} skrev {mailbox}:",
+    "----- Message from {mailbox} on {when} -----",
+    "----- Forwarded by {name} on {when} -----",
+    "——— Original Message ———",
+    "-----Message d’origine-----",
+    "From: {name}\n\nDate: {when}\n\nTo: Bo\n\nCc: Cy\n\nSubject: Limes",
+    "Da: {mailbox}\nInviato: {when}",
+    "Van: {name}\nVerzonden: {when}",
     ">>> {mailbox} {when} >>>",
     ">>> {name} {when} >>>",
   )
@@ -168,6 +183,12 @@ test "a line that only resembles an opening doesn't end a reply" (stamp: Stamp) 
     "Quoting for Reno is done by ann@acme.example:",
     "Quoting the rate agreed with Ann <ann@acme.example>:",
     "Thanks for quoting Ann <ann@acme.example>:",
+    "Email the POD to Ann <ann@acme.example> for these:",
+    "Send your POD to Ann <ann@acme.example> by {when}:",
+    "Ann <ann@acme.example> is out until {when}.",
+    "Van: 53 ft, ask ann@acme.example",
+    "Message from the shipper: no lumpers",
+    "On the BOL the driver wrote: two short",
     ">>>",
     ">>> URGENT: deliver by 3:00 >>>",
     ">>> Ann <ann@acme.example>",

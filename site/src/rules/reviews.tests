@@ -433,6 +433,15 @@ test "an older message adds no stops if its opening is bold, verbless or double-
     == tender_addresses
 }
 
+test "a stop that an unknown kind of quotation repeats is pointed out" {
+  older = tender_stops.replace("1/1", each("1/1", "1/2")).replace("Acme", each("Acme", "ACME"))
+  mark = each("", "| ", "» ")
+  quoted = older.lines().map(line => "{mark}{line}").join("\n")
+  found = tender("{tender_stops}\n\nEarlier today\n\n{quoted}")
+  expect cautions(found)
+    .has("Stops 1 and 3 are both a pickup at one address. Is one from an older message?")
+}
+
 test "a sentence that says “wrote on” or “quoting” hides no stops" {
   sentence =
     each("As I wrote on Monday, here are the stops:", "Quoting you the usual rate for these:")
