@@ -4,7 +4,7 @@ import ./layouts { Label }
 import ./loads { Fault, Load, Refusal, Trailer }
 import ./reading { Draft, Gap, Reading }
 import ./reviews { Review }
-import ./stops { Field, Stop }
+import ./stops { Field, Kind, Stop }
 
 pub fn summary(load: Load) -> Text {
   route = load.route
@@ -160,10 +160,27 @@ fn route_cautions(route: [Stop]) -> List<Text> {
     notes.push("Stop {later + 1} closes before stop {earlier + 1} opens.")
   }
 
+  // An older message that wasn't recognized has most of the same stops, and balances by itself.
+  if first_repeat(route) is some((earlier, later)) {
+    notes.push(
+      "Stops {earlier + 1} and {later + 1} are both a {route[later].kind.name} at one address. Is one from an older message?"
+    )
+  }
+
   left = loads.aboard_after(route)
   if left.pallets == 0 and left.pounds > loads.rounding_pounds {
     notes.push("The deliveries weigh {left.pounds.with_commas()} lb less than the pickups.")
   }
 
   notes
+}
+
+fn first_repeat(route: [Stop]) -> (Int, Int)? {
+  var seen = Map<(Kind, Text), Int>()
+  for at, stop in route {
+    first = seen.get_or_insert((stop.kind, stop.address.lower_ascii()), at)
+    if first != at { return (first, at) }
+  }
+
+  none
 }

@@ -23,13 +23,31 @@ const decoration = ascii_set(" \t-_=*:")
 
 // It's like "-----Original Message-----" or "On Monday, Ann wrote:".
 fn announces_history(line: Str) -> Bool {
-  lower = line.trim().lower_ascii()
+  lower = line.trim().lower_ascii().replace("—", "-").replace("’", "'").trim_suffix("*")
   plain = lower.trim_chars(decoration)
   banners.any(banner => plain == banner or (lower.starts_with("--") and plain.starts_with(banner)))
     or attributions.any(ending => lower.ends_with(ending))
     or (plain.starts_with("on ") and plain.ends_with(" wrote"))
     or (plain.starts_with("am ") and plain.contains(" schrieb "))
     or names_writer(line.trim())
+    or is_byline(lower)
+    or (lower.starts_with("--")
+      and has_stamp(line)
+      and (plain.starts_with("message from ") or plain.starts_with("forwarded by ")))
+}
+
+// In most languages it's a date and a time, a writer's address, perhaps a verb, and a colon.
+fn is_byline(line: Str) -> Bool {
+  (before, some(domain)) = line.cut_last('@') else return false
+  (_, some(after)) = domain.cut('>') else return false
+  if after.starts_with(" schrieb am ") { return after.ends_with(":") }
+  (verb, some(rest)) = after.cut(':') else return false
+  has_stamp(before) and verb.words().list().size <= 2 and (rest.is_empty() or verb == " wrote")
+}
+
+// Whether it seems to have both a date and a time.
+fn has_stamp(text: Str) -> Bool {
+  text.has(':') and tokens.tokenize(text).count(token => token.shape == :number) >= 4
 }
 
 // It's like "Ann wrote on 1/7/2027 3:20 PM:" or "Quoting Ann <ann@acme.example>:".
@@ -68,8 +86,7 @@ fn is_prose(writer: Str) -> Bool {
 fn is_between_arrows(line: Str) -> Bool {
   rest = line.trim().strip_prefix(">>> ") else return false
   inner = rest.strip_suffix(">>>") else return false
-  has_stamp = inner.has(':') and tokens.tokenize(inner).count(token => token.shape == :number) >= 4
-  not has_quote_mark(inner) and (inner.has('@') or has_stamp)
+  not has_quote_mark(inner) and (inner.has('@') or has_stamp(inner))
 }
 
 // Gives "sent" for "Sent: Monday", and for the "*Sent:* Monday" that bold text turns into.
@@ -78,13 +95,27 @@ pub fn header_name(line: Str) -> Text {
   if rest is none { "" } else { name.trim_chars(decoration).lower_ascii() }
 }
 
-// Outlook just repeats the older message's header. "From: Fresno" alone may be part of a load.
+// Outlook just repeats the older message's header. "From: Fresno" alone may be part of a load, and
+// so may the Dutch "Van:" with an address.
 fn repeats_header(rest: [Text]) -> Bool {
   first = rest.first() else return false
-  if header_name(first) is not "from" | "de" | "von" { return false }
-  first.has('@') or rest[..min(rest.size, 6)].any(line => {
-    header_name(line) is "sent" | "subject" | "objet" | "asunto" | "betreff"
-  })
+  name = header_name(first)
+  if name is not "from" | "de" | "von" | "da" | "van" { return false }
+  if first.has('@') and name != "van" { return true }
+
+  // Some programs put a blank line after each line of it.
+  var written = 0
+  for line in rest {
+    if line.is_blank() { continue }
+    if written == 6 { break }
+    written += 1
+    if header_name(line) is "sent" | "subject" | "objet" | "asunto" | "betreff" | "inviato"
+        | "oggetto" | "verzonden" | "onderwerp" {
+      return true
+    }
+  }
+
+  false
 }
 
 fn opens_history(lines: [Text], at: Int) -> Bool {
