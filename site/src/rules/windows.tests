@@ -127,6 +127,16 @@ test "each of two weekdays has to agree with its own date" {
     is none
 }
 
+test "two days in a list aren't read as all the days between them" {
+  expect shown("3/4 and 3/8") is none
+}
+
+test "a second day isn't read as an hour" { expect shown("Mar 12 - 13 by 2pm") is none }
+
+test "an afternoon with leading zeros doesn't open at night" {
+  expect shown("3/4 01:00-03:00 PM") is none
+}
+
 type Piece = number(u8) | year | month | slash | dash | colon | space | pm | until
 
 test "no window closes before it opens" (pieces: List<Piece>) {
