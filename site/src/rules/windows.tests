@@ -137,6 +137,43 @@ test "an afternoon with leading zeros doesn't open at night" {
   expect shown("3/4 01:00-03:00 PM") is none
 }
 
+test "two ends make a window if they're a range, and not if they're a list" {
+  (first, second, window) = each(
+    ("3/4", "3/8", "Thu Mar 4 – Mon Mar 8"),
+    ("Thu, Mar 4, 2027", "Mon, Mar 8, 2027", "Thu Mar 4 – Mon Mar 8"),
+    ("3/4 8am", "2pm", "Thu Mar 4, 08:00–14:00"),
+    ("08:00", "14:00, 3/4", "Thu Mar 4, 08:00–14:00"),
+    ("Thu, 3/4, 08:00 CT", "Fri, 3/5, 10:00 CT", "Thu Mar 4, 08:00 – Fri Mar 5, 10:00"),
+  )
+
+  // Two labels' values are joined by a space.
+  for link in [" - ", " to ", ", until ", " "] { expect shown("{first}{link}{second}") == window }
+  expect shown("between {first} and {second}") == window
+  for link in [" and ", ", ", ", and ", " and at "] {
+    expect shown("{first}{link}{second}") is none
+  }
+}
+
+test "no day or year after a date is read as an hour" {
+  more = each(" - 13", " to 13", " and 13", " – 13,", ", 2027", " 2027")
+  hours = each("", " 14:00", " by 2pm", " until 22:00", " at 8am")
+  expect shown("3/12{more}{hours}") is none
+  expect shown(each("3/12 - 13-15", "3/12 - 13 to 15", "3/12, 13 until 15"))
+    == "Fri Mar 12, 13:00–15:00"
+}
+
+test "a window with one am or pm is never read as twelve hours longer for a leading zero" {
+  (opens, closes) = (each(1..=11), each(1..=11))
+  for (start, end) in [("", " PM"), (" AM", ""), (" PM", "")] {
+    plain = shown("3/4 {opens}:00{start}-{closes}:30{end}")
+    padded = shown("3/4 {opens.zero_pad(2)}:00{start}-{closes.zero_pad(2)}:30{end}")
+    expect padded == plain or padded is none
+  }
+
+  expect shown("3/4 08:00-05:00 PM") == "Thu Mar 4, 08:00–17:00"
+  expect shown("3/4 10:00 PM-06:00") == "Thu Mar 4, 22:00 – Fri Mar 5, 06:00"
+}
+
 type Piece = number(u8) | year | month | slash | dash | colon | space | pm | until
 
 test "no window closes before it opens" (pieces: List<Piece>) {
