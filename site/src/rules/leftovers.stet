@@ -83,10 +83,7 @@ pub fn starts_time(rest: [Token]) -> Bool {
 // It's like "8-12" or "0800 to 1100", but not "2-3 days".
 fn starts_hours(rest: [Token]) -> Bool {
   link = end_size(rest) else return false
-  if not (rest.get(link) is some(token) and (token.is_dash() or token.text == "to")) {
-    return false
-  }
-
+  if rest.get(link)?.makes_range() != true { return false }
   end = link + 1 + (end_size(rest[link + 1..]) else return false)
   next = rest.get(end) else return true
   if next.shape == :word { return windows.is_filler(next) }

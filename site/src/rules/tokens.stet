@@ -47,6 +47,8 @@ pub spec fn says_something(line: [Token]) -> Bool {
 
 pub fn Token.is_dash(self) -> Bool { @text is "-" | "–" | "—" }
 
+pub fn Token.makes_range(self) -> Bool { @is_dash() or @text == "to" }
+
 // It's empty past either end of the line.
 pub fn text_at(line: [Token], at: Int) -> Text { line.get(at)?.text else "" }
 

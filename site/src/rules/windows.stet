@@ -213,12 +213,24 @@ fn Hour.readings(self) -> List<Minute> {
   if @dial == :vague { [@minute % noon, @minute % noon + noon] } else { [@minute] }
 }
 
+// Beside an am or a pm, "01:00" may be in the afternoon. That matters if the window would still
+// fit.
+fn has_doubtful_zero(start: Hour, end: Hour) -> Bool {
+  match (start.dial, end.dial) {
+    (:full_day, :am_pm) => 60 <= start.minute < end.minute - noon
+    (:am_pm, :full_day) =>
+      60 <= end.minute < min(start.minute, noon) and start.minute <= end.minute + noon
+    else => false
+  }
+}
+
 // Each end settles the other, as in "1-4pm" and "8-3". A window may run past midnight.
 fn on_day(date: Date, start: Hour, end: Hour) -> TimeWindow? {
   claim if opens_by_full_day(start) and as_written(date, start, end) is some(window) {
     result == window
   }
 
+  if has_doubtful_zero(start, end) { return none }
   opens = if start.dial == :vague and end.dial == :am_pm {
     try start.readings().last_where(minute => minute < end.minute)
   } else {
@@ -247,28 +259,52 @@ pub fn is_filler(token: Token) -> Bool {
     or is_zone(token.text)
 }
 
+// Each of a window's two ends has at most a date and a time, with a mark such as "from" for each.
+const most_parts = 8
+
 fn read_parts(all: [Token], calendar: Calendar) -> List<Part>? {
   var parts = List<Part>(), weekdays = List<Int>(), at = 0
+
+  // `joint` has the words since the last date or time.
+  var joint = List<Token>(), is_list = false
   while at < all.size {
     if calendar.read_date(all[at..]) is some((date, size)) {
+      if count_ends(parts) is (1, 0 | 1) { is_list = makes_list(joint) }
       parts.push(:date(date))
+      joint.clear()
       at += size
 
       // "Mar 10-12" names two days, and its 12 isn't noon.
       if tokens.joined_at(all, at) is "-" | "–" { _ = try calendar.read_date(all[at + 1..]) }
     } else if read_hour(all[at..]) is some((hour, size)) {
+      if parts is [:date(date)] and extends_date(date, joint, all[at..], hour) { return none }
+      if count_ends(parts) is (0 | 1, 1) { is_list = makes_list(joint) }
       parts.push(:hour(hour))
+      joint.clear()
       at += size
+    } else if dates.weekday_named(all[at].text) is some(weekday) {
+      weekdays.push(weekday)
+
+      // The comma in "Mon, 3/8" is the date's own.
+      leads_date = weekdays.size > count_ends(parts).0
+      at += if leads_date and tokens.text_at(all, at + 1) == "," { 2 } else { 1 }
     } else {
       match all[at].text {
         "from" | "after" => parts.push(:from)
         "by" | "before" | "until" => parts.push(:until)
-        else => if not is_filler(all[at]) { weekdays.push(try dates.weekday_named(all[at].text)) }
+        else => if not is_filler(all[at]) { return none }
       }
 
+      joint.push(all[at])
       at += 1
     }
+
+    if parts.size > most_parts { return none }
   }
+
+  // "3/4 and 3/8" names two days, and the dock may be shut between them.
+  is_range = parts.has(:until) or all.any(token => token.text == "between")
+  if is_list and not is_range { return none }
 
   // A weekday that disagrees with its date often means that the day and month are swapped.
   actual =
@@ -280,6 +316,22 @@ fn read_parts(all: [Token], calendar: Calendar) -> List<Part>? {
   }
 
   if agrees { parts } else { none }
+}
+
+// How many dates there are, and how many times. The second of either begins a window's second end.
+fn count_ends(parts: [Part]) -> (Int, Int) {
+  (parts.count(part => part is :date(_)), parts.count(part => part is :hour(_)))
+}
+
+fn makes_list(joint: [Token]) -> Bool {
+  joint.any(token => token.text is "and" | ",") and not joint.any(token => token.makes_range())
+}
+
+// The 13 in "3/12 to 13" is a day and the 2027 in "3/12, 2027" a year, unless it begins some hours.
+fn extends_date(date: Date, joint: [Token], rest: [Token], hour: Hour) -> Bool {
+  if rest.get(1)?.makes_range() == true { return false }
+  is_linked = joint.any(token => token.makes_range() or token.text == "and")
+  (hour.is_bare_number and is_linked) or rest[0].text.to_int() == date.year
 }
 
 // Reads "8", "0830", "8:30 pm" or "8h30", and also returns how many tokens it took.
