@@ -62,6 +62,10 @@ test "an address that's still to be confirmed isn't read" {
   expect gap_after("12  Main St", address, :address) == :unreadable(address)
 }
 
+test "an address that points to another stop isn't read" {
+  expect gap_after("12  Main St", "Same as stop 2", :address) == :unreadable("Same as stop 2")
+}
+
 test "of two headings that begin alike, the longer decides a stop's kind" {
   longer = Heading { kind: :pickup, text: "Drop - Reload" }
   both = Layout { ..layout, headings: layout.headings + [longer] }
