@@ -8,8 +8,10 @@ import ./fidelity { has_labels }
 import ./layouts { Hit, Label, Layout, Wording }
 import ./leftovers { Leftovers }
 import ./phrases
+import ./postal_codes
 import ./scanning { Line }
 import ./stops { Field, Kind, Source, Span, Stop }
+import ./tokens
 import ./windows { TimeWindow }
 
 // Why a value is missing. `no_label` has the label that was expected, if the layout has any.
@@ -277,11 +279,21 @@ fn unit_in_label(block: Block) -> Unit? {
   phrases.words_of(hit.label.text).filter_map(word => amounts.unit_named(word)).last()
 }
 
-// "TBD" and "Same as above" aren't places that a driver can find.
+const stand_ins: List<Text> = [
+  "same as", "see above", "see below", "see attached", "see bol", "see stop", "will advise",
+  "to be confirmed", "to be advised", "to be determined", "t b d", "t b a", "t b c",
+]
+
+// "TBD" and "Same as stop 2" aren't places that a driver can find. Nor is the time that a
+// sentence's "at" leads to.
 fn read_address(text: Str) -> Text? {
   has_detail = text.has(',') or text.bytes.any(byte => byte.is_digit())
   words = phrases.words_of(text)
   is_pending = words.has("tbd") or words.has("tba") or words.has("tbc")
+  (line, spaced) = (tokens.tokenize(text), " {words.join(" ")} ")
+  is_stand_in =
+    leftovers.starts_time(line) or stand_ins.any(phrase => spaced.contains(" {phrase} "))
+  if is_stand_in and not postal_codes.has_code(line, []) { return none }
   if has_detail and words.size >= 2 and not is_pending {
     text.words().list().join(" ")
   } else {
