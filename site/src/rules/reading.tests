@@ -50,6 +50,16 @@ test "a layout's unit is only used if neither the text nor its label has one" {
   expect read_email(email, in_tonnes, today).drafts[0].grams == :known(2_000_000)
 }
 
+fn grams_under(label: Str, value: Str) -> Value<Grams> {
+  taught = Layout { ..layout, wordings: layout.wordings + [wording(:weight, [label])] }
+  email = Email(pickup.replace("Weight: 900 lb", "{label}: {value}"))
+  read_email(email, taught, today).drafts[0].grams
+}
+
+test "a label that offers kilograms or pounds doesn't make a number pounds" {
+  expect grams_under("Gross (kg/lb)", "900") == :missing(:unreadable("900"))
+}
+
 test "a date with no year is the nearest to the day that the email was sent" {
   for (sent, year) in [("20 Dec 2025", 2026), ("1 Jun 2025", 2025), ("unknown", 2027)] {
     stop = read_text("Subject: Limes\nDate: {sent}\n\n{pickup}").drafts[0].stop()
