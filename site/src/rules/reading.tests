@@ -60,6 +60,15 @@ test "a label that offers kilograms or pounds doesn't make a number pounds" {
   expect grams_under("Gross (kg/lb)", "900") == :missing(:unreadable("900"))
 }
 
+test "a label gives a unit only if all its units agree" {
+  units = [("lb", 907), ("lbs", 907), ("kg", 2000), ("kilos", 2000), ("t", 2_000_000)]
+  ((first, grams), (second, other)) = (each(units), each(units))
+  label = "Gross ({first}{each("/", " or ")}{second})"
+  expect grams_under(label, "2")
+    == if grams == other { :known(Grams(grams)) } else { :missing(:unreadable("2")) }
+  expect grams_under(label, "2 kg") == :known(2000)
+}
+
 test "a date with no year is the nearest to the day that the email was sent" {
   for (sent, year) in [("20 Dec 2025", 2026), ("1 Jun 2025", 2025), ("unknown", 2027)] {
     stop = read_text("Subject: Limes\nDate: {sent}\n\n{pickup}").drafts[0].stop()
