@@ -273,10 +273,11 @@ fn mismatch(wordings: [Wording], hits: [Hit]) -> Gap {
   }
 }
 
-// A label such as "Gross (kg)" gives the unit of a bare number.
+// A label such as "Gross (kg)" gives the unit of a bare number, but "Gross (kg/lb)" doesn't.
 fn unit_in_label(block: Block) -> Unit? {
   hit = try block.hits.first_where(hit => hit.label.field == :weight)
-  phrases.words_of(hit.label.text).filter_map(word => amounts.unit_named(word)).last()
+  units = phrases.words_of(hit.label.text).filter_map(word => amounts.unit_named(word))
+  if layouts.distinct(units) is [unit] { unit } else { none }
 }
 
 const stand_ins: List<Text> = [
