@@ -113,6 +113,16 @@ test "a sender's habits are guessed from what's likely" {
   expect teach(plain, usual_marks).habits == Habits {}
 }
 
+fn guessed(sent: Date, pickup: Str, delivery: Str) -> Habits {
+  body = plain.replace("3/4 8", "{pickup} 8").replace("3/5 9", "{delivery} 9")
+  marks = usual_marks.filter(mark => mark.0 != :window) + [(:window, "8-12")]
+  teach("Subject: Limes\nDate: {sent}\n\n{body}", marks).habits
+}
+
+test "a load for next month isn't guessed to be last week's" {
+  expect not guessed(Date { year: 2027, month: 1, day: 8 }, "2/1", "2/2").is_day_first
+}
+
 test "a shipper's name at the top isn't taken for the first stop's heading" {
   layout = teach("Shipper: Acme\n\n{plain}", usual_marks)
   expect route("Shipper: Acme\n\n{plain}\n\n{plain}", layout) == two_stops + two_stops
