@@ -1,3 +1,6 @@
+import ./dates
+import ./windows
+
 const today = Date { year: 2027, month: 3, day: 1 }
 
 // Highlights the first place where each text stands.
@@ -121,6 +124,19 @@ fn guessed(sent: Date, pickup: Str, delivery: Str) -> Habits {
 
 test "a load for next month isn't guessed to be last week's" {
   expect not guessed(Date { year: 2027, month: 1, day: 8 }, "2/1", "2/2").is_day_first
+}
+
+type Days = Int where 0 <= it <= 45
+
+test "the guessed order of day and month never puts a load before its email" (
+  ahead: Days,
+  is_day_first: Bool,
+) {
+  sent = Date { year: 2027, month: each(1..=3), day: each(3, 8, 25) }
+  day = sent.plus_days(ahead) else panic("that's a date")
+  text = if is_day_first { "{day.day}/{day.month}" } else { "{day.month}/{day.day}" }
+  calendar = dates.Calendar { sent, is_day_first: guessed(sent, text, text).is_day_first }
+  expect windows.read_window(text, calendar) is some(window) and window.opens.date >= sent
 }
 
 test "a shipper's name at the top isn't taken for the first stop's heading" {
