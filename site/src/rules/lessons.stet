@@ -89,22 +89,24 @@ fn wording_of(taught: Taught, found: [Block]) -> Wording {
 // Picks the habits that put the dates nearest to the email's, and give weights that a truck might
 // carry. The dispatcher sees the choice and can change it. A missing unit is never guessed.
 pub fn guess_habits(email: Email, layout: Layout, today: Date) -> Habits {
-  sent = email.sent(today) else today
+  sent = email.sent(today)
   [american, european] = [false, true].map(is_on => {
     habits = Habits { is_day_first: is_on, has_decimal_comma: is_on, bare_unit: :pound }
     reading.read_email(email, Layout { ..copy layout, habits }, today).drafts
   }) else panic("there are two readings")
 
   Habits {
-    is_day_first: european.sum(draft => days_away(draft, sent))
-      < american.sum(draft => days_away(draft, sent)),
+    is_day_first: european.sum(draft => days_away(draft, sent, today))
+      < american.sum(draft => days_away(draft, sent, today)),
     has_decimal_comma: european.count(has_likely_weight) > american.count(has_likely_weight),
   }
 }
 
-fn days_away(draft: Draft, sent: Date) -> Int {
+// Nobody asks for a truck on a day that has passed, but an email with no date may be an old one.
+fn days_away(draft: Draft, sent: Date?, today: Date) -> Int {
   :known(window) = draft.window else return 366
-  min(time.days_between(sent, window.opens.date).abs(), 365)
+  if sent is some(day) and window.closes.date < day { return 365 }
+  min(time.days_between(sent else today, window.opens.date).abs(), 365)
 }
 
 fn has_likely_weight(draft: Draft) -> Bool {
