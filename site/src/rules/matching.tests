@@ -32,3 +32,14 @@ test "it isn't matched if two layouts would give it different dates" {
   expect chosen(text) == "Nordlac Paper"
   expect chosen(text, more: [month_first]) is none
 }
+
+// The layout that `second` gets, once `first` has taught one.
+fn chosen_after(first: Str, second: Str) -> Text? {
+  company = Email("From: {first}").sender()?.company()
+  taught = Layout { ..samples.first_desk().layouts[1], id: 9, name: "First", company }
+  chosen(samples.nordlac.replace("luc@nordlac.example", second), more: [taught])
+}
+
+test "two shippers with one phone company don't share a layout" {
+  expect chosen_after("luc@sbcglobal.net", "dale@sbcglobal.net") is none
+}
