@@ -43,3 +43,49 @@ fn chosen_after(first: Str, second: Str) -> Text? {
 test "two shippers with one phone company don't share a layout" {
   expect chosen_after("luc@sbcglobal.net", "dale@sbcglobal.net") is none
 }
+
+test "at any common mail host, a layout is its own sender's and nobody else's" {
+  host = each(
+    "gmail.com",
+    "googlemail.com",
+    "outlook.fr",
+    "hotmail.co.uk",
+    "yahoo.com.mx",
+    "ymail.com",
+    "icloud.com",
+    "mac.com",
+    "aol.com",
+    "mail.com",
+    "zoho.com",
+    "fastmail.com",
+    "pm.me",
+    "att.net",
+    "bellsouth.net",
+    "verizon.net",
+    "cox.net",
+    "charter.net",
+    "earthlink.net",
+    "frontier.com",
+    "windstream.net",
+    "centurylink.net",
+    "rogers.com",
+    "shaw.ca",
+    "sympatico.ca",
+    "videotron.ca",
+    "telus.net",
+    "bell.net",
+    "btinternet.com",
+    "orange.fr",
+    "web.de",
+    "t-online.de",
+    "qq.com",
+  )
+
+  expect chosen_after("luc@{host}", "luc@{host}") == "First"
+  expect chosen_after("luc@{host}", "dale@{host}") is none
+}
+
+test "colleagues share a layout though their domain begins like a host's" {
+  domain = each("mail.acme.example", "shaw.example", "orange.example")
+  expect chosen_after("luc@{domain}", "dale@{domain}") == "First"
+}
