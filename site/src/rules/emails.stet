@@ -87,12 +87,24 @@ pub fn Email.sender(self) -> Sender? {
   Sender { name: if name.is_empty() { address } else { name }, address }
 }
 
+// These have a domain in many countries, such as yahoo.ca.
+const mail_brands: List<Text> = [
+  "gmail", "googlemail", "outlook", "hotmail", "live", "msn", "yahoo", "ymail", "aol", "icloud",
+  "me", "proton", "protonmail", "comcast", "att", "gmx", "fastmail", "yandex",
+]
+
+// A shipper could have one of these names under another ending.
+const mail_hosts: List<Text> = [
+  "mac.com", "mail.com", "zoho.com", "pm.me", "sbcglobal.net", "bellsouth.net", "verizon.net",
+  "cox.net", "charter.net", "earthlink.net", "frontier.com", "windstream.net", "centurylink.net",
+  "rogers.com", "shaw.ca", "sympatico.ca", "videotron.ca", "telus.net", "bell.net",
+  "btinternet.com", "orange.fr", "web.de", "t-online.de", "qq.com",
+]
+
 // Colleagues share a layout, so it's saved under their domain. Two people at Gmail don't.
 pub fn Sender.company(self) -> Text {
   domain = @address.cut_last('@').1 else ""
-  provider = domain.cut('.').0
-  is_public = provider is "gmail" | "outlook" | "hotmail" | "live" | "msn" | "yahoo" | "aol"
-    or provider is "icloud" | "me" | "proton" | "protonmail" | "comcast" | "att" | "gmx"
+  is_public = mail_brands.has(domain.cut('.').0) or mail_hosts.has(domain)
   if is_public { @address } else { domain }
 }
 
