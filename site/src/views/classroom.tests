@@ -75,6 +75,24 @@ test "a renamed label can be taught with the keys alone" {
   expect banner(tab) == "2 stops. 20 pallets on, 20 off. 33,000 lb at its heaviest."
 }
 
+fn adjust(tab: BrowserTab, id: Int) {
+  go_to(tab, id)
+  tab.click("More")
+  tab.click("Adjust this layout")
+}
+
+test "saving a lesson keeps a label that was taught while it was open" {
+  tab = open_load(1007)
+  adjust(tab, 1007)
+  adjust(tab, 1004)
+  tab.click(word(10, "20"))
+  tab.click("Save layout")
+  go_to(tab, 1007)
+  tab.click("Save layout")
+  go_to(tab, 1004)
+  expect banner(tab) == "2 stops. 20 pallets on, 20 off. 33,000 lb at its heaviest."
+}
+
 test "a weight with no unit is held until its unit is chosen" {
   tab = open_load(1007)
   tab.paste(css("h1"), samples.valley_reply.replace("30,600 lbs", "1000"))
