@@ -1,4 +1,4 @@
-import test_tabs { BrowserTab, css }
+import test_tabs { BrowserTab, css, open_tab }
 import ../samples/samples
 import ../steps { banner, facts, go_to, open_load }
 
@@ -91,6 +91,54 @@ test "saving a lesson keeps a label that was taught while it was open" {
   tab.click("Save layout")
   go_to(tab, 1004)
   expect banner(tab) == "2 stops. 20 pallets on, 20 off. 33,000 lb at its heaviest."
+}
+
+fn saved_layout(tab: BrowserTab) -> Text {
+  tab.click("Layouts")
+  tab.texts(css("[data-layout='4']")).join("")
+}
+
+type Change = label | forgetting | name | dates | numbers | unit
+
+fn change_layout(tab: BrowserTab, change: Change) {
+  if change == :forgetting {
+    for step in ["Layouts", "Forget “Due” before a colon", "Forget"] { tab.click(step) }
+    return
+  }
+
+  adjust(tab, 1004)
+  match change {
+    :label => tab.click(word(10, "20"))
+    :name => tab.type("Layout name", "Citrus")
+    :dates => tab.type("3/4 means", "3 April")
+    :numbers => tab.type("Numbers look like", "1.200,5")
+    else => tab.type("Weights with no unit", "are kilograms")
+  }
+
+  tab.click("Save layout")
+}
+
+test "a lesson changes only what was changed in it, whatever another tab did meanwhile" {
+  set_time_limit(120s)
+  (first, second) = (open_tab("/"), open_tab("/"))
+  adjust(first, 1007)
+  before = saved_layout(second)
+  second.click("Inbox")
+  change_layout(second, each(Change.all))
+  changed = saved_layout(second)
+  first.click("Save layout")
+  expect changed != before and saved_layout(first) == changed
+}
+
+test "a lesson's own choices outlast another tab's" {
+  (first, second) = (open_tab("/"), open_tab("/"))
+  adjust(first, 1007)
+  first.type("Layout name", "Limes")
+  first.type("Weights with no unit", "are tonnes")
+  change_layout(second, each(Change.name, Change.unit))
+  first.click("Save layout")
+  saved = saved_layout(first)
+  expect saved.starts_with("Limes") and saved.ends_with("are tonnes.")
 }
 
 test "a weight with no unit is held until its unit is chosen" {

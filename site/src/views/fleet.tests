@@ -29,3 +29,15 @@ test "a load whose trailer is deleted is checked against the first, and the last
   tab.click("Inbox")
   expect banner(tab).ends_with("the 26′ box truck holds 12.")
 }
+
+test "renaming a trailer keeps a limit that another tab has lowered" {
+  (first, second) = (open_tab("/"), open_tab("/"))
+  first.click("Trailers")
+  second.click("Trailers")
+  second.type(css("[data-trailer='1'] [name=pallets]"), "23")
+  second.click("Save")
+  first.type(css("[data-trailer='1'] [name=name]"), "Reefer")
+  first.click("Save")
+  first.click("Inbox")
+  expect banner(first) == "Stop 2 makes it 24 pallets, and the Reefer holds 23."
+}
