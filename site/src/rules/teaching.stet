@@ -27,6 +27,17 @@ pub fn Lesson.adding_to(base: Layout) -> Lesson {
   Lesson { base, name: base.name, is_day_first, has_decimal_comma, bare_unit }
 }
 
+// Takes in what has been saved to its layout since it began, and keeps its own choices.
+pub fn Lesson.catch_up(edit self, saved: [Layout]) {
+  latest = saved.first_where(layout => layout.id == @base.id) else return
+  (was, now) = (@base.habits, latest.habits)
+  if @name == @base.name { @name = latest.name }
+  if @is_day_first == was.is_day_first { @is_day_first = now.is_day_first }
+  if @has_decimal_comma == was.has_decimal_comma { @has_decimal_comma = now.has_decimal_comma }
+  if @bare_unit == was.bare_unit { @bare_unit = now.bare_unit }
+  @base = latest
+}
+
 // A highlight replaces any that it touches. Returns false if there's nothing to learn from it.
 pub fn Lesson.add(edit self, email: Email, mark: Mark) -> Bool {
   if mark.labels(email).is_empty() and mark.heading(email) is none { return false }

@@ -44,6 +44,13 @@ pub view Classroom(request: Request, edit lesson: Lesson, on.save: Layout, on.ca
       "Every stop is read. Check them, and save the layout."
     }
 
+  // Its layout may be changed from another email, the list of layouts or another tab.
+  task follow_layout {
+    restart on state.layouts
+
+    @lesson.catch_up(state.layouts)
+  }
+
   fn highlight(first: Span, last: Span) {
     // The second half of a double click mustn't paint over the first with the next pen.
     is_click = first == last

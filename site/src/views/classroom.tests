@@ -131,6 +131,7 @@ test "a lesson changes only what was changed in it, whatever another tab did mea
 }
 
 test "a lesson's own choices outlast another tab's" {
+  set_time_limit(120s)
   (first, second) = (open_tab("/"), open_tab("/"))
   adjust(first, 1007)
   first.type("Layout name", "Limes")

@@ -28,6 +28,13 @@ view TrailerForm(trailer: Trailer) {
   var pallets: PalletLimit? = trailer.max_pallets
   var pounds: WeightLimit? = trailer.max_pounds
 
+  // Another tab may change it, and saving the old values would undo that.
+  task follow_trailer {
+    restart on trailer
+
+    (@name, @pallets, @pounds) = (trailer.name, trailer.max_pallets, trailer.max_pounds)
+  }
+
   live entered: Trailer? = match (@pallets, @pounds) {
     (some(max_pallets), some(max_pounds)) if not @name.is_blank() => Trailer {
       id: trailer.id,
