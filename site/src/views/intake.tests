@@ -45,6 +45,15 @@ test "a deleted email can be brought back to its place" {
   expect tab.texts(css(".mail small"))[4] == "L-1003"
 }
 
+test "Undo brings back a released load, though its email has been pasted again" {
+  tab = open_tab("/")
+  for step in ["Release", "Close", "More", "Delete email"] { tab.click(step) }
+  tab.paste(css("h1"), samples.valley_run)
+  tab.click("Undo")
+  expect tab.texts(css(".mail .badge"))[..2] == ["Ready", "Released"]
+  expect tab.is_visible("L-1007 has the same sender and subject, and is already released.")
+}
+
 test "removing the samples keeps one's own emails, and an empty inbox says what to do" {
   tab = open_tab("/")
   tab.paste(css("h1"), next_week)
