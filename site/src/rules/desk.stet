@@ -78,6 +78,13 @@ pub fn Desk.restore(edit self, gone: [Request]) {
   claim every request in old @requests { @requests.has(request) }
   claim every request in @requests { (old @requests).has(request) or gone.has(request) }
 
+  // Each comes back, unless there's a copy of it and no load was released from it.
+  claim every request in gone {
+    any kept in @requests {
+      kept.id == request.id or (request.released is none and kept.text == request.text)
+    }
+  }
+
   for request in gone {
     is_back = @requests.any(other => other.id == request.id or other.text == request.text)
     if not is_back { @requests.push(request) }
