@@ -73,7 +73,7 @@ pub fn Desk.request(self, id: Int) -> Request? {
   @requests.first_where(request => request.id == id)
 }
 
-// Puts deleted emails back, except any that have been pasted again since.
+// Puts deleted emails back, except any unreleased one that has been pasted again since.
 pub fn Desk.restore(edit self, gone: [Request]) {
   claim every request in old @requests { @requests.has(request) }
   claim every request in @requests { (old @requests).has(request) or gone.has(request) }
@@ -86,7 +86,9 @@ pub fn Desk.restore(edit self, gone: [Request]) {
   }
 
   for request in gone {
-    is_back = @requests.any(other => other.id == request.id or other.text == request.text)
+    is_back = @requests.any(
+      other => other.id == request.id or (request.released is none and other.text == request.text)
+    )
     if not is_back { @requests.push(request) }
   }
 
