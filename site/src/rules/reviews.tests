@@ -274,6 +274,13 @@ test "a signature with no blank line above it doesn't give a delivery its addres
   expect why_held(found) == "Stop 2: No “Address” label."
 }
 
+test "a bare label under the last stop isn't taken for its address in silence" {
+  short = tender_stops.replace("Address: {tender_addresses[1]}\n", "")
+  found = tender("{short}\n\nAddress: 410 Orchard Rd, Fresno, CA 93706")
+  expect cautions(found)
+    == ["Stop 2's address is under a blank line, so it may not be that stop's own."]
+}
+
 test "a stop may have a blank line after each of its lines" {
   found = tender(tender_stops.replace("93706", "93706\nPO: 4471").replace("\n", "\n\n"))
   expect ready(found, :address) == tender_addresses and cautions(found).is_empty()
