@@ -281,6 +281,22 @@ test "a bare label under the last stop isn't taken for its address in silence" {
     == ["Stop 2's address is under a blank line, so it may not be that stop's own."]
 }
 
+test "any value that's set apart from its stop is pointed out, unless all the stops are so" {
+  (field, gap) = (each(Field.all), each("\n\n", "\n--\n", "\n\nPhone: 555\n\n"))
+  plain = tender_stops.split_text("\n\n").map(stop => Text(stop))
+  parted = plain.map(stop => {
+    var lines = stop.lines().map(line => Text(line))
+    moved = lines.remove(1 + Int(field))
+    "{lines.join("\n")}{gap}{moved}"
+  })
+
+  note = "'s {field.noun} is under a blank line, so it may not be that stop's own."
+  expect cautions(tender("{plain[0]}\n\n{parted[1]}")) == ["Stop 2{note}"]
+  expect cautions(tender("{parted[0]}\n\n{plain[1]}")) == ["Stop 1{note}"]
+  alike = tender(parted.join("\n\n"))
+  expect alike.verdict is :ready(_) and cautions(alike).is_empty()
+}
+
 test "a stop may have a blank line after each of its lines" {
   found = tender(tender_stops.replace("93706", "93706\nPO: 4471").replace("\n", "\n\n"))
   expect ready(found, :address) == tender_addresses and cautions(found).is_empty()
