@@ -138,7 +138,9 @@ pub fn cautions(review: Review) -> List<Text> {
   }
 
   route = review.reading.route()
-  if route is some(whole) { notes += route_cautions(whole) }
+  if route is some(whole) {
+    notes += spacing_cautions(review.reading.drafts) + route_cautions(whole)
+  }
 
   // A stop can be held for a label that's in plain sight, but beyond its end.
   lacking = Field.all.filter(field => {
@@ -149,6 +151,20 @@ pub fn cautions(review: Review) -> List<Text> {
     hit = run.first_where(one => route is not none or lacking.has(one.label.field)) else continue
     line = (hit.value.first() else hit.at).line
     notes.push("“{hit.label.text}” on line {line + 1} is outside every stop, and wasn't used.")
+  }
+
+  notes
+}
+
+// A bare label in a signature or a total can only be told from a stop's own by the other stops.
+fn spacing_cautions(drafts: [Draft]) -> List<Text> {
+  var notes = List<Text>()
+  if drafts.all(draft => not draft.leftovers.set_apart.is_empty()) { return notes }
+  for at, draft in drafts {
+    field = draft.leftovers.set_apart.first() else continue
+    notes.push(
+      "Stop {at + 1}'s {field.noun} is under a blank line, so it may not be that stop's own."
+    )
   }
 
   notes

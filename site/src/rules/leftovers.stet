@@ -1,16 +1,22 @@
-// Looks through the text in a stop that no label leads to, for what casts doubt on its values. None
-// of it is ever read as a value.
+// Looks through what lies between a stop's values, for anything that casts doubt on them. None of
+// it is ever read as a value.
 import ./amounts { is_pallet_word }
 import ./blocks { Block }
 import ./phrases
 import ./postal_codes
 import ./scanning { Line }
-import ./stops { Span }
+import ./stops { Field, Span }
 import ./tokens { Token, joined_at, text_at }
 import ./windows
 
-// `time` is the first line that has a time of day, and `code` the first that has a postal code.
-pub data Leftovers { time: Int? = none, code: Int? = none, is_weight_per_pallet: Bool = false }
+pub data Leftovers {
+  // The first line that has a time of day, and the first that has a postal code.
+  time: Int? = none,
+  code: Int? = none,
+  is_weight_per_pallet: Bool = false,
+  // The fields that a blank line divides from the stop's first value.
+  set_apart: List<Field> = [],
+}
 
 pub fn find(lines: [Line], block: Block) -> Leftovers {
   stretches = unread(lines, block)
@@ -23,7 +29,15 @@ pub fn find(lines: [Line], block: Block) -> Leftovers {
         and hit.label.place != :column
         and hit.value.any(span => is_rate(lines, span))
     }),
+    set_apart: set_apart(lines, block),
   }
+}
+
+fn set_apart(lines: [Line], block: Block) -> List<Field> {
+  first = block.hits.filter_map(hit => hit.value.first()?.line).min() else return []
+  run = lines[first..block.end(lines)].find_where(line => line.is_blank()) else return []
+  beyond = block.hits.filter(hit => hit.value.any(span => span.line > first + run))
+  Field.all.filter(field => beyond.any(hit => hit.label.field == field))
 }
 
 data Stretch { line: Int, tokens: List<Token> }

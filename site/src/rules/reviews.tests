@@ -202,7 +202,10 @@ table Apart   | before: Str          | after: Str    | line: Int {
 }
 
 fn with_apart(window: Str, place: Apart, text: Str) -> Review {
-  tender(tender_stops.replace("1/12 6-9am", "{window}{place.before}{text}{place.after}"))
+  // Both stops are spaced alike, or that would get a warning of its own.
+  spacing = if place == :past_blank { "\n" } else { "" }
+  alike = tender_stops.replace("1/14 6-9am", "1/14 6-9am{spacing}")
+  tender(alike.replace("1/12 6-9am", "{window}{place.before}{text}{place.after}"))
 }
 
 test "no time in a stop is lost in silence, wherever it stands" {

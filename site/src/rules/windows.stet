@@ -213,8 +213,7 @@ fn Hour.readings(self) -> List<Minute> {
   if @dial == :vague { [@minute % noon, @minute % noon + noon] } else { [@minute] }
 }
 
-// Beside an am or a pm, "01:00" may be in the afternoon. That matters if the window would still
-// fit.
+// Beside an am or a pm, "01:00" may be in the afternoon, which would make the window shorter.
 fn has_doubtful_zero(start: Hour, end: Hour) -> Bool {
   match (start.dial, end.dial) {
     (:full_day, :am_pm) => 60 <= start.minute < end.minute - noon
