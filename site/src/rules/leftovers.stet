@@ -113,7 +113,9 @@ fn end_size(rest: [Token]) -> Int? {
 // How many tokens an "8", "0830", "8:30" or "8.30" takes.
 fn clock_size(rest: [Token]) -> Int? {
   digits = text_at(rest, 0)
-  if (digits.size, try digits.to_int()) is not (1 | 2, 0..=24) | (4, 0..=2400) { return none }
+  number = try digits.to_int()
+  is_military = digits.size == 4 and number <= 2400 and number % 100 < 60
+  if not is_military and (digits.size > 2 or number > 24) { return none }
   minutes = joined_at(rest, 2)
   has_minutes =
     joined_at(rest, 1) is ":" | "h" | "." and minutes.size == 2 and minutes.to_int() is not none

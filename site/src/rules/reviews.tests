@@ -240,6 +240,7 @@ test "a figure that isn't a time leaves a stop open at any time" {
     "2-3 days",
     "34-38F",
     "88213-12",
+    "0412-0098",
     "$12.50",
     "2027-01-12",
     "1-12-27",
