@@ -18,10 +18,24 @@ The first visit has seven made-up emails. L-1006 is a good one to teach.
 
 ## Open questions
 
+These can let a wrong load be ready, so settle them first:
+
+- **Should a remark hold a load?** Only labelled values are read, so "PICKUP 2 - CANCELED" is still a stop, and "8 pallets + 2 skids" is eight. The alternative is to hold an email for words such as "canceled", which would hold some good ones.
+- **Should a stop that comes twice hold a load?** It only gets a warning, since a shuttle has such stops. But it's the only sign of an older message whose opening or quote mark isn't known, such as a thread copied from Gmail's own page.
+- **Should a value under a blank line hold a load?** It gets a warning if another stop has no such line. It may be a bare "Address: …" in a signature. One that's under a bare name, with no blank line or sign-off above it, gets no warning.
+- **Is "8 pallets @ 2,000 lbs" the stop's weight or each pallet's?** It's read as the stop's, and so is "8 pallets of 2,000 lbs". Holding them would hold every email from a shipper who writes totals that way.
+- **Should a date before the email's hold a load?** "1/12/2026" is read as written, and only the dispatch rows show its year.
+- **Should a long overnight window hold a load?** "08:00-04:00" closes at 4 the next morning, though its writer may mean 4 pm. "Close: 15:00" above "Open: 09:00" runs overnight too, since two labelled times are taken in the order written.
+- **Should weight that's left at the end hold a load?** It only gets a warning, and the driver's sheet says "Leave empty".
+
+These cost less:
+
+- **How many stops and labels may an email have?** There's no limit but its size. 600 stops take a few seconds, but 100 KB of nothing but labels freezes the page for minutes, and again at each visit until it's deleted. A limit would hold such an email.
+- **Is the CSV for a program or for Excel?** It's UTF-8 with no byte-order mark, so Excel garbles its accents and quotation marks. A mark could confuse a dispatch system.
+- **Should more be kept, or asked about?** A reload loses a lesson that isn't saved, Escape drops a correction that isn't saved, and deleting a trailer has no Undo.
 - **Is "18-18" a whole day or an appointment?** It's read as a whole day, and "18:00-18:00" as an appointment.
 - **Should a ZIP code count with no state before it?** "Fresno 93706" can't be told from "Tender 88300", so it's treated as a line with no code.
-- **Is "3/4 and 3/8" two days or five?** Two dates or two times are read as a window's ends, even with "and" or a comma between them, so it's five.
-- **Should "14.15" be read as a time?** It holds the email, as "08.00-12.00" does, since "8.10" may be a date.
+- **Should "14.15" be read as a time?** It holds the email, as "08.00-12.00" does, since "8.10" may be a date. So does a closing of "24:00".
 
 ## The rules
 
@@ -37,21 +51,22 @@ The first visit has seven made-up emails. L-1006 is a good one to teach.
 | It's proved that | This part is only tested |
 |-|-|
 | On a ready or released load, the pallets delivered equal those picked up, and the count aboard is never negative. | Reading a count from its text |
-| After each stop, such a load is within its trailer's pallets, and its payload to the nearest pound. It's checked against the trailer that was picked, or the first if that's gone. | Reading a weight, and converting its unit to grams |
+| After each stop, such a load is within its trailer's pallets, and its payload to the nearest pound. It's checked against the trailer that was picked, or the first if that's gone. | Reading a weight, telling it from a weight for each pallet, and converting its unit to grams |
 | A load is ready if all of it was read, and it has a stop, keeps those two rules, and never delivers over 50 lb more than is aboard. | That a well-written email is read, and the sentence that explains a hold |
 | A ready load has one stop for each heading that was found, of that heading's kind, and no other. | Recognizing a heading, and holding a load for a stop that has no known heading |
 | Each stop of a ready load has its layout's labels for all four values, and some text for each value. | Finding the labels and the text that goes with them, including a table's cells, an address's lines and the warning about one that's left out |
 | Every line of those values is between the stop's heading and its end. | Recognizing the line that ends a stop |
-| Each of those values was read from the text that the stop gives as its source. | Joining and reading that text, choosing its unit and year, and highlighting and quoting it |
+| Each of those values was read from the text that the stop gives as its source. | That the source is all of the value, the holds and warnings for what it leaves out, joining and reading that text, choosing its unit and year, and highlighting and quoting it |
 | A ready load takes no heading, label or value from the header or from a quoted line, which is one that starts with ">", or any from the start of an older message on. Nor does a held load give such a line as a source. | Tidying spaces and line ends, and recognizing that start, such as "Original Message", "… wrote:" or a repeated header |
 | The header has only lines such as From, To and Subject, and none twice, so a second From line is never part of it. | Reading a line's name |
 | Stops keep the email's order until someone moves them, and moving them never drops or repeats one. | Which order a move gives |
 | A load is released only if its own email gives that very load as ready, and then it always is. Nothing else changes. Recalling changes only that load. | That the page releases in no other way, and what several tabs do at once |
 | Pasting, correcting or restoring an email, picking its trailer, layout or order, and saving a layout never change a released load. | The same for changing a trailer, forgetting a label and deleting |
+| After Undo, each deleted email's number is in the inbox, unless it wasn't released and the same text is there. | That the page hands Undo the emails that it deleted |
 | The dispatch rows and the driver's sheet have each stop of a released load once, in order, with its own kind, address, window, pallets and pounds, and what's then aboard. No other load has rows. | Writing a date or a time, a row's sender, subject and source, and joining the sheet into a text message |
 | An export has whole loads, with each value under its own column's name. | The search, and writing the CSV or the clipboard's text |
 | No time window that's read closes before it opens. | Reading dates and times |
-| A window of two times that opens at 0 or 13 to 23 on the 24-hour clock has just those times. With one date, it closes the next day if the second is earlier, and once its parts are read, it's only refused if a word such as "by" is out of place. | Reading the text as dates, times and such words, and checking its weekdays |
+| A window of two times that opens at 0 or 13 to 23 on the 24-hour clock has just those times. With one date, it closes the next day if the second is earlier, and once its parts are read, it's only refused if a word such as "by" is out of place. | Reading the text as dates, times and such words, telling a range from a list, and checking its weekdays |
 | A time straight after "from" or "after" opens its window, and one after "by", "before" or "until" closes it, if it has am or pm or is on the 24-hour clock. | The same, and a time such as "8" that could be either |
 | If an email has a sender, another company's layout is only used if it was picked by hand. | Working out the company from the From line |
 
@@ -61,15 +76,17 @@ Learning a layout, saving, and all that the page draws are only tested. The page
 
 ## How an email is read
 
-**A stop ends at a blank line,** or at a ruled one such as "--", unless the next line begins with a label. If the layout doesn't know that label, as with "PO: 4471", the line needs a colon, a value and another blank line under it. A blank line straight under a heading such as "PICKUP 1" doesn't count. A label beyond the end isn't used, so a stop that needed it is held.
+**A stop ends at a blank line,** or at a ruled one such as "--", unless the next line begins with a label. If the layout doesn't know that label, as with "PO: 4471", the line needs a colon, a value and another blank line under it. A blank line straight under a heading such as "PICKUP 1" doesn't count. A stop also ends at a sign-off such as "Thanks," or "Best regards", and at "Totals", "Load total" or "Grand total". A label beyond the end isn't used, so a stop that needed it is held.
 
-That rule has a limit. A signature or a total is still taken for part of the stop if there's no blank line above it, or if it passes that test, as a bare "Address: …" does. A stop that lacks that label would then use it. The other way round, a stop is held if a paragraph in its middle fails the test, until the blank line is removed.
+That rule has a limit. A signature or a total that begins in another way is still taken for part of the stop if there's no blank line above it, or if it passes that test, as a bare "Address: …" does. A stop that lacks that label would then use it. A value under a blank line gets a warning, unless every stop has one. The other way round, a stop is held if a paragraph in its middle fails the test, until the blank line is removed.
 
-**An address takes the unlabelled lines straight under it,** down to the whole line that has its ZIP code or Canadian postal code. A ZIP code is five or nine digits after a state's name or abbreviation, so a PO box or an order number isn't one. An address with no code runs on only after a comma, over indented lines, or if its layout was taught that addresses wrap. If an unlabelled line straight under it is left out, a warning gives that line's number. An address in a table's cell or in the middle of a sentence never runs on, and gets the same warning. A signature straight under an address with no code is taken into it, if the signature has one.
+**An address takes the unlabelled lines straight under it,** down to the whole line that has its ZIP code or Canadian postal code. A ZIP code is five or nine digits after a state's name or abbreviation, so a PO box or an order number isn't one. An address with no code runs on only after a comma, over indented lines, or if its layout was taught that addresses wrap. If an unlabelled line straight under it is left out, a warning gives that line's number. An address in a table's cell or in the middle of a sentence never runs on, and gets the same warning. A postal code anywhere else in a stop gets a warning too. A signature with no sign-off, straight under an address with no code, is taken into it if the signature has one.
+
+**A stop with a date and no hours is held if it has a time somewhere else,** as when a mail program wraps the line, or "Hours:" hasn't been taught. A remark such as "call by 3pm" or "doors 4-12" counts too. If the window has hours, such a time only gets a warning.
 
 **A window that opens at 0 or at 13 to 23 is on the 24-hour clock,** and so is its closing time, unless that has am or pm. A closing that's earlier than the opening is on the next day, so "22:00-10:00" is twelve hours. In other windows with no am or pm, 6 to 12 are daytime hours, and "08:00-5:00" closes at 17:00.
 
-**Of a window's two ends, "from" or "after" may only come before the first,** and "by", "before" or "until" only between them. So "before 10am and after 2pm", "by 14:00, from 08:00" and "by 3/4 8-12" hold the email.
+**Of a window's two ends, "from" or "after" may only come before the first,** and "by", "before" or "until" only between them. So "before 10am and after 2pm", "by 14:00, from 08:00" and "by 3/4 8-12" hold the email. So do lists, such as "3/4 and 3/8" or "8am, 2pm", unless they have "between" or one of those closing words.
 
 **A table's row that can't be read holds the email,** if one of its cells begins with a heading such as "PU". That goes for a row with too many or too few cells, or with no figures. A line of three or more cells with no figures is only taken for the names of columns if there's a row under it, so a signature such as "Pickup | Delivery | Storage" holds the email too.
 
@@ -80,22 +97,24 @@ That rule has a limit. A signature or a total is still taken for part of the sto
 - "Ann wrote on 1/7/2027 3:20 PM:", with only a date and perhaps a time before the colon
 - `Quoting Ann <ann@acme.example>:`, which needs the email address
 - `>>> Ann <ann@acme.example> 1/7/2027 3:20 PM >>>`, which needs the address, or the date and time
-- A second header: a "From:", "De:" or "Von:" line that has an email address, or a "Sent:" or a subject in the next five lines
+- `7 gen 2027, 15:20, Ann <ann@acme.example> ha scritto:`, in any language, with the date and time first and at most two words after the address. "… wrote:" may have more text after it, and `Ann <ann@acme.example> schrieb am …:` counts too
+- "Message from …" or "Forwarded by …" after dashes, with a date and a time
+- A second header: a "From:", "De:", "Von:" or "Da:" line that has an email address, or one of those or "Van:" with a "Sent:" or a subject in the next five lines that aren't blank
 
-The page knows no others, so an older message that begins in any other way is read as new. A sentence such as "As I wrote on 1/7:" or "Quoting you the usual rate:" isn't an opening.
+The page knows no others, so an older message that begins in any other way is read as new. Two pickups or two deliveries at one address get a warning for that reason. A sentence such as "As I wrote on 1/7:" or "Quoting you the usual rate:" isn't an opening.
 
 ## What else you'd notice
 
-- A value that's open to doubt holds the email: "10-12 pallets", "500 lbs each", "3 tons", a weekday that disagrees with its date, or a weight whose unit isn't in the text, the label or the layout. Every stop needs at least one pallet and a weight.
+- A value that's open to doubt holds the email: "10-12 pallets", "500 lbs each", "16'500 lbs", "3 tons", "Same as stop 2", "01:00-03:00 PM", "Mar 12 - 13 by 2pm", a weekday that disagrees with its date, or a weight whose unit isn't in the text, the label or the layout. Every stop needs at least one pallet and a weight.
 - Times are the stop's own, and zones aren't converted. A date with no year is the nearest to the email's.
 - Only labelled values are read. A remark such as "stop 2 is canceled" isn't, so read an email before you release it.
-- Colleagues share a layout by their domain, except at hosts such as Gmail. An email with no From line is matched by its labels.
+- Colleagues share a layout by their domain, except at the common mail hosts and phone companies, which emails.stet lists. Strangers at any other host would share one. An email with no From line is matched by its labels.
 - A released load stays as it is until it's recalled or its email is deleted, whatever happens to its layout or trailer.
 - An email can be up to 100 KB, and the browser keeps about 5 MB in all. A .eml file needs a plain-text part.
 
 ## The code
 
-site/src/rules has the rules, with no vars or views. An email goes through `emails`, `matching`, `scanning`, `blocks`, `reading` and `loads`, and `reviews` ties those together. `fidelity` defines what the claims mean by a stop that's true to its email. Learning starts in `teaching`. site/src/state.stet saves the desk, and site/src/views draws it.
+site/src/rules has the rules, with no vars or views. An email goes through `emails`, `matching`, `scanning`, `blocks`, `reading` and `loads`, and `reviews` ties those together. `leftovers` checks the text that a stop didn't use. `fidelity` defines what the claims mean by a stop that's true to its email. Learning starts in `teaching`. site/src/state.stet saves the desk, and site/src/views draws it.
 
 It uses Stet's look, data_table, sortable, panes, diff_view, uploads, icons, dialog, toasts, tabs, menus and tooltips. These might have fitted, but were left:
 
