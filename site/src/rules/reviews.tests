@@ -2,13 +2,8 @@ import ../samples/samples
 import ./dispatch_rows { rows_of }
 import ./explaining { cautions, why_held }
 import ./stops { Field }
+import ./tenders { ready, reviewed, tender, tender_stops, tender_top }
 import ./tracing
-
-fn reviewed(text: Str, order: List<Int> = [], trailer_id: Int = 1) -> Review {
-  saved = samples.first_desk()
-  request = Request { id: 1, text, received: samples.received, trailer_id, order }
-  review(request, saved.layouts, saved.trailers)
-}
 
 test "each thing that holds a load is explained" {
   (run, paper) = (samples.valley_run, samples.nordlac)
@@ -137,38 +132,10 @@ test "a load is released only as it was seen, and then outlasts its layout" {
   expect review(saved.requests[6], [], saved.trailers[2..]).verdict == :released(seen)
 }
 
-const tender_top = """
-  From: Marisol Vega <marisol@valleycrest.example>
-  Date: Fri, 8 Jan 2027 07:00:00 -0800
-  Subject: Tender 88300
-  """
-
-const tender_stops = """
-  PICKUP 1
-  Address: Acme, 15 Mill Rd, Fresno, CA 93706
-  Ready: 1/12 6-9am
-  Pallets: 10
-  Weight: 9,000 lbs
-
-  DELIVERY 1
-  Address: Bolt, 20 Bay St, Reno, NV 89502
-  Due: 1/14 6-9am
-  Pallets: 10
-  Weight: 9,000 lbs
-  """
-
 const tender_addresses: List<Text> = [
   "Acme, 15 Mill Rd, Fresno, CA 93706",
   "Bolt, 20 Bay St, Reno, NV 89502",
 ]
-
-fn tender(body: Str) -> Review { reviewed("{tender_top}\n\n{body}") }
-
-// What each stop shows for a field. It's empty unless the load is ready.
-fn ready(found: Review, field: Field) -> List<Text> {
-  if found.verdict is not :ready(_) { return [] }
-  found.reading.drafts.map(draft => explaining.describe(draft, field))
-}
 
 test "time order goes by when windows close, with pickups first if they tie" {
   for (due, lines) in [("1/12 6-9am", [4, 10]), ("1/12 5-10am", [4, 10]), ("1/12 7-8am", [10, 4])] {

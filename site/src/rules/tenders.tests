@@ -1,0 +1,54 @@
+// What the tests of whole emails share. Both emails are ready on a first visit, with no warning.
+import ../samples/samples
+import ./desk { Request }
+import ./explaining
+import ./reviews { Review, review }
+import ./stops { Field }
+
+pub fn reviewed(text: Str, order: List<Int> = [], trailer_id: Int = 1) -> Review {
+  saved = samples.first_desk()
+  request = Request { id: 1, text, received: samples.received, trailer_id, order }
+  review(request, saved.layouts, saved.trailers)
+}
+
+pub const tender_top = """
+  From: Marisol Vega <marisol@valleycrest.example>
+  Date: Fri, 8 Jan 2027 07:00:00 -0800
+  Subject: Tender 88300
+  """
+
+pub const tender_stops = """
+  PICKUP 1
+  Address: Acme, 15 Mill Rd, Fresno, CA 93706
+  Ready: 1/12 6-9am
+  Pallets: 10
+  Weight: 9,000 lbs
+
+  DELIVERY 1
+  Address: Bolt, 20 Bay St, Reno, NV 89502
+  Due: 1/14 6-9am
+  Pallets: 10
+  Weight: 9,000 lbs
+  """
+
+pub fn tender(body: Str) -> Review { reviewed("{tender_top}\n\n{body}") }
+
+// What each stop shows for a field. It's empty unless the load is ready.
+pub fn ready(found: Review, field: Field) -> List<Text> {
+  if found.verdict is not :ready(_) { return [] }
+  found.reading.drafts.map(draft => explaining.describe(draft, field))
+}
+
+pub const feed_run = """
+  From: Dale Ostrander <dale@prairiefeed.example>
+  Date: Fri, 8 Jan 2027 07:00:00 -0600
+  Subject: Feed run
+
+  Pick up 8 pallets (16,000 lbs) at Mill, 2 Elevator Rd, Salina KS on Jan 13 7-9am.
+  Drop 8 pallets (16,000 lbs) at Co-op, 710 Rail St, York NE on Jan 14 8-11am.
+  """
+
+test "both emails are ready as they stand" {
+  found = each(tender(tender_stops), reviewed(feed_run))
+  expect ready(found, :address).size == 2 and explaining.cautions(found).is_empty()
+}
