@@ -51,6 +51,15 @@ spec fn is_in_stop(lines: [Line], heading: Span, line: Int) -> Bool {
   0 <= heading.line <= line < lines.size and blocks.is_unbroken(lines, heading.line, line)
 }
 
+// None of the stop's lines, from its heading to its end, has the word. Tokens are in lower case.
+pub spec fn is_uncanceled(lines: [Line], heading: Span) -> Bool {
+  every at, line in lines {
+    if is_in_stop(lines, heading, at) {
+      every token in line.tokens { token.text is not "canceled" | "cancelled" }
+    }
+  }
+}
+
 // Every line of every value is between the stop's heading and its end.
 pub spec fn is_bounded(lines: [Line], heading: Span, sources: [Source]) -> Bool {
   every source in sources {

@@ -94,6 +94,13 @@ pub fn review(request: Request, saved: [Layout], trailers: [Trailer]) -> Review 
     }
   }
 
+  // No stop that's marked canceled is on a ready load.
+  claim if result.verdict is :ready(load) {
+    result.layout is some(layout) and every stop in load.route {
+      fidelity.is_uncanceled(reading.scanned(result.email, layout), stop.heading)
+    }
+  }
+
   // Not even a held load shows anything from a quoted line.
   claim if request.released is none {
     every draft in result.reading.drafts {

@@ -1,5 +1,6 @@
+import ../samples/samples
 import ./explaining { cautions, why_held }
-import ./tenders { reviewed, tender, tender_stops, tender_top }
+import ./tenders { feed_run, reviewed, tender, tender_stops, tender_top }
 
 test "a stop that's marked canceled holds its load" {
   expect why_held(tender(tender_stops.replace("PICKUP 1", "PICKUP 1 - CANCELED")))
@@ -18,6 +19,42 @@ test "“canceled” in the subject or outside the stops only gets a warning" {
 
   found = reviewed(text)
   expect found.verdict is :ready(_) and cautions(found) == [cancel_note(line)]
+}
+
+test "“canceled” on any line of a stop holds it, and on any other line gets a warning" {
+  // Each email has the first and the last line of each of its stops.
+  (text, stops): (Text, List<(Int, Int)>) = each(
+    ("{tender_top}\n\nHello\n{tender_stops}\nThanks,\nAnn", [(6, 11), (12, 16)]),
+    ("{feed_run}\nBring straps\n\nDale", [(5, 5), (6, 8)]),
+    (Text(samples.nordlac), [(8, 8), (9, 9), (10, 10), (11, 11)]),
+  )
+
+  mark = each(" - CANCELED", " (Cancelled)", " *cancelled*", " | canceled", ", now canceled.")
+  for at in 2..text.lines().size {
+    var lines = text.lines().map(line => Text(line))
+    if lines[at].is_empty() { continue }
+    lines[at] += mark
+    found = reviewed(lines.join("\n"), trailer_id: 2)
+    if stops.find_where(((first, last)) => first <= at + 1 <= last) is some(stop) {
+      expect why_held(found) == "Stop {stop + 1} is marked canceled on line {at + 1}."
+    } else {
+      expect why_held(found)?.contains("marked canceled") != true
+      expect cautions(found).has(cancel_note(at + 1))
+    }
+  }
+}
+
+test "a canceled stop is named by its place on the route, and a second is pointed out" {
+  text = "{tender_top}\n\n{tender_stops.replace(" 1\n", " 1 CANCELED\n")}"
+  found = reviewed(text, order: [10, 4])
+  expect why_held(found) == "Stop 1 is marked canceled on line 11."
+  expect cautions(found).has(cancel_note(5)) and not cautions(found).has(cancel_note(11))
+}
+
+test "a word that's only like “canceled” does nothing" {
+  found =
+    tender("{tender_stops}\nNotes: {each("call to cancel", "cancellation fee", "uncanceled")}")
+  expect found.verdict is :ready(_) and cautions(found).is_empty()
 }
 
 test "“canceled” in an older message does nothing" {
