@@ -20,7 +20,6 @@ The first visit has seven made-up emails. L-1006 is a good one to teach.
 
 These can let a wrong load be ready, so settle them first:
 
-- **Should a remark hold a load?** Only labelled values are read, so "PICKUP 2 - CANCELED" is still a stop, and "8 pallets + 2 skids" is eight. The alternative is to hold an email for words such as "canceled", which would hold some good ones.
 - **Should a stop that comes twice hold a load?** It only gets a warning, since a shuttle has such stops. But it's the only sign of an older message whose opening or quote mark isn't known, such as a thread copied from Gmail's own page.
 - **Should a value under a blank line hold a load?** It gets a warning if another stop has no such line. It may be a bare "Address: …" in a signature. One that's under a bare name, with no blank line or sign-off above it, gets no warning.
 - **Is "8 pallets @ 2,000 lbs" the stop's weight or each pallet's?** It's read as the stop's, and so is "8 pallets of 2,000 lbs". Holding them would hold every email from a shipper who writes totals that way.
@@ -40,6 +39,7 @@ These cost less:
 ## The rules
 
 - A forwarded email is an older message. To read it, paste it by itself.
+- "Canceled" or "cancelled" on any line of a stop, from its heading to its end, holds the email. In the subject or the rest of the email's own text it gets a warning, and in an older message it does nothing. No other word counts, such as "cancel" or "void", and "not canceled" holds it too.
 - Weight that's left at the end only gets a warning. Delivering over 50 lb more than is aboard holds a load.
 - Stops keep the email's order until someone moves them. Windows that can't be met in that order get a warning, but don't hold the load.
 - The dispatch rows have a row for each stop, with weights in pounds and a column that quotes each value's source.
@@ -107,7 +107,7 @@ The page knows no others, so an older message that begins in any other way is re
 
 - A value that's open to doubt holds the email: "10-12 pallets", "500 lbs each", "16'500 lbs", "3 tons", "Same as stop 2", "01:00-03:00 PM", "Mar 12 - 13 by 2pm", a weekday that disagrees with its date, or a weight whose unit isn't in the text, the label or the layout. Every stop needs at least one pallet and a weight.
 - Times are the stop's own, and zones aren't converted. A date with no year is the nearest to the email's.
-- Only labelled values are read. A remark such as "stop 2 is canceled" isn't, so read an email before you release it.
+- Only labelled values are read. A remark such as "skip stop 2" isn't, so read an email before you release it.
 - Colleagues share a layout by their domain, except at the common mail hosts and phone companies, which emails.stet lists. Strangers at any other host would share one. An email with no From line is matched by its labels.
 - A released load stays as it is until it's recalled or its email is deleted, whatever happens to its layout or trailer.
 - An email can be up to 100 KB, and the browser keeps about 5 MB in all. A .eml file needs a plain-text part.

@@ -74,6 +74,10 @@ fn Email.header(self, name: Str) -> Text? {
 
 pub fn Email.subject(self) -> Text? { @header("subject") }
 
+pub fn Email.is_subject(self, at: Int) -> Bool {
+  at < @body_start and header_name(@lines[at]) == "subject"
+}
+
 pub data Sender { name: Text, address: Text }
 
 const brackets = ascii_set(" \"<>[]()")

@@ -5,6 +5,7 @@ import ./loads { Fault, Load, Refusal, Trailer }
 import ./reading { Draft, Gap, Reading }
 import ./reviews { Review }
 import ./stops { Field, Kind, Stop }
+import ./vetoes { Veto }
 
 pub fn summary(load: Load) -> Text {
   route = load.route
@@ -21,9 +22,16 @@ pub fn why_held(review: Review) -> Text? {
   match review.verdict {
     :untaught if review.email.own.all(line => line.is_blank()) => why_refused(review, :no_stops)
     :untaught => "No saved layout fits. Highlight one stop, and the page finds the others."
+    :vetoed(veto) => why_vetoed(veto)
     :incomplete => why_incomplete(review.reading)
     :refused(refusal) => why_refused(review, refusal)
     :ready(_) | :released(_) => none
+  }
+}
+
+fn why_vetoed(veto: Veto) -> Text {
+  match veto {
+    :canceled(at, line) => "Stop {at + 1} is marked canceled on line {line + 1}."
   }
 }
 
@@ -114,7 +122,7 @@ pub fn time_clash(route: [Stop]) -> (Int, Int)? {
 
 // These don't hold a load, since each can have an innocent cause.
 pub fn cautions(review: Review) -> List<Text> {
-  var notes = List<Text>()
+  var notes = cancel_cautions(review)
   if review.email.sender() is none
       and review.layout is some(layout)
       and layout.company is not none {
@@ -154,6 +162,14 @@ pub fn cautions(review: Review) -> List<Text> {
   }
 
   notes
+}
+
+// The line that holds the load is named already.
+fn cancel_cautions(review: Review) -> List<Text> {
+  if review.verdict is :released(_) { return [] }
+  named = if review.verdict is :vetoed(:canceled(_, line)) { some(line) } else { none }
+  others = vetoes.cancel_mentions(review.email).filter(line => named != line)
+  others.map(line => "Line {line + 1} says “canceled”. Does this load still stand?")
 }
 
 // A bare label in a signature or a total can only be told from a stop's own by the other stops.

@@ -1,7 +1,8 @@
-// Looks through what lies between a stop's values, for anything that casts doubt on them. None of
-// it is ever read as a value.
+// Looks through the rest of a stop's text, for anything that casts doubt on its values. None of it
+// is ever read as a value.
 import ./amounts { is_pallet_word }
 import ./blocks { Block }
+import ./fidelity
 import ./phrases
 import ./postal_codes
 import ./scanning { Line }
@@ -16,9 +17,13 @@ pub data Leftovers {
   is_weight_per_pallet: Bool = false,
   // The fields that a blank line divides from the stop's first value.
   set_apart: List<Field> = [],
+  // The first line that says "canceled", even inside a value.
+  canceled: Int? = none,
 }
 
 pub fn find(lines: [Line], block: Block) -> Leftovers {
+  claim (result.canceled is none) == fidelity.is_uncanceled(lines, block.opening.at)
+
   stretches = unread(lines, block)
   Leftovers {
     time: stretches.first_where(stretch => has_time(stretch.tokens))?.line,
@@ -30,7 +35,22 @@ pub fn find(lines: [Line], block: Block) -> Leftovers {
         and hit.value.any(span => is_rate(lines, span))
     }),
     set_apart: set_apart(lines, block),
+    canceled: canceled_line(lines, block),
   }
+}
+
+pub fn says_canceled(line: [Token]) -> Bool {
+  line.any(token => token.text is "canceled" | "cancelled")
+}
+
+fn canceled_line(lines: [Line], block: Block) -> Int? {
+  claim (result is none) == fidelity.is_uncanceled(lines, block.opening.at)
+
+  for at in block.opening.at.line..block.end(lines) {
+    if says_canceled(lines[at].tokens) { return at }
+  }
+
+  none
 }
 
 fn set_apart(lines: [Line], block: Block) -> List<Field> {

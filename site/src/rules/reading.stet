@@ -119,6 +119,11 @@ pub fn read_email(email: Email, layout: Layout, today: Date) -> Reading {
     }
   }
 
+  claim every draft in result.drafts {
+    (draft.leftovers.canceled is none)
+      == fidelity.is_uncanceled(scanned(email, layout), draft.heading)
+  }
+
   calendar = calendar_for(email, layout, today)
   lines = scanned(email, layout)
   grouping = blocks.group(lines)
@@ -165,7 +170,7 @@ fn read_block(
   }
 
   claim result.kind == block.opening.heading.kind and result.heading == block.opening.at
-  claim result.sources == block.sources()
+  claim result.sources == block.sources() and result.leftovers == unread
 
   // Nor does a stop have a value that can't be traced to some text.
   claim if result.stop() is not none {

@@ -7,9 +7,16 @@ import ./loads { Load, Refusal, Trailer }
 import ./matching
 import ./reading { Draft, Reading }
 import ./stops { Stop }
+import ./vetoes { Veto }
 
 // An email is `incomplete` if any of its stops couldn't be read.
-pub type Verdict = untaught | incomplete | refused(Refusal) | ready(Load) | released(Load)
+pub type Verdict =
+  | untaught
+  | vetoed(Veto)
+  | incomplete
+  | refused(Refusal)
+  | ready(Load)
+  | released(Load)
 
 // The reading's drafts are in the order that they'll be driven.
 pub data Review {
@@ -27,7 +34,11 @@ pub fn review(request: Request, saved: [Layout], trailers: [Trailer]) -> Review 
   }
 
   // A load isn't held without cause.
-  claim if result.layout is not none and result.reading.route() is some(route) {
+  claim if result.layout is some(layout)
+      and result.reading.route() is some(route)
+      and every stop in route {
+        fidelity.is_uncanceled(reading.scanned(result.email, layout), stop.heading)
+      } {
     if loads.check(route, result.trailer) returns load { result.verdict == :ready(load) }
   }
 
@@ -140,6 +151,8 @@ fn judge(found: Reading, trailer: Trailer) -> Verdict {
       }
   }
 
+  // This comes first, since the word may be what makes a value unreadable.
+  if vetoes.first_canceled(found.drafts) is some(veto) { return :vetoed(veto) }
   route = found.route() else return :incomplete
   :ready(loads.check(route, trailer) catch refusal { return :refused(refusal) })
 }

@@ -38,7 +38,7 @@ pub view Classroom(request: Request, edit lesson: Lesson, on.save: Layout, on.ca
 
   live advice: Text = @picked_pen.map(picked => "Highlight a stop's {picked.title.lower_ascii()}.")
     else @prompt?.text
-    else if @preview.verdict == :incomplete {
+    else if @preview.verdict is :vetoed(_) | :incomplete {
       explaining.why_held(@preview) else ""
     } else {
       "Every stop is read. Check them, and save the layout."

@@ -1,4 +1,5 @@
 import test_tabs { css, open_tab }
+import ../rules/tenders { tender_stops, tender_top }
 import ../samples/samples
 import ../steps { banner }
 
@@ -84,4 +85,17 @@ test "a line that an address left out is pointed out beside its stops" {
   ]
   expect tab.texts(css(".caution"))
     == ["Line 9 was left out of stop 1's address, but may be part of it."]
+}
+
+test "a canceled stop holds its load until it's corrected, and the subject only warns" {
+  tab = open_tab("/")
+  top = tender_top.replace("Tender", "CANCELED: Tender")
+  tab.paste(css("h1"), "{top}\n\n{tender_stops.replace("PICKUP 1", "PICKUP 1 - CANCELED")}")
+  expect banner(tab) == "Stop 1 is marked canceled on line 5."
+  expect tab.texts(css(".banner button")) == ["Correct the text"]
+  tab.click(css(".banner button"))
+  tab.type("Email text", "{top}\n\n{tender_stops}")
+  tab.click("Save correction")
+  expect tab.is_visible("Ready to release")
+  expect tab.texts(css(".caution")) == ["Line 3 says “canceled”. Does this load still stand?"]
 }

@@ -85,7 +85,7 @@ view NextSteps(request: Request, review: Review, on.teach: Layout?, on.correct, 
       "Teach a label"
     </button>
     :refused(:no_stops) => <button on.click={on.teach(none)}>"Teach this layout"</button>
-    :refused(_) => {}
+    :vetoed(_) | :refused(_) => {}
     :ready(load) => <button class="primary" on.click={release(load)}>"Release"</button>
     :released(_) => {
       <button class="ghost" on.click={state.recall(request.id)}>"Recall"</button>
@@ -107,7 +107,7 @@ view NextSteps(request: Request, review: Review, on.teach: Layout?, on.correct, 
   if review.verdict == :incomplete and review.email.sender() is none {
     <button on.click={on.teach(none)}>"It's another shipper"</button>
   }
-  if review.verdict is :incomplete | :refused(_) {
+  if review.verdict is :vetoed(_) | :incomplete | :refused(_) {
     <button on.click={on.correct()}>"Correct the text"</button>
   }
 }

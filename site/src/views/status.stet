@@ -13,7 +13,7 @@ table Standing | badge: Str | title: Str          | tone: Literal | icon: icons.
 fn standing_of(verdict: Verdict) -> Standing {
   match verdict {
     :untaught => :untaught
-    :incomplete | :refused(_) => :held
+    :vetoed(_) | :incomplete | :refused(_) => :held
     :ready(_) => :ready
     :released(_) => :released
   }
