@@ -40,3 +40,88 @@ test "a light weight may follow a count, an order's number or a date" {
   dated = feed_run.replace(" (16,000 lbs)", "").replace(" 7-9am", ", 500 lbs")
   expect freight(reviewed(dated.replace(" 8-11am", ", 500 lbs"))) == "8 pallets, 500 lb"
 }
+
+// A mail program may wrap a line at any space.
+fn wrapped(words: Str) -> List<Text> {
+  parts = words.words().list()
+  var ways: List<Text> = [words]
+  for at in 1..parts.size {
+    ways.push("{parts[..at].join(" ")}\n{parts[at..].join(" ")}")
+  }
+
+  ways
+}
+
+type Count = Int where 1 <= it <= 26
+type Pounds = Int where 1 <= it <= 9000
+
+test "a count and a weight that are joined are held just when it may be each pallet's" (
+  count: Count,
+  pounds: Pounds,
+  is_total: Bool,
+) {
+  link = each(" @ ", "@", " of ", " OF ", ". @ ", " (@ ", " @ ~", " @\n", "\nof ")
+  total = if is_total { each(" total", ". TOTAL", " (total)", " in total") } else { "" }
+  weight = each(Int(pounds), 5000, 5001)
+  found = with_freight("{count} pallets{link}{weight.with_commas()} lbs{total}")
+  if count >= 2 and weight <= 5000 and not is_total {
+    expect why_held(found) == per_pallet
+  } else {
+    expect freight(found) == "{count.with_noun("pallet", "pallets")}, {weight.with_commas()} lb"
+  }
+}
+
+test "a “total” that has a figure of its own doesn't make a weight the stop's" {
+  total = each(", total 16,000", " (total: 16,000)", " total = 16,000")
+  expect why_held(with_freight("8 pallets @ 2,000 lbs{total}")) == per_pallet
+}
+
+test "more than “@” or “of” between a count and a weight leaves it the stop's" {
+  link = each("of feed,", "weighing", "with a weight of", "|")
+  expect freight(with_freight("8 pallets {link} 2,000 lbs")) == "8 pallets, 2,000 lb"
+}
+
+test "no load is ready with a part of its count or weight, wherever its line wraps" {
+  words = each(
+    "8 pallets (16, 500 lbs)",
+    "8 pallets, 1, 500 lbs",
+    "8 pallets weighing 16 , 500.5 lbs",
+    "16, 500 lbs, 8 pallets",
+    "8 pallets (16,000 / 18,000 lbs)",
+    "6 / 8 pallets (16,000 lbs)",
+    "12/ 8 pallets (16,000 lbs)",
+    "8 pallets + 2 skids (16,000 lbs)",
+    "8 pallets & 1 skid (16,000 lbs)",
+    "8 pallets, plus 2 plts (16,000 lbs)",
+    "8 pallets (+2 skids), 16,000 lbs",
+    "8 pallets (16,000 lbs) and 2 skids",
+    "2 skids + 8 pallets (16,000 lbs)",
+    "6 skids / 8 pallets (16,000 lbs)",
+    "8 pallets or 10 skids (16,000 lbs)",
+  )
+
+  expect why_held(with_freight(each(wrapped(words))))?.starts_with("Stop 1: ") == true
+}
+
+test "a weight's thousands aren't taken for the end of an address" {
+  text = feed_run.replace(" (16,000 lbs)", "").replace(" on Jan", ", 16, 500 lbs on Jan")
+  expect why_held(reviewed(text)) == partial_weight
+}
+
+test "a number that's plainly something else's may stand before a count or a weight" {
+  words = each(
+    "8 pallets, dock 16, 500 lbs",
+    "8 pallets, PO #471, 500 lbs",
+    "8 pallets / 500 lbs",
+    "500 lbs / 8 pallets",
+    "8 pallets (500 lbs), stack 2 skids high,",
+    "8 pallets + 2 straps (500 lbs)",
+    "door 4 / 8 pallets (500 lbs)",
+  )
+
+  expect freight(with_freight(", {words}")) == "8 pallets, 500 lb"
+  last =
+    feed_run.replace(" 8 pallets (16,000 lbs)", ":").replace(" 7-9am.", " / 8 pallets, 500 lbs")
+  expect freight(reviewed(last.replace(" 8-11am.", " 8-11, 500 lbs, 8 pallets")))
+    == "8 pallets, 500 lb"
+}
