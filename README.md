@@ -22,7 +22,6 @@ These can let a wrong load be ready, so settle them first:
 
 - **Should a stop that comes twice hold a load?** It only gets a warning, since a shuttle has such stops. But it's the only sign of an older message whose opening or quote mark isn't known, such as a thread copied from Gmail's own page.
 - **Should a value under a blank line hold a load?** It gets a warning if another stop has no such line. It may be a bare "Address: …" in a signature. One that's under a bare name, with no blank line or sign-off above it, gets no warning.
-- **Is "8 pallets @ 2,000 lbs" the stop's weight or each pallet's?** It's read as the stop's, and so is "8 pallets of 2,000 lbs". Holding them would hold every email from a shipper who writes totals that way.
 - **Should a date before the email's hold a load?** "1/12/2026" is read as written, and only the dispatch rows show its year.
 - **Should a long overnight window hold a load?** "08:00-04:00" closes at 4 the next morning, though its writer may mean 4 pm. "Close: 15:00" above "Open: 09:00" runs overnight too, since two labelled times are taken in the order written.
 - **Should weight that's left at the end hold a load?** It only gets a warning, and the driver's sheet says "Leave empty".
@@ -83,6 +82,12 @@ That rule has a limit. A signature or a total that begins in another way is stil
 **An address takes the unlabelled lines straight under it,** down to the whole line that has its ZIP code or Canadian postal code. A ZIP code is five or nine digits after a state's name or abbreviation, so a PO box or an order number isn't one. An address with no code runs on only after a comma, over indented lines, or if its layout was taught that addresses wrap. If an unlabelled line straight under it is left out, a warning gives that line's number. An address in a table's cell or in the middle of a sentence never runs on, and gets the same warning. A postal code anywhere else in a stop gets a warning too. A signature with no sign-off, straight under an address with no code, is taken into it if the signature has one.
 
 **A stop with a date and no hours is held if it has a time somewhere else,** as when a mail program wraps the line, or "Hours:" hasn't been taught. A remark such as "call by 3pm" or "doors 4-12" counts too. If the window has hours, such a time only gets a warning.
+
+**The words beside a count or a weight can hold it,** even across the end of a line. The rules are simple, so each has limits:
+
+- **"8 pallets @ 2,000 lbs" or "8 pallets of 2,000 lbs"** may be each pallet's weight, if the count is two or more and the weight is 5,000 lb or less. It's the stop's if "total" or "in total" follows on its line, unless that has a figure of its own, as in "total 16,000". Punctuation doesn't matter, but any other word does, so "8 pallets of feed, 2,000 lbs" and "8 pallets of about 2,000 lbs" are read as the stop's.
+- **"16, 500 lbs", "6 / 8 pallets" and "16,000 / 18,000 lbs"** have a number of up to three digits before the comma or the slash. That's let off if it ends another value, as in "on Jan 13, 500 lbs", or is straight after "#", "PO", "order", "ref", "dock" or "door". So "Pickup 2 / 8 pallets" and "gate 4, 500 lbs" are held needlessly, and "9000 / 9500 lbs" is read as 9,500.
+- **"8 pallets + 2 skids"** has a second count, on either side. It's found if the two are joined by "+", "&", "/", a comma, "and", "plus" or "or", with nothing else between them but the weight. "8 pallets of feed + 2 skids", "8 pallets + two skids" and "8 pallets + 2 crates" are read as 8.
 
 **A window that opens at 0 or at 13 to 23 is on the 24-hour clock,** and so is its closing time, unless that has am or pm. A closing that's earlier than the opening is on the next day, so "22:00-10:00" is twelve hours. In other windows with no am or pm, 6 to 12 are daytime hours, and "08:00-5:00" closes at 17:00.
 

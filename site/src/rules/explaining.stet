@@ -66,6 +66,8 @@ fn describe_gap(field: Field, gap: Gap) -> Text {
     :unreadable(text) => "“{text}” isn't a clear {field.noun}"
     :unread_time(line) => "The time on line {line + 1} wasn't read"
     :per_pallet => "The weight may be for each pallet"
+    :partial_weight => "The number before the weight may be part of it"
+    :second_count => "There's another count beside the pallets"
   }
 }
 

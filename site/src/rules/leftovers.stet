@@ -3,6 +3,7 @@
 import ./amounts { is_pallet_word }
 import ./blocks { Block }
 import ./fidelity
+import ./neighbors { Word }
 import ./phrases
 import ./postal_codes
 import ./scanning { Line }
@@ -15,6 +16,9 @@ pub data Leftovers {
   time: Int? = none,
   code: Int? = none,
   is_weight_per_pallet: Bool = false,
+  is_weight_joined_to_count: Bool = false,
+  has_partial_weight: Bool = false,
+  has_second_count: Bool = false,
   // The fields that a blank line divides from the stop's first value.
   set_apart: List<Field> = [],
   // The first line that says "canceled", even inside a value.
@@ -24,7 +28,8 @@ pub data Leftovers {
 pub fn find(lines: [Line], block: Block) -> Leftovers {
   claim (result.canceled is none) == fidelity.is_uncanceled(lines, block.opening.at)
 
-  stretches = unread(lines, block)
+  words = neighbors.words_in(lines, block)
+  stretches = unread(words)
   Leftovers {
     time: stretches.first_where(stretch => has_time(stretch.tokens))?.line,
     code: stretches.first_where(stretch => postal_codes.has_code(stretch.tokens, []))?.line,
@@ -34,6 +39,9 @@ pub fn find(lines: [Line], block: Block) -> Leftovers {
         and hit.label.place != :column
         and hit.value.any(span => is_rate(lines, span))
     }),
+    is_weight_joined_to_count: neighbors.joins_weight_to_count(words),
+    has_partial_weight: neighbors.has_partial_weight(words),
+    has_second_count: neighbors.has_second_count(words),
     set_apart: set_apart(lines, block),
     canceled: canceled_line(lines, block),
   }
@@ -63,28 +71,13 @@ fn set_apart(lines: [Line], block: Block) -> List<Field> {
 data Stretch { line: Int, tokens: List<Token> }
 
 // The stretches of a stop's lines that lie between its values.
-fn unread(lines: [Line], block: Block) -> List<Stretch> {
-  first = block.opening.at.line
-  own = lines[first..block.end(lines)]
-  var is_read = own.map(line => List.filled(line.tokens.size, false))
-  for span in block.hits.flat_map(hit => hit.value) {
-    line = lines[span.line].tokens
-    start = line.partition_point(token => token.start < span.start)
-    end = line.partition_point(token => token.start < span.end)
-    is_read[span.line - first][start..end].fill(true)
-  }
-
+fn unread(words: [Word]) -> List<Stretch> {
   var stretches = List<Stretch>()
-  for offset, line in own {
-    var start = 0
-    for end in 0..=line.tokens.size {
-      if end < line.tokens.size and not is_read[offset][end] { continue }
-      if start < end {
-        stretches.push(Stretch { line: first + offset, tokens: line.tokens[start..end] })
-      }
-
-      start = end + 1
-    }
+  for at, word in words {
+    if word.field is not none { continue }
+    carries_on = words.get(at - 1) is some(last) and last.field is none and last.line == word.line
+    if not carries_on { stretches.push(Stretch { line: word.line, tokens: [] }) }
+    stretches[stretches.size - 1].tokens.push(word.token)
   }
 
   stretches

@@ -22,6 +22,8 @@ pub type Gap =
   | unreadable(text: Text)
   | unread_time(line: Int)
   | per_pallet
+  | partial_weight
+  | second_count
 
 pub type Value<T> = known(T) | missing(Gap)
 
@@ -186,6 +188,7 @@ fn read_block(
   window =
     parsed(field_text(email, layout, block, :window), text => windows.read_window(text, calendar))
 
+  pallets = parsed(field_text(email, layout, block, :pallets), amounts.read_pallets)
   grams = parsed(
     field_text(email, layout, block, :weight),
     text => amounts.read_weight(text, unit, has_comma),
@@ -195,7 +198,7 @@ fn read_block(
     kind: block.opening.heading.kind,
     address: parsed(field_text(email, layout, block, :address), read_address),
     window: with_all_hours(window, unread),
-    pallets: parsed(field_text(email, layout, block, :pallets), amounts.read_pallets),
+    pallets: as_only_count(pallets, unread),
     grams: for_whole_stop(grams, unread),
     heading: block.opening.at,
     sources: sources_of(block),
@@ -220,8 +223,21 @@ fn with_all_hours(take window: Value<TimeWindow>, unread: Leftovers) -> Value<Ti
   window
 }
 
+fn as_only_count(take pallets: Value<Pallets>, unread: Leftovers) -> Value<Pallets> {
+  if pallets is :known(_) and unread.has_second_count { :missing(:second_count) } else { pallets }
+}
+
+// A weight over this can't be one pallet's, so "8 pallets @ 16,000 lbs" is the stop's.
+const heaviest_pallet_pounds = 5000
+
 fn for_whole_stop(take grams: Value<Grams>, unread: Leftovers) -> Value<Grams> {
-  if grams is :known(_) and unread.is_weight_per_pallet { :missing(:per_pallet) } else { grams }
+  :known(found) = grams else return grams
+  is_light = amounts.pounds(found) <= heaviest_pallet_pounds
+  if unread.is_weight_per_pallet or (unread.is_weight_joined_to_count and is_light) {
+    return :missing(:per_pallet)
+  }
+
+  if unread.has_partial_weight { :missing(:partial_weight) } else { grams }
 }
 
 fn parsed<T: Owned>(written: Value<Text>, parse: fn(Str) -> T?) -> Value<T> {
