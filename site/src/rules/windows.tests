@@ -60,6 +60,21 @@ test "only an opening at 0 or 13 to 23 puts a closing on the 24-hour clock" {
   expect shown("1/12 14:00-14:00") == "Tue Jan 12, at 14:00"
 }
 
+test "a day's window doesn't run all night" {
+  expect shown(each("1/12 08:00-05:00", "1/12 0800-0400", "1/12 12:00-01:00")) is none
+}
+
+test "a window runs past midnight if that's plain, or if it ends before 1" {
+  expect shown(each("1/12 8am-5am", "1/12 08:00 - 1/13 05:00"))
+    == "Tue Jan 12, 08:00 – Wed Jan 13, 05:00"
+  expect shown("1/12 06:00-00:30") == "Tue Jan 12, 06:00 – Wed Jan 13, 00:30"
+}
+
+test "a window may close at 24:00" {
+  expect shown("1/12 0800-2400") == "Tue Jan 12, 08:00 – Wed Jan 13, 00:00"
+  expect shown("1/12 16:00-24:00") == "Tue Jan 12, 16:00 – Wed Jan 13, 00:00"
+}
+
 test "a date with no year is the nearest to the email's" {
   window = read_window("12/30", Calendar { sent, is_day_first: false })
   expect window?.opens.date == Date.of(2026, 12, 30)
