@@ -74,6 +74,17 @@ spec fn has_written_times(ends: [Part], found: TimeWindow?) -> Bool {
   }
 }
 
+spec fn is_for_one_day(written: [Part]) -> Bool {
+  written.count(part => part is :date(_)) == 1
+    and every part in written { not (part is :hour(hour) and hour.dial == :am_pm) }
+}
+
+spec fn runs_all_night(window: TimeWindow) -> Bool {
+  window.opens.minute / 60 is 1..=12
+    and window.closes.date != window.opens.date
+    and window.closes.minute >= 60
+}
+
 // No "from" comes after a time, and each "until" is between two.
 spec fn is_forward(written: [Part]) -> Bool {
   every at, part in written {
@@ -110,6 +121,11 @@ pub fn read_window(text: Str, calendar: Calendar) -> TimeWindow? {
   // One that opens at 0 or at 13 to 23 on the 24-hour clock has just the times that are written.
   claim if read_parts(tokens.tokenize(text), calendar) is some(written) {
     has_written_times(unmarked(written), result) or (result is none and not is_forward(written))
+  }
+
+  // One with one date and no am or pm that opens at 1 to 12 is over before 1 the next morning.
+  claim if result is some(window) and read_parts(tokens.tokenize(text), calendar) is some(written) {
+    not is_for_one_day(written) or not runs_all_night(window)
   }
 
   // No truck is sent before a time that's marked "after", or after one that's marked "before".

@@ -245,3 +245,55 @@ test "a window on the 24-hour clock closes at the time that's written" (
     }
   }
 }
+
+test "a day's window with no am or pm has its written times, or is held if that's all night" (
+  past: (PastHour, PastHour),
+  notation: Notation,
+) {
+  for first in 1..=12 {
+    for last in 0..24 {
+      (opens, closes) = (first * 60 + past.0, last * 60 + past.1)
+      text = "3/1 {notation.write(opens)}-{notation.write(closes)}"
+      found = read_window(text, Calendar { sent, is_day_first: false })
+      if found is some(window) {
+        expect window.closes.date == sent or window.closes.minute < 60
+      }
+
+      if notation != :military { continue }
+      if closes >= opens or last == 0 {
+        expect (found?.opens.minute, found?.closes.minute) == (Minute.of(opens), Minute.of(closes))
+      } else {
+        expect found is none
+      }
+    }
+  }
+}
+
+test "a window doesn't run all night for a bare hour or a “noon”" {
+  expect shown(each("3/4 08-08", "3/4 10-09", "08:00 to 05:00 on 3/4", "3/4 1230-noon")) is none
+}
+
+test "24:00 ends the day that it's written for, and only closes a window" {
+  end = each("24:00", "2400", "24h00")
+  for hour in 0..24 {
+    start = "{hour.zero_pad(2)}:00"
+    expect shown("3/4 {start}-{end}") == "Thu Mar 4, {start} – Fri Mar 5, 00:00"
+    expect shown("3/4 {start} - 3/5 {end}") == "Thu Mar 4, {start} – Sat Mar 6, 00:00"
+  }
+
+  expect shown("3/4 8am until {end}") == "Thu Mar 4, 08:00 – Fri Mar 5, 00:00"
+  expect shown("3/4 by {end}") == "Thu Mar 4, 00:00 – Fri Mar 5, 00:00"
+  for hours in [
+    "{end}",
+    "from {end}",
+    "{end}-02:00",
+    "{end}-{end}",
+    "8-{end} pm",
+    "8-24",
+    "8-24:30",
+  ] {
+    expect shown("3/4 {hours}") is none
+  }
+
+  expect shown(each("3/4 {end} - 3/5 02:00", "3/4 08:00 - 3/3 {end}")) is none
+}
