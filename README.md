@@ -23,7 +23,6 @@ These can let a wrong load be ready, so settle them first:
 - **Should a stop that comes twice hold a load?** It only gets a warning, since a shuttle has such stops. But it's the only sign of an older message whose opening or quote mark isn't known, such as a thread copied from Gmail's own page.
 - **Should a value under a blank line hold a load?** It gets a warning if another stop has no such line. It may be a bare "Address: …" in a signature. One that's under a bare name, with no blank line or sign-off above it, gets no warning.
 - **Should a date before the email's hold a load?** "1/12/2026" is read as written, and only the dispatch rows show its year.
-- **Should a long overnight window hold a load?** "08:00-04:00" closes at 4 the next morning, though its writer may mean 4 pm. "Close: 15:00" above "Open: 09:00" runs overnight too, since two labelled times are taken in the order written.
 - **Should weight that's left at the end hold a load?** It only gets a warning, and the driver's sheet says "Leave empty".
 
 These cost less:
@@ -33,7 +32,7 @@ These cost less:
 - **Should more be kept, or asked about?** A reload loses a lesson that isn't saved, Escape drops a correction that isn't saved, and deleting a trailer has no Undo.
 - **Is "18-18" a whole day or an appointment?** It's read as a whole day, and "18:00-18:00" as an appointment.
 - **Should a ZIP code count with no state before it?** "Fresno 93706" can't be told from "Tender 88300", so it's treated as a line with no code.
-- **Should "14.15" be read as a time?** It holds the email, as "08.00-12.00" does, since "8.10" may be a date. So does a closing of "24:00".
+- **Should "14.15" be read as a time?** It holds the email, as "08.00-12.00" does, since "8.10" may be a date.
 
 ## The rules
 
@@ -89,7 +88,7 @@ That rule has a limit. A signature or a total that begins in another way is stil
 - **"16, 500 lbs", "6 / 8 pallets" and "16,000 / 18,000 lbs"** have a number of up to three digits before the comma or the slash. That's let off if it ends another value, as in "on Jan 13, 500 lbs", or is straight after "#", "PO", "order", "ref", "dock" or "door". So "Pickup 2 / 8 pallets" and "gate 4, 500 lbs" are held needlessly, and "9000 / 9500 lbs" is read as 9,500.
 - **"8 pallets + 2 skids"** has a second count, on either side. It's found if the two are joined by "+", "&", "/", a comma, "and", "plus" or "or", with nothing else between them but the weight. "8 pallets of feed + 2 skids", "8 pallets + two skids" and "8 pallets + 2 crates" are read as 8.
 
-**A window that opens at 0 or at 13 to 23 is on the 24-hour clock,** and so is its closing time, unless that has am or pm. A closing that's earlier than the opening is on the next day, so "22:00-10:00" is twelve hours. In other windows with no am or pm, 6 to 12 are daytime hours, and "08:00-5:00" closes at 17:00.
+**A window that opens at 0 or at 13 to 23 is on the 24-hour clock,** and so is its closing time, unless that has am or pm. A closing that's earlier than the opening is on the next day, so "22:00-10:00" is twelve hours. In other windows with no am or pm, 6 to 12 are daytime hours, and "08:00-5:00" closes at 17:00. One of those that would close at 01:00 or later the next day is held, such as "08:00-05:00", unless it has a second date. A closing of "24:00" or "2400" is 00:00 the next day, and no window opens at that.
 
 **Of a window's two ends, "from" or "after" may only come before the first,** and "by", "before" or "until" only between them. So "before 10am and after 2pm", "by 14:00, from 08:00" and "by 3/4 8-12" hold the email. So do lists, such as "3/4 and 3/8" or "8am, 2pm", unless they have "between" or one of those closing words.
 

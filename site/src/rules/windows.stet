@@ -39,9 +39,11 @@ pub fn TimeWindow.show(self) -> Text {
 }
 
 // How a time is written. "8" and "8:30" are vague, since they could be morning or evening.
-type Dial = vague | am_pm | full_day
+// `day_end` is "24:00", which is minute 0 of the next day.
+type Dial = vague | am_pm | full_day | day_end
 
-data Hour { minute: Minute, dial: Dial, is_bare_number: Bool }
+// "Noon" is on the am and pm dial, though it has neither word.
+data Hour { minute: Minute, dial: Dial, is_bare_number: Bool = false, has_am_pm: Bool = false }
 
 type Part = date(Date) | hour(Hour) | from | until
 
@@ -51,7 +53,9 @@ spec fn opens_by_full_day(start: Hour) -> Bool {
 
 // It's none only if it would close after the calendar's last day.
 spec fn as_written(date: Date, start: Hour, end: Hour) -> TimeWindow? {
-  is_overnight = end.minute < start.minute or (end.minute == start.minute and end.is_bare_number)
+  is_overnight = end.dial == :day_end
+    or end.minute < start.minute
+    or (end.minute == start.minute and end.is_bare_number)
   day = if is_overnight { try date.plus_days(1) } else { date }
   TimeWindow {
     opens: LocalTime { date, minute: start.minute },
@@ -67,8 +71,10 @@ spec fn has_written_times(ends: [Part], found: TimeWindow?) -> Bool {
     }
     [:date(first), :hour(start), :date(last), :hour(end)] if opens_by_full_day(start) => {
       window = found else return true
+      day = if end.dial == :day_end { last.plus_days(1) } else { some(last) }
       window.opens == LocalTime { date: first, minute: start.minute }
-        and window.closes == LocalTime { date: last, minute: end.minute }
+        and day == window.closes.date
+        and window.closes.minute == end.minute
     }
     else => true
   }
@@ -76,7 +82,7 @@ spec fn has_written_times(ends: [Part], found: TimeWindow?) -> Bool {
 
 spec fn is_for_one_day(written: [Part]) -> Bool {
   written.count(part => part is :date(_)) == 1
-    and every part in written { not (part is :hour(hour) and hour.dial == :am_pm) }
+    and every part in written { not (part is :hour(hour) and hour.has_am_pm) }
 }
 
 spec fn runs_all_night(window: TimeWindow) -> Bool {
@@ -125,7 +131,7 @@ pub fn read_window(text: Str, calendar: Calendar) -> TimeWindow? {
 
   // One with one date and no am or pm that opens at 1 to 12 is over before 1 the next morning.
   claim if result is some(window) and read_parts(tokens.tokenize(text), calendar) is some(written) {
-    not is_for_one_day(written) or not runs_all_night(window)
+    not is_for_one_day(unmarked(written)) or not runs_all_night(window)
   }
 
   // No truck is sent before a time that's marked "after", or after one that's marked "before".
@@ -143,7 +149,7 @@ pub fn read_window(text: Str, calendar: Calendar) -> TimeWindow? {
     [:date(date), :from, :hour(hour)] | [:from, :hour(hour), :date(date)] =>
       return between(date, try hour.alone(), date, last_minute)
     [:date(date), :until, :hour(hour)] | [:until, :hour(hour), :date(date)] =>
-      return between(date, 0, date, try hour.alone())
+      return up_to(date, 0, date, hour)
     else => {}
   }
 
@@ -167,6 +173,7 @@ pub fn read_window(text: Str, calendar: Calendar) -> TimeWindow? {
 fn from_ends(ends: [Part], is_open_ended: Bool) -> TimeWindow? {
   claim if result is some(window) { window.opens <= window.closes }
   claim has_written_times(ends, result)
+  claim if result is some(window) and is_for_one_day(ends) { not runs_all_night(window) }
 
   // Its first time opens it and its second closes it, unless they have to be settled first.
   claim if result is some(window) {
@@ -184,7 +191,7 @@ fn from_ends(ends: [Part], is_open_ended: Bool) -> TimeWindow? {
     [:date(date), :hour(a), :hour(b)] | [:hour(a), :hour(b), :date(date)] => on_day(date, a, b)
     [:date(first), :date(last)] => between(first, 0, last, last_minute)
     [:date(first), :hour(a), :date(last), :hour(b)] =>
-      between(first, try a.alone(), last, try b.closing(a).alone())
+      up_to(first, try a.alone(), last, b.closing(a))
     else => none
   }
 }
@@ -210,9 +217,18 @@ fn between(first: Date, opens: Minute, last: Date, closes: Minute) -> TimeWindow
   if window.opens <= window.closes { window } else { none }
 }
 
-// Docks keep daytime hours, so 6 to 12 are taken as they stand. 1 to 5 could be either.
+fn up_to(first: Date, opens: Minute, last: Date, end: Hour) -> TimeWindow? {
+  if end.dial == :day_end {
+    return between(first, opens, try last.plus_days(1), end.minute)
+  }
+
+  between(first, opens, last, try end.alone())
+}
+
+// Docks keep daytime hours, so 6 to 12 are taken as they stand. 1 to 5 could be either, and "24:00"
+// can only close a window.
 fn Hour.by_day(self) -> Minute? {
-  if @dial == :vague and @minute < 6 * 60 { none } else { @minute }
+  if @dial == :day_end or (@dial == :vague and @minute < 6 * 60) { none } else { @minute }
 }
 
 fn Hour.alone(self) -> Minute? {
@@ -252,6 +268,8 @@ fn on_day(date: Date, start: Hour, end: Hour) -> TimeWindow? {
     try start.by_day()
   }
 
+  if end.dial == :day_end { return up_to(date, opens, date, end) }
+
   // "7-7" is twelve hours, where "10:00-10:00" is an appointment.
   earliest = if end.is_bare_number { opens + 1 } else { opens }
   choices = end.closing(start).readings()
@@ -259,6 +277,9 @@ fn on_day(date: Date, start: Hour, end: Hour) -> TimeWindow? {
     return between(date, opens, date, closes)
   }
 
+  // The writer of "08:00-05:00" may mean 5 pm.
+  is_unmarked_day = opens / 60 is 1..=12 and not start.has_am_pm and not end.has_am_pm
+  if is_unmarked_day and choices[0] >= 60 { return none }
   between(date, opens, try date.plus_days(1), choices[0])
 }
 
@@ -366,9 +387,7 @@ fn read_hour(rest: [Token]) -> (Hour, Int)? {
   }
 
   digits = tokens.text_at(rest, 0)
-  if digits == "noon" {
-    return (Hour { minute: noon, dial: :am_pm, is_bare_number: false }, 1)
-  }
+  if digits == "noon" { return (Hour { minute: noon, dial: :am_pm }, 1) }
 
   // "14.15" isn't from 14 to 15. It may be a time or a date, so it isn't read at all.
   if tokens.joined_at(rest, 1) == "." and tokens.joined_at(rest, 2).to_int() is not none {
@@ -382,6 +401,10 @@ fn read_hour(rest: [Token]) -> (Hour, Int)? {
     (minute, size) = (try rest[2].text.to_int(), 3)
   }
 
+  if (hour, minute) == (24, 0) and (size == 3 or digits.size == 4) {
+    return (Hour { minute: 0, dial: :day_end }, size)
+  }
+
   if hour > 23 or minute > 59 { return none }
   is_vague = 1 <= hour <= 12 and digits.size < 4 and not digits.starts_with("0")
   var dial: Dial = if is_vague { :vague } else { :full_day }
@@ -393,7 +416,8 @@ fn read_hour(rest: [Token]) -> (Hour, Int)? {
   }
 
   is_bare_number = size == 1 and digits.size <= 2
-  (Hour { minute: try Minute.of(hour * 60 + minute), dial, is_bare_number }, size)
+  has_am_pm = dial == :am_pm
+  (Hour { minute: try Minute.of(hour * 60 + minute), dial, is_bare_number, has_am_pm }, size)
 }
 
 // Reads "am" or "p.m.", as whether it's the afternoon and how many tokens it took.
