@@ -1,5 +1,6 @@
 import ../samples/samples
 import ./explaining { cautions, why_held }
+import ./reviews { Review }
 import ./tenders { feed_run, reviewed, tender, tender_stops, tender_top }
 
 test "a stop that's marked canceled holds its load" {
@@ -59,5 +60,29 @@ test "a word that's only like “canceled” does nothing" {
 
 test "“canceled” in an older message does nothing" {
   found = tender("{tender_stops}{each("\n\n> ", "\n> ", "\nAnn wrote:\n")}PICKUP 2 - CANCELED")
+  expect found.verdict is :ready(_) and cautions(found).is_empty()
+}
+
+fn with_pickup_on(window: Str) -> Review { tender(tender_stops.replace("1/12 6-9am", window)) }
+
+test "a window that closed over 30 days before its email holds the load" {
+  expect why_held(with_pickup_on("1/12/2026 6-9am"))
+    == "Stop 1 closed on Jan 12, 2026, 361 days before the email was sent."
+  expect why_held(with_pickup_on("12/8/2026 6-9am"))
+    == "Stop 1 closed on Dec 8, 2026, 31 days before the email was sent."
+}
+
+test "a window that closed up to 30 days before its email gets a warning" {
+  (window, note) = each(
+    ("12/9/2026 6-9am", "Stop 1 closed on Dec 9, 2026, 30 days before the email was sent."),
+    ("1/7 6-9am", "Stop 1 closed on Jan 7, 2027, 1 day before the email was sent."),
+  )
+
+  found = with_pickup_on(window)
+  expect found.verdict is :ready(_) and cautions(found) == [note]
+}
+
+test "a window may close on its email's own day" {
+  found = with_pickup_on(each("1/8 6-9am", "1/7 22:00-02:00", "11/1/2026 - 1/8"))
   expect found.verdict is :ready(_) and cautions(found).is_empty()
 }
