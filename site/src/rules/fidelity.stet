@@ -1,4 +1,5 @@
 // What the claims mean when they say that a stop is true to its email. Nothing here runs.
+import time { Date }
 import ./blocks { Block }
 import ./emails { Email }
 import ./layouts { Label, Layout }
@@ -58,6 +59,11 @@ pub spec fn is_uncanceled(lines: [Line], heading: Span) -> Bool {
       every token in line.tokens { token.text is not "canceled" | "cancelled" }
     }
   }
+}
+
+// It closes at most 30 days before the email's date, or the day it was pasted if it has none.
+pub spec fn is_current(stop: Stop, email: Email, received: Date) -> Bool {
+  time.days_between(stop.window.closes.date, email.sent(received) else received) <= 30
 }
 
 // Every line of every value is between the stop's heading and its end.

@@ -112,6 +112,11 @@ pub fn review(request: Request, saved: [Layout], trailers: [Trailer]) -> Review 
     }
   }
 
+  // No ready load has a window that closed more than 30 days before its email.
+  claim if result.verdict is :ready(load) {
+    every stop in load.route { fidelity.is_current(stop, result.email, request.received) }
+  }
+
   // Not even a held load shows anything from a quoted line.
   claim if request.released is none {
     every draft in result.reading.drafts {

@@ -1,4 +1,6 @@
+import time { Date }
 import ../samples/samples
+import ./desk { Request }
 import ./explaining { cautions, why_held }
 import ./reviews { Review }
 import ./tenders { feed_run, reviewed, tender, tender_stops, tender_top }
@@ -85,4 +87,49 @@ test "a window that closed up to 30 days before its email gets a warning" {
 test "a window may close on its email's own day" {
   found = with_pickup_on(each("1/8 6-9am", "1/7 22:00-02:00", "11/1/2026 - 1/8"))
   expect found.verdict is :ready(_) and cautions(found).is_empty()
+}
+
+type DaysAgo = Int where -40 <= it <= 800
+
+test "any stop is judged by the email's date, or by the day it was pasted if it has none" (
+  drawn: DaysAgo,
+  is_dated: Bool,
+) {
+  // It's pasted on January 8, long after it was sent.
+  (day, header, verb) = if is_dated {
+    (Date { year: 2026, month: 3, day: 5 }, "\nDate: Thu, 5 Mar 2026 23:30:00 -0800", "sent")
+  } else {
+    (samples.received, "", "pasted")
+  }
+
+  (days, stop) = (each(Int(drawn), 0, 1, 30, 31), each(1, 2))
+  closed = day.plus_days(-days) else panic("that's a date")
+  (first, second) = if stop == 1 { (closed, day) } else { (day, closed) }
+  body = tender_stops.replace("1/12", "{first}").replace("1/14", "{second}")
+  found = reviewed("From: marisol@valleycrest.example{header}\n\n{body}")
+  (start, end) = (
+    "Stop {stop} closed on ",
+    ", {closed.year}, {days.with_noun("day", "days")} before the email was {verb}.",
+  )
+
+  said = cautions(found).filter(note => note.contains("the email was"))
+  if days > 30 {
+    expect why_held(found) is some(why) and why.starts_with(start) and why.ends_with(end)
+    expect said.is_empty()
+  } else if days > 0 {
+    expect found.verdict is :ready(_)
+    expect said is [note] and note.starts_with(start) and note.ends_with(end)
+  } else {
+    expect found.verdict is :ready(_) and said.is_empty()
+  }
+}
+
+test "a load that was released before these rules stays as it is, with no new warning" {
+  text = "{tender_top}\n\n{tender_stops}"
+  :ready(load) = reviewed(text).verdict else panic("it's ready")
+  now = text.replace("2027", "2028").replace("PICKUP 1", "PICKUP 1 - CANCELED")
+  received = Date { year: 2028, month: 1, day: 8 }
+  request = Request { id: 1, text: now, received, trailer_id: 1, released: load }
+  found = reviews.review(request, samples.first_desk().layouts, [load.trailer])
+  expect found.verdict == :released(load) and cautions(found).is_empty()
 }
