@@ -51,8 +51,8 @@ pub fn joins_weight_to_count(words: [Word]) -> Bool {
 fn starts_total(rest: [Word]) -> Bool {
   at = rest.find_where(word => not (word.is_punctuation() or word.token.text is "-" | "in"))
     else return false
-  has_figure = rest.get(at + 1) is some(next)
-    and (next.token.shape == :number or next.token.text is ":" | "=")
+  has_figure =
+    rest.get(at + 1) is some(next) and (next.token.shape == :number or next.token.text is ":" | "=")
   rest[at].token.text == "total" and not has_figure
 }
 

@@ -44,6 +44,7 @@ type Dial = vague | am_pm | full_day | day_end
 
 // "Noon" is on the am and pm dial, though it has neither word.
 data Hour { minute: Minute, dial: Dial, is_bare_number: Bool = false, has_am_pm: Bool = false }
+  where dial != :day_end or minute == 0
 
 type Part = date(Date) | hour(Hour) | from | until
 
