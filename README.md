@@ -22,7 +22,6 @@ These can let a wrong load be ready, so settle them first:
 
 - **Should a stop that comes twice hold a load?** It only gets a warning, since a shuttle has such stops. But it's the only sign of an older message whose opening or quote mark isn't known, such as a thread copied from Gmail's own page.
 - **Should a value under a blank line hold a load?** It gets a warning if another stop has no such line. It may be a bare "Address: …" in a signature. One that's under a bare name, with no blank line or sign-off above it, gets no warning.
-- **Should a date before the email's hold a load?** "1/12/2026" is read as written, and only the dispatch rows show its year.
 - **Should weight that's left at the end hold a load?** It only gets a warning, and the driver's sheet says "Leave empty".
 
 These cost less:
@@ -38,6 +37,7 @@ These cost less:
 
 - A forwarded email is an older message. To read it, paste it by itself.
 - "Canceled" or "cancelled" on any line of a stop, from its heading to its end, holds the email. In the subject or the rest of the email's own text it gets a warning, and in an older message it does nothing. No other word counts, such as "cancel" or "void", and "not canceled" holds it too.
+- A window that closed more than 30 days before the email's date holds the load, and from 1 to 30 days it gets a warning. If there's no Date line, or it's like "1/8/2027", whose order isn't known, it goes by the day that the email was pasted.
 - Weight that's left at the end only gets a warning. Delivering over 50 lb more than is aboard holds a load.
 - Stops keep the email's order until someone moves them. Windows that can't be met in that order get a warning, but don't hold the load.
 - The dispatch rows have a row for each stop, with weights in pounds and a column that quotes each value's source.

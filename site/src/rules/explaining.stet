@@ -1,4 +1,5 @@
 // Says in a dispatcher's words why a load is held, and what else is worth a look.
+import zone
 import ./amounts
 import ./layouts { Label }
 import ./loads { Fault, Load, Refusal, Trailer }
@@ -22,17 +23,28 @@ pub fn why_held(review: Review) -> Text? {
   match review.verdict {
     :untaught if review.email.own.all(line => line.is_blank()) => why_refused(review, :no_stops)
     :untaught => "No saved layout fits. Highlight one stop, and the page finds the others."
-    :vetoed(veto) => why_vetoed(veto)
+    :vetoed(veto) => why_vetoed(review, veto)
     :incomplete => why_incomplete(review.reading)
     :refused(refusal) => why_refused(review, refusal)
     :ready(_) | :released(_) => none
   }
 }
 
-fn why_vetoed(veto: Veto) -> Text {
+fn why_vetoed(review: Review, veto: Veto) -> Text {
   match veto {
     :canceled(at, line) => "Stop {at + 1} is marked canceled on line {line + 1}."
+    :long_past(at) => describe_past(review, at) else panic("its window is in the past")
   }
+}
+
+// It's none unless the stop's window closed before the email's day.
+fn describe_past(review: Review, at: Int) -> Text? {
+  :known(window) = review.reading.drafts[at].window else return none
+  days = vetoes.days_past(window, review.sent)
+  if days <= 0 { return none }
+  day = zone.format("%b %-d, %Y", window.closes.date.start_of_day())
+  verb = if review.is_dated { "sent" } else { "pasted" }
+  "Stop {at + 1} closed on {day}, {days.with_noun("day", "days")} before the email was {verb}."
 }
 
 fn why_incomplete(found: Reading) -> Text {
@@ -124,7 +136,7 @@ pub fn time_clash(route: [Stop]) -> (Int, Int)? {
 
 // These don't hold a load, since each can have an innocent cause.
 pub fn cautions(review: Review) -> List<Text> {
-  var notes = cancel_cautions(review)
+  var notes = veto_cautions(review)
   if review.email.sender() is none
       and review.layout is some(layout)
       and layout.company is not none {
@@ -166,12 +178,21 @@ pub fn cautions(review: Review) -> List<Text> {
   notes
 }
 
-// The line that holds the load is named already.
-fn cancel_cautions(review: Review) -> List<Text> {
-  if review.verdict is :released(_) { return [] }
-  named = if review.verdict is :vetoed(:canceled(_, line)) { some(line) } else { none }
-  others = vetoes.cancel_mentions(review.email).filter(line => named != line)
-  others.map(line => "Line {line + 1} says “canceled”. Does this load still stand?")
+// What's like a veto, but isn't the one that holds the load.
+fn veto_cautions(review: Review) -> List<Text> {
+  var notes = List<Text>()
+  if review.verdict is :released(_) { return notes }
+  for line in vetoes.cancel_mentions(review.email) {
+    if review.verdict is :vetoed(:canceled(_, named)) and named == line { continue }
+    notes.push("Line {line + 1} says “canceled”. Does this load still stand?")
+  }
+
+  for at in 0..review.reading.drafts.size {
+    if review.verdict == :vetoed(:long_past(at)) { continue }
+    notes.push(describe_past(review, at) else continue)
+  }
+
+  notes
 }
 
 // A bare label in a signature or a total can only be told from a stop's own by the other stops.

@@ -1,4 +1,5 @@
 // Takes an email from its text to a verdict, and releases it if that allows.
+import time { Date }
 import ./desk { Desk, Request }
 import ./emails { Email }
 import ./fidelity
@@ -21,6 +22,9 @@ pub type Verdict =
 // The reading's drafts are in the order that they'll be driven.
 pub data Review {
   email: Email,
+  // The email's own date, or the day that it was pasted if it has none.
+  sent: Date,
+  is_dated: Bool,
   layout: Layout?,
   reading: Reading,
   trailer: Trailer,
@@ -38,6 +42,7 @@ pub fn review(request: Request, saved: [Layout], trailers: [Trailer]) -> Review 
       and result.reading.route() is some(route)
       and every stop in route {
         fidelity.is_uncanceled(reading.scanned(result.email, layout), stop.heading)
+          and fidelity.is_current(stop, result.email, request.received)
       } {
     if loads.check(route, result.trailer) returns load { result.verdict == :ready(load) }
   }
@@ -125,28 +130,35 @@ pub fn review(request: Request, saved: [Layout], trailers: [Trailer]) -> Review 
   }
 
   email = Email(request.text)
-  if request.released is some(load) {
-    kept = Reading { drafts: load.route.map(as_draft) }
-    return Review {
-      email,
-      layout: none,
-      reading: kept,
-      trailer: load.trailer,
-      verdict: :released(load),
-    }
+  date = email.sent(request.received)
+  unread = Review {
+    email,
+    sent: date else request.received,
+    is_dated: date is not none,
+    layout: none,
+    reading: Reading {},
+    trailer: request.released?.trailer
+      else trailers.first_where(one => one.id == request.trailer_id)
+      else trailers[0],
+    verdict: :untaught,
   }
 
-  trailer = trailers.first_where(one => one.id == request.trailer_id) else trailers[0]
-  layout = saved.first_where(one => request.layout_id == one.id)
-    else matching.choose_layout(email, saved, request.received)
-    else return Review { email, layout: none, reading: Reading {}, trailer, verdict: :untaught }
+  if request.released is some(load) {
+    kept = Reading { drafts: load.route.map(as_draft) }
+    return Review { ..unread, reading: kept, verdict: :released(load) }
+  }
 
-  var found = reading.read_email(email, layout, request.received)
+  layout = saved.first_where(one => request.layout_id == one.id)
+    else matching.choose_layout(unread.email, saved, request.received)
+    else return unread
+
+  var found = reading.read_email(unread.email, layout, request.received)
   found.drafts = in_order(found.drafts, request.order)
-  Review { email, layout, verdict: judge(found, trailer), reading: found, trailer }
+  verdict = judge(found, unread.sent, unread.trailer)
+  Review { ..unread, layout, reading: found, verdict }
 }
 
-fn judge(found: Reading, trailer: Trailer) -> Verdict {
+fn judge(found: Reading, sent: Date, trailer: Trailer) -> Verdict {
   claim if result is :ready(load) {
     found.route() == load.route
       and load.trailer == trailer
@@ -159,6 +171,7 @@ fn judge(found: Reading, trailer: Trailer) -> Verdict {
   // This comes first, since the word may be what makes a value unreadable.
   if vetoes.first_canceled(found.drafts) is some(veto) { return :vetoed(veto) }
   route = found.route() else return :incomplete
+  if vetoes.first_long_past(route, sent) is some(veto) { return :vetoed(veto) }
   :ready(loads.check(route, trailer) catch refusal { return :refused(refusal) })
 }
 
@@ -263,5 +276,5 @@ fn thread(request: Request) -> (Text, Text)? {
 // The first trailer on which a refused load would pass.
 pub fn Review.trailer_that_fits(self, trailers: [Trailer]) -> Trailer? {
   if @verdict is not :refused(_) { return none }
-  trailers.first_where(trailer => judge(@reading, trailer) is :ready(_))
+  trailers.first_where(trailer => judge(@reading, @sent, trailer) is :ready(_))
 }

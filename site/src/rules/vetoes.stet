@@ -1,11 +1,26 @@
 // What holds an email even if each of its values can be read.
+import time { Date }
 import ./emails { Email }
 import ./leftovers { says_canceled }
 import ./reading { Draft }
+import ./stops { Stop }
 import ./tokens
+import ./windows { TimeWindow }
+
+// Tenders get resent after their pickups, so a window may be this far in the past.
+const most_days_past = 30
 
 // `stop` is a position on the route.
-pub type Veto = canceled(stop: Int, line: Int)
+pub type Veto = canceled(stop: Int, line: Int) | long_past(stop: Int)
+
+// It's negative for a window that closes after that day.
+pub fn days_past(window: TimeWindow, sent: Date) -> Int {
+  time.days_between(window.closes.date, sent)
+}
+
+pub fn first_long_past(route: [Stop], sent: Date) -> Veto? {
+  :long_past(try route.find_where(stop => days_past(stop.window, sent) > most_days_past))
+}
 
 pub fn first_canceled(drafts: [Draft]) -> Veto? {
   claim (result is none) == every draft in drafts { draft.leftovers.canceled is none }
