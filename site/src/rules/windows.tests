@@ -129,6 +129,18 @@ test "either end of a window may be marked" {
     == "Thu Mar 4, 08:00 – Fri Mar 5, 10:00"
 }
 
+test "“by appt” marks no end of a window" {
+  expect shown(each("1/12 by appt 14:00", "1/12 14:00 by appt")) == "Tue Jan 12, at 14:00"
+  expect shown(each("1/12 8-12 by appt", "1/12 by appt 8-12", "1/12 8-12 by appointment"))
+    == "Tue Jan 12, 08:00–12:00"
+  expect shown("1/12 14:00-18:00 by appt") == "Tue Jan 12, 14:00–18:00"
+}
+
+test "any other “by” still closes a window" {
+  expect shown("1/12 by 5pm") == "Tue Jan 12, 00:00–17:00"
+  expect shown("1/12 by 14:00, from 08:00") is none
+}
+
 test "a time with a dot isn't read as a window from its hours to its minutes" {
   (hour, minute) = (each(0..24), each("00", "10", "15", "20", "30"))
   expect shown(each("3/4 {hour}.{minute}", "3/4 {hour}.{minute} pm")) is none
