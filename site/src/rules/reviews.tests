@@ -190,6 +190,9 @@ test "no time in a stop is lost in silence, wherever it stands" {
     "8a-12p",
     "08.00–12.00",
     "by noon",
+    "8-12 appt",
+    "8-12 by appt",
+    "0800-1100 by appointment",
   )
 
   expect why_held(with_apart("1/12", place, time))

@@ -103,6 +103,14 @@ spec fn is_forward(written: [Part]) -> Bool {
   }
 }
 
+spec fn has_mark_word(all: [Token]) -> Bool {
+  any at, token in all {
+    next = if tokens.text_at(all, at + 1) == "-" { at + 2 } else { at + 1 }
+    token.text is "from" | "after" | "before" | "until"
+      or (token.text == "by" and tokens.text_at(all, next) is not "appt" | "appointment")
+  }
+}
+
 spec fn has_hour(parts: [Part]) -> Bool {
   any part in parts { part is :hour(_) }
 }
@@ -128,6 +136,11 @@ pub fn read_window(text: Str, calendar: Calendar) -> TimeWindow? {
   // One that opens at 0 or at 13 to 23 on the 24-hour clock has just the times that are written.
   claim if read_parts(tokens.tokenize(text), calendar) is some(written) {
     has_written_times(unmarked(written), result) or (result is none and not is_forward(written))
+  }
+
+  // Only a word that marks an end can hold such a window, and "by appt" isn't one.
+  claim if read_parts(tokens.tokenize(text), calendar) is some(written) {
+    has_written_times(unmarked(written), result) or has_mark_word(tokens.tokenize(text))
   }
 
   // One with one date and no am or pm that opens at 1 to 12 is over before 1 the next morning.

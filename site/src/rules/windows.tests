@@ -136,6 +136,34 @@ test "“by appt” marks no end of a window" {
   expect shown("1/12 14:00-18:00 by appt") == "Tue Jan 12, 14:00–18:00"
 }
 
+test "“by appt” means what “appt” does, wherever it stands in a window" {
+  words = each(
+    "3/4",
+    "3/4 14:00",
+    "3/4 8 - 12",
+    "3/4 14:00 to 18:00",
+    "22:00 - 02:00 on 3/4",
+    "3/4 by 5pm",
+    "3/4 after 2pm",
+    "3/4 from 14:00 until 18:00",
+    "3/4 by 14:00, from 08:00",
+    "3/4 08:00 - 3/5 10:00",
+    "3/4 and 3/8",
+    "3/4 8am, 2pm",
+  )
+    .words()
+    .list()
+
+  phrase = each("by appt", "BY APPT.", "by appointment", "(By Appointment)", "by-appt")
+  for at in 0..=words.size {
+    (before, after) = (words[..at].join(" "), words[at..].join(" "))
+
+    // Here a plain "appt" would itself make "by appt".
+    if before.ends_with("by") { continue }
+    expect shown("{before} {phrase} {after}") == shown("{before} appt {after}")
+  }
+}
+
 test "any other “by” still closes a window" {
   expect shown("1/12 by 5pm") == "Tue Jan 12, 00:00–17:00"
   expect shown("1/12 by 14:00, from 08:00") is none
