@@ -90,7 +90,7 @@ That rule has a limit. A signature or a total that begins in another way is stil
 
 **A window that opens at 0 or at 13 to 23 is on the 24-hour clock,** and so is its closing time, unless that has am or pm. A closing that's earlier than the opening is on the next day, so "22:00-10:00" is twelve hours. In other windows with no am or pm, 6 to 12 are daytime hours, and "08:00-5:00" closes at 17:00. One of those that would close at 01:00 or later the next day is held, such as "08:00-05:00", unless it has a second date. A closing of "24:00" or "2400" is 00:00 the next day, and no window opens at that.
 
-**Of a window's two ends, "from" or "after" may only come before the first,** and "by", "before" or "until" only between them. So "before 10am and after 2pm", "by 14:00, from 08:00" and "by 3/4 8-12" hold the email. So do lists, such as "3/4 and 3/8" or "8am, 2pm", unless they have "between" or one of those closing words.
+**Of a window's two ends, "from" or "after" may only come before the first,** and "by", "before" or "until" only between them. So "before 10am and after 2pm", "by 14:00, from 08:00" and "by 3/4 8-12" hold the email. So do lists, such as "3/4 and 3/8" or "8am, 2pm", unless they have "between" or one of those closing words. "By appt" and "by appointment" mark no end, and mean what "appt" does, unless the layout has "by" as a label.
 
 **A table's row that can't be read holds the email,** if one of its cells begins with a heading such as "PU". That goes for a row with too many or too few cells, or with no figures. A line of three or more cells with no figures is only taken for the names of columns if there's a row under it, so a signature such as "Pickup | Delivery | Storage" holds the email too.
 

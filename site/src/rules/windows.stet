@@ -309,10 +309,20 @@ pub fn is_filler(token: Token) -> Bool {
     or is_zone(token.text)
 }
 
+// How many tokens a "by appt" or a "by appointment" takes. Its "by" isn't a deadline.
+pub fn by_appointment_size(rest: [Token]) -> Int? {
+  last = if tokens.text_at(rest, 1) == "-" { 2 } else { 1 }
+  is_found =
+    tokens.text_at(rest, 0) == "by" and tokens.text_at(rest, last) is "appt" | "appointment"
+  if is_found { last + 1 } else { none }
+}
+
 // Each of a window's two ends has at most a date and a time, with a mark such as "from" for each.
 const most_parts = 8
 
 fn read_parts(all: [Token], calendar: Calendar) -> List<Part>? {
+  claim if result is some(found) and (found.has(:from) or found.has(:until)) { has_mark_word(all) }
+
   var parts = List<Part>(), weekdays = List<Int>(), at = 0
 
   // `joint` has the words since the last date or time.
@@ -338,6 +348,8 @@ fn read_parts(all: [Token], calendar: Calendar) -> List<Part>? {
       // The comma in "Mon, 3/8" is the date's own.
       leads_date = weekdays.size > count_ends(parts).0
       at += if leads_date and tokens.text_at(all, at + 1) == "," { 2 } else { 1 }
+    } else if by_appointment_size(all[at..]) is some(size) {
+      at += size
     } else {
       match all[at].text {
         "from" | "after" => parts.push(:from)
