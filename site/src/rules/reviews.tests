@@ -2,7 +2,7 @@ import ../samples/samples
 import ./dispatch_rows { rows_of }
 import ./explaining { cautions, why_held }
 import ./stops { Field }
-import ./tenders { ready, reviewed, tender, tender_stops, tender_top }
+import ./tenders { feed_run, ready, reviewed, tender, tender_stops, tender_top }
 import ./tracing
 
 test "each thing that holds a load is explained" {
@@ -294,6 +294,19 @@ test "an address keeps the line with its city and its code" {
   found = with_pickup_at("Acme, 15 Mill Rd\n{city}\nCall first")
   expect ready(found, :address) == ["Acme, 15 Mill Rd, {city}", tender_addresses[1]]
   expect cautions(found).is_empty()
+}
+
+fn with_drop_at(address: Str) -> Text { feed_run.replace("Co-op, 710 Rail St, York NE", address) }
+
+test "Ontario's “ON” is part of a sentence's address" {
+  address = "Maple Cold, 44 King St, Toronto, ON{each(" M5V 2T6", "")}"
+  found = reviewed(with_drop_at(address))
+  expect ready(found, :address).last() == address
+  expect ready(found, :window)[1] == "Thu Jan 14, 08:00–11:00"
+}
+
+test "a sentence in capitals is read" {
+  expect ready(reviewed(feed_run.upper_ascii()), :window) == ready(reviewed(feed_run), :window)
 }
 
 test "every line of an address is cited" {
