@@ -305,6 +305,22 @@ test "Ontario's “ON” is part of a sentence's address" {
   expect ready(found, :window)[1] == "Thu Jan 14, 08:00–11:00"
 }
 
+test "a sentence keeps its address in any province or state, in either case" {
+  region = each("ON", "QC", "BC", "AB", "MB", "SK", "NS", "NB", "NL", "PE", "IN", "OR")
+  address =
+    "Maple Cold, 44 King St{each(", ", " ")}{region}{each("", " M5V 2T6", " K1A0B1, Canada")}"
+  is_capitals = each(false, true)
+  text = with_drop_at(address)
+  found = reviewed(if is_capitals { text.upper_ascii() } else { text })
+  expect ready(found, :address).last() == if is_capitals { address.upper_ascii() } else { address }
+  expect ready(found, :window)[1] == "Thu Jan 14, 08:00–11:00" and cautions(found).is_empty()
+}
+
+test "any other “on” in an address is still a label" {
+  address = "Maple Cold, 44 King St, {each("on M5V 2T6", "On", "Stratford ON Avon")}"
+  expect reviewed(with_drop_at(address)).verdict == :incomplete
+}
+
 test "a sentence in capitals is read" {
   expect ready(reviewed(feed_run.upper_ascii()), :window) == ready(reviewed(feed_run), :window)
 }

@@ -87,6 +87,16 @@ test "the samples' layouts can be taught by clicks" {
     == "pickup; Cloud Salt, 45 Mill St, Concordia KS; Wed Jan 13, 13:00–15:00; 6 pallets; 12,000 lb"
 }
 
+test "a click on any word of an Ontario address teaches its sentence" {
+  address = "Acme, 15 Mill Rd, Toronto, ON{each(" M5V 2T6", "")}"
+  text = """
+    Pick up 6 pallets (900 lb) at {address} on 1/12 8-12.
+    Drop 6 pallets (900 lb) at Bolt, 20 Bay St on 1/13 9-11.
+    """
+  expect follow_prompts(text, [each(address.words().list()), "1/12", "6", "900"])
+    == two_stops.map(stop => stop.replace("Acme, 15 Mill Rd", address))
+}
+
 const debris: List<Text> = ["", "\n", "\n> ", ":", "|", "\t", "  ", "é", "–", "(", "#", "7", " at "]
 
 data Damage { at: u16, removed: u8, added: u8 }
