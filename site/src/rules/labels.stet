@@ -73,6 +73,7 @@ fn Sought.find_at(self, line: [Token], start: Int) -> Found? {
   }
 
   end = try match_words(line, start, @words)
+  if postal_codes.is_ontario(line, start) { return none }
   if @label.place != :inline and not starts_phrase(line, start) { return none }
   bare_start =
     past_leader(line, if @label.field == :address { past_stop_number(line, end) } else { end })

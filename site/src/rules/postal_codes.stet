@@ -76,6 +76,13 @@ pub fn is_code_letter(line: [Token], at: Int) -> Bool {
   [at - 2, at - 4].any(start => start >= 0 and is_canadian(line, start))
 }
 
+// Whether this is the province in "ON M5V 2T6" or "Toronto, ON on Jan 14", and not the word "on".
+pub fn is_ontario(line: [Token], at: Int) -> Bool {
+  line[at].text == "on"
+    and not line[at].has_lower_case
+    and (text_at(line, at + 1) == "on" or is_canadian(line, at + 1))
+}
+
 // It's like "M5V 2T6", with or without the space.
 fn is_canadian(line: [Token], at: Int) -> Bool {
   if at + 6 > line.size or names_reference(text_at(line, at - 1)) { return false }

@@ -81,11 +81,11 @@ fn stretch_around(line: [Token], number: Int, at: Int, field: Field) -> Span {
   var start = at, end = at + 1
   while start > (value_start else 0)
       and not is_set_apart(line, start)
-      and not is_edge(line[start - 1], in_sentence) {
+      and not is_edge(line, start - 1, in_sentence) {
     start -= 1
   }
 
-  while end < line.size and not is_set_apart(line, end) and not is_edge(line[end], in_sentence) {
+  while end < line.size and not is_set_apart(line, end) and not is_edge(line, end, in_sentence) {
     end += 1
   }
 
@@ -103,7 +103,9 @@ fn is_set_apart(line: [Token], at: Int) -> Bool {
     or (line[at].gap == 2 and phrases.starts_any_label(line, at))
 }
 
-fn is_edge(token: Token, in_sentence: Field?) -> Bool {
+fn is_edge(line: [Token], at: Int, in_sentence: Field?) -> Bool {
+  if postal_codes.is_ontario(line, at) { return false }
+  token = line[at]
   links_address = phrases.is_preposition(token.text) or (token.is_dash() and token.gap > 0)
   phrases.is_separator(token.text)
     or (in_sentence == :address and links_address)

@@ -2,8 +2,8 @@
 
 pub type Shape = word | number | symbol
 
-// `text` is in lower case, and `gap` counts the spaces before it. A tab is a symbol.
-pub data Token { shape: Shape, text: Text, start: Int, end: Int, gap: Int }
+// `text` is in lower case, however it was written, and `gap` counts the spaces before it. A tab is a symbol.
+pub data Token { shape: Shape, text: Text, start: Int, end: Int, gap: Int, has_lower_case: Bool }
 
 fn shape_of(char: Char) -> Shape {
   match char {
@@ -27,12 +27,14 @@ pub fn tokenize(line: Str) -> List<Token> {
     }
 
     shape = shape_of(char)
+    has_lower_case = char is 'a'..='z'
     if gap == 0 and shape != :symbol and tokens.last()?.shape == shape {
       edit last = tokens[tokens.size - 1]
       last.text += text
       last.end = at
+      if has_lower_case { last.has_lower_case = true }
     } else {
-      tokens.push(Token { shape, text, start, end: at, gap })
+      tokens.push(Token { shape, text, start, end: at, gap, has_lower_case })
     }
 
     gap = 0
