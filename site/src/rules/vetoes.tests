@@ -133,3 +133,16 @@ test "a load that was released before these rules stays as it is, with no new wa
   found = reviews.review(request, samples.first_desk().layouts, [load.trailer])
   expect found.verdict == :released(load) and cautions(found).is_empty()
 }
+
+fn with_pairs(count: Int) -> Review { tender("{tender_stops}\n\n".repeat(count)) }
+
+test "an email may have 200 stops, and no more" {
+  expect with_pairs(100).verdict is :ready(load) and load.route.size == 200
+  expect why_held(with_pairs(101)) == "This email has more than 200 stops."
+}
+
+test "a line may have 100 labels, and no more" {
+  expect tender("{tender_stops}\n\nTotals\n{"Weight: 1 ".repeat(100)}").verdict is :ready(_)
+  expect why_held(tender("{tender_stops}\n\nTotals\n{"Weight: 1 ".repeat(101)}"))
+    == "Line 18 has more than 100 labels."
+}

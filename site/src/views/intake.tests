@@ -99,3 +99,21 @@ test "a canceled stop holds its load until it's corrected, and the subject only 
   expect tab.is_visible("Ready to release")
   expect tab.texts(css(".caution")) == ["Line 3 says “canceled”. Does this load still stand?"]
 }
+
+test "a line of 9,000 labels is held at each visit, and can be corrected or deleted" {
+  set_time_limit(60s)
+  tab = open_tab("/")
+  tab.paste(css("h1"), "{tender_top}\n\nPICKUP 1\n{"Weight: 1 ".repeat(9000)}")
+  expect banner(tab) == "Line 6 has more than 100 labels."
+  tab.reload()
+  expect banner(tab) == "Line 6 has more than 100 labels."
+  if each(false, true) {
+    tab.click(css(".banner button", text: "Correct the text"))
+    tab.type("Email text", "{tender_top}\n\n{tender_stops}")
+    tab.click("Save correction")
+    expect tab.is_visible("Ready to release")
+  } else {
+    for step in ["More", "Delete email"] { tab.click(step) }
+    expect tab.count(css(".mail")) == 7
+  }
+}
