@@ -11,6 +11,10 @@ pub spec fn headings(lines: [Line]) -> [(Kind, Span)] {
   blocks.openings(lines).map(opening => (opening.heading.kind, opening.at))
 }
 
+pub spec fn is_within_limits(lines: [Line]) -> Bool {
+  headings(lines).size <= 200 and every line in lines { line.hits.size <= 100 }
+}
+
 // None of a stop's heading, labels and values is quoted, or is in the email's header.
 pub spec fn is_unquoted(email: Email, heading: Span, sources: [Source]) -> Bool {
   opaque

@@ -113,7 +113,10 @@ fn starts_hours(rest: [Token]) -> Bool {
   if rest.get(link)?.makes_range() != true { return false }
   end = link + 1 + (end_size(rest[link + 1..]) else return false)
   next = rest.get(end) else return true
-  if next.shape == :word { return windows.is_filler(next) or windows.by_appointment_size(rest[end..]) is not none }
+  if next.shape == :word {
+    return windows.is_filler(next) or windows.by_appointment_size(rest[end..]) is not none
+  }
+
   next.gap > 0 or not is_figure_mark(rest, end, end + 1)
 }
 

@@ -122,6 +122,12 @@ pub fn review(request: Request, saved: [Layout], trailers: [Trailer]) -> Review 
     every stop in load.route { fidelity.is_current(stop, result.email, request.received) }
   }
 
+  // No ready load has more than 200 stops, or comes from an email with over 100 labels on a line.
+  claim if result.verdict is :ready(_) {
+    result.layout is some(layout)
+      and fidelity.is_within_limits(reading.scanned(result.email, layout))
+  }
+
   // Not even a held load shows anything from a quoted line.
   claim if request.released is none {
     every draft in result.reading.drafts {

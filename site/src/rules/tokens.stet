@@ -2,7 +2,8 @@
 
 pub type Shape = word | number | symbol
 
-// `text` is in lower case, however it was written, and `gap` counts the spaces before it. A tab is a symbol.
+// `text` is in lower case, however it was written, and `gap` counts the spaces before it. A tab is
+// a symbol.
 pub data Token { shape: Shape, text: Text, start: Int, end: Int, gap: Int, has_lower_case: Bool }
 
 fn shape_of(char: Char) -> Shape {

@@ -1,0 +1,35 @@
+[
+  {"name": "one line of labels", "sender": "valleycrest.example", "parts": [["PICKUP 1\n", 1], ["Weight: 1 ", 9989]]},
+  {"name": "labels with no figures", "sender": "valleycrest.example", "parts": [["PICKUP\n", 1], ["Weight: a, ", 9081]]},
+  {"name": "labels after their numbers", "sender": "prairiefeed.example", "parts": [["Drop ", 1], ["1 lbs ", 16649]]},
+  {"name": "small words as labels", "sender": "prairiefeed.example", "parts": [["Drop ", 1], ["on ", 33298]]},
+  {"name": "lines of 100 labels", "sender": "valleycrest.example", "parts": [["PICKUP\n", 1], ["Due:Due:Due:Due:Due:Due:Due:Due:Due:Due:Due:Due:Due:Due:Due:Due:Due:Due:Due:Due:Due:Due:Due:Due:Due:Due:Due:Due:Due:Due:Due:Due:Due:Due:Due:Due:Due:Due:Due:Due:Due:Due:Due:Due:Due:Due:Due:Due:Due:Due:Due:Due:Due:Due:Due:Due:Due:Due:Due:Due:Due:Due:Due:Due:Due:Due:Due:Due:Due:Due:Due:Due:Due:Due:Due:Due:Due:Due:Due:Due:Due:Due:Due:Due:Due:Due:Due:Due:Due:Due:Due:Due:Due:Due:Due:Due:Due:Due:Due:Due:\n", 249]]},
+  {"name": "a label on each line", "sender": "valleycrest.example", "parts": [["PICKUP\n", 1], ["Due:\n", 19978]]},
+  {"name": "labels set apart", "sender": "valleycrest.example", "parts": [["PICKUP\n", 1], ["Due:1\n\n", 14270]]},
+  {"name": "200 stops", "sender": "valleycrest.example", "parts": [["PICKUP\nAddress: A, 1 Mill Rd\nReady: 1/12\nPallets: 1\nWeight: 9 lbs\nDELIVERY\nAddress: B, 2 Bay St\nDue: 1/14\nPallets: 1\nWeight: 9 lbs\n\n", 100]]},
+  {"name": "whole stops", "sender": "valleycrest.example", "parts": [["PICKUP\nAddress: A, 1 Mill Rd\nReady: 1/12\nPallets: 1\nWeight: 9 lbs\nDELIVERY\nAddress: B, 2 Bay St\nDue: 1/14\nPallets: 1\nWeight: 9 lbs\n\n", 756]]},
+  {"name": "whole stops with no sender", "sender": "", "parts": [["PICKUP\nAddress: A, 1 Mill Rd\nReady: 1/12\nPallets: 1\nWeight: 9 lbs\nDELIVERY\nAddress: B, 2 Bay St\nDue: 1/14\nPallets: 1\nWeight: 9 lbs\n\n", 756]]},
+  {"name": "whole stops to teach", "sender": "unknown.example", "parts": [["PICKUP\nAddress: A, 1 Mill Rd\nReady: 1/12\nPallets: 1\nWeight: 9 lbs\nDELIVERY\nAddress: B, 2 Bay St\nDue: 1/14\nPallets: 1\nWeight: 9 lbs\n\n", 756]]},
+  {"name": "bare headings", "sender": "nordlac.example", "parts": [["PU\n", 33300]]},
+  {"name": "bare headings with no sender", "sender": "", "parts": [["PU\n", 33300]]},
+  {"name": "headings to guess", "sender": "unknown.example", "parts": [["PU %:a\n", 11100]]},
+  {"name": "a few hundred headings to guess", "sender": "unknown.example", "parts": [["PU %:a\n", 500]]},
+  {"name": "blank lines", "sender": "valleycrest.example", "parts": [["PICKUP\nAddress: A, 1 Mill Rd\nReady: 1/12\nPallets: 1\nWeight: 9 lbs\nDELIVERY\nAddress: B, 2 Bay St\nDue: 1/14\nPallets: 1\nWeight: 9 lbs\n\n", 1], ["\n", 99767], ["a", 1]]},
+  {"name": "short lines", "sender": "valleycrest.example", "parts": [["PICKUP\nAddress: A, 1 Mill Rd\nReady: 1/12\nPallets: 1\nWeight: 9 lbs\nDELIVERY\nAddress: B, 2 Bay St\nDue: 1/14\nPallets: 1\nWeight: 9 lbs\n\n", 1], ["a\n", 49884]]},
+  {"name": "short lines with no sender", "sender": "", "parts": [["PICKUP\nAddress: A, 1 Mill Rd\nReady: 1/12\nPallets: 1\nWeight: 9 lbs\nDELIVERY\nAddress: B, 2 Bay St\nDue: 1/14\nPallets: 1\nWeight: 9 lbs\n\n", 1], ["a\n", 49884]]},
+  {"name": "quoted lines", "sender": "valleycrest.example", "parts": [["PICKUP\nAddress: A, 1 Mill Rd\nReady: 1/12\nPallets: 1\nWeight: 9 lbs\nDELIVERY\nAddress: B, 2 Bay St\nDue: 1/14\nPallets: 1\nWeight: 9 lbs\n\n", 1], [">\n", 49884]]},
+  {"name": "lines like a header", "sender": "valleycrest.example", "parts": [["PICKUP\nAddress: A, 1 Mill Rd\nReady: 1/12\nPallets: 1\nWeight: 9 lbs\nDELIVERY\nAddress: B, 2 Bay St\nDue: 1/14\nPallets: 1\nWeight: 9 lbs\n\n", 1], ["De:\n", 24942]]},
+  {"name": "warnings of canceling", "sender": "valleycrest.example", "parts": [["PICKUP\nAddress: A, 1 Mill Rd\nReady: 1/12\nPallets: 1\nWeight: 9 lbs\nDELIVERY\nAddress: B, 2 Bay St\nDue: 1/14\nPallets: 1\nWeight: 9 lbs\n\n", 1], ["canceled\n", 11085]]},
+  {"name": "warnings of addresses", "sender": "valleycrest.example", "parts": [["PICKUP\n", 1], ["Address:a\nb\n", 8324]]},
+  {"name": "an address of many lines", "sender": "valleycrest.example", "parts": [["PICKUP\nAddress: a\n", 1], [" a\n", 33294]]},
+  {"name": "one line of words", "sender": "valleycrest.example", "parts": [["PICKUP\nAddress: ", 1], ["é ", 33294]]},
+  {"name": "one long label", "sender": "unknown.example", "parts": [["a ", 49948], [": 1", 1]]},
+  {"name": "one line of symbols", "sender": "valleycrest.example", "parts": [["PICKUP\nAddress: a", 1], [".", 99883]]},
+  {"name": "one long number", "sender": "prairiefeed.example", "parts": [["Drop ", 1], ["1,", 49945], ["1 lbs", 1]]},
+  {"name": "one long window", "sender": "valleycrest.example", "parts": [["PICKUP\nDue: ", 1], ["mon ", 24972]]},
+  {"name": "rows", "sender": "nordlac.example", "parts": [["Type|Site|Slot|Skids|Gross (kg)\n", 1], ["PU|a,b|12/1|1|1\n", 6241]]},
+  {"name": "rows with no heading", "sender": "nordlac.example", "parts": [["Type|Site|Slot|Skids|Gross (kg)\nPU|a,b|12/1|1|1\n", 1], ["a|1|||\n", 14264]]},
+  {"name": "one row of cells", "sender": "nordlac.example", "parts": [["PU", 1], ["|a", 49949]]},
+  {"name": "rows of 100 cells", "sender": "nordlac.example", "parts": [["Site|", 99], ["Site\nPU", 1], ["|1", 99], ["\na|||||||||||||||||||||||||||||||||||||||||||||||||||||||||||||||||||||||||||||||||||||||||||||||||||", 980]]},
+  {"name": "a column's long name", "sender": "nordlac.example", "parts": [["Type|Site", 1], [".", 50000], ["|Slot\nPU|1|1\n", 1], ["a|1|\n", 9950]]}
+]
