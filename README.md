@@ -26,7 +26,6 @@ These can let a wrong load be ready, so settle them first:
 
 These cost less:
 
-- **How many stops and labels may an email have?** There's no limit but its size. 600 stops take a few seconds, but 100 KB of nothing but labels freezes the page for minutes, and again at each visit until it's deleted. A limit would hold such an email.
 - **Is the CSV for a program or for Excel?** It's UTF-8 with no byte-order mark, so Excel garbles its accents and quotation marks. A mark could confuse a dispatch system.
 - **Should more be kept, or asked about?** A reload loses a lesson that isn't saved, Escape drops a correction that isn't saved, and deleting a trailer has no Undo.
 - **Is "18-18" a whole day or an appointment?** It's read as a whole day, and "18:00-18:00" as an appointment.
@@ -38,6 +37,7 @@ These cost less:
 - A forwarded email is an older message. To read it, paste it by itself.
 - "Canceled" or "cancelled" on any line of a stop, from its heading to its end, holds the email. In the subject or the rest of the email's own text it gets a warning, and in an older message it does nothing. No other word counts, such as "cancel" or "void", and "not canceled" holds it too.
 - A window that closed more than 30 days before the email's date holds the load, and from 1 to 30 days it gets a warning. If there's no Date line, or it's like "1/8/2027", whose order isn't known, it goes by the day that the email was pasted.
+- An email with more than 200 stops, or more than 100 of its layout's labels on a line, is held and says which. Its stops aren't shown, but it can be corrected or deleted.
 - Weight that's left at the end only gets a warning. Delivering over 50 lb more than is aboard holds a load.
 - Stops keep the email's order until someone moves them. Windows that can't be met in that order get a warning, but don't hold the load.
 - The dispatch rows have a row for each stop, with weights in pounds and a column that quotes each value's source.

@@ -71,7 +71,12 @@ pub spec fn headings(drafts: [Draft]) -> [(Kind, Span)] {
   drafts.map(draft => (draft.kind, draft.heading))
 }
 
-pub data Reading { drafts: List<Draft> = [], strays: List<List<Hit>> = [] }
+pub data Reading {
+  drafts: List<Draft> = [],
+  strays: List<List<Hit>> = [],
+  // How many labels each line has.
+  label_counts: List<Int> = [],
+}
 
 // The first label of something that looks like a stop, but has no heading.
 pub fn Reading.headless(self) -> Span? {
@@ -106,6 +111,8 @@ pub fn calendar_for(email: Email, layout: Layout, today: Date) -> Calendar {
 pub fn read_email(email: Email, layout: Layout, today: Date) -> Reading {
   // Each heading that's found gives one draft of its own kind, in the email's order.
   claim headings(result.drafts) == fidelity.headings(scanned(email, layout))
+
+  claim result.label_counts == scanned(email, layout).map(line => line.hits.size)
 
   // Quoted older messages never add stops, or add to them.
   claim every draft in result.drafts { fidelity.is_unquoted(email, draft.heading, draft.sources) }
@@ -144,7 +151,7 @@ pub fn read_email(email: Email, layout: Layout, today: Date) -> Reading {
     }
   }
 
-  Reading { drafts, strays: grouping.strays }
+  Reading { drafts, strays: grouping.strays, label_counts: lines.map(line => line.hits.size) }
 }
 
 // Each value was read from the text that's cited for it, by the layout's habits.

@@ -31,6 +31,9 @@ pub data Review {
   verdict: Verdict,
 }
 
+// Its reading is then empty, since there would be too much to draw.
+pub fn Review.is_oversized(self) -> Bool { @verdict is :vetoed(:oversized(_)) }
+
 pub fn review(request: Request, saved: [Layout], trailers: [Trailer]) -> Review {
   // What can be released is just what was read, with no stop left out.
   claim if result.verdict is :ready(load) {
@@ -75,7 +78,7 @@ pub fn review(request: Request, saved: [Layout], trailers: [Trailer]) -> Review 
   }
 
   // Stops keep the email's order until someone moves them.
-  claim if request.order.is_empty() and result.layout is some(layout) {
+  claim if request.order.is_empty() and not result.is_oversized() and result.layout is some(layout) {
     reading.headings(result.reading.drafts)
       == fidelity.headings(reading.scanned(result.email, layout))
   }
@@ -122,10 +125,9 @@ pub fn review(request: Request, saved: [Layout], trailers: [Trailer]) -> Review 
     every stop in load.route { fidelity.is_current(stop, result.email, request.received) }
   }
 
-  // No ready load has more than 200 stops, or comes from an email with over 100 labels on a line.
-  claim if result.verdict is :ready(_) {
-    result.layout is some(layout)
-      and fidelity.is_within_limits(reading.scanned(result.email, layout))
+  // An email is held for its size just when it has over 200 stops, or over 100 labels on a line.
+  claim if result.layout is some(layout) {
+    result.is_oversized() == not fidelity.is_within_limits(reading.scanned(result.email, layout))
   }
 
   // Not even a held load shows anything from a quoted line.
@@ -159,6 +161,10 @@ pub fn review(request: Request, saved: [Layout], trailers: [Trailer]) -> Review 
     else return unread
 
   var found = reading.read_email(unread.email, layout, request.received)
+  if vetoes.excess_in(found) is some(excess) {
+    return Review { ..unread, layout, verdict: :vetoed(:oversized(excess)) }
+  }
+
   found.drafts = in_order(found.drafts, request.order)
   verdict = judge(found, unread.sent, unread.trailer)
   Review { ..unread, layout, reading: found, verdict }

@@ -2,7 +2,7 @@
 import time { Date }
 import ./emails { Email }
 import ./leftovers { says_canceled }
-import ./reading { Draft }
+import ./reading { Draft, Reading }
 import ./stops { Stop }
 import ./tokens
 import ./windows { TimeWindow }
@@ -10,8 +10,18 @@ import ./windows { TimeWindow }
 // Tenders get resent after their pickups, so a window may be this far in the past.
 const most_days_past = 30
 
+pub const most_stops = 200
+pub const most_labels_on_line = 100
+
+pub type Excess = stops | labels(line: Int)
+
 // `stop` is a position on the route.
-pub type Veto = canceled(stop: Int, line: Int) | long_past(stop: Int)
+pub type Veto = oversized(Excess) | canceled(stop: Int, line: Int) | long_past(stop: Int)
+
+pub fn excess_in(found: Reading) -> Excess? {
+  if found.drafts.size > most_stops { return :stops }
+  :labels(try found.label_counts.find_where(count => count > most_labels_on_line))
+}
 
 // It's negative for a window that closes after that day.
 pub fn days_past(window: TimeWindow, sent: Date) -> Int {
