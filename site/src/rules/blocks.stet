@@ -1,5 +1,5 @@
 // Groups the labels that were found under the headings that they follow.
-import ./layouts { Hit, Opening }
+import ./layouts { Hit, Label, Opening }
 import ./phrases
 import ./scanning { Line }
 import ./stops { Field, Source }
@@ -51,7 +51,7 @@ pub fn group(lines: [Line]) -> Grouping {
   }
 
   var blocks = List<Block>(), strays = List<List<Hit>>(), run = List<Hit>(), is_apart = false
-  var is_open = false
+  var is_open = false, labels = List<Label>()
   spec var first = 0
   for at, line in lines {
     invariant every done in lines[..at] {
@@ -72,6 +72,7 @@ pub fn group(lines: [Line]) -> Grouping {
     if line.opening is some(opening) {
       blocks.push(Block { opening, hits: [] })
       strays.push(replace(edit run, []))
+      labels.clear()
       is_open = true
       spec first = at
     } else if ends_stop(lines, at) {
@@ -84,8 +85,9 @@ pub fn group(lines: [Line]) -> Grouping {
         every own in done.hits { run.has(own) or is_placed(own, blocks, strays) }
       }
 
-      if is_open and run.is_empty() and blocks[blocks.size - 1].takes(hit, is_apart) {
+      if is_open and run.is_empty() and takes(labels, hit.label, is_apart) {
         blocks[blocks.size - 1].hits.push(hit)
+        if not labels.has(hit.label) { labels.push(hit.label) }
       } else {
         run.push(hit)
       }
@@ -136,10 +138,10 @@ fn is_labelled(line: Line) -> Bool {
 }
 
 // Once a stop has all that it needs, a label that comes again after a blank line is something else,
-// such as a total or the address in a signature.
-fn Block.takes(self, hit: Hit, is_apart: Bool) -> Bool {
-  is_complete = Field.all.all(field => @hits.any(own => own.label.field == field))
-  not (is_apart and is_complete and @hits.any(own => own.label == hit.label))
+// such as a total or the address in a signature. `own` has each of the stop's labels once.
+fn takes(own: [Label], label: Label, is_apart: Bool) -> Bool {
+  is_complete = Field.all.all(field => own.any(one => one.field == field))
+  not (is_apart and is_complete and own.has(label))
 }
 
 spec fn gives(run: [Hit], field: Field) -> Bool {

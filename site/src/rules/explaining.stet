@@ -33,7 +33,8 @@ pub fn why_held(review: Review) -> Text? {
 fn why_vetoed(review: Review, veto: Veto) -> Text {
   match veto {
     :oversized(:stops) => "This email has more than {vetoes.most_stops} stops."
-    :oversized(:labels(line)) => "Line {line + 1} has more than {vetoes.most_labels_on_line} labels."
+    :oversized(:labels(line)) =>
+      "Line {line + 1} has more than {vetoes.most_labels_on_line} labels."
     :canceled(at, line) => "Stop {at + 1} is marked canceled on line {line + 1}."
     :long_past(at) => describe_past(review, at) else panic("its window is in the past")
   }

@@ -33,9 +33,9 @@ pub fn find_hits(line: [Token], number: Int, sought: [Sought], has_heading: Bool
     }
 
     // "Pallets: 12 pallets" is one count, even if a layout knows both of those labels.
-    is_repeat = hits.any(
-      hit => hit.label.field == found.label.field and hit.value.any(span => span.overlaps(at))
-    )
+    is_repeat = hits.last() is some(hit)
+      and hit.label.field == found.label.field
+      and hit.value.any(span => span.overlaps(at))
     if not is_repeat { hits.push(Hit { label: found.label, at, value }) }
   }
 
@@ -72,20 +72,26 @@ fn Sought.find_at(self, line: [Token], start: Int) -> Found? {
     }
   }
 
+  if @label.place != :inline and not starts_phrase(line, start) { return none }
   end = try match_words(line, start, @words)
   if postal_codes.is_ontario(line, start) { return none }
-  if @label.place != :inline and not starts_phrase(line, start) { return none }
   bare_start =
     past_leader(line, if @label.field == :address { past_stop_number(line, end) } else { end })
   value_start = try match @label.place {
     :colon => past_colon(line, end)
     :inline => some(past_colon(line, end) else bare_start)
     :leading if not starts_any_label(line, start) => some(bare_start)
-    :above if line.count(token => token.shape == :word) == @words.size => some(line.size)
+    :above if has_no_other_word(line, start, end) => some(line.size)
     else => none
   }
 
   Found { label: @label, start, end, value_start }
+}
+
+// It looks outward, so that a line of many labels isn't searched in full for each.
+fn has_no_other_word(line: [Token], start: Int, end: Int) -> Bool {
+  line[..start].find_last_where(token => token.shape == :word) is none
+    and line[end..].all(token => token.shape != :word)
 }
 
 // The 2 in "Pickup 2 - Acme" isn't part of the address.

@@ -33,12 +33,7 @@ pub fn find(lines: [Line], block: Block) -> Leftovers {
   Leftovers {
     time: stretches.first_where(stretch => has_time(stretch.tokens))?.line,
     code: stretches.first_where(stretch => postal_codes.has_code(stretch.tokens, []))?.line,
-    is_weight_per_pallet: block.hits.any(hit => {
-      // The cell beside a weight's has a meaning of its own, such as "EA" for the unit of sale.
-      hit.label.field == :weight
-        and hit.label.place != :column
-        and hit.value.any(span => is_rate(lines, span))
-    }),
+    is_weight_per_pallet: has_rate(lines, block),
     is_weight_joined_to_count: neighbors.joins_weight_to_count(words),
     has_partial_weight: neighbors.has_partial_weight(words),
     has_second_count: neighbors.has_second_count(words),
@@ -136,6 +131,14 @@ fn clock_size(rest: [Token]) -> Int? {
   has_minutes =
     joined_at(rest, 1) is ":" | "h" | "." and minutes.size == 2 and minutes.to_int() is not none
   if has_minutes { 3 } else { 1 }
+}
+
+fn has_rate(lines: [Line], block: Block) -> Bool {
+  // The cell beside a weight's has a meaning of its own, such as "EA" for the unit of sale.
+  hits = block.hits.filter(hit => hit.label.field == :weight and hit.label.place != :column)
+  spans = hits.flat_map(hit => hit.value)
+  first = spans.first() else return false
+  is_rate(lines, first) or is_rate(lines, spans[spans.size - 1])
 }
 
 // Whether the words round a weight make it like "500 lbs. each" or "each weighing 500 lbs".

@@ -22,10 +22,13 @@ pub fn choose_layout(email: Email, saved: [Layout], today: Date) -> Layout? {
   best(email, saved.filter(layout => layout.company == sender.company()), today)
 }
 
-// Of two that do equally well, it's the newer.
 fn best(email: Email, choices: [Layout], today: Date) -> Layout? {
-  choices.max_by(layout => (values_read(reading.read_email(email, layout, today)), layout.id))
+  if choices is [only] { return only }
+  choices.max_by(layout => merit(layout, reading.read_email(email, layout, today)))
 }
+
+// Of two that do equally well, the newer is better.
+fn merit(layout: Layout, found: Reading) -> (Int, Int) { (values_read(found), layout.id) }
 
 fn values_read(found: Reading) -> Int {
   found.drafts.sum(draft => Field.all.count(field => draft.gap(field) is none))
@@ -34,14 +37,13 @@ fn values_read(found: Reading) -> Int {
 // People often copy just the body. A layout then has to read most of it, and no other layout may
 // make different stops of it.
 fn by_labels_alone(email: Email, saved: [Layout], today: Date) -> Layout? {
-  layout = try best(email, saved, today)
-  found = reading.read_email(email, layout, today)
+  readings = saved.map(layout => reading.read_email(email, layout, today))
+  at = try List.filled_by(saved.size, at => at).max_by(at => merit(saved[at], readings[at]))
+  found = readings[at]
   reads_most = values_read(found) * 2 > found.drafts.size * Field.all.size
-  has_rival = saved.any(other => {
-    reading.read_email(email, other, today).route() is some(route)
-      and not route.is_empty()
-      and found.route() != route
-  })
+  has_rival = readings.any(
+    other => other.route() is some(route) and not route.is_empty() and found.route() != route
+  )
 
-  if reads_most and not has_rival { layout } else { none }
+  if reads_most and not has_rival { saved[at] } else { none }
 }

@@ -78,7 +78,9 @@ pub fn review(request: Request, saved: [Layout], trailers: [Trailer]) -> Review 
   }
 
   // Stops keep the email's order until someone moves them.
-  claim if request.order.is_empty() and not result.is_oversized() and result.layout is some(layout) {
+  claim if request.order.is_empty()
+      and not result.is_oversized()
+      and result.layout is some(layout) {
     reading.headings(result.reading.drafts)
       == fidelity.headings(reading.scanned(result.email, layout))
   }

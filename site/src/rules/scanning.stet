@@ -68,6 +68,12 @@ pub fn scan(email: Email, known: [Heading], wanted: [Label], wrapping: [Field]) 
   above_rows = Set.of(headers.filter_map(header => header))
   reads_columns = wanted.any(label => label.place == :column)
   sought = wanted.map(label => Sought(label))
+  columns = List.filled_by(all.size, at => if above_rows.has(at) {
+    known_columns(all[at], sought)
+  } else {
+    List<Column>()
+  })
+
   var lines = List<Line>()
   for number, line in all {
     invariant lines.size == number and every at, done in lines { done.tokens == all[at] }
@@ -81,8 +87,8 @@ pub fn scan(email: Email, known: [Heading], wanted: [Label], wrapping: [Field]) 
     is_row = headers[number] is not none or (reads_columns and tables.cells_of(line).size >= 3)
     opening =
       headings.find_opening(line, number, known, is_row, may_name_columns: above_rows.has(number))
-    var hits =
-      headers[number].map(header => column_hits(all, header, number, sought)) else List<Hit>()
+    var hits = headers[number].map(header => column_hits(all, header, number, columns[header]))
+      else List<Hit>()
     if hits.is_empty() and not tables.is_header(line) {
       hits = labels.find_hits(line, number, sought, opening is not none)
     }
@@ -109,23 +115,36 @@ spec fn is_on_line(all: [List<Token>], number: Int, hit: Hit) -> Bool {
     and hit.has_value_on(number)
 }
 
-fn column_hits(all: [List<Token>], header: Int, row: Int, sought: [Sought]) -> List<Hit> {
+// A column whose name is one of the layout's labels.
+data Column { index: Int, name: tables.Cell, label: Label }
+
+fn known_columns(header: [Token], sought: [Sought]) -> List<Column> {
+  var columns = List<Column>()
+  for index, name in tables.cells_of(header) {
+    words = phrases.name_key(header[name.start..name.end])
+    label = sought.first_where(one => one.label.place == :column and one.words == words)?.label
+      else continue
+    columns.push(Column { index, name, label })
+  }
+
+  columns
+}
+
+fn column_hits(all: [List<Token>], header: Int, row: Int, columns: [Column]) -> List<Hit> {
   claim every hit in result { hit.at.line == header and hit.has_value_on(row) }
 
   cells = tables.cells_of(all[row])
   var hits = List<Hit>()
-  for index, column in tables.cells_of(all[header]) {
-    words = phrases.name_key(all[header][column.start..column.end])
-    label = sought.first_where(one => one.label.place == :column and one.words == words)?.label
-      else continue
-    cell = cells[index]
+  for column in columns {
+    cell = cells[column.index]
     value: List<Span> = if cell.start < cell.end {
       [span_of(all[row], row, cell.start, cell.end)]
     } else {
       []
     }
 
-    hits.push(Hit { label, at: span_of(all[header], header, column.start, column.end), value })
+    at = span_of(all[header], header, column.name.start, column.name.end)
+    hits.push(Hit { label: column.label, at, value })
   }
 
   hits

@@ -44,13 +44,17 @@ pub fn pieces(text: Str, line: Int, all: [Stroke]) -> List<Piece> {
   })
 }
 
-// Quotes a field as the shipper wrote it, with its line and its label.
+// Quotes a field as the shipper wrote it, with its line and its label. A column's name is only
+// given once, since it may be long, and be the label of thousands of rows.
 pub fn cite(email: Email, sources: [Source], field: Field) -> Text {
-  quotes = sources.filter(source => source.field == field).map(source => {
+  var quotes = List<Text>(), named = Set<Span>()
+  for source in sources.filter(one => one.field == field) {
     written = source.value.map(span => email.written_at(span)).join(" ")
     line = (source.value.first() else source.label).line
-    "Line {line + 1}, {email.written_at(source.label)}: “{written}”"
-  })
+    label = if named.has(source.label) { "" } else { ", {email.written_at(source.label)}" }
+    named.add(source.label)
+    quotes.push("Line {line + 1}{label}: “{written}”")
+  }
 
   quotes.join("; ")
 }

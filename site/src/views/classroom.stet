@@ -27,7 +27,11 @@ pub view Classroom(request: Request, edit lesson: Lesson, on.save: Layout, on.ca
     [@layout],
     state.trailers,
   )
-  live prompt = if @preview.is_oversized() { none } else { teaching.next_prompt(@layout, @preview.reading) }
+  live prompt = if @preview.is_oversized() {
+    none
+  } else {
+    teaching.next_prompt(@layout, @preview.reading)
+  }
 
   // A pen that's picked by hand lasts for one highlight, and then the prompts take over again.
   var picked_pen: Pen? = none
