@@ -11,27 +11,33 @@ pub data Trace { stop_line: Int, pen: Pen }
 pub data Stroke { span: Span, trace: Trace, is_label: Bool }
 
 pub fn strokes(drafts: [Draft]) -> List<Stroke> {
-  var all = List<Stroke>()
+  // A column's name is the label of every row under it.
+  var all = Set<Stroke>()
   for draft in drafts {
     stop_line = draft.heading.line
     pen: Pen = if draft.kind == :pickup { :pickup } else { :delivery }
-    all.push(Stroke { span: draft.heading, trace: Trace { stop_line, pen }, is_label: true })
+    all.add(Stroke { span: draft.heading, trace: Trace { stop_line, pen }, is_label: true })
     for source in draft.sources {
       of_field = Trace { stop_line, pen: pen_for(source.field) }
-      for span in source.value { all.push(Stroke { span, trace: of_field, is_label: false }) }
-      all.push(Stroke { span: source.label, trace: of_field, is_label: true })
+      for span in source.value { all.add(Stroke { span, trace: of_field, is_label: false }) }
+      all.add(Stroke { span: source.label, trace: of_field, is_label: true })
     }
   }
 
-  all
+  all.keys()
+}
+
+pub fn by_line(all: [Stroke], email: Email) -> List<List<Stroke>> {
+  var lines = List.filled(email.lines.size, List<Stroke>())
+  for stroke in all { lines[stroke.span.line].push(stroke) }
+  lines
 }
 
 // A piece may have several strokes, as a column's name has one for each row. The first is drawn.
 pub data Piece { text: Text, strokes: List<Stroke> }
 
-// Cuts a line wherever a stroke starts or ends.
-pub fn pieces(text: Str, line: Int, all: [Stroke]) -> List<Piece> {
-  here = all.filter(stroke => stroke.span.line == line)
+// Cuts a line wherever one of its strokes starts or ends.
+pub fn pieces(text: Str, line: Int, here: [Stroke]) -> List<Piece> {
   edges =
     here.map(stroke => stroke.span.start) + here.map(stroke => stroke.span.end) + [0, text.size]
   cuts = layouts.distinct(edges).sorted()

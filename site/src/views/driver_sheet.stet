@@ -4,10 +4,14 @@ import widgets/dialog
 import ../rules/emails { Email }
 import ../rules/loads { Load }
 import ../rules/paperwork
+import ../rules/vetoes
 import ./copying
+import ./rows { Rows }
 import ./truck { Truck }
 
 pub view DriverSheet(number: Str, email: Email, load: Load, on.close) {
+  live steps = paperwork.instructions(load)
+
   <dialog.AlertDialog class="roomy" aria-label="Sheet for {number}" on.close={on.close()}>
     <header>
       <hgroup>
@@ -27,21 +31,24 @@ pub view DriverSheet(number: Str, email: Email, load: Load, on.close) {
       </div>
     </header>
     <ol class="steps">
-      for at, step in paperwork.instructions(load) key at {
-        <li>
-          <div class="orders">
-            <h3>"{step.title} · {step.window}"</h3>
-            <p>{step.address}</p>
-            <p><strong>"{step.work}."</strong>" {step.leave_with}."</p>
-          </div>
-          <Truck
-            before={loads.aboard_after(load.route[..at])}
-            after={loads.aboard_after(load.route[..=at])}
-            trailer={load.trailer}
-          />
-          <div class="blanks"><span>"In"</span><span>"Out"</span><span>"Signed by"</span></div>
-        </li>
-      }
+      <Rows count={@steps.size} is_lazy={@steps.size > vetoes.most_stops}>
+        view row(at) {
+          step = @steps[at]
+          <li>
+            <div class="orders">
+              <h3>"{step.title} · {step.window}"</h3>
+              <p>{step.address}</p>
+              <p><strong>"{step.work}."</strong>" {step.leave_with}."</p>
+            </div>
+            <Truck
+              before={loads.aboard_after(load.route[..at])}
+              after={loads.aboard_after(load.route[..=at])}
+              trailer={load.trailer}
+            />
+            <div class="blanks"><span>"In"</span><span>"Out"</span><span>"Signed by"</span></div>
+          </li>
+        }
+      </Rows>
     </ol>
   </dialog.AlertDialog>
 }

@@ -5,6 +5,7 @@ import ../rules/selecting
 import ../rules/stops { Span }
 import ../rules/tracing { Stroke }
 import ./letter { Letter }
+import ./rows { InParts }
 
 // Each word is an element, and pages of terms and conditions would make a drag lag.
 const most_words_drawn = 800
@@ -19,6 +20,7 @@ pub view Highlighter(
 ) {
   live lines = List.filled_by(email.own.size, line => selecting.words_on(email.own[line], line))
   live words = @lines.flat_map(line => line)
+  live by_line = tracing.by_line(strokes, email)
 
   var cursor: Span? = none
   var anchor: Span? = none
@@ -54,7 +56,7 @@ pub view Highlighter(
         next = step(@words, @cursor, key) else return false
         @anchor = if extends { @anchor else @cursor } else { none }
         @cursor = next
-        Window.scroll_into_view("line-{next.line}")
+        letter.show_line(next.line)
       }
     }
 
@@ -75,31 +77,35 @@ pub view Highlighter(
   >
     <Letter email={email} is_lazy={@words.size > most_words_drawn}>
       view own_line(number) {
-        for at, word in @lines[number] key at {
-          // The space before a word is painted only if it's inside a highlight.
-          space = Span { ..word, start: @lines[number].get(at - 1)?.end else 0, end: word.start }
-          if space.start < space.end {
+        <InParts count={@lines[number].size}>
+          view item(at) {
+            word = @lines[number][at]
+
+            // The space before a word is painted only if it's inside a highlight.
+            space = Span { ..word, start: @lines[number].get(at - 1)?.end else 0, end: word.start }
+            if space.start < space.end {
+              <Painted
+                span={space}
+                email={email}
+                selected={@selected}
+                marks={marks}
+                strokes={@by_line[number]}
+              />
+            }
             <Painted
-              span={space}
+              class="word"
+              span={word}
               email={email}
               selected={@selected}
               marks={marks}
-              strokes={strokes}
+              strokes={@by_line[number]}
+              on.pointerdown={
+                if event.button == 0 { (@cursor, @anchor, @is_dragging) = (word, word, true) }
+              }
+              on.pointerenter={if @is_dragging { @cursor = word }}
             />
           }
-          <Painted
-            class="word"
-            span={word}
-            email={email}
-            selected={@selected}
-            marks={marks}
-            strokes={strokes}
-            on.pointerdown={
-              if event.button == 0 { (@cursor, @anchor, @is_dragging) = (word, word, true) }
-            }
-            on.pointerenter={if @is_dragging { @cursor = word }}
-          />
-        }
+        </InParts>
       }
     </Letter>
     <p class="sr-only" aria-live="polite">{@selected.map(span => email.text_at(span)).join(" ")}</p>

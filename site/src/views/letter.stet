@@ -1,23 +1,30 @@
 // An email's text.
+import page
 import ../rules/emails { Email }
 import ../rules/tracing { Piece, Stroke, Trace }
+import ./rows { Rows }
 
 // `own_line` draws a line of the email's own words, given its number. If it `is_lazy`, only the
 // lines near the screen are drawn.
 pub view Letter(email: Email, own_line: view(Int), is_lazy: Bool = false) {
   live fold = email.first_quoted()
 
-  <div class="letter">
-    if is_lazy {
-      for number in 0..email.lines.size row_height 23 {
+  <div class="letter" id="letter">
+    <Rows count={email.lines.size} is_lazy={is_lazy}>
+      view row(number) {
         <Line email={email} number={number} is_fold={@fold == number}>own_line(number)</Line>
       }
-    } else {
-      for number in 0..email.lines.size {
-        <Line email={email} number={number} is_fold={@fold == number}>own_line(number)</Line>
-      }
-    }
+    </Rows>
   </div>
+}
+
+// In a long email, the line may not be drawn yet.
+pub fn show_line(number: Int) {
+  if page.exists("#line-{number}") {
+    Window.scroll_into_view("line-{number}")
+  } else {
+    Window.scroll_to_row("letter", "{number}", -150.0)
+  }
 }
 
 view Line(email: Email, number: Int, is_fold: Bool, children: view()) {
@@ -33,9 +40,11 @@ view Line(email: Email, number: Int, is_fold: Bool, children: view()) {
 
 // The email, with all that was read from it marked.
 pub view TracedLetter(email: Email, strokes: [Stroke], edit traced: Trace?) {
+  live by_line = tracing.by_line(strokes, email)
+
   <Letter email={email}>
     view own_line(number) {
-      for at, piece in tracing.pieces(email.lines[number], number, strokes) key at {
+      for at, piece in tracing.pieces(email.lines[number], number, @by_line[number]) key at {
         <TracedPiece piece={piece} traced={edit @traced}/>
       }
     }

@@ -7,7 +7,9 @@ import ../rules/layouts { Layout }
 import ../rules/loads { Load }
 import ../rules/reviews { Review }
 import ../rules/tracing { Trace }
+import ../rules/vetoes
 import ../state
+import ./rows { Rows }
 import ./status { Caution, StatusBanner }
 import ./stop_card { StopCard }
 
@@ -20,6 +22,7 @@ pub view Route(
   on.sheet,
 ) {
   live order = review.reading.drafts.map(draft => draft.heading.line)
+  live notes = explaining.cautions(review)
   live twin = reviews.released_twin(request, state.requests)?.number()
 
   fn move_stop(move: sortable.Move<Int>) {
@@ -37,7 +40,9 @@ pub view Route(
       on.sheet={on.sheet()}
     />
   </StatusBanner>
-  for at, note in explaining.cautions(review) key at { <Caution>{note}</Caution> }
+  <Rows count={@notes.size}>
+    view row(at) { <Caution>{@notes[at]}</Caution> }
+  </Rows>
   if @twin is some(number) {
     <Caution>"{number} has the same sender and subject, and is already released."</Caution>
   }
@@ -50,9 +55,12 @@ pub view Route(
     </Caution>
   }
   if request.released is not none {
-    for at, draft in review.reading.drafts key at {
-      <StopCard draft={draft} review={review} traced={edit @traced}/>
-    }
+    // A load that was released before there was a limit may have thousands of stops.
+    <Rows count={@order.size} is_lazy={@order.size > vetoes.most_stops}>
+      view row(at) {
+        <StopCard draft={review.reading.drafts[at]} review={review} traced={edit @traced}/>
+      }
+    </Rows>
   } else if not @order.is_empty() {
     <Sortable
       class="route"

@@ -7,6 +7,7 @@ import ../rules/reading { Draft }
 import ../rules/reviews { Review }
 import ../rules/stops { Field }
 import ../rules/tracing { Trace }
+import ./letter
 import ./truck { Truck }
 
 pub view StopCard(draft: Draft, review: Review, edit traced: Trace?) {
@@ -42,7 +43,7 @@ view Fact(draft: Draft, field: Field, email: Email, edit traced: Trace?) {
   fn show_in_email() {
     @traced = @own
     spans = draft.sources.filter(source => source.field == field).flat_map(source => source.value)
-    Window.scroll_into_view("line-{(spans.first() else draft.heading).line}")
+    letter.show_line((spans.first() else draft.heading).line)
   }
 
   quote = tracing.cite(email, draft.sources, field)
