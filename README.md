@@ -115,6 +115,8 @@ The page knows no others, so an older message that begins in any other way is re
 - Only labelled values are read. A remark such as "skip stop 2" isn't, so read an email before you release it.
 - Colleagues share a layout by their domain, except at the common mail hosts and phone companies, which emails.stet lists. Strangers at any other host would share one. An email with no From line is matched by its labels.
 - A released load stays as it is until it's recalled or its email is deleted, whatever happens to its layout or trailer.
+- A lesson guesses only the likeliest headings: 30 or more in a usual email, and 6 in one of 100 KB. Any other can be highlighted.
+- An email with no From line is read with every layout. At 100 KB that's up to 0.2 seconds for each, so one that's made to be slow takes 6 seconds with 30 layouts.
 - An email can be up to 100 KB, and the browser keeps about 5 MB in all. A .eml file needs a plain-text part.
 
 ## The code

@@ -47,10 +47,10 @@ LATER_STEPS = {
       point(word, "pointerdown"); point(word, "pointerup")""",
     "cancel": 'await press("Cancel")',
     "edit": 'await press("More"); await press("Correct the text")',
-    "save": """const field = all("textarea")[0]
+    "type": """const field = all("textarea")[0]
       field.value = field.value.replaceAll("1", "2") + "\\nThanks"
-      field.dispatchEvent(new Event("input", {bubbles: true}))
-      await frame(); await press("Save correction")""",
+      field.dispatchEvent(new Event("input", {bubbles: true}))""",
+    "save": 'await press("Save correction")',
     "delete": 'await press("More"); await press("Delete email")',
 }
 

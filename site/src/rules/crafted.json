@@ -2,7 +2,7 @@
   {"name": "one line of labels", "sender": "valleycrest.example", "parts": [["PICKUP 1\n", 1], ["Weight: 1 ", 9989]]},
   {"name": "labels with no figures", "sender": "valleycrest.example", "parts": [["PICKUP\n", 1], ["Weight: a, ", 9081]]},
   {"name": "labels after their numbers", "sender": "prairiefeed.example", "parts": [["Drop ", 1], ["1 lbs ", 16649]]},
-  {"name": "small words as labels", "sender": "prairiefeed.example", "parts": [["Drop ", 1], ["on ", 33298]]},
+  {"name": "small words as labels", "sender": "prairiefeed.example", "parts": [["Drop 1 ", 1], ["on ", 33297]]},
   {"name": "lines of 100 labels", "sender": "valleycrest.example", "parts": [["PICKUP\n", 1], ["Due:Due:Due:Due:Due:Due:Due:Due:Due:Due:Due:Due:Due:Due:Due:Due:Due:Due:Due:Due:Due:Due:Due:Due:Due:Due:Due:Due:Due:Due:Due:Due:Due:Due:Due:Due:Due:Due:Due:Due:Due:Due:Due:Due:Due:Due:Due:Due:Due:Due:Due:Due:Due:Due:Due:Due:Due:Due:Due:Due:Due:Due:Due:Due:Due:Due:Due:Due:Due:Due:Due:Due:Due:Due:Due:Due:Due:Due:Due:Due:Due:Due:Due:Due:Due:Due:Due:Due:Due:Due:Due:Due:Due:Due:Due:Due:Due:Due:Due:Due:\n", 249]]},
   {"name": "a label on each line", "sender": "valleycrest.example", "parts": [["PICKUP\n", 1], ["Due:\n", 19978]]},
   {"name": "labels set apart", "sender": "valleycrest.example", "parts": [["PICKUP\n", 1], ["Due:1\n\n", 14270]]},
@@ -31,5 +31,8 @@
   {"name": "rows with no heading", "sender": "nordlac.example", "parts": [["Type|Site|Slot|Skids|Gross (kg)\nPU|a,b|12/1|1|1\n", 1], ["a|1|||\n", 14264]]},
   {"name": "one row of cells", "sender": "nordlac.example", "parts": [["PU", 1], ["|a", 49949]]},
   {"name": "rows of 100 cells", "sender": "nordlac.example", "parts": [["Site|", 99], ["Site\nPU", 1], ["|1", 99], ["\na|||||||||||||||||||||||||||||||||||||||||||||||||||||||||||||||||||||||||||||||||||||||||||||||||||", 980]]},
-  {"name": "a column's long name", "sender": "nordlac.example", "parts": [["Type|Site", 1], [".", 50000], ["|Slot\nPU|1|1\n", 1], ["a|1|\n", 9950]]}
+  {"name": "a column's long name", "sender": "nordlac.example", "parts": [["Type|Site", 1], [".", 50000], ["|Slot\nPU|1|1\n", 1], ["a|1|\n", 9950]]},
+  {"name": "headings to guess among short lines", "sender": "unknown.example", "parts": [["PU %:a\n", 50], ["a\n", 49700]]},
+  {"name": "headings to guess among labels", "sender": "valleycrest.example", "parts": [["PU %:a\n", 50], ["Due:\n", 19880]]},
+  {"name": "headings to guess beside many cells", "sender": "nordlac.example", "parts": [["PU %:a\n", 50], ["PU", 1], ["|a", 5000]]}
 ]

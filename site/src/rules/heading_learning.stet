@@ -1,7 +1,7 @@
 // Works out which words begin a stop, from how the labels repeat under them.
 import ./blocks
 import ./emails { Email }
-import ./headings
+import ./headings { SoughtHeading }
 import ./layouts { Heading, Label }
 import ./phrases
 import ./scanning
@@ -31,12 +31,14 @@ fn usual_headings() -> List<Heading> {
   })
 }
 
-const usual = usual_headings().map(heading => (phrases.words_of(heading.text), heading))
+const usual = headings.seek(usual_headings())
+const first_words = layouts.distinct(usual.map(one => one.words[0]))
 
 // Those whose words are all on this line, which spares trying hundreds on each.
-fn usual_on(line: [Token]) -> List<Heading> {
+fn usual_on(line: [Token]) -> List<SoughtHeading> {
+  if not line.any(token => first_words.has(token.text)) { return [] }
   present = Set.of(line.map(token => token.text))
-  usual.filter(one => one.0.all(word => present.has(word))).map(one => one.1)
+  usual.filter(one => one.words.all(word => present.has(word)))
 }
 
 pub fn is_usual(line: [Token]) -> Bool {
@@ -51,14 +53,15 @@ type Rank = alone | label | longer_label
 fn candidates(email: Email, known: [Heading]) -> List<Heading> {
   lines = email.own.map(line => tokens.tokenize(line))
   headers = tables.find_headers(lines)
+  sought = headings.seek(known)
   var found = List<(Rank, Heading)>()
   for number, line in lines {
     is_row = headers[number] is not none
-    if headings.find_opening(line, number, known, is_row) is not none { continue }
+    if headings.find_opening(line, number, sought, is_row) is not none { continue }
     found.push(candidate_on(email.own[number], line, is_row) else continue)
   }
 
-  layouts.distinct(found.sorted_by(one => Int(one.0)).map(one => one.1))
+  Set.of(found.sorted_by(one => Int(one.0)).map(one => one.1)).keys()
 }
 
 fn candidate_on(text: Str, line: [Token], is_row: Bool) -> (Rank, Heading)? {
@@ -70,20 +73,29 @@ fn candidate_on(text: Str, line: [Token], is_row: Bool) -> (Rank, Heading)? {
 
   words = phrases.as_written(label)
   start = try usual_on(line)
+    .map(one => one.heading)
     .first_where(heading => words.lower_ascii().starts_with("{heading.text.lower_ascii()} "))
   if value is none { none } else { (:longer_label, Heading { kind: start.kind, text: words }) }
 }
+
+// Each guess is tried by reading the whole email again, so a long one gets fewer. That's 6 at the
+// size limit, and 30 or more for a usual email.
+fn most_guesses(email: Email) -> Int { 700_000 / (email.own.sum(line => line.size + 1) + 15_000) }
 
 // Returns `known`, and the usual words that this email needs as well. Not all of those begin a
 // stop: under "PICKUP 1" there may be a "Shipper:". So a word is dropped if the stops read just as
 // well without it, unless it's the last of its kind.
 pub fn learn_headings(email: Email, take known: List<Heading>, wanted: [Label]) -> List<Heading> {
-  guessed = candidates(email, known)
+  var guessed = candidates(email, known)
+  guessed.truncate(most_guesses(email))
+  if guessed.is_empty() { return known }
+
   var kept = known + guessed
+  whole = outline(email, kept, wanted)
   for guess in reverse guessed {
     fewer = kept.filter(heading => heading != guess)
     if not fewer.any(heading => heading.kind == guess.kind) { continue }
-    if outline(email, fewer, wanted) == outline(email, kept, wanted) { kept = fewer }
+    if outline(email, fewer, wanted) == whole { kept = fewer }
   }
 
   kept

@@ -4,17 +4,26 @@ import ./phrases
 import ./tables
 import ./tokens { Token, joined_at, text_at }
 
+// A heading with its words worked out, since they're compared with every line of an email.
+pub data SoughtHeading { heading: Heading, words: List<Text> }
+
+pub fn seek(headings: [Heading]) -> List<SoughtHeading> {
+  headings.map(heading => SoughtHeading { heading, words: phrases.words_of(heading.text) })
+}
+
 // A heading is the first words of a line, or of any cell in a table's row. A line that looks
 // like the names of columns has none, unless `may_name_columns` rules that out.
 pub fn find_opening(
   line: [Token],
   number: Int,
-  headings: [Heading],
+  sought: [SoughtHeading],
   is_row: Bool,
   may_name_columns: Bool = true,
 ) -> Opening? {
   claim if result is some(opening) {
-    opening.at.line == number and headings.has(opening.heading) and tokens.says_something(line)
+    opening.at.line == number
+      and sought.any(one => one.heading == opening.heading)
+      and tokens.says_something(line)
   }
 
   if may_name_columns and tables.is_header(line) { return none }
@@ -26,10 +35,10 @@ pub fn find_opening(
   }
 
   for start in starts {
-    openings = headings.filter_map(heading => {
-      end = try phrases.match_words(line, start, phrases.words_of(heading.text))
+    openings = sought.filter_map(one => {
+      end = try phrases.match_words(line, start, one.words)
       if not ends_heading(line, end) { return none }
-      some(Opening { heading, at: phrases.span_of(line, number, start, end) })
+      some(Opening { heading: one.heading, at: phrases.span_of(line, number, start, end) })
     })
 
     if openings.max_by(opening => opening.at.end) is some(longest) { return longest }

@@ -45,7 +45,7 @@ fn column_labels(email: Email, field: Field, span: Span) -> List<Label> {
 fn label_beside(email: Email, field: Field, span: Span) -> Label? {
   text = email.own[span.line]
   line = tokenize(text)
-  guesses(text, line, span, field)
+  layouts.distinct(guesses(text, line, span, field))
     .map(((place, words)) => Label { field, place, text: words })
     .first_where(label => leads_to(label, line, span))
 }

@@ -67,7 +67,7 @@ pub fn scan(email: Email, known: [Heading], wanted: [Label], wrapping: [Field]) 
   headers = tables.find_headers(all)
   above_rows = Set.of(headers.filter_map(header => header))
   reads_columns = wanted.any(label => label.place == :column)
-  sought = wanted.map(label => Sought(label))
+  (sought, openers) = (wanted.map(label => Sought(label)), headings.seek(known))
   columns = List.filled_by(all.size, at => if above_rows.has(at) {
     known_columns(all[at], sought)
   } else {
@@ -86,7 +86,7 @@ pub fn scan(email: Email, known: [Heading], wanted: [Label], wrapping: [Field]) 
     // that it holds the load.
     is_row = headers[number] is not none or (reads_columns and tables.cells_of(line).size >= 3)
     opening =
-      headings.find_opening(line, number, known, is_row, may_name_columns: above_rows.has(number))
+      headings.find_opening(line, number, openers, is_row, may_name_columns: above_rows.has(number))
     var hits = headers[number].map(header => column_hits(all, header, number, columns[header]))
       else List<Hit>()
     if hits.is_empty() and not tables.is_header(line) {
