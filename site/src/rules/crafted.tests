@@ -41,7 +41,9 @@ test "no email within the size limit is slow to read, explain or cite" {
   expect explaining.cautions(found).size <= text.size
   for draft in found.reading.drafts {
     for field in Field.all {
-      expect tracing.cite(found.email, draft.sources, field).size <= 10 * text.size
+      // Each source adds its line's number and some punctuation, and no text is quoted twice.
+      most = text.size + 25 * draft.sources.size
+      expect tracing.cite(found.email, draft.sources, field).size <= most
     }
   }
 }
