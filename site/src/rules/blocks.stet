@@ -102,6 +102,8 @@ pub fn group(lines: [Line]) -> Grouping {
 
 // The first line that's beyond the stop.
 pub fn Block.end(self, lines: [Line]) -> Int {
+  require 0 <= @opening.at.line < lines.size
+
   for at in @opening.at.line + 1..lines.size {
     if lines[at].opening is not none or ends_stop(lines, at) { return at }
   }

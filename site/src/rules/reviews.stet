@@ -182,6 +182,14 @@ fn judge(found: Reading, sent: Date, trailer: Trailer) -> Verdict {
       }
   }
 
+  claim result is not :untaught | :released(_) | :vetoed(:oversized(_))
+
+  // It's ready just when nothing vetoes it, and its stops are read and pass the check.
+  claim if result is :ready(load) { vetoes.allows(found.drafts, load.route, sent) }
+  claim if found.route() is some(route) and vetoes.allows(found.drafts, route, sent) {
+    if loads.check(route, trailer) returns load { result == :ready(load) }
+  }
+
   // This comes first, since the word may be what makes a value unreadable.
   if vetoes.first_canceled(found.drafts) is some(veto) { return :vetoed(veto) }
   route = found.route() else return :incomplete

@@ -60,6 +60,7 @@ pub spec fn has_only_own_words(lines: [Line], email: Email) -> Bool {
 pub fn scan(email: Email, known: [Heading], wanted: [Label], wrapping: [Field]) -> List<Line> {
   claim result.size == email.lines.size
   claim has_only_own_words(result, email)
+  claim every at, line in result { line.tokens == tokens.tokenize(email.own[at]) }
   claim has_headings_in_place(result) and has_hits_in_place(result)
 
   all = email.own.map(line => tokens.tokenize(line))

@@ -18,6 +18,12 @@ pub type Excess = stops | labels(line: Int)
 // `stop` is a position on the route.
 pub type Veto = oversized(Excess) | canceled(stop: Int, line: Int) | long_past(stop: Int)
 
+pub spec fn allows(drafts: [Draft], route: [Stop], sent: Date) -> Bool {
+  every draft in drafts { draft.leftovers.canceled is none } and every stop in route {
+    time.days_between(stop.window.closes.date, sent) <= most_days_past
+  }
+}
+
 pub fn excess_in(found: Reading) -> Excess? {
   if found.drafts.size > most_stops { return :stops }
   :labels(try found.label_counts.find_where(count => count > most_labels_on_line))
