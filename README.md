@@ -5,6 +5,7 @@ A page for dispatchers that turns shippers' freight emails into ordered pickups 
     stet run --watch    # serves it on port 8080, and needs Node 22.15 or later
     stet test           # some of the tests need Chromium
     stet prove
+    slow/freezes.py     # after `stet build`, times the page on emails that are made to be slow
     stet release        # writes the site to site/dist
 
 ## Using it
@@ -16,31 +17,21 @@ The first visit has seven made-up emails. L-1006 is a good one to teach.
 3. **Check** the stops. Point at a value to see the text that it came from. A held load says why, and you can teach a label, pick another trailer, reorder the stops or correct the text.
 4. **Release** the load to print or copy its driver's sheet. Its stops join **Dispatch rows**, which you can copy or download as CSV.
 
-## Open questions
-
-These can let a wrong load be ready, so settle them first:
-
-- **Should a stop that comes twice hold a load?** It only gets a warning, since a shuttle has such stops. But it's the only sign of an older message whose opening or quote mark isn't known, such as a thread copied from Gmail's own page.
-- **Should a value under a blank line hold a load?** It gets a warning if another stop has no such line. It may be a bare "Address: …" in a signature. One that's under a bare name, with no blank line or sign-off above it, gets no warning.
-- **Should weight that's left at the end hold a load?** It only gets a warning, and the driver's sheet says "Leave empty".
-
-These cost less:
-
-- **Is the CSV for a program or for Excel?** It's UTF-8 with no byte-order mark, so Excel garbles its accents and quotation marks. A mark could confuse a dispatch system.
-- **Should more be kept, or asked about?** A reload loses a lesson that isn't saved, Escape drops a correction that isn't saved, and deleting a trailer has no Undo.
-- **Is "18-18" a whole day or an appointment?** It's read as a whole day, and "18:00-18:00" as an appointment.
-- **Should a ZIP code count with no state before it?** "Fresno 93706" can't be told from "Tender 88300", so it's treated as a line with no code.
-- **Should "14.15" be read as a time?** It holds the email, as "08.00-12.00" does, since "8.10" may be a date.
-
 ## The rules
 
 - A forwarded email is an older message. To read it, paste it by itself.
-- "Canceled" or "cancelled" on any line of a stop, from its heading to its end, holds the email. In the subject or the rest of the email's own text it gets a warning, and in an older message it does nothing. No other word counts, such as "cancel" or "void", and "not canceled" holds it too.
+- "Canceled" or "cancelled" on any line of a stop, from its heading to its end, holds the email. In the subject or the rest of the email's own text it gets a warning, and in an older message it does nothing. No other word counts, such as "cancel" or "void", and "not canceled" holds it too. The word isn't a stop's if it's on a line above that stop's heading.
 - A window that closed more than 30 days before the email's date holds the load, and from 1 to 30 days it gets a warning. If there's no Date line, or it's like "1/8/2027", whose order isn't known, it goes by the day that the email was pasted.
 - An email with more than 200 stops, or more than 100 of its layout's labels on a line, is held and says which. Its stops aren't shown, but it can be corrected or deleted.
-- Weight that's left at the end only gets a warning. Delivering over 50 lb more than is aboard holds a load.
+- A stop that comes twice only gets a warning, since a shuttle has such stops. It's the only sign of an older message whose opening or quote mark isn't known, such as a thread copied from Gmail's own page.
+- A value under a blank line only gets a warning, and only if another stop has no such line. One that's under a bare name, with no blank line or sign-off above it, gets none.
+- Weight that's left at the end only gets a warning, and the driver's sheet says "Leave empty". Delivering over 50 lb more than is aboard holds a load.
 - Stops keep the email's order until someone moves them. Windows that can't be met in that order get a warning, but don't hold the load.
-- The dispatch rows have a row for each stop, with weights in pounds and a column that quotes each value's source.
+- The dispatch rows have a row for each stop, with weights in pounds and a column that quotes each value's source. The CSV is UTF-8 with no byte-order mark, so Excel garbles its accents and quotation marks.
+- Two labelled times are taken in the order written, so "Close: 15:00" above "Open: 09:00" runs overnight.
+- "18-18" is a whole day, and "18:00-18:00" is an appointment. "14.15" and "08.00-12.00" hold the email, since "8.10" may be a date.
+- A ZIP code needs a state before it, since "Fresno 93706" can't be told from "Tender 88300".
+- A reload loses a lesson that isn't saved, Escape drops a correction that isn't saved, and deleting a trailer has no Undo.
 
 ## What's proved
 
@@ -48,9 +39,12 @@ These cost less:
 
 | It's proved that | This part is only tested |
 |-|-|
-| On a ready or released load, the pallets delivered equal those picked up, and the count aboard is never negative. | Reading a count from its text |
-| After each stop, such a load is within its trailer's pallets, and its payload to the nearest pound. It's checked against the trailer that was picked, or the first if that's gone. | Reading a weight, telling it from a weight for each pallet, and converting its unit to grams |
-| A load is ready if all of it was read, and it has a stop, keeps those two rules, and never delivers over 50 lb more than is aboard. | That a well-written email is read, and the sentence that explains a hold |
+| On a ready or released load, the pallets delivered equal those picked up, and the count aboard is never negative. | Reading a count from its text, and noticing a second beside it |
+| After each stop, such a load is within its trailer's pallets, and its payload to the nearest pound. It's checked against the trailer that was picked, or the first if that's gone. | Reading a weight, telling it from a weight for each pallet or a part of one, and converting its unit to grams |
+| No stop of a ready load has "canceled" or "cancelled" on any line from its heading to its end. | Cutting a line into words, recognizing the line that ends a stop, and the warning about the word elsewhere |
+| No ready load has a window that closed more than 30 days before the email's date, or the day it was pasted if none was read. | Reading the Date line and the window's date, and the warning from 1 to 30 days |
+| An email that has a layout is held for its size just when over 200 headings were found, or over 100 labels on a line. | Finding them, saying which limit was passed, and that the page stays quick |
+| A load is ready if all of it was read, and it has a stop, keeps those five rules, and never delivers over 50 lb more than is aboard. | That a well-written email is read, and the sentence that explains a hold |
 | A ready load has one stop for each heading that was found, of that heading's kind, and no other. | Recognizing a heading, and holding a load for a stop that has no known heading |
 | Each stop of a ready load has its layout's labels for all four values, and some text for each value. | Finding the labels and the text that goes with them, including a table's cells, an address's lines and the warning about one that's left out |
 | Every line of those values is between the stop's heading and its end. | Recognizing the line that ends a stop |
@@ -64,7 +58,8 @@ These cost less:
 | The dispatch rows and the driver's sheet have each stop of a released load once, in order, with its own kind, address, window, pallets and pounds, and what's then aboard. No other load has rows. | Writing a date or a time, a row's sender, subject and source, and joining the sheet into a text message |
 | An export has whole loads, with each value under its own column's name. | The search, and writing the CSV or the clipboard's text |
 | No time window that's read closes before it opens. | Reading dates and times |
-| A window of two times that opens at 0 or 13 to 23 on the 24-hour clock has just those times. With one date, it closes the next day if the second is earlier, and once its parts are read, it's only refused if a word such as "by" is out of place. | Reading the text as dates, times and such words, telling a range from a list, and checking its weekdays |
+| A window of two times that opens at 0 or 13 to 23 on the 24-hour clock has just those times. With one date, it closes the next day if the second is earlier, and once its parts are read, it's only refused if a word such as "by" is out of place. "By appt" and "by appointment" are never such a word. | Reading the text as dates, times and such words, telling a range from a list, and checking its weekdays |
+| A window with one date and no am or pm that opens at 1 to 12 never closes at 01:00 or later the next day. | The same, that the other such windows are read, and "24:00" as their closing |
 | A time straight after "from" or "after" opens its window, and one after "by", "before" or "until" closes it, if it has am or pm or is on the 24-hour clock. | The same, and a time such as "8" that could be either |
 | If an email has a sender, another company's layout is only used if it was picked by hand. | Working out the company from the From line |
 
@@ -117,11 +112,12 @@ The page knows no others, so an older message that begins in any other way is re
 - A released load stays as it is until it's recalled or its email is deleted, whatever happens to its layout or trailer.
 - A lesson guesses only the likeliest headings: 30 or more in a usual email, and 6 in one of 100 KB. Any other can be highlighted.
 - An email with no From line is read with every layout. At 100 KB that's up to 0.2 seconds for each, so one that's made to be slow takes 6 seconds with 30 layouts.
+- Of an email with over 1,000 lines, only those near the screen are drawn.
 - An email can be up to 100 KB, and the browser keeps about 5 MB in all. A .eml file needs a plain-text part.
 
 ## The code
 
-site/src/rules has the rules, with no vars or views. An email goes through `emails`, `matching`, `scanning`, `blocks`, `reading` and `loads`, and `reviews` ties those together. `leftovers` checks the text that a stop didn't use. `fidelity` defines what the claims mean by a stop that's true to its email. Learning starts in `teaching`. site/src/state.stet saves the desk, and site/src/views draws it.
+site/src/rules has the rules, with no vars or views. An email goes through `emails`, `matching`, `scanning`, `blocks`, `reading` and `loads`, and `reviews` ties those together. `leftovers` and `neighbors` check the text that a stop didn't use, and `vetoes` has what holds an email even if it can be read. `fidelity` defines what the claims mean by a stop that's true to its email. Learning starts in `teaching`. site/src/state.stet saves the desk, and site/src/views draws it.
 
 It uses Stet's look, data_table, sortable, panes, diff_view, uploads, icons, dialog, toasts, tabs, menus and tooltips. These might have fitted, but were left:
 
