@@ -58,7 +58,7 @@ The first visit has seven made-up emails. L-1006 is a good one to teach.
 | The dispatch rows and the driver's sheet have each stop of a released load once, in order, with its own kind, address, window, pallets and pounds, and what's then aboard. No other load has rows. | Writing a date or a time, a row's sender, subject and source, and joining the sheet into a text message |
 | An export has whole loads, with each value under its own column's name. | The search, and writing the CSV or the clipboard's text |
 | No time window that's read closes before it opens. | Reading dates and times |
-| A window of two times that opens at 0 or 13 to 23 on the 24-hour clock has just those times. With one date, it closes the next day if the second is earlier, and once its parts are read, it's only refused if a word such as "by" is out of place. "By appt" and "by appointment" are never such a word. | Reading the text as dates, times and such words, telling a range from a list, and checking its weekdays |
+| A window of two times that opens at 0 or 13 to 23 on the 24-hour clock has just those times. With one date, it closes the next day if the second is earlier, and once its parts are read, it's only refused if a word such as "by" is out of place. If its only such words are "by appt" or "by appointment", it isn't refused. | Reading the text as dates, times and such words, telling a range from a list, and checking its weekdays |
 | A window with one date and no am or pm that opens at 1 to 12 never closes at 01:00 or later the next day. | The same, that the other such windows are read, and "24:00" as their closing |
 | A time straight after "from" or "after" opens its window, and one after "by", "before" or "until" closes it, if it has am or pm or is on the 24-hour clock. | The same, and a time such as "8" that could be either |
 | If an email has a sender, another company's layout is only used if it was picked by hand. | Working out the company from the From line |
