@@ -33,6 +33,20 @@ The first visit has seven made-up emails. L-1006 is a good one to teach.
 - A ZIP code needs a state before it, since "Fresno 93706" can't be told from "Tender 88300".
 - A reload loses a lesson that isn't saved, Escape drops a correction that isn't saved, and deleting a trailer has no Undo.
 
+## Pallets and weight that are given once
+
+In a lesson, or under **Adjust this layout**, a layout's pallets and weight are "at every stop" or "may be given once". Every layout starts at the first. This section is about the second, where a sentence's heading may also stand straight before its address's label, as in "Drop at".
+
+**A total** is a pallet or weight label that's outside every stop, or after the word "Total" on its line. Highlighting one teaches its label. The load is held if a total is unclear, if two differ, or if the pickups don't come to it, exactly for pallets and within 50 lb for weight.
+
+**A stop lacks a count or a weight** if it has no label for it, or nothing is written there. The two are worked out separately. The load's figure is the pickups' sum if each has one, or else the total, or else the deliveries' sum if each has one. A pickup that lacks it gets that figure less the other pickups, and likewise a delivery. The load is held if there's no figure, if several of one kind lack it, or if a result is under one pallet or one pound. Addresses and windows are never worked out, and nor is an unclear value such as "TBD".
+
+**Several deliveries that lack a weight get estimates.** They share what's left, to the nearest pound, in proportion to their pallets. Each share is rounded down, and the last of them in the email gets the rest, so moving stops never changes a value. The load is held while any pickup comes after an estimated delivery.
+
+**A renamed label doesn't pass for a missing one.** A stop that lacks a count is held if its unread text has, on one line, a figure and "pallet", "skid" or "plt", singular or plural. The same goes for a weight, with "weight", "wt", "lb" or "kg".
+
+**A worked-out value looks different,** and pointing at it highlights every value that it came from. An estimate reads "about 18,863 lb" on the page and the driver's sheet, as does a weight aboard that depends on one. The rows have plain numbers, and their source says "Worked out from" or "Estimated from".
+
 ## What's proved
 
 "A ready load" is one that `review` calls ready, and that's the function whose verdict the page shows. The proofs cover calls that return, so that nothing panics or hangs is only tested.
