@@ -2,7 +2,7 @@
 import ./blocks
 import ./emails { Email }
 import ./headings { SoughtHeading }
-import ./layouts { Heading, Label }
+import ./layouts { Freight, Heading, Label }
 import ./phrases
 import ./scanning
 import ./stops { Kind }
@@ -50,14 +50,13 @@ pub fn is_usual(line: [Token]) -> Bool {
 type Rank = alone | label | longer_label
 
 // The headings that this email may have, with the likeliest first.
-fn candidates(email: Email, known: [Heading]) -> List<Heading> {
+fn candidates(email: Email, known: [SoughtHeading]) -> List<Heading> {
   lines = email.own.map(line => tokens.tokenize(line))
   headers = tables.find_headers(lines)
-  sought = headings.seek(known)
   var found = List<(Rank, Heading)>()
   for number, line in lines {
     is_row = headers[number] is not none
-    if headings.find_opening(line, number, sought, is_row) is not none { continue }
+    if headings.find_opening(line, number, known, is_row) is not none { continue }
     found.push(candidate_on(email.own[number], line, is_row) else continue)
   }
 
@@ -85,17 +84,17 @@ fn most_guesses(email: Email) -> Int { 700_000 / (email.own.sum(line => line.siz
 // Returns `known`, and the usual words that this email needs as well. Not all of those begin a
 // stop: under "PICKUP 1" there may be a "Shipper:". So a word is dropped if the stops read just as
 // well without it, unless it's the last of its kind.
-pub fn learn_headings(email: Email, take known: List<Heading>, wanted: [Label]) -> List<Heading> {
-  var guessed = candidates(email, known)
+pub fn learn_headings(email: Email, take known: List<Heading>, wanted: [Label], freight: Freight) -> List<Heading> {
+  var guessed = candidates(email, headings.seek(known, before: headings.address_leads(wanted, freight)))
   guessed.truncate(most_guesses(email))
   if guessed.is_empty() { return known }
 
   var kept = known + guessed
-  whole = outline(email, kept, wanted)
+  whole = outline(email, kept, wanted, freight)
   for guess in reverse guessed {
     fewer = kept.filter(heading => heading != guess)
     if not fewer.any(heading => heading.kind == guess.kind) { continue }
-    if outline(email, fewer, wanted) == whole { kept = fewer }
+    if outline(email, fewer, wanted, freight) == whole { kept = fewer }
   }
 
   kept
@@ -103,8 +102,8 @@ pub fn learn_headings(email: Email, take known: List<Heading>, wanted: [Label]) 
 
 // Each stop's kind and labels, with no mark between one stop and the next. Joining two halves of a
 // stop leaves this as it was, and joining two stops doesn't, since a label is listed once for each.
-fn outline(email: Email, known: [Heading], wanted: [Label]) -> List<(Kind, Label)> {
-  blocks.group(scanning.scan(email, known, wanted, [])).blocks.flat_map(block => {
+fn outline(email: Email, known: [Heading], wanted: [Label], freight: Freight) -> List<(Kind, Label)> {
+  blocks.group(scanning.scan(email, known, wanted, [], freight: freight)).blocks.flat_map(block => {
     found = layouts.distinct(block.hits.map(hit => hit.label))
     found.map(label => (block.opening.heading.kind, label))
   })

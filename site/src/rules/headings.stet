@@ -1,14 +1,23 @@
 // Finds the words that begin a stop.
-import ./layouts { Heading, Opening }
+import ./layouts { Freight, Heading, Label, Opening }
 import ./phrases
 import ./tables
 import ./tokens { Token, joined_at, text_at }
 
 // A heading with its words worked out, since they're compared with every line of an email.
-pub data SoughtHeading { heading: Heading, words: List<Text> }
+// It may stand straight before any of the words in `before`.
+pub data SoughtHeading { heading: Heading, words: List<Text>, before: List<Text> }
 
-pub fn seek(headings: [Heading]) -> List<SoughtHeading> {
-  headings.map(heading => SoughtHeading { heading, words: phrases.words_of(heading.text) })
+pub fn seek(headings: [Heading], before: [Text] = []) -> List<SoughtHeading> {
+  headings.map(heading => SoughtHeading { heading, words: phrases.words_of(heading.text), before })
+}
+
+// A sentence that needn't give a count can go straight on to its address, as in "Drop at".
+pub fn address_leads(wanted: [Label], freight: Freight) -> List<Text> {
+  if freight == :at_every_stop { return [] }
+  wanted
+    .filter(label => label.field == :address and label.place == :inline)
+    .filter_map(label => label.words().first())
 }
 
 // A heading is the first words of a line, or of any cell in a table's row. A line that looks
@@ -37,7 +46,7 @@ pub fn find_opening(
   for start in starts {
     openings = sought.filter_map(one => {
       end = try phrases.match_words(line, start, one.words)
-      if not ends_heading(line, end) { return none }
+      if not ends_heading(line, end) and not one.before.has(text_at(line, end)) { return none }
       some(Opening { heading: one.heading, at: phrases.span_of(line, number, start, end) })
     })
 

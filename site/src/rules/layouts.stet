@@ -34,6 +34,12 @@ pub data Habits {
   bare_unit: Unit? = none,
 }
 
+// Where a sender gives pallets and weight. Those that `may_be_once` are worked out for other stops.
+pub table Freight | description: Str {
+  at_every_stop | "at every stop"
+  may_be_once | "may be given once"
+}
+
 pub data Layout {
   key id: Int = 0,
   name: Text = "",
@@ -44,6 +50,7 @@ pub data Layout {
   // The fields whose values run on over several lines.
   wrapping: List<Field> = [],
   habits: Habits = Habits {},
+  freight: Freight = :at_every_stop,
 }
 
 pub fn Layout.labels(self) -> List<Label> {

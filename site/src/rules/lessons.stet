@@ -61,8 +61,9 @@ pub fn learn(email: Email, base: Layout, marks: [Mark]) -> Layout {
     taught.push(Taught { field, mark, labels })
   }
 
-  layout.headings = heading_learning.learn_headings(email, layout.headings, known)
-  found = blocks.group(scanning.scan(email, layout.headings, known, layout.wrapping)).blocks
+  layout.headings = heading_learning.learn_headings(email, layout.headings, known, layout.freight)
+  lines = scanning.scan(email, layout.headings, known, layout.wrapping, freight: layout.freight)
+  found = blocks.group(lines).blocks
   layout.wordings = distinct(layout.wordings + taught.map(one => wording_of(one, found)))
   layout
 }

@@ -100,7 +100,7 @@ pub fn Reading.route(self) -> List<Stop>? {
 }
 
 pub fn scanned(email: Email, layout: Layout) -> List<Line> {
-  scanning.scan(email, layout.headings, layout.labels(), layout.wrapping)
+  scanning.scan(email, layout.headings, layout.labels(), layout.wrapping, freight: layout.freight)
 }
 
 // `today` stands in for the email's own date, if it has none.

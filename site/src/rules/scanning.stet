@@ -2,7 +2,7 @@
 import ./emails { Email }
 import ./headings
 import ./labels { Sought }
-import ./layouts { Heading, Hit, Label, Opening }
+import ./layouts { Freight, Heading, Hit, Label, Opening }
 import ./phrases { span_of }
 import ./postal_codes { has_code }
 import ./stops { Field, Span }
@@ -57,7 +57,7 @@ pub spec fn has_only_own_words(lines: [Line], email: Email) -> Bool {
   every number, line in lines { line.is_blank() or email.is_own(number) }
 }
 
-pub fn scan(email: Email, known: [Heading], wanted: [Label], wrapping: [Field]) -> List<Line> {
+pub fn scan(email: Email, known: [Heading], wanted: [Label], wrapping: [Field], freight: Freight = :at_every_stop) -> List<Line> {
   claim result.size == email.lines.size
   claim has_only_own_words(result, email)
   claim every at, line in result { line.tokens == tokens.tokenize(email.own[at]) }
@@ -68,7 +68,8 @@ pub fn scan(email: Email, known: [Heading], wanted: [Label], wrapping: [Field]) 
   headers = tables.find_headers(all)
   above_rows = Set.of(headers.filter_map(header => header))
   reads_columns = wanted.any(label => label.place == :column)
-  (sought, openers) = (wanted.map(label => Sought(label)), headings.seek(known))
+  sought = wanted.map(label => Sought(label))
+  openers = headings.seek(known, before: headings.address_leads(wanted, freight))
   columns = List.filled_by(all.size, at => if above_rows.has(at) {
     known_columns(all[at], sought)
   } else {

@@ -2,7 +2,7 @@
 import time { Date }
 import ./amounts { Unit }
 import ./emails { Email }
-import ./layouts { Habits, Layout }
+import ./layouts { Freight, Habits, Layout }
 import ./lessons { Mark, Pen, pen_for }
 import ./reading { Reading }
 import ./stops { Field }
@@ -15,6 +15,7 @@ pub data Lesson {
   is_day_first: Bool? = none,
   has_decimal_comma: Bool? = none,
   bare_unit: Unit? = none,
+  freight: Freight = :at_every_stop,
 }
 
 pub fn Lesson.from_scratch(email: Email) -> Lesson {
@@ -24,7 +25,7 @@ pub fn Lesson.from_scratch(email: Email) -> Lesson {
 
 pub fn Lesson.adding_to(base: Layout) -> Lesson {
   Habits { is_day_first, has_decimal_comma, bare_unit } = base.habits
-  Lesson { base, name: base.name, is_day_first, has_decimal_comma, bare_unit }
+  Lesson { base, name: base.name, is_day_first, has_decimal_comma, bare_unit, freight: base.freight }
 }
 
 // Takes in what has been saved to its layout since it began, and keeps its own choices.
@@ -35,6 +36,7 @@ pub fn Lesson.catch_up(edit self, saved: [Layout]) {
   if @is_day_first == was.is_day_first { @is_day_first = now.is_day_first }
   if @has_decimal_comma == was.has_decimal_comma { @has_decimal_comma = now.has_decimal_comma }
   if @bare_unit == was.bare_unit { @bare_unit = now.bare_unit }
+  if @freight == @base.freight { @freight = latest.freight }
   @base = latest
 }
 
@@ -47,7 +49,7 @@ pub fn Lesson.add(edit self, email: Email, mark: Mark) -> Bool {
 }
 
 pub fn Lesson.layout(self, email: Email, today: Date) -> Layout {
-  learned = lessons.learn(email, @base, @marks)
+  learned = lessons.learn(email, Layout { ..@base, freight: @freight }, @marks)
   guess = lessons.guess_habits(email, learned, today)
   habits = Habits {
     is_day_first: @is_day_first else guess.is_day_first,

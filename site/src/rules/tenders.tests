@@ -2,6 +2,7 @@
 import ../samples/samples
 import ./desk { Request }
 import ./explaining
+import ./layouts { Layout }
 import ./reviews { Review, review }
 import ./stops { Field }
 
@@ -9,6 +10,13 @@ pub fn reviewed(text: Str, order: List<Int> = [], trailer_id: Int = 1) -> Review
   saved = samples.first_desk()
   request = Request { id: 1, text, received: samples.received, trailer_id, order }
   review(request, saved.layouts, saved.trailers)
+}
+
+// The same, once every layout has been changed to "may be given once".
+pub fn reviewed_once(text: Str, order: List<Int> = []) -> Review {
+  saved = samples.first_desk()
+  request = Request { id: 1, text, received: samples.received, trailer_id: 1, order }
+  review(request, saved.layouts.map(one => Layout { ..one, freight: :may_be_once }), saved.trailers)
 }
 
 pub const tender_top = """

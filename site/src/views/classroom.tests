@@ -98,7 +98,7 @@ fn saved_layout(tab: BrowserTab) -> Text {
   tab.texts(css("[data-layout='4']")).join("")
 }
 
-type Change = label | forgetting | name | dates | numbers | unit
+type Change = label | forgetting | name | dates | numbers | unit | freight
 
 fn change_layout(tab: BrowserTab, change: Change) {
   if change == :forgetting {
@@ -112,6 +112,7 @@ fn change_layout(tab: BrowserTab, change: Change) {
     :name => tab.type("Layout name", "Citrus")
     :dates => tab.type("3/4 means", "3 April")
     :numbers => tab.type("Numbers look like", "1.200,5")
+    :freight => tab.type("Pallets and weight", "may be given once")
     else => tab.type("Weights with no unit", "are kilograms")
   }
 

@@ -3,7 +3,7 @@ import icons { Icon }
 import ../rules/amounts { Unit }
 import ../rules/emails { Email }
 import ../rules/explaining
-import ../rules/layouts { Habits }
+import ../rules/layouts { Freight, Habits }
 import ../rules/lessons { Mark }
 import ../rules/teaching { Lesson }
 
@@ -58,6 +58,12 @@ pub view LessonForm(
         <select value={edit @lesson.bare_unit}>
           <option value="">"are held"</option>
           for unit in Unit.all { <option value={unit.name}>"are {unit.label}"</option> }
+        </select>
+      </label>
+      <label>
+        "Pallets and weight"
+        <select value={edit @lesson.freight}>
+          for choice in Freight.all { <option value={choice.name}>{choice.description}</option> }
         </select>
       </label>
     </div>

@@ -2,7 +2,7 @@
 import icons { Icon }
 import widgets/dialog
 import ../rules/explaining
-import ../rules/layouts { Habits, Layout, Wording }
+import ../rules/layouts { Layout, Wording }
 import ../rules/stops { Field, Kind }
 import ../state
 
@@ -69,7 +69,7 @@ view LayoutCard(layout: Layout) {
         }
       }
     </dl>
-    <small class="muted">{describe(layout.habits)}</small>
+    <small class="muted">{describe(layout)}</small>
   </article>
 }
 
@@ -94,8 +94,9 @@ view WordingEntry(layout_id: Int, wording: Wording, is_spare: Bool) {
   </dd>
 }
 
-fn describe(habits: Habits) -> Text {
+fn describe(layout: Layout) -> Text {
+  habits = layout.habits
   dates = if habits.is_day_first { "3/4 is 3 April" } else { "3/4 is March 4" }
   numbers = if habits.has_decimal_comma { "1.200,5" } else { "1,200.5" }
-  "{dates}. Numbers look like {numbers}. Weights with no unit are {habits.bare_unit?.label else "held"}."
+  "Pallets and weight {layout.freight.description}. {dates}. Numbers look like {numbers}. Weights with no unit are {habits.bare_unit?.label else "held"}."
 }

@@ -24,3 +24,14 @@ test "deleting a layout leaves its released load alone" {
 
   expect tab.texts(css(".mail .badge"))[..4] == ["Released", "To teach", "To teach", "To teach"]
 }
+
+test "a layout starts with pallets and weight at every stop, and keeps another choice" {
+  tab = open_tab("/")
+  for step in ["More", "Adjust this layout"] { tab.click(step) }
+  tab.type("Pallets and weight", "may be given once")
+  tab.click("Save layout")
+  tab.reload()
+  tab.click("Layouts")
+  expect tab.has_text(css("[data-layout='4']"), "Pallets and weight may be given once.")
+  expect tab.has_text(css("[data-layout='5']"), "Pallets and weight at every stop.")
+}
