@@ -83,6 +83,8 @@ fn describe_gap(field: Field, gap: Gap) -> Text {
     :per_pallet => "The weight may be for each pallet"
     :partial_weight => "The number before the weight may be part of it"
     :second_count => "There's another count beside the pallets"
+    :unread_amount(line) => "Line {line + 1} may have a {field.noun} that wasn't read"
+    :lacking => "No {field.noun}"
   }
 }
 

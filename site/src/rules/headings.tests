@@ -1,8 +1,6 @@
 import ../samples/samples
 import ./teaching { Lesson }
-import ./tenders { feed_run, reviewed, reviewed_once }
-
-const bare_drop = feed_run.replace("Drop 8 pallets (16,000 lbs) at", "Drop at")
+import ./tenders { bare_drop, feed_run, reviewed, reviewed_once }
 
 test "“Drop at” begins a stop only if pallets and weight may be given once" {
   expect reviewed(bare_drop).reading.drafts.map(draft => draft.kind) == [:pickup]

@@ -10,6 +10,7 @@ import ./leftovers { Leftovers }
 import ./phrases
 import ./postal_codes
 import ./scanning { Line }
+import ./slips
 import ./stops { Field, Kind, Source, Span, Stop }
 import ./tokens
 import ./windows { TimeWindow }
@@ -24,6 +25,8 @@ pub type Gap =
   | per_pallet
   | partial_weight
   | second_count
+  | unread_amount(line: Int)
+  | lacking
 
 pub type Value<T> = known(T) | missing(Gap)
 
@@ -151,7 +154,30 @@ pub fn read_email(email: Email, layout: Layout, today: Date) -> Reading {
     }
   }
 
-  Reading { drafts, strays: grouping.strays, label_counts: lines.map(line => line.hits.size) }
+  label_counts = lines.map(line => line.hits.size)
+  if layout.freight == :at_every_stop {
+    return Reading { drafts, strays: grouping.strays, label_counts }
+  }
+
+  unread = slips.find(lines)
+  marked = List.filled_by(drafts.size, at => with_lacks(drafts[at], unread[..grouping.blocks[at].end(lines)]))
+  Reading { drafts: marked, strays: grouping.strays, label_counts }
+}
+
+// Marks a count or a weight that the stop doesn't give. `unread` goes down to the stop's end.
+fn with_lacks(take draft: Draft, unread: [List<Field>]) -> Draft {
+  if lack_of(draft, :pallets, unread) is some(gap) { draft.pallets = :missing(gap) }
+  if lack_of(draft, :weight, unread) is some(gap) { draft.grams = :missing(gap) }
+  draft
+}
+
+fn lack_of(draft: Draft, field: Field, unread: [List<Field>]) -> Gap? {
+  if draft.sources.any(source => source.field == field and not source.value.is_empty()) {
+    return none
+  }
+
+  first = draft.heading.line
+  :unread_amount(first + (unread[first..].find_where(fields => fields.has(field)) else return :lacking))
 }
 
 // Each value was read from the text that's cited for it, by the layout's habits.

@@ -90,6 +90,13 @@ pub fn next_prompt(layout: Layout, found: Reading) -> Prompt? {
   }
 
   for draft in found.drafts {
+    for field in Field.all {
+      some(:unread_amount(line)) = draft.gap(field) else continue
+      return Prompt { pen: pen_for(field), text: "Highlight the {field.noun} on line {line + 1}." }
+    }
+  }
+
+  for draft in found.drafts {
     some(:unread_time(line)) = draft.gap(:window) else continue
     return Prompt { pen: :window, text: "Highlight the time on line {line + 1} too." }
   }

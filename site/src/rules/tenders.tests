@@ -60,3 +60,48 @@ test "both emails are ready as they stand" {
   found = each(tender(tender_stops), reviewed(feed_run))
   expect ready(found, :address).size == 2 and explaining.cautions(found).is_empty()
 }
+
+// Its pallets are on lines 8, 14 and 19, and its only weight is on line 9.
+pub const split_tender = tender_top + "\n\n" + """
+  PICKUP 1
+  Address: Acme, 15 Mill Rd, Fresno, CA 93706
+  Ready: 1/12 6-9am
+  Pallets: 22
+  Weight: 41,500 lbs
+
+  DELIVERY 1
+  Address: Bolt, 20 Bay St, Reno, NV 89502
+  Due: 1/14 6-9am
+  Pallets: 10
+
+  DELIVERY 2
+  Address: Cole, 3 Oak St, Elko, NV 89801
+  Due: 1/14 1-3pm
+  Pallets: 12
+  """
+
+// That email with some lines replaced, each by its number. An empty text deletes the line.
+pub fn split_with(changes: [(Int, Str)]) -> Text {
+  var lines = List<Text>()
+  for at, line in split_tender.lines() {
+    match changes.first_where(change => change.0 == at + 1) {
+      some((_, text)) => if not text.is_empty() { lines.push(text) }
+      none => lines.push(line)
+    }
+  }
+
+  lines.join("\n")
+}
+
+pub const split_table = """
+  From: luc@nordlac.example
+  Date: Fri, 8 Jan 2027 07:00:00 -0800
+  Subject: Tender 88300
+
+  Type | Site | Slot | Skids | Gross (kg)
+  PU | Mill, 12 rue du Quai, Windsor, QC | 12/01/2027 07h00-09h00 | 12 | 12 600
+  DEL | Maple Press, 55 Pine St, Burlington, VT | 13/01/2027 08h00-10h00 | 5 |
+  DEL | Hudson Carton, 9 Erie Blvd, Albany, NY | 13/01/2027 14h00-17h00 | 7 |
+  """
+
+pub const bare_drop = feed_run.replace("Drop 8 pallets (16,000 lbs) at", "Drop at")

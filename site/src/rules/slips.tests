@@ -1,0 +1,53 @@
+import ./tenders { bare_drop, reviewed_once, split_table, split_with }
+
+// The line that holds a stop, as the page numbers both.
+fn slip(text: Str, stop: Int, field: Field) -> Int? {
+  some(:unread_amount(line)) =
+    reviewed_once(text).reading.drafts[stop - 1].gap(field) else return none
+  line + 1
+}
+
+test "a figure and a word for pallets on one line hold a stop that lacks a count" {
+  word = "{each("Pallet", "SKID", "plt")}{each("", "s")}"
+  line = each("{word} count: 11", "11 {word}", "Load 11{word}, floor only")
+  expect slip(split_with([(19, line)]), 3, :pallets) == 19
+  expect slip(split_with([(19, line)]), 3, :weight) is none
+}
+
+test "a figure and a word for weight on one line hold a stop that lacks a weight" {
+  word = "{each("Weight", "wt", "LB", "kg")}{each("", "s")}"
+  text = split_with([(14, "Pallets: 10\n{each("Gross {word}: 20,000", "20,000{word}")}")])
+  expect slip(text, 2, :weight) == 15
+  expect slip(text, 2, :pallets) is none and slip(text, 3, :weight) is none
+}
+
+test "a word with no figure on its line, or one that was read, is no slip" {
+  line = each(
+    "Pallets:",
+    "Pallet exchange: no",
+    "Pallet exchange: TBD",
+    "Pallet jack\nPO: 4471",
+    "PO: 4471 | Pallets:",
+    "> Skid count: 11",
+    "Thanks,\n11 skids",
+  )
+
+  text = split_with([(17, "Address: Elko Pallet Co, 3 Oak St, Elko, NV 89801"), (19, line)])
+  expect slip(text, 3, :pallets) is none
+}
+
+test "a stop that has its own count isn't held by a remark" {
+  expect slip(split_with([(19, "Pallets: 12\nReturn 4 empty skids")]), 3, :pallets) is none
+}
+
+test "a sentence's count in another word, or its unclear weight, isn't lacking" {
+  expect slip(bare_drop.replace("Drop at", "Drop 5 skids at"), 2, :pallets) == 6
+  weight = each("7,000 kg", "TBD lbs", "weight TBA")
+  expect slip(bare_drop.replace("Drop at", "Drop 8 pallets ({weight}) at"), 2, :weight) == 6
+}
+
+test "a figure under a renamed column holds its row, and an empty cell doesn't" {
+  text = split_table.replace("Gross (kg)", "Weight (kg)")
+  expect slip(text, 1, :weight) == 6 and slip(text, 2, :weight) is none
+  expect slip(split_table.replace("Skids", "Skid count"), 3, :pallets) == 8
+}
