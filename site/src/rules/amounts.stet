@@ -33,6 +33,9 @@ pub spec fn is_nearest_pound(weight: Int, grams: Int) -> Bool {
 // Rounds to the nearest pound.
 pub fn pounds(grams: Int) -> Int { (grams * 100_000 + 22_679_618).floor_div(45_359_237) }
 
+// Rounds to the nearest gram.
+pub fn grams_in(weight: Int) -> Int { (weight * 45_359_237 + 50_000).floor_div(100_000) }
+
 pub fn show_weight(grams: Int) -> Text { "{pounds(grams).with_commas()} lb" }
 
 const numerals = ascii_set("0123456789., ")

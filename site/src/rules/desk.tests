@@ -1,4 +1,5 @@
 import ../samples/samples { first_desk, received }
+import ./stops { Origins }
 
 test "an email is taken in once, however its lines end" {
   var desk = first_desk()
@@ -40,4 +41,15 @@ test "a deleted email isn't brought back twice, and its number isn't used again"
   expect desk.receive(gone.text, received) == :added(1008)
   desk.restore([gone, Request { ..gone, id: 1001, text: "Other" }])
   expect desk.requests.map(request => request.id) == [1001, 1002, 1003, 1004, 1005, 1006, 1008]
+}
+
+// The page saved this before a value could be worked out.
+const older_desk: Str = embed "older_desk.json"
+
+test "an older desk opens, with its layout and its released load as they were" {
+  desk = json.decode<Desk>(older_desk)
+  expect desk.layouts == first_desk().layouts[..1] and desk.layouts[0].freight == :at_every_stop
+  load = desk.requests[0].released else panic("it was released")
+  expect load.route.map(stop => (Int(stop.pallets), stop.origins))
+    == [(10, Origins {}), (10, Origins {})]
 }

@@ -50,15 +50,30 @@ fn describe_past(review: Review, at: Int) -> Text? {
   "Stop {at + 1} closed on {day}, {days.with_noun("day", "days")} before the email was {verb}."
 }
 
+// A slip comes first, since it may be why another stop's value wasn't worked out.
 fn why_incomplete(found: Reading) -> Text {
   for at, draft in found.drafts {
     for field in Field.all {
+      if draft.lacks(field) { continue }
       if draft.gap(field) is some(gap) { return "Stop {at + 1}: {describe_gap(field, gap)}." }
     }
   }
 
-  span = found.headless() else panic("an incomplete email has a gap or lacks a heading")
+  span = found.headless() else return why_not_worked_out(found.drafts)
   "Line {span.line + 1} seems to be part of a stop, but nothing says if it's a pickup or a delivery."
+}
+
+// Names all the stops that are stuck in the same way.
+fn why_not_worked_out(drafts: [Draft]) -> Text {
+  for field in Field.all {
+    gap = drafts.first_where(draft => draft.lacks(field))?.gap(field) else continue
+    numbers = List.filled_by(drafts.size, at => at).filter(at => drafts[at].gap(field) == gap).map(at => "{at + 1}")
+    last = numbers.size - 1
+    names = if last == 0 { "Stop {numbers[0]}" } else { "Stops {numbers[..last].join(", ")} and {numbers[last]}" }
+    return "{names}: {describe_gap(field, gap)}."
+  }
+
+  panic("an incomplete email has a gap or lacks a heading")
 }
 
 // A field's value in the page's own units, or why it has none.
@@ -84,7 +99,12 @@ fn describe_gap(field: Field, gap: Gap) -> Text {
     :partial_weight => "The number before the weight may be part of it"
     :second_count => "There's another count beside the pallets"
     :unread_amount(line) => "Line {line + 1} may have a {field.noun} that wasn't read"
-    :lacking => "No {field.noun}"
+    :lacking(:waiting) => "The {field.noun} can't be worked out yet"
+    :lacking(:no_figure) => "No {field.noun}, and nothing to work it out from"
+    :lacking(:several) => "No {field.noun}, and only one can be worked out"
+    :lacking(:too_little) =>
+      "The {field.noun} works out to under one {if field == :weight { "pound" } else { "pallet" }}"
+    :lacking(:too_much) => "The {field.noun} works out to more than any truck takes"
   }
 }
 
@@ -100,6 +120,7 @@ fn why_refused(review: Review, refusal: Refusal) -> Text {
     :no_stops if review.email.first_quoted() is not none => "This email has no stops of its own. To read a forwarded message, paste it by itself, starting at its From line."
     :no_stops => "No stops were found in this email."
     :after_stop(at, fault) => describe_fault(route, at, fault, review.trailer)
+    :pickup_after_estimate(pickup, estimate) => "Stop {pickup + 1} is a pickup after stop {estimate + 1}, whose weight is only an estimate, so the payload can't be checked."
     :undelivered(left) => {
       (on, off) = (loads.total_pallets(route, :pickup), loads.total_pallets(route, :delivery))
       "{count_pallets(left)} would be left aboard: {on} picked up, and only {off} delivered."

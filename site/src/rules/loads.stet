@@ -62,18 +62,38 @@ spec fn is_sound(route: [Stop], trailer: Trailer) -> Bool {
     and every made in 1..=route.size { fits(route[..made], trailer) }
 }
 
+// What's aboard after an estimate is a guess, so nothing more may be put on top of it.
+pub spec fn has_no_pickup_after_estimate(route: [Stop]) -> Bool {
+  every later, stop in route {
+    every earlier in 0..later {
+      not (stop.kind == :pickup and route[earlier].origins.weight is :estimated(_))
+    }
+  }
+}
+
 // A load that may be released. Only `check` makes one, so no handler can get round it.
 pub type Load { pub readonly route: List<Stop>, pub readonly trailer: Trailer }
   claim is_sound(@route, @trailer)
+  claim has_no_pickup_after_estimate(@route)
 
 // `after_stop` has the position of the first stop that leaves something wrong.
-pub type Refusal = no_stops | after_stop(Int, Fault) | undelivered(pallets: Int)
+pub type Refusal =
+  | no_stops
+  | after_stop(Int, Fault)
+  | undelivered(pallets: Int)
+  | pickup_after_estimate(pickup: Int, estimate: Int)
 
 pub fn check(route: [Stop], trailer: Trailer) -> Load {
-  claim succeeds == is_sound(route, trailer)
+  claim succeeds == (is_sound(route, trailer) and has_no_pickup_after_estimate(route))
   claim if succeeds { result.route == route and result.trailer == trailer }
 
   if route.is_empty() { fail Refusal.no_stops }
+  if route.find_where(stop => stop.is_estimated()) is some(estimate)
+      and route.find_last_where(stop => stop.kind == :pickup) is some(pickup)
+      and estimate < pickup {
+    fail Refusal.pickup_after_estimate(pickup, estimate)
+  }
+
   for made in 1..=route.size {
     invariant every earlier in 1..made { fits(route[..earlier], trailer) }
 

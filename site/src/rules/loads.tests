@@ -1,6 +1,6 @@
 import time { Date }
 import ./amounts { Pallets }
-import ./stops { Span }
+import ./stops { Origins, Span }
 import ./windows { LocalTime, TimeWindow }
 
 const van = Trailer { id: 1, name: "Van", max_pallets: 26, max_pounds: 45_000 }
@@ -59,4 +59,12 @@ test "kilograms that balance leave no pound behind" {
 test "a saved load that breaks the rules isn't read" {
   expect Load.from_stand_in(([stop(:pickup, 3), stop(:delivery, 3)], van)) is not none
   expect Load.from_stand_in(([stop(:pickup, 3), stop(:delivery, 4)], van)) is none
+}
+
+test "no pickup may follow an estimated delivery, even in a saved load" {
+  guess = Stop { ..stop(:delivery, 1), origins: Origins { weight: :estimated(:sum(:pickup)) } }
+  on = stop(:pickup, 1)
+  expect check([on, on, guess, guess], van).route.size == 4
+  expect check([on, guess, on, guess], van) fails :pickup_after_estimate(2, 1)
+  expect Load.from_stand_in(([on, guess, on, guess], van)) is none
 }

@@ -11,9 +11,10 @@ import ./phrases
 import ./postal_codes
 import ./scanning { Line }
 import ./slips
-import ./stops { Field, Kind, Source, Span, Stop }
+import ./stops { Field, Kind, Origins, Source, Span, Stop }
 import ./tokens
 import ./windows { TimeWindow }
+import ./working_out { Snag }
 
 // Why a value is missing. `no_label` has the label that was expected, if the layout has any.
 pub type Gap =
@@ -26,7 +27,7 @@ pub type Gap =
   | partial_weight
   | second_count
   | unread_amount(line: Int)
-  | lacking
+  | lacking(Snag)
 
 pub type Value<T> = known(T) | missing(Gap)
 
@@ -43,6 +44,7 @@ pub data Draft {
   grams: Value<Grams>,
   heading: Span,
   sources: List<Source>,
+  origins: Origins = Origins {},
   // The lines that weren't taken into its address, but may be part of it.
   left_out: List<Int> = [],
   leftovers: Leftovers = Leftovers {},
@@ -57,17 +59,28 @@ pub fn Draft.gap(self, field: Field) -> Gap? {
   }
 }
 
+// Its pallets or its grams.
+pub fn Draft.amount(self, field: Field) -> Int? {
+  match field {
+    :pallets if @pallets is :known(count) => Int(count)
+    :weight if @grams is :known(grams) => Int(grams)
+    else => none
+  }
+}
+
+pub fn Draft.lacks(self, field: Field) -> Bool { @gap(field) is some(:lacking(_)) }
+
 pub fn Draft.stop(self) -> Stop? {
   claim (result is none) == any field: Field { @gap(field) is not none }
   claim if result is some(stop) {
-    (stop.kind, stop.heading, stop.sources) == (@kind, @heading, @sources)
+    (stop.kind, stop.heading, stop.sources, stop.origins) == (@kind, @heading, @sources, @origins)
       and (@address, @window) == (:known(stop.address), :known(stop.window))
       and (@pallets, @grams) == (:known(stop.pallets), :known(stop.grams))
   }
 
   (:known(address), :known(window)) = (@address, @window) else return none
   (:known(pallets), :known(grams)) = (@pallets, @grams) else return none
-  Stop { kind: @kind, address, window, pallets, grams, heading: @heading, sources: @sources }
+  Stop { kind: @kind, address, window, pallets, grams, heading: @heading, sources: @sources, origins: @origins }
 }
 
 pub spec fn headings(drafts: [Draft]) -> [(Kind, Span)] {
@@ -161,7 +174,7 @@ pub fn read_email(email: Email, layout: Layout, today: Date) -> Reading {
 
   unread = slips.find(lines)
   marked = List.filled_by(drafts.size, at => with_lacks(drafts[at], unread[..grouping.blocks[at].end(lines)]))
-  Reading { drafts: marked, strays: grouping.strays, label_counts }
+  Reading { drafts: working_out.fill(marked), strays: grouping.strays, label_counts }
 }
 
 // Marks a count or a weight that the stop doesn't give. `unread` goes down to the stop's end.
@@ -177,7 +190,7 @@ fn lack_of(draft: Draft, field: Field, unread: [List<Field>]) -> Gap? {
   }
 
   first = draft.heading.line
-  :unread_amount(first + (unread[first..].find_where(fields => fields.has(field)) else return :lacking))
+  :unread_amount(first + (unread[first..].find_where(fields => fields.has(field)) else return :lacking(:waiting)))
 }
 
 // Each value was read from the text that's cited for it, by the layout's habits.

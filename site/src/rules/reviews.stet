@@ -225,6 +225,7 @@ fn as_draft(stop: Stop) -> Draft {
     grams: :known(stop.grams),
     heading: stop.heading,
     sources: stop.sources,
+    origins: stop.origins,
   }
 }
 

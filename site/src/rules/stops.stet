@@ -25,6 +25,22 @@ pub fn Span.overlaps(self, other: Span) -> Bool {
 // A label and the text that it led to, which has a span for each of its lines.
 pub data Source { field: Field, label: Span, value: List<Span> }
 
+// Where the whole load's count or weight was taken from.
+pub type Basis = sum(of: Kind) | total(List<Source>)
+
+// A value that the stop doesn't state comes from the load's figure, and the other stops of its kind.
+pub type Origin = stated | worked_out(Basis) | estimated(Basis)
+
+pub data Origins { pallets: Origin = :stated, weight: Origin = :stated }
+
+pub fn Origins.of_field(self, field: Field) -> Origin {
+  match field {
+    :pallets => @pallets
+    :weight => @weight
+    :address | :window => :stated
+  }
+}
+
 // `heading` is the text that says whether it's a pickup or a delivery.
 pub data Stop {
   kind: Kind,
@@ -34,4 +50,7 @@ pub data Stop {
   grams: Grams,
   heading: Span,
   sources: List<Source>,
+  origins: Origins = Origins {},
 }
+
+pub fn Stop.is_estimated(self) -> Bool { @origins.weight is :estimated(_) }

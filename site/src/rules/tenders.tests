@@ -81,7 +81,7 @@ pub const split_tender = tender_top + "\n\n" + """
   """
 
 // That email with some lines replaced, each by its number. An empty text deletes the line.
-pub fn split_with(changes: [(Int, Str)]) -> Text {
+pub fn split_with(changes: [(Int, Text)]) -> Text {
   var lines = List<Text>()
   for at, line in split_tender.lines() {
     match changes.first_where(change => change.0 == at + 1) {
@@ -92,6 +92,16 @@ pub fn split_with(changes: [(Int, Str)]) -> Text {
 
   lines.join("\n")
 }
+
+const lodi = """
+  PICKUP 2
+  Address: Dane, 9 Ash St, Lodi, CA 95240
+  Ready: 1/12 1-3pm
+  Pallets: 2
+  Weight: 2,500 lbs
+  """
+
+pub const second_pickup = split_with([(14, "Pallets: 10\n\n{lodi}"), (19, "Pallets: 14")])
 
 pub const split_table = """
   From: luc@nordlac.example
