@@ -1,5 +1,5 @@
 // Groups the labels that were found under the headings that they follow.
-import ./layouts { Hit, Label, Opening }
+import ./layouts { Freight, Hit, Label, Opening }
 import ./phrases
 import ./scanning { Line }
 import ./stops { Field, Source }
@@ -29,10 +29,10 @@ pub spec fn is_unbroken(lines: [Line], first: Int, last: Int) -> Bool {
 pub spec fn openings(lines: [Line]) -> [Opening] { lines.filter_map(line => line.opening) }
 
 spec fn is_placed(hit: Hit, blocks: [Block], strays: [List<Hit>]) -> Bool {
-  any block in blocks { block.hits.has(hit) } or any run in strays { run.has(hit) }
+  hit.is_total or any block in blocks { block.hits.has(hit) } or any run in strays { run.has(hit) }
 }
 
-pub fn group(lines: [Line]) -> Grouping {
+pub fn group(lines: [Line], freight: Freight = :at_every_stop) -> Grouping {
   claim every block in result.blocks {
     any line in lines { line.opening == block.opening }
   }
@@ -40,7 +40,7 @@ pub fn group(lines: [Line]) -> Grouping {
   // Each heading begins one stop, in the email's order.
   claim result.blocks.map(block => block.opening) == openings(lines)
 
-  // Each label is in a stop or among the strays, where it can still hold the load.
+  // Each label is a total, in a stop or among the strays, where it can still hold the load.
   claim every line in lines {
     every hit in line.hits { is_placed(hit, result.blocks, result.strays) }
   }
@@ -85,7 +85,8 @@ pub fn group(lines: [Line]) -> Grouping {
         every own in done.hits { run.has(own) or is_placed(own, blocks, strays) }
       }
 
-      if is_open and run.is_empty() and takes(labels, hit.label, is_apart) {
+      if hit.is_total { continue }
+      if is_open and run.is_empty() and takes(labels, hit.label, is_apart, freight) {
         blocks[blocks.size - 1].hits.push(hit)
         if not labels.has(hit.label) { labels.push(hit.label) }
       } else {
@@ -141,9 +142,14 @@ fn is_labelled(line: Line) -> Bool {
 
 // Once a stop has all that it needs, a label that comes again after a blank line is something else,
 // such as a total or the address in a signature. `own` has each of the stop's labels once.
-fn takes(own: [Label], label: Label, is_apart: Bool) -> Bool {
-  is_complete = Field.all.all(field => own.any(one => one.field == field))
-  not (is_apart and is_complete and own.has(label))
+fn takes(own: [Label], label: Label, is_apart: Bool, freight: Freight) -> Bool {
+  is_complete =
+    Field.all.all(field => freight.may_lack(field) or own.any(one => one.field == field))
+
+  // A total's label needn't be the one that the stops have.
+  comes_again =
+    own.any(one => one == label or (one.field == label.field and freight.may_lack(one.field)))
+  not (is_apart and is_complete and comes_again)
 }
 
 spec fn gives(run: [Hit], field: Field) -> Bool {

@@ -6,6 +6,7 @@ import ./loads { Fault, Load, Refusal, Trailer }
 import ./reading { Draft, Gap, Reading }
 import ./reviews { Review }
 import ./stops { Field, Kind, Stop }
+import ./totals { Total }
 import ./vetoes { Veto }
 
 pub fn summary(load: Load) -> Text {
@@ -31,13 +32,33 @@ pub fn why_held(review: Review) -> Text? {
 }
 
 fn why_vetoed(review: Review, veto: Veto) -> Text {
+  given = review.reading.totals
   match veto {
     :oversized(:stops) => "This email has more than {vetoes.most_stops} stops."
     :oversized(:labels(line)) =>
       "Line {line + 1} has more than {vetoes.most_labels_on_line} labels."
     :canceled(at, line) => "Stop {at + 1} is marked canceled on line {line + 1}."
     :long_past(at) => describe_past(review, at) else panic("its window is in the past")
+    :doubtful_total(:unclear(at)) => {
+      gap = given[at].amount.gap() else panic("it's unclear")
+      "The total on line {given[at].line + 1}: {describe_gap(given[at].field, gap)}."
+    }
+    :doubtful_total(:differing(first, second)) =>
+      "The total is {describe_total(given[first])}, but {describe_total(given[second])}."
+    :unmet_total(at) => {
+      route = review.reading.route() else panic("only a whole route is added up")
+      sum = describe_figure(given[at].field, vetoes.picked_up(route, given[at].field))
+      "The total is {describe_total(given[at])}, but the pickups come to {sum}."
+    }
   }
+}
+
+fn describe_total(total: Total) -> Text {
+  "{describe_figure(total.field, total.figure() else panic("it's clear"))} on line {total.line + 1}"
+}
+
+fn describe_figure(field: Field, figure: Int) -> Text {
+  if field == :weight { "{figure.with_commas()} lb" } else { count_pallets(figure) }
 }
 
 // It's none unless the stop's window closed before the email's day.

@@ -103,7 +103,8 @@ pub fn learn_headings(email: Email, take known: List<Heading>, wanted: [Label], 
 // Each stop's kind and labels, with no mark between one stop and the next. Joining two halves of a
 // stop leaves this as it was, and joining two stops doesn't, since a label is listed once for each.
 fn outline(email: Email, known: [Heading], wanted: [Label], freight: Freight) -> List<(Kind, Label)> {
-  blocks.group(scanning.scan(email, known, wanted, [], freight: freight)).blocks.flat_map(block => {
+  lines = scanning.scan(email, known, wanted, [], freight: freight)
+  blocks.group(lines, freight: freight).blocks.flat_map(block => {
     found = layouts.distinct(block.hits.map(hit => hit.label))
     found.map(label => (block.opening.heading.kind, label))
   })

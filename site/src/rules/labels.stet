@@ -13,18 +13,53 @@ pub fn Sought.new(label: Label) -> Sought { Sought { label, words: label.words()
 // These are positions among the line's tokens.
 data Found { label: Label, start: Int, end: Int, value_start: Int }
 
-pub fn find_hits(line: [Token], number: Int, sought: [Sought], has_heading: Bool) -> List<Hit> {
+fn Found.is_total(self, total: Int) -> Bool { @label.field.is_amount() and total < @end }
+
+// The same as `find_hits`, but a count or a weight after the word "Total" is the whole load's.
+pub fn find_with_totals(
+  line: [Token],
+  number: Int,
+  sought: [Sought],
+  has_heading: Bool,
+) -> List<Hit> {
   claim every hit in result { hit.at.line == number and hit.has_value_on(number) }
   claim result.is_empty() or has_heading or tokens.says_something(line)
 
-  all = find_labels(line, sought)
+  hits = find_hits(line, number, sought, has_heading)
+  addresses = hits.filter(hit => hit.label.field == :address).flat_map(hit => hit.value)
+
+  // The one in "Total Wine, 2 Elm St" is part of a name.
+  at = line.find_where(token => token.says_total() and not is_within(addresses, token))
+    else return hits
+  find_hits(line, number, sought, has_heading, total_at: at)
+}
+
+// The spans are in order.
+fn is_within(spans: [Span], token: Token) -> Bool {
+  spans.get(spans.partition_point(span => span.end <= token.start)) is some(span)
+    and span.start <= token.start
+}
+
+pub fn find_hits(
+  line: [Token],
+  number: Int,
+  sought: [Sought],
+  has_heading: Bool,
+  total_at: Int? = none,
+) -> List<Hit> {
+  claim every hit in result { hit.at.line == number and hit.has_value_on(number) }
+  claim result.is_empty() or has_heading or tokens.says_something(line)
+
+  total = total_at else line.size
+  all = find_labels(line, sought, total)
+  has_total = all.any(found => found.is_total(total))
 
   // A word such as "at" is only a label on a line that's plainly about a stop.
   if not has_heading and all.all(found => found.label.place == :inline) { return [] }
 
   var hits = List<Hit>()
   for index, found in all {
-    end = value_end(line, found, all[index + 1..])
+    end = value_end(line, found, all[index + 1..], has_total)
     at = span_of(line, number, found.start, found.end)
     value: List<Span> = if found.value_start < end {
       [span_of(line, number, found.value_start, end)]
@@ -36,18 +71,28 @@ pub fn find_hits(line: [Token], number: Int, sought: [Sought], has_heading: Bool
     is_repeat = hits.last() is some(hit)
       and hit.label.field == found.label.field
       and hit.value.any(span => span.overlaps(at))
-    if not is_repeat { hits.push(Hit { label: found.label, at, value }) }
+    if not is_repeat {
+      hits.push(Hit { label: found.label, at, value, is_total: found.is_total(total) })
+    }
   }
 
   hits
 }
 
-fn find_labels(line: [Token], sought: [Sought]) -> List<Found> {
+// `total` is where the word "Total" is, or else the line's end.
+fn find_labels(line: [Token], sought: [Sought], total: Int) -> List<Found> {
   claim every found in result { found.label.place == :inline or tokens.says_something(line) }
 
-  var all = List<Found>(), at = 0
+  var all = List<Found>(), at = 0, title: Int? = none
   while at < line.size {
-    longest = sought.filter_map(one => one.find_at(line, at)).max_by(found => found.end)
+    if line[at].says_total() { title = at } else if starts_phrase(line, at) { title = none }
+    longest = sought
+      .filter_map(one => if at > total {
+        one.find_after_total(line, at, title)
+      } else {
+        one.find_at(line, at)
+      })
+      .max_by(found => found.end)
     at = longest?.end else (at + 1)
     if longest is some(found) { all.push(found) }
   }
@@ -86,6 +131,32 @@ fn Sought.find_at(self, line: [Token], start: Int) -> Found? {
   }
 
   Found { label: @label, start, end, value_start }
+}
+
+// After "Total", a count's or a weight's label may be the end of a longer phrase, and may have a
+// colon wherever it usually stands. `title` is where that word is, if it's in the label's phrase.
+fn Sought.find_after_total(self, line: [Token], start: Int, title: Int?) -> Found? {
+  claim if result is some(found) { found.label.place == :inline or tokens.says_something(line) }
+
+  usual = @find_at(line, start)
+  if not @label.field.is_amount() or line[start].shape != :word or usual?.label.place == :trailing {
+    return usual
+  }
+
+  end = match_words(line, start, @words) else return usual
+  found = Found {
+    label: Label { ..@label, place: :colon },
+    start: title else start,
+    end,
+    value_start: past_leader(line, end),
+  }
+
+  if past_colon(line, end) is some(value_start) { return Found { ..found, value_start } }
+
+  // With no colon, "Total weight must be legal" is a remark.
+  needs_no_colon = line.get(found.value_start)?.shape == :number
+    or (@label.place is :leading | :above and found.value_start >= line.size - 1)
+  if title is not none and needs_no_colon { found } else { usual }
 }
 
 // It looks outward, so that a line of many labels isn't searched in full for each.
@@ -132,7 +203,7 @@ fn links_numbers(link: Token, is_tight: Bool) -> Bool {
   }
 }
 
-fn value_end(line: [Token], found: Found, later: [Found]) -> Int {
+fn value_end(line: [Token], found: Found, later: [Found], has_total: Bool) -> Int {
   if found.label.place == :trailing {
     // "500 lbs each" isn't the weight of the stop, so the word that spoils it is kept.
     is_rate = text_at(line, found.end) is "each" | "ea" | "per"
@@ -145,15 +216,16 @@ fn value_end(line: [Token], found: Found, later: [Found]) -> Int {
   )
   limit = next.map(other => min(other.start, other.value_start)) else line.size
   var end = found.value_start
-  while end < limit and not ends_value(line, end, found) { end += 1 }
+  while end < limit and not ends_value(line, end, found, has_total) { end += 1 }
   while end > found.value_start and is_loose_end(line[end - 1]) { end -= 1 }
   end
 }
 
 // A label that the layout doesn't know ends a value too, if it's set apart. In an address a comma
 // isn't enough for that, since the street may follow an "Attn:".
-fn ends_value(line: [Token], at: Int, found: Found) -> Bool {
+fn ends_value(line: [Token], at: Int, found: Found, has_total: Bool) -> Bool {
   if phrases.is_separator(line[at].text) { return true }
+  if has_total and line[at].says_total() and found.label.field != :address { return true }
   is_apart = line[at].gap > 1 or (found.label.field != :address and is_loose_end(line[at - 1]))
   is_apart and starts_any_label(line, at)
 }

@@ -40,6 +40,8 @@ pub table Freight | description: Str {
   may_be_once | "may be given once"
 }
 
+pub fn Freight.may_lack(self, field: Field) -> Bool { self == :may_be_once and field.is_amount() }
+
 pub data Layout {
   key id: Int = 0,
   name: Text = "",
@@ -74,6 +76,8 @@ pub data Hit {
   value: List<Span>,
   // The unlabelled line straight under an address, if there's no telling whether it's part of it.
   left_out: Int? = none,
+  // It's after the word "Total", so it's the whole load's wherever it stands.
+  is_total: Bool = false,
 }
 
 pub fn Hit.source(self) -> Source { Source { field: @label.field, label: @at, value: @value } }

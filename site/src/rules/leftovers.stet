@@ -3,6 +3,7 @@
 import ./amounts { is_pallet_word }
 import ./blocks { Block }
 import ./fidelity
+import ./layouts { Hit }
 import ./neighbors { Word }
 import ./phrases
 import ./postal_codes
@@ -28,17 +29,24 @@ pub data Leftovers {
 pub fn find(lines: [Line], block: Block) -> Leftovers {
   claim (result.canceled is none) == fidelity.is_uncanceled(lines, block.opening.at)
 
-  words = neighbors.words_in(lines, block)
+  words = neighbors.words_in(lines, block.opening.at.line, block.end(lines), block.hits)
   stretches = unread(words)
   Leftovers {
+    ..beside_amounts(lines, words, block.hits),
     time: stretches.first_where(stretch => has_time(stretch.tokens))?.line,
     code: stretches.first_where(stretch => postal_codes.has_code(stretch.tokens, []))?.line,
-    is_weight_per_pallet: has_rate(lines, block),
+    set_apart: set_apart(lines, block),
+    canceled: canceled_line(lines, block),
+  }
+}
+
+// Just the doubts about a count and a weight, which a total can have too.
+pub fn beside_amounts(lines: [Line], words: [Word], hits: [Hit]) -> Leftovers {
+  Leftovers {
+    is_weight_per_pallet: has_rate(lines, hits),
     is_weight_joined_to_count: neighbors.joins_weight_to_count(words),
     has_partial_weight: neighbors.has_partial_weight(words),
     has_second_count: neighbors.has_second_count(words),
-    set_apart: set_apart(lines, block),
-    canceled: canceled_line(lines, block),
   }
 }
 
@@ -133,10 +141,10 @@ fn clock_size(rest: [Token]) -> Int? {
   if has_minutes { 3 } else { 1 }
 }
 
-fn has_rate(lines: [Line], block: Block) -> Bool {
+fn has_rate(lines: [Line], hits: [Hit]) -> Bool {
   // The cell beside a weight's has a meaning of its own, such as "EA" for the unit of sale.
-  hits = block.hits.filter(hit => hit.label.field == :weight and hit.label.place != :column)
-  spans = hits.flat_map(hit => hit.value)
+  weights = hits.filter(hit => hit.label.field == :weight and hit.label.place != :column)
+  spans = weights.flat_map(hit => hit.value)
   first = spans.first() else return false
   is_rate(lines, first) or is_rate(lines, spans[spans.size - 1])
 }

@@ -63,7 +63,7 @@ pub fn learn(email: Email, base: Layout, marks: [Mark]) -> Layout {
 
   layout.headings = heading_learning.learn_headings(email, layout.headings, known, layout.freight)
   lines = scanning.scan(email, layout.headings, known, layout.wrapping, freight: layout.freight)
-  found = blocks.group(lines).blocks
+  found = blocks.group(lines, freight: layout.freight).blocks
   layout.wordings = distinct(layout.wordings + taught.map(one => wording_of(one, found)))
   layout
 }

@@ -1,6 +1,6 @@
 // Checks whether the words beside a stop's count or weight make it less than the whole amount.
 import ./amounts { is_pallet_word }
-import ./blocks { Block }
+import ./layouts { Hit }
 import ./scanning { Line }
 import ./stops { Field }
 import ./tokens { Token }
@@ -8,14 +8,14 @@ import ./tokens { Token }
 // One of a stop's tokens, and the field whose value it's in.
 pub data Word { token: Token, line: Int, field: Field? = none }
 
-// All of a stop's tokens in one list, since a mail program may wrap a line anywhere.
-pub fn words_in(lines: [Line], block: Block) -> List<Word> {
+// All the tokens of some lines in one list, since a mail program may wrap a line anywhere.
+pub fn words_in(lines: [Line], from: Int, to: Int, hits: [Hit]) -> List<Word> {
   var words = List<Word>()
-  for line in block.opening.at.line..block.end(lines) {
+  for line in from..to {
     for token in lines[line].tokens { words.push(Word { token, line }) }
   }
 
-  for hit in block.hits {
+  for hit in hits {
     for span in hit.value {
       start = words.partition_point(word => (word.line, word.token.start) < (span.line, span.start))
       end = words.partition_point(word => (word.line, word.token.start) < (span.line, span.end))

@@ -5,7 +5,7 @@ import ./blocks { Block }
 import ./dates { Calendar }
 import ./emails { Email }
 import ./fidelity { has_labels }
-import ./layouts { Hit, Label, Layout, Wording }
+import ./layouts { Habits, Hit, Label, Layout, Wording }
 import ./leftovers { Leftovers }
 import ./phrases
 import ./postal_codes
@@ -13,6 +13,7 @@ import ./scanning { Line }
 import ./slips
 import ./stops { Field, Kind, Origins, Source, Span, Stop }
 import ./tokens
+import ./totals { Total }
 import ./windows { TimeWindow }
 import ./working_out { Snag }
 
@@ -80,7 +81,16 @@ pub fn Draft.stop(self) -> Stop? {
 
   (:known(address), :known(window)) = (@address, @window) else return none
   (:known(pallets), :known(grams)) = (@pallets, @grams) else return none
-  Stop { kind: @kind, address, window, pallets, grams, heading: @heading, sources: @sources, origins: @origins }
+  Stop {
+    kind: @kind,
+    address,
+    window,
+    pallets,
+    grams,
+    heading: @heading,
+    sources: @sources,
+    origins: @origins,
+  }
 }
 
 pub spec fn headings(drafts: [Draft]) -> [(Kind, Span)] {
@@ -90,6 +100,7 @@ pub spec fn headings(drafts: [Draft]) -> [(Kind, Span)] {
 pub data Reading {
   drafts: List<Draft> = [],
   strays: List<List<Hit>> = [],
+  totals: List<Total> = [],
   // How many labels each line has.
   label_counts: List<Int> = [],
 }
@@ -151,7 +162,7 @@ pub fn read_email(email: Email, layout: Layout, today: Date) -> Reading {
 
   calendar = calendar_for(email, layout, today)
   lines = scanned(email, layout)
-  grouping = blocks.group(lines)
+  grouping = blocks.group(lines, freight: layout.freight)
   drafts = grouping.blocks.map(
     block => read_block(email, layout, calendar, block, leftovers.find(lines, block))
   )
@@ -173,8 +184,13 @@ pub fn read_email(email: Email, layout: Layout, today: Date) -> Reading {
   }
 
   unread = slips.find(lines)
-  marked = List.filled_by(drafts.size, at => with_lacks(drafts[at], unread[..grouping.blocks[at].end(lines)]))
-  Reading { drafts: working_out.fill(marked), strays: grouping.strays, label_counts }
+  marked = List.filled_by(
+    drafts.size,
+    at => with_lacks(drafts[at], unread[..grouping.blocks[at].end(lines)]),
+  )
+  given = totals.find(email, layout.habits, lines, grouping.strays)
+  strays = grouping.strays.map(run => totals.left_of(run))
+  Reading { drafts: working_out.fill(marked, given), strays, totals: given, label_counts }
 }
 
 // Marks a count or a weight that the stop doesn't give. `unread` goes down to the stop's end.
@@ -190,7 +206,9 @@ fn lack_of(draft: Draft, field: Field, unread: [List<Field>]) -> Gap? {
   }
 
   first = draft.heading.line
-  :unread_amount(first + (unread[first..].find_where(fields => fields.has(field)) else return :lacking(:waiting)))
+  :unread_amount(
+    first + (unread[first..].find_where(fields => fields.has(field)) else return :lacking(:waiting))
+  )
 }
 
 // Each value was read from the text that's cited for it, by the layout's habits.
@@ -229,35 +247,25 @@ fn read_block(
 
   claim if result.stop() is some(stop) { is_as_cited(stop, email, layout, calendar) }
 
-  unit = unit_in_label(block) else layout.habits.bare_unit
-  has_comma = layout.habits.has_decimal_comma
   window =
     parsed(field_text(email, layout, block, :window), text => windows.read_window(text, calendar))
 
-  pallets = parsed(field_text(email, layout, block, :pallets), amounts.read_pallets)
-  grams = parsed(
-    field_text(email, layout, block, :weight),
-    text => amounts.read_weight(text, unit, has_comma),
-  )
-
-  draft = Draft {
+  Draft {
     kind: block.opening.heading.kind,
     address: parsed(field_text(email, layout, block, :address), read_address),
     window: with_all_hours(window, unread),
-    pallets: as_only_count(pallets, unread),
-    grams: for_whole_stop(grams, unread),
+    pallets: count_from(field_text(email, layout, block, :pallets), unread),
+    grams: weight_from(
+      field_text(email, layout, block, :weight),
+      block.hits,
+      layout.habits,
+      unread,
+    ),
     heading: block.opening.at,
     sources: sources_of(block),
     left_out: block.hits.filter_map(hit => hit.left_out),
     leftovers: unread,
   }
-
-  // This is the unit that `is_as_cited` asks for.
-  prove if draft.grams is :known(found) {
-    amounts.read_weight(cited_text(email, draft.sources, :weight), unit, has_comma) == found
-  }
-
-  draft
 }
 
 // A date by itself means any time of day, which is in doubt if the stop has a time somewhere else.
@@ -269,14 +277,28 @@ fn with_all_hours(take window: Value<TimeWindow>, unread: Leftovers) -> Value<Ti
   window
 }
 
-fn as_only_count(take pallets: Value<Pallets>, unread: Leftovers) -> Value<Pallets> {
+pub fn count_from(written: Value<Text>, unread: Leftovers) -> Value<Pallets> {
+  pallets = parsed(written, amounts.read_pallets)
   if pallets is :known(_) and unread.has_second_count { :missing(:second_count) } else { pallets }
 }
 
 // A weight over this can't be one pallet's, so "8 pallets @ 16,000 lbs" is the stop's.
 const heaviest_pallet_pounds = 5000
 
-fn for_whole_stop(take grams: Value<Grams>, unread: Leftovers) -> Value<Grams> {
+pub fn weight_from(
+  written: Value<Text>,
+  hits: [Hit],
+  habits: Habits,
+  unread: Leftovers,
+) -> Value<Grams> {
+  claim if result is :known(found) {
+    written is :known(text) and any unit: Unit? {
+      amounts.read_weight(text, unit, habits.has_decimal_comma) == found
+    }
+  }
+
+  implied = unit_in_label(hits) else habits.bare_unit
+  grams = parsed(written, text => amounts.read_weight(text, implied, habits.has_decimal_comma))
   :known(found) = grams else return grams
   is_light = amounts.pounds(found) <= heaviest_pallet_pounds
   if unread.is_weight_per_pallet or (unread.is_weight_joined_to_count and is_light) {
@@ -315,7 +337,7 @@ fn field_text(email: Email, layout: Layout, block: Block, field: Field) -> Value
 fn sources_of(block: Block) -> List<Source> { block.hits.map(hit => hit.source()) }
 
 // The text at a field's sources, which is what the page highlights for it.
-fn cited_text(email: Email, sources: [Source], field: Field) -> Text {
+pub fn cited_text(email: Email, sources: [Source], field: Field) -> Text {
   spans = sources.filter(source => source.field == field).flat_map(source => source.value)
   parts = spans.map(span => email.text_at(span))
   parts.map(part => part.trim_suffix(",")).join(if field == :address { ", " } else { " " })
@@ -341,8 +363,8 @@ fn mismatch(wordings: [Wording], hits: [Hit]) -> Gap {
 }
 
 // A label such as "Gross (kg)" gives the unit of a bare number, but "Gross (kg/lb)" doesn't.
-fn unit_in_label(block: Block) -> Unit? {
-  hit = try block.hits.first_where(hit => hit.label.field == :weight)
+fn unit_in_label(hits: [Hit]) -> Unit? {
+  hit = try hits.first_where(hit => hit.label.field == :weight)
   units = phrases.words_of(hit.label.text).filter_map(word => amounts.unit_named(word))
   if layouts.distinct(units) is [unit] { unit } else { none }
 }

@@ -192,7 +192,12 @@ fn judge(found: Reading, sent: Date, trailer: Trailer) -> Verdict {
 
   // This comes first, since the word may be what makes a value unreadable.
   if vetoes.first_canceled(found.drafts) is some(veto) { return :vetoed(veto) }
+
+  // With no stops, it's not a total that's amiss.
+  given = if found.drafts.is_empty() { found.totals[..0] } else { found.totals[..] }
+  if vetoes.first_doubtful(given) is some(veto) { return :vetoed(veto) }
   route = found.route() else return :incomplete
+  if vetoes.first_unmet(given, route) is some(veto) { return :vetoed(veto) }
   if vetoes.first_long_past(route, sent) is some(veto) { return :vetoed(veto) }
   :ready(loads.check(route, trailer) catch refusal { return :refused(refusal) })
 }

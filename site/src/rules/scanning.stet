@@ -14,14 +14,19 @@ pub data Line { tokens: List<Token>, opening: Opening?, hits: List<Hit> }
 // A ruled line, such as the "--" above a signature, counts as blank.
 pub fn Line.is_blank(self) -> Bool { @tokens.all(token => token.shape == :symbol) }
 
-// Whether its first word is one of the layout's labels, or it's a row under them.
+// Whether its first word is one of a stop's labels, or it's a row under them.
 pub fn Line.starts_with_hit(self) -> Bool {
   start = @tokens.first_where(token => token.shape == :word)?.start
-  @hits.any(hit => hit.label.place == :column or start == hit.at.start)
+  @hits.any(hit => not hit.is_total and (hit.label.place == :column or start == hit.at.start))
+}
+
+fn Line.starts_with_total(self) -> Bool {
+  says_total = @tokens.first_where(token => token.shape == :word)?.says_total() == true
+  @hits.any(hit => hit.is_total and (hit.label.place == :column or says_total))
 }
 
 fn Line.starts_unlabelled(self) -> Bool {
-  @opening is none and is_plain(@tokens) and not @starts_with_hit()
+  @opening is none and is_plain(@tokens) and not @starts_with_hit() and not @starts_with_total()
 }
 
 // A value is on the line of its hit, or runs on from it without passing a heading, a sign-off or a
@@ -65,7 +70,8 @@ pub fn scan(email: Email, known: [Heading], wanted: [Label], wrapping: [Field], 
 
   all = email.own.map(line => tokens.tokenize(line))
   prove every number, line in all { line.is_empty() or email.is_own(number) }
-  headers = tables.find_headers(all)
+  has_totals = freight == :may_be_once
+  headers = tables.find_headers(all, with_totals: has_totals)
   above_rows = Set.of(headers.filter_map(header => header))
   reads_columns = wanted.any(label => label.place == :column)
   sought = wanted.map(label => Sought(label))
@@ -92,7 +98,13 @@ pub fn scan(email: Email, known: [Heading], wanted: [Label], wrapping: [Field], 
     var hits = headers[number].map(header => column_hits(all, header, number, columns[header]))
       else List<Hit>()
     if hits.is_empty() and not tables.is_header(line) {
-      hits = labels.find_hits(line, number, sought, opening is not none)
+      hits = if has_totals {
+        labels.find_with_totals(line, number, sought, opening is not none)
+      } else {
+        labels.find_hits(line, number, sought, opening is not none)
+      }
+    } else if has_totals and opening is none and is_total_row(line, hits) {
+      hits = hits.filter(hit => hit.label.field.is_amount()).map(hit => Hit { ..hit, is_total: true })
     }
 
     prove every hit in hits { is_on_line(all, number, hit) }
@@ -115,6 +127,13 @@ spec fn is_on_line(all: [List<Token>], number: Int, hit: Hit) -> Bool {
     and tokens.says_something(all[hit.at.line])
     and tokens.says_something(all[number])
     and hit.has_value_on(number)
+}
+
+// A row with a date may be a stop at "Total Wine" whose heading isn't known.
+fn is_total_row(row: [Token], hits: [Hit]) -> Bool {
+  window = hits.first_where(hit => hit.label.field == :window)?.value.first()
+  has_date = window is some(span) and row.any(token => token.shape == :number and span.start <= token.start < span.end)
+  row.any(token => token.says_total()) and not has_date
 }
 
 // A column whose name is one of the layout's labels.

@@ -15,6 +15,9 @@ pub table Field | title: Str    | noun: Str {
   weight        | "Weight"      | "weight"
 }
 
+// These two can be added up, so they can have a total and be worked out.
+pub fn Field.is_amount(self) -> Bool { self is :pallets | :weight }
+
 // A stretch of one line of an email, in bytes. Lines count from 0.
 pub data Span { line: Int, start: Int, end: Int }
 

@@ -37,8 +37,9 @@ spec fn is_row_under(lines: [List<Token>], header: Int, row: Int) -> Bool {
 }
 
 // For each line that's a row of a table, gives the line that names its columns. A row with too
-// many or too few cells has none, since there's no telling which of them is which.
-pub fn find_headers(lines: [List<Token>]) -> List<Int?> {
+// many or too few cells has none, since there's no telling which of them is which. Nor has
+// a row that begins with "Total", unless it's asked for `with_totals`.
+pub fn find_headers(lines: [List<Token>], with_totals: Bool = false) -> List<Int?> {
   claim result.size == lines.size
   claim every row, found in result {
     if found is some(header) { is_row_under(lines, header, row) }
@@ -50,11 +51,11 @@ pub fn find_headers(lines: [List<Token>]) -> List<Int?> {
       0 <= header < number and tokens.says_something(lines[header])
     }
 
-    if is_header(line) { (latest, width) = (number, cells_of(line).size) }
-    first_word = line.first_where(token => token.shape == :word)?.text
-    is_row = latest != number
-      and cells_of(line).size == width
-      and first_word is not none | some("total" | "totals")
+    size = cells_of(line).size
+    says_total = line.first_where(token => token.shape == :word)?.says_total()
+    is_total_row = with_totals and says_total == true and size == width
+    if is_header(line) and not is_total_row { (latest, width) = (number, size) }
+    is_row = latest != number and size == width and (says_total == false or is_total_row)
     headers.push(if is_row { latest } else { none })
   }
 

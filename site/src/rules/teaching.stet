@@ -25,7 +25,14 @@ pub fn Lesson.from_scratch(email: Email) -> Lesson {
 
 pub fn Lesson.adding_to(base: Layout) -> Lesson {
   Habits { is_day_first, has_decimal_comma, bare_unit } = base.habits
-  Lesson { base, name: base.name, is_day_first, has_decimal_comma, bare_unit, freight: base.freight }
+  Lesson {
+    base,
+    name: base.name,
+    is_day_first,
+    has_decimal_comma,
+    bare_unit,
+    freight: base.freight,
+  }
 }
 
 // Takes in what has been saved to its layout since it began, and keeps its own choices.

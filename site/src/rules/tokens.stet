@@ -52,6 +52,8 @@ pub fn Token.is_dash(self) -> Bool { @text is "-" | "–" | "—" }
 
 pub fn Token.makes_range(self) -> Bool { @is_dash() or @text == "to" }
 
+pub fn Token.says_total(self) -> Bool { @text is "total" | "totals" }
+
 // It's empty past either end of the line.
 pub fn text_at(line: [Token], at: Int) -> Text { line.get(at)?.text else "" }
 

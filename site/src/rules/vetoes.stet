@@ -1,10 +1,13 @@
 // What holds an email even if each of its values can be read.
 import time { Date }
+import ./amounts
 import ./emails { Email }
 import ./leftovers { says_canceled }
+import ./loads
 import ./reading { Draft, Reading }
-import ./stops { Stop }
+import ./stops { Field, Stop }
 import ./tokens
+import ./totals { Doubt, Total }
 import ./windows { TimeWindow }
 
 // Tenders get resent after their pickups, so a window may be this far in the past.
@@ -15,8 +18,13 @@ pub const most_labels_on_line = 100
 
 pub type Excess = stops | labels(line: Int)
 
-// `stop` is a position on the route.
-pub type Veto = oversized(Excess) | canceled(stop: Int, line: Int) | long_past(stop: Int)
+// `stop` is a position on the route, and `total` is one among the totals.
+pub type Veto =
+  | oversized(Excess)
+  | canceled(stop: Int, line: Int)
+  | long_past(stop: Int)
+  | doubtful_total(Doubt)
+  | unmet_total(total: Int)
 
 pub spec fn allows(drafts: [Draft], route: [Stop], sent: Date) -> Bool {
   every draft in drafts { draft.leftovers.canceled is none } and every stop in route {
@@ -36,6 +44,31 @@ pub fn days_past(window: TimeWindow, sent: Date) -> Int {
 
 pub fn first_long_past(route: [Stop], sent: Date) -> Veto? {
   :long_past(try route.find_where(stop => days_past(stop.window, sent) > most_days_past))
+}
+
+pub fn first_doubtful(given: [Total]) -> Veto? {
+  :doubtful_total(try (totals.doubt(given, :pallets) else totals.doubt(given, :weight)))
+}
+
+// Their pallets, or their weight to the nearest pound.
+pub fn picked_up(route: [Stop], field: Field) -> Int {
+  if field == :weight {
+    amounts.pounds(loads.total_grams(route, :pickup))
+  } else {
+    loads.total_pallets(route, :pickup)
+  }
+}
+
+pub fn first_unmet(given: [Total], route: [Stop]) -> Veto? {
+  (pallets, pounds) = (picked_up(route, :pallets), picked_up(route, :weight))
+  :unmet_total(try given.find_where(total => {
+    figure = total.figure() else return true
+    if total.field == :weight {
+      (figure - pounds).abs() > loads.rounding_pounds
+    } else {
+      figure != pallets
+    }
+  }))
 }
 
 pub fn first_canceled(drafts: [Draft]) -> Veto? {

@@ -2,6 +2,7 @@
 import ./amounts { Grams, Pallets }
 import ./reading { Draft, Value }
 import ./stops { Basis, Field, Kind, Origin }
+import ./totals { Total }
 
 // Why a value that's lacking wasn't worked out. It's `waiting` if it needs one that's unclear.
 pub type Snag = waiting | no_figure | several | too_little | too_much
@@ -12,10 +13,10 @@ type Answer = found(amount: Int, Origin) | stuck(Snag)
 data Figure { amount: Int, basis: Basis }
 
 // The drafts are in the email's order.
-pub fn fill(drafts: [Draft]) -> List<Draft> {
-  counts = answers(drafts, :pallets)
+pub fn fill(drafts: [Draft], given: [Total]) -> List<Draft> {
+  counts = answers(drafts, given, :pallets)
   counted = List.filled_by(drafts.size, at => with_count(drafts[at], counts[at]))
-  weights = answers(counted, :weight)
+  weights = answers(counted, given, :weight)
   List.filled_by(drafts.size, at => with_weight(counted[at], weights[at]))
 }
 
@@ -50,9 +51,11 @@ fn in_range<T: Owned>(take value: T?) -> Value<T> {
 }
 
 // There's an answer for each draft that lacks the field.
-fn answers(drafts: [Draft], field: Field) -> List<Answer?> {
+fn answers(drafts: [Draft], given: [Total], field: Field) -> List<Answer?> {
   is_unclear = drafts.any(draft => draft.amount(field) is none and not draft.lacks(field))
-  figure = sum_of(drafts, field, :pickup) else sum_of(drafts, field, :delivery)
+    or totals.doubt(given, field) is not none
+  figure =
+    sum_of(drafts, field, :pickup) else total_of(given, field) else sum_of(drafts, field, :delivery)
   var found = List.filled<Answer?>(drafts.size, none)
   for kind in Kind.all {
     places = List
@@ -74,11 +77,17 @@ fn answers(drafts: [Draft], field: Field) -> List<Answer?> {
 fn sum_of(drafts: [Draft], field: Field, kind: Kind) -> Figure? {
   stops = drafts.filter(draft => draft.kind == kind)
   if stops.is_empty() or stops.any(draft => draft.amount(field) is none) { return none }
-  Figure { amount: given(drafts, field, kind), basis: :sum(kind) }
+  Figure { amount: stated(drafts, field, kind), basis: :sum(kind) }
+}
+
+fn total_of(given: [Total], field: Field) -> Figure? {
+  total = try given.first_where(one => one.field == field)
+  :known(amount) = total.amount else return none
+  Figure { amount, basis: :total(total.sources) }
 }
 
 // What the stops of one kind that have a value come to.
-fn given(drafts: [Draft], field: Field, kind: Kind) -> Int {
+fn stated(drafts: [Draft], field: Field, kind: Kind) -> Int {
   drafts.sum(draft => if draft.kind == kind and draft.amount(field) is some(amount) {
     amount
   } else {
@@ -90,7 +99,7 @@ fn given(drafts: [Draft], field: Field, kind: Kind) -> Int {
 fn divide(drafts: [Draft], field: Field, kind: Kind, figure: Figure?) -> List<Answer> {
   lacking = drafts.filter(draft => draft.kind == kind and draft.lacks(field))
   whole = figure else return all_stuck(lacking, :no_figure)
-  left = whole.amount - given(drafts, field, kind)
+  left = whole.amount - stated(drafts, field, kind)
   if lacking.size == 1 {
     // A pound is nearly 454 grams, but each stop's weight may have been rounded by half a gram.
     least = if field == :weight { max(454 - (drafts.size + 1) / 2, 1) } else { 1 }

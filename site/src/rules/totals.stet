@@ -1,0 +1,96 @@
+// Finds and reads the pallets and the weight that an email gives for its whole load.
+import ./amounts
+import ./blocks
+import ./emails { Email }
+import ./layouts { Habits, Hit }
+import ./leftovers { Leftovers }
+import ./neighbors
+import ./reading { Value }
+import ./scanning { Line }
+import ./stops { Field, Source }
+
+// Its amount is a number of pallets or of grams.
+pub data Total { field: Field, line: Int, amount: Value<Int>, sources: List<Source> }
+
+// Its pallets, or its weight to the nearest pound.
+pub fn Total.figure(self) -> Int? {
+  :known(amount) = @amount else return none
+  if @field == :weight { amounts.pounds(amount) } else { amount }
+}
+
+// A blank label gives no total, and nor does one in a stop whose heading wasn't known.
+fn taken_from(run: [Hit]) -> List<Hit> {
+  if blocks.looks_like_stop(run) { [] } else { run.filter(is_written_amount) }
+}
+
+fn is_written_amount(hit: Hit) -> Bool { hit.label.field.is_amount() and not hit.value.is_empty() }
+
+// What's left of a run of strays once its totals are taken.
+pub fn left_of(run: [Hit]) -> List<Hit> {
+  if blocks.looks_like_stop(run) { run } else { run.filter(hit => not is_written_amount(hit)) }
+}
+
+// They're in the email's order.
+pub fn find(email: Email, habits: Habits, lines: [Line], strays: [List<Hit>]) -> List<Total> {
+  marked = lines.flat_map(line => line.hits.filter(hit => hit.is_total and is_written_amount(hit)))
+  var by_line = List.filled(lines.size, List<Hit>())
+  for hit in marked + strays.flat_map(run => taken_from(run)) {
+    by_line[hit.value[0].line].push(hit)
+  }
+
+  var found = List<Total>()
+  for line, hits in by_line {
+    last = hits.flat_map(hit => hit.value).map(span => span.line).max() else continue
+    words = neighbors.words_in(lines, max(line - 1, 0), min(last + 2, lines.size), hits)
+    unread = leftovers.beside_amounts(lines, words, hits)
+    for field in Field.all {
+      own = hits.filter(hit => hit.label.field == field)
+      if own.is_empty() { continue }
+      amount = read_amount(email, habits, field, own, unread)
+      found.push(Total { field, line, amount, sources: own.map(hit => hit.source()) })
+    }
+  }
+
+  found
+}
+
+// It's read as a stop's would be, and is open to the same doubts.
+fn read_amount(
+  email: Email,
+  habits: Habits,
+  field: Field,
+  hits: [Hit],
+  unread: Leftovers,
+) -> Value<Int> {
+  // "4 pallets of feed and 4 pallets of salt" isn't a total of 4.
+  if layouts.distinct(hits.map(hit => hit.label)).size < hits.size {
+    return :missing(:repeated(hits[hits.size - 1].label.text))
+  }
+
+  text = Value<Text>.known(reading.cited_text(email, hits.map(hit => hit.source()), field))
+  if field == :pallets {
+    match reading.count_from(text, unread) {
+      :known(count) => :known(Int(count))
+      :missing(gap) => :missing(gap)
+    }
+  } else {
+    match reading.weight_from(text, hits, habits, unread) {
+      :known(grams) => :known(Int(grams))
+      :missing(gap) => :missing(gap)
+    }
+  }
+}
+
+// Each has positions among the totals.
+pub type Doubt = unclear(Int) | differing(Int, Int)
+
+pub fn doubt(totals: [Total], field: Field) -> Doubt? {
+  first = try totals.find_where(total => total.field == field)
+  for at, total in totals {
+    if total.field != field { continue }
+    if total.figure() is none { return :unclear(at) }
+    if total.figure() != totals[first].figure() { return :differing(first, at) }
+  }
+
+  none
+}
