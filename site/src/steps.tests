@@ -16,3 +16,18 @@ pub fn banner(tab: BrowserTab) -> Text { tab.texts(css(".banner p")).join("") }
 pub fn facts(tab: BrowserTab, field: Field) -> List<Text> {
   tab.texts(css(".fact[data-pen={field.name}]"))
 }
+
+// Changes the layout of the email that's open.
+pub fn choose_freight(tab: BrowserTab, choice: Str) {
+  for step in ["More", "Adjust this layout"] { tab.click(step) }
+  tab.type("Pallets and weight", choice)
+  tab.click("Save layout")
+}
+
+// Pastes an email on a first visit, and changes its layout to "may be given once".
+pub fn paste_once(text: Str) -> BrowserTab {
+  tab = open_tab("/")
+  tab.paste(css("h1"), text)
+  choose_freight(tab, "may be given once")
+  tab
+}

@@ -103,7 +103,7 @@ pub fn describe(draft: Draft, field: Field) -> Text {
     :address if draft.address is :known(address) => address
     :window if draft.window is :known(window) => window.show()
     :pallets if draft.pallets is :known(count) => count_pallets(count)
-    :weight if draft.grams is :known(grams) => amounts.show_weight(grams)
+    :weight if draft.grams is :known(grams) => amounts.hedge(draft.origins.weight is :estimated(_)) + amounts.show_weight(grams)
     else => describe_gap(field, draft.gap(field) else panic("a value is known or missing"))
   }
 }

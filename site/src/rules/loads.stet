@@ -30,6 +30,11 @@ pub fn aboard_after(made: [Stop]) -> Aboard {
   }
 }
 
+// The estimates add up to a known weight, so what's aboard only depends on them until the last.
+pub fn is_aboard_estimated(route: [Stop], made: Int) -> Bool {
+  route[..made].any(stop => stop.is_estimated()) and route[made..].any(stop => stop.is_estimated())
+}
+
 pub type Fault = short_of_pallets | too_many_pallets | short_of_weight | too_heavy
 
 pub fn Aboard.fault(self, trailer: Trailer) -> Fault? {

@@ -16,13 +16,16 @@ spec fn is_step_of(step: Instruction, load: Load, at: Int) -> Bool {
   stop = load.route[at]
   left = loads.aboard_after(load.route[..=at])
   (kind, verb) = if stop.kind == :pickup { ("Pickup", "Load ") } else { ("Delivery", "Unload ") }
+  is_guess = stop.origins.weight is :estimated(_)
+  rests_on_guess = any made in load.route[..=at] { made.origins.weight is :estimated(_) }
+    and any ahead in load.route[at + 1..] { ahead.origins.weight is :estimated(_) }
   step.title == "{at + 1}. {kind}"
     and step.address == stop.address
     and step.window == stop.window.show()
     and step.work
       == verb
         + pallet_words(stop.pallets)
-        + ", "
+        + (if is_guess { ", about " } else { ", " })
         + decimal_with_commas(amounts.pounds(stop.grams))
         + " lb"
     and if left.pallets == 0 {
@@ -31,7 +34,7 @@ spec fn is_step_of(step: Instruction, load: Load, at: Int) -> Bool {
       step.leave_with
         == "Leave with "
           + pallet_words(left.pallets)
-          + ", "
+          + (if rests_on_guess { ", about " } else { ", " })
           + decimal_with_commas(left.pounds)
           + " lb"
     }
@@ -44,6 +47,7 @@ pub fn instructions(load: Load) -> List<Instruction> {
   List.filled_by(load.route.size, at => {
     stop = load.route[at]
     left = loads.aboard_after(load.route[..=at])
+    about = amounts.hedge(loads.is_aboard_estimated(load.route, at + 1))
     Instruction {
       title: "{at + 1}. {stop.kind.title}",
       address: stop.address,
@@ -52,7 +56,7 @@ pub fn instructions(load: Load) -> List<Instruction> {
       leave_with: if left.pallets == 0 {
         "Leave empty"
       } else {
-        "Leave with {count_pallets(left.pallets)}, {left.pounds.with_commas()} lb"
+        "Leave with {count_pallets(left.pallets)}, {about}{left.pounds.with_commas()} lb"
       },
     }
   })
@@ -60,7 +64,8 @@ pub fn instructions(load: Load) -> List<Instruction> {
 
 fn describe_work(stop: Stop) -> Text {
   verb = if stop.kind == :pickup { "Load" } else { "Unload" }
-  "{verb} {count_pallets(stop.pallets)}, {amounts.show_weight(stop.grams)}"
+  about = amounts.hedge(stop.is_estimated())
+  "{verb} {count_pallets(stop.pallets)}, {about}{amounts.show_weight(stop.grams)}"
 }
 
 // The driver's sheet as a text message.

@@ -44,6 +44,7 @@ pub view DriverSheet(number: Str, email: Email, load: Load, on.close) {
               before={loads.aboard_after(load.route[..at])}
               after={loads.aboard_after(load.route[..=at])}
               trailer={load.trailer}
+              is_estimate={loads.is_aboard_estimated(load.route, at + 1)}
             />
             <div class="blanks"><span>"In"</span><span>"Out"</span><span>"Signed by"</span></div>
           </li>

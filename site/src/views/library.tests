@@ -1,5 +1,5 @@
 import test_tabs { css, open_tab }
-import ../steps { banner }
+import ../steps { banner, choose_freight }
 
 with test_tabs
 
@@ -27,9 +27,7 @@ test "deleting a layout leaves its released load alone" {
 
 test "a layout starts with pallets and weight at every stop, and keeps another choice" {
   tab = open_tab("/")
-  for step in ["More", "Adjust this layout"] { tab.click(step) }
-  tab.type("Pallets and weight", "may be given once")
-  tab.click("Save layout")
+  choose_freight(tab, "may be given once")
   tab.reload()
   tab.click("Layouts")
   expect tab.has_text(css("[data-layout='4']"), "Pallets and weight may be given once.")

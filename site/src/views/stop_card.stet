@@ -32,6 +32,7 @@ pub view StopCard(draft: Draft, review: Review, edit traced: Trace?) {
         before={loads.aboard_after(route[..at])}
         after={loads.aboard_after(route[..=at])}
         trailer={review.trailer}
+        is_estimate={loads.is_aboard_estimated(route, at + 1)}
       />
     }
   </div>

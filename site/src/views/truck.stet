@@ -1,4 +1,5 @@
 // The truck from above, as it leaves a stop.
+import ../rules/amounts
 import ../rules/loads { Aboard, Trailer }
 
 // A place is `short` if its pallet is to be delivered but isn't there, and `over` if it doesn't
@@ -20,7 +21,7 @@ fn place_at(index: Int, before: Int, after: Int, room: Int) -> Place {
   if index < max(before, 0) - min(after, 0) { :short } else { :empty }
 }
 
-pub view Truck(before: Aboard, after: Aboard, trailer: Trailer) {
+pub view Truck(before: Aboard, after: Aboard, trailer: Trailer, is_estimate: Bool = false) {
   room: Int = trailer.max_pallets
   count = after.pallets.clamp(room, room + most_spilled)
   step = min(floor_width / F64(count.ceil_div(2)), 16.0)
@@ -55,7 +56,7 @@ pub view Truck(before: Aboard, after: Aboard, trailer: Trailer) {
     </div>
     <figcaption>
       <span class.wrong={is_count_wrong}><b>"{after.pallets}"</b>" of {room} aboard"</span>
-      <span class.wrong={is_weight_wrong}><b>{after.pounds.with_commas()}</b>" lb"</span>
+      <span class.wrong={is_weight_wrong}>{amounts.hedge(is_estimate)}<b>{after.pounds.with_commas()}</b>" lb"</span>
     </figcaption>
   </figure>
 }
