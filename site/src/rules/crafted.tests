@@ -43,7 +43,7 @@ test "no email within the size limit is slow to read, explain or cite" {
     for field in Field.all {
       // Each source adds its line's number and some punctuation, and no text is quoted twice.
       most = text.size + 25 * draft.sources.size
-      expect tracing.cite(found.email, draft.sources, field).size <= most
+      expect tracing.account_for(found.email, found.reading.drafts, draft, field).size <= most
     }
   }
 }

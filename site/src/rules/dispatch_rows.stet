@@ -5,6 +5,8 @@ import ./amounts
 import ./desk { Request }
 import ./emails { Email }
 import ./loads { Aboard, Load }
+import ./reading { Draft }
+import ./reviews
 import ./stops { Field }
 import ./tracing
 
@@ -71,13 +73,14 @@ pub fn rows_of(requests: [Request]) -> List<DispatchRow> {
   for request in requests {
     load = request.released else continue
     email = Email(request.text)
-    for at in 0..load.route.size { rows.push(row_for(request, email, load, at)) }
+    drafts = load.route.map(reviews.as_draft)
+    for at in 0..load.route.size { rows.push(row_for(request, email, load, drafts, at)) }
   }
 
   rows
 }
 
-fn row_for(request: Request, email: Email, load: Load, at: Int) -> DispatchRow {
+fn row_for(request: Request, email: Email, load: Load, drafts: [Draft], at: Int) -> DispatchRow {
   claim is_row_of(result, request, load, at)
 
   stop = load.route[at]
@@ -97,7 +100,9 @@ fn row_for(request: Request, email: Email, load: Load, at: Int) -> DispatchRow {
     trailer: load.trailer.name,
     sender: email.sender()?.address else "",
     subject: email.subject() else "",
-    source: Field.all.map(field => tracing.cite(email, stop.sources, field)).join("; "),
+    source: Field.all
+      .map(field => tracing.account_for(email, drafts, drafts[at], field))
+      .join("; "),
   }
 }
 

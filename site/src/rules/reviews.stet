@@ -219,7 +219,7 @@ fn in_order(drafts: [Draft], order: [Int]) -> List<Draft> {
   drafts.sorted_by(draft => order.find(draft.heading.line) else 0)
 }
 
-fn as_draft(stop: Stop) -> Draft {
+pub fn as_draft(stop: Stop) -> Draft {
   claim result.stop() == stop
 
   Draft {

@@ -327,7 +327,8 @@ test "a sentence in capitals is read" {
 
 test "every line of an address is cited" {
   found = with_pickup_at("Acme, 15 Mill Rd\nFresno, CA 93706")
-  expect tracing.cite(found.email, found.reading.drafts[0].sources, :address)
+  drafts = found.reading.drafts
+  expect tracing.account_for(found.email, drafts, drafts[0], :address)
     == "Line 6, Address: “Acme, 15 Mill Rd Fresno, CA 93706”"
 }
 

@@ -34,6 +34,10 @@ pub type Basis = sum(of: Kind) | total(List<Source>)
 // A value that the stop doesn't state comes from the load's figure, and the other stops of its kind.
 pub type Origin = stated | worked_out(Basis) | estimated(Basis)
 
+pub fn Origin.basis(self) -> Basis? {
+  if self is :worked_out(basis) | :estimated(basis) { basis } else { none }
+}
+
 pub data Origins { pallets: Origin = :stated, weight: Origin = :stated }
 
 pub fn Origins.of_field(self, field: Field) -> Origin {

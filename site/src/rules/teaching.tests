@@ -126,7 +126,7 @@ test "whatever is clicked in a damaged email, all that's read is traced to its o
   }
 
   found = reading.read_email(email, lesson.layout(email, received), received)
-  for stroke in tracing.strokes(found.drafts) {
+  for stroke in tracing.strokes(found) {
     expect email.zone(stroke.span.line) == :own and not email.text_at(stroke.span).is_empty()
   }
 }

@@ -26,7 +26,7 @@ fn with_count(take draft: Draft, answer: Answer?) -> Draft {
     some(:stuck(snag)) => draft.pallets = :missing(:lacking(snag))
     some(:found(amount, origin)) => {
       draft.pallets = in_range(Pallets.of(amount))
-      draft.origins.pallets = origin
+      if draft.pallets is :known(_) { draft.origins.pallets = origin }
     }
   }
 
@@ -39,7 +39,7 @@ fn with_weight(take draft: Draft, answer: Answer?) -> Draft {
     some(:stuck(snag)) => draft.grams = :missing(:lacking(snag))
     some(:found(amount, origin)) => {
       draft.grams = in_range(Grams.of(amount))
-      draft.origins.weight = origin
+      if draft.grams is :known(_) { draft.origins.weight = origin }
     }
   }
 

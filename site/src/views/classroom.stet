@@ -105,7 +105,7 @@ pub view Classroom(request: Request, edit lesson: Lesson, on.save: Layout, on.ca
         email={@message}
         pen={@pen else :pickup}
         marks={@lesson.marks}
-        strokes={tracing.strokes(@preview.reading.drafts)}
+        strokes={tracing.strokes(@preview.reading)}
         on.pick={highlight(value.0, value.1)}
       />
     }

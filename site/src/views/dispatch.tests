@@ -1,7 +1,8 @@
 import csv
 import test_tabs { BrowserTab, css, open_tab }
+import ../rules/tenders { split_tender }
 import ../samples/samples
-import ../steps { go_to, open_load }
+import ../steps { choose_freight, go_to, open_load, paste_once }
 
 with test_tabs
 
@@ -95,4 +96,22 @@ test "a load that one tab releases can't be corrected or released again in the o
 
   watching.click("Recall")
   expect first.is_disabled("Download CSV")
+}
+
+test "an estimate's row has plain numbers and says where they came from, whatever its layout is now" {
+  tab = paste_once(split_tender)
+  release(tab)
+  copied = copied_rows(tab)
+  rows = clipboard_text.read(copied)[1..]
+  expect rows.map(row => "{row[7]} {row[9]}") == ["41500 41500", "18863 22637", "22637 0"]
+  expect rows[1][13].ends_with(
+    "Line 14, Pallets: “10”; Estimated from Line 9, Weight: “41,500 lbs”; Line 14, Pallets: “10”; Line 19, Pallets: “12”"
+  )
+
+  tab.click("Inbox")
+  go_to(tab, 1007)
+  choose_freight(tab, "at every stop")
+  tab.reload()
+  expect steps.facts(tab, :weight) == ["41,500 lb", "about 18,863 lb", "about 22,637 lb"]
+  expect copied_rows(tab) == copied
 }

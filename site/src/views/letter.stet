@@ -1,7 +1,9 @@
 // An email's text.
 import page
 import ../rules/emails { Email }
-import ../rules/tracing { Piece, Stroke, Trace }
+import ../rules/reading { Reading }
+import ../rules/stops { Span }
+import ../rules/tracing { Piece, Trace }
 import ./rows { Rows }
 
 // `own_line` draws a line of the email's own words, given its number. If it `is_lazy`, only the
@@ -39,20 +41,21 @@ view Line(email: Email, number: Int, is_fold: Bool, children: view()) {
 }
 
 // The email, with all that was read from it marked.
-pub view TracedLetter(email: Email, strokes: [Stroke], edit traced: Trace?) {
-  live by_line = tracing.by_line(strokes, email)
+pub view TracedLetter(email: Email, found: Reading, edit traced: Trace?) {
+  live by_line = tracing.by_line(tracing.strokes(found), email)
+  live inputs = tracing.inputs_of(found.drafts, @traced)
 
   <Letter email={email}>
     view own_line(number) {
       for at, piece in tracing.pieces(email.lines[number], number, @by_line[number]) key at {
-        <TracedPiece piece={piece} traced={edit @traced}/>
+        <TracedPiece piece={piece} inputs={@inputs} traced={edit @traced}/>
       }
     }
   </Letter>
 }
 
-view TracedPiece(piece: Piece, edit traced: Trace?) {
-  is_traced = piece.strokes.any(stroke => @traced == stroke.trace)
+view TracedPiece(piece: Piece, inputs: Set<Span>, edit traced: Trace?) {
+  is_traced = piece.strokes.any(stroke => @traced == stroke.trace or inputs.has(stroke.span))
 
   match piece.strokes.first() {
     none => "{piece.text}"

@@ -1,5 +1,5 @@
 // One stop, as far as it could be read.
-import ../rules/emails { Email }
+import icons { Icon }
 import ../rules/explaining
 import ../rules/lessons
 import ../rules/loads
@@ -18,12 +18,12 @@ pub view StopCard(draft: Draft, review: Review, edit traced: Trace?) {
     <div class="facts">
       <div class="when">
         <strong class="kind">{draft.kind.title}</strong>
-        <Fact draft={draft} field={:window} email={review.email} traced={edit @traced}/>
+        <Fact draft={draft} field={:window} review={review} traced={edit @traced}/>
       </div>
-      <Fact draft={draft} field={:address} email={review.email} traced={edit @traced}/>
+      <Fact draft={draft} field={:address} review={review} traced={edit @traced}/>
       <div class="freight">
-        <Fact draft={draft} field={:pallets} email={review.email} traced={edit @traced}/>
-        <Fact draft={draft} field={:weight} email={review.email} traced={edit @traced}/>
+        <Fact draft={draft} field={:pallets} review={review} traced={edit @traced}/>
+        <Fact draft={draft} field={:weight} review={review} traced={edit @traced}/>
       </div>
     </div>
     // What's aboard isn't known until every stop has been read.
@@ -38,27 +38,30 @@ pub view StopCard(draft: Draft, review: Review, edit traced: Trace?) {
   </div>
 }
 
-view Fact(draft: Draft, field: Field, email: Email, edit traced: Trace?) {
+view Fact(draft: Draft, field: Field, review: Review, edit traced: Trace?) {
   live own = Trace { stop_line: draft.heading.line, pen: lessons.pen_for(field) }
 
   fn show_in_email() {
     @traced = @own
-    spans = draft.sources.filter(source => source.field == field).flat_map(source => source.value)
+    spans = tracing.sources_of(review.reading.drafts, draft, field).flat_map(source => source.value)
     letter.show_line((spans.first() else draft.heading).line)
   }
 
-  quote = tracing.cite(email, draft.sources, field)
+  live quote = tracing.account_for(review.email, review.reading.drafts, draft, field)
+  is_worked_out = draft.origins.of_field(field) != :stated
 
   <button
     type="button"
     class="plain fact"
     class.gap={draft.gap(field) is not none}
+    class.worked={is_worked_out}
     class.traced={@traced == @own}
     data-pen={field}
-    data-tip={if not quote.is_empty() { quote }}
+    data-tip={if not @quote.is_empty() { @quote }}
     on.pointerenter={@traced = @own}
     on.click={show_in_email()}
   >
+    if is_worked_out { <Icon name={icons.calculator}/> }
     {explaining.describe(draft, field)}
   </button>
 }

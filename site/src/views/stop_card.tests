@@ -57,3 +57,34 @@ test "sentences and tables are read that way too" {
   expect facts(paste_once(split_table), :weight)
     == ["27,778 lb", "about 11,574 lb", "about 16,204 lb"]
 }
+
+// The line and the text of each value that's highlighted.
+fn highlighted(tab: BrowserTab) -> List<Text> {
+  List.filled_by(25, at => at + 1).flat_map(line => {
+    tab.texts(css(".line[data-number='{line}'] .traced")).map(text => "{line}: {text}")
+  })
+}
+
+test "a worked-out value looks different, and leads to every value that it came from" {
+  tab = paste_once(split_tender)
+  expect tab.texts(css(".fact.worked")) == ["about 18,863 lb", "about 22,637 lb"]
+  tab.hover("about 18,863 lb")
+  expect highlighted(tab) == ["9: 41,500 lbs", "14: 10", "19: 12"]
+  tab.hover("10 pallets")
+  expect highlighted(tab) == ["14: Pallets", "14: 10"]
+}
+
+test "a value leads to its total, even once it's released" {
+  tab = paste_once(
+    "{split_with([(8, ""), (9, "")])}\n\nTotal pallets: 22\nTotal weight: 41,500 lbs"
+  )
+  if each(false, true) {
+    for step in ["Release", "Close"] { tab.click(step) }
+  }
+
+  expect tab.texts(css("[data-stop='1'] .worked")) == ["22 pallets", "41,500 lb"]
+  tab.hover("41,500 lb")
+  expect highlighted(tab) == ["20: 41,500 lbs"]
+  expect tab.attribute("41,500 lb", "data-tip")
+    == "Worked out from Line 20, Total weight: “41,500 lbs”"
+}

@@ -70,7 +70,7 @@ pub view Workspace(request: Request) {
           <Corrections request={request}/>
           <TracedLetter
             email={@review.email}
-            strokes={tracing.strokes(@review.reading.drafts)}
+            found={@review.reading}
             traced={edit @traced}
           />
         }
