@@ -50,17 +50,25 @@ pub fn is_usual(line: [Token]) -> Bool {
 type Rank = alone | label | longer_label
 
 // The headings that this email may have, with the likeliest first.
-fn candidates(email: Email, known: [SoughtHeading]) -> List<Heading> {
+fn candidates(email: Email, known: [Heading], leads: [Text]) -> List<Heading> {
   lines = email.own.map(line => tokens.tokenize(line))
   headers = tables.find_headers(lines)
+  sought = headings.seek(known, before: leads)
   var found = List<(Rank, Heading)>()
   for number, line in lines {
     is_row = headers[number] is not none
-    if headings.find_opening(line, number, known, is_row) is not none { continue }
+    if headings.find_opening(line, number, sought, is_row) is not none { continue }
     found.push(candidate_on(email.own[number], line, is_row) else continue)
   }
 
-  Set.of(found.sorted_by(one => Int(one.0)).map(one => one.1)).keys()
+  Set.of(found.sorted_by(one => Int(one.0)).map(one => without_lead(one.1, leads))).keys()
+}
+
+// "Drop" finds both "Drop at" and "Drop 8 pallets at", if it may stand straight before the "at".
+fn without_lead(heading: Heading, leads: [Text]) -> Heading {
+  (text, some(last)) = heading.text.cut_last(' ') else return heading
+  shorter = Heading { ..heading, text }
+  if leads.has(last) and usual.any(one => one.heading == shorter) { shorter } else { heading }
 }
 
 fn candidate_on(text: Str, line: [Token], is_row: Bool) -> (Rank, Heading)? {
@@ -85,7 +93,7 @@ fn most_guesses(email: Email) -> Int { 700_000 / (email.own.sum(line => line.siz
 // stop: under "PICKUP 1" there may be a "Shipper:". So a word is dropped if the stops read just as
 // well without it, unless it's the last of its kind.
 pub fn learn_headings(email: Email, take known: List<Heading>, wanted: [Label], freight: Freight) -> List<Heading> {
-  var guessed = candidates(email, headings.seek(known, before: headings.address_leads(wanted, freight)))
+  var guessed = candidates(email, known, headings.address_leads(wanted, freight))
   guessed.truncate(most_guesses(email))
   if guessed.is_empty() { return known }
 

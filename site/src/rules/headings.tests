@@ -1,4 +1,5 @@
 import ../samples/samples
+import ./layouts { Layout }
 import ./teaching { Lesson }
 import ./tenders { bare_drop, feed_run, reviewed, reviewed_once }
 
@@ -17,4 +18,12 @@ test "a lesson learns no new heading from “Drop at”, once that's known" {
   base = found.layout else panic("its sender is known")
   lesson = Lesson { ..Lesson.adding_to(base), freight: :may_be_once }
   expect lesson.layout(found.email, samples.received).headings == base.headings
+}
+
+test "a new layout learns “Drop” from “Drop at”, so that a later drop can have a count" {
+  found = reviewed(bare_drop)
+  base = Layout { ..(found.layout else panic("its sender is known")), headings: [] }
+  lesson = Lesson { ..Lesson.adding_to(base), freight: :may_be_once }
+  expect lesson.layout(found.email, samples.received).headings.map(one => one.text)
+    == ["Pick up", "Drop"]
 }

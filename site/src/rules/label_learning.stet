@@ -28,7 +28,7 @@ pub fn labels_for(email: Email, field: Field, spans: [Span]) -> List<Label> {
 
 fn column_labels(email: Email, field: Field, span: Span) -> List<Label> {
   all = email.own.map(line => tokenize(line))
-  header = tables.find_headers(all)[span.line] else return []
+  header = tables.find_headers(all, with_totals: field.is_amount())[span.line] else return []
   (row, names) = (all[span.line], tables.cells_of(all[header]))
   var found = List<Label>()
   for index, cell in tables.cells_of(row) {

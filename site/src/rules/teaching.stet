@@ -79,8 +79,13 @@ fn untaught_field(layout: Layout) -> Field? {
 
 pub data Prompt { pen: Pen, text: Text }
 
+fn any_amount(field: Field) -> Prompt {
+  Prompt { pen: pen_for(field), text: "Highlight a stop's {field.noun}, or the whole load's." }
+}
+
 pub fn next_prompt(layout: Layout, found: Reading) -> Prompt? {
   if untaught_field(layout) is some(field) {
+    if layout.freight.may_lack(field) { return any_amount(field) }
     return Prompt { pen: pen_for(field), text: "Highlight the first stop's {field.noun}." }
   }
 
@@ -100,6 +105,12 @@ pub fn next_prompt(layout: Layout, found: Reading) -> Prompt? {
     for field in Field.all {
       some(:unread_amount(line)) = draft.gap(field) else continue
       return Prompt { pen: pen_for(field), text: "Highlight the {field.noun} on line {line + 1}." }
+    }
+  }
+
+  for field in Field.all {
+    if found.drafts.any(draft => draft.gap(field) == :lacking(:no_figure)) {
+      return any_amount(field)
     }
   }
 

@@ -11,9 +11,9 @@ fn all_words(email: Email) -> List<Span> {
 }
 
 // Clicks each word with the pen that the page asks for, and returns the stops that are then read.
-fn follow_prompts(text: Str, clicks: [Str]) -> List<Text> {
+fn follow_prompts(text: Str, clicks: [Str], freight: Freight = :at_every_stop) -> List<Text> {
   email = Email(text)
-  var lesson = Lesson.from_scratch(email)
+  var lesson = Lesson { ..Lesson.from_scratch(email), freight }
   for click in clicks {
     layout = lesson.layout(email, received)
     pen = next_prompt(layout, reading.read_email(email, layout, received))?.pen
@@ -115,11 +115,12 @@ fn damaged(text: Str, damage: [Damage]) -> Text {
 test "whatever is clicked in a damaged email, all that's read is traced to its own words" (
   damage: List<Damage>,
   clicks: [(Field, u16); 4],
+  freight: Freight,
 ) {
   email = Email(damaged(each(samples.valley_reply, samples.nordlac, samples.prairie), damage))
   words = all_words(email)
   if words.is_empty() { return }
-  var lesson = Lesson.from_scratch(email)
+  var lesson = Lesson { ..Lesson.from_scratch(email), freight }
   for (field, pick) in clicks {
     spans = selecting.clicked(email, words[Int(pick) * 7 % words.size], field)
     _ = lesson.add(email, Mark { pen: pen_for(field), spans })
@@ -135,4 +136,54 @@ test "hours that have a label of their own are asked for" {
   text = "PICKUP\nSite: Acme, 15 Mill Rd\nDay: 1/12\nHours: 8-12\nSkids: 6\nLbs: 900\n\n"
     + "DROP\nSite: Bolt, 20 Bay St\nDay: 1/13\nHours: 9-11\nSkids: 6\nLbs: 900"
   expect follow_prompts(text, ["Mill", "1/12", "6", "900", "8-12"]) == two_stops
+}
+
+const bare_stops =
+  "PICKUP\nSite: Acme, 15 Mill Rd\nWhen: 1/12 8-12\n\nDROP\nSite: Bolt, 20 Bay St\nWhen: 1/13 9-11"
+
+test "a value outside every stop teaches its label" {
+  text = each(
+    "Skids: 6\nGross: 900 lb\n\n{bare_stops}",
+    "{bare_stops}\n\nTotal skids: 6\nTotal weight: 900 lb",
+    "{bare_stops}\nTotal: 6 skids, 900 lb",
+    "Type | Site | When | Skids | Lbs\nPU | Acme, 15 Mill Rd | 1/12 8-12 | |\nDEL | Bolt, 20 Bay St | 1/13 9-11 | |\nTotal | | | 6 | 900",
+  )
+
+  expect follow_prompts(text, ["Mill", "1/12", "6", "900"], freight: :may_be_once) == two_stops
+}
+
+test "a total's label under the last stop isn't learned as a part of that stop's" {
+  text = "{bare_stops}\nPallets: 06\n\n{each("Skids", "Total skids")}: 6\nGross: 900 lb"
+  email = Email(text)
+  var lesson = Lesson { ..Lesson.from_scratch(email), freight: :may_be_once }
+  for (click, field) in [
+    ("Mill", Field.address),
+    ("1/12", :window),
+    ("06", :pallets),
+    ("6", :pallets),
+    ("900", :weight),
+  ] {
+    word =
+      all_words(email).first_where(span => email.text_at(span) == click) else panic("it's there")
+    expect lesson.add(email, Mark {
+      pen: pen_for(field),
+      spans: selecting.clicked(email, word, field),
+    })
+  }
+
+  found = reading.read_email(email, lesson.layout(email, received), received)
+  expect found.route()?.size == 2
+    and found.totals.map(total => total.figure()) == [some(6), some(900)]
+}
+
+test "a renamed label that holds a stop is asked for" {
+  text = bare_stops.replace("8-12", "8-12\nSkids: 6\nLbs: 900") + "\nNet kg: 408.2"
+  expect follow_prompts(text, ["Mill", "1/12", "6", "900", "408.2"], freight: :may_be_once)
+    == two_stops
+}
+
+test "sentences that go straight to their addresses are taught with their total" {
+  text = "We have 6 skids (900 lb).\nPick up at Acme, 15 Mill Rd on 1/12 8-12.\nDrop at Bolt, 20 Bay St on 1/13 9-11."
+  expect follow_prompts(text, ["Mill", "1/12", "6", "900", "Bay"], freight: :may_be_once)
+    == two_stops
 }

@@ -1,4 +1,5 @@
 import test_tabs { BrowserTab, css, open_tab }
+import ../rules/tenders { tender_top }
 import ../samples/samples
 import ../steps { banner, facts, go_to, open_load }
 
@@ -162,4 +163,45 @@ test "an email of nearly the largest size can be taught" {
   tab.click(word(8, "Wharf"))
   tab.type("Layout name", "Harbor")
   expect facts(tab, :address)[0] == "Harbor Tile Works, 77 Wharf Ave, Savannah, GA 31408"
+}
+
+fn newco(pallets: Int, weight: Str) -> Text {
+  tender_top.replace("Marisol Vega <marisol@valleycrest.example>", "desk@newco.example")
+    + "\n\n"
+    + """
+      Load 5521
+      Skids: {pallets}
+      Gross: {weight} lbs
+
+      Pickup
+      Address: Acme, 15 Mill Rd, Fresno, CA 93706
+      Appt: 1/12 0800-1200
+
+      Delivery
+      Address: Bolt, 20 Bay St, Reno, NV 89502
+      Appt: 1/13 0600
+      """
+}
+
+test "a new sender's totals are taught, whether that's chosen before the clicks or after" {
+  set_time_limit(120s)
+  (tab, is_chosen_first) = (open_tab("/"), each(true, false))
+  tab.paste(css("h1"), newco(22, "41,500"))
+  tab.click("Teach this layout")
+  if is_chosen_first { tab.type("Pallets and weight", "may be given once") }
+  for (line, text) in [(10, "Mill"), (11, "0800-1200"), (6, "22"), (7, "41,500")] {
+    tab.click(word(line, text))
+  }
+
+  if not is_chosen_first { tab.type("Pallets and weight", "may be given once") }
+  expect advice(tab) == "Every stop is read. Check them, and save the layout."
+  tab.click("Save layout")
+  expect tab.is_visible("Ready to release") and tab.count(css(".caution")) == 0
+  expect facts(tab, :pallets) == ["22 pallets", "22 pallets"]
+  expect facts(tab, :weight) == ["41,500 lb", "41,500 lb"]
+
+  tab.paste(css("h1"), newco(18, "30,000"))
+  expect banner(tab) == "2 stops. 18 pallets on, 18 off. 30,000 lb at its heaviest."
+  tab.paste(css("h1"), newco(27, "30,000"))
+  expect banner(tab) == "Stop 1 makes it 27 pallets, and the 53′ van holds 26."
 }
