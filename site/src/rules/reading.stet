@@ -5,6 +5,7 @@ import ./blocks { Block }
 import ./dates { Calendar }
 import ./emails { Email }
 import ./fidelity { has_labels }
+import ./labels { Sought }
 import ./layouts { Habits, Hit, Label, Layout, Wording }
 import ./leftovers { Leftovers }
 import ./phrases
@@ -189,8 +190,30 @@ pub fn read_email(email: Email, layout: Layout, today: Date) -> Reading {
     at => with_lacks(drafts[at], unread[..grouping.blocks[at].end(lines)]),
   )
   given = totals.find(email, layout.habits, lines, grouping.strays)
-  strays = grouping.strays.map(run => totals.left_of(run))
+  var strays = grouping.strays.map(run => totals.left_of(run))
+  if marked.any(draft => draft.lacks(:pallets) or draft.lacks(:weight)) {
+    strays += unheaded_sentences(email, layout, calendar, lines)
+  }
+
   Reading { drafts: working_out.fill(marked, given), strays, totals: given, label_counts }
+}
+
+// "Then on to Bolt at 20 Bay St on Jan 15" has no heading, and no count to give it away. Its
+// freight mustn't be worked out for the other stops.
+fn unheaded_sentences(email: Email, layout: Layout, calendar: Calendar, lines: [Line]) -> List<List<Hit>> {
+  sought = layout.labels().filter(label => label.place == :inline).map(label => Sought(label))
+  var runs = List<List<Hit>>()
+  for number, line in lines {
+    if line.opening is not none or not line.hits.is_empty() { continue }
+    hits = labels.find_hits(line.tokens, number, sought, true)
+    sources = hits.map(hit => hit.source())
+    if read_address(cited_text(email, sources, :address)) is not none
+        and windows.read_window(cited_text(email, sources, :window), calendar) is not none {
+      runs.push(hits)
+    }
+  }
+
+  runs
 }
 
 // Marks a count or a weight that the stop doesn't give. `unread` goes down to the stop's end.

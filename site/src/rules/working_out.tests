@@ -133,3 +133,14 @@ test "a pickup after an estimate holds the load, and moving it changes no value"
   expect weights(reviewed_once(second_pickup, order: [4, 15, 21, 10]))[2..]
     == [(25_667, true), (18_333, true)]
 }
+
+test "a sentence with no known heading doesn't leave its freight to the other stops" {
+  start = each("Drop off", "Drop five pallets", "Then deliver the rest")
+  text = "{bare_drop}\n\n{start} at Bolt, 20 Bay St, Reno NV on Jan 15 8-11am."
+  expect why_held(reviewed_once(text))?.starts_with("Line 8 seems to be part of a stop") == true
+}
+
+test "a remark with “at” and “on” isn't taken for such a stop" {
+  remark = each("Call me at 555-1212 on Jan 12.", "Check in at Gate 4, north side on arrival.")
+  expect reviewed_once("{bare_drop}\n\n{remark}").verdict is :ready(_)
+}
