@@ -27,8 +27,12 @@ fn best(email: Email, choices: [Layout], today: Date) -> Layout? {
   choices.max_by(layout => merit(layout, reading.read_email(email, layout, today)))
 }
 
-// Of two that do equally well, the newer is better.
-fn merit(layout: Layout, found: Reading) -> (Int, Int) { (values_read(found), layout.id) }
+// Of two that give as many values, the one that works fewer out is better, and then the newer.
+fn merit(layout: Layout, found: Reading) -> (Int, Int, Int) {
+  worked_out =
+    found.drafts.sum(draft => Field.all.count(field => draft.origins.of_field(field) != :stated))
+  (values_read(found), -worked_out, layout.id)
+}
 
 fn values_read(found: Reading) -> Int {
   found.drafts.sum(draft => Field.all.count(field => draft.gap(field) is none))

@@ -1,5 +1,6 @@
 import ../samples/samples
-import ./layouts { Habits }
+import ./layouts { Habits, Label, Wording }
+import ./tenders { split_tender, split_with }
 
 fn chosen(text: Str, more: [Layout] = []) -> Text? {
   choose_layout(Email(text), samples.first_desk().layouts + more, samples.received)?.name
@@ -88,4 +89,21 @@ test "at any common mail host, a layout is its own sender's and nobody else's" {
 test "colleagues share a layout though their domain begins like a host's" {
   domain = each("mail.acme.example", "shaw.example", "orange.example")
   expect chosen_after("luc@{domain}", "dale@{domain}") == "First"
+}
+
+test "a layout that reads a value is chosen over a newer one that works it out" {
+  own = samples.first_desk().layouts[0]
+  net = Wording { field: :weight, labels: [Label { field: :weight, place: :colon, text: "Net" }] }
+  reads = Layout {
+    ..own,
+    id: 8,
+    name: "Reads",
+    wordings: own.wordings + [net],
+    habits: Habits { bare_unit: :pound },
+  }
+
+  works_out = Layout { ..own, id: 9, name: "Works out", freight: :may_be_once }
+  text = split_with([(14, "Pallets: 10\nNet: 20,000"), (19, "Pallets: 12\nNet: 21,500")])
+  expect chosen(text, more: [reads, works_out]) == "Reads"
+  expect chosen(each(split_tender, body(split_tender)), more: [reads, works_out]) == "Works out"
 }
