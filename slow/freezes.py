@@ -1,6 +1,8 @@
 #!/usr/bin/env python3
 """Times the built page on each email in crafted.json, and fails if any step freezes it.
 
+Each is tried as the sample layouts come, and again once they're changed to "may be given once".
+
 Run `stet build`, and then this from the project's top. Its arguments pick emails by name.
 """
 import functools
@@ -39,8 +41,17 @@ PASTE = """const clipboardData = new DataTransfer()
   clipboardData.setData("text/plain", %s)
   all("h1")[0].dispatchEvent(new ClipboardEvent("paste", {clipboardData, bubbles: true}))"""
 
+GIVEN_ONCE = """for (const load of [1002, 1003, 1007]) {
+    all(`.mail[data-load="${load}"]`)[0].click()
+    await frame(); await press("More"); await press("Adjust this layout")
+    const choice = all(".habits select").at(-1)
+    choice.value = "may_be_once"
+    for (const type of ["input", "change"]) choice.dispatchEvent(new Event(type, {bubbles: true}))
+    await frame(); await press("Save layout")
+  }"""
+
 LATER_STEPS = {
-    "point": 'point(all(".fact")[0], "pointerenter")',
+    "point": 'point(all(".worked")[0] ?? all(".fact")[0], "pointerenter")',
     "teach": 'await press("More"); await press("Adjust this layout", "Teach a new layout")',
     "click": """await press("Address")
       const word = all(".word").slice(0, 4).at(-1)
@@ -104,12 +115,14 @@ def text_of(email):
     return text
 
 
-def is_quick(email, url):
+def is_quick(email, url, is_once):
     times = {}
     with tempfile.TemporaryDirectory(ignore_cleanup_errors=True) as profile:
         browser = Browser(profile)
         try:
             browser.time(url=url)
+            if is_once:
+                browser.time(GIVEN_ONCE)
             times["paste"] = browser.time(PASTE % json.dumps(text_of(email)))
             times["visit"] = browser.time(url=url)
             for name, script in LATER_STEPS.items():
@@ -120,7 +133,8 @@ def is_quick(email, url):
             browser.close()
     passed = max(times.values()) <= MOST_SECONDS
     shown = ", ".join(f"{name} {seconds:.1f}" for name, seconds in times.items())
-    print("ok    " if passed else "FROZE ", f"{email['name']}: {shown}", flush=True)
+    name = email["name"] + (", given once" if is_once else "")
+    print("ok    " if passed else "FROZE ", f"{name}: {shown}", flush=True)
     return passed
 
 
@@ -135,7 +149,8 @@ def main():
     threading.Thread(target=server.serve_forever, daemon=True).start()
     with open("site/src/rules/crafted.json", encoding="utf-8") as catalog:
         emails = [one for one in json.load(catalog) if one["name"] in sys.argv or not sys.argv[1:]]
-    results = [is_quick(email, f"http://127.0.0.1:{server.server_port}/") for email in emails]
+    url = f"http://127.0.0.1:{server.server_port}/"
+    results = [is_quick(email, url, is_once) for email in emails for is_once in (False, True)]
     sys.exit(0 if results and all(results) else 1)
 
 

@@ -34,5 +34,14 @@
   {"name": "a column's long name", "sender": "nordlac.example", "parts": [["Type|Site", 1], [".", 50000], ["|Slot\nPU|1|1\n", 1], ["a|1|\n", 9950]]},
   {"name": "headings to guess among short lines", "sender": "unknown.example", "parts": [["PU %:a\n", 50], ["a\n", 49700]]},
   {"name": "headings to guess among labels", "sender": "valleycrest.example", "parts": [["PU %:a\n", 50], ["Due:\n", 19880]]},
-  {"name": "headings to guess beside many cells", "sender": "nordlac.example", "parts": [["PU %:a\n", 50], ["PU", 1], ["|a", 5000]]}
+  {"name": "headings to guess beside many cells", "sender": "nordlac.example", "parts": [["PU %:a\n", 50], ["PU", 1], ["|a", 5000]]},
+  {"name": "199 estimates", "sender": "valleycrest.example", "parts": [["PICKUP\nAddress: A, 1 Mill Rd\nReady: 1/12\nPallets: 199\nWeight: 40,000 lbs\n", 1], ["DELIVERY\nAddress: B %, 2 Bay St\nDue: 1/14\nPallets: 1\n", 199], ["\nThe carrier agrees to all of the terms.", 2200]]},
+  {"name": "thousands of estimates", "sender": "valleycrest.example", "parts": [["PICKUP\nAddress: A, 1 Mill Rd\nReady: 1/12\nPallets: 199\nWeight: 40,000 lbs\n", 1], ["DELIVERY\nPallets:1\n", 5250]]},
+  {"name": "estimates under a column's long name", "sender": "nordlac.example", "parts": [["Type|Site|Slot|Skids", 1], [".", 90000], ["|Gross (kg)\nPU|A, 1 Mill Rd|12/1|199|18000\n", 1], ["DEL|B %, 2 Bay St|13/1|1|\n", 199]]},
+  {"name": "a total on each line", "sender": "valleycrest.example", "parts": [["PICKUP\nAddress: A, 1 Mill Rd\nReady: 1/12\nPallets: 199\nWeight: 40,000 lbs\n", 1], ["Total pallets:199\n", 5540]]},
+  {"name": "totals above every stop", "sender": "valleycrest.example", "parts": [["Pallets:1\n", 9980], ["PICKUP\nAddress: A, 1 Mill Rd\nReady: 1/12\nPallets: 199\nWeight: 40,000 lbs\n", 1]]},
+  {"name": "one line of totals", "sender": "valleycrest.example", "parts": [["PICKUP\nAddress: A, 1 Mill Rd\nReady: 1/12\nPallets: 199\nWeight: 40,000 lbs\n", 1], ["Total weight ", 7670]]},
+  {"name": "totals inside addresses", "sender": "prairiefeed.example", "parts": [["Drop ", 1], ["at total ", 11090]]},
+  {"name": "sentences with no heading", "sender": "prairiefeed.example", "parts": [["Drop at A, 1 Mill Rd on 1/12\n", 1], ["at B, 2 on 1/12\n", 6230]]},
+  {"name": "renamed columns", "sender": "nordlac.example", "parts": [["Type|Site", 1], ["|lb", 99], ["\nPU|a", 1], ["|1", 99], ["\na|1|1|1|1|1|1|1|1|1|1|1|1|1|1|1|1|1|1|1|1|1|1|1|1|1|1|1|1|1|1|1|1|1|1|1|1|1|1|1|1|1|1|1|1|1|1|1|1|1|1|1|1|1|1|1|1|1|1|1|1|1|1|1|1|1|1|1|1|1|1|1|1|1|1|1|1|1|1|1|1|1|1|1|1|1|1|1|1|1|1|1|1|1|1|1|1|1|1|1|1", 490]]}
 ]

@@ -6,7 +6,7 @@ import ./desk
 import ./explaining
 import ./stops { Field }
 import ./teaching { Lesson }
-import ./tenders { reviewed }
+import ./tenders { reviewed, reviewed_once }
 import ./tracing
 
 // Each part is some text and how often it comes. A "%" in it is a different word each time.
@@ -36,20 +36,21 @@ pub fn text_of(name: Str) -> Text {
 test "no email within the size limit is slow to read, explain or cite" {
   text = text_of(each(names()))
   expect text.size <= desk.max_email_bytes
-  found = reviewed(text)
+  found = if each(false, true) { reviewed_once(text) } else { reviewed(text) }
   expect (explaining.why_held(found) is none) == (found.verdict is :ready(_))
   expect explaining.cautions(found).size <= text.size
   for draft in found.reading.drafts {
     for field in Field.all {
       // Each source adds its line's number and some punctuation, and no text is quoted twice.
-      most = text.size + 25 * draft.sources.size
+      most = text.size + 25 * tracing.sources_of(found.reading.drafts, draft, field).size
       expect tracing.account_for(found.email, found.reading.drafts, draft, field).size <= most
     }
   }
 }
 
 test "no email within the size limit is slow to begin a lesson on" {
-  found = reviewed(text_of(each(names())))
+  text = text_of(each(names()))
+  found = if each(false, true) { reviewed_once(text) } else { reviewed(text) }
   lesson =
     found.layout.map(layout => Lesson.adding_to(layout)) else Lesson.from_scratch(found.email)
   expect lesson.layout(found.email, samples.received).wordings == lesson.base.wordings

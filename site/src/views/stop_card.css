@@ -36,6 +36,6 @@
 }
 
 .fact.gap { outline: 1px dashed var(--bad); outline-offset: -1px; background: none; color: var(--bad); }
-.fact.worked { display: inline-flex; gap: 0.25rem; align-items: baseline; outline: 1px solid var(--ink); outline-offset: -1px; background: none; font-style: italic; }
-.fact.worked svg { align-self: center; width: 0.9em; height: 0.9em; color: var(--ink); }
+.fact.worked { outline: 1px solid var(--ink); outline-offset: -1px; background: none; font-style: italic; }
+.sign { margin-inline-end: 0.25rem; color: var(--ink); vertical-align: -0.15em; }
 .fact.traced { box-shadow: 0 0 0 2px var(--ink); }

@@ -61,7 +61,7 @@ view Fact(draft: Draft, field: Field, review: Review, edit traced: Trace?) {
     on.pointerenter={@traced = @own}
     on.click={show_in_email()}
   >
-    if is_worked_out { <Icon name={icons.calculator}/> }
+    if is_worked_out { <Icon class="sign" name={icons.calculator}/> }
     {explaining.describe(draft, field)}
   </button>
 }
