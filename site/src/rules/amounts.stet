@@ -39,7 +39,9 @@ pub fn grams_in(weight: Int) -> Int { (weight * 45_359_237 + 50_000).floor_div(1
 pub fn show_weight(grams: Int) -> Text { "{pounds(grams).with_commas()} lb" }
 
 // What goes before a weight.
-pub fn hedge(is_estimate: Bool) -> Str { if is_estimate { "about " } else { "" } }
+pub fn hedge(is_estimate: Bool) -> Str {
+  if is_estimate { "about " } else { "" }
+}
 
 const numerals = ascii_set("0123456789., ")
 

@@ -28,6 +28,14 @@ pub spec fn is_unbroken(lines: [Line], first: Int, last: Int) -> Bool {
 
 pub spec fn openings(lines: [Line]) -> [Opening] { lines.filter_map(line => line.opening) }
 
+pub spec fn are_found(lines: [Line], runs: [List<Hit>]) -> Bool {
+  every run in runs {
+    every hit in run {
+      any line in lines { line.hits.has(hit) }
+    }
+  }
+}
+
 spec fn is_placed(hit: Hit, blocks: [Block], strays: [List<Hit>]) -> Bool {
   hit.is_total or any block in blocks { block.hits.has(hit) } or any run in strays { run.has(hit) }
 }
@@ -45,6 +53,8 @@ pub fn group(lines: [Line], freight: Freight = :at_every_stop) -> Grouping {
     every hit in line.hits { is_placed(hit, result.blocks, result.strays) }
   }
 
+  claim are_found(lines, result.strays)
+
   // No stop borrows a label from beyond its own end.
   claim every block in result.blocks {
     every hit in block.hits { is_within(lines, block.opening, hit) }
@@ -56,6 +66,10 @@ pub fn group(lines: [Line], freight: Freight = :at_every_stop) -> Grouping {
   for at, line in lines {
     invariant every done in lines[..at] {
       every hit in done.hits { run.has(hit) or is_placed(hit, blocks, strays) }
+    }
+
+    invariant are_found(lines, strays) and every hit in run {
+      any done in lines { done.hits.has(hit) }
     }
 
     invariant every block in blocks {

@@ -88,9 +88,17 @@ fn why_incomplete(found: Reading) -> Text {
 fn why_not_worked_out(drafts: [Draft]) -> Text {
   for field in Field.all {
     gap = drafts.first_where(draft => draft.lacks(field))?.gap(field) else continue
-    numbers = List.filled_by(drafts.size, at => at).filter(at => drafts[at].gap(field) == gap).map(at => "{at + 1}")
+    numbers = List
+      .filled_by(drafts.size, at => at)
+      .filter(at => drafts[at].gap(field) == gap)
+      .map(at => "{at + 1}")
     last = numbers.size - 1
-    names = if last == 0 { "Stop {numbers[0]}" } else { "Stops {numbers[..last].join(", ")} and {numbers[last]}" }
+    names = if last == 0 {
+      "Stop {numbers[0]}"
+    } else {
+      "Stops {numbers[..last].join(", ")} and {numbers[last]}"
+    }
+
     return "{names}: {describe_gap(field, gap)}."
   }
 
@@ -103,7 +111,8 @@ pub fn describe(draft: Draft, field: Field) -> Text {
     :address if draft.address is :known(address) => address
     :window if draft.window is :known(window) => window.show()
     :pallets if draft.pallets is :known(count) => count_pallets(count)
-    :weight if draft.grams is :known(grams) => amounts.hedge(draft.origins.weight is :estimated(_)) + amounts.show_weight(grams)
+    :weight if draft.grams is :known(grams) =>
+      amounts.hedge(draft.origins.weight is :estimated(_)) + amounts.show_weight(grams)
     else => describe_gap(field, draft.gap(field) else panic("a value is known or missing"))
   }
 }

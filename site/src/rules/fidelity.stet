@@ -1,10 +1,13 @@
 // What the claims mean when they say that a stop is true to its email. Nothing here runs.
 import time { Date }
+import ./amounts
 import ./blocks { Block }
 import ./emails { Email }
-import ./layouts { Label, Layout }
+import ./layouts { Hit, Label, Layout }
+import ./loads
 import ./scanning { Line }
-import ./stops { Field, Kind, Source, Span, Stop }
+import ./stops { Field, Kind, Origins, Source, Span, Stop }
+import ./totals { Total }
 
 // The kind and the place of each heading that was found, in the email's order.
 pub spec fn headings(lines: [Line]) -> [(Kind, Span)] {
@@ -77,21 +80,61 @@ pub spec fn is_bounded(lines: [Line], heading: Span, sources: [Source]) -> Bool 
   }
 }
 
-// For each of the four fields, the stop has every label of one of the layout's wordings.
-pub spec fn is_labelled(layout: Layout, lines: [Line], heading: Span, sources: [Source]) -> Bool {
-  every field: Field {
-    any wording in layout.wordings {
-      wording.field == field
-        and wording.labels.size > 0
-        and every label in wording.labels { cites(lines, heading, sources, label) }
-    }
+// The stop has every label of one of the layout's wordings for this field.
+pub spec fn is_labelled(
+  layout: Layout,
+  lines: [Line],
+  heading: Span,
+  sources: [Source],
+  field: Field,
+) -> Bool {
+  any wording in layout.wordings {
+    wording.field == field
+      and wording.labels.size > 0
+      and every label in wording.labels { cites(lines, heading, sources, label) }
   }
 }
 
-// Each of the four fields has some text.
-spec fn is_sourced(sources: [Source]) -> Bool {
+// The field has some text.
+pub spec fn is_sourced(sources: [Source], field: Field) -> Bool {
+  any source in sources { source.field == field and source.value.size > 0 }
+}
+
+// Neither its label nor its value is quoted, or is in the email's header.
+pub spec fn is_own_source(email: Email, source: Source) -> Bool {
+  opaque
+
+  email.is_own(source.label.line) and every span in source.value { email.is_own(span.line) }
+}
+
+pub spec fn is_own_total(email: Email, sources: [Source]) -> Bool {
+  every source in sources { is_own_source(email, source) }
+}
+
+pub proof fn hit_is_unquoted(email: Email, lines: [Line], hit: Hit) {
+  require scanning.has_only_own_words(lines, email) and scanning.has_hits_in_place(lines)
+  require any line in lines { line.hits.has(hit) }
+  claim is_own_source(email, hit.source())
+
+  prove any number in 0..lines.size { scanning.is_in_place(lines, number, hit) }
+}
+
+// A value is only worked out where the layout allows it and the stop gives none, and never from a
+// total in an older message.
+pub spec fn is_fairly_worked_out(
+  email: Email,
+  layout: Layout,
+  sources: [Source],
+  origins: Origins,
+) -> Bool {
+  opaque
+
   every field: Field {
-    any source in sources { source.field == field and source.value.size > 0 }
+    if origins.of_field(field).basis() is some(basis) {
+      layout.freight == :may_be_once
+        and not is_sourced(sources, field)
+        and if basis is :total(given) { is_own_total(email, given) }
+    }
   }
 }
 
@@ -109,21 +152,25 @@ proof fn block_is_bounded(lines: [Line], block: Block) {
   claim is_bounded(lines, block.opening.at, block.sources())
 }
 
-proof fn block_is_labelled(layout: Layout, lines: [Line], block: Block) {
+proof fn block_is_labelled(layout: Layout, lines: [Line], block: Block, field: Field) {
   require scanning.has_headings_in_place(lines)
   require every hit in block.hits { blocks.is_within(lines, block.opening, hit) }
-  require every field: Field { has_labels(layout, block, field) }
-  claim is_labelled(layout, lines, block.opening.at, block.sources())
+  require has_labels(layout, block, field)
+  claim is_labelled(layout, lines, block.opening.at, block.sources(), field)
 }
 
-// This is all of the above, for a stop that was read in full.
+// A whole stop is unquoted and bounded, and has labels and text for each value that it states.
 pub spec fn is_faithful(stop: Stop, email: Email, layout: Layout, lines: [Line]) -> Bool {
   opaque
 
   is_unquoted(email, stop.heading, stop.sources)
     and is_bounded(lines, stop.heading, stop.sources)
-    and is_labelled(layout, lines, stop.heading, stop.sources)
-    and is_sourced(stop.sources)
+    and every field: Field {
+      if stop.origins.of_field(field) == :stated {
+        is_labelled(layout, lines, stop.heading, stop.sources, field)
+          and is_sourced(stop.sources, field)
+      }
+    }
 }
 
 pub proof fn stop_is_faithful(
@@ -135,11 +182,36 @@ pub proof fn stop_is_faithful(
 ) {
   require scanning.has_headings_in_place(lines) and scanning.has_hits_in_place(lines)
   require every hit in block.hits { blocks.is_within(lines, block.opening, hit) }
-  require every field: Field { has_labels(layout, block, field) }
+  require every field: Field {
+    if stop.origins.of_field(field) == :stated {
+      has_labels(layout, block, field) and is_sourced(stop.sources, field)
+    }
+  }
+
   require stop.heading == block.opening.at and stop.sources == block.sources()
-  require is_unquoted(email, stop.heading, stop.sources) and is_sourced(stop.sources)
+  require is_unquoted(email, stop.heading, stop.sources)
   claim is_faithful(stop, email, layout, lines)
 
   block_is_bounded(lines, block)
-  block_is_labelled(layout, lines, block)
+  prove every field: Field {
+    if has_labels(layout, block, field) {
+      is_labelled(layout, lines, stop.heading, stop.sources, field)
+    }
+  } by {
+    if has_labels(layout, block, field) { block_is_labelled(layout, lines, block, field) }
+  }
+}
+
+// The pickups come to each total, exactly for pallets and within 50 lb for weight, and no two
+// differ.
+pub spec fn meets_totals(route: [Stop], given: [Total]) -> Bool {
+  every total in given {
+    total.figure() is some(figure)
+      and (every other in given { other.field != total.field or other.figure() == figure })
+      and if total.field == :weight {
+        (amounts.pounds(loads.total_grams(route, :pickup)) - figure).abs() <= 50
+      } else {
+        loads.total_pallets(route, :pickup) == figure
+      }
+  }
 }

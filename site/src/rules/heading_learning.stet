@@ -92,7 +92,12 @@ fn most_guesses(email: Email) -> Int { 700_000 / (email.own.sum(line => line.siz
 // Returns `known`, and the usual words that this email needs as well. Not all of those begin a
 // stop: under "PICKUP 1" there may be a "Shipper:". So a word is dropped if the stops read just as
 // well without it, unless it's the last of its kind.
-pub fn learn_headings(email: Email, take known: List<Heading>, wanted: [Label], freight: Freight) -> List<Heading> {
+pub fn learn_headings(
+  email: Email,
+  take known: List<Heading>,
+  wanted: [Label],
+  freight: Freight,
+) -> List<Heading> {
   var guessed = candidates(email, known, headings.address_leads(wanted, freight))
   guessed.truncate(most_guesses(email))
   if guessed.is_empty() { return known }
@@ -110,7 +115,12 @@ pub fn learn_headings(email: Email, take known: List<Heading>, wanted: [Label], 
 
 // Each stop's kind and labels, with no mark between one stop and the next. Joining two halves of a
 // stop leaves this as it was, and joining two stops doesn't, since a label is listed once for each.
-fn outline(email: Email, known: [Heading], wanted: [Label], freight: Freight) -> List<(Kind, Label)> {
+fn outline(
+  email: Email,
+  known: [Heading],
+  wanted: [Label],
+  freight: Freight,
+) -> List<(Kind, Label)> {
   lines = scanning.scan(email, known, wanted, [], freight: freight)
   blocks.group(lines, freight: freight).blocks.flat_map(block => {
     found = layouts.distinct(block.hits.map(hit => hit.label))

@@ -36,8 +36,8 @@ pub data Habits {
 
 // Where a sender gives pallets and weight. Those that `may_be_once` are worked out for other stops.
 pub table Freight | description: Str {
-  at_every_stop | "at every stop"
-  may_be_once | "may be given once"
+  at_every_stop   | "at every stop"
+  may_be_once     | "may be given once"
 }
 
 pub fn Freight.may_lack(self, field: Field) -> Bool { self == :may_be_once and field.is_amount() }

@@ -1,7 +1,7 @@
 // Reads an email's stops with a layout, and says what's lacking where it can't.
 import time { Date }
 import ./amounts { Grams, Pallets, Unit }
-import ./blocks { Block }
+import ./blocks { Block, Grouping }
 import ./dates { Calendar }
 import ./emails { Email }
 import ./fidelity { has_labels }
@@ -161,46 +161,97 @@ pub fn read_email(email: Email, layout: Layout, today: Date) -> Reading {
       == fidelity.is_uncanceled(scanned(email, layout), draft.heading)
   }
 
-  calendar = calendar_for(email, layout, today)
-  lines = scanned(email, layout)
-  grouping = blocks.group(lines, freight: layout.freight)
-  drafts = grouping.blocks.map(
-    block => read_block(email, layout, calendar, block, leftovers.find(lines, block))
-  )
-  prove every at, draft in drafts { fidelity.is_unquoted(email, draft.heading, draft.sources) } by {
-    fidelity.block_is_unquoted(email, lines, grouping.blocks[at])
+  claim every draft in result.drafts {
+    fidelity.is_fairly_worked_out(email, layout, draft.sources, draft.origins)
   }
 
-  prove every at, draft in drafts {
+  claim layout.freight == :may_be_once or result.totals.is_empty()
+  claim every total in result.totals {
+    total.field.is_amount() and fidelity.is_own_total(email, total.sources)
+  }
+
+  calendar = calendar_for(email, layout, today)
+  lines = scanned(email, layout)
+  Grouping { blocks: own, strays } = blocks.group(lines, freight: layout.freight)
+  var found = Reading {
+    drafts: own.map(
+      block => read_block(email, layout, calendar, block, leftovers.find(lines, block))
+    ),
+    strays,
+    label_counts: lines.map(line => line.hits.size),
+  }
+
+  spec stated = found.drafts
+  if layout.freight == :may_be_once {
+    found = with_freight(found, email, layout, calendar, lines, own)
+  }
+
+  prove found.drafts.size == stated.size
+    and every at, draft in found.drafts { working_out.only_fills(stated[at], draft, found.totals) }
+
+  prove every at, draft in found.drafts {
+    fidelity.is_unquoted(email, draft.heading, draft.sources)
+  } by {
+    fidelity.block_is_unquoted(email, lines, own[at])
+  }
+
+  prove every at, draft in found.drafts {
     if draft.stop() is some(stop) { fidelity.is_faithful(stop, email, layout, lines) }
   } by {
     if draft.stop() is some(stop) {
-      fidelity.stop_is_faithful(stop, email, layout, lines, grouping.blocks[at])
+      fidelity.stop_is_faithful(stop, email, layout, lines, own[at])
     }
   }
 
-  label_counts = lines.map(line => line.hits.size)
-  if layout.freight == :at_every_stop {
-    return Reading { drafts, strays: grouping.strays, label_counts }
+  found
+}
+
+// Takes the totals from among the labels, and works out what the stops lack.
+fn with_freight(
+  take found: Reading,
+  email: Email,
+  layout: Layout,
+  calendar: Calendar,
+  lines: [Line],
+  own: [Block],
+) -> Reading {
+  proved require scanning.has_only_own_words(lines, email) and scanning.has_hits_in_place(lines)
+  proved require blocks.are_found(lines, found.strays)
+  proved require every draft in found.drafts {
+    draft.origins == Origins {} and not draft.lacks(:pallets) and not draft.lacks(:weight)
+  }
+
+  claim result.label_counts == found.label_counts and result.drafts.size == found.drafts.size
+  claim every at, draft in result.drafts {
+    working_out.only_fills(found.drafts[at], draft, result.totals)
+  }
+
+  claim every total in result.totals {
+    total.field.is_amount() and fidelity.is_own_total(email, total.sources)
   }
 
   unread = slips.find(lines)
   marked = List.filled_by(
-    drafts.size,
-    at => with_lacks(drafts[at], unread[..grouping.blocks[at].end(lines)]),
+    found.drafts.size,
+    at => with_lacks(found.drafts[at], unread[..own[at].end(lines)]),
   )
-  given = totals.find(email, layout.habits, lines, grouping.strays)
-  var strays = grouping.strays.map(run => totals.left_of(run))
+  given = totals.find(email, layout.habits, lines, found.strays)
+  var strays = found.strays.map(run => totals.left_of(run))
   if marked.any(draft => draft.lacks(:pallets) or draft.lacks(:weight)) {
     strays += unheaded_sentences(email, layout, calendar, lines)
   }
 
-  Reading { drafts: working_out.fill(marked, given), strays, totals: given, label_counts }
+  Reading { ..found, drafts: working_out.fill(marked, given), strays, totals: given }
 }
 
 // "Then on to Bolt at 20 Bay St on Jan 15" has no heading, and no count to give it away. Its
 // freight mustn't be worked out for the other stops.
-fn unheaded_sentences(email: Email, layout: Layout, calendar: Calendar, lines: [Line]) -> List<List<Hit>> {
+fn unheaded_sentences(
+  email: Email,
+  layout: Layout,
+  calendar: Calendar,
+  lines: [Line],
+) -> List<List<Hit>> {
   sought = layout.labels().filter(label => label.place == :inline).map(label => Sought(label))
   var runs = List<List<Hit>>()
   for number, line in lines {
@@ -234,7 +285,8 @@ fn lack_of(draft: Draft, field: Field, unread: [List<Field>]) -> Gap? {
   )
 }
 
-// Each value was read from the text that's cited for it, by the layout's habits.
+// Each value that the stop states was read from the text that's cited for it, by the layout's
+// habits.
 pub spec fn is_as_cited(stop: Stop, email: Email, layout: Layout, calendar: Calendar) -> Bool {
   opaque
 
@@ -242,8 +294,15 @@ pub spec fn is_as_cited(stop: Stop, email: Email, layout: Layout, calendar: Cale
   has_comma = layout.habits.has_decimal_comma
   read_address(cited_text(email, stop.sources, :address)) == stop.address
     and windows.read_window(cited_text(email, stop.sources, :window), calendar) == stop.window
-    and amounts.read_pallets(cited_text(email, stop.sources, :pallets)) == stop.pallets
-    and any unit: Unit? { amounts.read_weight(weight, unit, has_comma) == stop.grams }
+    and (stop.origins.pallets != :stated
+      or amounts.read_pallets(cited_text(email, stop.sources, :pallets)) == stop.pallets)
+    and (stop.origins.weight != :stated or reads_as(weight, has_comma, stop.grams))
+}
+
+spec fn reads_as(weight: Str, has_comma: Bool, grams: Grams) -> Bool {
+  opaque
+
+  any unit: Unit? { amounts.read_weight(weight, unit, has_comma) == grams }
 }
 
 fn read_block(
@@ -253,22 +312,34 @@ fn read_block(
   block: Block,
   unread: Leftovers,
 ) -> Draft {
-  // A block that's missing a required label never becomes a stop.
-  claim if result.stop() is not none {
-    every field: Field { has_labels(layout, block, field) }
+  // No value is read without all its labels, or without some text that it can be traced to.
+  claim every field: Field {
+    if result.gap(field) is none {
+      has_labels(layout, block, field) and fidelity.is_sourced(result.sources, field)
+    }
   }
 
   claim result.kind == block.opening.heading.kind and result.heading == block.opening.at
   claim result.sources == block.sources() and result.leftovers == unread
 
-  // Nor does a stop have a value that can't be traced to some text.
-  claim if result.stop() is not none {
-    every field: Field {
-      any source in result.sources { source.field == field and source.value.size > 0 }
-    }
+  claim result.origins == Origins {} and not result.lacks(:pallets) and not result.lacks(:weight)
+
+  // Each value is that of the text that's cited for it.
+  claim if result.address is :known(address) {
+    read_address(cited_text(email, result.sources, :address)) == address
   }
 
-  claim if result.stop() is some(stop) { is_as_cited(stop, email, layout, calendar) }
+  claim if result.window is :known(hours) {
+    windows.read_window(cited_text(email, result.sources, :window), calendar) == hours
+  }
+
+  claim if result.pallets is :known(count) {
+    amounts.read_pallets(cited_text(email, result.sources, :pallets)) == count
+  }
+
+  claim if result.grams is :known(grams) {
+    reads_as(cited_text(email, result.sources, :weight), layout.habits.has_decimal_comma, grams)
+  }
 
   window =
     parsed(field_text(email, layout, block, :window), text => windows.read_window(text, calendar))
@@ -314,10 +385,9 @@ pub fn weight_from(
   habits: Habits,
   unread: Leftovers,
 ) -> Value<Grams> {
+  claim if result is :missing(:lacking(_)) { written is :missing(:lacking(_)) }
   claim if result is :known(found) {
-    written is :known(text) and any unit: Unit? {
-      amounts.read_weight(text, unit, habits.has_decimal_comma) == found
-    }
+    written is :known(text) and reads_as(text, habits.has_decimal_comma, found)
   }
 
   implied = unit_in_label(hits) else habits.bare_unit
@@ -339,6 +409,7 @@ fn parsed<T: Owned>(written: Value<Text>, parse: fn(Str) -> T?) -> Value<T> {
 }
 
 fn field_text(email: Email, layout: Layout, block: Block, field: Field) -> Value<Text> {
+  claim result is not :missing(:lacking(_))
   claim if result is :known(_) { has_labels(layout, block, field) }
   claim if result is :known(_) {
     any hit in block.hits { hit.label.field == field and hit.value.size > 0 }

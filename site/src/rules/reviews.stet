@@ -43,6 +43,7 @@ pub fn review(request: Request, saved: [Layout], trailers: [Trailer]) -> Review 
   // A load isn't held without cause.
   claim if result.layout is some(layout)
       and result.reading.route() is some(route)
+      and fidelity.meets_totals(route, result.reading.totals)
       and every stop in route {
         fidelity.is_uncanceled(reading.scanned(result.email, layout), stop.heading)
           and fidelity.is_current(stop, result.email, request.received)
@@ -85,6 +86,14 @@ pub fn review(request: Request, saved: [Layout], trailers: [Trailer]) -> Review 
       == fidelity.headings(reading.scanned(result.email, layout))
   }
 
+  // Moving them changes no value.
+  claim if not result.is_oversized() and result.layout is some(layout) {
+    is_permutation(
+      result.reading.drafts,
+      reading.read_email(result.email, layout, request.received).drafts,
+    )
+  }
+
   claim result.email == Email(request.text)
 
   // A ready load has one stop for each heading that was found, and no other.
@@ -96,14 +105,15 @@ pub fn review(request: Request, saved: [Layout], trailers: [Trailer]) -> Review 
       )
   }
 
-  // Each has all its labels, and takes nothing from a quoted line or from beyond its own end.
+  // Each has all the labels of the values that it states, and takes nothing from a quoted line or
+  // from beyond its own end.
   claim if result.verdict is :ready(load) {
     result.layout is some(layout) and every stop in load.route {
       fidelity.is_faithful(stop, result.email, layout, reading.scanned(result.email, layout))
     }
   }
 
-  // Its values are those of the text that the page cites for them.
+  // The values that it states are those of the text that the page cites for them.
   claim if result.verdict is :ready(load) {
     result.layout is some(layout) and every stop in load.route {
       reading.is_as_cited(
@@ -113,6 +123,24 @@ pub fn review(request: Request, saved: [Layout], trailers: [Trailer]) -> Review 
         reading.calendar_for(result.email, layout, request.received),
       )
     }
+  }
+
+  // Any other is one that the layout lets it lack, and isn't from an older message's total.
+  claim if result.verdict is :ready(load) {
+    result.layout is some(layout) and every stop in load.route {
+      fidelity.is_fairly_worked_out(result.email, layout, stop.sources, stop.origins)
+    }
+  }
+
+  // A ready load agrees with each total that's found, and delivers all the pallets of one.
+  claim if result.verdict is :ready(load) {
+    result.layout is some(layout)
+      and result.reading.totals == reading.read_email(result.email, layout, request.received).totals
+      and fidelity.meets_totals(load.route, result.reading.totals)
+      and every total in result.reading.totals {
+        total.field != :pallets
+          or total.amount == :known(loads.total_pallets(load.route, :delivery))
+      }
   }
 
   // No stop that's marked canceled is on a ready load.
@@ -185,8 +213,8 @@ fn judge(found: Reading, sent: Date, trailer: Trailer) -> Verdict {
   claim result is not :untaught | :released(_) | :vetoed(:oversized(_))
 
   // It's ready just when nothing vetoes it, and its stops are read and pass the check.
-  claim if result is :ready(load) { vetoes.allows(found.drafts, load.route, sent) }
-  claim if found.route() is some(route) and vetoes.allows(found.drafts, route, sent) {
+  claim if result is :ready(load) { vetoes.allows(found, load.route, sent) }
+  claim if found.route() is some(route) and vetoes.allows(found, route, sent) {
     if loads.check(route, trailer) returns load { result == :ready(load) }
   }
 

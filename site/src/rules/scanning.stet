@@ -62,7 +62,13 @@ pub spec fn has_only_own_words(lines: [Line], email: Email) -> Bool {
   every number, line in lines { line.is_blank() or email.is_own(number) }
 }
 
-pub fn scan(email: Email, known: [Heading], wanted: [Label], wrapping: [Field], freight: Freight = :at_every_stop) -> List<Line> {
+pub fn scan(
+  email: Email,
+  known: [Heading],
+  wanted: [Label],
+  wrapping: [Field],
+  freight: Freight = :at_every_stop,
+) -> List<Line> {
   claim result.size == email.lines.size
   claim has_only_own_words(result, email)
   claim every at, line in result { line.tokens == tokens.tokenize(email.own[at]) }
@@ -104,7 +110,8 @@ pub fn scan(email: Email, known: [Heading], wanted: [Label], wrapping: [Field], 
         labels.find_hits(line, number, sought, opening is not none)
       }
     } else if has_totals and opening is none and is_total_row(line, hits) {
-      hits = hits.filter(hit => hit.label.field.is_amount()).map(hit => Hit { ..hit, is_total: true })
+      hits =
+        hits.filter(hit => hit.label.field.is_amount()).map(hit => Hit { ..hit, is_total: true })
     }
 
     prove every hit in hits { is_on_line(all, number, hit) }
@@ -132,7 +139,8 @@ spec fn is_on_line(all: [List<Token>], number: Int, hit: Hit) -> Bool {
 // A row with a date may be a stop at "Total Wine" whose heading isn't known.
 fn is_total_row(row: [Token], hits: [Hit]) -> Bool {
   window = hits.first_where(hit => hit.label.field == :window)?.value.first()
-  has_date = window is some(span) and row.any(token => token.shape == :number and span.start <= token.start < span.end)
+  has_date = window is some(span)
+    and row.any(token => token.shape == :number and span.start <= token.start < span.end)
   row.any(token => token.says_total()) and not has_date
 }
 

@@ -31,7 +31,8 @@ pub data Source { field: Field, label: Span, value: List<Span> }
 // Where the whole load's count or weight was taken from.
 pub type Basis = sum(of: Kind) | total(List<Source>)
 
-// A value that the stop doesn't state comes from the load's figure, and the other stops of its kind.
+// A value that the stop doesn't state comes from the load's figure, and the other stops of its
+// kind.
 pub type Origin = stated | worked_out(Basis) | estimated(Basis)
 
 pub fn Origin.basis(self) -> Basis? {

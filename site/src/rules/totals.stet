@@ -2,6 +2,7 @@
 import ./amounts
 import ./blocks
 import ./emails { Email }
+import ./fidelity
 import ./layouts { Habits, Hit }
 import ./leftovers { Leftovers }
 import ./neighbors
@@ -32,26 +33,54 @@ pub fn left_of(run: [Hit]) -> List<Hit> {
 
 // They're in the email's order.
 pub fn find(email: Email, habits: Habits, lines: [Line], strays: [List<Hit>]) -> List<Total> {
+  proved require scanning.has_only_own_words(lines, email) and scanning.has_hits_in_place(lines)
+  proved require blocks.are_found(lines, strays)
+  claim every total in result {
+    total.field.is_amount() and fidelity.is_own_total(email, total.sources)
+  }
+
   marked = lines.flat_map(line => line.hits.filter(hit => hit.is_total and is_written_amount(hit)))
+  all = marked + strays.flat_map(run => taken_from(run))
+  prove every hit in all {
+    hit.label.field.is_amount() and any line in lines { line.hits.has(hit) }
+  }
+
+  prove every hit in all { is_own_amount(email, hit) } by {
+    fidelity.hit_is_unquoted(email, lines, hit)
+  }
+
   var by_line = List.filled(lines.size, List<Hit>())
-  for hit in marked + strays.flat_map(run => taken_from(run)) {
+  for hit in all {
+    invariant every hits in by_line {
+      every one in hits { is_own_amount(email, one) }
+    }
+
     by_line[hit.value[0].line].push(hit)
   }
 
-  var found = List<Total>()
-  for line, hits in by_line {
-    last = hits.flat_map(hit => hit.value).map(span => span.line).max() else continue
-    words = neighbors.words_in(lines, max(line - 1, 0), min(last + 2, lines.size), hits)
-    unread = leftovers.beside_amounts(lines, words, hits)
-    for field in Field.all {
-      own = hits.filter(hit => hit.label.field == field)
-      if own.is_empty() { continue }
-      amount = read_amount(email, habits, field, own, unread)
-      found.push(Total { field, line, amount, sources: own.map(hit => hit.source()) })
+  by_line.flat_map(hits => on_one_line(email, habits, lines, hits))
+}
+
+spec fn is_own_amount(email: Email, hit: Hit) -> Bool {
+  hit.label.field.is_amount() and fidelity.is_own_source(email, hit.source())
+}
+
+fn on_one_line(email: Email, habits: Habits, lines: [Line], hits: [Hit]) -> List<Total> {
+  claim if every hit in hits { is_own_amount(email, hit) } {
+    every total in result {
+      total.field.is_amount() and fidelity.is_own_total(email, total.sources)
     }
   }
 
-  found
+  last = hits.flat_map(hit => hit.value).map(span => span.line).max() else return []
+  line = hits[0].value[0].line
+  words = neighbors.words_in(lines, max(line - 1, 0), min(last + 2, lines.size), hits)
+  unread = leftovers.beside_amounts(lines, words, hits)
+  Field.all.filter(field => hits.any(hit => hit.label.field == field)).map(field => {
+    own = hits.filter(hit => hit.label.field == field)
+    amount = read_amount(email, habits, field, own, unread)
+    Total { field, line, amount, sources: own.map(hit => hit.source()) }
+  })
 }
 
 // It's read as a stop's would be, and is open to the same doubts.
@@ -85,6 +114,12 @@ fn read_amount(
 pub type Doubt = unclear(Int) | differing(Int, Int)
 
 pub fn doubt(totals: [Total], field: Field) -> Doubt? {
+  claim (result is none) == every total in totals {
+    total.field != field
+      or (total.figure() is not none
+        and every other in totals { other.field != field or other.figure() == total.figure() })
+  }
+
   first = try totals.find_where(total => total.field == field)
   for at, total in totals {
     if total.field != field { continue }

@@ -2,6 +2,7 @@
 import time { Date }
 import ./amounts
 import ./emails { Email }
+import ./fidelity
 import ./leftovers { says_canceled }
 import ./loads
 import ./reading { Draft, Reading }
@@ -26,10 +27,12 @@ pub type Veto =
   | doubtful_total(Doubt)
   | unmet_total(total: Int)
 
-pub spec fn allows(drafts: [Draft], route: [Stop], sent: Date) -> Bool {
-  every draft in drafts { draft.leftovers.canceled is none } and every stop in route {
-    time.days_between(stop.window.closes.date, sent) <= most_days_past
-  }
+pub spec fn allows(found: Reading, route: [Stop], sent: Date) -> Bool {
+  fidelity.meets_totals(route, found.totals)
+    and every draft in found.drafts { draft.leftovers.canceled is none }
+    and every stop in route {
+      time.days_between(stop.window.closes.date, sent) <= most_days_past
+    }
 }
 
 pub fn excess_in(found: Reading) -> Excess? {
@@ -47,7 +50,7 @@ pub fn first_long_past(route: [Stop], sent: Date) -> Veto? {
 }
 
 pub fn first_doubtful(given: [Total]) -> Veto? {
-  :doubtful_total(try (totals.doubt(given, :pallets) else totals.doubt(given, :weight)))
+  :doubtful_total(try Field.all.filter_map(field => totals.doubt(given, field)).first())
 }
 
 // Their pallets, or their weight to the nearest pound.

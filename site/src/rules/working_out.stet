@@ -1,7 +1,8 @@
 // Works out the counts and weights that stops lack, from those that the email gives.
 import ./amounts { Grams, Pallets }
+import ./fidelity
 import ./reading { Draft, Value }
-import ./stops { Basis, Field, Kind, Origin }
+import ./stops { Basis, Field, Kind, Origin, Origins }
 import ./totals { Total }
 
 // Why a value that's lacking wasn't worked out. It's `waiting` if it needs one that's unclear.
@@ -12,8 +13,39 @@ type Answer = found(amount: Int, Origin) | stuck(Snag)
 
 data Figure { amount: Int, basis: Basis }
 
+spec fn is_among(origin: Origin, given: [Total]) -> Bool {
+  origin.basis() is some(basis)
+    and if basis is :total(sources) {
+      any total in given { total.sources == sources }
+    }
+}
+
+// A value stays as it was read, or goes missing, unless the stop has no text for it.
+pub spec fn only_fills(was: Draft, now: Draft, given: [Total]) -> Bool {
+  now == Draft { ..was, pallets: now.pallets, grams: now.grams, origins: now.origins }
+    and if now.origins.pallets == :stated {
+      now.pallets == was.pallets or now.pallets is :missing(_)
+    } else {
+      not fidelity.is_sourced(was.sources, :pallets) and is_among(now.origins.pallets, given)
+    }
+    and if now.origins.weight == :stated {
+      now.grams == was.grams or now.grams is :missing(_)
+    } else {
+      not fidelity.is_sourced(was.sources, :weight) and is_among(now.origins.weight, given)
+    }
+}
+
 // The drafts are in the email's order.
 pub fn fill(drafts: [Draft], given: [Total]) -> List<Draft> {
+  proved require every draft in drafts {
+    draft.origins == Origins {} and every field: Field {
+      not (field.is_amount() and draft.lacks(field) and fidelity.is_sourced(draft.sources, field))
+    }
+  }
+
+  claim result.size == drafts.size
+    and every at, draft in result { only_fills(drafts[at], draft, given) }
+
   counts = answers(drafts, given, :pallets)
   counted = List.filled_by(drafts.size, at => with_count(drafts[at], counts[at]))
   weights = answers(counted, given, :weight)
@@ -52,6 +84,11 @@ fn in_range<T: Owned>(take value: T?) -> Value<T> {
 
 // There's an answer for each draft that lacks the field.
 fn answers(drafts: [Draft], given: [Total], field: Field) -> List<Answer?> {
+  claim result.size == drafts.size and every at, answer in result {
+    (answer is none or drafts[at].lacks(field))
+      and if answer is some(:found(_, origin)) { is_among(origin, given) }
+  }
+
   is_unclear = drafts.any(draft => draft.amount(field) is none and not draft.lacks(field))
     or totals.doubt(given, field) is not none
   figure =
@@ -97,6 +134,10 @@ fn stated(drafts: [Draft], field: Field, kind: Kind) -> Int {
 
 // An answer for each stop of this kind that lacks the field.
 fn divide(drafts: [Draft], field: Field, kind: Kind, figure: Figure?) -> List<Answer> {
+  claim every answer in result {
+    if answer is :found(_, origin) { figure is some(whole) and origin.basis() == whole.basis }
+  }
+
   lacking = drafts.filter(draft => draft.kind == kind and draft.lacks(field))
   whole = figure else return all_stuck(lacking, :no_figure)
   left = whole.amount - stated(drafts, field, kind)
@@ -140,6 +181,12 @@ fn estimates(grams: Int, counts: [Pallets]) -> List<Int> {
 fn shares(pounds: Int, counts: [Pallets]) -> List<Int> {
   require counts.size > 0
   claim result.size == counts.size and result.sum() == pounds
+  claim every at in 0..counts.size - 1 {
+    pounds < 0
+      or 0
+        <= pounds * counts[at] - result[at] * counts.sum(count => Int(count))
+        < counts.sum(count => Int(count))
+  }
 
   pallets = counts.sum(count => Int(count))
   rounded = counts[..counts.size - 1].map(count => pounds * count / pallets)

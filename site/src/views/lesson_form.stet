@@ -63,7 +63,9 @@ pub view LessonForm(
       <label>
         "Pallets and weight"
         <select value={edit @lesson.freight}>
-          for choice in Freight.all { <option value={choice.name}>{choice.description}</option> }
+          for choice in Freight.all {
+            <option value={choice.name}>{choice.description}</option>
+          }
         </select>
       </label>
     </div>

@@ -56,7 +56,9 @@ pub view Truck(before: Aboard, after: Aboard, trailer: Trailer, is_estimate: Boo
     </div>
     <figcaption>
       <span class.wrong={is_count_wrong}><b>"{after.pallets}"</b>" of {room} aboard"</span>
-      <span class.wrong={is_weight_wrong}>{amounts.hedge(is_estimate)}<b>{after.pounds.with_commas()}</b>" lb"</span>
+      <span class.wrong={is_weight_wrong}>
+        {amounts.hedge(is_estimate)}<b>{after.pounds.with_commas()}</b>" lb"
+      </span>
     </figcaption>
   </figure>
 }

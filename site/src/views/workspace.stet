@@ -68,11 +68,7 @@ pub view Workspace(request: Request) {
       <SideBySide stops_first={true}>
         view email() {
           <Corrections request={request}/>
-          <TracedLetter
-            email={@review.email}
-            found={@review.reading}
-            traced={edit @traced}
-          />
+          <TracedLetter email={@review.email} found={@review.reading} traced={edit @traced}/>
         }
         view stops() {
           <Route
