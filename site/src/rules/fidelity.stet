@@ -152,13 +152,6 @@ proof fn block_is_bounded(lines: [Line], block: Block) {
   claim is_bounded(lines, block.opening.at, block.sources())
 }
 
-proof fn block_is_labelled(layout: Layout, lines: [Line], block: Block, field: Field) {
-  require scanning.has_headings_in_place(lines)
-  require every hit in block.hits { blocks.is_within(lines, block.opening, hit) }
-  require has_labels(layout, block, field)
-  claim is_labelled(layout, lines, block.opening.at, block.sources(), field)
-}
-
 // A whole stop is unquoted and bounded, and has labels and text for each value that it states.
 pub spec fn is_faithful(stop: Stop, email: Email, layout: Layout, lines: [Line]) -> Bool {
   opaque
@@ -197,8 +190,6 @@ pub proof fn stop_is_faithful(
     if has_labels(layout, block, field) {
       is_labelled(layout, lines, stop.heading, stop.sources, field)
     }
-  } by {
-    if has_labels(layout, block, field) { block_is_labelled(layout, lines, block, field) }
   }
 }
 

@@ -210,6 +210,10 @@ fn judge(found: Reading, sent: Date, trailer: Trailer) -> Verdict {
       }
   }
 
+  claim if result is :ready(load) {
+    loads.total_pallets(load.route, :delivery) == loads.total_pallets(load.route, :pickup)
+  }
+
   claim result is not :untaught | :released(_) | :vetoed(:oversized(_))
 
   // It's ready just when nothing vetoes it, and its stops are read and pass the check.
@@ -227,7 +231,9 @@ fn judge(found: Reading, sent: Date, trailer: Trailer) -> Verdict {
   route = found.route() else return :incomplete
   if vetoes.first_unmet(given, route) is some(veto) { return :vetoed(veto) }
   if vetoes.first_long_past(route, sent) is some(veto) { return :vetoed(veto) }
-  :ready(loads.check(route, trailer) catch refusal { return :refused(refusal) })
+  checked = loads.check(route, trailer) catch refusal { return :refused(refusal) }
+  proof loads.no_driver_is_stranded(checked, 0)
+  :ready(checked)
 }
 
 // An order that was made for other stops, before a layout changed, is ignored.
