@@ -37,15 +37,27 @@ The first visit has seven made-up emails. L-1006 is a good one to teach.
 
 In a lesson, or under **Adjust this layout**, a layout's pallets and weight are "at every stop" or "may be given once". Every layout starts at the first. This section is about the second, where a sentence's heading may also stand straight before its address's label, as in "Drop at".
 
-**A total** is a pallet or weight label that's outside every stop, or after the word "Total" on its line. Highlighting one teaches its label. The load is held if a total is unclear, if two differ, or if the pickups don't come to it, exactly for pallets and within 50 lb for weight.
+**A total** is a pallet or weight label that's outside every stop, or anywhere after the word "Total" or "Totals" on its line. Highlighting one teaches its label. The load is held if a total is unclear, if two differ to the nearest pound, or if the pickups don't come to it, exactly for pallets and within 50 lb for weight.
+
+- A total is unclear wherever a stop's value would be, as in "8 pallets @ 2,000 lbs", or if its label comes twice on one line. A blank one is no total.
+- "Total" makes a figure the whole load's even inside a stop, unless the word is part of an address. So with two pickups, "Pick up 8 pallets, total 16,000 lbs" gives the first 16,000 lb less the second's weight.
+- A table's row is a total if it has that word, no heading and no date, and lines up with its columns. After "Total", any pallet or weight label may have a colon, so "Total skids: 12" under a table counts too.
+- Stops end as they always do. A bare "Weight: …" under the last stop and a blank line is that stop's, unless it has a weight already or a total comes first.
+- Labels outside every stop that look like a stop with no heading, such as an address and a count, hold the load and give no total.
 
 **A stop lacks a count or a weight** if it has no label for it, or nothing is written there. The two are worked out separately. The load's figure is the pickups' sum if each has one, or else the total, or else the deliveries' sum if each has one. A pickup that lacks it gets that figure less the other pickups, and likewise a delivery. The load is held if there's no figure, if several of one kind lack it, or if a result is under one pallet or one pound. Addresses and windows are never worked out, and nor is an unclear value such as "TBD".
 
 **Several deliveries that lack a weight get estimates.** They share what's left, to the nearest pound, in proportion to their pallets. Each share is rounded down, and the last of them in the email gets the rest, so moving stops never changes a value. The load is held while any pickup comes after an estimated delivery.
 
-**A renamed label doesn't pass for a missing one.** A stop that lacks a count is held if its unread text has, on one line, a figure and "pallet", "skid" or "plt", singular or plural. The same goes for a weight, with "weight", "wt", "lb" or "kg".
+**A renamed label doesn't pass for a missing one.** A stop that lacks a count is held if its unread text has, on one line, a figure and "pallet", "skid" or "plt", singular or plural. The same goes for a weight, with "weight", "wt", "lb" or "kg". So is one with "TBD", "TBA" or "TBC" straight beside such a word, or with a figure under an unknown column whose name has one. That rule has limits:
 
-**A worked-out value looks different,** and pointing at it highlights every value that it came from. An estimate reads "about 18,863 lb" on the page and the driver's sheet, as does a weight aboard that depends on one. The rows have plain numbers, and their source says "Worked out from" or "Estimated from".
+- It knows no other words, so a stop with "Units: 11", "Gross: 20,000" or "9 tonnes" has its value worked out.
+- It misses a number in words, a figure on the line under its word, "Skid count: TBD", and anything that was taken into an address or is beyond the stop's end.
+- Any figure counts, so "Pallet jack at dock 4" and "DELIVERY 2 - no pallet exchange" hold a stop that lacks a count needlessly.
+
+**A missed stop's freight doesn't go to the others.** If any stop lacks a value, a sentence with no known heading holds the load if its labels lead to a clear address and window, as in "Then on to Bolt at 20 Bay St on Jan 15". One with no clear window is still missed. A table's row needs all its cells, even the empty ones, so a row that's divided by spaces is held if it has a gap, and so is one that ends the email with a tab.
+
+**A worked-out value is outlined, with a calculator,** and pointing at it highlights every value that it came from. An estimate reads "about 18,863 lb" on the page and the driver's sheet. So does the weight aboard from the first estimated delivery until the last, after which it's exact again. The rows have plain numbers, and their source says "Worked out from" or "Estimated from".
 
 ## What's proved
 
@@ -58,18 +70,22 @@ In a lesson, or under **Adjust this layout**, a layout's pallets and weight are 
 | No stop of a ready load has "canceled" or "cancelled" on any line from its heading to its end. | Cutting a line into words, recognizing the line that ends a stop, and the warning about the word elsewhere |
 | No ready load has a window that closed more than 30 days before the email's date, or the day it was pasted if none was read. | Reading the Date line and the window's date, and the warning from 1 to 30 days |
 | An email that has a layout is held for its size just when over 200 headings were found, or over 100 labels on a line. | Finding them, saying which limit was passed, and that the page stays quick |
-| A load is ready if all of it was read, and it has a stop, keeps those five rules, and never delivers over 50 lb more than is aboard. | That a well-written email is read, and the sentence that explains a hold |
+| No ready or released load has a pickup after an estimated delivery. | That just the shared weights are marked as estimates |
+| A ready load picks up and delivers just as many pallets as each pallet total that was found. Its pickups are within 50 lb of each weight total, and no two totals differ. | Finding the totals and reading them |
+| A load is ready if all of it was read or worked out, and it has a stop, keeps those seven rules, and never delivers over 50 lb more than is aboard. | That a well-written email is read, and the sentence that explains a hold |
 | A ready load has one stop for each heading that was found, of that heading's kind, and no other. | Recognizing a heading, and holding a load for a stop that has no known heading |
-| Each stop of a ready load has its layout's labels for all four values, and some text for each value. | Finding the labels and the text that goes with them, including a table's cells, an address's lines and the warning about one that's left out |
+| Each stop of a ready load has its layout's labels and some text for its address and window, and for its count and weight unless they were worked out. | Finding the labels and the text that goes with them, including a table's cells, an address's lines and the warning about one that's left out |
 | Every line of those values is between the stop's heading and its end. | Recognizing the line that ends a stop |
-| Each of those values was read from the text that the stop gives as its source. | That the source is all of the value, the holds and warnings for what it leaves out, joining and reading that text, choosing its unit and year, and highlighting and quoting it |
+| Each of those values that wasn't worked out was read from the text that the stop gives as its source. | That the source is all of the value, the holds and warnings for what it leaves out, joining and reading that text, choosing its unit and year, and highlighting and quoting it |
+| A ready load's count or weight is only worked out if its layout allows that and none of the stop's labels for it has any text. No total that it comes from is in the header or on a quoted line. | Noticing a renamed label, choosing the load's figure, the subtraction, and the values that it's traced to |
+| Shares of a weight in pounds add up to it, and each but the last is in proportion to its pallets, rounded down. | Which weight is shared among which stops, and keeping the shares in grams |
 | A ready load takes no heading, label or value from the header or from a quoted line, which is one that starts with ">", or any from the start of an older message on. Nor does a held load give such a line as a source. | Tidying spaces and line ends, and recognizing that start, such as "Original Message", "… wrote:" or a repeated header |
 | The header has only lines such as From, To and Subject, and none twice, so a second From line is never part of it. | Reading a line's name |
-| Stops keep the email's order until someone moves them, and moving them never drops or repeats one. | Which order a move gives |
+| Stops keep the email's order until someone moves them, and moving them never drops or repeats one, or changes a value. | Which order a move gives |
 | A load is released only if its own email gives that very load as ready, and then it always is. Nothing else changes. Recalling changes only that load. | That the page releases in no other way, and what several tabs do at once |
 | Pasting, correcting or restoring an email, picking its trailer, layout or order, and saving a layout never change a released load. | The same for changing a trailer, forgetting a label and deleting |
 | After Undo, each deleted email's number is in the inbox, unless it wasn't released and the same text is there. | That the page hands Undo the emails that it deleted |
-| The dispatch rows and the driver's sheet have each stop of a released load once, in order, with its own kind, address, window, pallets and pounds, and what's then aboard. No other load has rows. | Writing a date or a time, a row's sender, subject and source, and joining the sheet into a text message |
+| The dispatch rows and the driver's sheet have each stop of a released load once, in order, with its own kind, address, window, pallets and pounds, and what's then aboard. The sheet says "about" just for an estimate, and for what's aboard between two. No other load has rows. | Writing a date or a time, a row's sender, subject and source, and joining the sheet into a text message |
 | An export has whole loads, with each value under its own column's name. | The search, and writing the CSV or the clipboard's text |
 | No time window that's read closes before it opens. | Reading dates and times |
 | A window of two times that opens at 0 or 13 to 23 on the 24-hour clock has just those times. With one date, it closes the next day if the second is earlier, and once its parts are read, it's only refused if a word such as "by" is out of place. If its only such words are "by appt" or "by appointment", it isn't refused. | Reading the text as dates, times and such words, telling a range from a list, and checking its weekdays |
@@ -79,7 +95,7 @@ In a lesson, or under **Adjust this layout**, a layout's pallets and weight are 
 
 A saved load's pallets and weights are checked again each time that it's read from the browser's storage. It isn't compared with its email again, so the rules on reading are those that held when it was released.
 
-Learning a layout, saving, and all that the page draws are only tested. The page tests read back its figures and the truck's picture. dispatch_rows.tests generates loads, writes each as labelled lines, a table and sentences, and compares its rows and sheet with what was planned.
+Learning a layout, saving, and all that the page draws are only tested. The page tests read back its figures and the truck's picture. dispatch_rows.tests generates loads, writes each as labelled lines, a table and sentences, and compares its rows and sheet with what was planned. given_once.tests does the same with figures left out, and compares its stops with a plain model.
 
 ## How an email is read
 
@@ -118,12 +134,13 @@ The page knows no others, so an older message that begins in any other way is re
 
 ## What else you'd notice
 
-- A value that's open to doubt holds the email: "10-12 pallets", "500 lbs each", "16'500 lbs", "3 tons", "Same as stop 2", "01:00-03:00 PM", "Mar 12 - 13 by 2pm", a weekday that disagrees with its date, or a weight whose unit isn't in the text, the label or the layout. Every stop needs at least one pallet and a weight.
+- A value that's open to doubt holds the email: "10-12 pallets", "500 lbs each", "16'500 lbs", "3 tons", "Same as stop 2", "01:00-03:00 PM", "Mar 12 - 13 by 2pm", a weekday that disagrees with its date, or a weight whose unit isn't in the text, the label or the layout. Every stop needs at least one pallet and a weight, whether they're read or worked out.
 - An "ON" in capitals is Ontario, and not the label "on", if it's straight before a Canadian postal code or another "on". With a comma or a line's end between them, it's still the label.
 - Times are the stop's own, and zones aren't converted. A date with no year is the nearest to the email's.
 - Only labelled values are read. A remark such as "skip stop 2" isn't, so read an email before you release it.
 - Colleagues share a layout by their domain, except at the common mail hosts and phone companies, which emails.stet lists. Strangers at any other host would share one. An email with no From line is matched by its labels.
 - A released load stays as it is until it's recalled or its email is deleted, whatever happens to its layout or trailer.
+- Of two layouts that give as many of an email's values, the one that works fewer out is matched.
 - A lesson guesses only the likeliest headings: 30 or more in a usual email, and 6 in one of 100 KB. Any other can be highlighted.
 - An email with no From line is read with every layout. At 100 KB that's up to 0.2 seconds for each, so one that's made to be slow takes 6 seconds with 30 layouts.
 - Of an email with over 1,000 lines, only those near the screen are drawn.
@@ -131,7 +148,7 @@ The page knows no others, so an older message that begins in any other way is re
 
 ## The code
 
-site/src/rules has the rules, with no vars or views. An email goes through `emails`, `matching`, `scanning`, `blocks`, `reading` and `loads`, and `reviews` ties those together. `leftovers` and `neighbors` check the text that a stop didn't use, and `vetoes` has what holds an email even if it can be read. `fidelity` defines what the claims mean by a stop that's true to its email. Learning starts in `teaching`. site/src/state.stet saves the desk, and site/src/views draws it.
+site/src/rules has the rules, with no vars or views. An email goes through `emails`, `matching`, `scanning`, `blocks`, `reading` and `loads`, and `reviews` ties those together. `leftovers` and `neighbors` check the text that a stop didn't use, and `vetoes` has what holds an email even if it can be read. If pallets and weight may be given once, `slips`, `totals` and `working_out` follow `reading`. `fidelity` defines what the claims mean by a stop that's true to its email. Learning starts in `teaching`. site/src/state.stet saves the desk, and site/src/views draws it.
 
 It uses Stet's look, data_table, sortable, panes, diff_view, uploads, icons, dialog, toasts, tabs, menus and tooltips. These might have fitted, but were left:
 

@@ -51,3 +51,10 @@ test "a figure under a renamed column holds its row, and an empty cell doesn't" 
   expect slip(text, 1, :weight) == 6 and slip(text, 2, :weight) is none
   expect slip(split_table.replace("Skids", "Skid count"), 3, :pallets) == 8
 }
+
+test "the rule's limits are as README.md gives them" {
+  missed = each("Units: 11", "Eleven skids", "Skid count:\n11", "Skid count: TBD")
+  expect slip(split_with([(19, missed)]), 3, :pallets) is none
+  expect slip(split_with([(19, "Pallet jack at dock 4")]), 3, :pallets) == 19
+  expect slip(split_with([(16, "DELIVERY 2 - no pallet exchange"), (19, "")]), 3, :pallets) == 16
+}

@@ -161,3 +161,10 @@ test "a layout that has them at every stop reads no total" {
   found = tenders.tender("{tenders.tender_stops}\n\nTotal pallets: 24")
   expect found.verdict is :ready(_) and found.reading.totals.is_empty()
 }
+
+test "“Total” inside one of two pickups is still the whole load's" {
+  text = bare_drop.replace("8 pallets (16,000 lbs)", "8 pallets, total 16,000 lbs")
+  second = "Pick up 2 pallets (4,000 lbs) at Salt, 45 Mill St on Jan 13 1-3pm.\nDrop at"
+  expect freight(reviewed_once(text.replace("Drop at", second)))
+    == [(8, 12_000), (2, 4000), (10, 16_000)]
+}
