@@ -51,7 +51,7 @@ In a lesson, or under **Adjust this layout**, a layout's pallets and weight are 
 
 **A renamed label doesn't pass for a missing one.** A stop that lacks a count is held if its unread text has, on one line, a figure and "pallet", "skid" or "plt", singular or plural. The same goes for a weight, with "weight", "wt", "lb" or "kg". So is one with "TBD", "TBA" or "TBC" straight beside such a word, or with a figure under an unknown column whose name has one. That rule has limits:
 
-- It knows no other words, so a stop with "Units: 11", "Gross: 20,000" or "9 tonnes" has its value worked out.
+- It knows no other words, so a stop with "Units: 11", "Gross: 20,000", "9 tonnes" or "Drop 5 at" has its value worked out.
 - It misses a number in words, a figure on the line under its word, "Skid count: TBD", and anything that was taken into an address or is beyond the stop's end.
 - Any figure counts, so "Pallet jack at dock 4" and "DELIVERY 2 - no pallet exchange" hold a stop that lacks a count needlessly.
 

@@ -257,11 +257,9 @@ fn unheaded_sentences(
   for number, line in lines {
     if line.opening is not none or not line.hits.is_empty() { continue }
     hits = labels.find_hits(line.tokens, number, sought, true)
-    sources = hits.map(hit => hit.source())
-    if read_address(cited_text(email, sources, :address)) is not none
-        and windows.read_window(cited_text(email, sources, :window), calendar) is not none {
-      runs.push(hits)
-    }
+    has_address = hits.any(hit => read_address(cited_text(email, [hit.source()], :address)) is not none)
+    has_window = hits.any(hit => windows.read_window(cited_text(email, [hit.source()], :window), calendar) is not none)
+    if has_address and has_window { runs.push(hits) }
   }
 
   runs

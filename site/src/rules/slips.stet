@@ -1,6 +1,6 @@
 // Looks for a count or a weight that's written but wasn't read, so that a renamed label doesn't
 // pass for a missing one.
-import ./layouts
+import ./layouts { Hit }
 import ./scanning { Line }
 import ./stops { Field }
 import ./tables
@@ -34,7 +34,7 @@ fn read_tokens(lines: [Line]) -> List<List<Bool>> {
   var is_read = lines.map(line => List.filled(line.tokens.size, false))
   for line in lines {
     for hit in line.hits {
-      for span in if hit.label.place == :column { hit.value } else { hit.value + [hit.at] } {
+      for span in if is_label_read(line, hit) { hit.value + [hit.at] } else { hit.value } {
         text = lines[span.line].tokens
         start = text.partition_point(token => token.start < span.start)
         end = text.partition_point(token => token.start < span.end)
@@ -44,6 +44,14 @@ fn read_tokens(lines: [Line]) -> List<List<Bool>> {
   }
 
   is_read
+}
+
+// A column's name is on another line, and the label in "Pallets: | 11" didn't reach its figure.
+fn is_label_read(line: Line, hit: Hit) -> Bool {
+  rest = line.tokens[line.tokens.partition_point(token => token.start < hit.at.end)..]
+  hit.label.place != :column
+    and (not hit.value.is_empty()
+      or rest.first_where(token => token.shape != :symbol)?.shape != :number)
 }
 
 fn unread(text: [Token], is_read: [Bool]) -> List<Token> {

@@ -58,3 +58,7 @@ test "the rule's limits are as README.md gives them" {
   expect slip(split_with([(19, "Pallet jack at dock 4")]), 3, :pallets) == 19
   expect slip(split_with([(16, "DELIVERY 2 - no pallet exchange"), (19, "")]), 3, :pallets) == 16
 }
+
+test "a label that's cut off from its figure isn't blank" {
+  expect slip(split_with([(19, "Pallets: {each("|", "•")} 11")]), 3, :pallets) == 19
+}

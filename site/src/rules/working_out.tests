@@ -135,7 +135,7 @@ test "a pickup after an estimate holds the load, and moving it changes no value"
 }
 
 test "a sentence with no known heading doesn't leave its freight to the other stops" {
-  start = each("Drop off", "Drop five pallets", "Then deliver the rest")
+  start = each("Drop off", "Drop five pallets", "Then deliver the rest", "Then on to the shop")
   text = "{bare_drop}\n\n{start} at Bolt, 20 Bay St, Reno NV on Jan 15 8-11am."
   expect why_held(reviewed_once(text))?.starts_with("Line 8 seems to be part of a stop") == true
 }
