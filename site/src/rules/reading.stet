@@ -257,8 +257,11 @@ fn unheaded_sentences(
   for number, line in lines {
     if line.opening is not none or not line.hits.is_empty() { continue }
     hits = labels.find_hits(line.tokens, number, sought, true)
-    has_address = hits.any(hit => read_address(cited_text(email, [hit.source()], :address)) is not none)
-    has_window = hits.any(hit => windows.read_window(cited_text(email, [hit.source()], :window), calendar) is not none)
+    has_address =
+      hits.any(hit => read_address(cited_text(email, [hit.source()], :address)) is not none)
+    has_window = hits.any(
+      hit => windows.read_window(cited_text(email, [hit.source()], :window), calendar) is not none
+    )
     if has_address and has_window { runs.push(hits) }
   }
 

@@ -39,6 +39,13 @@ pub fn find(email: Email, habits: Habits, lines: [Line], strays: [List<Hit>]) ->
     total.field.is_amount() and fidelity.is_own_total(email, total.sources)
   }
 
+  // No count or weight that's written after "Total" is dropped.
+  claim every line in lines {
+    every hit in line.hits {
+      if hit.is_total and is_written_amount(hit) { is_cited(result, hit) }
+    }
+  }
+
   marked = lines.flat_map(line => line.hits.filter(hit => hit.is_total and is_written_amount(hit)))
   all = marked + strays.flat_map(run => taken_from(run))
   prove every hit in all {
@@ -49,8 +56,18 @@ pub fn find(email: Email, habits: Habits, lines: [Line], strays: [List<Hit>]) ->
     fidelity.hit_is_unquoted(email, lines, hit)
   }
 
+  prove every line in lines {
+    every hit in line.hits {
+      if hit.is_total and is_written_amount(hit) { all.has(hit) }
+    }
+  }
+
   var by_line = List.filled(lines.size, List<Hit>())
-  for hit in all {
+  for at, hit in all {
+    invariant by_line.size == lines.size and every done in all[..at] {
+      any hits in by_line { hits.has(done) }
+    }
+
     invariant every hits in by_line {
       every one in hits { is_own_amount(email, one) }
     }
@@ -58,7 +75,23 @@ pub fn find(email: Email, habits: Habits, lines: [Line], strays: [List<Hit>]) ->
     by_line[hit.value[0].line].push(hit)
   }
 
-  by_line.flat_map(hits => on_one_line(email, habits, lines, hits))
+  var found = List<Total>()
+  for at, hits in by_line {
+    invariant every done in by_line[..at] {
+      every hit in done { hit.value.is_empty() or is_cited(found, hit) }
+    }
+
+    found += on_one_line(email, habits, lines, hits)
+  }
+
+  prove every hit in all { is_cited(found, hit) }
+  found
+}
+
+spec fn is_cited(totals: [Total], hit: Hit) -> Bool {
+  any total in totals {
+    total.field == hit.label.field and total.sources.has(hit.source())
+  }
 }
 
 spec fn is_own_amount(email: Email, hit: Hit) -> Bool {
@@ -72,15 +105,26 @@ fn on_one_line(email: Email, habits: Habits, lines: [Line], hits: [Hit]) -> List
     }
   }
 
+  claim every hit in hits { hit.value.is_empty() or is_cited(result, hit) }
+
   last = hits.flat_map(hit => hit.value).map(span => span.line).max() else return []
   line = hits[0].value[0].line
   words = neighbors.words_in(lines, max(line - 1, 0), min(last + 2, lines.size), hits)
   unread = leftovers.beside_amounts(lines, words, hits)
-  Field.all.filter(field => hits.any(hit => hit.label.field == field)).map(field => {
+  var found = List<Total>()
+  for at, field in Field.all {
+    invariant every hit in hits {
+      not Field.all[..at].has(hit.label.field) or is_cited(found, hit)
+    }
+
     own = hits.filter(hit => hit.label.field == field)
+    if own.is_empty() { continue }
     amount = read_amount(email, habits, field, own, unread)
-    Total { field, line, amount, sources: own.map(hit => hit.source()) }
-  })
+    found.push(Total { field, line, amount, sources: own.map(hit => hit.source()) })
+    prove every hit in own { found[found.size - 1].sources.has(hit.source()) }
+  }
+
+  found
 }
 
 // It's read as a stop's would be, and is open to the same doubts.
