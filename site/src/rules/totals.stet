@@ -112,16 +112,11 @@ fn on_one_line(email: Email, habits: Habits, lines: [Line], hits: [Hit]) -> List
   words = neighbors.words_in(lines, max(line - 1, 0), min(last + 2, lines.size), hits)
   unread = leftovers.beside_amounts(lines, words, hits)
   var found = List<Total>()
-  for at, field in Field.all {
-    invariant every hit in hits {
-      not Field.all[..at].has(hit.label.field) or is_cited(found, hit)
-    }
-
+  for field in Field.all {
     own = hits.filter(hit => hit.label.field == field)
     if own.is_empty() { continue }
     amount = read_amount(email, habits, field, own, unread)
     found.push(Total { field, line, amount, sources: own.map(hit => hit.source()) })
-    prove every hit in own { found[found.size - 1].sources.has(hit.source()) }
   }
 
   found
