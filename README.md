@@ -14,13 +14,13 @@ The first visit has seven made-up emails. L-1006 is a good one to teach.
 
 1. **Paste** an email anywhere on the page, or open a .eml file.
 2. **Teach** a new sender by clicking or dragging over one stop's address, time window, pallets and weight. The page learns the labels near them, and finds the other stops. It reads labelled lines, tables and one-line sentences.
-3. **Check** the stops. Point at a value to see the text that it came from. A held load says why, and you can teach a label, pick another trailer, reorder the stops or correct the text.
+3. **Check** the stops. Point at a value to see the text that it came from. A held load says why, and you can teach a label, pick another trailer, reorder the stops, skip one that's been called off, or correct the text.
 4. **Release** the load to print or copy its driver's sheet. Its stops join **Dispatch rows**, which you can copy or download as CSV.
 
 ## The rules
 
 - A forwarded email is an older message. To read it, paste it by itself.
-- "Canceled" or "cancelled" on any line of a stop, from its heading to its end, holds the email. In the subject or the rest of the email's own text it gets a warning, and in an older message it does nothing. No other word counts, such as "cancel" or "void", and "not canceled" holds it too. The word isn't a stop's if it's on a line above that stop's heading.
+- "Canceled" or "cancelled" on any line of a stop, from its heading to its end, holds the email until that stop is skipped. In the subject or the rest of the email's own text it gets a warning, and in an older message it does nothing. No other word counts, such as "cancel" or "void", and "not canceled" holds it too. The word isn't a stop's if it's on a line above that stop's heading.
 - A window that closed more than 30 days before the email's date holds the load, and from 1 to 30 days it gets a warning. If there's no Date line, or it's like "1/8/2027", whose order isn't known, it goes by the day that the email was pasted.
 - An email with more than 200 stops, or more than 100 of its layout's labels on a line, is held and says which. Its stops aren't shown, but it can be corrected or deleted.
 - A stop that comes twice only gets a warning, since a shuttle has such stops. It's the only sign of an older message whose opening or quote mark isn't known, such as a thread copied from Gmail's own page.
@@ -33,6 +33,18 @@ The first visit has seven made-up emails. L-1006 is a good one to teach.
 - A ZIP code needs a state before it, since "Fresno 93706" can't be told from "Tender 88300".
 - A reload loses a lesson that isn't saved, Escape drops a correction that isn't saved, and deleting a trailer has no Undo.
 
+## Skipping a stop
+
+Each stop of an unreleased load has a **Skip** button, which becomes **Put back**. Nothing else skips a stop. A skipped one keeps its place, struck through, with no number or truck, and shows just the values that were read for it. The others are numbered from 1, and only they are in the summary, what's aboard, the driver's sheet and the rows.
+
+- A skipped stop gives no hold or warning, from its heading to its end. Text beyond that still does, such as "canceled" in the subject. The load is held if every stop is skipped, and the size limits count skipped stops.
+- A stop with no known heading goes with a skipped stop if it was taken for part of it, as when there's no blank line between them.
+- Pallets and weight are worked out from the other stops alone. A load with both a skipped stop and a worked-out value gets a warning, since the email's figures may still count that stop.
+- The whole load's totals stand, so skipping a pickup that they count holds the load until they're corrected. A total inside a skipped stop goes with it, unless there's a blank line between its heading and the total, or it's on a line under the values of a delivery that's the email's last stop.
+- A skip belongs to its heading's line. It lasts through reloads, moves, trailer changes, release and recall, and is ignored while the layout finds no heading there. Correcting the text clears every skip.
+- "Put in time order" leaves a skipped stop where it is. A lesson shows skipped stops too, and asks for none of their labels. Skips have no say in which layout is matched.
+- A released load says how many stops were skipped, and shows only the others until it's recalled.
+
 ## Pallets and weight that are given once
 
 In a lesson, or under **Adjust this layout**, a layout's pallets and weight are "at every stop" or "may be given once". Every layout starts at the first. This section is about the second, where a sentence's heading may also stand straight before its address's label, as in "Drop at".
@@ -40,7 +52,9 @@ In a lesson, or under **Adjust this layout**, a layout's pallets and weight are 
 **A total** is a pallet or weight label that's outside every stop, or anywhere after the word "Total" or "Totals" on its line. Highlighting one teaches its label. The load is held if a total is unclear, if two differ to the nearest pound, or if the pickups don't come to it, exactly for pallets and within 50 lb for weight.
 
 - A total is unclear wherever a stop's value would be, as in "8 pallets @ 2,000 lbs", or if its label comes twice on one line. A blank one is no total.
-- "Total" makes a figure the whole load's even inside a stop, unless the word is part of an address. So with two pickups, "Pick up 8 pallets, total 16,000 lbs" gives the first 16,000 lb less the second's weight.
+- "Total" makes a figure the whole load's even inside a stop, unless the word is part of an address.
+- A load with several pickups is held if a total is inside one that lacks that value, with no blank line between its heading and the total, as in "Pick up 8 pallets, total 16,000 lbs". Nothing can tell whose figure that is. Skipped pickups don't count, and a ruled or quoted line isn't blank.
+- That rule has a limit. A pickup's own total is still taken for the whole load's, with no warning, if there's a blank line between it and the heading, or if it begins with words that end a stop, such as "Totals". The other way round, the whole load's total is held needlessly if it's straight under such a pickup, even as a table's row, until a blank line is put above it.
 - A table's row is a total if it has that word, no heading and no date, and lines up with its columns. After "Total", any pallet or weight label may have a colon, so "Total skids: 12" under a table counts too.
 - Stops end as they always do. A bare "Weight: …" under the last stop and a blank line is that stop's, unless it has a weight already or a total comes first.
 - Labels outside every stop that look like a stop with no heading, such as an address and a count, hold the load and give no total.
