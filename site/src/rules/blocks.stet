@@ -10,6 +10,10 @@ pub spec fn Block.sources(self) -> [Source] {
   @hits.map(hit => Source { field: hit.label.field, label: hit.at, value: hit.value })
 }
 
+pub fn Block.states(self, field: Field) -> Bool {
+  @hits.any(hit => hit.label.field == field and not hit.value.is_empty())
+}
+
 // Each list in `strays` is a run of labels that belong to no stop.
 pub data Grouping { blocks: List<Block>, strays: List<List<Hit>> }
 

@@ -129,6 +129,7 @@ fn describe_gap(field: Field, gap: Gap) -> Text {
     :partial_weight => "The number before the weight may be part of it"
     :second_count => "There's another count beside the pallets"
     :unread_amount(line) => "Line {line + 1} may have a {field.noun} that wasn't read"
+    :inside_pickup => "It may be just that pickup's {field.noun}, or the whole load's"
     :lacking(:waiting) => "The {field.noun} can't be worked out yet"
     :lacking(:no_figure) => "No {field.noun}, and nothing to work it out from"
     :lacking(:several) => "No {field.noun}, and only one can be worked out"

@@ -29,6 +29,7 @@ pub type Gap =
   | partial_weight
   | second_count
   | unread_amount(line: Int)
+  | inside_pickup
   | lacking(Snag)
 
 pub type Value<T> = known(T) | missing(Gap)
@@ -235,7 +236,8 @@ fn with_freight(
     found.drafts.size,
     at => with_lacks(found.drafts[at], unread[..own[at].end(lines)]),
   )
-  given = totals.find(email, layout.habits, lines, found.strays)
+  written = totals.find(email, layout.habits, lines, found.strays)
+  given = totals.doubting_pickups(written, email, lines, own)
   var strays = found.strays.map(run => totals.left_of(run))
   if marked.any(draft => draft.lacks(:pallets) or draft.lacks(:weight)) {
     strays += unheaded_sentences(email, layout, calendar, lines)

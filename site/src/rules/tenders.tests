@@ -80,10 +80,12 @@ pub const split_tender = tender_top + "\n\n" + """
   Pallets: 12
   """
 
-// That email with some lines replaced, each by its number. An empty text deletes the line.
-pub fn split_with(changes: [(Int, Text)]) -> Text {
+pub fn split_with(changes: [(Int, Text)]) -> Text { edited(split_tender, changes) }
+
+// An email with some lines replaced, each by its number. An empty text deletes the line.
+fn edited(email: Str, changes: [(Int, Text)]) -> Text {
   var lines = List<Text>()
-  for at, line in split_tender.lines() {
+  for at, line in email.lines() {
     match changes.first_where(change => change.0 == at + 1) {
       some((_, text)) => if not text.is_empty() { lines.push(text) }
       none => lines.push(line)
@@ -115,3 +117,40 @@ pub const split_table = """
   """
 
 pub const bare_drop = feed_run.replace("Drop 8 pallets (16,000 lbs) at", "Drop at")
+
+// Its stops begin on lines 5, 11 and 17.
+pub const called_off = tender_top + "\n\n" + """
+  PICKUP 1
+  Address: Acme, 15 Mill Rd, Fresno, CA 93706
+  Ready: 1/12 6-9am
+  Pallets: 10
+  Weight: 9,000 lbs
+
+  DELIVERY 1 - CANCELED
+  Address: Cole, 3 Oak St, Elko, NV 89801
+  Due: 1/13 1-3pm
+  Pallets: 4
+  Weight: 3,600 lbs
+
+  DELIVERY 2
+  Address: Bolt, 20 Bay St, Reno, NV 89502
+  Due: 1/14 6-9am
+  Pallets: 10
+  Weight: 9,000 lbs
+  """
+
+pub fn called_off_with(changes: [(Int, Text)]) -> Text { edited(called_off, changes) }
+
+pub fn dane(pallets: Int, pounds: Str) -> Text {
+  "PICKUP 2\nAddress: Dane, 9 Ash St, Lodi, CA 95240\nReady: 1/12 1-3pm\nPallets: {pallets}\nWeight: {pounds} lbs"
+}
+
+pub const two_mills = """
+  From: dale@prairiefeed.example
+  Date: Fri, 8 Jan 2027 07:00:00 -0800
+  Subject: Tender 88300
+
+  Pick up 8 pallets, total 16,000 lbs at Mill, 2 Elevator Rd, Salina KS on Jan 13 7-9am.
+  Pick up 2 pallets (3,000 lbs) at Barn, 4 Elm Rd, Hays KS on Jan 13 1-3pm.
+  Drop at Co-op, 710 Rail St, York NE on Jan 14 8-11am.
+  """

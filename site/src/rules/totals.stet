@@ -1,6 +1,6 @@
 // Finds and reads the pallets and the weight that an email gives for its whole load.
 import ./amounts
-import ./blocks
+import ./blocks { Block }
 import ./emails { Email }
 import ./fidelity
 import ./layouts { Habits, Hit }
@@ -147,6 +147,37 @@ fn read_amount(
       :missing(gap) => :missing(gap)
     }
   }
+}
+
+// The line that ends a stop, or else the first blank one inside it.
+fn paragraph_end(email: Email, lines: [Line], block: Block) -> Int {
+  end = block.end(lines)
+  for at in block.opening.at.line + 1..end {
+    if email.lines[at].is_blank() { return at }
+  }
+
+  end
+}
+
+// With several pickups, a total inside one that lacks that value may be just its own.
+pub fn doubting_pickups(given: [Total], email: Email, lines: [Line], own: [Block]) -> List<Total> {
+  pickups = own.filter(block => block.opening.heading.kind == :pickup)
+  if pickups.size < 2 { return given }
+  var doubtful = Set<(Int, Field)>()
+  for pickup in pickups {
+    for field in Field.all {
+      if not field.is_amount() or pickup.states(field) { continue }
+      for at in pickup.opening.at.line..paragraph_end(email, lines, pickup) {
+        doubtful.add((at, field))
+      }
+    }
+  }
+
+  given.map(total => if doubtful.has((total.line, total.field)) {
+    Total { ..total, amount: :missing(:inside_pickup) }
+  } else {
+    total
+  })
 }
 
 // Each has positions among the totals.

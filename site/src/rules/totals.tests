@@ -1,7 +1,8 @@
 import ./explaining { cautions, why_held }
 import ./reviews { Review }
 import ./tenders {
-  bare_drop, ready, reviewed_once, second_pickup, split_table, split_tender, split_with,
+  bare_drop, called_off_with, dane, ready, reviewed_once, second_pickup, split_table, split_tender,
+  split_with, two_mills,
 }
 
 const bare_tender = split_with([(8, ""), (9, "")])
@@ -162,9 +163,46 @@ test "a layout that has them at every stop reads no total" {
   expect found.verdict is :ready(_) and found.reading.totals.is_empty()
 }
 
-test "“Total” inside one of two pickups is still the whole load's" {
-  text = bare_drop.replace("8 pallets (16,000 lbs)", "8 pallets, total 16,000 lbs")
-  second = "Pick up 2 pallets (4,000 lbs) at Salt, 45 Mill St on Jan 13 1-3pm.\nDrop at"
-  expect freight(reviewed_once(text.replace("Drop at", second)))
-    == [(8, 12_000), (2, 4000), (10, 16_000)]
+fn whose(line: Int, noun: Str) -> Text {
+  "The total on line {line}: It may be just that pickup's {noun}, or the whole load's."
+}
+
+test "“Total” in the sentence of one of two pickups holds the load" {
+  expect why_held(reviewed_once(two_mills)) == whose(5, "weight")
+  alone = two_mills.lines().filter(line => not line.contains("Barn")).join("\n")
+  expect freight(reviewed_once(alone)) == [(8, 16_000), (8, 16_000)]
+  apart = "{two_mills.replace(", total 16,000 lbs", "")}\n\nTotal 19,000 lbs."
+  expect freight(reviewed_once(apart)) == [(8, 16_000), (2, 3000), (10, 19_000)]
+}
+
+// Two pickups and a delivery, with other text for the first one's lines 8 and 9.
+fn two_docks(pallets: Str, weight: Str) -> Review {
+  gone = [12, 13, 14, 15, 20, 21].map(line => (line, Text("")))
+  reviewed_once(called_off_with([(8, pallets), (9, weight), (11, dane(2, "1,800"))] + gone))
+}
+
+const docked: List<(Int, Int)> = [(10, 9000), (2, 1800), (12, 10_800)]
+
+test "so does a total among the lines of a pickup that lacks that value" {
+  expect why_held(two_docks("Pallets: 10", "Total weight: 9,000 lbs")) == whose(9, "weight")
+  expect freight(two_docks("Pallets: 10", "Weight: 9,000 lbs")) == docked
+  expect why_held(two_docks("Total pallets: 10", "Weight: 9,000 lbs")) == whose(8, "pallet count")
+  above = each("Weight:", "--", "> Weight: 900 lbs")
+  expect why_held(two_docks("Pallets: 10", "{above}\nTotal weight: 9,000 lbs"))
+    == whose(10, "weight")
+}
+
+test "it's the whole load's if that pickup has its own, or it's under a blank line or the stop's end" {
+  above = each("Weight: 9,000 lbs\n", "\n", " \n", "Totals:\n")
+  expect freight(two_docks("Pallets: 10", "{above}Total weight: 10,800 lbs")) == docked
+}
+
+test "a pickup that lacks one value casts no doubt on a total of the other" {
+  found = two_docks("Pallets: 10", "Total pallets: 12\n\nTotal weight: 10,800 lbs")
+  expect freight(found) == docked
+}
+
+test "nothing is worked out from a total that may be one pickup's" {
+  expect reviewed_once(two_mills).reading.drafts.map(draft => draft.gap(:weight))
+    == [some(:lacking(:waiting)), none, some(:lacking(:waiting))]
 }
