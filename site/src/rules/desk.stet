@@ -18,6 +18,8 @@ pub data Request {
   layout_id: Int? = none,
   // The lines that its stops begin on, if they've been put in another order.
   order: List<Int> = [],
+  // The lines that its skipped stops begin on. One with no heading is kept, but ignored.
+  skips: List<Int> = [],
   // The text as it came, if it has been corrected since.
   original: Text? = none,
   // A released load keeps its own stops and trailer, whatever is taught or changed later.
@@ -95,7 +97,13 @@ pub fn Desk.restore(edit self, gone: [Request]) {
   @requests.sort_by(request => request.id)
 }
 
-pub type Revision = trailer(id: Int) | layout(id: Int?) | order(List<Int>) | text(Text)
+pub type Revision =
+  | trailer(id: Int)
+  | layout(id: Int?)
+  | order(List<Int>)
+  | skip(line: Int)
+  | put_back(line: Int)
+  | text(Text)
 
 pub fn Desk.revise(edit self, id: Int, revision: Revision) {
   claim @requests.size == old @requests.size
@@ -114,6 +122,8 @@ pub fn Desk.revise(edit self, id: Int, revision: Revision) {
     :trailer(trailer_id) => request.trailer_id = trailer_id
     :layout(layout_id) => request.layout_id = layout_id
     :order(order) => request.order = order
+    :skip(line) => if not request.skips.has(line) { request.skips.push(line) }
+    :put_back(line) => request.skips.retain(other => other != line)
     :text(text) => request.correct(emails.tidy(text))
   }
 }
@@ -124,6 +134,7 @@ fn Request.correct(edit self, text: Str) {
   @original = if first == text { none } else { first }
   @text = text
   @order = []
+  @skips = []
 }
 
 // A layout whose id isn't among the saved ones is given a new one. Returns its id.

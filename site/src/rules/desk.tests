@@ -35,6 +35,16 @@ test "a correction forgets the order, since the lines may now begin other stops"
   expect desk.request(1002)?.order.size == 0
 }
 
+test "a stop is put back however often it was skipped, and only a correction clears the others" {
+  var desk = first_desk()
+  for line in [6, 7, 6] { desk.revise(1002, :skip(line)) }
+  desk.revise(1002, :put_back(6))
+  desk.revise(1002, each(:trailer(2), :layout(4), :order([6, 11, 7]), :text(samples.prairie)))
+  expect desk.request(1002)?.skips == [7]
+  desk.revise(1002, :text(samples.prairie.replace("Hi all", "Hello")))
+  expect desk.request(1002)?.skips.size == 0
+}
+
 test "a deleted email isn't brought back twice, and its number isn't used again" {
   var desk = first_desk()
   gone = desk.requests.remove(6)
@@ -49,6 +59,7 @@ const older_desk: Str = embed "older_desk.json"
 test "an older desk opens, with its layout and its released load as they were" {
   desk = json.decode<Desk>(older_desk)
   expect desk.layouts == first_desk().layouts[..1] and desk.layouts[0].freight == :at_every_stop
+  expect desk.requests[0].skips.is_empty()
   load = desk.requests[0].released else panic("it was released")
   expect load.route.map(stop => (Int(stop.pallets), stop.origins))
     == [(10, Origins {}), (10, Origins {})]

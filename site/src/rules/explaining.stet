@@ -37,6 +37,7 @@ fn why_vetoed(review: Review, veto: Veto) -> Text {
     :oversized(:stops) => "This email has more than {vetoes.most_stops} stops."
     :oversized(:labels(line)) =>
       "Line {line + 1} has more than {vetoes.most_labels_on_line} labels."
+    :all_skipped => "Every stop is skipped."
     :canceled(at, line) => "Stop {at + 1} is marked canceled on line {line + 1}."
     :long_past(at) => describe_past(review, at) else panic("its window is in the past")
     :doubtful_total(:unclear(at)) => {
@@ -240,6 +241,7 @@ fn veto_cautions(review: Review) -> List<Text> {
   var notes = List<Text>()
   if review.verdict is :released(_) { return notes }
   for line in vetoes.cancel_mentions(review.email) {
+    if review.reading.skipped_lines.has(line) { continue }
     if review.verdict is :vetoed(:canceled(_, named)) and named == line { continue }
     notes.push("Line {line + 1} says “canceled”. Does this load still stand?")
   }

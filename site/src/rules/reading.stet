@@ -100,11 +100,20 @@ pub spec fn headings(drafts: [Draft]) -> [(Kind, Span)] {
 }
 
 pub data Reading {
+  // The stops that count. Those that the dispatcher skipped are kept apart, just to be shown.
   drafts: List<Draft> = [],
+  skipped: List<Draft> = [],
+  // Each line of a skipped stop, from its heading to its end.
+  skipped_lines: Set<Int> = Set(),
   strays: List<List<Hit>> = [],
   totals: List<Total> = [],
   // How many labels each line has.
   label_counts: List<Int> = [],
+}
+
+// Every stop, skipped or not, in the email's order.
+pub fn Reading.all_stops(self) -> List<Draft> {
+  (@drafts + @skipped).sorted_by(draft => draft.heading.line)
 }
 
 // The first label of something that looks like a stop, but has no heading.
@@ -137,7 +146,8 @@ pub fn calendar_for(email: Email, layout: Layout, today: Date) -> Calendar {
   Calendar { sent: email.sent(today) else today, is_day_first: layout.habits.is_day_first }
 }
 
-pub fn read_email(email: Email, layout: Layout, today: Date) -> Reading {
+// `skips` has the lines that the skipped stops begin on.
+pub fn read_email(email: Email, layout: Layout, today: Date, skips: List<Int> = []) -> Reading {
   // Each heading that's found gives one draft of its own kind, in the email's order.
   claim headings(result.drafts) == fidelity.headings(scanned(email, layout))
 
@@ -173,11 +183,17 @@ pub fn read_email(email: Email, layout: Layout, today: Date) -> Reading {
 
   calendar = calendar_for(email, layout, today)
   lines = scanned(email, layout)
-  Grouping { blocks: own, strays } = blocks.group(lines, freight: layout.freight)
+  Grouping { blocks: all, strays } = blocks.group(lines, freight: layout.freight)
+  own = all.filter(block => not skips.has(block.opening.at.line))
+  aside = all.filter(block => skips.has(block.opening.at.line))
   var found = Reading {
     drafts: own.map(
       block => read_block(email, layout, calendar, block, leftovers.find(lines, block))
     ),
+    skipped: aside.map(
+      block => read_block(email, layout, calendar, block, leftovers.find(lines, block))
+    ),
+    skipped_lines: blocks.lines_of(aside, lines),
     strays,
     label_counts: lines.map(line => line.hits.size),
   }

@@ -190,12 +190,16 @@ pub fn review(request: Request, saved: [Layout], trailers: [Trailer]) -> Review 
     else matching.choose_layout(unread.email, saved, request.received)
     else return unread
 
-  var found = reading.read_email(unread.email, layout, request.received)
+  var found = reading.read_email(unread.email, layout, request.received, skips: request.skips)
   if vetoes.excess_in(found) is some(excess) {
     return Review { ..unread, layout, verdict: :vetoed(:oversized(excess)) }
   }
 
-  found.drafts = in_order(found.drafts, request.order)
+  // Skipping a stop doesn't bring back an order that was made without it.
+  if found.skipped.all(draft => request.order.has(draft.heading.line)) {
+    found.drafts = in_order(found.drafts, request.order)
+  }
+
   verdict = judge(found, unread.sent, unread.trailer)
   Review { ..unread, layout, reading: found, verdict }
 }
@@ -222,7 +226,9 @@ fn judge(found: Reading, sent: Date, trailer: Trailer) -> Verdict {
     if loads.check(route, trailer) returns load { result == :ready(load) }
   }
 
-  // This comes first, since the word may be what makes a value unreadable.
+  if found.drafts.is_empty() and not found.skipped.is_empty() { return :vetoed(:all_skipped) }
+
+  // This comes early, since the word may be what makes a value unreadable.
   if vetoes.first_canceled(found.drafts) is some(veto) { return :vetoed(veto) }
 
   // With no stops, it's not a total that's amiss.

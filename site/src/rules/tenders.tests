@@ -6,16 +6,16 @@ import ./layouts { Layout }
 import ./reviews { Review, review }
 import ./stops { Field }
 
-pub fn reviewed(text: Str, order: List<Int> = [], trailer_id: Int = 1) -> Review {
+pub fn reviewed(text: Str, order: List<Int> = [], trailer_id: Int = 1, skips: List<Int> = []) -> Review {
   saved = samples.first_desk()
-  request = Request { id: 1, text, received: samples.received, trailer_id, order }
+  request = Request { id: 1, text, received: samples.received, trailer_id, order, skips }
   review(request, saved.layouts, saved.trailers)
 }
 
 // The same, once every layout has been changed to "may be given once".
-pub fn reviewed_once(text: Str, order: List<Int> = []) -> Review {
+pub fn reviewed_once(text: Str, order: List<Int> = [], skips: List<Int> = []) -> Review {
   saved = samples.first_desk()
-  request = Request { id: 1, text, received: samples.received, trailer_id: 1, order }
+  request = Request { id: 1, text, received: samples.received, trailer_id: 1, order, skips }
   review(request, saved.layouts.map(one => Layout { ..one, freight: :may_be_once }), saved.trailers)
 }
 
@@ -154,3 +154,5 @@ pub const two_mills = """
   Pick up 2 pallets (3,000 lbs) at Barn, 4 Elm Rd, Hays KS on Jan 13 1-3pm.
   Drop at Co-op, 710 Rail St, York NE on Jan 14 8-11am.
   """
+
+pub const two_stops = "2 stops. 10 pallets on, 10 off. 9,000 lb at its heaviest."

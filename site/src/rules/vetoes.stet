@@ -22,6 +22,7 @@ pub type Excess = stops | labels(line: Int)
 // `stop` is a position on the route, and `total` is one among the totals.
 pub type Veto =
   | oversized(Excess)
+  | all_skipped
   | canceled(stop: Int, line: Int)
   | long_past(stop: Int)
   | doubtful_total(Doubt)
@@ -36,7 +37,7 @@ pub spec fn allows(found: Reading, route: [Stop], sent: Date) -> Bool {
 }
 
 pub fn excess_in(found: Reading) -> Excess? {
-  if found.drafts.size > most_stops { return :stops }
+  if found.drafts.size + found.skipped.size > most_stops { return :stops }
   :labels(try found.label_counts.find_where(count => count > most_labels_on_line))
 }
 
