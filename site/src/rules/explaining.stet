@@ -5,7 +5,7 @@ import ./layouts { Label }
 import ./loads { Fault, Load, Refusal, Trailer }
 import ./reading { Draft, Gap, Reading }
 import ./reviews { Review }
-import ./stops { Field, Kind, Stop }
+import ./stops { Field, Kind, Origins, Stop }
 import ./totals { Total }
 import ./vetoes { Veto }
 
@@ -199,6 +199,12 @@ pub fn cautions(review: Review) -> List<Text> {
       and review.layout is some(layout)
       and layout.company is not none {
     notes.push("There's no From line, so check that this is from {layout.name}.")
+  }
+
+  if review.skip_count > 0 and review.reading.drafts.any(draft => draft.origins != Origins {}) {
+    notes.push(
+      "A stop is skipped, and a value is worked out. Do the email's figures still count that stop?"
+    )
   }
 
   for at, draft in review.reading.drafts {

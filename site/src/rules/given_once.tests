@@ -3,6 +3,7 @@
 import ./amounts
 import ./tenders { reviewed_once }
 import ./loads
+import ./reviews { Verdict }
 
 type Count = Int where 1 <= it <= 6
 type Pounds = Int where 1 <= it <= 12_000
@@ -20,6 +21,9 @@ table Stated | is_given: Bool | more_pallets: Int | more_pounds: Int {
 }
 
 data Planned { is_pickup: Bool, pallets: Int?, pounds: Int?, is_estimate: Bool = false }
+
+// Each of these stops has a byte that says where it goes.
+type CalledOff = List<(u8, Planned)> where 1 <= it.size <= 3
 
 // Each stop's byte says which of its figures are left out.
 fn planned(lots: [Lot], omissions: [u8], is_second_dock_late: Bool) -> List<Planned> {
@@ -192,7 +196,34 @@ test "a load with figures left out comes out as the model says, whatever its ema
   history = shipper.write(planned(lots, [0; 6], false), 7, 700)
   marked = history.lines().map(line => "> {line}\n").join("")
   body = "{marked}{shipper.write(plan, pallets, pounds)}\nBo wrote:\n{history}"
-  verdict = reviewed_once("From: ann@{shipper.domain}\n\n{body}").verdict
+  expect_model(reviewed_once("From: ann@{shipper.domain}\n\n{body}").verdict, plan, pallets, pounds)
+}
+
+test "so does one with other stops among its own, once those are skipped" (
+  lots: Lots,
+  omissions: [u8; 6],
+  is_second_dock_late: Bool,
+  has_totals: Bool,
+  called_off: CalledOff,
+) {
+  (shipper, plan) = (each(Shipper.all), planned(lots, omissions, is_second_dock_late))
+  pallets = if has_totals { some(lots.sum(lot => Int(lot.pallets))) } else { none }
+  pounds = if has_totals { some(lots.sum(lot => Int(lot.pounds))) } else { none }
+
+  // None is put last, since a total straight under a skipped pickup goes with it.
+  var all = plan.map(stop => (stop, false))
+  for (place, stop) in called_off { all.insert(Int(place) % all.size, (stop, true)) }
+  text = "From: ann@{shipper.domain}\n\n{shipper.write(all.map(one => one.0), pallets, pounds)}"
+  var skips = List<Int>()
+  for at, draft in reviewed_once(text).reading.drafts {
+    if all[at].1 { skips.push(draft.heading.line) }
+  }
+
+  expect skips.size == called_off.size
+  expect_model(reviewed_once(text, skips: skips).verdict, plan, pallets, pounds)
+}
+
+fn expect_model(verdict: Verdict, plan: [Planned], pallets: Int?, pounds: Int?) {
   route = model(plan, pallets, pounds) else {
     expect verdict is :vetoed(_) | :incomplete | :refused(_)
     return

@@ -200,7 +200,7 @@ pub fn read_email(email: Email, layout: Layout, today: Date, skips: List<Int> = 
 
   spec stated = found.drafts
   if layout.freight == :may_be_once {
-    found = with_freight(found, email, layout, calendar, lines, own)
+    found = with_freight(found, email, layout, calendar, lines, own, aside)
   }
 
   prove found.drafts.size == stated.size
@@ -231,6 +231,7 @@ fn with_freight(
   calendar: Calendar,
   lines: [Line],
   own: [Block],
+  aside: [Block],
 ) -> Reading {
   proved require scanning.has_only_own_words(lines, email) and scanning.has_hits_in_place(lines)
   proved require blocks.are_found(lines, found.strays)
@@ -253,7 +254,8 @@ fn with_freight(
     at => with_lacks(found.drafts[at], unread[..own[at].end(lines)]),
   )
   written = totals.find(email, layout.habits, lines, found.strays)
-  given = totals.doubting_pickups(written, email, lines, own)
+  standing = totals.without_skipped(written, email, lines, aside)
+  given = totals.doubting_pickups(standing, email, lines, own)
   var strays = found.strays.map(run => totals.left_of(run))
   if marked.any(draft => draft.lacks(:pallets) or draft.lacks(:weight)) {
     strays += unheaded_sentences(email, layout, calendar, lines)

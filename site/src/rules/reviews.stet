@@ -27,6 +27,7 @@ pub data Review {
   is_dated: Bool,
   layout: Layout?,
   reading: Reading,
+  skip_count: Int = 0,
   trailer: Trailer,
   verdict: Verdict,
 }
@@ -201,7 +202,7 @@ pub fn review(request: Request, saved: [Layout], trailers: [Trailer]) -> Review 
   }
 
   verdict = judge(found, unread.sent, unread.trailer)
-  Review { ..unread, layout, reading: found, verdict }
+  Review { ..unread, layout, reading: found, skip_count: found.skipped.size, verdict }
 }
 
 fn judge(found: Reading, sent: Date, trailer: Trailer) -> Verdict {

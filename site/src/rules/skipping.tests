@@ -2,7 +2,8 @@
 import ./explaining { cautions, why_held }
 import ./reviews { Review }
 import ./tenders {
-  called_off, called_off_with, dane, reviewed, tender_stops, tender_top, two_stops,
+  bare_drop, called_off, called_off_with, dane, ready, reviewed, reviewed_once, skip_note,
+  split_table, two_mills, tender_stops, tender_top, two_stops,
 }
 
 // The banner's sentence, and then each warning.
@@ -91,4 +92,55 @@ test "a skip keeps the order of the others, and doesn't bring back one that was 
   expect why_held(reviewed(called_off, order: [16, 10, 4], skips: [10]))
     == "Stop 1 delivers 10 pallets, with only 0 aboard."
   expect said(reviewed(called_off, order: [16, 4], skips: [10])) == [two_stops]
+}
+
+test "values are worked out from the other stops alone, with a warning" {
+  (gone, skip): (List<Int>, Int) = each(([15, 21], 10), ([14, 15, 20, 21], 10), ([8, 9], 8))
+  found = reviewed_once(without(gone), skips: [skip])
+  expect said(found) == [two_stops, skip_note]
+  expect ready(found, :pallets) == ["10 pallets", "10 pallets"]
+  expect ready(found, :weight) == ["9,000 lb", "9,000 lb"]
+}
+
+test "there's no warning if only the skipped stop lacked a value, or the skip is ignored" {
+  expect said(reviewed_once(without([14, 15]), skips: [10])) == [two_stops]
+  expect cautions(reviewed_once(bare_drop, skips: [3])).is_empty()
+}
+
+test "a skipped stop's slip doesn't keep the others waiting" {
+  text = called_off_with([(15, each("Weight: TBD", "Gross wt: 3,600")), (21, "")])
+  expect said(reviewed_once(text, skips: [10])) == [two_stops, skip_note]
+}
+
+test "a total still has to be met once a pickup that it counts is skipped" {
+  text = "{two_mills.replace(", total 16,000 lbs", " (16,000 lbs)")}\n\nTotal 19,000 lbs."
+  expect why_held(reviewed_once(text, skips: [5]))
+    == "The total is 19,000 lb on line 9, but the pickups come to 16,000 lb."
+}
+
+test "a total that may be a pickup's goes with it, and is clear once the other is skipped" {
+  (skip, weight) = each((4, "3,000 lb"), (5, "16,000 lb"))
+  found = reviewed_once(two_mills, skips: [skip])
+  expect ready(found, :weight) == [weight, weight] and cautions(found) == [skip_note]
+}
+
+test "a total inside a skipped delivery gives no hold" {
+  own = each("Total weight: 3,600 lbs", "Weight: 3,600 lbs\nTotal pallets: TBD")
+  expect said(reviewed_once(called_off_with([(15, own)]), skips: [10])) == [two_stops]
+  last = "{bare_drop}\nDrop 2 pallets, total 900 lbs at Bolt, 20 Bay St on Jan 15 8-11am."
+  expect ready(reviewed_once(last, skips: [6]), :weight) == ["16,000 lb", "16,000 lb"]
+}
+
+test "a total under a blank line, or under the last delivery, outlasts that stop's skip" {
+  total = "Total weight: 9,500 lbs"
+  (change, skip, line) = each(
+    ((15, "\n{total}"), 10, 16),
+    ((21, Text(total)), 16, 21),
+    ((21, "Weight: 9,000 lbs\n{total}"), 16, 22),
+  )
+
+  expect why_held(reviewed_once(called_off_with([(11, "DELIVERY 1"), change]), skips: [skip]))
+    == "The total is 9,500 lb on line {line}, but the pickups come to 9,000 lb."
+  rows = "{split_table.replace("12 | 12 600", "|")}\nTotal | | | 5 | 12 600"
+  expect ready(reviewed_once(rows, skips: [7]), :weight) == ["27,778 lb", "27,778 lb"]
 }

@@ -156,3 +156,6 @@ pub const two_mills = """
   """
 
 pub const two_stops = "2 stops. 10 pallets on, 10 off. 9,000 lb at its heaviest."
+
+pub const skip_note =
+  "A stop is skipped, and a value is worked out. Do the email's figures still count that stop?"

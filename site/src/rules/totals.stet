@@ -159,6 +159,23 @@ fn paragraph_end(email: Email, lines: [Line], block: Block) -> Int {
   end
 }
 
+// A total inside a skipped stop goes with it. One under the last delivery's values sums up the
+// whole email, as a table's last row does.
+pub fn without_skipped(given: [Total], email: Email, lines: [Line], aside: [Block]) -> List<Total> {
+  var gone = Set<Int>()
+  for block in aside {
+    first = block.opening.at.line
+    is_last_delivery = block.opening.heading.kind == :delivery
+      and lines[first + 1..].all(line => line.opening is none)
+    last_value = block.hits.flat_map(hit => hit.value).map(span => span.line).max() else first
+    for at in first..paragraph_end(email, lines, block) {
+      if not (is_last_delivery and at > last_value) { gone.add(at) }
+    }
+  }
+
+  given.filter(total => not gone.has(total.line))
+}
+
 // With several pickups, a total inside one that lacks that value may be just its own.
 pub fn doubting_pickups(given: [Total], email: Email, lines: [Line], own: [Block]) -> List<Total> {
   pickups = own.filter(block => block.opening.heading.kind == :pickup)
