@@ -24,10 +24,23 @@ pub fn choose_freight(tab: BrowserTab, choice: Str) {
   tab.click("Save layout")
 }
 
-// Pastes an email on a first visit, and changes its layout to "may be given once".
-pub fn paste_once(text: Str) -> BrowserTab {
+// Pastes an email on a first visit.
+pub fn paste(text: Str) -> BrowserTab {
   tab = open_tab("/")
   tab.paste(css("h1"), text)
+  tab
+}
+
+// The same, and changes its layout to "may be given once".
+pub fn paste_once(text: Str) -> BrowserTab {
+  tab = paste(text)
   choose_freight(tab, "may be given once")
   tab
+}
+
+// The line and the text of each value that's highlighted.
+pub fn highlighted(tab: BrowserTab) -> List<Text> {
+  List.filled_by(25, at => at + 1).flat_map(line => {
+    tab.texts(css(".line[data-number='{line}'] .traced")).map(text => "{line}: {text}")
+  })
 }

@@ -111,6 +111,8 @@ pub data Reading {
   label_counts: List<Int> = [],
 }
 
+pub fn Reading.is_skipped(self, draft: Draft) -> Bool { @skipped_lines.has(draft.heading.line) }
+
 // Every stop, skipped or not, in the email's order.
 pub fn Reading.all_stops(self) -> List<Draft> {
   (@drafts + @skipped).sorted_by(draft => draft.heading.line)

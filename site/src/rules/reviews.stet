@@ -27,6 +27,8 @@ pub data Review {
   is_dated: Bool,
   layout: Layout?,
   reading: Reading,
+  // The stops as the page lists them, with each skipped one in its place.
+  lineup: List<Draft> = [],
   skip_count: Int = 0,
   trailer: Trailer,
   verdict: Verdict,
@@ -184,7 +186,7 @@ pub fn review(request: Request, saved: [Layout], trailers: [Trailer]) -> Review 
 
   if request.released is some(load) {
     kept = Reading { drafts: load.route.map(as_draft) }
-    return Review { ..unread, reading: kept, verdict: :released(load) }
+    return Review { ..unread, reading: kept, lineup: kept.drafts, verdict: :released(load) }
   }
 
   layout = saved.first_where(one => request.layout_id == one.id)
@@ -196,13 +198,15 @@ pub fn review(request: Request, saved: [Layout], trailers: [Trailer]) -> Review 
     return Review { ..unread, layout, verdict: :vetoed(:oversized(excess)) }
   }
 
+  lineup = in_order(found.all_stops(), request.order)
+
   // Skipping a stop doesn't bring back an order that was made without it.
   if found.skipped.all(draft => request.order.has(draft.heading.line)) {
     found.drafts = in_order(found.drafts, request.order)
   }
 
   verdict = judge(found, unread.sent, unread.trailer)
-  Review { ..unread, layout, reading: found, skip_count: found.skipped.size, verdict }
+  Review { ..unread, layout, reading: found, lineup, skip_count: found.skipped.size, verdict }
 }
 
 fn judge(found: Reading, sent: Date, trailer: Trailer) -> Verdict {
@@ -278,6 +282,15 @@ pub fn as_draft(stop: Stop) -> Draft {
 // The order in which the windows close, with pickups first if they tie.
 pub fn time_order(route: [Stop]) -> List<Int> {
   route.sorted_by(stop => (stop.window.closes, Int(stop.kind))).map(stop => stop.heading.line)
+}
+
+// Gives the other stops this order, and leaves each skipped one where it is.
+pub fn Review.around_skipped(self, take order: List<Int>) -> List<Int> {
+  for at, draft in @lineup {
+    if @reading.is_skipped(draft) { order.insert(at, draft.heading.line) }
+  }
+
+  order
 }
 
 // `seen` is the load that was on the screen. It's refused if another tab has changed it since.

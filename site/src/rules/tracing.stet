@@ -13,7 +13,7 @@ pub data Stroke { span: Span, trace: Trace, is_label: Bool }
 pub fn strokes(found: Reading) -> List<Stroke> {
   // A column's name is the label of every row under it.
   var all = Set<Stroke>()
-  for draft in found.drafts {
+  for draft in found.all_stops() {
     stop_line = draft.heading.line
     pen: Pen = if draft.kind == :pickup { :pickup } else { :delivery }
     all.add(Stroke { span: draft.heading, trace: Trace { stop_line, pen }, is_label: true })

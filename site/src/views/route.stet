@@ -5,6 +5,7 @@ import ../rules/desk { Request }
 import ../rules/explaining
 import ../rules/layouts { Layout }
 import ../rules/loads { Load }
+import ../rules/reading { Draft }
 import ../rules/reviews { Review }
 import ../rules/tracing { Trace }
 import ../rules/vetoes
@@ -26,9 +27,14 @@ pub view Route(
   live twin = reviews.released_twin(request, state.requests)?.number()
 
   fn move_stop(move: sortable.Move<Int>) {
-    var lines = @order
+    var lines = review.lineup.map(draft => draft.heading.line)
     move.apply(edit lines, line => line)
     state.revise(request.id, :order(lines))
+  }
+
+  fn set_skipped(draft: Draft, is_skipped: Bool) {
+    line = draft.heading.line
+    state.revise(request.id, if is_skipped { :skip(line) } else { :put_back(line) })
   }
 
   <StatusBanner review={review}>
@@ -61,10 +67,10 @@ pub view Route(
         <StopCard draft={review.reading.drafts[at]} review={review} traced={edit @traced}/>
       }
     </Rows>
-  } else if not @order.is_empty() {
+  } else if not review.lineup.is_empty() {
     <Sortable
       class="route"
-      items={review.reading.drafts}
+      items={review.lineup}
       id={draft => draft.heading.line}
       name={draft => "{draft.kind.title} at {explaining.describe(draft, :address)}"}
       label="Route"
@@ -72,7 +78,13 @@ pub view Route(
       on.move={move_stop(value)}
     >
       view row(draft) {
-        <StopCard draft={draft} review={review} traced={edit @traced}/>
+        <StopCard
+          draft={draft}
+          review={review}
+          traced={edit @traced}
+          can_skip={true}
+          on.skip={set_skipped(draft, value)}
+        />
       }
     </Sortable>
   }
@@ -103,7 +115,9 @@ view NextSteps(request: Request, review: Review, on.teach: Layout?, on.correct, 
   if request.released is none
       and review.reading.route() is some(route)
       and explaining.time_clash(route) is not none {
-    <button on.click={state.revise(request.id, :order(reviews.time_order(route)))}>
+    <button
+      on.click={state.revise(request.id, :order(review.around_skipped(reviews.time_order(route))))}
+    >
       "Put in time order"
     </button>
   }

@@ -16,7 +16,7 @@ test "time order frees a held load, and the email's order can be had back" {
 
 test "a delivery that's moved ahead of its pickup holds the load" {
   tab = open_load(1005)
-  tab.press_in(css("li:has([data-stop='2']) button:not(.fact)"), "space")
+  tab.press_in(css("li:has([data-stop='2']) button:not(.fact, .skip)"), "space")
   tab.press("up")
   tab.press("space")
   expect banner(tab) == "Stop 1 delivers 18 pallets, with only 0 aboard."

@@ -39,3 +39,10 @@
 .fact.worked { outline: 1px solid var(--ink); outline-offset: -1px; background: none; font-style: italic; }
 .sign { margin-inline-end: 0.25rem; color: var(--ink); vertical-align: -0.15em; }
 .fact.traced { box-shadow: 0 0 0 2px var(--ink); }
+
+.aside { display: grid; gap: 0.3rem; justify-items: end; align-content: center; margin-inline-start: auto; }
+.aside:empty { display: none; }
+.skip { min-height: 1.5rem; padding-block: 0; }
+.skipped { border-style: dashed; }
+.skipped .facts { margin-inline-start: 2.2rem; }
+.skipped :is(.kind, .fact) { background: none; color: var(--muted-foreground); text-decoration: line-through; }

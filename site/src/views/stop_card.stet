@@ -10,12 +10,25 @@ import ../rules/tracing { Trace }
 import ./letter
 import ./truck { Truck }
 
-pub view StopCard(draft: Draft, review: Review, edit traced: Trace?) {
-  at = review.reading.drafts.find_where(other => other.heading == draft.heading) else return
+// `on.skip` has true to skip it, and false to put it back.
+pub view StopCard(
+  draft: Draft,
+  review: Review,
+  edit traced: Trace?,
+  can_skip: Bool = false,
+  on.skip: Bool,
+) {
+  place = review.reading.drafts.find_where(other => other.heading == draft.heading)
+  is_skipped = review.reading.is_skipped(draft)
 
-  <div class="stop" data-kind={draft.kind} data-stop={at + 1}>
-    <span class="sequence">"{at + 1}"</span>
-    <div class="facts">
+  <div
+    class="stop"
+    class.skipped={is_skipped}
+    data-kind={draft.kind}
+    data-stop={place.map(at => at + 1)}
+  >
+    if place is some(at) { <span class="sequence">"{at + 1}"</span> }
+    <div class="facts" id="stop-{draft.heading.line}">
       <div class="when">
         <strong class="kind">{draft.kind.title}</strong>
         <Fact draft={draft} field={:window} review={review} traced={edit @traced}/>
@@ -26,15 +39,27 @@ pub view StopCard(draft: Draft, review: Review, edit traced: Trace?) {
         <Fact draft={draft} field={:weight} review={review} traced={edit @traced}/>
       </div>
     </div>
-    // What's aboard isn't known until every stop has been read.
-    if review.reading.route() is some(route) {
-      <Truck
-        before={loads.aboard_after(route[..at])}
-        after={loads.aboard_after(route[..=at])}
-        trailer={review.trailer}
-        is_estimate={loads.is_aboard_estimated(route, at + 1)}
-      />
-    }
+    <div class="aside">
+      if is_skipped { <strong class="mark">"Skipped"</strong> }
+      // What's aboard isn't known until every stop has been read.
+      if place is some(at) and review.reading.route() is some(route) {
+        <Truck
+          before={loads.aboard_after(route[..at])}
+          after={loads.aboard_after(route[..=at])}
+          trailer={review.trailer}
+          is_estimate={loads.is_aboard_estimated(route, at + 1)}
+        />
+      }
+      if can_skip {
+        <button
+          class="small skip"
+          aria-describedby="stop-{draft.heading.line}"
+          on.click={on.skip(not is_skipped)}
+        >
+          if is_skipped { "Put back" } else { "Skip" }
+        </button>
+      }
+    </div>
   </div>
 }
 
@@ -48,6 +73,10 @@ view Fact(draft: Draft, field: Field, review: Review, edit traced: Trace?) {
   }
 
   live quote = tracing.account_for(review.email, review.reading.drafts, draft, field)
+
+  // Nobody needs to mend what a skipped stop lacks.
+  if draft.gap(field) is not none and review.reading.is_skipped(draft) { return }
+
   is_worked_out = draft.origins.of_field(field) != :stated
 
   <button

@@ -1,6 +1,6 @@
 import test_tabs { BrowserTab, css, open_tab }
 import ../rules/tenders { bare_drop, second_pickup, split_table, split_tender, split_with }
-import ../steps { banner, choose_freight, facts, paste_once }
+import ../steps { banner, choose_freight, facts, highlighted, paste_once }
 
 with test_tabs
 
@@ -56,13 +56,6 @@ test "sentences and tables are read that way too" {
   expect banner(sentences) == "2 stops. 8 pallets on, 8 off. 16,000 lb at its heaviest."
   expect facts(paste_once(split_table), :weight)
     == ["27,778 lb", "about 11,574 lb", "about 16,204 lb"]
-}
-
-// The line and the text of each value that's highlighted.
-fn highlighted(tab: BrowserTab) -> List<Text> {
-  List.filled_by(25, at => at + 1).flat_map(line => {
-    tab.texts(css(".line[data-number='{line}'] .traced")).map(text => "{line}: {text}")
-  })
 }
 
 test "a worked-out value looks different, and leads to every value that it came from" {
