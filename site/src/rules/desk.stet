@@ -24,6 +24,8 @@ pub data Request {
   original: Text? = none,
   // A released load keeps its own stops and trailer, whatever is taught or changed later.
   released: Load? = none,
+  // How many stops were left off the released load. Skips that were ignored don't count.
+  released_skip_count: Int = 0,
   is_sample: Bool = false,
 }
 

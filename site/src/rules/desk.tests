@@ -59,7 +59,7 @@ const older_desk: Str = embed "older_desk.json"
 test "an older desk opens, with its layout and its released load as they were" {
   desk = json.decode<Desk>(older_desk)
   expect desk.layouts == first_desk().layouts[..1] and desk.layouts[0].freight == :at_every_stop
-  expect desk.requests[0].skips.is_empty()
+  expect desk.requests[0].skips.is_empty() and desk.requests[0].released_skip_count == 0
   load = desk.requests[0].released else panic("it was released")
   expect load.route.map(stop => (Int(stop.pallets), stop.origins))
     == [(10, Origins {}), (10, Origins {})]

@@ -186,7 +186,7 @@ pub fn review(request: Request, saved: [Layout], trailers: [Trailer]) -> Review 
 
   if request.released is some(load) {
     kept = Reading { drafts: load.route.map(as_draft) }
-    return Review { ..unread, reading: kept, lineup: kept.drafts, verdict: :released(load) }
+    return Review { ..unread, reading: kept, lineup: kept.drafts, skip_count: request.released_skip_count, verdict: :released(load) }
   }
 
   layout = saved.first_where(one => request.layout_id == one.id)
@@ -303,11 +303,11 @@ pub fn release(edit saved: Desk, id: Int, seen: Load) -> Bool {
     == (place is some(own)
       and review(was.requests[own], was.layouts, was.trailers).verdict == :ready(seen))
 
-  // That load is saved with that email, and nothing else changes.
+  // That load and its count of skipped stops are saved with that email, and nothing else changes.
   claim identical(saved, Desk { ..was, requests: saved.requests })
   claim saved.requests.size == was.requests.size and every at, request in was.requests {
     saved.requests[at]
-      == if result and place == at { Request { ..request, released: seen } } else { request }
+      == if result and place == at { Request { ..request, released: seen, released_skip_count: review(request, was.layouts, was.trailers).skip_count } } else { request }
   }
 
   // No load that has gone out is replaced, and none goes out with a stop from an older message.
@@ -319,11 +319,10 @@ pub fn release(edit saved: Desk, id: Int, seen: Load) -> Bool {
   }
 
   at = saved.requests.find_where(request => request.id == id) else return false
-  if review(saved.requests[at], saved.layouts, saved.trailers).verdict != :ready(seen) {
-    return false
-  }
-
+  latest = review(saved.requests[at], saved.layouts, saved.trailers)
+  if latest.verdict != :ready(seen) { return false }
   saved.requests[at].released = seen
+  saved.requests[at].released_skip_count = latest.skip_count
   true
 }
 
@@ -332,11 +331,11 @@ pub fn recall(edit saved: Desk, id: Int) {
   claim identical(saved, Desk { ..was, requests: saved.requests })
   claim saved.requests.size == was.requests.size and every at, request in was.requests {
     saved.requests[at]
-      == if request.id == id { Request { ..request, released: none } } else { request }
+      == if request.id == id { Request { ..request, released: none, released_skip_count: 0 } } else { request }
   }
 
   for edit request in saved.requests {
-    if request.id == id { request.released = none }
+    if request.id == id { (request.released, request.released_skip_count) = (none, 0) }
   }
 }
 

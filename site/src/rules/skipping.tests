@@ -1,10 +1,12 @@
 // Skips, like orders, count lines from 0. So Cole, on line 11, is skipped by 10.
+import ../samples/samples
 import ./explaining { cautions, why_held }
 import ./reviews { Review }
 import ./tenders {
   bare_drop, called_off, called_off_with, dane, ready, reviewed, reviewed_once, skip_note,
   split_table, two_mills, tender_stops, tender_top, two_stops,
 }
+import ./desk
 
 // The banner's sentence, and then each warning.
 fn said(found: Review) -> List<Text> {
@@ -143,4 +145,25 @@ test "a total under a blank line, or under the last delivery, outlasts that stop
     == "The total is 9,500 lb on line {line}, but the pickups come to 9,000 lb."
   rows = "{split_table.replace("12 | 12 600", "|")}\nTotal | | | 5 | 12 600"
   expect ready(reviewed_once(rows, skips: [7]), :weight) == ["27,778 lb", "27,778 lb"]
+}
+
+test "a released load counts just the skips that were used, and has them all once it's recalled" {
+  var saved = samples.first_desk()
+  _ = saved.receive(called_off, samples.received)
+  for line in [10, 11] { saved.revise(1008, :skip(line)) }
+  before = saved
+  :ready(seen) = reviewed(called_off, skips: [10]).verdict else panic("it's ready")
+  expect reviews.release(edit saved, 1008, seen)
+  for revision in [desk.Revision.put_back(10), :skip(4)] { saved.revise(1008, revision) }
+  found = reviews.review(saved.requests[7], [], saved.trailers)
+  expect found.verdict == :released(seen) and found.skip_count == 1
+  reviews.recall(edit saved, 1008)
+  expect saved == before
+}
+
+test "a load isn't released as it was seen if another tab has put a stop back" {
+  var saved = samples.first_desk()
+  _ = saved.receive(called_off, samples.received)
+  :ready(seen) = reviewed(called_off, skips: [10]).verdict else panic("it's ready")
+  expect not reviews.release(edit saved, 1008, seen)
 }

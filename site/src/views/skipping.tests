@@ -107,3 +107,45 @@ test "two tabs keep each other's skips" {
     expect cards(tab) == ["1 Acme", "Skipped Cole", "Skipped Bolt"]
   }
 }
+
+test "a released load leaves its skipped stop off the sheet and the rows, and says so" {
+  tab = paste(called_off)
+  skip(tab, 2)
+  for step in ["Release", "Copy as text"] { tab.click(step) }
+  expect tab.texts(css(".orders")) == [
+    "1. Pickup · Tue Jan 12, 06:00–09:00 Acme, 15 Mill Rd, Fresno, CA 93706 Load 10 pallets, 9,000 lb. Leave with 10 pallets, 9,000 lb.",
+    "2. Delivery · Thu Jan 14, 06:00–09:00 Bolt, 20 Bay St, Reno, NV 89502 Unload 10 pallets, 9,000 lb. Leave empty.",
+  ]
+
+  expect tab.copied() == """
+    Load L-1008, 53′ van
+
+    1. Pickup: Tue Jan 12, 06:00–09:00
+    Acme, 15 Mill Rd, Fresno, CA 93706
+    Load 10 pallets, 9,000 lb. Leave with 10 pallets, 9,000 lb.
+
+    2. Delivery: Thu Jan 14, 06:00–09:00
+    Bolt, 20 Bay St, Reno, NV 89502
+    Unload 10 pallets, 9,000 lb. Leave empty.
+    """
+
+  tab.reload()
+  expect banner(tab) == "{two_stops} 1 stop was skipped." and cards(tab) == ["1 Acme", "2 Bolt"]
+  expect tab.count("Skip") + tab.count("Put back") + tab.count(css(".caution")) == 0
+  tab.click("Dispatch rows")
+  expect tab.texts(css("tbody tr")) == [
+    "L-1008 1 Pickup Acme, 15 Mill Rd, Fresno, CA 93706 2027-01-12 06:00 2027-01-12 09:00 10 9,000 10 9,000",
+    "L-1008 2 Delivery Bolt, 20 Bay St, Reno, NV 89502 2027-01-14 06:00 2027-01-14 09:00 10 9,000 0 0",
+  ]
+
+  for step in ["Inbox", "Recall"] { tab.click(step) }
+  expect_cole_skipped(tab)
+}
+
+test "a released load still warns of a value that was worked out beside its skips" {
+  tab = paste_once(called_off_with([(16, "\n{tenders.dane(2, "1,800")}\n"), (21, "")]))
+  for _ in 0..2 { skip(tab, 2) }
+  for step in ["Release", "Close"] { tab.click(step) }
+  expect banner(tab) == "{two_stops} 2 stops were skipped."
+  expect tab.texts(css(".caution")) == [skip_note]
+}

@@ -29,6 +29,8 @@ pub view StatusBadge(verdict: Verdict) {
 pub view StatusBanner(review: Review, children: view()) {
   standing = standing_of(review.verdict)
   detail = match review.verdict {
+    :released(load) if review.skip_count > 0 =>
+      "{explaining.summary(load)} {review.skip_count.with_noun("stop was", "stops were")} skipped."
     :ready(load) | :released(load) => explaining.summary(load)
     else => explaining.why_held(review) else ""
   }
