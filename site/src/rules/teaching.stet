@@ -70,7 +70,7 @@ pub fn Lesson.layout(self, email: Email, today: Date) -> Layout {
 // A layout is worth saving once it finds stops and has a label for every field. The email may
 // still be held, through no fault of the layout's.
 pub fn is_usable(layout: Layout, found: Reading) -> Bool {
-  untaught_field(layout) is none and not found.drafts.is_empty()
+  untaught_field(layout) is none and found.drafts.size + found.skipped.size > 0
 }
 
 fn untaught_field(layout: Layout) -> Field? {
@@ -91,7 +91,7 @@ pub fn next_prompt(layout: Layout, found: Reading) -> Prompt? {
 
   for pen in Pen.all {
     kind = pen.kind else continue
-    if not found.drafts.any(draft => draft.kind == kind) {
+    if not found.all_stops().any(draft => draft.kind == kind) {
       return Prompt { pen, text: "Highlight the words that begin a {kind.name}." }
     }
   }

@@ -118,7 +118,7 @@ pub view Classroom(request: Request, edit lesson: Lesson, on.save: Layout, on.ca
         on.save={on.save(@lesson.layout(@message, request.received))}
         on.cancel={on.cancel()}
       />
-      for at, draft in @preview.reading.drafts key at {
+      for at, draft in @preview.lineup key at {
         <StopCard draft={draft} review={@preview} traced={edit @traced}/>
       }
     }

@@ -149,3 +149,20 @@ test "a released load still warns of a value that was worked out beside its skip
   expect banner(tab) == "{two_stops} 2 stops were skipped."
   expect tab.texts(css(".caution")) == [skip_note]
 }
+
+test "a lesson shows a skipped stop, and asks only for the labels of the others" {
+  tab = paste(called_off_with([(13, ""), (20, "Skids: 10")]))
+  skip(tab, 2)
+  tab.click("Teach a label")
+  expect cards(tab) == ["1 Acme", "Skipped Cole", "2 Bolt"] and tab.count(css(".skip")) == 0
+  expect tab.texts(css(".advice")) == ["Highlight the pallet count in stop 2."]
+}
+
+test "a layout can be saved while every stop is skipped" {
+  tab = paste(called_off)
+  for _ in 0..3 { skip(tab, 1) }
+  for step in ["More", "Adjust this layout"] { tab.click(step) }
+  expect tab.texts(css(".advice")) == ["Every stop is skipped."]
+  tab.click("Save layout")
+  expect cards(tab) == ["Skipped Acme", "Skipped Cole", "Skipped Bolt"]
+}
