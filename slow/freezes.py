@@ -52,6 +52,8 @@ GIVEN_ONCE = """for (const load of [1002, 1003, 1007]) {
 
 LATER_STEPS = {
     "point": 'point(all(".worked")[0] ?? all(".fact")[0], "pointerenter")',
+    "skip": 'all(".skip")[0]?.click()',
+    "put back": 'all(".skipped .skip")[0]?.click()',
     "teach": 'await press("More"); await press("Adjust this layout", "Teach a new layout")',
     "click": """await press("Address")
       const word = all(".word").slice(0, 4).at(-1)

@@ -40,6 +40,8 @@
   {"name": "estimates under a column's long name", "sender": "nordlac.example", "parts": [["Type|Site|Slot|Skids", 1], [".", 90000], ["|Gross (kg)\nPU|A, 1 Mill Rd|12/1|199|18000\n", 1], ["DEL|B %, 2 Bay St|13/1|1|\n", 199]]},
   {"name": "a total on each line", "sender": "valleycrest.example", "parts": [["PICKUP\nAddress: A, 1 Mill Rd\nReady: 1/12\nPallets: 199\nWeight: 40,000 lbs\n", 1], ["Total pallets:199\n", 5540]]},
   {"name": "totals above every stop", "sender": "valleycrest.example", "parts": [["Pallets:1\n", 9980], ["PICKUP\nAddress: A, 1 Mill Rd\nReady: 1/12\nPallets: 199\nWeight: 40,000 lbs\n", 1]]},
+  {"name": "totals inside thousands of pickups", "sender": "valleycrest.example", "parts": [["PICKUP\nTotal pallets:1\n", 4340]]},
+  {"name": "totals inside one of two pickups", "sender": "valleycrest.example", "parts": [["PICKUP\n", 2], ["Total pallets:199\n", 5540]]},
   {"name": "one line of totals", "sender": "valleycrest.example", "parts": [["PICKUP\nAddress: A, 1 Mill Rd\nReady: 1/12\nPallets: 199\nWeight: 40,000 lbs\n", 1], ["Total weight ", 7670]]},
   {"name": "totals inside addresses", "sender": "prairiefeed.example", "parts": [["Drop ", 1], ["at total ", 11090]]},
   {"name": "sentences with no heading", "sender": "prairiefeed.example", "parts": [["Drop at A, 1 Mill Rd on 1/12\n", 1], ["at B, 2 on 1/12\n", 6230]]},

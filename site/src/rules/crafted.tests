@@ -55,3 +55,10 @@ test "no email within the size limit is slow to begin a lesson on" {
     found.layout.map(layout => Lesson.adding_to(layout)) else Lesson.from_scratch(found.email)
   expect lesson.layout(found.email, samples.received).wordings == lesson.base.wordings
 }
+
+test "no email within the size limit is slow to read with 200 of its lines skipped" {
+  found = reviewed_once(text_of(each(names())), skips: List.filled_by(200, at => 3 + at * 2))
+  expect (explaining.why_held(found) is none) == (found.verdict is :ready(_))
+  expect explaining.cautions(found).size <= desk.max_email_bytes
+  expect found.lineup.size == found.reading.drafts.size + found.skip_count
+}
