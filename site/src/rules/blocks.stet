@@ -2,7 +2,7 @@
 import ./layouts { Freight, Hit, Label, Opening }
 import ./phrases
 import ./scanning { Line }
-import ./stops { Field, Source }
+import ./stops { Field, Kind, Source, Span }
 
 pub data Block { opening: Opening, hits: List<Hit> }
 
@@ -128,6 +128,25 @@ pub fn Block.end(self, lines: [Line]) -> Int {
   }
 
   lines.size
+}
+
+pub spec fn headings_of(stops: [Block]) -> [(Kind, Span)] {
+  stops.map(block => (block.opening.heading.kind, block.opening.at))
+}
+
+// The stops that count, and those that begin on one of the `skips`.
+pub fn set_aside(all: [Block], skips: [Int]) -> (List<Block>, List<Block>) {
+  claim headings_of(result.0) == headings_of(all).filter(heading => not skips.has(heading.1.line))
+  claim headings_of(result.1) == headings_of(all).filter(heading => skips.has(heading.1.line))
+  claim result.0.size + result.1.size == all.size
+  claim every block in result.0 { all.has(block) } and every block in result.1 { all.has(block) }
+
+  var own = List<Block>(), aside = List<Block>()
+  for block in all {
+    if skips.has(block.opening.at.line) { aside.push(block) } else { own.push(block) }
+  }
+
+  (own, aside)
 }
 
 pub fn lines_of(stops: [Block], lines: [Line]) -> Set<Int> {

@@ -14,6 +14,15 @@ pub spec fn headings(lines: [Line]) -> [(Kind, Span)] {
   blocks.openings(lines).map(opening => (opening.heading.kind, opening.at))
 }
 
+// Those of them that the dispatcher hasn't skipped, and those that are.
+pub spec fn kept_headings(lines: [Line], skips: [Int]) -> [(Kind, Span)] {
+  headings(lines).filter(heading => not skips.has(heading.1.line))
+}
+
+pub spec fn skipped_headings(lines: [Line], skips: [Int]) -> [(Kind, Span)] {
+  headings(lines).filter(heading => skips.has(heading.1.line))
+}
+
 pub spec fn is_within_limits(lines: [Line]) -> Bool {
   headings(lines).size <= 200 and every line in lines { line.hits.size <= 100 }
 }

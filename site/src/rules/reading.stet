@@ -151,12 +151,15 @@ pub fn calendar_for(email: Email, layout: Layout, today: Date) -> Calendar {
 // `skips` has the lines that the skipped stops begin on.
 pub fn read_email(email: Email, layout: Layout, today: Date, skips: List<Int> = []) -> Reading {
   // Each heading that's found gives one draft of its own kind, in the email's order.
-  claim headings(result.drafts) == fidelity.headings(scanned(email, layout))
+  claim headings(result.drafts) == fidelity.kept_headings(scanned(email, layout), skips)
+  claim headings(result.skipped) == fidelity.skipped_headings(scanned(email, layout), skips)
+  claim result.drafts.size + result.skipped.size == fidelity.headings(scanned(email, layout)).size
 
   claim result.label_counts == scanned(email, layout).map(line => line.hits.size)
 
   // Quoted older messages never add stops, or add to them.
   claim every draft in result.drafts { fidelity.is_unquoted(email, draft.heading, draft.sources) }
+  claim every draft in result.skipped { fidelity.is_unquoted(email, draft.heading, draft.sources) }
   claim every draft in result.drafts {
     if draft.stop() is some(stop) {
       fidelity.is_faithful(stop, email, layout, scanned(email, layout))
@@ -186,8 +189,7 @@ pub fn read_email(email: Email, layout: Layout, today: Date, skips: List<Int> = 
   calendar = calendar_for(email, layout, today)
   lines = scanned(email, layout)
   Grouping { blocks: all, strays } = blocks.group(lines, freight: layout.freight)
-  own = all.filter(block => not skips.has(block.opening.at.line))
-  aside = all.filter(block => skips.has(block.opening.at.line))
+  (own, aside) = blocks.set_aside(all, skips)
   var found = Reading {
     drafts: own.map(
       block => read_block(email, layout, calendar, block, leftovers.find(lines, block))
@@ -208,10 +210,20 @@ pub fn read_email(email: Email, layout: Layout, today: Date, skips: List<Int> = 
   prove found.drafts.size == stated.size
     and every at, draft in found.drafts { working_out.only_fills(stated[at], draft, found.totals) }
 
+  prove blocks.headings_of(all) == fidelity.headings(lines)
+  prove headings(found.drafts) == blocks.headings_of(own)
+  prove headings(found.skipped) == blocks.headings_of(aside)
+
   prove every at, draft in found.drafts {
     fidelity.is_unquoted(email, draft.heading, draft.sources)
   } by {
     fidelity.block_is_unquoted(email, lines, own[at])
+  }
+
+  prove every at, draft in found.skipped {
+    fidelity.is_unquoted(email, draft.heading, draft.sources)
+  } by {
+    fidelity.block_is_unquoted(email, lines, aside[at])
   }
 
   prove every at, draft in found.drafts {
@@ -241,6 +253,7 @@ fn with_freight(
     draft.origins == Origins {} and not draft.lacks(:pallets) and not draft.lacks(:weight)
   }
 
+  claim result.skipped == found.skipped
   claim result.label_counts == found.label_counts and result.drafts.size == found.drafts.size
   claim every at, draft in result.drafts {
     working_out.only_fills(found.drafts[at], draft, result.totals)

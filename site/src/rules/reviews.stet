@@ -86,25 +86,25 @@ pub fn review(request: Request, saved: [Layout], trailers: [Trailer]) -> Review 
       and not result.is_oversized()
       and result.layout is some(layout) {
     reading.headings(result.reading.drafts)
-      == fidelity.headings(reading.scanned(result.email, layout))
+      == fidelity.kept_headings(reading.scanned(result.email, layout), request.skips)
   }
 
   // Moving them changes no value.
   claim if not result.is_oversized() and result.layout is some(layout) {
     is_permutation(
       result.reading.drafts,
-      reading.read_email(result.email, layout, request.received).drafts,
+      reading.read_email(result.email, layout, request.received, skips: request.skips).drafts,
     )
   }
 
   claim result.email == Email(request.text)
 
-  // A ready load has one stop for each heading that was found, and no other.
+  // A ready load has one stop for each heading that was found and isn't skipped, and no other.
   claim if result.verdict is :ready(load) {
     result.layout is some(layout)
       and is_permutation(
         load.route.map(stop => (stop.kind, stop.heading)),
-        fidelity.headings(reading.scanned(result.email, layout)),
+        fidelity.kept_headings(reading.scanned(result.email, layout), request.skips),
       )
   }
 
@@ -138,7 +138,8 @@ pub fn review(request: Request, saved: [Layout], trailers: [Trailer]) -> Review 
   // A ready load agrees with each total that's found, and delivers all the pallets of one.
   claim if result.verdict is :ready(load) {
     result.layout is some(layout)
-      and result.reading.totals == reading.read_email(result.email, layout, request.received).totals
+      and result.reading.totals
+        == reading.read_email(result.email, layout, request.received, skips: request.skips).totals
       and fidelity.meets_totals(load.route, result.reading.totals)
       and every total in result.reading.totals {
         total.field != :pallets
@@ -170,6 +171,12 @@ pub fn review(request: Request, saved: [Layout], trailers: [Trailer]) -> Review 
     }
   }
 
+  claim if request.released is none {
+    every draft in result.lineup {
+      fidelity.is_unquoted(result.email, draft.heading, draft.sources)
+    }
+  }
+
   email = Email(request.text)
   date = email.sent(request.received)
   unread = Review {
@@ -186,7 +193,13 @@ pub fn review(request: Request, saved: [Layout], trailers: [Trailer]) -> Review 
 
   if request.released is some(load) {
     kept = Reading { drafts: load.route.map(as_draft) }
-    return Review { ..unread, reading: kept, lineup: kept.drafts, skip_count: request.released_skip_count, verdict: :released(load) }
+    return Review {
+      ..unread,
+      reading: kept,
+      lineup: kept.drafts,
+      skip_count: request.released_skip_count,
+      verdict: :released(load),
+    }
   }
 
   layout = saved.first_where(one => request.layout_id == one.id)
@@ -307,7 +320,15 @@ pub fn release(edit saved: Desk, id: Int, seen: Load) -> Bool {
   claim identical(saved, Desk { ..was, requests: saved.requests })
   claim saved.requests.size == was.requests.size and every at, request in was.requests {
     saved.requests[at]
-      == if result and place == at { Request { ..request, released: seen, released_skip_count: review(request, was.layouts, was.trailers).skip_count } } else { request }
+      == if result and place == at {
+        Request {
+          ..request,
+          released: seen,
+          released_skip_count: review(request, was.layouts, was.trailers).skip_count,
+        }
+      } else {
+        request
+      }
   }
 
   // No load that has gone out is replaced, and none goes out with a stop from an older message.
@@ -331,7 +352,11 @@ pub fn recall(edit saved: Desk, id: Int) {
   claim identical(saved, Desk { ..was, requests: saved.requests })
   claim saved.requests.size == was.requests.size and every at, request in was.requests {
     saved.requests[at]
-      == if request.id == id { Request { ..request, released: none, released_skip_count: 0 } } else { request }
+      == if request.id == id {
+        Request { ..request, released: none, released_skip_count: 0 }
+      } else {
+        request
+      }
   }
 
   for edit request in saved.requests {

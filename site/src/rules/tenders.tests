@@ -6,7 +6,12 @@ import ./layouts { Layout }
 import ./reviews { Review, review }
 import ./stops { Field }
 
-pub fn reviewed(text: Str, order: List<Int> = [], trailer_id: Int = 1, skips: List<Int> = []) -> Review {
+pub fn reviewed(
+  text: Str,
+  order: List<Int> = [],
+  trailer_id: Int = 1,
+  skips: List<Int> = [],
+) -> Review {
   saved = samples.first_desk()
   request = Request { id: 1, text, received: samples.received, trailer_id, order, skips }
   review(request, saved.layouts, saved.trailers)
