@@ -56,6 +56,7 @@ pub fn Desk.receive(edit self, pasted: Str, today: Date) -> Intake {
       and @requests.last() is some(last)
       and last.id == id
       and last.released is none
+      and last.skips.is_empty()
       and @requests == old @requests + [last]
   } else {
     identical(self, old self)
@@ -118,6 +119,16 @@ pub fn Desk.revise(edit self, id: Int, revision: Revision) {
     @requests[at].released == request.released and (request.id == id or @requests[at] == request)
   }
 
+  // Only the dispatcher's own skip adds one, and only putting back or a correction takes any away.
+  spec place = (old @requests).find_where(request => request.id == id and request.released is none)
+  claim every at, request in old @requests {
+    if place == at {
+      has_skips_after(revision, request, @requests[at])
+    } else {
+      @requests[at] == request
+    }
+  }
+
   at = @requests.find_where(request => request.id == id and request.released is none) else return
   edit request = @requests[at]
   match revision {
@@ -128,6 +139,30 @@ pub fn Desk.revise(edit self, id: Int, revision: Revision) {
     :put_back(line) => request.skips.retain(other => other != line)
     :text(text) => request.correct(emails.tidy(text))
   }
+}
+
+spec fn has_skips_after(revision: Revision, was: Request, now: Request) -> Bool {
+  match revision {
+    :skip(line) => now == Request { ..was, skips: now.skips }
+      and now.skips == if was.skips.has(line) { was.skips } else { was.skips + [line] }
+    :put_back(line) => now == Request { ..was, skips: now.skips }
+      and now.skips == was.skips.filter(other => other != line)
+    :text(_) if now.text != was.text => now.skips.is_empty()
+    else => now.skips == was.skips
+  }
+}
+
+// Putting a stop back leaves its email as it was before the skip, and so gives the same load.
+pub proof fn putting_back_undoes_skip(
+  before: Request,
+  skipped: Request,
+  after: Request,
+  line: Int,
+) {
+  require not before.skips.has(line)
+  require has_skips_after(:skip(line), before, skipped)
+  require has_skips_after(:put_back(line), skipped, after)
+  claim after == before
 }
 
 fn Request.correct(edit self, text: Str) {

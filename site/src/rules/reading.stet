@@ -153,6 +153,7 @@ pub fn read_email(email: Email, layout: Layout, today: Date, skips: List<Int> = 
   // Each heading that's found gives one draft of its own kind, in the email's order.
   claim headings(result.drafts) == fidelity.kept_headings(scanned(email, layout), skips)
   claim headings(result.skipped) == fidelity.skipped_headings(scanned(email, layout), skips)
+  claim every draft in result.drafts { not skips.has(draft.heading.line) }
   claim result.drafts.size + result.skipped.size == fidelity.headings(scanned(email, layout)).size
 
   claim result.label_counts == scanned(email, layout).map(line => line.hits.size)
@@ -180,6 +181,10 @@ pub fn read_email(email: Email, layout: Layout, today: Date, skips: List<Int> = 
   claim every draft in result.drafts {
     fidelity.is_fairly_worked_out(email, layout, draft.sources, draft.origins)
   }
+
+  // Skipping never changes a value that was read.
+  claim every draft in result.drafts { is_as_read(draft, email, layout, today) }
+  claim every draft in result.skipped { is_as_read(draft, email, layout, today) }
 
   claim layout.freight == :may_be_once or result.totals.is_empty()
   claim every total in result.totals {
@@ -224,6 +229,14 @@ pub fn read_email(email: Email, layout: Layout, today: Date, skips: List<Int> = 
     fidelity.is_unquoted(email, draft.heading, draft.sources)
   } by {
     fidelity.block_is_unquoted(email, lines, aside[at])
+  }
+
+  prove every at, draft in found.drafts {
+    all.has(own[at]) and keeps_values(stated[at], draft) and is_as_read(draft, email, layout, today)
+  }
+
+  prove every at, draft in found.skipped {
+    all.has(aside[at]) and keeps_values(draft, draft) and is_as_read(draft, email, layout, today)
   }
 
   prove every at, draft in found.drafts {
@@ -319,6 +332,23 @@ fn lack_of(draft: Draft, field: Field, unread: [List<Field>]) -> Gap? {
   :unread_amount(
     first + (unread[first..].find_where(fields => fields.has(field)) else return :lacking(:waiting))
   )
+}
+
+// It has every value that its own lines give. Nothing here knows which stops are skipped.
+pub spec fn is_as_read(draft: Draft, email: Email, layout: Layout, today: Date) -> Bool {
+  opaque
+
+  (lines, calendar) = (scanned(email, layout), calendar_for(email, layout, today))
+  any block in blocks.group(lines, freight: layout.freight).blocks {
+    keeps_values(read_block(email, layout, calendar, block, leftovers.find(lines, block)), draft)
+  }
+}
+
+spec fn keeps_values(was: Draft, now: Draft) -> Bool {
+  (now.kind, now.heading, now.sources) == (was.kind, was.heading, was.sources)
+    and (now.address, now.window) == (was.address, was.window)
+    and (was.pallets is :missing(_) or now.pallets == was.pallets)
+    and (was.grams is :missing(_) or now.grams == was.grams)
 }
 
 // Each value that the stop states was read from the text that's cited for it, by the layout's

@@ -81,6 +81,12 @@ pub fn review(request: Request, saved: [Layout], trailers: [Trailer]) -> Review 
       }
   }
 
+  // Skips have no say in the match, since another layout could give the other stops other values.
+  claim if result.layout is some(layout) {
+    request.layout_id == layout.id
+      or matching.choose_layout(result.email, saved, request.received) == layout
+  }
+
   // Stops keep the email's order until someone moves them.
   claim if request.order.is_empty()
       and not result.is_oversized()
@@ -97,6 +103,24 @@ pub fn review(request: Request, saved: [Layout], trailers: [Trailer]) -> Review 
     )
   }
 
+  // The skipped stops are just those whose headings are on the dispatcher's lines.
+  claim if not result.is_oversized() and result.layout is some(layout) {
+    skipped = fidelity.skipped_headings(reading.scanned(result.email, layout), request.skips)
+    reading.headings(result.reading.skipped) == skipped and result.skip_count == skipped.size
+  }
+
+  // Each stop is listed once, skipped or not, with the values that were read for it.
+  claim is_permutation(result.lineup, result.reading.drafts + result.reading.skipped)
+  claim if result.layout is some(layout) {
+    every draft in result.lineup {
+      reading.is_as_read(draft, result.email, layout, request.received)
+    }
+  }
+
+  // A load is held as such just when every stop is skipped.
+  claim (result.verdict == :vetoed(:all_skipped))
+    == (result.reading.drafts.is_empty() and not result.reading.skipped.is_empty())
+
   claim result.email == Email(request.text)
 
   // A ready load has one stop for each heading that was found and isn't skipped, and no other.
@@ -106,6 +130,11 @@ pub fn review(request: Request, saved: [Layout], trailers: [Trailer]) -> Review 
         load.route.map(stop => (stop.kind, stop.heading)),
         fidelity.kept_headings(reading.scanned(result.email, layout), request.skips),
       )
+  }
+
+  // No driver is sent to a stop that was skipped.
+  claim if result.verdict is :ready(load) {
+    every stop in load.route { not request.skips.has(stop.heading.line) }
   }
 
   // Each has all the labels of the values that it states, and takes nothing from a quoted line or
@@ -237,6 +266,8 @@ fn judge(found: Reading, sent: Date, trailer: Trailer) -> Verdict {
   }
 
   claim result is not :untaught | :released(_) | :vetoed(:oversized(_))
+  claim (result == :vetoed(:all_skipped))
+    == (found.drafts.is_empty() and not found.skipped.is_empty())
 
   // It's ready just when nothing vetoes it, and its stops are read and pass the check.
   claim if result is :ready(load) { vetoes.allows(found, load.route, sent) }
@@ -337,6 +368,16 @@ pub fn release(edit saved: Desk, id: Int, seen: Load) -> Bool {
     every stop in seen.route {
       fidelity.is_unquoted(Email(was.requests[own].text), stop.heading, stop.sources)
     }
+  }
+
+  // Nor does one go out with a skipped stop, or without any other.
+  claim if result and place is some(own) {
+    request = was.requests[own]
+    review(request, was.layouts, was.trailers).layout is some(layout)
+      and is_permutation(
+        seen.route.map(stop => (stop.kind, stop.heading)),
+        fidelity.kept_headings(reading.scanned(Email(request.text), layout), request.skips),
+      )
   }
 
   at = saved.requests.find_where(request => request.id == id) else return false

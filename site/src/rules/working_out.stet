@@ -20,16 +20,18 @@ spec fn is_among(origin: Origin, given: [Total]) -> Bool {
     }
 }
 
-// A value stays as it was read, or goes missing, unless the stop has no text for it.
+// A value stays as it was read, unless the stop has no text for it.
 pub spec fn only_fills(was: Draft, now: Draft, given: [Total]) -> Bool {
   now == Draft { ..was, pallets: now.pallets, grams: now.grams, origins: now.origins }
     and if now.origins.pallets == :stated {
-      now.pallets == was.pallets or now.pallets is :missing(_)
+      now.pallets == was.pallets
+        or (now.pallets is :missing(_) and not fidelity.is_sourced(was.sources, :pallets))
     } else {
       not fidelity.is_sourced(was.sources, :pallets) and is_among(now.origins.pallets, given)
     }
     and if now.origins.weight == :stated {
-      now.grams == was.grams or now.grams is :missing(_)
+      now.grams == was.grams
+        or (now.grams is :missing(_) and not fidelity.is_sourced(was.sources, :weight))
     } else {
       not fidelity.is_sourced(was.sources, :weight) and is_among(now.origins.weight, given)
     }
