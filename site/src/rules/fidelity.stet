@@ -68,6 +68,22 @@ spec fn is_in_stop(lines: [Line], heading: Span, line: Int) -> Bool {
   0 <= heading.line <= line < lines.size and blocks.is_unbroken(lines, heading.line, line)
 }
 
+// The total is inside the stop, with no blank line above it, and the stop has no text for its
+// field.
+pub spec fn may_be_own(
+  email: Email,
+  lines: [Line],
+  heading: Span,
+  sources: [Source],
+  total: Total,
+) -> Bool {
+  opaque
+
+  not is_sourced(sources, total.field)
+    and is_in_stop(lines, heading, total.line)
+    and every at in heading.line + 1..=total.line { email.lines.get(at)?.is_blank() != true }
+}
+
 // None of the stop's lines, from its heading to its end, has the word. Tokens are in lower case.
 pub spec fn is_uncanceled(lines: [Line], heading: Span) -> Bool {
   every at, line in lines {

@@ -191,6 +191,8 @@ pub fn read_email(email: Email, layout: Layout, today: Date, skips: List<Int> = 
     total.field.is_amount() and fidelity.is_own_total(email, total.sources)
   }
 
+  claim doubts_own_totals(email, scanned(email, layout), result.drafts, result.totals)
+
   calendar = calendar_for(email, layout, today)
   lines = scanned(email, layout)
   Grouping { blocks: all, strays } = blocks.group(lines, freight: layout.freight)
@@ -250,6 +252,23 @@ pub fn read_email(email: Email, layout: Layout, today: Date, skips: List<Int> = 
   found
 }
 
+// With several pickups, no total that may be one's own is taken for the whole load's.
+pub spec fn doubts_own_totals(
+  email: Email,
+  lines: [Line],
+  drafts: [Draft],
+  given: [Total],
+) -> Bool {
+  headings(drafts).count(heading => heading.0 == :pickup) < 2 or every total in given {
+    every draft in drafts {
+      if draft.kind == :pickup
+          and fidelity.may_be_own(email, lines, draft.heading, draft.sources, total) {
+        total.figure() is none
+      }
+    }
+  }
+}
+
 // Takes the totals from among the labels, and works out what the stops lack.
 fn with_freight(
   take found: Reading,
@@ -266,6 +285,9 @@ fn with_freight(
     draft.origins == Origins {} and not draft.lacks(:pallets) and not draft.lacks(:weight)
   }
 
+  proved require headings(found.drafts) == blocks.headings_of(own)
+  proved require every at, draft in found.drafts { draft.sources == own[at].sources() }
+
   claim result.skipped == found.skipped
   claim result.label_counts == found.label_counts and result.drafts.size == found.drafts.size
   claim every at, draft in result.drafts {
@@ -275,6 +297,8 @@ fn with_freight(
   claim every total in result.totals {
     total.field.is_amount() and fidelity.is_own_total(email, total.sources)
   }
+
+  claim doubts_own_totals(email, lines, result.drafts, result.totals)
 
   unread = slips.find(lines)
   marked = List.filled_by(

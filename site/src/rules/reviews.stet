@@ -176,6 +176,22 @@ pub fn review(request: Request, saved: [Layout], trailers: [Trailer]) -> Review 
       }
   }
 
+  // With several pickups, it has no total that may be just one's own.
+  claim if result.verdict is :ready(load) and load.route.count(stop => stop.kind == :pickup) >= 2 {
+    result.layout is some(layout) and every total in result.reading.totals {
+      every stop in load.route {
+        stop.kind != :pickup
+          or not fidelity.may_be_own(
+            result.email,
+            reading.scanned(result.email, layout),
+            stop.heading,
+            stop.sources,
+            total,
+          )
+      }
+    }
+  }
+
   // No stop that's marked canceled is on a ready load.
   claim if result.verdict is :ready(load) {
     result.layout is some(layout) and every stop in load.route {
@@ -240,6 +256,7 @@ pub fn review(request: Request, saved: [Layout], trailers: [Trailer]) -> Review 
     return Review { ..unread, layout, verdict: :vetoed(:oversized(excess)) }
   }
 
+  spec as_read = found.drafts
   lineup = in_order(found.all_stops(), request.order)
 
   // Skipping a stop doesn't bring back an order that was made without it.
@@ -248,6 +265,15 @@ pub fn review(request: Request, saved: [Layout], trailers: [Trailer]) -> Review 
   }
 
   verdict = judge(found, unread.sent, unread.trailer)
+  spec pickups = reading.headings(as_read).count(heading => heading.0 == :pickup)
+  prove reading.headings(found.drafts).count(heading => heading.0 == :pickup) == pickups
+  prove if verdict is :ready(load) { load.route.count(stop => stop.kind == :pickup) == pickups }
+  prove if verdict is :ready(load) {
+    every stop in load.route {
+      any draft in as_read { draft.stop() == stop }
+    }
+  }
+
   Review { ..unread, layout, reading: found, lineup, skip_count: found.skipped.size, verdict }
 }
 

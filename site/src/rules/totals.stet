@@ -151,6 +151,12 @@ fn read_amount(
 
 // The line that ends a stop, or else the first blank one inside it.
 fn paragraph_end(email: Email, lines: [Line], block: Block) -> Int {
+  claim every total: Total {
+    if fidelity.may_be_own(email, lines, block.opening.at, block.sources(), total) {
+      block.opening.at.line <= total.line < result and not block.states(total.field)
+    }
+  }
+
   end = block.end(lines)
   for at in block.opening.at.line + 1..end {
     if email.lines[at].is_blank() { return at }
@@ -178,23 +184,52 @@ pub fn without_skipped(given: [Total], email: Email, lines: [Line], aside: [Bloc
 
 // With several pickups, a total inside one that lacks that value may be just its own.
 pub fn doubting_pickups(given: [Total], email: Email, lines: [Line], own: [Block]) -> List<Total> {
-  pickups = own.filter(block => block.opening.heading.kind == :pickup)
-  if pickups.size < 2 { return given }
-  var doubtful = Set<(Int, Field)>()
-  for pickup in pickups {
-    for field in Field.all {
-      if not field.is_amount() or pickup.states(field) { continue }
-      for at in pickup.opening.at.line..paragraph_end(email, lines, pickup) {
-        doubtful.add((at, field))
+  claim result.size == given.size
+    and every at, total in result { total == Total { ..given[at], amount: total.amount } }
+
+  claim if blocks.headings_of(own).count(heading => heading.0 == :pickup) >= 2 {
+    every total in result {
+      every block in own {
+        if block.opening.heading.kind == :pickup
+            and total.field.is_amount()
+            and fidelity.may_be_own(email, lines, block.opening.at, block.sources(), total) {
+          total.figure() is none
+        }
       }
     }
   }
 
+  pickups = own.filter(block => block.opening.heading.kind == :pickup)
+  if pickups.size < 2 { return given }
+  doubtful = Set.of(pickups.flat_map(pickup => own_places(email, lines, pickup)))
   given.map(total => if doubtful.has((total.line, total.field)) {
     Total { ..total, amount: :missing(:inside_pickup) }
   } else {
     total
   })
+}
+
+// Each line and field at which a total may be this stop's own.
+fn own_places(email: Email, lines: [Line], block: Block) -> List<(Int, Field)> {
+  claim every total: Total {
+    if total.field.is_amount()
+        and fidelity.may_be_own(email, lines, block.opening.at, block.sources(), total) {
+      result.has((total.line, total.field))
+    }
+  }
+
+  (has_count, has_weight) = (block.states(:pallets), block.states(:weight))
+  var places = List<(Int, Field)>()
+  for at in block.opening.at.line..paragraph_end(email, lines, block) {
+    invariant every done in block.opening.at.line..at {
+      (has_count or places.has((done, :pallets))) and (has_weight or places.has((done, :weight)))
+    }
+
+    if not has_count { places.push((at, :pallets)) }
+    if not has_weight { places.push((at, :weight)) }
+  }
+
+  places
 }
 
 // Each has positions among the totals.
