@@ -210,6 +210,16 @@ pub fn read_email(email: Email, layout: Layout, today: Date, skips: List<Int> = 
   }
 
   spec stated = found.drafts
+  prove every at, draft in stated {
+    draft.heading == own[at].opening.at
+      and draft.sources == own[at].sources()
+      and every field: Field {
+        if draft.gap(field) is none {
+          has_labels(layout, own[at], field) and fidelity.is_sourced(draft.sources, field)
+        }
+      }
+  }
+
   if layout.freight == :may_be_once {
     found = with_freight(found, email, layout, calendar, lines, own, aside)
   }
@@ -239,6 +249,15 @@ pub fn read_email(email: Email, layout: Layout, today: Date, skips: List<Int> = 
 
   prove every at, draft in found.skipped {
     all.has(aside[at]) and keeps_values(draft, draft) and is_as_read(draft, email, layout, today)
+  }
+
+  // A value that's stated was there before any was worked out, so it has its labels.
+  prove every at, draft in found.drafts {
+    every field: Field {
+      if draft.gap(field) is none and draft.origins.of_field(field) == :stated {
+        stated[at].gap(field) is none
+      }
+    }
   }
 
   prove every at, draft in found.drafts {
