@@ -83,11 +83,15 @@ In a lesson, or under **Adjust this layout**, a layout's pallets and weight are 
 | After each stop, such a load is within its trailer's pallets, and its payload to the nearest pound. It's checked against the trailer that was picked, or the first if that's gone. | Reading a weight, telling it from a weight for each pallet or a part of one, and converting its unit to grams |
 | No stop of a ready load has "canceled" or "cancelled" on any line from its heading to its end. | Cutting a line into words, recognizing the line that ends a stop, and the warning about the word elsewhere |
 | No ready load has a window that closed more than 30 days before the email's date, or the day it was pasted if none was read. | Reading the Date line and the window's date, and the warning from 1 to 30 days |
-| An email that has a layout is held for its size just when over 200 headings were found, or over 100 labels on a line. | Finding them, saying which limit was passed, and that the page stays quick |
+| An email that has a layout is held for its size just when over 200 headings were found, skipped or not, or over 100 labels on a line. | Finding them, saying which limit was passed, and that the page stays quick |
 | No ready or released load has a pickup after an estimated delivery. | That just the shared weights are marked as estimates |
-| A ready load picks up and delivers just as many pallets as each pallet total that was found. Its pickups are within 50 lb of each weight total, and no two totals differ. | Finding the totals and reading them |
-| A load is ready if all of it was read or worked out, and it has a stop, keeps those seven rules, and never delivers over 50 lb more than is aboard. | That a well-written email is read, and the sentence that explains a hold |
-| A ready load has one stop for each heading that was found, of that heading's kind, and no other. | Recognizing a heading, and holding a load for a stop that has no known heading |
+| A ready load picks up and delivers just as many pallets as each pallet total that was found. Its pickups are within 50 lb of each weight total, and no two totals differ. | Finding the totals and reading them, and which of them go with a skipped stop |
+| No ready load with several pickups has a total that was found inside one that has no text for that value, with no blank line between its heading and the total. | Which line a total is on, and that no other total is held for this |
+| A load is ready if its totals and the stops that aren't skipped were all read or worked out, and it has such a stop, keeps those eight rules, and never delivers over 50 lb more than is aboard. | That a well-written email is read, the sentence that explains a hold, and that a skipped stop gives no warning |
+| A ready load has one stop for each heading that was found and isn't skipped, of that heading's kind, and no other. So has a load as it's released. | Recognizing a heading, and holding a load for a stop that has no known heading |
+| The skipped stops are just those whose headings are on lines that were skipped, and a release saves how many there are. A load is held as all skipped just when it has such a stop and no other. | Showing them in their places, and numbering the others in messages |
+| A pasted email has no skips. Picking its trailer, layout or order, releasing it and recalling it keep them, and changing its text clears them. Skipping a stop and putting it back leaves the email just as it was. | That only the two buttons ask for those, and that skips outlast a reload |
+| Whichever stops are skipped, every stop of an unreleased load has each value that was read from its own lines, and skips have no say in which layout is matched. | That the values that are worked out come from the other stops alone, and the warning about them |
 | Each stop of a ready load has its layout's labels and some text for its address and window, and for its count and weight unless they were worked out. | Finding the labels and the text that goes with them, including a table's cells, an address's lines and the warning about one that's left out |
 | Every line of those values is between the stop's heading and its end. | Recognizing the line that ends a stop |
 | Each of those values that wasn't worked out was read from the text that the stop gives as its source. | That the source is all of the value, the holds and warnings for what it leaves out, joining and reading that text, choosing its unit and year, and highlighting and quoting it |
@@ -95,9 +99,9 @@ In a lesson, or under **Adjust this layout**, a layout's pallets and weight are 
 | Shares of a weight in pounds add up to it, and each but the last is in proportion to its pallets, rounded down. | Which weight is shared among which stops, and keeping the shares in grams |
 | A ready load takes no heading, label or value from the header or from a quoted line, which is one that starts with ">", or any from the start of an older message on. Nor does a held load give such a line as a source. | Tidying spaces and line ends, and recognizing that start, such as "Original Message", "… wrote:" or a repeated header |
 | The header has only lines such as From, To and Subject, and none twice, so a second From line is never part of it. | Reading a line's name |
-| Stops keep the email's order until someone moves them, and moving them never drops or repeats one, or changes a value. | Which order a move gives |
+| The stops that aren't skipped keep the email's order until someone moves them, and moving them never drops or repeats one, or changes a value. | Which order a move gives |
 | A load is released only if its own email gives that very load as ready, and then it always is. Nothing else changes. Recalling changes only that load. | That the page releases in no other way, and what several tabs do at once |
-| Pasting, correcting or restoring an email, picking its trailer, layout or order, and saving a layout never change a released load. | The same for changing a trailer, forgetting a label and deleting |
+| Pasting, correcting or restoring an email, picking its trailer, layout or order, skipping a stop or putting it back, and saving a layout never change a released load. | The same for changing a trailer, forgetting a label and deleting |
 | After Undo, each deleted email's number is in the inbox, unless it wasn't released and the same text is there. | That the page hands Undo the emails that it deleted |
 | The dispatch rows and the driver's sheet have each stop of a released load once, in order, with its own kind, address, window, pallets and pounds, and what's then aboard. The sheet says "about" just for an estimate, and for what's aboard between two. No other load has rows. | Writing a date or a time, a row's sender, subject and source, and joining the sheet into a text message |
 | An export has whole loads, with each value under its own column's name. | The search, and writing the CSV or the clipboard's text |
@@ -109,7 +113,7 @@ In a lesson, or under **Adjust this layout**, a layout's pallets and weight are 
 
 A saved load's pallets and weights are checked again each time that it's read from the browser's storage. It isn't compared with its email again, so the rules on reading are those that held when it was released.
 
-Learning a layout, saving, and all that the page draws are only tested. The page tests read back its figures and the truck's picture. dispatch_rows.tests generates loads, writes each as labelled lines, a table and sentences, and compares its rows and sheet with what was planned. given_once.tests does the same with figures left out, and compares its stops with a plain model.
+Learning a layout, saving, and all that the page draws are only tested. The page tests read back its figures and the truck's picture. dispatch_rows.tests generates loads, writes each as labelled lines, a table and sentences, and compares its rows and sheet with what was planned. given_once.tests does the same with figures left out and stops skipped, and compares its stops with a plain model.
 
 ## How an email is read
 
@@ -162,7 +166,7 @@ The page knows no others, so an older message that begins in any other way is re
 
 ## The code
 
-site/src/rules has the rules, with no vars or views. An email goes through `emails`, `matching`, `scanning`, `blocks`, `reading` and `loads`, and `reviews` ties those together. `leftovers` and `neighbors` check the text that a stop didn't use, and `vetoes` has what holds an email even if it can be read. If pallets and weight may be given once, `slips`, `totals` and `working_out` follow `reading`. `fidelity` defines what the claims mean by a stop that's true to its email. Learning starts in `teaching`. site/src/state.stet saves the desk, and site/src/views draws it.
+site/src/rules has the rules, with no vars or views. An email goes through `emails`, `matching`, `scanning`, `blocks`, `reading` and `loads`, and `reviews` ties those together. `reading` sets the skipped stops aside, so that all that follows sees only the others. `leftovers` and `neighbors` check the text that a stop didn't use, and `vetoes` has what holds an email even if it can be read. If pallets and weight may be given once, `slips`, `totals` and `working_out` follow `reading`. `fidelity` defines what the claims mean by a stop that's true to its email. Learning starts in `teaching`. site/src/state.stet saves the desk, and site/src/views draws it.
 
 It uses Stet's look, data_table, sortable, panes, diff_view, uploads, icons, dialog, toasts, tabs, menus and tooltips. These might have fitted, but were left:
 
