@@ -38,7 +38,7 @@ The first visit has seven made-up emails. L-1006 is a good one to teach.
 Each stop of an unreleased load has a **Skip** button, which becomes **Put back**. Nothing else skips a stop. A skipped one keeps its place, struck through, with no number or truck, and shows just the values that were read for it. The others are numbered from 1, and only they are in the summary, what's aboard, the driver's sheet and the rows.
 
 - A skipped stop gives no hold or warning, from its heading to its end. Text beyond that still does, such as "canceled" in the subject. The load is held if every stop is skipped, and the size limits count skipped stops.
-- A stop with no known heading goes with a skipped stop if it was taken for part of it, as when there's no blank line between them.
+- What looks like a stop with no known heading still holds the load, even straight under a skipped one. It only goes with the skipped stop if its labels were taken for that stop's, as when labelled lines have no blank line between them.
 - Pallets and weight are worked out from the other stops alone. A load with both a skipped stop and a worked-out value gets a warning, since the email's figures may still count that stop.
 - The whole load's totals stand, so skipping a pickup that they count holds the load until they're corrected. A total inside a skipped stop goes with it, unless there's a blank line between its heading and the total, or it's on a line under the values of a delivery that's the email's last stop.
 - A skip belongs to its heading's line. It lasts through reloads, moves, trailer changes, release and recall, and is ignored while the layout finds no heading there. Correcting the text clears every skip.

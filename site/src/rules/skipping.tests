@@ -114,6 +114,12 @@ test "a skipped stop's slip doesn't keep the others waiting" {
   expect said(reviewed_once(text, skips: [10])) == [two_stops, skip_note]
 }
 
+test "a sentence with no known heading isn't lost with the skipped stop above it" {
+  off = "Drop 2 pallets at Cole, 3 Oak St on Jan 14 1-3pm, canceled."
+  text = "{bare_drop}\n{off}\nThen on to the shop at Bolt, 20 Bay St, Reno NV on Jan 15 8-11am."
+  expect why_held(reviewed_once(text, skips: [6]))?.starts_with("Line 8 seems to be part") == true
+}
+
 test "a total still has to be met once a pickup that it counts is skipped" {
   text = "{two_mills.replace(", total 16,000 lbs", " (16,000 lbs)")}\n\nTotal 19,000 lbs."
   expect why_held(reviewed_once(text, skips: [5]))
