@@ -75,45 +75,77 @@ In a lesson, or under **Adjust this layout**, a layout's pallets and weight are 
 
 ## What's proved
 
-"A ready load" is one that `review` calls ready, and that's the function whose verdict the page shows. The proofs cover calls that return, so that nothing panics or hangs is only tested.
+"A ready load" is one that the page offers to release. The proofs are about `review`, the function whose verdict the page shows.
+
+**The proofs start from what the page found in an email, and don't show that it understood the email.** Recognizing headings, labels, totals, the end of a stop and the start of an older message is only tested. So is turning text into an address, a date, a time, a count or a weight. A ready load can therefore keep every rule below, and still lack a stop whose heading isn't known, or have a value that's misread or cut short. REVIEWS.md has examples.
+
+Learning a layout, saving, all that the page draws, and that nothing panics or hangs are only tested too. The tables name any other part that is.
+
+### What's on the truck
 
 | It's proved that | This part is only tested |
 |-|-|
-| On a ready or released load, the pallets delivered equal those picked up, and the count aboard is never negative. | Reading a count from its text, and noticing a second beside it |
-| After each stop, such a load is within its trailer's pallets, and its payload to the nearest pound. It's checked against the trailer that was picked, or the first if that's gone. | Reading a weight, telling it from a weight for each pallet or a part of one, and converting its unit to grams |
-| No stop of a ready load has "canceled" or "cancelled" on any line from its heading to its end. | Cutting a line into words, recognizing the line that ends a stop, and the warning about the word elsewhere |
-| No ready load has a window that closed more than 30 days before the email's date, or the day it was pasted if none was read. | Reading the Date line and the window's date, and the warning from 1 to 30 days |
-| An email that has a layout is held for its size just when over 200 headings were found, skipped or not, or over 100 labels on a line. | Finding them, saying which limit was passed, and that the page stays quick |
+| On a ready or released load, the pallets delivered equal those picked up, and the count aboard is never negative. | Noticing a second count beside the one that was read |
+| After each stop, such a load is within its trailer's pallets, and its payload to the nearest pound. It's checked against the trailer that was picked, or the first if that's gone. | Converting a weight's unit, and telling a stop's weight from each pallet's |
 | No ready or released load has a pickup after an estimated delivery. | That just the shared weights are marked as estimates |
-| A ready load picks up and delivers just as many pallets as each pallet total that was found. Its pickups are within 50 lb of each weight total, and no two totals differ. | Finding the totals and reading them, and which of them go with a skipped stop |
-| No ready load with several pickups has a total that was found inside one that has no text for that value, with no blank line between its heading and the total. | Which line a total is on, and that no other total is held for this |
-| A load is ready if its totals and the stops that aren't skipped were all read or worked out, and it has such a stop, keeps those eight rules, and never delivers over 50 lb more than is aboard. | That a well-written email is read, the sentence that explains a hold, and that a skipped stop gives no warning |
-| A ready load has one stop for each heading that was found and isn't skipped, of that heading's kind, and no other. So has a load as it's released. | Recognizing a heading, and holding a load for a stop that has no known heading |
-| The skipped stops are just those whose headings are on lines that were skipped, and a release saves how many there are. A load is held as all skipped just when it has such a stop and no other. | Showing them in their places, and numbering the others in messages |
-| A pasted email has no skips. Picking its trailer, layout or order, releasing it and recalling it keep them, and changing its text clears them. Skipping a stop and putting it back leaves the email just as it was. | That only the two buttons ask for those, and that skips outlast a reload |
-| Whichever stops are skipped, every stop of an unreleased load has each value that was read from its own lines, and skips have no say in which layout is matched. | That the values that are worked out come from the other stops alone, and the warning about them |
-| Each stop of a ready load has its layout's labels and some text for its address and window, and for its count and weight unless they were worked out. | Finding the labels and the text that goes with them, including a table's cells, an address's lines and the warning about one that's left out |
-| Every line of those values is between the stop's heading and its end. | Recognizing the line that ends a stop |
-| Each of those values that wasn't worked out was read from the text that the stop gives as its source. | That the source is all of the value, the holds and warnings for what it leaves out, joining and reading that text, choosing its unit and year, and highlighting and quoting it |
-| A ready load's count or weight is only worked out if its layout allows that and none of the stop's labels for it has any text. No total that it comes from is in the header or on a quoted line. | Noticing a renamed label, choosing the load's figure, the subtraction, and the values that it's traced to |
 | Shares of a weight in pounds add up to it, and each but the last is in proportion to its pallets, rounded down. | Which weight is shared among which stops, and keeping the shares in grams |
-| A ready load takes no heading, label or value from the header or from a quoted line, which is one that starts with ">", or any from the start of an older message on. Nor does a held load give such a line as a source. | Tidying spaces and line ends, and recognizing that start, such as "Original Message", "… wrote:" or a repeated header |
+
+### What holds a load
+
+| It's proved that | This part is only tested |
+|-|-|
+| No stop of a ready load has "canceled" or "cancelled" on any line from its heading to its end. | Cutting a line into words, and the warning about the word elsewhere |
+| No ready load has a window that closed more than 30 days before the email's date, or the day it was pasted if no date was read. | The warning from 1 to 30 days |
+| An email that has a layout is held for its size just when over 200 headings were found, skipped or not, or over 100 labels on a line. | Saying which limit was passed, and that the page stays quick |
+| A ready load picks up and delivers just as many pallets as each pallet total that counts. Its pickups are within 50 lb of each weight total, and no two totals differ. | Which totals stop counting when a stop is skipped |
+| A load with several pickups isn't ready if one of them lacks a count or a weight, and a total for that value is inside it, with no blank line between its heading and the total. | Which line a total is on, and that no other total is held for this |
+| A load isn't held without cause. It's ready if it has a stop, each stop and total was read or worked out, nothing else looks like a stop with no heading, it keeps the rules above, and it never delivers over 50 lb more than is aboard. Skipped stops don't count here. | That a well-written email is read, and the sentence that explains a hold |
+
+### Stops and skips
+
+| It's proved that | This part is only tested |
+|-|-|
+| A ready load has one stop for each heading that was found and isn't skipped, of that heading's kind, and no other. So has a load at the moment that it's released. | Holding a load for a stop with no known heading. One that's straight under a skipped stop can be lost with it. |
+| The skipped stops are just those whose headings are on lines that were skipped, and a release saves how many there are. A load is held as all skipped just when it has stops and each is skipped. | Numbering the others in messages, and that a skipped stop gives no warning |
+| A pasted email has no skips. Picking its trailer, layout or order, releasing it and recalling it keep them, and changing its text clears them. Skipping a stop and putting it back leaves the email just as it was. | That only the two buttons skip a stop or put it back |
+| Skipping changes no value that was read from a stop's own lines, nor which layout is matched. | That values are worked out from the other stops alone, and the warning about them |
+| The stops that aren't skipped keep the email's order until someone moves them. Moving them never drops or repeats one, or changes a value. | Which order a move gives |
+
+### Where values come from
+
+| It's proved that | This part is only tested |
+|-|-|
+| Each stop of a ready load has its layout's labels and some text for its address and window, and for its count and weight unless they were worked out. That text is between the stop's heading and its end. | Which column name a table's cell is under, and which lines an address takes |
+| Each value that wasn't worked out was read from the text that the stop gives as its source. | That the source is the whole value, the holds and warnings for what it leaves out, and highlighting and quoting it |
+| A ready load's count or weight is only worked out if its layout allows that and no text was found for it in the stop. It never comes from a total in the header or on a quoted line. | Noticing a renamed label, and the worked-out figure itself: which values it comes from, and the subtraction |
+| A ready load takes no heading, label or value from the header or from a quoted line, and a held one gives no such line as a source. A line is quoted if it starts with ">", or is at or below the start of an older message. | Tidying spaces and line ends |
 | The header has only lines such as From, To and Subject, and none twice, so a second From line is never part of it. | Reading a line's name |
-| The stops that aren't skipped keep the email's order until someone moves them, and moving them never drops or repeats one, or changes a value. | Which order a move gives |
-| A load is released only if its own email gives that very load as ready, and then it always is. Nothing else changes. Recalling changes only that load. | That the page releases in no other way, and what several tabs do at once |
-| Pasting, correcting or restoring an email, picking its trailer, layout or order, skipping a stop or putting it back, and saving a layout never change a released load. | The same for changing a trailer, forgetting a label and deleting |
+| If an email's From line has an email address, another company's layout is only used if it was picked by hand. | Working out the company from that line |
+
+### Time windows
+
+These rules apply once a window's text has been cut into dates, times and words such as "by". That step is only tested, and so is telling whether two times are a range at all. It takes "12 noon" for two times, and "2pm ET (1pm CT)" for a range.
+
+| It's proved that | This part is only tested |
+|-|-|
+| No window closes before it opens. | |
+| A window of two times that opens at hour 0 or 13 to 23 on the 24-hour clock has just those times. With one date, it closes the next day if the second time is earlier, and is only refused if a word such as "by" is out of place. "By appt" and "by appointment" aren't such words. | Checking its weekdays |
+| A window with one date and no am or pm that opens at hour 1 to 12 never closes at 01:00 or later the next day. | That the other such windows are read, and "24:00" as their closing |
+| A time straight after "from" or "after" is the time of day that its window opens, and one after "by", "before" or "until" is when it closes. That's for a time with am or pm, or on the 24-hour clock. | Which day it falls on, and a time such as "8" or "12:00" that could be morning or evening |
+
+### Released loads
+
+| It's proved that | This part is only tested |
+|-|-|
+| A release succeeds just when the email still gives the load that was on the screen, and it's ready. Releasing or recalling a load changes nothing else. | That the page releases in no other way, and what several tabs do at once |
+| Pasting, correcting or restoring an email, picking its trailer, layout or order, skipping a stop or putting it back, and saving a layout never change a released load. | That changing a trailer, forgetting a label, or deleting something else doesn't |
 | After Undo, each deleted email's number is in the inbox, unless it wasn't released and the same text is there. | That the page hands Undo the emails that it deleted |
 | The dispatch rows and the driver's sheet have each stop of a released load once, in order, with its own kind, address, window, pallets and pounds, and what's then aboard. The sheet says "about" just for an estimate, and for what's aboard between two. No other load has rows. | Writing a date or a time, a row's sender, subject and source, and joining the sheet into a text message |
 | An export has whole loads, with each value under its own column's name. | The search, and writing the CSV or the clipboard's text |
-| No time window that's read closes before it opens. | Reading dates and times |
-| A window of two times that opens at 0 or 13 to 23 on the 24-hour clock has just those times. With one date, it closes the next day if the second is earlier, and once its parts are read, it's only refused if a word such as "by" is out of place. If its only such words are "by appt" or "by appointment", it isn't refused. | Reading the text as dates, times and such words, telling a range from a list, and checking its weekdays |
-| A window with one date and no am or pm that opens at 1 to 12 never closes at 01:00 or later the next day. | The same, that the other such windows are read, and "24:00" as their closing |
-| A time straight after "from" or "after" opens its window, and one after "by", "before" or "until" closes it, if it has am or pm or is on the 24-hour clock. | The same, and a time such as "8" that could be either |
-| If an email has a sender, another company's layout is only used if it was picked by hand. | Working out the company from the From line |
 
 A saved load's pallets and weights are checked again each time that it's read from the browser's storage. It isn't compared with its email again, so the rules on reading are those that held when it was released.
 
-Learning a layout, saving, and all that the page draws are only tested. The page tests read back its figures and the truck's picture. dispatch_rows.tests generates loads, writes each as labelled lines, a table and sentences, and compares its rows and sheet with what was planned. given_once.tests does the same with figures left out and stops skipped, and compares its stops with a plain model.
+The page tests read back its figures and the truck's picture. dispatch_rows.tests generates loads, writes each as labelled lines, a table and sentences, and compares its rows and sheet with what was planned. given_once.tests does the same with figures left out and stops skipped, and compares its stops with a plain model.
 
 ## How an email is read
 
