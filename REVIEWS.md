@@ -87,3 +87,61 @@ README.md gives or implies each of these limits. I tried each, and the load was 
 - **Weights and counts can be too low.** "8 pallets of feed in 50 lb bags" is 50 lb, and "8 pallets of feed + 2 skids" is 8.
 - **An address can be wrong or short.** A delivery with no address takes the one in a signature straight under it. "Building C, Suite 200" under a line with a ZIP code is left out, and so is an untaught "City: Fresno, CA".
 - **A window can be past or too early.** E with a Date line of 8 Jan 2026 is ready, and its cards show no year. "1/12 by 12am" is "at 00:00" at the start of Jan 12, though the end of that day is likelier meant.
+
+## 2027-01-08, a second review, of 98359d3
+
+The code is the same as above, so those bugs stand, and aren't repeated. I looked mainly at teaching, at rival layouts, at hours that are written outside the window, and at files. These worked in Chromium: teaching addresses and windows that span several columns or lines; .eml files in Windows-1252, UTF-16 and GB2312; printing 18 stops on three pages, from dark mode; the trailer form; and 1,000 saved emails, half of them released (1.3 s for the slowest step). About 1,400 damaged emails, with random highlights, skips and releases, logged no error and never stopped the page.
+
+Inputs are pasted as above. "Email S" is this, from prairiefeed.example:
+
+    Pick up 8 pallets (16,000 lbs) at Mill, 2 Elevator Rd, Salina KS on Jan 13 7-9am.
+    Drop 8 pallets (16,000 lbs) at Co-op, 710 Rail St, York NE on Jan 14 8-11am.
+
+### Bugs, worst first
+
+**8. Hours that come before the date go into the address, and the stop is open all day.** In S, end the first line with "Salina KS by 9am on Jan 13."
+
+- Right: 00:00–09:00, as "on Jan 13 by 9am" gives, or else held. README.md says that a stop with a date and no hours is held if it has a time somewhere else.
+- Seen: ready with no warning. The driver's sheet says "Wed Jan 13, any time", at "Mill, 2 Elevator Rd, Salina KS by 9am", and the row closes at 23:59.
+- "7-9am", "between 7 and 9am", "after 2pm" and "before noon" do the same there. So does E with "Ready: 1/12", and "(dock open 6-9am)" after the address.
+
+**9. Untaught hours such as "0600" are missed, and the stop is open all day.** In E, write "Ready: 1/12", with the lines "Open: 0600" and "Close: 0900" under it.
+
+- Right: held by the same rule, as it is with "06:00" and "09:00".
+- Seen: ready with no warning, at "Tue Jan 12, any time". So it is with "Appt time: 0730", "Appt: 1400 hrs", "Appt: 730am", "Hours: 0600 thru 0900" or "Hours: 7a until 3p" there. So is "Ready: 1/12 appt" with "1430" wrapped to the next line, though that's 14:30 on one line.
+- A nordlac.example table does the same, if "Slot" has just the date, and new columns "Open" and "Close" have 0700 and 0900. A lesson on such a table says "Every stop is read" once the date is clicked.
+
+**10. A second weight is dropped, so an overweight load is ready.** In E, write "Weight: 30,000 lbs" at both stops, each with the line "+ 18,000 lbs" under it.
+
+- Right: held, as "30,000 + 18,000 lbs" is in S. That's 48,000 lb, and the van carries 45,000.
+- Seen: ready with no warning, at "30,000 lb at its heaviest". So is S with "(30,000 lbs + 8,000 kg)" at both stops, which is 47,637 lb.
+
+**11. Opening and saving a lesson can break a layout for good.** In E, put "Shipper: Acme" straight under "DELIVERY 1". It's ready, with two stops. Choose "Adjust this layout", highlight nothing, and save.
+
+- Right: the layout and the load stay as they were, since nothing was taught.
+- Seen: "Shipper" is now a pickup's heading, so Bolt is a pickup under an empty delivery. The load is held, and so is another such email that was ready. The lesson's cards show this, but its list of what was learned is empty. Neither it nor Layouts can remove a heading, short of deleting the layout.
+- "Teach a new layout" on that email fails alike, even with "PICKUP" and "DELIVERY" highlighted as the headings. So do lessons with "Loading: live" there, or "Consignee: Bolt" under "PICKUP 1".
+
+**12. A weight in thousands passes for pounds.** From a new sender, teach stops like E's that have "Weight (lbs): 9,000". Then paste one with "Weight (1,000 lbs): 48" at both stops.
+
+- Right: held, since the label isn't the one that was taught. That's 48,000 lb.
+- Seen: ready with no warning, at "48 lb at its heaviest".
+
+**13. "24/7" is read as 24 July.** From nordlac.example, dated 1 Mar 2027, give a delivery the slot "03/03/2027 (24/7)".
+
+- Right: any time on March 3, or held, as "1/12 24/7" is where the month comes first.
+- Seen: ready with no warning, at "Wed Mar 3 – Sat Jul 24".
+
+### For the owner to decide
+
+Each of these follows from README.md, or may be deliberate. The load was ready with no warning unless the line says otherwise.
+
+- **A stop's second order passes for the load's total** ("may be given once"). Give each of E's stops "PO: 4471", "Pallets: 14" and "Weight: 24,000 lbs", then a blank line, and the same again for PO 4472. It's ready at 14 pallets and 24,000 lb, where 28 and 48,000 are meant. With "at every stop", a second order is left off too, but with a warning.
+- **Any remark can be the total** ("may be given once"). Take the weights out of S, and end it with a blank line and "Our forklift only lifts 3,000 lbs." The load weighs 3,000 lb. With no counts, "Last week's 4 pallets arrived fine" above the stops makes it 4 pallets.
+- **An older layout takes over when the newer one would hold.** Teach a sender's "Net weight", and then a new layout with "Gross weight". An email with "Net weight: 44,000 lbs" and "Gross wt: 46,000 lbs" is ready at 44,000. Both layouts have the sender's name unless it's changed.
+- **The order of day and month is guessed once, even with nothing to go by.** A lesson on "12 Jan" leaves the month first, so that sender's later "03/02/2027" is March 2. A lesson on an American "3/2" and "3/3" puts the day first, so a later "2/4" is April 2. Only the lesson and Layouts show the choice.
+- **A "by" or "after" in a label is lost.** Once taught, "Deliver by: 1/14 3pm" is "at 15:00" and "Ready after: 1/12 2pm" is "at 14:00", so the driver is given appointments that weren't asked for.
+- **Any correction undoes the dispatcher's moves.** Swap two deliveries, and then correct the subject. They're back in the email's order. README.md says this only of skips.
+- **A revised tender can go out twice.** After "Tender 5" is released, "RE: Tender 5" gets a warning. "RE: [EXTERNAL] Tender 5" and "REVISED: Tender 5" get none, though every stop is the same.
+- **Stops can be lost from a .eml, or under a quotation.** A multipart/mixed file's stops are left out if they're in a text attachment or in an HTML part after the plain one, and nothing says that there was more. Stops that are typed under "On … wrote:" and its ">" lines are left out too, and shown as quoted.
+- **Separate loads are joined.** Two routes under "TRUCK 1" and "TRUCK 2", or under "Either this:" and "Or else this:", make one load of four stops, if their windows don't clash.
