@@ -1,23 +1,13 @@
 // Skips, like orders, count lines from 0. So Cole, on line 11, is skipped by 10.
 import ../samples/samples
 import ./explaining { cautions, why_held }
-import ./reviews { Review }
+import ./reviews
 import ./tenders {
-  bare_drop, called_off, called_off_with, dane, ready, reviewed, reviewed_once, skip_note,
-  split_table, two_mills, tender_stops, tender_top, two_stops,
+  bare_drop, called_off, called_off_with, cole_row, dane, feed_run, paper_run, ready, reviewed,
+  reviewed_once, said, second_leg, skip_note, split_table, two_mills, tender_stops, tender_top,
+  two_stops,
 }
 import ./desk
-
-// The banner's sentence, and then each warning.
-fn said(found: Review) -> List<Text> {
-  banner = if found.verdict is :ready(load) {
-    explaining.summary(load)
-  } else {
-    why_held(found) else panic("it's held")
-  }
-
-  [banner] + cautions(found)
-}
 
 fn without(lines: [Int]) -> Text { called_off_with(lines.map(line => (line, Text("")))) }
 
@@ -172,4 +162,47 @@ test "a load isn't released as it was seen if another tab has put a stop back" {
   _ = saved.receive(called_off, samples.received)
   :ready(seen) = reviewed(called_off, skips: [10]).verdict else panic("it's ready")
   expect not reviews.release(edit saved, 1008, seen)
+}
+
+const barn = "Pick up 2 pallets (3,000 lbs) at Barn, 4 Elm Rd, Hays KS on Jan 14 1-3pm. CANCELED"
+
+const instead = """
+  Instead pick up 3 pallets (4,500 lbs) at Shed, 6 Ash Rd, York NE on Jan 14 1-3pm.
+  Then drop 3 pallets (4,500 lbs) at Bolt, 20 Bay St, Omaha NE on Jan 15 8-11am.
+  """
+
+fn lost_on(line: Int) -> Text {
+  "Line {line} seems to be part of another stop, which would be lost with the skipped one."
+}
+
+test "sentences under a skipped one, or on its line, hold the load unless their headings are known" {
+  expect said(reviewed("{feed_run}\n{barn}\n{instead}", skips: [6])) == [lost_on(8)]
+  expect said(reviewed("{feed_run}\n{barn}. {instead.replace("\n", " ")}", skips: [6]))
+    == [lost_on(7)]
+  known = instead.replace("Instead pick up", "Pick up").replace("Then drop", "Drop")
+  expect said(reviewed("{feed_run}\n{barn}\n{known}", skips: [6]))
+    == ["4 stops. 11 pallets on, 11 off. 16,000 lb at its heaviest."]
+  expect said(reviewed("{feed_run}\n{barn}, so call Dale at the office.", skips: [6]))
+    == ["2 stops. 8 pallets on, 8 off. 16,000 lb at its heaviest."]
+}
+
+test "rows under a skipped one hold the load unless their headings are known" {
+  unknown = second_leg.replace("PU", "P/U").replace("DEL", "Drop")
+  expect said(reviewed("{paper_run}\n{cole_row}\n{unknown}", skips: [7])) == [lost_on(9)]
+  expect said(reviewed("{paper_run}\n{cole_row}\n{second_leg}", skips: [7]))
+    == ["4 stops. 20 pallets on, 20 off. 13,228 lb at its heaviest."]
+}
+
+const cole_last = "{tender_top}\n\n{tender_stops}\n\n" + """
+  DELIVERY 2 - CANCELED
+  Address: Cole, 3 Oak St, Elko, NV 89801
+  Due: 1/15 1-3pm
+  Pallets: 4
+  Weight: 3,600 lbs
+  """
+
+test "a skip doesn't silence a “canceled” that's under a blank line" {
+  expect said(reviewed("{cole_last}\n\nUpdate: the whole load is canceled.", skips: [16]))
+    == [two_stops, "Line 23 says “canceled”. Does this load still stand?"]
+  expect said(reviewed(cole_last, skips: [16])) == [two_stops]
 }

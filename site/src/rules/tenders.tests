@@ -1,4 +1,4 @@
-// What the tests of whole emails share. Both emails are ready on a first visit, with no warning.
+// What the tests of whole emails share.
 import ../samples/samples
 import ./desk { Request }
 import ./explaining
@@ -52,6 +52,17 @@ pub fn ready(found: Review, field: Field) -> List<Text> {
   found.reading.drafts.map(draft => explaining.describe(draft, field))
 }
 
+// The banner's sentence, and then each warning.
+pub fn said(found: Review) -> List<Text> {
+  banner = if found.verdict is :ready(load) {
+    explaining.summary(load)
+  } else {
+    explaining.why_held(found) else panic("it's held")
+  }
+
+  [banner] + explaining.cautions(found)
+}
+
 pub const feed_run = """
   From: Dale Ostrander <dale@prairiefeed.example>
   Date: Fri, 8 Jan 2027 07:00:00 -0600
@@ -61,8 +72,25 @@ pub const feed_run = """
   Drop 8 pallets (16,000 lbs) at Co-op, 710 Rail St, York NE on Jan 14 8-11am.
   """
 
-test "both emails are ready as they stand" {
-  found = each(tender(tender_stops), reviewed(feed_run))
+pub const paper_run = """
+  From: Luc Tremblay <luc@nordlac.example>
+  Date: Fri, 8 Jan 2027 07:00:00 -0500
+  Subject: Paper run
+
+  Type | Site | Slot | Skids | Gross (kg)
+  PU | Mill, 12 rue du Quai, Windsor, QC | 12/01/2027 07h00-09h00 | 12 | 6 000
+  DEL | Maple, 55 Pine St, Burlington, VT | 13/01/2027 08h00-10h00 | 12 | 6 000
+  """
+
+pub const cole_row = "DEL | Cole, 3 Oak St, Troy, NY | 13/01/2027 14h00-17h00 | 2 | 1 000"
+
+pub const second_leg = """
+  PU | Depot, 480 rue King, Sherbrooke, QC | 14/01/2027 10h30-12h00 | 8 | 4 000
+  DEL | Dane, 9 Ash St, Albany, NY | 15/01/2027 14h00-17h00 | 8 | 4 000
+  """
+
+test "all three emails are ready as they stand" {
+  found = each(tender(tender_stops), reviewed(feed_run), reviewed(paper_run))
   expect ready(found, :address).size == 2 and explaining.cautions(found).is_empty()
 }
 
