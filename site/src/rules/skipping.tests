@@ -206,3 +206,124 @@ test "a skip doesn't silence a “canceled” that's under a blank line" {
     == [two_stops, "Line 23 says “canceled”. Does this load still stand?"]
   expect said(reviewed(cole_last, skips: [16])) == [two_stops]
 }
+
+// A stop's values as it's written. Any of them may be left out.
+data Written { address: Text = "", window: Text = "", pallets: Text = "" }
+
+table Style | known: Str   | unknown: Str      | skip: Int {
+  labelled  | "DELIVERY 2" | "TRANSFER"        | 16
+  sentence  | "Drop:"      | "Then we'll stop" | 6
+  row       | "DEL"        | "P/U"             | 7
+}
+
+fn around(before: Str, value: Str, after: Str = "") -> Text {
+  if value.is_empty() { "" } else { "{before}{value}{after}" }
+}
+
+fn Style.write(self, heading: Str, stop: Written) -> Text {
+  Written { address, window, pallets } = stop
+  heading + match self {
+    :labelled =>
+      around("\nAddress: ", address) + around("\nDue: ", window) + around("\nPallets: ", pallets)
+    :sentence => around(" ", pallets, " pallets") + around(" at ", address) + around(" on ", window)
+    :row => " | {address} | {window} | {pallets} |"
+  }
+}
+
+// A ready load, and then a stop that's skipped, with `more` straight after it.
+fn Style.skipping(self, stop: Written, more: Str, is_once: Bool) -> reviews.Review {
+  top = match self {
+    :labelled => "{tender_top}\n\n{tender_stops}\n"
+    :sentence => feed_run
+    :row => paper_run
+  }
+
+  text = "{top}\n{@write(@known, stop)}{more}"
+  if is_once { reviewed_once(text, skips: [@skip]) } else { reviewed(text, skips: [@skip]) }
+}
+
+const cole = Written { address: "Cole, 3 Oak St", window: "Jan 15 1-3pm", pallets: "4" }
+const shed = Written { address: "Shed, 6 Ash Rd", window: "Jan 16 8-11am", pallets: "3" }
+
+test "no stop with an address and a window goes with a skipped one, however it's written" (
+  is_once: Bool,
+  remarks: Bool,
+  is_counted: Bool,
+) {
+  (style, other) = (each(Style.all), each(Style.all))
+  skipped = each(cole, Written { ..cole, address: "TBD", window: "TBD" })
+  wanted = Written { ..shed, pallets: if is_counted { "3" } else { "" } }
+  above = if remarks { "\nCanceled on Jan 7, so call Dale at the office" } else { "" }
+  found = style.skipping(skipped, "{above}\n{other.write(other.unknown, wanted)}", is_once)
+  heading = found.email.lines.find_where(line => line.starts_with(other.unknown))
+    else panic("it's in the email")
+  expect why_held(found) == lost_on(heading + if other == :labelled { 2 } else { 1 })
+}
+
+test "nor does one that has a value which the skipped stop lacks" (is_once: Bool) {
+  style = each(Style.all)
+  skipped = each(Written { ..cole, address: "" }, Written { ..cole, window: "" })
+  gap = if style == :sentence { each("\n", ". ") } else { "\n" }
+  found = style.skipping(skipped, "{gap}{style.write(style.unknown, shed)}", is_once)
+  expect why_held(found)?.ends_with("lost with the skipped one.") == true
+}
+
+test "nor does a sentence or a row under one that has neither" {
+  (top, skip, skipped, wanted) = each(
+    (feed_run, 6, "Pick up 2 pallets - CANCELED", Style.sentence.write("Instead take", shed)),
+    (paper_run, 7, "DEL | CANCELED", Style.row.write("P/U", shed)),
+    (paper_run, 7, "DEL | Cole, 3 Oak St | CANCELED", "P/U | Depot, 480 rue King | 14/01"),
+  )
+
+  expect why_held(reviewed("{top}\n{skipped}\n{wanted}", skips: [skip])) == lost_on(skip + 2)
+}
+
+test "nor does one whose address or window is unclear" {
+  style = each(Style.all)
+  wanted = each(Written { ..shed, address: "Shed" }, Written { ..shed, window: "Friday morning" })
+  gap = if style == :sentence { each("\n", ". ") } else { "\n" }
+  found = style.skipping(cole, "{gap}{style.write(style.unknown, wanted)}", false)
+  expect why_held(found)?.ends_with("lost with the skipped one.") == true
+}
+
+test "a skipped stop's remarks don't hold a load without both an address and a window" (
+  is_once: Bool,
+) {
+  style = each(Style.all)
+  remark = each(
+    "Call Dale at the office on Monday",
+    "Call Dale at 555-1212 on Jan 9",
+    "Canceled on Jan 7 at 3pm",
+    "Send the bill to 9 Main St, Reno, NV 89502",
+    "Address: Dock 4, 5 Oak St",
+    "Due: Jan 16",
+    "Pallets: 2\nWeight: 900 lbs\nWeight: 800 lbs",
+    "and 3 pallets of salt, canceled on Jan 7",
+  )
+
+  found = style.skipping(
+    cole,
+    "{if style == :sentence { each("\n", ", ") } else { "\n" }}{remark}",
+    is_once,
+  )
+  expect found.verdict is :ready(_) and found.reading.drafts.size == 2
+}
+
+test "a “canceled” in a skipped stop gets a warning just when it's under a blank line" (
+  is_spaced: [Bool; 4],
+) {
+  var lines = cole_last.lines().map(line => Text(line)), notes = List<Text>(), is_apart = false
+  at = each(0..4)
+  rest = lines[17..].map(line => line)
+  lines.truncate(17)
+  for index, line in rest {
+    if is_spaced[index] { lines.push("") }
+    is_apart = is_apart or is_spaced[index]
+    lines.push(if index == at { "{line} | Status: cancelled" } else { line })
+    if index == at and is_apart {
+      notes.push("Line {lines.size} says “canceled”. Does this load still stand?")
+    }
+  }
+
+  expect said(reviewed(lines.join("\n"), skips: [16])) == [two_stops] + notes
+}
