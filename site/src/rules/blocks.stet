@@ -149,15 +149,6 @@ pub fn set_aside(all: [Block], skips: [Int]) -> (List<Block>, List<Block>) {
   (own, aside)
 }
 
-pub fn lines_of(stops: [Block], lines: [Line]) -> Set<Int> {
-  var found = Set<Int>()
-  for block in stops {
-    for at in block.opening.at.line..block.end(lines) { found.add(at) }
-  }
-
-  found
-}
-
 // A blank line ends a stop, unless it's straight under a bare heading or the stop plainly carries
 // on after it. This is true of the first line that has words after such an end, and of a sign-off
 // or the title of some totals, which needs no blank line.

@@ -38,6 +38,8 @@ fn why_vetoed(review: Review, veto: Veto) -> Text {
     :oversized(:labels(line)) =>
       "Line {line + 1} has more than {vetoes.most_labels_on_line} labels."
     :all_skipped => "Every stop is skipped."
+    :lost_stop(line) =>
+      "Line {line + 1} seems to be part of another stop, which would be lost with the skipped one."
     :canceled(at, line) => "Stop {at + 1} is marked canceled on line {line + 1}."
     :long_past(at) => describe_past(review, at) else panic("its window is in the past")
     :doubtful_total(:unclear(at)) => {

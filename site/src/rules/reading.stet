@@ -11,6 +11,7 @@ import ./leftovers { Leftovers }
 import ./phrases
 import ./postal_codes
 import ./scanning { Line }
+import ./skipping
 import ./slips
 import ./stops { Field, Kind, Origins, Source, Span, Stop }
 import ./tokens
@@ -103,8 +104,10 @@ pub data Reading {
   // The stops that count. Those that the dispatcher skipped are kept apart, just to be shown.
   drafts: List<Draft> = [],
   skipped: List<Draft> = [],
-  // Each line of a skipped stop, from its heading to its end.
+  // Each line of a skipped stop, from its heading to its end or to a blank line.
   skipped_lines: Set<Int> = Set(),
+  // The line of another stop that's inside a skipped one.
+  lost_stop: Int? = none,
   strays: List<List<Hit>> = [],
   totals: List<Total> = [],
   // How many labels each line has.
@@ -157,6 +160,7 @@ pub fn read_email(email: Email, layout: Layout, today: Date, skips: List<Int> = 
   claim result.drafts.size + result.skipped.size == fidelity.headings(scanned(email, layout)).size
 
   claim result.label_counts == scanned(email, layout).map(line => line.hits.size)
+  claim result.lost_stop is none or not result.skipped.is_empty()
 
   // Quoted older messages never add stops, or add to them.
   claim every draft in result.drafts { fidelity.is_unquoted(email, draft.heading, draft.sources) }
@@ -204,7 +208,8 @@ pub fn read_email(email: Email, layout: Layout, today: Date, skips: List<Int> = 
     skipped: aside.map(
       block => read_block(email, layout, calendar, block, leftovers.find(lines, block))
     ),
-    skipped_lines: blocks.lines_of(aside, lines),
+    skipped_lines: skipping.lines_of(email, lines, aside),
+    lost_stop: skipping.lost_stop(email, layout, calendar, lines, aside),
     strays,
     label_counts: lines.map(line => line.hits.size),
   }
@@ -307,7 +312,7 @@ fn with_freight(
   proved require headings(found.drafts) == blocks.headings_of(own)
   proved require every at, draft in found.drafts { draft.sources == own[at].sources() }
 
-  claim result.skipped == found.skipped
+  claim result.skipped == found.skipped and result.lost_stop == found.lost_stop
   claim result.label_counts == found.label_counts and result.drafts.size == found.drafts.size
   claim every at, draft in result.drafts {
     working_out.only_fills(found.drafts[at], draft, result.totals)
@@ -579,7 +584,7 @@ const stand_ins: List<Text> = [
 
 // "TBD" and "Same as stop 2" aren't places that a driver can find. Nor is the time that a
 // sentence's "at" leads to.
-fn read_address(text: Str) -> Text? {
+pub fn read_address(text: Str) -> Text? {
   has_detail = text.has(',') or text.bytes.any(byte => byte.is_digit())
   words = phrases.words_of(text)
   is_pending = words.has("tbd") or words.has("tba") or words.has("tbc")

@@ -46,6 +46,7 @@ pub fn review(request: Request, saved: [Layout], trailers: [Trailer]) -> Review 
   // A load isn't held without cause.
   claim if result.layout is some(layout)
       and result.reading.route() is some(route)
+      and result.reading.lost_stop is none
       and fidelity.meets_totals(route, result.reading.totals)
       and every stop in route {
         fidelity.is_uncanceled(reading.scanned(result.email, layout), stop.heading)
@@ -137,7 +138,16 @@ pub fn review(request: Request, saved: [Layout], trailers: [Trailer]) -> Review 
     every stop in load.route { not request.skips.has(stop.heading.line) }
   }
 
-  // Each has all the labels of the values that it states, and takes nothing from a quoted line or
+  // A load isn't ready if another stop was found inside a skipped one, and none is without a skip.
+  claim if result.verdict is :ready(_) {
+    result.layout is some(layout)
+      and reading.read_email(result.email, layout, request.received, skips: request.skips).lost_stop
+        is none
+  }
+
+  claim result.reading.lost_stop is none or result.skip_count > 0
+
+  // Each stop of a ready load has all the labels of the values that it states, and takes nothing from a quoted line or
   // from beyond its own end.
   claim if result.verdict is :ready(load) {
     result.layout is some(layout) and every stop in load.route {
@@ -305,6 +315,7 @@ fn judge(found: Reading, sent: Date, trailer: Trailer) -> Verdict {
 
   // This comes early, since the word may be what makes a value unreadable.
   if vetoes.first_canceled(found.drafts) is some(veto) { return :vetoed(veto) }
+  if found.lost_stop is some(line) { return :vetoed(:lost_stop(line)) }
 
   // With no stops, it's not a total that's amiss.
   given = if found.drafts.is_empty() { found.totals[..0] } else { found.totals[..] }

@@ -26,7 +26,7 @@ test "a skipped stop gives no hold or warning, whatever is wrong with it" {
     called_off_with([plain, (12, "Address: Bolt, 20 Bay St, Reno, NV 89502")]),
     called_off_with([plain, (12, "Address: Cole, 3 Oak St\nElko, NV")]),
     called_off_with([plain, (14, "Pallets: TBD"), (15, "\nWeight: 900 lbs each")]),
-    called_off_with([(15, "Weight: 3,600 lbs\n\nNote: cancelled by phone")]),
+    called_off_with([(15, "Weight: 3,600 lbs\nNote: cancelled by phone")]),
   )
 
   expect reviewed(text).verdict is not :ready(_)

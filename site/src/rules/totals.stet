@@ -150,7 +150,7 @@ fn read_amount(
 }
 
 // The line that ends a stop, or else the first blank one inside it.
-fn paragraph_end(email: Email, lines: [Line], block: Block) -> Int {
+pub fn paragraph_end(email: Email, lines: [Line], block: Block) -> Int {
   claim every total: Total {
     if fidelity.may_be_own(email, lines, block.opening.at, block.sources(), total) {
       block.opening.at.line <= total.line < result and not block.states(total.field)
