@@ -40,3 +40,95 @@ test "so do hours in columns that haven't been taught" {
 test "so do hours that were taken into the address" {
   expect why_held(reviewed(feed_run.replace("on Jan 13 7-9am", "by 9am on Jan 13"))) == unread_on(5)
 }
+
+type Hour = Int where 1 <= it <= 12
+type Past = Int where 0 <= it < 60
+
+fn plain_times(hour: Hour, past: Past) -> List<Text> {
+  minutes = past.zero_pad(2)
+  ["{hour}", "{hour}{minutes}", "{hour}:{minutes}"].flat_map(clock => {
+    ["am", " PM", " a.m."].map(half => "{clock}{half}")
+  })
+}
+
+// These could be an order's number or a dock's.
+fn doubtful_times(hour: Hour, past: Past) -> List<Text> {
+  minutes = past.zero_pad(2)
+  ["{hour.zero_pad(2)}{minutes}", "{hour + 11}{minutes}", "{hour}a", "{hour}{minutes}P"]
+}
+
+const hours_words: List<Text> = [
+  "Open", "CLOSE", "Appt", "appointment", "Time", "Hours", "hrs", "Opens", "Closing",
+]
+
+test "a time with am or pm is never lost, wherever in a stop it stands" (hour: Hour, past: Past) {
+  time = each(plain_times(hour, past))
+  (written, instead, line) = each(
+    ("PICKUP 1", "PICKUP 1 ({time})", 5),
+    ("Acme", "Acme (by {time})", 6),
+    ("93706", "93706 {time}", 6),
+    (", Fresno", "\nBefore {time}\nFresno", 7),
+    ("1/12", "1/12 | {time}", 7),
+    ("1/12", "1/12\nDock: {time}", 8),
+  )
+
+  text = tender_stops.replace("1/12 6-9am", "1/12").replace(written, instead)
+  expect why_held(tender(text)) == unread_on(line)
+}
+
+test "a doubtful time counts just where its line or its column has a word for hours" (
+  hour: Hour,
+  past: Past,
+) {
+  (time, word) = (each(doubtful_times(hour, past)), each(hours_words))
+  for line in ["{word}: {time}", "Dock {word} is {time} sharp", "{time} ({word})"] {
+    expect why_held(with_lines(line)) == unread_on(8)
+    expect cautions(with_lines(line, hours: " 6-9am"))
+      == ["Line 8 has a time that isn't in stop 1's window."]
+    expect is_open_all_day(with_lines(line.replace(word, "Closeout")))
+  }
+
+  expect why_held(with_lines("{word}:\n{time}")) == unread_on(9)
+  expect is_open_all_day(with_lines("{word}: all day\nPO: {time}"))
+  expect why_held(with_columns("PO | Dock {word}", "| {time}", "|")) == unread_on(6)
+  expect is_open_all_day(with_columns("PO | Dock {word}", "{time} |", "|"))
+}
+
+test "a phone number or a date isn't a time, even beside such a word" {
+  figure = each("559-555-1200", "555.1200", "2027-01-12", "1/12/2027", "88213", "4471", "24/7")
+  expect is_open_all_day(with_lines("{each(hours_words)}: {figure}"))
+}
+
+fn with_address_end(words: Str) -> Review {
+  reviewed(feed_run.replace("Salina KS on Jan 13 7-9am", "Salina KS {words} on Jan 13"))
+}
+
+test "hours in an address hold a stop, and its own numbers don't" {
+  hours = each(
+    "7-9am",
+    "7-9",
+    "0700-0900",
+    "between 7 and 9am",
+    "after 2pm",
+    "before noon please",
+    "(noon)",
+    "14:00",
+    "(open 0600)",
+    "1400 hrs",
+  )
+
+  expect why_held(with_address_end(hours)) == unread_on(5)
+  address = each(
+    "1430 Mill Rd",
+    "12-14 Mill Rd",
+    "12-14, rue du Quai",
+    "Suite 1400",
+    "Dock 7a",
+    "Units 4-6",
+    "12 Noon Hill Rd",
+    "Open Range Feed, 1200 Time St",
+    "ON K1A 0B1",
+  )
+
+  expect is_open_all_day(with_address_end(address))
+}
