@@ -156,7 +156,11 @@ That rule has a limit. A signature or a total that begins in another way is stil
 
 **An address takes the unlabelled lines straight under it,** down to the whole line that has its ZIP code or Canadian postal code. A ZIP code is five or nine digits after a state's name or abbreviation, so a PO box or an order number isn't one. An address with no code runs on only after a comma, over indented lines, or if its layout was taught that addresses wrap. If an unlabelled line straight under it is left out, a warning gives that line's number. An address in a table's cell or in the middle of a sentence never runs on, and gets the same warning. A postal code anywhere else in a stop gets a warning too. A signature with no sign-off, straight under an address with no code, is taken into it if the signature has one.
 
-**A stop with a date and no hours is held if it has a time somewhere else,** as when a mail program wraps the line, or "Hours:" hasn't been taught. A remark such as "call by 3pm" or "doors 4-12" counts too. If the window has hours, such a time only gets a warning.
+**A stop with a date and no hours is held if it has a time somewhere else,** as when a mail program wraps the line, or "Hours:" hasn't been taught. A remark such as "call by 3pm" or "doors 4-12" counts too. So does a time that was taken into the address, as in "at Mill by 9am on Jan 13". If the window has hours, such a time only gets a warning.
+
+- "14:00", "7am", "730am" and "noon" always count. "0600" and "7a" count where the line or the column's name has "open", "close", "appt", "appointment", "time", "hours" or "hrs", or a form such as "opens" or "closing". They also count at the start of a line if the one above ends with such a word. The end of a phone number or a date doesn't.
+- In an address, "0600" and "7a" only count straight after such a word or before "hrs". "4-6" doesn't count there before a comma, or after a word such as "units" or "dock".
+- That rule has limits. It misses "Window: 0600", "Open: 6", "Open: 600", "7h", "midnight" and "mornings only". Any such figure counts, so "Appt: PO 1430", "Appt: Jan 12, 2027" and "Hours: dock 4A" hold a stop needlessly.
 
 **The words beside a count or a weight can hold it,** even across the end of a line. The rules are simple, so each has limits:
 

@@ -35,7 +35,7 @@ pub fn find_with_totals(
 }
 
 // The spans are in order.
-fn is_within(spans: [Span], token: Token) -> Bool {
+pub fn is_within(spans: [Span], token: Token) -> Bool {
   spans.get(spans.partition_point(span => span.end <= token.start)) is some(span)
     and span.start <= token.start
 }

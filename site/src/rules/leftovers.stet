@@ -3,14 +3,14 @@
 import ./amounts { is_pallet_word }
 import ./blocks { Block }
 import ./fidelity
+import ./hours
 import ./layouts { Hit }
 import ./neighbors { Word }
 import ./phrases
 import ./postal_codes
 import ./scanning { Line }
 import ./stops { Field, Span }
-import ./tokens { Token, joined_at, text_at }
-import ./windows
+import ./tokens { Token, text_at }
 
 pub data Leftovers {
   // The first line that has a time of day, and the first that has a postal code.
@@ -30,11 +30,11 @@ pub fn find(lines: [Line], block: Block) -> Leftovers {
   claim (result.canceled is none) == fidelity.is_uncanceled(lines, block.opening.at)
 
   words = neighbors.words_in(lines, block.opening.at.line, block.end(lines), block.hits)
-  stretches = unread(words)
+  unread = neighbors.stretches(words).filter(stretch => stretch.field is none)
   Leftovers {
     ..beside_amounts(lines, words, block.hits),
-    time: stretches.first_where(stretch => has_time(stretch.tokens))?.line,
-    code: stretches.first_where(stretch => postal_codes.has_code(stretch.tokens, []))?.line,
+    time: hours.first_unread(lines, words),
+    code: unread.first_where(stretch => postal_codes.has_code(stretch.tokens, []))?.line,
     set_apart: set_apart(lines, block),
     canceled: canceled_line(lines, block),
   }
@@ -69,76 +69,6 @@ fn set_apart(lines: [Line], block: Block) -> List<Field> {
   run = lines[first..block.end(lines)].find_where(line => line.is_blank()) else return []
   beyond = block.hits.filter(hit => hit.value.any(span => span.line > first + run))
   Field.all.filter(field => beyond.any(hit => hit.label.field == field))
-}
-
-data Stretch { line: Int, tokens: List<Token> }
-
-// The stretches of a stop's lines that lie between its values.
-fn unread(words: [Word]) -> List<Stretch> {
-  var stretches = List<Stretch>()
-  for at, word in words {
-    if word.field is not none { continue }
-    carries_on = words.get(at - 1) is some(last) and last.field is none and last.line == word.line
-    if not carries_on { stretches.push(Stretch { line: word.line, tokens: [] }) }
-    stretches[stretches.size - 1].tokens.push(word.token)
-  }
-
-  stretches
-}
-
-fn has_time(text: [Token]) -> Bool {
-  for at in 0..text.size {
-    continues_figure = text[at].gap == 0 and is_figure_mark(text, at - 1, at - 2)
-    if starts_time(text[at..]) or (not continues_figure and starts_hours(text[at..])) {
-      return true
-    }
-  }
-
-  false
-}
-
-// Whether the token at `mark` joins the number at `other` to a figure, as in "559-555" or "1/13".
-fn is_figure_mark(text: [Token], mark: Int, other: Int) -> Bool {
-  text_at(text, mark) is "-" | "–" | "/" | "." and text.get(other)?.shape == :number
-}
-
-// It's like "14:00" or "7am", which can be nothing else.
-pub fn starts_time(rest: [Token]) -> Bool {
-  if text_at(rest, 0) == "noon" { return true }
-  size = clock_size(rest) else return false
-  is_dotted = text_at(rest, size) is "a" | "p" and joined_at(rest, size + 2) == "m"
-  (size == 3 and rest[1].text != ".") or text_at(rest, size) is "am" | "pm" or is_dotted
-}
-
-// It's like "8-12" or "0800 to 1100", but not "2-3 days".
-fn starts_hours(rest: [Token]) -> Bool {
-  link = end_size(rest) else return false
-  if rest.get(link)?.makes_range() != true { return false }
-  end = link + 1 + (end_size(rest[link + 1..]) else return false)
-  next = rest.get(end) else return true
-  if next.shape == :word {
-    return windows.is_filler(next) or windows.by_appointment_size(rest[end..]) is not none
-  }
-
-  next.gap > 0 or not is_figure_mark(rest, end, end + 1)
-}
-
-// One end of some hours may be like "8a".
-fn end_size(rest: [Token]) -> Int? {
-  size = try clock_size(rest)
-  if joined_at(rest, size) is "a" | "p" { size + 1 } else { size }
-}
-
-// How many tokens an "8", "0830", "8:30" or "8.30" takes.
-fn clock_size(rest: [Token]) -> Int? {
-  digits = text_at(rest, 0)
-  number = try digits.to_int()
-  is_military = digits.size == 4 and number <= 2400 and number % 100 < 60
-  if not is_military and (digits.size > 2 or number > 24) { return none }
-  minutes = joined_at(rest, 2)
-  has_minutes =
-    joined_at(rest, 1) is ":" | "h" | "." and minutes.size == 2 and minutes.to_int() is not none
-  if has_minutes { 3 } else { 1 }
 }
 
 fn has_rate(lines: [Line], hits: [Hit]) -> Bool {

@@ -5,6 +5,7 @@ import ./blocks { Block, Grouping }
 import ./dates { Calendar }
 import ./emails { Email }
 import ./fidelity { has_labels }
+import ./hours
 import ./labels { Sought }
 import ./layouts { Habits, Hit, Label, Layout, Wording }
 import ./leftovers { Leftovers }
@@ -443,8 +444,8 @@ fn read_block(
     read_address(cited_text(email, result.sources, :address)) == address
   }
 
-  claim if result.window is :known(hours) {
-    windows.read_window(cited_text(email, result.sources, :window), calendar) == hours
+  claim if result.window is :known(found) {
+    windows.read_window(cited_text(email, result.sources, :window), calendar) == found
   }
 
   claim if result.pallets is :known(count) {
@@ -589,8 +590,7 @@ pub fn read_address(text: Str) -> Text? {
   words = phrases.words_of(text)
   is_pending = words.has("tbd") or words.has("tba") or words.has("tbc")
   (line, spaced) = (tokens.tokenize(text), " {words.join(" ")} ")
-  is_stand_in =
-    leftovers.starts_time(line) or stand_ins.any(phrase => spaced.contains(" {phrase} "))
+  is_stand_in = hours.starts_time(line) or stand_ins.any(phrase => spaced.contains(" {phrase} "))
   if is_stand_in and not postal_codes.has_code(line, []) { return none }
   if has_detail and words.size >= 2 and not is_pending {
     text.words().list().join(" ")

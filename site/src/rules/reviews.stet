@@ -147,8 +147,8 @@ pub fn review(request: Request, saved: [Layout], trailers: [Trailer]) -> Review 
 
   claim result.reading.lost_stop is none or result.skip_count > 0
 
-  // Each stop of a ready load has all the labels of the values that it states, and takes nothing from a quoted line or
-  // from beyond its own end.
+  // Each stop of a ready load has all the labels of the values that it states, and takes nothing
+  // from a quoted line or from beyond its own end.
   claim if result.verdict is :ready(load) {
     result.layout is some(layout) and every stop in load.route {
       fidelity.is_faithful(stop, result.email, layout, reading.scanned(result.email, layout))

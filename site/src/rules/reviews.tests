@@ -206,7 +206,6 @@ test "a figure that isn't a time leaves a stop open at any time" {
   figure = each(
     "559-555-1212",
     "555-1212",
-    "Dock 4A",
     "2-3 days",
     "34-38F",
     "88213-12",
@@ -219,6 +218,16 @@ test "a figure that isn't a time leaves a stop open at any time" {
 
   found = with_apart("1/12", each(Apart.all), figure)
   expect ready(found, :window)[0] == "Tue Jan 12, any time" and cautions(found).is_empty()
+}
+
+test "a dock's number is only taken for a time on a line with a word for hours" {
+  place = each(Apart.all)
+  found = with_apart("1/12", place, "Dock 4A")
+  if place is :labelled | :own_label | :past_blank | :in_remark {
+    expect why_held(found) == "Stop 1: The time on line {place.line} wasn't read."
+  } else {
+    expect ready(found, :window)[0] == "Tue Jan 12, any time" and cautions(found).is_empty()
+  }
 }
 
 test "a time in another stop, or under the last, casts no doubt on a window" {

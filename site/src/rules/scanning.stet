@@ -1,6 +1,7 @@
 // Finds every heading and label of a layout in an email's own words.
 import ./emails { Email }
 import ./headings
+import ./hours
 import ./labels { Sought }
 import ./layouts { Freight, Heading, Hit, Label, Opening }
 import ./phrases { span_of }
@@ -9,7 +10,13 @@ import ./stops { Field, Span }
 import ./tables
 import ./tokens { Token }
 
-pub data Line { tokens: List<Token>, opening: Opening?, hits: List<Hit> }
+pub data Line {
+  tokens: List<Token>,
+  opening: Opening?,
+  hits: List<Hit>,
+  // Its cells that are under a name such as "Open".
+  hours_cells: List<Span>,
+}
 
 // A ruled line, such as the "--" above a signature, counts as blank.
 pub fn Line.is_blank(self) -> Bool { @tokens.all(token => token.shape == :symbol) }
@@ -88,6 +95,8 @@ pub fn scan(
     List<Column>()
   })
 
+  hours_columns = Map.of(above_rows.keys(), header => (header, hours.columns_in(all[header])))
+
   var lines = List<Line>()
   for number, line in all {
     invariant lines.size == number and every at, done in lines { done.tokens == all[at] }
@@ -115,7 +124,9 @@ pub fn scan(
     }
 
     prove every hit in hits { is_on_line(all, number, hit) }
-    lines.push(Line { tokens: line, opening, hits })
+    hours_cells =
+      headers[number].map(header => filled_cells(line, number, hours_columns[header])) else List<Span>()
+    lines.push(Line { tokens: line, opening, hits, hours_cells })
   }
 
   for number in 0..lines.size {
@@ -177,6 +188,12 @@ fn column_hits(all: [List<Token>], header: Int, row: Int, columns: [Column]) -> 
   }
 
   hits
+}
+
+fn filled_cells(row: [Token], number: Int, columns: [Int]) -> List<Span> {
+  cells = tables.cells_of(row)
+  filled = columns.map(at => cells[at]).filter(cell => cell.start < cell.end)
+  filled.map(cell => span_of(row, number, cell.start, cell.end))
 }
 
 // A line's hits, with the unlabelled lines under it added to the value that they belong to.

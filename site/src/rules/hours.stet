@@ -1,0 +1,138 @@
+// Finds a time of day that's in a stop's text, but wasn't read into its window.
+import ./labels
+import ./neighbors { Word }
+import ./scanning { Line }
+import ./tables
+import ./tokens { Token, joined_at, text_at }
+import ./windows
+
+// Its line, among a stop's words. An address takes in any text, so it's searched too.
+pub fn first_unread(lines: [Line], words: [Word]) -> Int? {
+  worded = Set.of(words.filter(word => is_hours_word(word.token.text)).map(word => word.line))
+  for stretch in neighbors.stretches(words) {
+    (line, text) = (stretch.line, stretch.tokens)
+    for at, token in text {
+      if stretch.field == :address and is_time_in_address(text, at) { return line }
+      if stretch.field is not none { continue }
+      if starts_time(text[at..]) or is_range_at(text, at) { return line }
+      if not is_doubtful_at(text, at) { continue }
+
+      // A mail program may have wrapped the line between the word and its time.
+      place = stretch.start + at
+      before = words[max(place - 2, 0)..place].map(word => word.token)
+      is_in_column = labels.is_within(lines[line].hours_cells, token)
+      if worded.has(line) or is_in_column or ends_in_word(before) { return line }
+    }
+  }
+
+  none
+}
+
+// Beside one of these, "0600" isn't an order's number.
+fn is_hours_word(word: Str) -> Bool {
+  word.trim_suffix("s") is "open" | "opening" | "close" | "closing" | "appt" | "appointment"
+    | "time" | "hour" | "hr"
+}
+
+// The columns whose names have such a word.
+pub fn columns_in(header: [Token]) -> List<Int> {
+  names = tables.cells_of(header)
+  List.filled_by(names.size, at => at).filter(at => {
+    header[names[at].start..names[at].end].any(token => is_hours_word(token.text))
+  })
+}
+
+// Whether these end like "Open" or "Open:".
+fn ends_in_word(before: [Token]) -> Bool {
+  last = before.size - 1
+  is_hours_word(
+    text_at(before, if text_at(before, last) is ":" | "@" | "at" { last - 1 } else { last })
+  )
+}
+
+// An address has numbers and names of its own, as in "Units 4-6", "12-14, rue du Quai", "1200 Time
+// St" and "Noon Hill".
+fn is_time_in_address(text: [Token], at: Int) -> Bool {
+  if text[at].text == "noon" {
+    is_marked = text_at(text, at - 1) is "by" | "before" | "until" | "from" | "after" | "at" | "to"
+    return is_marked or text.get(at + 1)?.shape != :word or windows.is_filler(text[at + 1])
+  }
+
+  is_worded = ends_in_word(text[..at]) or text_at(text, at + 1) == "hrs"
+  is_numbering = text_at(text, at + 3) == ","
+    or text_at(text, at - 1).trim_suffix("s") is "#" | "unit" | "suite" | "ste" | "dock" | "door"
+      | "bay"
+  starts_time(text[at..])
+    or (is_range_at(text, at) and (is_worded or not is_numbering))
+    or (is_doubtful_at(text, at) and is_worded)
+}
+
+fn is_range_at(text: [Token], at: Int) -> Bool {
+  not continues_figure(text, at) and starts_hours(text[at..])
+}
+
+// It's like "0600" or "7a", and isn't part of a phone number or a date.
+fn is_doubtful_at(text: [Token], at: Int) -> Bool {
+  if continues_figure(text, at) { return false }
+  rest = text[at..]
+  if joined_at(rest, half_day_at(rest) else return false) is "a" | "p" { return true }
+  goes_on = rest.get(1)?.gap == 0 and is_figure_mark(rest, 1, 2) and not is_military(rest[2].text)
+  is_military(rest[0].text) and not goes_on
+}
+
+fn continues_figure(text: [Token], at: Int) -> Bool {
+  text[at].gap == 0 and is_figure_mark(text, at - 1, at - 2)
+}
+
+// Whether the token at `mark` joins the number at `other` to a figure, as in "559-555" or "1/13".
+fn is_figure_mark(text: [Token], mark: Int, other: Int) -> Bool {
+  text_at(text, mark) is "-" | "–" | "/" | "." and text.get(other)?.shape == :number
+}
+
+// It's like "14:00", "7am" or "730am", which can be nothing else.
+pub fn starts_time(rest: [Token]) -> Bool {
+  if text_at(rest, 0) == "noon" { return true }
+  size = half_day_at(rest) else return false
+  is_dotted = text_at(rest, size) is "a" | "p" and joined_at(rest, size + 2) == "m"
+  (size == 3 and rest[1].text != ".") or text_at(rest, size) is "am" | "pm" or is_dotted
+}
+
+// Where an "am" would be. Only that can make a time of three digits, such as "730".
+fn half_day_at(rest: [Token]) -> Int? {
+  digits = text_at(rest, 0)
+  if digits.size == 3 and is_military("0{digits}") { 1 } else { clock_size(rest) }
+}
+
+// It's like "8-12" or "0800 to 1100", but not "2-3 days".
+fn starts_hours(rest: [Token]) -> Bool {
+  link = end_size(rest) else return false
+  if rest.get(link)?.makes_range() != true { return false }
+  end = link + 1 + (end_size(rest[link + 1..]) else return false)
+  next = rest.get(end) else return true
+  if next.shape == :word {
+    return windows.is_filler(next) or windows.by_appointment_size(rest[end..]) is not none
+  }
+
+  next.gap > 0 or not is_figure_mark(rest, end, end + 1)
+}
+
+// One end of some hours may be like "8a".
+fn end_size(rest: [Token]) -> Int? {
+  size = try clock_size(rest)
+  if joined_at(rest, size) is "a" | "p" { size + 1 } else { size }
+}
+
+fn is_military(digits: Str) -> Bool {
+  digits.size == 4 and digits.to_int() is some(number) and number <= 2400 and number % 100 < 60
+}
+
+// How many tokens an "8", "0830", "8:30" or "8.30" takes.
+fn clock_size(rest: [Token]) -> Int? {
+  digits = text_at(rest, 0)
+  number = try digits.to_int()
+  if not is_military(digits) and (digits.size > 2 or number > 24) { return none }
+  minutes = joined_at(rest, 2)
+  has_minutes =
+    joined_at(rest, 1) is ":" | "h" | "." and minutes.size == 2 and minutes.to_int() is not none
+  if has_minutes { 3 } else { 1 }
+}
