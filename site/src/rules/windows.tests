@@ -337,3 +337,18 @@ test "24:00 ends the day that it's written for, and only closes a window" {
 
   expect shown(each("3/4 {end} - 3/5 02:00", "3/4 08:00 - 3/3 {end}")) is none
 }
+
+test "“12 noon” is one time" {
+  (hours, window) = each(
+    ("after 12 noon", "12:00–23:59"),
+    ("from 12 noon", "12:00–23:59"),
+    ("12 noon", "at 12:00"),
+    ("by 12 noon", "00:00–12:00"),
+    ("8am-12 noon", "08:00–12:00"),
+    ("8-12 noon", "08:00–12:00"),
+    ("12 noon-4pm", "12:00–16:00"),
+  )
+
+  expect shown("1/12 {hours.replace("12 noon", each("12 noon", "12:00 noon", "noon"))}")
+    == "Tue Jan 12, {window}"
+}
