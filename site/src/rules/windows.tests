@@ -352,3 +352,47 @@ test "“12 noon” is one time" {
   expect shown("1/12 {hours.replace("12 noon", each("12 noon", "12:00 noon", "noon"))}")
     == "Tue Jan 12, {window}"
 }
+
+table Phrase  | text: Str {
+  midday      | "%"
+  morning     | "8"
+  afternoon   | "4pm"
+  full_day    | "14:00"
+  next_day    | "3/5"
+  named_day   | "Mar 5"
+  dash        | "-"
+  to          | "to"
+  after       | "after"
+  deadline    | "by"
+  appointment | "appt"
+  comma       | ","
+}
+
+type Phrases = List<Phrase> where it.size <= 2
+
+test "every way to write noon means what “noon” does, anywhere in a window" (
+  before: Phrases,
+  after: Phrases,
+) {
+  words = (before + [Phrase.midday] + after).map(phrase => Text(phrase.text)).join(" ")
+  text = each("3/4 {words}", "{words} on 3/4", "Mar 4 {words}")
+  way = each(
+    "12 noon",
+    "12:00 noon",
+    "12NOON",
+    "1200 noon",
+    "12h00 noon",
+    "12 p.m. noon",
+    "12 (noon)",
+  )
+  expect shown(text.replace("%", way)) == shown(text.replace("%", "noon"))
+}
+
+test "a time past noon isn't read as one past midnight for having that word" {
+  expect shown("3/4 {each("", "after ")}12:{each("01", "30", "59")} noon") is none
+}
+
+test "any other time before “noon” still opens the window" {
+  (start, opens) = each(("8", "08:00"), ("11:30", "11:30"), ("12am", "00:00"), ("0012", "00:12"))
+  expect shown("3/4 {start} noon") == "Thu Mar 4, {opens}–12:00"
+}
