@@ -29,6 +29,7 @@ The first visit has seven made-up emails. L-1006 is a good one to teach.
 - Stops keep the email's order until someone moves them. Windows that can't be met in that order get a warning, but don't hold the load.
 - The dispatch rows have a row for each stop, with weights in pounds and a column that quotes each value's source. The CSV is UTF-8 with no byte-order mark, so Excel garbles its accents and quotation marks.
 - Two labelled times are taken in the order written, so "Close: 15:00" above "Open: 09:00" runs overnight.
+- "12 noon" and "12:00 noon" mean "noon", and "12:30 noon" holds the email. "12-noon" is a range, from midnight.
 - "18-18" is a whole day, and "18:00-18:00" is an appointment. "14.15" and "08.00-12.00" hold the email, since "8.10" may be a date.
 - A ZIP code needs a state before it, since "Fresno 93706" can't be told from "Tender 88300".
 - A reload loses a lesson that isn't saved, Escape drops a correction that isn't saved, and deleting a trailer has no Undo.
@@ -125,7 +126,7 @@ Learning a layout, saving, all that the page draws, and that nothing panics or h
 
 ### Time windows
 
-These rules apply once a window's text has been cut into dates, times and words such as "by". That step is only tested, and so is telling whether two times are a range at all. It takes "12 noon" for two times, and "2pm ET (1pm CT)" for a range.
+These rules apply once a window's text has been cut into dates, times and words such as "by". That step is only tested, and so is telling whether two times are a range at all. It takes "2pm ET (1pm CT)" for one.
 
 | It's proved that | This part is only tested |
 |-|-|

@@ -441,6 +441,16 @@ fn read_hour(rest: [Token]) -> (Hour, Int)? {
     dial = :am_pm
   }
 
+  // "12 noon" is one time, and "12:30 noon" doesn't run from half past midnight.
+  var noon_at = size
+  for mark in [".", "("] {
+    if tokens.text_at(rest, noon_at) == mark { noon_at += 1 }
+  }
+
+  if hour == 12 and tokens.text_at(rest, noon_at) == "noon" {
+    return if minute == 0 { (Hour { minute: noon, dial: :am_pm }, noon_at + 1) } else { none }
+  }
+
   is_bare_number = size == 1 and digits.size <= 2
   has_am_pm = dial == :am_pm
   (Hour { minute: try Minute.of(hour * 60 + minute), dial, is_bare_number, has_am_pm }, size)
