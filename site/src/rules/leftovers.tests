@@ -125,3 +125,10 @@ test "a number that's plainly something else's may stand before a count or a wei
   expect freight(reviewed(last.replace(" 8-11am.", " 8-11, 500 lbs, 8 pallets")))
     == "8 pallets, 500 lb"
 }
+
+test "a weight for each pallet doesn't pass an overweight load" {
+  rate = each(" for each pallet", " a piece", " x 24", ". per tote")
+  expect why_held(with_freight("24 pallets (2,000 lbs{rate})")) == per_pallet
+  expect freight(with_freight("24 pallets (2,000 lbs{each("", " total", " of feed")})"))
+    == "24 pallets, 2,000 lb"
+}
