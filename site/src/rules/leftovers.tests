@@ -1,6 +1,6 @@
 import ./explaining { cautions, why_held }
 import ./reviews { Review }
-import ./tenders { feed_run, ready, reviewed }
+import ./tenders { feed_run, ready, reviewed, reviewed_once, tender, tender_stops }
 
 fn with_freight(words: Str) -> Review {
   reviewed(feed_run.replace("8 pallets (16,000 lbs)", words))
@@ -131,4 +131,56 @@ test "a weight for each pallet doesn't pass an overweight load" {
   expect why_held(with_freight("24 pallets (2,000 lbs{rate})")) == per_pallet
   expect freight(with_freight("24 pallets (2,000 lbs{each("", " total", " of feed")})"))
     == "24 pallets, 2,000 lb"
+}
+
+table Gap | text: Str {
+  space   | " "
+  dot     | ". "
+  comma   | ", "
+  opening | " ("
+  closing | ") "
+  dash    | " - "
+  slash   | " / "
+  bar     | " | "
+  tab     | "\t"
+  wrap    | "\n"
+}
+
+// A weight and then some words: in a sentence, after a label, or as a total.
+fn with_words(words: Str) -> List<Review> {
+  bare = feed_run.replace(" (16,000 lbs)", "")
+  [
+    reviewed(bare.replace("am.", "am, 900 lbs{words}")),
+    tender(tender_stops.replace("9,000 lbs", "900 lbs{words}")),
+    reviewed_once("{bare}\n\nTotal 900 lbs{words}"),
+  ]
+}
+
+test "a weight is held if either of its next two words makes it a rate" (gaps: (Gap, Gap)) {
+  // A line is wrapped only once.
+  last = if gaps == (:wrap, :wrap) { " " } else { gaps.1.text }
+  lead = each("", "for{last}", "a{last}", "gross{last}")
+  rate = each("each", "PER tote", "piece", "x 24", "×24", "per big tote. Note: call")
+  for found in with_words("{gaps.0.text}{lead}{rate}") { expect found.verdict is not :ready(_) }
+}
+
+test "a weight stands if such a word comes later, or only begins another" {
+  // Any word after a slash makes a rate, as in "900 lbs/tote".
+  gap = each(Gap.all.filter(one => one != :slash))
+  words = each("of feed per order", "in all, each wrapped", "400 pieces", "perishable", "xl")
+  expect ready(with_words("{gap.text}{words}")[0], :weight) == ["900 lb", "900 lb"]
+}
+
+test "so it does if the word is in another value or a label" {
+  more = each("Piece count: 400", "Per pallet: 90 lbs", "Dims: 48 x 40", "Rate: per mile")
+  expect freight(with_words("{each("\n", " | ", ", ")}{more}")[1]) == "10 pallets, 900 lb"
+  name = each("X Ranch", "Piece Goods", "Per Capita Feed", "Each Way Feed")
+  expect freight(reviewed(feed_run.replace("Mill", name))) == "8 pallets, 16,000 lb"
+}
+
+test "or in a remark under it, or in the next stop" {
+  remark = each("Wrap each pallet twice", "PER OUR CALL", "Every piece is fragile", "\nEach")
+  expect freight(with_words("\n{remark}")[1]) == "10 pallets, 900 lb"
+  expect freight(tender(tender_stops.replace("\n\nDELIVERY 1", "\nDELIVERY 1 X-dock")))
+    == "10 pallets, 9,000 lb"
 }
