@@ -166,6 +166,7 @@ That rule has a limit. A signature or a total that begins in another way is stil
 **The words beside a count or a weight can hold it,** even across the end of a line. The rules are simple, so each has limits:
 
 - **"8 pallets @ 2,000 lbs" or "8 pallets of 2,000 lbs"** may be each pallet's weight, if the count is two or more and the weight is 5,000 lb or less. It's the stop's if "total" or "in total" follows on its line, unless that has a figure of its own, as in "total 16,000". Punctuation doesn't matter, but any other word does, so "8 pallets of feed, 2,000 lbs" and "8 pallets of about 2,000 lbs" are read as the stop's.
+- **"2,000 lbs for each pallet"** has "each", "ea", "apiece", "per", "piece" or "x" as one of its next two words. Punctuation and figures don't count as words. It's let off if that word is in another value or a label, as in "at X Ranch" or "Dims: 48 x 40", and every other cell of a table is another value. So is a line under the weight that begins with a capital and three plain words, such as "Each pallet is wrapped". "2,000 lbs of feed per pallet", "2,000 lbs for every pallet" and "Note: per pallet" are missed, and "16,000 lbs per Dale" is held needlessly.
 - **"16, 500 lbs", "6 / 8 pallets" and "16,000 / 18,000 lbs"** have a number of up to three digits before the comma or the slash. That's let off if it ends another value, as in "on Jan 13, 500 lbs", or is straight after "#", "PO", "order", "ref", "dock" or "door". So "Pickup 2 / 8 pallets" and "gate 4, 500 lbs" are held needlessly, and "9000 / 9500 lbs" is read as 9,500.
 - **"8 pallets + 2 skids"** has a second count, on either side. It's found if the two are joined by "+", "&", "/", a comma, "and", "plus" or "or", with nothing else between them but the weight. "8 pallets of feed + 2 skids", "8 pallets + two skids" and "8 pallets + 2 crates" are read as 8.
 

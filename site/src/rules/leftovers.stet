@@ -88,22 +88,53 @@ fn is_rate(lines: [Line], weight: Span) -> Bool {
     if rate_size(before[at..]) is not none { return true }
   }
 
-  if before.last()?.text is some("x" | "×") { return true }
-  after = past_symbols(line[line.partition_point(token => token.start < weight.end)..])
-  if not after.is_empty() { return rate_size(after) is not none }
-
-  // A mail program may have wrapped the line, but "Each pallet is wrapped" is a remark.
-  below = past_symbols(lines.get(weight.line + 1)?.tokens else List<Token>())
-  next = below.get(rate_size(below) else return false) else return true
-  next.shape != :word or phrases.is_preposition(next.text)
+  before.last()?.text is some("x" | "×") or has_rate_after(lines, weight)
 }
 
-fn past_symbols(rest: [Token]) -> [Token] {
-  for at in 0..rest.size {
-    if rest[at].shape != :symbol or rate_size(rest[at..]) is not none { return rest[at..] }
+// Whether one of the next two words is like "each". A mail program may have wrapped the line.
+fn has_rate_after(lines: [Line], weight: Span) -> Bool {
+  var passed = 0
+  for number in weight.line..min(weight.line + 2, lines.size) {
+    Line { tokens: text, opening, .. } = lines[number]
+    is_below = number > weight.line
+    if is_below and (opening is not none or is_remark(text)) { return false }
+    start = if is_below { 0 } else { text.partition_point(token => token.start < weight.end) }
+    for at in start..text.size {
+      if starts_label(text, at) { return false }
+      if passed == 0 and rate_size(text[at..]) is not none { return true }
+      if text[at].shape != :word { continue }
+      is_rate_word = text[at].text is "each" | "ea" | "apiece" | "per" | "piece" | "x" | "×"
+      word = phrases.span_of(text, number, at, at + 1)
+      if is_rate_word and not is_read(lines[weight.line..=number], word) { return true }
+      passed += 1
+      if passed == 2 { return false }
+    }
   }
 
-  rest[rest.size..]
+  false
+}
+
+fn is_read(lines: [Line], word: Span) -> Bool {
+  lines.any(line => line.hits.any(hit => (hit.value + [hit.at]).any(span => span.overlaps(word))))
+}
+
+// It's like "Piece count:", but not like "each. Note:".
+fn starts_label(text: [Token], at: Int) -> Bool {
+  if not phrases.starts_any_label(text, at) { return false }
+  for next in at + 1..text.size {
+    if text[next].text is ":" | "=" { break }
+    if text[next].shape == :word and text[next - 1].text is "." | ")" { return false }
+  }
+
+  true
+}
+
+// "Each pallet is wrapped" begins a sentence of its own, unlike "Per tote" or "For each tote".
+fn is_remark(line: [Token]) -> Bool {
+  start = line.find_where(token => token.shape == :word) else return false
+  opening = line[start..min(start + 3, line.size)]
+  line[start].is_capitalized
+    and opening.count(token => token.shape == :word and not phrases.is_preposition(token.text)) == 3
 }
 
 // How many tokens an "each" or a "per pallet" takes.

@@ -4,7 +4,7 @@ pub type Shape = word | number | symbol
 
 // `text` is in lower case, however it was written, and `gap` counts the spaces before it. A tab is
 // a symbol.
-pub data Token { shape: Shape, text: Text, start: Int, end: Int, gap: Int, has_lower_case: Bool }
+pub data Token { shape: Shape, text: Text, start: Int, end: Int, gap: Int, has_lower_case: Bool, is_capitalized: Bool }
 
 fn shape_of(char: Char) -> Shape {
   match char {
@@ -35,7 +35,8 @@ pub fn tokenize(line: Str) -> List<Token> {
       last.end = at
       if has_lower_case { last.has_lower_case = true }
     } else {
-      tokens.push(Token { shape, text, start, end: at, gap, has_lower_case })
+      is_capitalized = char is 'A'..='Z'
+      tokens.push(Token { shape, text, start, end: at, gap, has_lower_case, is_capitalized })
     }
 
     gap = 0
