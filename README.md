@@ -176,6 +176,8 @@ That rule has a limit. A signature or a total that begins in another way is stil
 
 **A table's row that can't be read holds the email,** if one of its cells begins with a heading such as "PU". That goes for a row with too many or too few cells, or with no figures. A line of three or more cells with no figures is only taken for the names of columns if there's a row under it, so a signature such as "Pickup | Delivery | Storage" holds the email too.
 
+**A line that names the columns again ends the table above it.** If it has a figure or a colon, as in "Day 2 | Type | Site", its own names aren't read either, so a row under it holds the load until the line is corrected or the row is skipped. Such a line is known by two of the earlier names. If it has no heading and doesn't line up as a row with figures, three cells of words will do, so long as one is an earlier name or it's at most one cell shorter than the table. A remark like that between rows holds the load needlessly. Names that aren't divided into cells are missed, and so is a remark such as "Day 2, in pounds".
+
 **An older message is never read.** A line that starts with ">" is skipped, and an answer between such lines is read. Nothing is read from any of these openings on, unless the opening is itself behind a ">":
 
 - "Original Message", "Forwarded message", "Begin forwarded message", "Previous message", "Reply message", "Message d'origine", "Message transféré", "Mensaje original", "Mensaje reenviado" or "Ursprüngliche Nachricht", alone on its line or after dashes

@@ -38,6 +38,7 @@ fn why_vetoed(review: Review, veto: Veto) -> Text {
     :oversized(:labels(line)) =>
       "Line {line + 1} has more than {vetoes.most_labels_on_line} labels."
     :all_skipped => "Every stop is skipped."
+    :renamed_columns(line) => "Line {line + 1} seems to name the columns again. It has a figure or a colon, so the rows under it weren't read."
     :lost_stop(line) =>
       "Line {line + 1} seems to be part of another stop, which would be lost with the skipped one."
     :canceled(at, line) => "Stop {at + 1} is marked canceled on line {line + 1}."

@@ -23,6 +23,11 @@ pub spec fn skipped_headings(lines: [Line], skips: [Int]) -> [(Kind, Span)] {
   headings(lines).filter(heading => skips.has(heading.1.line))
 }
 
+// Each row that's under a second line of names, which couldn't be read, is a skipped stop.
+pub spec fn has_no_renamed_row(lines: [Line], skips: [Int]) -> Bool {
+  every at, line in lines { line.renamed_on is none or (line.opening is not none and skips.has(at)) }
+}
+
 pub spec fn is_within_limits(lines: [Line]) -> Bool {
   headings(lines).size <= 200 and every line in lines { line.hits.size <= 100 }
 }

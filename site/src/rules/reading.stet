@@ -109,6 +109,8 @@ pub data Reading {
   skipped_lines: Set<Int> = Set(),
   // The line of another stop that's inside a skipped one.
   lost_stop: Int? = none,
+  // A line that names a table's columns again, above a row that's neither read nor skipped.
+  renaming: Int? = none,
   strays: List<List<Hit>> = [],
   totals: List<Total> = [],
   // How many labels each line has.
@@ -162,6 +164,7 @@ pub fn read_email(email: Email, layout: Layout, today: Date, skips: List<Int> = 
 
   claim result.label_counts == scanned(email, layout).map(line => line.hits.size)
   claim result.lost_stop is none or not result.skipped.is_empty()
+  claim (result.renaming is none) == fidelity.has_no_renamed_row(scanned(email, layout), skips)
 
   // Quoted older messages never add stops, or add to them.
   claim every draft in result.drafts { fidelity.is_unquoted(email, draft.heading, draft.sources) }
@@ -211,6 +214,7 @@ pub fn read_email(email: Email, layout: Layout, today: Date, skips: List<Int> = 
     ),
     skipped_lines: skipping.lines_of(email, lines, aside),
     lost_stop: skipping.lost_stop(email, layout, calendar, lines, aside),
+    renaming: first_renaming(lines, skips),
     strays,
     label_counts: lines.map(line => line.hits.size),
   }
@@ -277,6 +281,15 @@ pub fn read_email(email: Email, layout: Layout, today: Date, skips: List<Int> = 
   found
 }
 
+fn first_renaming(lines: [Line], skips: [Int]) -> Int? {
+  for at, line in lines {
+    is_skipped = line.opening is not none and skips.has(at)
+    if line.renamed_on is not none and not is_skipped { return line.renamed_on }
+  }
+
+  none
+}
+
 // With several pickups, no total that may be one's own is taken for the whole load's.
 pub spec fn doubts_own_totals(
   email: Email,
@@ -314,6 +327,7 @@ fn with_freight(
   proved require every at, draft in found.drafts { draft.sources == own[at].sources() }
 
   claim result.skipped == found.skipped and result.lost_stop == found.lost_stop
+  claim result.renaming == found.renaming
   claim result.label_counts == found.label_counts and result.drafts.size == found.drafts.size
   claim every at, draft in result.drafts {
     working_out.only_fills(found.drafts[at], draft, result.totals)

@@ -47,6 +47,7 @@ pub fn review(request: Request, saved: [Layout], trailers: [Trailer]) -> Review 
   claim if result.layout is some(layout)
       and result.reading.route() is some(route)
       and result.reading.lost_stop is none
+      and fidelity.has_no_renamed_row(reading.scanned(result.email, layout), request.skips)
       and fidelity.meets_totals(route, result.reading.totals)
       and every stop in route {
         fidelity.is_uncanceled(reading.scanned(result.email, layout), stop.heading)
@@ -146,6 +147,12 @@ pub fn review(request: Request, saved: [Layout], trailers: [Trailer]) -> Review 
   }
 
   claim result.reading.lost_stop is none or result.skip_count > 0
+
+  // Nor is it ready with a row that was found under a table's second line of names, and not read.
+  claim if result.verdict is :ready(_) {
+    result.layout is some(layout)
+      and fidelity.has_no_renamed_row(reading.scanned(result.email, layout), request.skips)
+  }
 
   // Each stop of a ready load has all the labels of the values that it states, and takes nothing
   // from a quoted line or from beyond its own end.
@@ -315,6 +322,7 @@ fn judge(found: Reading, sent: Date, trailer: Trailer) -> Verdict {
 
   // This comes early, since the word may be what makes a value unreadable.
   if vetoes.first_canceled(found.drafts) is some(veto) { return :vetoed(veto) }
+  if found.renaming is some(line) { return :vetoed(:renamed_columns(line)) }
   if found.lost_stop is some(line) { return :vetoed(:lost_stop(line)) }
 
   // With no stops, it's not a total that's amiss.

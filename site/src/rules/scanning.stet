@@ -16,6 +16,8 @@ pub data Line {
   hits: List<Hit>,
   // Its cells that are under a name such as "Open".
   hours_cells: List<Span>,
+  // It's a row that wasn't read, since that line above it named the columns again.
+  renamed_on: Int?,
 }
 
 // A ruled line, such as the "--" above a signature, counts as blank.
@@ -97,7 +99,7 @@ pub fn scan(
 
   hours_columns = Map.of(above_rows.keys(), header => (header, hours.columns_in(all[header])))
 
-  var lines = List<Line>()
+  var lines = List<Line>(), names: tables.Names? = none, renaming: Int? = none
   for number, line in all {
     invariant lines.size == number and every at, done in lines { done.tokens == all[at] }
     invariant has_headings_in_place(lines)
@@ -112,6 +114,17 @@ pub fn scan(
       headings.find_opening(line, number, openers, is_row, may_name_columns: above_rows.has(number))
     var hits = headers[number].map(header => column_hits(all, header, number, columns[header]))
       else List<Hit>()
+
+    // Names with a figure aren't read, since "Gross (1,000 kg)" would pass for "Gross (kg)". They
+    // still end the table above them.
+    renamed_on = if hits.is_empty() { none } else { renaming }
+    if renamed_on is not none { hits.clear() }
+    if above_rows.has(number) {
+      (names, renaming) = (tables.Names(line), none)
+    } else if reads_columns and renaming is none and names?.are_replaced_by(line, opening is not none) == true {
+      renaming = number
+    }
+
     if hits.is_empty() and not tables.is_header(line) {
       hits = if has_totals {
         labels.find_with_totals(line, number, sought, opening is not none)
@@ -126,7 +139,7 @@ pub fn scan(
     prove every hit in hits { is_on_line(all, number, hit) }
     hours_cells =
       headers[number].map(header => filled_cells(line, number, hours_columns[header])) else List<Span>()
-    lines.push(Line { tokens: line, opening, hits, hours_cells })
+    lines.push(Line { tokens: line, opening, hits, hours_cells, renamed_on })
   }
 
   for number in 0..lines.size {

@@ -1,4 +1,6 @@
 // Tables in an email. A cell is read by the name of its column, and never by which column it is.
+import ./dates
+import ./phrases
 import ./tokens { Token }
 
 // These are positions among the line's tokens. They're equal if the cell is empty.
@@ -60,4 +62,36 @@ pub fn find_headers(lines: [List<Token>], with_totals: Bool = false) -> List<Int
   }
 
   headers
+}
+
+// The names of a table's columns, as they're compared.
+pub data Names { keys: Set<List<Text>>, width: Int }
+
+pub fn Names.new(header: [Token]) -> Names {
+  keys = cells_of(header).map(cell => phrases.name_key(header[cell.start..cell.end]))
+  Names { keys: Set.of(keys.filter(key => not key.is_empty())), width: keys.size }
+}
+
+// Whether a line under these names gives new ones, though it has a figure or a colon. One with a
+// heading is a stop unless it plainly repeats them, since its cells may be like "12 pallets".
+pub fn Names.are_replaced_by(self, line: [Token], has_heading: Bool) -> Bool {
+  cells = cells_of(line).map(cell => line[cell.start..cell.end])
+  repeats = cells.count(
+    cell => @keys.has(phrases.name_key(cell)) and not (has_heading and has_number(cell))
+  )
+
+  if repeats >= 2 { return true }
+  is_row = has_heading or (cells.size == @width and cells[1..].any(is_figure))
+  named = cells.count(cell => cell.any(token => token.shape == :word) and not is_figure(cell))
+  not is_row and named >= 3 and (repeats == 1 or cells.size >= @width - 1)
+}
+
+fn has_number(cell: [Token]) -> Bool { cell.any(token => token.shape == :number) }
+
+// It's like "6 000 kg" or "Jan 14 8am", and not like "Day 2".
+fn is_figure(cell: [Token]) -> Bool {
+  has_number(cell)
+    and cell.all(
+      token => token.shape != :word or token.text.size <= 2 or dates.may_start_date(token)
+    )
 }

@@ -23,6 +23,7 @@ pub type Excess = stops | labels(line: Int)
 pub type Veto =
   | oversized(Excess)
   | all_skipped
+  | renamed_columns(line: Int)
   | lost_stop(line: Int)
   | canceled(stop: Int, line: Int)
   | long_past(stop: Int)
@@ -31,6 +32,7 @@ pub type Veto =
 
 pub spec fn allows(found: Reading, route: [Stop], sent: Date) -> Bool {
   fidelity.meets_totals(route, found.totals)
+    and found.renaming is none
     and found.lost_stop is none
     and every draft in found.drafts { draft.leftovers.canceled is none }
     and every stop in route {
