@@ -352,6 +352,24 @@ test "a line that's left out of an address with no code is pointed out" {
   expect cautions(found) == ["Line 7 was left out of stop 1's address, but may be part of it."]
 }
 
+fn part_left_out(line: Int) -> Text {
+  "Line {line} has more that was left out of stop 1's address, but may be part of it."
+}
+
+test "an address isn't cut off at a bar, a bullet or a tab" {
+  parts = "Acme DC 2 | 15 Mill Rd | Fresno, CA".replace("|", each("|", "•", "\t"))
+  found = with_pickup_at("{parts} 93706")
+  expect ready(found, :address)[0] == "Acme DC 2, 15 Mill Rd, Fresno, CA 93706"
+  expect cautions(found).is_empty()
+  short = with_pickup_at(parts)
+  expect ready(short, :address)[0] == "Acme DC 2" and cautions(short) == [part_left_out(6)]
+}
+
+test "a labelled part isn't the address's" {
+  found = tender(tender_stops.replace("93706\n", each("93706 | PO: 4471\n", "93706 | ")))
+  expect ready(found, :address) == tender_addresses and cautions(found).is_empty()
+}
+
 // Lines that have no postal code, though most have something like one.
 table Uncoded | text: Str {
   street      | "15000 Mill Rd"
