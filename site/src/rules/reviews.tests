@@ -454,6 +454,60 @@ test "an address with no code keeps each line under it, or says where it stopped
   }
 }
 
+table Divider | text: Str {
+  bar         | " | "
+  tight_bar   | "|"
+  bullet      | " • "
+  tabs        | "\t\t"
+}
+
+test "an address is all of its parts and then its lines, down to its code" (
+  parts: List<(Uncoded, Divider)>,
+  lines: List<Uncoded>,
+  is_code_below: Bool,
+  after: Divider,
+) {
+  coded = each(Coded.all.filter(one => one != :by_itself)).text
+  more = each("", "{after.text}Call first", "{after.text}PO: 4471", "   Phone: 555")
+  written = parts.map(((part, divider)) => "{part.text}{divider.text}").join("")
+  below = lines.map(line => Text(line.text)) + [Text(coded)]
+  (text, rest): (Text, List<Text>) = if is_code_below {
+    ("{written}Dock 2\n{below.join("\n")}", [Text("Dock 2")] + below)
+  } else {
+    ("{written}{coded}{more}", [Text(coded)])
+  }
+
+  found = with_pickup_at(text)
+  expect ready(found, :address)[0] == (parts.map(part => Text(part.0.text)) + rest).join(", ")
+  expect cautions(found).is_empty()
+}
+
+test "a part that leads to no code is pointed out, just if it has no label" (
+  part: Uncoded,
+  divider: Divider,
+  has_line_below: Bool,
+) {
+  (label, notes): (Text, List<Text>) = each(("", [part_left_out(6)]), ("Ref: ", []))
+  below = if has_line_below { "\nFresno, CA" } else { "" }
+  found = with_pickup_at("Acme, Dock 2{divider.text}{label}{part.text}{below}")
+  expect ready(found, :address)[0] == "Acme, Dock 2"
+  expect cautions(found)
+    == notes
+      + if has_line_below {
+        [Text("Line 7 was left out of stop 1's address, but may be part of it.")]
+      } else {
+        []
+      }
+}
+
+test "a sentence's address has parts too, as far as its next label" (divider: Divider) {
+  parts = "Co-op, Dock 2{divider.text}710 Rail St{divider.text}York NE"
+  found = reviewed(with_drop_at("{parts} 68467"))
+  expect ready(found, :address)[1] == "Co-op, Dock 2, 710 Rail St, York NE 68467"
+  expect cautions(found).is_empty()
+  expect cautions(reviewed(with_drop_at(parts))) == [part_left_out(6).replace("stop 1", "stop 2")]
+}
+
 test "a line under a row or a sentence is pointed out too" {
   row = samples.nordlac.replace(", Albany, NY", "").replace("15 750", "15 750\nAlbany, NY 12207")
   expect cautions(reviewed(row, trailer_id: 2))
