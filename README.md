@@ -157,6 +157,8 @@ That rule has a limit. A signature or a total that begins in another way is stil
 
 **An address takes the unlabelled lines straight under it,** down to the whole line that has its ZIP code or Canadian postal code. A ZIP code is five or nine digits after a state's name or abbreviation, so a PO box or an order number isn't one. An address with no code runs on only after a comma, over indented lines, or if its layout was taught that addresses wrap. If an unlabelled line straight under it is left out, a warning gives that line's number. An address in a table's cell or in the middle of a sentence never runs on, and gets the same warning. A postal code anywhere else in a stop gets a warning too. A signature with no sign-off, straight under an address with no code, is taken into it if the signature has one.
 
+**Outside a table, it first takes the unlabelled parts after "|", "•", "·" or a tab,** as far as a postal code, and joins them with commas. If they lead to no code, they're left out and a warning names the line. They end at a label or a sign-off, and any part beyond that gets a warning only if it has a postal code. A line under an address is taken whole, with its bars.
+
 **A stop with a date and no hours is held if it has a time somewhere else,** as when a mail program wraps the line, or "Hours:" hasn't been taught. A remark such as "call by 3pm" or "doors 4-12" counts too. So does a time that was taken into the address, as in "at Mill by 9am on Jan 13". If the window has hours, such a time only gets a warning.
 
 - "14:00", "7am", "730am" and "noon" always count. "0600" and "7a" count where the line or the column's name has "open", "close", "appt", "appointment", "time", "hours" or "hrs", or a form such as "opens" or "closing". They also count at the start of a line if the one above ends with such a word. The end of a phone number or a date doesn't.

@@ -74,8 +74,9 @@ pub data Hit {
   label: Label,
   at: Span,
   value: List<Span>,
-  // The unlabelled line straight under an address, if there's no telling whether it's part of it.
-  left_out: Int? = none,
+  // The lines of any unlabelled text that's straight after an address or under it, if there's no
+  // telling whether that's part of it.
+  left_out: List<Int> = [],
   // It's after the word "Total", so it's the whole load's wherever it stands.
   is_total: Bool = false,
 }

@@ -18,7 +18,17 @@ pub fn as_written(text: Str) -> Text {
   words.map(word => Text(text[word.start..word.end])).join(" ")
 }
 
-pub fn is_separator(text: Str) -> Bool { text is "|" | "\t" | "•" | "·" }
+const separators: List<Text> = ["|", "\t", "•", "·"]
+
+pub fn is_separator(text: Str) -> Bool { separators.has(text) }
+
+// "Acme | 15 Mill Rd" gives "Acme, 15 Mill Rd".
+pub fn with_commas_between(text: Str) -> Text {
+  var barred = Text(text)
+  for separator in separators { barred = barred.replace(separator, "|") }
+  parts = barred.split('|').list().map(part => Text(part.trim().trim_suffix(",")))
+  parts.filter(part => not part.is_empty()).join(", ")
+}
 
 pub fn is_preposition(word: Str) -> Bool {
   word is "at" | "to" | "from" | "on" | "by" | "for" | "between" | "weighing"

@@ -486,7 +486,7 @@ fn read_block(
     ),
     heading: block.opening.at,
     sources: sources_of(block),
-    left_out: block.hits.filter_map(hit => hit.left_out),
+    left_out: block.hits.flat_map(hit => hit.left_out),
     leftovers: unread,
   }
 }
@@ -561,8 +561,14 @@ fn sources_of(block: Block) -> List<Source> { block.hits.map(hit => hit.source()
 
 // The text at a field's sources, which is what the page highlights for it.
 pub fn cited_text(email: Email, sources: [Source], field: Field) -> Text {
-  spans = sources.filter(source => source.field == field).flat_map(source => source.value)
-  parts = spans.map(span => email.text_at(span))
+  parts = sources.filter(source => source.field == field).flat_map(source => {
+    source.value.map(span => if span.line == source.label.line {
+      phrases.with_commas_between(email.text_at(span))
+    } else {
+      email.text_at(span)
+    })
+  })
+
   parts.map(part => part.trim_suffix(",")).join(if field == :address { ", " } else { " " })
 }
 

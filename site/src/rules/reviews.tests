@@ -341,8 +341,8 @@ test "every line of an address is cited" {
     == "Line 6, Address: “Acme, 15 Mill Rd Fresno, CA 93706”"
 }
 
-test "a city that's beyond a bar isn't dropped in silence" {
-  found = with_pickup_at("15 Mill Rd | Fresno, CA 93706")
+test "a city that's beyond a bar and a label isn't dropped in silence" {
+  found = with_pickup_at("15 Mill Rd | PO: 4471 | Fresno, CA 93706")
   expect cautions(found) == ["Line 6 has a postal code that isn't in stop 1's address."]
 }
 
@@ -403,9 +403,9 @@ table Coded   | text: Str {
 test "no postal code in a stop is lost in silence, wherever it stands" {
   coded = each(Coded.all.filter(one => one != :by_itself)).text
   (gap, line) = each(
-    (" | ", 6),
-    ("\t", 6),
-    (" • ", 6),
+    (" | PO: 4471 | ", 6),
+    ("\tCity: ", 6),
+    (" • City: ", 6),
     ("   City: ", 6),
     ("\nCity: ", 7),
     ("\nSuite: 4\n", 8),

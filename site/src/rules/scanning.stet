@@ -224,17 +224,26 @@ fn with_lines_below(lines: [Line], number: Int, wrapping: [Field]) -> List<Hit> 
   var hits = line.hits, owner = hits.size - 1
   var count = usual_lines(line.tokens, last, free, wrapping)
 
+  for at, hit in line.hits {
+    if hit.label.field == :address and not parts_after(line, at).is_empty() {
+      hits[at].left_out = [number]
+    }
+  }
+
   // An address ends at its postal code, whatever is usual for its sender. It can run on beside a
   // form's other labels, but not from a table's cell or the middle of a sentence.
   if hits.find_last_where(hit => hit.label.field == :address) is some(at) {
     place = hits[at].label.place
     can_run_on = place != :column and (at == owner or (count == 0 and place != :inline))
-    to_code = lines_to_code(line.tokens, hits[at], free)
+    parts = parts_after(line, at)
     below = number + 1 + count
-    if can_run_on and to_code is some(needed) {
-      (owner, count) = (at, needed)
-    } else if to_code != 0 and below < lines.size and lines[below].starts_unlabelled() {
-      hits[at].left_out = below
+    if lines_to_code(line.tokens, hits[at], parts + free) is some(needed)
+        and (can_run_on or needed <= parts.size) {
+      taken = min(needed, parts.size)
+      hits[at] = with_parts(hits[at], number, parts[..taken])
+      if can_run_on { (owner, count) = (at, needed - taken) }
+    } else if below < lines.size and lines[below].starts_unlabelled() {
+      hits[at].left_out.push(below)
     }
   }
 
@@ -243,6 +252,39 @@ fn with_lines_below(lines: [Line], number: Int, wrapping: [Field]) -> List<Hit> 
     at => span_of(free[at], number + 1 + at, 0, free[at].size),
   )
   hits
+}
+
+// The unlabelled parts that bars, bullets or tabs divide from a value, up to the line's next label.
+fn parts_after(line: Line, index: Int) -> List<List<Token>> {
+  var parts = List<List<Token>>()
+  hit = line.hits[index]
+  if hit.label.place == :column { return parts }
+  from = (hit.value.last() else hit.at).end
+  to = line.hits.get(index + 1).map(next => min(next.at.start, (next.value.first() else next.at).start))
+  start = line.tokens.partition_point(token => token.start < from)
+  end = line.tokens.partition_point(token => to is not some(limit) or token.start < limit)
+  rest = line.tokens[start..max(start, end)]
+  for at, token in rest {
+    if phrases.is_separator(token.text) {
+      parts.push([])
+    } else if (token.shape == :word and parts.is_empty()) or (token.gap > 1 and phrases.starts_any_label(rest, at)) {
+      break
+    } else if not parts.is_empty() {
+      parts[parts.size - 1].push(token)
+    }
+  }
+
+  parts.retain(part => part.any(token => token.shape != :symbol))
+  parts.truncate(parts.find_where(part => not is_plain(part)) else parts.size)
+  parts
+}
+
+// They stay one span, since a line may have thousands.
+fn with_parts(hit: Hit, number: Int, parts: [List<Token>]) -> Hit {
+  last = parts.last()?.last_where(token => not labels.is_loose_end(token))
+    else return Hit { ..hit, left_out: [] }
+  start = hit.value.first()?.start else parts[0][0].start
+  Hit { ..hit, value: [Span { line: number, start, end: last.end }], left_out: [] }
 }
 
 // The lines before the next heading, label or blank line.
@@ -275,7 +317,7 @@ fn usual_lines(labelled: [Token], last: Hit, free: [List<Token>], wrapping: [Fie
   free.size
 }
 
-// How many lines an address needs to reach its postal code, if it has one.
+// How many more parts or lines an address needs to reach its postal code, if it has one.
 fn lines_to_code(labelled: [Token], address: Hit, free: [List<Token>]) -> Int? {
   own = labelled.filter(token => address.value.any(span => span.start <= token.start < span.end))
   if has_code(own, []) { return 0 }
