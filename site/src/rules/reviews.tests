@@ -568,3 +568,8 @@ test "a released load keeps its stops and rows, whichever of its lines now count
   expect review(after, [], [load.trailer]).verdict == :released(load)
   expect rows_of([after]).size == 4 and rows_of([after]) == rows_of([before])
 }
+
+test "a delivery with no window isn't held for just a pickup's label" {
+  expect why_held(tender(tender_stops.replace("Due: 1/14 6-9am\n", "")))
+    == "Stop 2: No “Ready” or “Due” label."
+}
