@@ -1,3 +1,4 @@
+import ./explaining
 import ./layouts { Heading }
 
 const today = Date { year: 2027, month: 3, day: 1 }
@@ -257,4 +258,24 @@ test "an address doesn't run on into a signature" {
     pickup.replace("Site: 12  Main St\n", "") + "Site: 12 Main St\nThanks,\nAnn\nReno, NV 89502"
   found = read_text(text).drafts[0]
   expect found.address == :known("12 Main St") and found.left_out.is_empty()
+}
+
+type Name = alpha | bravo | charlie | delta
+type Names = List<Name> where 1 <= it.size <= 2
+type Ways = List<Names> where 1 <= it.size <= 3
+
+test "a missing value names just those of its layout's labels that the stop lacks" (ways: Ways) {
+  field = each(Field.all)
+  wordings = ways.map(names => wording(field, layouts.distinct(names).map(name => Text(name.name))))
+  taught = Layout { ..layout, wordings }
+
+  // The stop has no label, or one that's never enough by itself.
+  has_alpha = each(false, true) and not ways.any(names => names.all(name => name == :alpha))
+  draft =
+    read_email(Email(if has_alpha { "Drop\nAlpha: 4" } else { "Drop" }), taught, today).drafts[0]
+  for name in Name.all {
+    is_lacking = ways.any(names => names.has(name)) and not (has_alpha and name == :alpha)
+    mentions = explaining.describe(draft, field).split_text("“{name.name}”").size - 1
+    expect mentions == if is_lacking { 1 } else { 0 }
+  }
 }
