@@ -196,6 +196,7 @@ The page knows no others, so an older message that begins in any other way is re
 ## What else you'd notice
 
 - A value that's open to doubt holds the email: "10-12 pallets", "500 lbs each", "16'500 lbs", "3 tons", "Same as stop 2", "01:00-03:00 PM", "Mar 12 - 13 by 2pm", a weekday that disagrees with its date, or a weight whose unit isn't in the text, the label or the layout. Every stop needs at least one pallet and a weight, whether they're read or worked out.
+- A missing value's hold names every label that the layout has for it, apart from any that the stop has.
 - An "ON" in capitals is Ontario, and not the label "on", if it's straight before a Canadian postal code or another "on". With a comma or a line's end between them, it's still the label.
 - Times are the stop's own, and zones aren't converted. A date with no year is the nearest to the email's.
 - Only labelled values are read. A remark such as "skip stop 2" isn't, so read an email before you release it.

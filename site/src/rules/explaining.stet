@@ -96,17 +96,17 @@ fn why_not_worked_out(drafts: [Draft]) -> Text {
       .filled_by(drafts.size, at => at)
       .filter(at => drafts[at].gap(field) == gap)
       .map(at => "{at + 1}")
-    last = numbers.size - 1
-    names = if last == 0 {
-      "Stop {numbers[0]}"
-    } else {
-      "Stops {numbers[..last].join(", ")} and {numbers[last]}"
-    }
-
-    return "{names}: {describe_gap(field, gap)}."
+    noun = if numbers.size == 1 { "Stop" } else { "Stops" }
+    return "{noun} {listed(numbers, "and")}: {describe_gap(field, gap)}."
   }
 
   panic("an incomplete email has a gap or lacks a heading")
+}
+
+// It's like "1, 2 and 3".
+fn listed(items: [Text], link: Str) -> Text {
+  last = items.size - 1
+  if last == 0 { items[0] } else { "{items[..last].join(", ")} {link} {items[last]}" }
 }
 
 // A field's value in the page's own units, or why it has none.
@@ -123,8 +123,8 @@ pub fn describe(draft: Draft, field: Field) -> Text {
 
 fn describe_gap(field: Field, gap: Gap) -> Text {
   match gap {
-    :no_label(some(label)) => "No “{label}” label"
-    :no_label(none) => "No {field.noun} yet"
+    :no_label(labels) if labels.is_empty() => "No {field.noun} yet"
+    :no_label(labels) => "No {listed(labels.map(label => "“{label}”"), "or")} label"
     :repeated(label) => "“{label}” gives a second {field.noun}"
     :blank => "The {field.noun} is blank"
     :unreadable(text) => "“{text}” isn't a clear {field.noun}"

@@ -20,9 +20,9 @@ import ./totals { Total }
 import ./windows { TimeWindow }
 import ./working_out { Snag }
 
-// Why a value is missing. `no_label` has the label that was expected, if the layout has any.
+// Why a value is missing. `no_label` has each of the layout's labels for it that the stop lacks.
 pub type Gap =
-  | no_label(Text?)
+  | no_label(List<Text>)
   | repeated(label: Text)
   | blank
   | unreadable(text: Text)
@@ -584,11 +584,14 @@ fn is_lacking(wording: Wording, label: Label, hits: [Hit]) -> Bool {
 
 fn mismatch(wordings: [Wording], hits: [Hit]) -> Gap {
   nearest = wordings.min_by(wording => -hits.count(hit => wording.labels.has(hit.label)))
-    else return :no_label(none)
-  match nearest.labels.first_where(label => is_lacking(nearest, label, hits)) {
-    some(label) => :no_label(label.text)
-    none => :repeated(hits.last()?.label.text else return :no_label(none))
+    else return :no_label([])
+  if not nearest.labels.any(label => is_lacking(nearest, label, hits))
+      and hits.last() is some(hit) {
+    return :repeated(hit.label.text)
   }
+
+  lacking = wordings.flat_map(one => one.labels.filter(label => is_lacking(one, label, hits)))
+  :no_label(layouts.distinct(lacking.map(label => label.text)))
 }
 
 // A label such as "Gross (kg)" gives the unit of a bare number, but "Gross (kg/lb)" doesn't.

@@ -123,8 +123,8 @@ test "of two headings that begin alike, the longer decides a stop's kind" {
 
 test "a value in the usual place isn't read without its label" {
   expect gap_after("Pallets: ", each("", "Cases: ", "Empty pallets: "), :pallets)
-    == :no_label("Pallets")
-  expect gap_after("Hours: ", "Closed: ", :window) == :no_label("Hours")
+    == :no_label(["Pallets"])
+  expect gap_after("Hours: ", "Closed: ", :window) == :no_label(["Hours"])
 }
 
 test "a value that's repeated, blank or unclear isn't read" {
@@ -241,10 +241,11 @@ test "a stop has just its own labels, whatever is under it" (
 
   found = read_text(text)
   label = Text(plan[short].lines()[lost].cut(':').0)
+  named: List<Text> = if label == "Weight" { [label, "Gross (kg)"] } else { [label] }
   expect found.drafts.size == 3
   for at, draft in found.drafts {
     gaps = Field.all.filter_map(field => draft.gap(field))
-    if at == short { expect gaps == [:no_label(label)] } else { expect gaps.is_empty() }
+    if at == short { expect gaps == [:no_label(named)] } else { expect gaps.is_empty() }
   }
 }
 

@@ -34,7 +34,7 @@ test "a skipped stop gives no hold or warning, whatever is wrong with it" {
 }
 
 test "messages number the other stops from 1" {
-  expect said(reviewed(without([19]), skips: [10])) == ["Stop 2: No “Ready” label."]
+  expect said(reviewed(without([19]), skips: [10])) == ["Stop 2: No “Ready” or “Due” label."]
   expect said(reviewed(called_off_with([(19, "Due: 1/11 6-9am")]), skips: [10]))
     == [two_stops, "Stop 2 closes before stop 1 opens."]
   expect why_held(reviewed(called_off, skips: [4])) == "Stop 1 is marked canceled on line 11."

@@ -74,7 +74,7 @@ test "a slip holds the load, and is named before the values that wait for it" {
     ((19, "Pallets: TBD"), "Stop 3: “TBD” isn't a clear pallet count."),
     ((14, "Pallets: 10\nGross wt: 20,000"), "Stop 2: Line 15 may have a weight that wasn't read."),
     ((19, "Pallets: 12\nWeight: TBD"), "Stop 3: “TBD” isn't a clear weight."),
-    ((18, ""), "Stop 3: No “Ready” label."),
+    ((18, ""), "Stop 3: No “Ready” or “Due” label."),
     ((17, ""), "Stop 3: No “Address” label."),
   )
 
