@@ -573,3 +573,14 @@ test "a delivery with no window isn't held for just a pickup's label" {
   expect why_held(tender(tender_stops.replace("Due: 1/14 6-9am\n", "")))
     == "Stop 2: No “Ready” or “Due” label."
 }
+
+test "a thousand pallets have their comma in a summary and in a hold" {
+  pairs = "{tender_stops.replace("Pallets: 10", "Pallets: 25")}\n\n".repeat(40)
+  expect tenders.said(tender(pairs))[0]
+    == "80 stops. 1,000 pallets on, 1,000 off. 9,000 lb at its heaviest."
+  pickup = tender_stops.cut_text("\n\n").0
+  expect why_held(tender(pairs + pickup))
+    == "10 pallets would be left aboard: 1,010 picked up, and only 1,000 delivered."
+  expect why_held(tender(tender_stops.replace("Pallets: 10", "Pallets: 1200")))
+    == "Stop 1 makes it 1,200 pallets, and the 53′ van holds 26."
+}

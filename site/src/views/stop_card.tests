@@ -81,3 +81,8 @@ test "a value leads to its total, even once it's released" {
   expect tab.attribute("41,500 lb", "data-tip")
     == "Worked out from Line 20, Total weight: “41,500 lbs”"
 }
+
+test "a thousand pallets aboard have their comma" {
+  tab = steps.paste(tenders.called_off.replace("Pallets: 10", "Pallets: 1200"))
+  expect tab.texts(css("[data-stop='1'] .truck b")) == ["1,200", "9,000"]
+}
