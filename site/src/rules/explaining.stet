@@ -17,7 +17,7 @@ pub fn summary(load: Load) -> Text {
     heaviest = max(heaviest, loads.aboard_after(route[..made]).pounds)
   }
 
-  "{route.size} stops. {count_pallets(on)} on, {off} off. {heaviest.with_commas()} lb at its heaviest."
+  "{route.size} stops. {count_pallets(on)} on, {off.with_commas()} off. {heaviest.with_commas()} lb at its heaviest."
 }
 
 pub fn why_held(review: Review) -> Text? {
@@ -158,7 +158,7 @@ fn why_refused(review: Review, refusal: Refusal) -> Text {
     :pickup_after_estimate(pickup, estimate) => "Stop {pickup + 1} is a pickup after stop {estimate + 1}, whose weight is only an estimate, so the payload can't be checked."
     :undelivered(left) => {
       (on, off) = (loads.total_pallets(route, :pickup), loads.total_pallets(route, :delivery))
-      "{count_pallets(left)} would be left aboard: {on} picked up, and only {off} delivered."
+      "{count_pallets(left)} would be left aboard: {on.with_commas()} picked up, and only {off.with_commas()} delivered."
     }
   }
 }
@@ -167,7 +167,7 @@ fn describe_fault(route: [Stop], at: Int, fault: Fault, trailer: Trailer) -> Tex
   (before, after) = (loads.aboard_after(route[..at]), loads.aboard_after(route[..=at]))
   match fault {
     :short_of_pallets => "Stop {at + 1} delivers {count_pallets(route[at].pallets)}, with only {before.pallets} aboard."
-    :too_many_pallets => "Stop {at + 1} makes it {after.pallets} pallets, and the {trailer.name} holds {trailer.max_pallets}."
+    :too_many_pallets => "Stop {at + 1} makes it {count_pallets(after.pallets)}, and the {trailer.name} holds {trailer.max_pallets}."
     :short_of_weight =>
       "Stop {at + 1} delivers {(-after.pounds).with_commas()} lb more than is aboard."
     :too_heavy => "Stop {at + 1} makes it {after.pounds.with_commas()} lb, and the {trailer.name} carries {trailer.max_pounds.with_commas()}."
