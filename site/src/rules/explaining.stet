@@ -212,9 +212,12 @@ pub fn cautions(review: Review) -> List<Text> {
 
   for at, draft in review.reading.drafts {
     for line in draft.left_out {
-      is_partly_read = draft.sources.any(source => source.field == :address and source.label.line == line)
+      is_partly_read =
+        draft.sources.any(source => source.field == :address and source.label.line == line)
       what = if is_partly_read { "has more that was" } else { "was" }
-      notes.push("Line {line + 1} {what} left out of stop {at + 1}'s address, but may be part of it.")
+      notes.push(
+        "Line {line + 1} {what} left out of stop {at + 1}'s address, but may be part of it."
+      )
     }
 
     if draft.address is :known(_)

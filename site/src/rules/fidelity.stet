@@ -25,7 +25,9 @@ pub spec fn skipped_headings(lines: [Line], skips: [Int]) -> [(Kind, Span)] {
 
 // Each row that's under a second line of names, which couldn't be read, is a skipped stop.
 pub spec fn has_no_renamed_row(lines: [Line], skips: [Int]) -> Bool {
-  every at, line in lines { line.renamed_on is none or (line.opening is not none and skips.has(at)) }
+  every at, line in lines {
+    line.renamed_on is none or (line.opening is not none and skips.has(at))
+  }
 }
 
 pub spec fn is_within_limits(lines: [Line]) -> Bool {

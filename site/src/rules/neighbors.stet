@@ -26,14 +26,19 @@ pub fn words_in(lines: [Line], from: Int, to: Int, hits: [Hit]) -> List<Word> {
   words
 }
 
-// Part of one line, which is all in one field's value or in none. `start` is its place in the words.
+// Part of one line, which is all in one field's value or in none. `start` is its place in the
+// words.
 pub data Stretch { line: Int, field: Field?, start: Int, tokens: List<Token> }
 
 pub fn stretches(words: [Word]) -> List<Stretch> {
   var found = List<Stretch>()
   for at, word in words {
-    carries_on = words.get(at - 1) is some(last) and last.field == word.field and last.line == word.line
-    if not carries_on { found.push(Stretch { line: word.line, field: word.field, start: at, tokens: [] }) }
+    carries_on =
+      words.get(at - 1) is some(last) and last.field == word.field and last.line == word.line
+    if not carries_on {
+      found.push(Stretch { line: word.line, field: word.field, start: at, tokens: [] })
+    }
+
     found[found.size - 1].tokens.push(word.token)
   }
 

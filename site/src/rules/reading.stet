@@ -282,6 +282,8 @@ pub fn read_email(email: Email, layout: Layout, today: Date, skips: List<Int> = 
 }
 
 fn first_renaming(lines: [Line], skips: [Int]) -> Int? {
+  claim (result is none) == fidelity.has_no_renamed_row(lines, skips)
+
   for at, line in lines {
     is_skipped = line.opening is not none and skips.has(at)
     if line.renamed_on is not none and not is_skipped { return line.renamed_on }

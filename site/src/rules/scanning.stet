@@ -121,7 +121,9 @@ pub fn scan(
     if renamed_on is not none { hits.clear() }
     if above_rows.has(number) {
       (names, renaming) = (tables.Names(line), none)
-    } else if reads_columns and renaming is none and names?.are_replaced_by(line, opening is not none) == true {
+    } else if reads_columns
+        and renaming is none
+        and names?.are_replaced_by(line, opening is not none) == true {
       renaming = number
     }
 
@@ -137,8 +139,8 @@ pub fn scan(
     }
 
     prove every hit in hits { is_on_line(all, number, hit) }
-    hours_cells =
-      headers[number].map(header => filled_cells(line, number, hours_columns[header])) else List<Span>()
+    hours_cells = headers[number].map(header => filled_cells(line, number, hours_columns[header]))
+      else List<Span>()
     lines.push(Line { tokens: line, opening, hits, hours_cells, renamed_on })
   }
 
@@ -259,15 +261,19 @@ fn parts_after(line: Line, index: Int) -> List<List<Token>> {
   var parts = List<List<Token>>()
   hit = line.hits[index]
   if hit.label.place == :column { return parts }
-  from = (hit.value.last() else hit.at).end
-  to = line.hits.get(index + 1).map(next => min(next.at.start, (next.value.first() else next.at).start))
-  start = line.tokens.partition_point(token => token.start < from)
-  end = line.tokens.partition_point(token => to is not some(limit) or token.start < limit)
+  start = line.tokens.partition_point(token => token.start < (hit.value.last() else hit.at).end)
+  var end = line.tokens.size
+  if line.hits.get(index + 1) is some(next) {
+    limit = min(next.at.start, (next.value.first() else next.at).start)
+    end = line.tokens.partition_point(token => token.start < limit)
+  }
+
   rest = line.tokens[start..max(start, end)]
   for at, token in rest {
     if phrases.is_separator(token.text) {
       parts.push([])
-    } else if (token.shape == :word and parts.is_empty()) or (token.gap > 1 and phrases.starts_any_label(rest, at)) {
+    } else if (token.shape == :word and parts.is_empty())
+        or (token.gap > 1 and phrases.starts_any_label(rest, at)) {
       break
     } else if not parts.is_empty() {
       parts[parts.size - 1].push(token)

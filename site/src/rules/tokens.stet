@@ -4,7 +4,15 @@ pub type Shape = word | number | symbol
 
 // `text` is in lower case, however it was written, and `gap` counts the spaces before it. A tab is
 // a symbol.
-pub data Token { shape: Shape, text: Text, start: Int, end: Int, gap: Int, has_lower_case: Bool, is_capitalized: Bool }
+pub data Token {
+  shape: Shape,
+  text: Text,
+  start: Int,
+  end: Int,
+  gap: Int,
+  has_lower_case: Bool,
+  is_capitalized: Bool,
+}
 
 fn shape_of(char: Char) -> Shape {
   match char {

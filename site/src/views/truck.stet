@@ -55,7 +55,9 @@ pub view Truck(before: Aboard, after: Aboard, trailer: Trailer, is_estimate: Boo
       <div style.width="{(after.pounds * 100 / trailer.max_pounds).clamp(0, 100)}%"></div>
     </div>
     <figcaption>
-      <span class.wrong={is_count_wrong}><b>{after.pallets.with_commas()}</b>" of {room} aboard"</span>
+      <span class.wrong={is_count_wrong}>
+        <b>{after.pallets.with_commas()}</b>" of {room} aboard"
+      </span>
       <span class.wrong={is_weight_wrong}>
         {amounts.hedge(is_estimate)}<b>{after.pounds.with_commas()}</b>" lb"
       </span>
