@@ -39,8 +39,8 @@ The first visit has seven made-up emails. L-1006 is a good one to teach.
 Each stop of an unreleased load has a **Skip** button, which becomes **Put back**. Nothing else skips a stop. A skipped one keeps its place, struck through, with no number or truck, and shows just the values that were read for it. The others are numbered from 1, and only they are in the summary, what's aboard, the driver's sheet and the rows.
 
 - A skipped stop's values give no hold or warning. Text beyond its end still does, and "canceled" gets a warning if there's a blank line between it and the skipped heading. The load is held if every stop is skipped, and the size limits count skipped stops.
-- **A second address and a second window in a skipped stop's text hold the load,** which names the line, since they may be a stop whose heading isn't known. Each is found by its label, or else as a street such as "6 Ash Rd", a postal code or a date. After a small word such as "at" or "on" it has to look like one, so "call Dale at the office on Monday" holds nothing. If the skipped stop lacks one of the two, the other stop is found by having both on a line of its own, or by its count or weight.
-- That rule has limits. A skipped heading with no values, outside a table, takes the next ones for its own, and its card shows them. A stop is also lost if it's taken into the skipped one's address, or has an unlabelled address or window that's like none of those, such as "to Shed tomorrow". A remark with both a street and a date holds the load needlessly.
+- **A second address and a second window in a skipped stop's text hold the load,** which names the line, since they may be a stop whose heading isn't known. Each is found by its label, or else as a street such as "6 Ash Rd", a postal code or a date. After a small word such as "at" or "on" it has to look like one, so "call Dale at the office on Monday" holds nothing. If the skipped stop lacks one of the two, the other stop is found by having both on a line of its own, by repeating a label under a line such as "TRANSFER", or by its count or weight.
+- That rule has limits. A skipped heading with no values takes the next ones for its own, and its card shows them, unless it's a table's row or they're in a sentence such as "Then drop …". A stop is also lost if it's taken into the skipped one's address, or has an unlabelled address or window that's like none of those, such as "to Shed tomorrow". A remark with both a street and a date holds the load needlessly.
 - Pallets and weight are worked out from the other stops alone. A load with both a skipped stop and a worked-out value gets a warning, since the email's figures may still count that stop.
 - The whole load's totals stand, so skipping a pickup that they count holds the load until they're corrected. A total inside a skipped stop goes with it, unless there's a blank line between its heading and the total, or it's on a line under the values of a delivery that's the email's last stop.
 - A skip belongs to its heading's line. It lasts through reloads, moves, trailer changes, release and recall, and is ignored while the layout finds no heading there. Correcting the text clears every skip.

@@ -3,9 +3,11 @@
 import ./blocks { Block }
 import ./dates { Calendar }
 import ./emails { Email }
+import ./headings
 import ./labels { Sought }
 import ./layouts { Hit, Label, Layout }
 import ./neighbors { Word }
+import ./phrases
 import ./postal_codes
 import ./reading
 import ./scanning { Line }
@@ -25,7 +27,7 @@ pub fn lines_of(email: Email, lines: [Line], aside: [Block]) -> Set<Int> {
 }
 
 // Some text that seems to give a value. It `is_second` if it isn't the skipped stop's own.
-data Sign { field: Field, line: Int, is_second: Bool }
+data Sign { field: Field, line: Int, is_second: Bool, is_labelled: Bool = true }
 
 // The line of the first other stop that's inside one of the skipped ones.
 pub fn lost_stop(
@@ -53,19 +55,32 @@ fn other_stop(by_line: [List<Sign>], heading: Int) -> Int? {
   if address is not none and has_window { return address }
 
   // The skipped stop may lack one of the two. The other stop then shows by having both on a line
-  // of its own, or by its count or weight.
-  for at in 1..by_line.size {
-    here = by_line[at]
-    if here.any(sign => sign.is_second) and gives(here, :address) and gives(here, :window) {
-      return heading + at
-    }
-  }
-
+  // of its own or under its own heading, or by its count or weight.
+  if by_line[1..].find_where(is_stop_by_itself) is some(at) { return heading + 1 + at }
+  if under_unknown_heading(by_line, heading) is some(line) { return line }
   if not signs.any(sign => sign.field.is_amount() and sign.is_second) { return none }
   if address is not none and gives(signs, :window) { return address }
   if not has_window { return none }
   after_window = signs[try signs.find_where(sign => sign.field == :window)..]
   after_window.first_where(sign => sign.field == :address)?.line
+}
+
+// A street beside the skipped stop's own address may be the rest of that.
+fn is_stop_by_itself(signs: [Sign]) -> Bool {
+  has_own_address = signs.any(sign => sign.field == :address and not sign.is_second)
+  gives(signs, :address)
+    and gives(signs, :window)
+    and signs.any(sign => sign.is_second and not (sign.field == :address and has_own_address))
+}
+
+// A line with no values may be a heading, if a label from above it comes again under it.
+fn under_unknown_heading(by_line: [List<Sign>], heading: Int) -> Int? {
+  labelled = by_line.flat_map(here => here.filter(sign => sign.is_labelled))
+  again = try labelled.first_where(sign => sign.is_second)
+  gap = heading + try by_line[..again.line - heading].find_last_where(here => here.is_empty())
+  below = labelled.filter(sign => sign.line > gap)
+  if below.any(sign => sign.field == again.field and not sign.is_second) { return none }
+  if gives(below, :window) { below.first_where(sign => sign.field == :address)?.line } else { none }
 }
 
 fn gives(signs: [Sign], field: Field) -> Bool { signs.any(sign => sign.field == field) }
@@ -84,11 +99,12 @@ fn signs_in(
   var by_line = List<List<Sign>>(), own = List<Label>(), seen = Set<Field>(), done = 0
   var has_bare_address = false
   for line in first..end {
-    is_past_row = is_row and line > first
+    is_beyond =
+      line > first and (is_row or has_late_heading(layout, lines[line], hits[line - first]))
     var signs = List<Sign>()
     for hit in hits[line - first] {
       field = hit.label.field
-      is_second = is_past_row
+      is_second = is_beyond
         or (field == :address and has_bare_address)
         or not has_room(layout, own, hit.label)
       if is_second and not is_value(email, hit, signs.last()) { continue }
@@ -101,7 +117,7 @@ fn signs_in(
     here = words[done..done + lines[line].tokens.size]
     done += here.size
     for field in unlabelled_fields(here, calendar) {
-      signs.push(Sign { field, line, is_second: is_past_row or seen.has(field) })
+      signs.push(Sign { field, line, is_second: is_beyond or seen.has(field), is_labelled: false })
       if field == :address and not seen.has(field) { has_bare_address = true }
       seen.add(field)
     }
@@ -131,6 +147,19 @@ fn is_row_of_table(layout: Layout, lines: [Line], block: Block) -> Bool {
   layout.labels().any(label => (label.field, label.place) == (:address, :column))
     and tables.cells_of(lines[first].tokens).size > 1
     and block.hits.all(hit => hit.at.line < first)
+}
+
+// It's a sentence like "Then drop 3 pallets at Bolt", whose heading isn't its first words.
+fn has_late_heading(layout: Layout, line: Line, hits: [Hit]) -> Bool {
+  address = hits.first_where(hit => hit.label.field == :address) else return false
+  lead = line.tokens[..line.tokens.partition_point(token => token.start < address.at.start)]
+  address.label.place == :inline and headings.seek(layout.headings).any(heading => {
+    for at in 0..lead.size {
+      if phrases.match_words(lead, at, heading.words) is not none { return true }
+    }
+
+    false
+  })
 }
 
 // Whether one of the layout's wordings has room for this label, as for "Hours" after "Date".

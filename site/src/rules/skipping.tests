@@ -268,9 +268,21 @@ test "nor does one that has a value which the skipped stop lacks" (is_once: Bool
   expect why_held(found)?.ends_with("lost with the skipped one.") == true
 }
 
+test "nor does one under a skipped stop that has any one value" (is_once: Bool) {
+  style = each(Style.all)
+  skipped = each(
+    Written { address: cole.address },
+    Written { window: cole.window },
+    Written { pallets: "4" },
+  )
+  found = style.skipping(skipped, "\n{style.write(style.unknown, shed)}", is_once)
+  expect why_held(found)?.ends_with("lost with the skipped one.") == true
+}
+
 test "nor does a sentence or a row under one that has neither" {
   (top, skip, skipped, wanted) = each(
     (feed_run, 6, "Pick up 2 pallets - CANCELED", Style.sentence.write("Instead take", shed)),
+    (feed_run, 6, "Pick up - CANCELED", Style.sentence.write("Then drop", shed)),
     (paper_run, 7, "DEL | CANCELED", Style.row.write("P/U", shed)),
     (paper_run, 7, "DEL | Cole, 3 Oak St | CANCELED", "P/U | Depot, 480 rue King | 14/01"),
   )
@@ -307,6 +319,23 @@ test "a skipped stop's remarks don't hold a load without both an address and a w
     is_once,
   )
   expect found.verdict is :ready(_) and found.reading.drafts.size == 2
+}
+
+test "nor do the parts of its own address, or its own sentence under its heading" {
+  for lines in ["\nAddress: Cole\nSuite 4\n3 Oak St", "\nAddress: Cole\nAddress: 3 Oak St"] {
+    expect Style.labelled.skipping(Written {}, "{lines}\nDue: 1/15", false).verdict is :ready(_)
+  }
+
+  expect Style.labelled.skipping(
+    Written {},
+    "\nAddress: Cole | 3 Oak St | Due: 1/15",
+    false,
+  ).verdict is :ready(_)
+  expect Style.sentence.skipping(
+    Written {},
+    "\n{Style.sentence.write("Leave", cole)}",
+    false,
+  ).verdict is :ready(_)
 }
 
 test "a “canceled” in a skipped stop gets a warning just when it's under a blank line" (
