@@ -45,5 +45,10 @@
   {"name": "one line of totals", "sender": "valleycrest.example", "parts": [["PICKUP\nAddress: A, 1 Mill Rd\nReady: 1/12\nPallets: 199\nWeight: 40,000 lbs\n", 1], ["Total weight ", 7670]]},
   {"name": "totals inside addresses", "sender": "prairiefeed.example", "parts": [["Drop ", 1], ["at total ", 11090]]},
   {"name": "sentences with no heading", "sender": "prairiefeed.example", "parts": [["Drop at A, 1 Mill Rd on 1/12\n", 1], ["at B, 2 on 1/12\n", 6230]]},
-  {"name": "renamed columns", "sender": "nordlac.example", "parts": [["Type|Site", 1], ["|lb", 99], ["\nPU|a", 1], ["|1", 99], ["\na|1|1|1|1|1|1|1|1|1|1|1|1|1|1|1|1|1|1|1|1|1|1|1|1|1|1|1|1|1|1|1|1|1|1|1|1|1|1|1|1|1|1|1|1|1|1|1|1|1|1|1|1|1|1|1|1|1|1|1|1|1|1|1|1|1|1|1|1|1|1|1|1|1|1|1|1|1|1|1|1|1|1|1|1|1|1|1|1|1|1|1|1|1|1|1|1|1|1|1|1", 490]]}
+  {"name": "renamed columns", "sender": "nordlac.example", "parts": [["Type|Site", 1], ["|lb", 99], ["\nPU|a", 1], ["|1", 99], ["\na|1|1|1|1|1|1|1|1|1|1|1|1|1|1|1|1|1|1|1|1|1|1|1|1|1|1|1|1|1|1|1|1|1|1|1|1|1|1|1|1|1|1|1|1|1|1|1|1|1|1|1|1|1|1|1|1|1|1|1|1|1|1|1|1|1|1|1|1|1|1|1|1|1|1|1|1|1|1|1|1|1|1|1|1|1|1|1|1|1|1|1|1|1|1|1|1|1|1|1|1", 490]]},
+  {"name": "an address of many parts", "sender": "valleycrest.example", "parts": [["PICKUP\nAddress: a", 1], ["|a", 49900], ["|Reno NV 89502\nReady: 1/12", 1]]},
+  {"name": "doubtful times in many cells", "sender": "nordlac.example", "parts": [["Type|Site|Slot", 1], ["|hr|po", 7600], ["\nPU|a,b|12/1", 1], ["|a|1200", 7600]]},
+  {"name": "rows under a long name for hours", "sender": "nordlac.example", "parts": [["Type|Site|Slot|Open", 1], [".", 50000], ["\nPU|a|1|7", 5500]]},
+  {"name": "sentences under a stop to skip", "sender": "prairiefeed.example", "parts": [["Drop 1 pallets\n", 1], ["so drop at a on b 1\n", 4990]]},
+  {"name": "figures under a stop to skip", "sender": "valleycrest.example", "parts": [["PICKUP\nAddress: a", 1], [" 1-2,", 9990], ["\n1 a", 12400]]}
 ]

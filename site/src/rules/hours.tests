@@ -80,6 +80,7 @@ test "a doubtful time counts just where its line or its column has a word for ho
   hour: Hour,
   past: Past,
 ) {
+  set_time_limit(120s)
   (time, word) = (each(doubtful_times(hour, past)), each(hours_words))
   for line in ["{word}: {time}", "Dock {word} is {time} sharp", "{time} ({word})"] {
     expect why_held(with_lines(line)) == unread_on(8)

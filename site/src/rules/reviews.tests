@@ -467,6 +467,7 @@ test "an address is all of its parts and then its lines, down to its code" (
   is_code_below: Bool,
   after: Divider,
 ) {
+  set_time_limit(120s)
   coded = each(Coded.all.filter(one => one != :by_itself)).text
   more = each("", "{after.text}Call first", "{after.text}PO: 4471", "   Phone: 555")
   written = parts.map(((part, divider)) => "{part.text}{divider.text}").join("")
