@@ -42,8 +42,8 @@ Each stop of an unreleased load has a **Skip** button, which becomes **Put back*
 - **A second address and a second window in a skipped stop's text hold the load,** which names the line, since they may be a stop whose heading isn't known. Each is found by its label, or else as a street such as "6 Ash Rd", a postal code or a date. After a small word such as "at" or "on" it has to look like one, so "call Dale at the office on Monday" holds nothing. If the skipped stop lacks one of the two, the other stop is found by having both on a line of its own, by repeating a label under a line such as "TRANSFER", or by its count or weight.
 - That rule has limits. A skipped heading with no values takes the next ones for its own, and its card shows them, unless it's a table's row or they're in a sentence such as "Then drop …". A stop is also lost if it's taken into the skipped one's address, or has an unlabelled address or window that's like none of those, such as "to Shed tomorrow". A remark with both a street and a date holds the load needlessly.
 - Pallets and weight are worked out from the other stops alone. A load with both a skipped stop and a worked-out value gets a warning, since the email's figures may still count that stop.
-- The whole load's totals stand, so skipping a pickup that they count holds the load until they're corrected. A total inside a skipped stop goes with it, unless there's a blank line between its heading and the total, or it's on a line under the values of a delivery that's the email's last stop.
-- A skip belongs to its heading's line. It lasts through reloads, moves, trailer changes, release and recall, and is ignored while the layout finds no heading there. Correcting the text clears every skip.
+- The whole load's totals stand, so skipping a pickup that they count holds the load until they're corrected. If another pickup lacks that value, it gets the skipped one's share instead, with only that warning. A total inside a skipped stop goes with it, unless there's a blank line between its heading and the total, or it's on a line under the values of a delivery that's the email's last stop.
+- A skip belongs to its heading's line. It lasts through reloads, moves, trailer changes, release and recall, and is ignored while the layout finds no heading there. Correcting the text clears every skip and every move.
 - "Put in time order" leaves a skipped stop where it is. A lesson shows skipped stops too, and asks for none of their labels. Skips have no say in which layout is matched.
 - A released load says how many stops were skipped, and shows only the others until it's recalled.
 
@@ -75,11 +75,47 @@ In a lesson, or under **Adjust this layout**, a layout's pallets and weight are 
 
 **A worked-out value is outlined, with a calculator,** and pointing at it highlights every value that it came from. An estimate reads "about 18,863 lb" on the page and the driver's sheet. So does the weight aboard from the first estimated delivery until the last, after which it's exact again. The rows have plain numbers, and their source says "Worked out from" or "Estimated from".
 
+## Known bugs and limits
+
+Read an email before you release its load. **Each of these can give a ready load with no warning,** unless it says otherwise. REVIEWS.md has the full inputs, and the other sections give each rule's own limits.
+
+### Bugs
+
+- A "pm" that wraps to the next line is lost, so "7-9" above "pm" is 07:00–09:00.
+- Any two times make a range. "2pm ET (1pm CT)" runs to 13:00 the next day, and "14:00 -0800", "8am (2 hrs)" and "8am 2pm" are ranges too.
+- A second weight is dropped, as with "+ 18,000 lbs" under "Weight: 30,000 lbs", or "30,000 lbs + 8,000 kg". An overweight load can pass.
+- "Weight (1,000 lbs): 48" passes for the taught "Weight (lbs)", as 48 lb.
+- "24/7" is 24 July for a sender who puts the day first.
+- Saving a lesson, even with no highlights, can make a heading of a line such as "Shipper:" under "DELIVERY 1". Ready loads are then held, and only deleting the layout removes the heading.
+
+### Stops
+
+- A stop whose heading isn't known is missed if too few of its labels are found. That goes for "Then pick up 3 skids (2,000 kg) at …" from a sender who writes "pallets" and "lbs", and for a "P/U" row that doesn't line up or whose columns' names weren't read.
+- Stops under "our buyer writes:", or typed under "On … wrote:" and its ">" lines, are taken for an older message. Those in a .eml file's attachment or HTML part are left out.
+- "PICKUP 2 - VOID" and "DELIVERY 3 - CANCEL" stay on the load. So do the stops of an older message that's copied from Gmail's page, if none is repeated.
+- Two routes under "TRUCK 1" and "TRUCK 2", or "Either" and "Or else", make one load.
+- A revised tender can go out twice. "RE:" before a released load's subject gets a warning, but "REVISED:" and "RE: [EXTERNAL]" don't.
+- Any correction puts moved stops back in the email's order.
+
+### Pallets and weight
+
+- "8 pallets of feed in 50 lb bags" weighs 50 lb, and "8 pallets of feed + 2 skids" is 8.
+- If they may be given once, a stop's own total passes for the load's, as in "Drop 6 pallets, total 12,000 lbs". So does a stop's second order under a blank line, and a remark such as "Our forklift only lifts 3,000 lbs". With "at every stop", a second order is left off with a warning.
+- A skipped last delivery's own total stays. It holds the load, or else becomes its weight with only the warning about a skip. A skipped pickup's freight goes to one that lacks a figure, with that same warning.
+
+### Addresses, windows and layouts
+
+- A delivery with no address takes the one in a signature straight under it. "Building C, Suite 200" after a ZIP code is left out, and so is an untaught "City: Fresno, CA".
+- A window is judged by the email's date, so last year's email is ready, and its cards show no year. "By 12am" is the start of that day.
+- A "by" or "after" in a label is lost, so "Deliver by: 1/14 3pm" is an appointment at 15:00.
+- The order of day and month is guessed once, even with nothing to go by, so a later "03/02" can be the wrong day. Only the lesson and Layouts show the choice.
+- A sender's older layout takes over when the newer one would hold, so "Net weight" can be read where "Gross weight" was renamed.
+
 ## What's proved
 
 "A ready load" is one that the page offers to release. The proofs are about `review`, the function whose verdict the page shows.
 
-**The proofs start from what the page found in an email, and don't show that it understood the email.** Recognizing headings, labels, totals, the end of a stop and the start of an older message is only tested. So is turning text into an address, a date, a time, a count or a weight. A ready load can therefore keep every rule below, and still lack a stop whose heading isn't known, or have a value that's misread or cut short. REVIEWS.md has examples.
+**The proofs start from what the page found in an email, and don't show that it understood the email.** Recognizing headings, labels, totals, the end of a stop and the start of an older message is only tested. So is turning text into an address, a date, a time, a count or a weight. A ready load can therefore keep every rule below, and still lack a stop whose heading isn't known, or have a value that's misread or cut short. "Known bugs and limits" has examples.
 
 Learning a layout, saving, all that the page draws, and that nothing panics or hangs are only tested too. The tables name any other part that is.
 
@@ -101,14 +137,16 @@ Learning a layout, saving, all that the page draws, and that nothing panics or h
 | An email that has a layout is held for its size just when over 200 headings were found, skipped or not, or over 100 labels on a line. | Saying which limit was passed, and that the page stays quick |
 | A ready load picks up and delivers just as many pallets as each pallet total that counts. Its pickups are within 50 lb of each weight total, and no two totals differ. | Which totals stop counting when a stop is skipped |
 | A load with several pickups isn't ready if one of them lacks a count or a weight, and a total for that value is inside it, with no blank line between its heading and the total. | Which line a total is on, and that no other total is held for this |
-| A load isn't held without cause. It's ready if it has a stop, each stop and total was read or worked out, nothing else looks like a stop with no heading, it keeps the rules above, and it never delivers over 50 lb more than is aboard. Skipped stops don't count here. | That a well-written email is read, and the sentence that explains a hold |
+| No load is ready with a row that was found under a table's second line of names and wasn't read, unless that row is skipped. | Telling that a line names the columns again |
+| A load isn't held without cause. It's ready if it has a stop, each stop and total was read or worked out, nothing else looks like a stop with no heading, no other stop was found inside a skipped one, no row is under names that couldn't be read, it keeps the rules above, and it never delivers over 50 lb more than is aboard. Skipped stops' own values don't count here. | That a well-written email is read, and the sentence that explains a hold |
 
 ### Stops and skips
 
 | It's proved that | This part is only tested |
 |-|-|
-| A ready load has one stop for each heading that was found and isn't skipped, of that heading's kind, and no other. So has a load at the moment that it's released. | Holding a load for a stop with no known heading. One that's straight under a skipped stop can be lost with it. |
-| The skipped stops are just those whose headings are on lines that were skipped, and a release saves how many there are. A load is held as all skipped just when it has stops and each is skipped. | Numbering the others in messages, and that a skipped stop gives no warning |
+| A ready load has one stop for each heading that was found and isn't skipped, of that heading's kind, and no other. So has a load at the moment that it's released. | Holding a load for a stop with no known heading |
+| No load is ready if another stop was found inside a skipped one, and none is held for that without a skip. | Finding that stop |
+| The skipped stops are just those whose headings are on lines that were skipped, and a release saves how many there are. A load is held as all skipped just when it has stops and each is skipped. | Numbering the others in messages, and which warnings a skip silences |
 | A pasted email has no skips. Picking its trailer, layout or order, releasing it and recalling it keep them, and changing its text clears them. Skipping a stop and putting it back leaves the email just as it was. | That only the two buttons skip a stop or put it back |
 | Skipping changes no value that was read from a stop's own lines, nor which layout is matched. | That values are worked out from the other stops alone, and the warning about them |
 | The stops that aren't skipped keep the email's order until someone moves them. Moving them never drops or repeats one, or changes a value. | Which order a move gives |
@@ -130,7 +168,7 @@ These rules apply once a window's text has been cut into dates, times and words 
 
 | It's proved that | This part is only tested |
 |-|-|
-| No window closes before it opens. | |
+| No window closes before it opens. | Holding a stop that has a date alone and a time somewhere else |
 | A window of two times that opens at hour 0 or 13 to 23 on the 24-hour clock has just those times. With one date, it closes the next day if the second time is earlier, and is only refused if a word such as "by" is out of place. "By appt" and "by appointment" aren't such words. | Checking its weekdays |
 | A window with one date and no am or pm that opens at hour 1 to 12 never closes at 01:00 or later the next day. | That the other such windows are read, and "24:00" as their closing |
 | A time straight after "from" or "after" is the time of day that its window opens, and one after "by", "before" or "until" is when it closes. That's for a time with am or pm, or on the 24-hour clock. | Which day it falls on, and a time such as "8" or "12:00" that could be morning or evening |
@@ -210,7 +248,7 @@ The page knows no others, so an older message that begins in any other way is re
 
 ## The code
 
-site/src/rules has the rules, with no vars or views. An email goes through `emails`, `matching`, `scanning`, `blocks`, `reading` and `loads`, and `reviews` ties those together. `reading` sets the skipped stops aside, so that all that follows sees only the others. `leftovers` and `neighbors` check the text that a stop didn't use, and `vetoes` has what holds an email even if it can be read. If pallets and weight may be given once, `slips`, `totals` and `working_out` follow `reading`. `fidelity` defines what the claims mean by a stop that's true to its email. Learning starts in `teaching`. site/src/state.stet saves the desk, and site/src/views draws it.
+site/src/rules has the rules, with no vars or views. An email goes through `emails`, `matching`, `scanning`, `blocks`, `reading` and `loads`, and `reviews` ties those together. `reading` sets the skipped stops aside, so that all that follows sees only the others, and `skipping` checks that they hide no other stop. `leftovers`, `neighbors` and `hours` check the text that a stop didn't use, and `vetoes` has what holds an email even if it can be read. If pallets and weight may be given once, `slips`, `totals` and `working_out` follow `reading`. `fidelity` defines what the claims mean by a stop that's true to its email. Learning starts in `teaching`. site/src/state.stet saves the desk, and site/src/views draws it.
 
 It uses Stet's look, data_table, sortable, panes, diff_view, uploads, icons, dialog, toasts, tabs, menus and tooltips. These might have fitted, but were left:
 

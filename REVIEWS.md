@@ -1,5 +1,7 @@
 # Reviews
 
+These describe the page as it was. Bugs 1 to 4 and 7 to 9 have since been mended, and so has "A skip silences a later canceled". README.md lists what remains.
+
 ## 2027-01-08, of d5f05de
 
 I drove the built page in Chromium with about 150 emails, as labelled lines, tables and sentences, under both settings for pallets and weight. These worked: skipping with moves, reloads, corrections, lessons, release, recall, Undo and two tabs; teaching L-1006; the CSV and copied rows, with formulas in them; a .eml with another inside it; 200 stops (1.1 s to paste); and full storage, which gives a notice. Nothing panicked, and no ready load's pallets failed to balance.
