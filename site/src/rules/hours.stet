@@ -73,11 +73,20 @@ fn is_range_at(text: [Token], at: Int) -> Bool {
 
 // It's like "0600" or "7a", and isn't part of a phone number or a date.
 fn is_doubtful_at(text: [Token], at: Int) -> Bool {
-  if continues_figure(text, at) { return false }
+  if continues_figure(text, at) and not closes_hours(text, at) { return false }
   rest = text[at..]
   if joined_at(rest, half_day_at(rest) else return false) is "a" | "p" { return true }
   goes_on = rest.get(1)?.gap == 0 and is_figure_mark(rest, 1, 2) and not is_military(rest[2].text)
   is_military(rest[0].text) and not goes_on
+}
+
+// The end of "600-1400" does, unlike that of "555-1200" or "1-12-2027".
+fn closes_hours(text: [Token], at: Int) -> Bool {
+  opens = text[at - 2].text
+  is_quarter = ["00", "15", "30", "45"].any(past => opens.ends_with(past))
+  text[at - 1].is_dash()
+    and not continues_figure(text, at - 2)
+    and (opens.size <= 2 or (opens.size == 3 and is_quarter))
 }
 
 fn continues_figure(text: [Token], at: Int) -> Bool {

@@ -95,8 +95,23 @@ test "a doubtful time counts just where its line or its column has a word for ho
   expect is_open_all_day(with_columns("PO | Dock {word}", "{time} |", "|"))
 }
 
+test "four digits count after a shorter time too" {
+  expect why_held(with_lines("Hours: {each("600", "730", "6")}-1400 daily")) == unread_on(8)
+}
+
 test "a phone number or a date isn't a time, even beside such a word" {
-  figure = each("559-555-1200", "555.1200", "2027-01-12", "1/12/2027", "88213", "4471", "24/7")
+  figure = each(
+    "559-555-1200",
+    "559-730-1200",
+    "555-1200",
+    "555.1200",
+    "1-12-2027",
+    "2027-01-12",
+    "1/12/2027",
+    "88213",
+    "4471",
+    "24/7",
+  )
   expect is_open_all_day(with_lines("{each(hours_words)}: {figure}"))
 }
 
