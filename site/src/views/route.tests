@@ -1,4 +1,5 @@
 import test_tabs { css, role }
+import ../rules/tenders
 import ../samples/samples
 import ../steps { banner, facts, open_load }
 
@@ -118,4 +119,13 @@ test "the sheet is all that prints, and stays open as the page takes the paper's
   expect tab.is_visible(css(".letter"))
   tab.set_printing(true)
   expect tab.texts(css(".orders")).size == 5 and not tab.is_visible(css(".letter"))
+}
+
+test "an address of several parts is shown whole, and traced to all of them" {
+  parts = "Acme DC 2 | 15 Mill Rd | Fresno, CA 93706"
+  stops = tenders.tender_stops.replace("Acme, 15 Mill Rd, Fresno, CA 93706", parts)
+  tab = steps.paste("{tenders.tender_top}\n\n{stops.replace("1/12 6-9am", "1/12 after 12 noon")}")
+  expect steps.facts(tab, :window)[0] == "Tue Jan 12, 12:00–23:59"
+  tab.hover("Acme DC 2, 15 Mill Rd, Fresno, CA 93706")
+  expect steps.highlighted(tab) == ["6: Address", "6: {parts}"] and tab.count(css(".caution")) == 0
 }

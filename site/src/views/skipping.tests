@@ -166,3 +166,18 @@ test "a layout can be saved while every stop is skipped" {
   tab.click("Save layout")
   expect cards(tab) == ["Skipped Acme", "Skipped Cole", "Skipped Bolt"]
 }
+
+test "a skip that would lose another stop holds the load, until the text is corrected" {
+  text = called_off.replace("\nDELIVERY 2", "TRANSFER")
+  tab = paste(text)
+  skip(tab, 2)
+  expect banner(tab)
+    == "Line 17 seems to be part of another stop, which would be lost with the skipped one."
+  expect tab.count("Release") == 0
+  tab.click("Correct the text")
+  tab.type("Email text", "")
+  tab.paste("Email text", called_off)
+  tab.click("Save correction")
+  skip(tab, 2)
+  expect_cole_skipped(tab)
+}
