@@ -200,7 +200,7 @@ That rule has a limit. A signature or a total that begins in another way is stil
 **A stop with a date and no hours is held if it has a time somewhere else,** as when a mail program wraps the line, or "Hours:" hasn't been taught. A remark such as "call by 3pm" or "doors 4-12" counts too. So does a time that was taken into the address, as in "at Mill by 9am on Jan 13". If the window has hours, such a time only gets a warning.
 
 - "14:00", "7am", "730am" and "noon" always count. "0600" and "7a" count where the line or the column's name has "open", "close", "appt", "appointment", "time", "hours" or "hrs", or a form such as "opens" or "closing". They also count at the start of a line if the one above ends with such a word. The end of a phone number or a date doesn't.
-- In an address, "0600" and "7a" only count straight after such a word or before "hrs". "4-6" doesn't count there before a comma, or after a word such as "units" or "dock".
+- An address has numbers of its own. So "4-6", "0600" and "7a" don't count there before a comma or a street's name, or after a word such as "suite" or "dock", unless a word for hours is straight before them.
 - That rule has limits. It misses "Window: 0600", "Open: 6", "Open: 600", "7h", "midnight" and "mornings only". Any such figure counts, so "Appt: PO 1430", "Appt: Jan 12, 2027" and "Hours: dock 4A" hold a stop needlessly.
 
 **The words beside a count or a weight can hold it,** even across the end of a line. The rules are simple, so each has limits:

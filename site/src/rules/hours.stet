@@ -12,7 +12,10 @@ pub fn first_unread(lines: [Line], words: [Word]) -> Int? {
   for stretch in neighbors.stretches(words) {
     (line, text) = (stretch.line, stretch.tokens)
     for at, token in text {
-      if stretch.field == :address and is_time_in_address(text, at) { return line }
+      if stretch.field == :address and is_time_in_address(text, at, worded.has(line)) {
+        return line
+      }
+
       if stretch.field is not none { continue }
       if starts_time(text[at..]) or is_range_at(text, at) { return line }
       if not is_doubtful_at(text, at) { continue }
@@ -52,19 +55,24 @@ fn ends_in_word(before: [Token]) -> Bool {
 
 // An address has numbers and names of its own, as in "Units 4-6", "12-14, rue du Quai", "1200 Time
 // St" and "Noon Hill".
-fn is_time_in_address(text: [Token], at: Int) -> Bool {
+fn is_time_in_address(text: [Token], at: Int, is_line_worded: Bool) -> Bool {
   if text[at].text == "noon" {
     is_marked = text_at(text, at - 1) is "by" | "before" | "until" | "from" | "after" | "at" | "to"
     return is_marked or text.get(at + 1)?.shape != :word or windows.is_filler(text[at + 1])
   }
 
   is_worded = ends_in_word(text[..at]) or text_at(text, at + 1) == "hrs"
-  is_numbering = text_at(text, at + 3) == ","
+  is_numbering = text_at(text, if is_range_at(text, at) { at + 3 } else { at + 1 }) == ","
     or text_at(text, at - 1).trim_suffix("s") is "#" | "unit" | "suite" | "ste" | "dock" | "door"
-      | "bay"
+      | "bay" | "box"
+  may_be_house = text.get(at + 1) is some(next)
+    and next.gap > 0
+    and next.shape != :symbol
+    and not next.makes_range()
   starts_time(text[at..])
     or (is_range_at(text, at) and (is_worded or not is_numbering))
-    or (is_doubtful_at(text, at) and is_worded)
+    or (is_doubtful_at(text, at)
+      and (is_worded or (is_line_worded and not is_numbering and not may_be_house)))
 }
 
 fn is_range_at(text: [Token], at: Int) -> Bool {

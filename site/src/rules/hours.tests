@@ -130,6 +130,8 @@ test "hours in an address hold a stop, and its own numbers don't" {
     "(noon)",
     "14:00",
     "(open 0600)",
+    "(open daily from 0600)",
+    "dock hours are 7a until 3p",
     "1400 hrs",
   )
 
@@ -143,6 +145,8 @@ test "hours in an address hold a stop, and its own numbers don't" {
     "Units 4-6",
     "12 Noon Hill Rd",
     "Open Range Feed, 1200 Time St",
+    "Open Range Feed, 1200 5th Ave, Suite 1400",
+    "Prime Time Feed, 1200, rue King, Box 1400",
     "ON K1A 0B1",
   )
 

@@ -139,7 +139,7 @@ pub fn review(request: Request, saved: [Layout], trailers: [Trailer]) -> Review 
     every stop in load.route { not request.skips.has(stop.heading.line) }
   }
 
-  // A load isn't ready if another stop was found inside a skipped one, and none is without a skip.
+  // A load isn't ready if another stop was found inside a skipped one, which takes a skip.
   claim if result.verdict is :ready(_) {
     result.layout is some(layout)
       and reading.read_email(result.email, layout, request.received, skips: request.skips).lost_stop
