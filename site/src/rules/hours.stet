@@ -1,17 +1,22 @@
 // Finds a time of day that's in a stop's text, but wasn't read into its window.
 import ./labels
-import ./neighbors { Word }
+import ./neighbors { Stretch, Word }
 import ./scanning { Line }
 import ./tables
 import ./tokens { Token, joined_at, text_at }
 import ./windows
 
 // Its line, among a stop's words. An address takes in any text, so it's searched too.
-pub fn first_unread(lines: [Line], words: [Word]) -> Int? {
-  worded = Set.of(words.filter(word => is_hours_word(word.token.text)).map(word => word.line))
-  for stretch in neighbors.stretches(words) {
+pub fn first_unread(lines: [Line], words: [Word], stretches: [Stretch]) -> Int? {
+  var worded = Set<Int>()
+  for word in words {
+    if word.token.shape == :word and is_hours_word(word.token.text) { worded.add(word.line) }
+  }
+
+  for stretch in stretches {
     (line, text) = (stretch.line, stretch.tokens)
     for at, token in text {
+      if token.shape != :number and token.text != "noon" { continue }
       if stretch.field == :address and is_time_in_address(text, at, worded.has(line)) {
         return line
       }

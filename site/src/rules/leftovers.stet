@@ -30,11 +30,13 @@ pub fn find(lines: [Line], block: Block) -> Leftovers {
   claim (result.canceled is none) == fidelity.is_uncanceled(lines, block.opening.at)
 
   words = neighbors.words_in(lines, block.opening.at.line, block.end(lines), block.hits)
-  unread = neighbors.stretches(words).filter(stretch => stretch.field is none)
+  stretches = neighbors.stretches(words)
   Leftovers {
     ..beside_amounts(lines, words, block.hits),
-    time: hours.first_unread(lines, words),
-    code: unread.first_where(stretch => postal_codes.has_code(stretch.tokens, []))?.line,
+    time: hours.first_unread(lines, words, stretches),
+    code: stretches.first_where(
+      stretch => stretch.field is none and postal_codes.has_code(stretch.tokens, [])
+    )?.line,
     set_apart: set_apart(lines, block),
     canceled: canceled_line(lines, block),
   }

@@ -18,14 +18,15 @@ pub fn as_written(text: Str) -> Text {
   words.map(word => Text(text[word.start..word.end])).join(" ")
 }
 
-const separators: List<Text> = ["|", "\t", "•", "·"]
-
-pub fn is_separator(text: Str) -> Bool { separators.has(text) }
+pub fn is_separator(text: Str) -> Bool { text is "|" | "\t" | "•" | "·" }
 
 // "Acme | 15 Mill Rd" gives "Acme, 15 Mill Rd".
 pub fn with_commas_between(text: Str) -> Text {
-  var barred = Text(text)
-  for separator in separators { barred = barred.replace(separator, "|") }
+  var barred = ""
+  for char in text.chars {
+    barred.push_char(if is_separator("{char}") { '|' } else { char })
+  }
+
   parts = barred.split('|').list().map(part => Text(part.trim().trim_suffix(",")))
   parts.filter(part => not part.is_empty()).join(", ")
 }

@@ -564,7 +564,7 @@ fn sources_of(block: Block) -> List<Source> { block.hits.map(hit => hit.source()
 // The text at a field's sources, which is what the page highlights for it.
 pub fn cited_text(email: Email, sources: [Source], field: Field) -> Text {
   parts = sources.filter(source => source.field == field).flat_map(source => {
-    source.value.map(span => if span.line == source.label.line {
+    source.value.map(span => if field == :address and span.line == source.label.line {
       phrases.with_commas_between(email.text_at(span))
     } else {
       email.text_at(span)

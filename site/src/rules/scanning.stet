@@ -206,6 +206,7 @@ fn column_hits(all: [List<Token>], header: Int, row: Int, columns: [Column]) -> 
 }
 
 fn filled_cells(row: [Token], number: Int, columns: [Int]) -> List<Span> {
+  if columns.is_empty() { return [] }
   cells = tables.cells_of(row)
   filled = columns.map(at => cells[at]).filter(cell => cell.start < cell.end)
   filled.map(cell => span_of(row, number, cell.start, cell.end))
