@@ -40,7 +40,7 @@ Each stop of an unreleased load has a **Skip** button, which becomes **Put back*
 
 - A skipped stop's values give no hold or warning. Text beyond its end still does, and "canceled" gets a warning if there's a blank line between it and the skipped heading. The load is held if every stop is skipped, and the size limits count skipped stops.
 - **A second address and a second window in a skipped stop's text hold the load,** which names the line, since they may be a stop whose heading isn't known. Each is found by its label, or else as a street such as "6 Ash Rd", a postal code or a date. After a small word such as "at" or "on" it has to look like one, so "call Dale at the office on Monday" holds nothing. If the skipped stop lacks one of the two, the other stop is found by having both on a line of its own, by repeating a label under a line such as "TRANSFER", or by its count or weight.
-- That rule has limits. A skipped heading with no values takes the next ones for its own, and its card shows them, unless it's a table's row or they're in a sentence such as "Then drop …". A stop is also lost if it's taken into the skipped one's address, or if its address or window is like none of those, as in "Then stop at Shed tomorrow". So is one that lacks a count, straight under labelled lines that lack an address or a window. A remark with both a street and a date holds the load needlessly.
+- That rule has limits. A skipped heading with no values takes the next ones for its own, and its card shows them, unless it's a table's row or they're in a sentence such as "Then drop …". A stop is also lost if it's taken into the skipped one's address, or if its address or window is like none of those, as in "Then stop at Shed tomorrow". So are labelled lines with no heading at all, if the skipped stop lacks an address or a window and no count or weight comes twice. A remark with both a street and a date holds the load needlessly.
 - Pallets and weight are worked out from the other stops alone. A load with both a skipped stop and a worked-out value gets a warning, since the email's figures may still count that stop.
 - The whole load's totals stand, so skipping a pickup that they count holds the load until they're corrected. If another pickup lacks that value, it gets the skipped one's share instead, with only that warning. A total inside a skipped stop goes with it, unless there's a blank line between its heading and the total, or it's on a line under the values of a delivery that's the email's last stop.
 - A skip belongs to its heading's line. It lasts through reloads, moves, trailer changes, release and recall, and is ignored while the layout finds no heading there. Correcting the text clears every skip and every move.
