@@ -4,6 +4,7 @@ import json { Json }
 import ../samples/samples
 import ./desk
 import ./explaining
+import ./layouts { Freight }
 import ./stops { Field }
 import ./teaching { Lesson }
 import ./tenders { reviewed, reviewed_once }
@@ -36,7 +37,7 @@ pub fn text_of(name: Str) -> Text {
 test "no email within the size limit is slow to read, explain or cite" {
   text = text_of(each(names()))
   expect text.size <= desk.max_email_bytes
-  found = if each(false, true) { reviewed_once(text) } else { reviewed(text) }
+  found = reviewed(text, freight: each(Freight.all))
   expect (explaining.why_held(found) is none) == (found.verdict is :ready(_))
   expect explaining.cautions(found).size <= text.size
   for draft in found.reading.drafts {
@@ -50,7 +51,7 @@ test "no email within the size limit is slow to read, explain or cite" {
 
 test "no email within the size limit is slow to begin a lesson on" {
   text = text_of(each(names()))
-  found = if each(false, true) { reviewed_once(text) } else { reviewed(text) }
+  found = reviewed(text, freight: each(Freight.all))
   lesson =
     found.layout.map(layout => Lesson.adding_to(layout)) else Lesson.from_scratch(found.email)
   expect lesson.layout(found.email, samples.received).wordings == lesson.base.wordings

@@ -4,6 +4,7 @@ import ../samples/samples
 import ./desk { Desk }
 import ./paperwork
 import ./reviews { Verdict }
+import ./tenders { Shipper }
 
 type Count = Int where 1 <= it <= 14
 type Opening = Int where 0 <= it < 24
@@ -51,22 +52,16 @@ fn Planned.address(self) -> Text { "Acme, {@number} Mill Rd, Reno NV 8950{@numbe
 
 fn Planned.time(self, past: Int) -> Text { "{@hour.zero_pad(2)}:{past}" }
 
-table Shipper | domain: Str {
-  lines       | "valleycrest.example"
-  columns     | "nordlac.example"
-  sentences   | "prairiefeed.example"
-}
-
 // A stop's labels, each with its value, in the order of `Field.all`.
-fn Shipper.labelled(self, stop: Planned) -> List<(Text, Text)> {
-  labels: List<Text> = match self {
+fn labelled_by(shipper: Shipper, stop: Planned) -> List<(Text, Text)> {
+  labels: List<Text> = match shipper {
     :lines => ["Address", stop.word("Ready", "Due"), "Pallets", "Weight"]
     :columns => ["Site", "Slot", "Skids", "Gross (kg)"]
     :sentences => ["at", "on", "pallets", "lbs"]
   }
 
-  date = if self == :columns { "{stop.number}/2" } else { "2/{stop.number}" }
-  weight = "{stop.pounds}{if self == :sentences { "" } else { " lb" }}"
+  date = if shipper == :columns { "{stop.number}/2" } else { "2/{stop.number}" }
+  weight = "{stop.pounds}{if shipper == :sentences { "" } else { " lb" }}"
   values: List<Text> = [
     stop.address(),
     "{date} {stop.time(15)}-{stop.time(45)}",
@@ -77,17 +72,25 @@ fn Shipper.labelled(self, stop: Planned) -> List<(Text, Text)> {
 }
 
 // `turn` rotates the lines or the columns. `renamed` is a stop and the field whose label it lacks.
-fn Shipper.write(self, plan: [Planned], turn: Int, renamed: (Int, Field)? = none) -> Text {
+fn labelled_body(
+  shipper: Shipper,
+  plan: [Planned],
+  turn: Int,
+  renamed: (Int, Field)? = none,
+) -> Text {
   var text = ""
   for at, stop in plan {
-    var pairs = @labelled(stop)
-    if renamed is some((short, field)) and (short == at or self == :columns) {
+    var pairs = labelled_by(shipper, stop)
+    if renamed is some((short, field)) and (short == at or shipper == :columns) {
       pairs[Int(field)].0 = "other"
     }
 
     turned = pairs[turn % 4..] + pairs[..turn % 4]
-    if self == :columns and at == 0 { text += "Type | {turned.map(pair => pair.0).join(" | ")}\n" }
-    text += match self {
+    if shipper == :columns and at == 0 {
+      text += "Type | {turned.map(pair => pair.0).join(" | ")}\n"
+    }
+
+    text += match shipper {
       :lines => "{stop.word("PICKUP", "DELIVERY")}\n{turned.map(((label, value)) => "{label}: {value}\n").join("")}\n"
       :columns => "{stop.word("PU", "DEL")} | {turned.map(pair => pair.1).join(" | ")}\n"
       :sentences => {
@@ -122,17 +125,17 @@ fn expected_row(plan: [Planned], stop: Planned, shipper: Shipper) -> Text {
     + "{pallets}|{pounds}|53′ van|ann@{shipper.domain}|Limes"
 }
 
-fn freight(pallets: Int, pounds: Int) -> Text {
+fn on_sheet(pallets: Int, pounds: Int) -> Text {
   "{pallets.with_noun("pallet", "pallets")}, {pounds.with_commas()} lb"
 }
 
 fn expected_step(plan: [Planned], stop: Planned) -> Text {
   (pallets, pounds) = aboard(plan, stop)
   weekday = ["Sun", "Mon", "Tue", "Wed", "Thu", "Fri", "Sat"][stop.number % 7]
-  left = if pallets == 0 { "empty" } else { "with {freight(pallets, pounds)}" }
+  left = if pallets == 0 { "empty" } else { "with {on_sheet(pallets, pounds)}" }
   "{stop.number}. {stop.word("Pickup", "Delivery")}: {weekday} Feb {stop.number}, "
     + "{stop.time(15)}–{stop.time(45)}\n{stop.address()}\n"
-    + "{stop.word("Load", "Unload")} {freight(stop.pallets, stop.pounds)}. Leave {left}."
+    + "{stop.word("Load", "Unload")} {on_sheet(stop.pallets, stop.pounds)}. Leave {left}."
 }
 
 test "a load that fits comes out as it was planned, whatever its email quotes" (
@@ -141,9 +144,10 @@ test "a load that fits comes out as it was planned, whatever its email quotes" (
   turn: u8,
 ) {
   (shipper, plan) = (each(Shipper.all), planned(lots))
-  history = shipper.write(planned(older), 0)
+  history = labelled_body(shipper, planned(older), 0)
   marked = history.lines().map(line => "> {line}\n").join("")
-  var saved = desk_with(shipper, "{marked}{shipper.write(plan, turn)}{marked}Bo wrote:\n{history}")
+  var saved =
+    desk_with(shipper, "{marked}{labelled_body(shipper, plan, turn)}{marked}Bo wrote:\n{history}")
   if not fits_van(plan) {
     expect verdict_on(saved) is :refused(:after_stop(_, _))
     return
@@ -156,7 +160,7 @@ test "a load that fits comes out as it was planned, whatever its email quotes" (
   rows = as_cells(rows_of(saved.requests))[1..]
   expect rows.map(row => row[..13].join("|")) == plan.map(stop => expected_row(plan, stop, shipper))
   for at, stop in plan {
-    for (label, value) in shipper.labelled(stop) {
+    for (label, value) in labelled_by(shipper, stop) {
       expect rows[at][13].contains("{label}: “{value}")
     }
   }
@@ -171,6 +175,6 @@ test "a load that lacks any one label is held, though its value is in the usual 
   pick: u8,
 ) {
   (shipper, field, plan) = (each(Shipper.all), each(Field.all), planned(lots))
-  body = shipper.write(plan, turn, renamed: (Int(pick) % plan.size, field))
+  body = labelled_body(shipper, plan, turn, renamed: (Int(pick) % plan.size, field))
   expect verdict_on(desk_with(shipper, body)) == :incomplete
 }

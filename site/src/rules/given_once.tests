@@ -1,9 +1,9 @@
 // Plans a load, leaves some of its figures out, and writes it as each sample shipper would. What's
 // expected comes from a plain model of the rules in README.md, in whole pounds.
 import ./amounts
-import ./tenders { reviewed_once }
 import ./loads
 import ./reviews { Verdict }
+import ./tenders { Shipper, reviewed_once }
 
 type Count = Int where 1 <= it <= 6
 type Pounds = Int where 1 <= it <= 12_000
@@ -134,18 +134,12 @@ fn model(plan: [Planned], total_pallets: Int?, total_pounds: Int?) -> List<Plann
   if pallets == 0 { route } else { none }
 }
 
-table Shipper | domain: Str {
-  lines       | "valleycrest.example"
-  columns     | "nordlac.example"
-  sentences   | "prairiefeed.example"
-}
-
 fn written(value: Int?, before: Str, after: Str) -> Text {
   value.map(it => "{before}{it}{after}") else ""
 }
 
-fn Shipper.freight(self, pallets: Int?, pounds: Int?, lead: Str = "") -> Text {
-  match self {
+fn figures_by(shipper: Shipper, pallets: Int?, pounds: Int?, lead: Str = "") -> Text {
+  match shipper {
     :lines =>
       written(pallets, "{lead}Pallets: ", "\n") + written(pounds, "{lead}Weight: ", " lbs\n")
     :columns => "{written(pallets, "", "")} | {written(pounds, "", " lb")}\n"
@@ -153,11 +147,11 @@ fn Shipper.freight(self, pallets: Int?, pounds: Int?, lead: Str = "") -> Text {
   }
 }
 
-fn Shipper.write(self, plan: [Planned], pallets: Int?, pounds: Int?) -> Text {
-  var text = if self == :columns { "Type | Site | Slot | Skids | Gross (kg)\n" } else { "" }
+fn body_by(shipper: Shipper, plan: [Planned], pallets: Int?, pounds: Int?) -> Text {
+  var text = if shipper == :columns { "Type | Site | Slot | Skids | Gross (kg)\n" } else { "" }
   for at, stop in plan {
-    (address, freight) = ("Acme, {at + 1} Mill Rd", @freight(stop.pallets, stop.pounds))
-    text += match self {
+    (address, freight) = ("Acme, {at + 1} Mill Rd", figures_by(shipper, stop.pallets, stop.pounds))
+    text += match shipper {
       :lines => "{if stop.is_pickup { "PICKUP" } else { "DELIVERY" }}\nAddress: {address}\nDue: 2/2\n{freight}\n"
       :columns => "{if stop.is_pickup { "PU" } else { "DEL" }} | {address} | 2/2 | {freight}"
       :sentences =>
@@ -165,8 +159,8 @@ fn Shipper.write(self, plan: [Planned], pallets: Int?, pounds: Int?) -> Text {
     }
   }
 
-  totals = @freight(pallets, pounds, lead: "Total ")
-  match self {
+  totals = figures_by(shipper, pallets, pounds, lead: "Total ")
+  match shipper {
     :lines => text + totals
     :columns => "{text}Total | | | {totals}"
     :sentences => "{text}Total: {totals}"
@@ -193,9 +187,9 @@ test "a load with figures left out comes out as the model says, whatever its ema
     none
   }
 
-  history = shipper.write(planned(lots, [0; 6], false), 7, 700)
+  history = body_by(shipper, planned(lots, [0; 6], false), 7, 700)
   marked = history.lines().map(line => "> {line}\n").join("")
-  body = "{marked}{shipper.write(plan, pallets, pounds)}\nBo wrote:\n{history}"
+  body = "{marked}{body_by(shipper, plan, pallets, pounds)}\nBo wrote:\n{history}"
   expect_model(reviewed_once("From: ann@{shipper.domain}\n\n{body}").verdict, plan, pallets, pounds)
 }
 
@@ -213,7 +207,7 @@ test "so does one with other stops among its own, once those are skipped" (
   // None is put last, since a total straight under a skipped pickup goes with it.
   var all = plan.map(stop => (stop, false))
   for (place, stop) in called_off { all.insert(Int(place) % all.size, (stop, true)) }
-  text = "From: ann@{shipper.domain}\n\n{shipper.write(all.map(one => one.0), pallets, pounds)}"
+  text = "From: ann@{shipper.domain}\n\n{body_by(shipper, all.map(one => one.0), pallets, pounds)}"
   var skips = List<Int>()
   for at, draft in reviewed_once(text).reading.drafts {
     if all[at].1 { skips.push(draft.heading.line) }

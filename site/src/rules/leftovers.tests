@@ -7,7 +7,7 @@ fn with_freight(words: Str) -> Review {
 }
 
 // The first stop's pallets and weight, if the load is ready with no warning.
-fn freight(found: Review) -> Text? {
+fn first_freight(found: Review) -> Text? {
   if not cautions(found).is_empty() { return none }
   "{try ready(found, :pallets).first()}, {try ready(found, :weight).first()}"
 }
@@ -22,10 +22,10 @@ test "a light weight that “@” or “of” joins to its count may be each pal
 }
 
 test "a weight is the stop's if it's heavy, a total, in brackets or for one pallet" {
-  expect freight(with_freight("8 pallets @ 5,001 lbs")) == "8 pallets, 5,001 lb"
-  expect freight(with_freight(each("8 pallets @ 2,000 lbs total", "8 pallets (2,000 lbs)")))
+  expect first_freight(with_freight("8 pallets @ 5,001 lbs")) == "8 pallets, 5,001 lb"
+  expect first_freight(with_freight(each("8 pallets @ 2,000 lbs total", "8 pallets (2,000 lbs)")))
     == "8 pallets, 2,000 lb"
-  expect freight(with_freight("1 pallet @ 2,000 lbs")) == "1 pallet, 2,000 lb"
+  expect first_freight(with_freight("1 pallet @ 2,000 lbs")) == "1 pallet, 2,000 lb"
 }
 
 test "a sentence's weight or count isn't read from a part of it" {
@@ -35,10 +35,10 @@ test "a sentence's weight or count isn't read from a part of it" {
 }
 
 test "a light weight may follow a count, an order's number or a date" {
-  expect freight(with_freight(each("8 pallets, 500 lbs", "8 pallets, PO 4471, 500 lbs")))
+  expect first_freight(with_freight(each("8 pallets, 500 lbs", "8 pallets, PO 4471, 500 lbs")))
     == "8 pallets, 500 lb"
   dated = feed_run.replace(" (16,000 lbs)", "").replace(" 7-9am", ", 500 lbs")
-  expect freight(reviewed(dated.replace(" 8-11am", ", 500 lbs"))) == "8 pallets, 500 lb"
+  expect first_freight(reviewed(dated.replace(" 8-11am", ", 500 lbs"))) == "8 pallets, 500 lb"
 }
 
 // A mail program may wrap a line at any space.
@@ -67,7 +67,8 @@ test "a count and a weight that are joined are held just when it may be each pal
   if count >= 2 and weight <= 5000 and not is_total {
     expect why_held(found) == per_pallet
   } else {
-    expect freight(found) == "{count.with_noun("pallet", "pallets")}, {weight.with_commas()} lb"
+    expect first_freight(found)
+      == "{count.with_noun("pallet", "pallets")}, {weight.with_commas()} lb"
   }
 }
 
@@ -78,7 +79,7 @@ test "a “total” that has a figure of its own doesn't make a weight the stop'
 
 test "more than “@” or “of” between a count and a weight leaves it the stop's" {
   link = each("of feed,", "weighing", "with a weight of", "|")
-  expect freight(with_freight("8 pallets {link} 2,000 lbs")) == "8 pallets, 2,000 lb"
+  expect first_freight(with_freight("8 pallets {link} 2,000 lbs")) == "8 pallets, 2,000 lb"
 }
 
 test "no load is ready with a part of its count or weight, wherever its line wraps" {
@@ -119,17 +120,17 @@ test "a number that's plainly something else's may stand before a count or a wei
     "door 4 / 8 pallets (500 lbs)",
   )
 
-  expect freight(with_freight(", {words}")) == "8 pallets, 500 lb"
+  expect first_freight(with_freight(", {words}")) == "8 pallets, 500 lb"
   last =
     feed_run.replace(" 8 pallets (16,000 lbs)", ":").replace(" 7-9am.", " / 8 pallets, 500 lbs")
-  expect freight(reviewed(last.replace(" 8-11am.", " 8-11, 500 lbs, 8 pallets")))
+  expect first_freight(reviewed(last.replace(" 8-11am.", " 8-11, 500 lbs, 8 pallets")))
     == "8 pallets, 500 lb"
 }
 
 test "a weight for each pallet doesn't pass an overweight load" {
   rate = each(" for each pallet", " a piece", " x 24", ". per tote")
   expect why_held(with_freight("24 pallets (2,000 lbs{rate})")) == per_pallet
-  expect freight(with_freight("24 pallets (2,000 lbs{each("", " total", " of feed")})"))
+  expect first_freight(with_freight("24 pallets (2,000 lbs{each("", " total", " of feed")})"))
     == "24 pallets, 2,000 lb"
 }
 
@@ -173,14 +174,14 @@ test "a weight stands if such a word comes later, or only begins another" {
 
 test "so it does if the word is in another value or a label" {
   more = each("Piece count: 400", "Per pallet: 90 lbs", "Dims: 48 x 40", "Rate: per mile")
-  expect freight(with_words("{each("\n", " | ", ", ")}{more}")[1]) == "10 pallets, 900 lb"
+  expect first_freight(with_words("{each("\n", " | ", ", ")}{more}")[1]) == "10 pallets, 900 lb"
   name = each("X Ranch", "Piece Goods", "Per Capita Feed", "Each Way Feed")
-  expect freight(reviewed(feed_run.replace("Mill", name))) == "8 pallets, 16,000 lb"
+  expect first_freight(reviewed(feed_run.replace("Mill", name))) == "8 pallets, 16,000 lb"
 }
 
 test "or in a remark under it, or in the next stop" {
   remark = each("Wrap each pallet twice", "PER OUR CALL", "Every piece is fragile", "\nEach")
-  expect freight(with_words("\n{remark}")[1]) == "10 pallets, 900 lb"
-  expect freight(tender(tender_stops.replace("\n\nDELIVERY 1", "\nDELIVERY 1 X-dock")))
+  expect first_freight(with_words("\n{remark}")[1]) == "10 pallets, 900 lb"
+  expect first_freight(tender(tender_stops.replace("\n\nDELIVERY 1", "\nDELIVERY 1 X-dock")))
     == "10 pallets, 9,000 lb"
 }

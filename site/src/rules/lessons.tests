@@ -27,7 +27,7 @@ fn route(text: Str, layout: Layout) -> List<Text> {
   )
 }
 
-const two_stops: List<Text> = [
+const plain_route: List<Text> = [
   "pickup; 1 Mill Rd; Thu Mar 4, 08:00–12:00; 6; 900",
   "delivery; 2 Bay St; Fri Mar 5, 09:00–11:00; 6; 900",
 ]
@@ -61,11 +61,11 @@ test "four highlights in the first stop teach the whole email" {
     "Pick up 6 pallets (900 lb) at 1 Mill Rd on 3/4 8-12.\nThen drop 6 pallets (900 lb) at 2 Bay St on 3/5 9-11.",
   )
 
-  expect route(text, teach(text, usual_marks)) == two_stops
+  expect route(text, teach(text, usual_marks)) == plain_route
 }
 
 test "a later email may have more stops than the first" {
-  expect route("{plain}\n\n{plain}", teach(plain, usual_marks)) == two_stops + two_stops
+  expect route("{plain}\n\n{plain}", teach(plain, usual_marks)) == plain_route + plain_route
 }
 
 test "a usual word that doesn't begin a stop isn't learned as a heading" {
@@ -73,27 +73,27 @@ test "a usual word that doesn't begin a stop isn't learned as a heading" {
     "Origin: Fresno\nDestination: Reno\n\n" + plain.replace("When: 3/4", "Shipper: Acme\nWhen: 3/4")
   layout = teach(text, usual_marks)
   expect layout.headings.map(heading => heading.text) == ["Pickup", "Delivery"]
-  expect route(text, layout) == two_stops
+  expect route(text, layout) == plain_route
 }
 
 test "an unusual heading can be highlighted" {
   text = plain.replace("PICKUP", "Cueillette").replace("DELIVERY", "Livraison")
   expect route(text, teach(text, usual_marks)).is_empty()
   marks = usual_marks + [(:pickup, "Cueillette 1"), (:delivery, "Livraison")]
-  expect route(text, teach(text, marks)) == two_stops
+  expect route(text, teach(text, marks)) == plain_route
 }
 
 test "pickups and deliveries may have different labels" {
   text = plain.replace("PICKUP 1\nSite", "Shipper").replace("DELIVERY 1\nSite", "Consignee")
   expect route(text, teach(text, usual_marks)).is_empty()
-  expect route(text, teach(text, usual_marks + [(:address, "2 Bay St")])) == two_stops
+  expect route(text, teach(text, usual_marks + [(:address, "2 Bay St")])) == plain_route
 }
 
 test "two highlights in one stop are parts of one value, and both are then required" {
   text = plain.replace(" 8-12", "\nHours: 8-12").replace(" 9-11", "\nHours: 9-11")
   marks = usual_marks.filter(mark => mark.0 != :window) + [(:window, "3/4"), (:window, "8-12")]
   layout = teach(text, marks)
-  expect route(text, layout) == two_stops
+  expect route(text, layout) == plain_route
   expect route(text.replace("Hours: 9-11\n", ""), layout).is_empty()
 }
 
@@ -106,7 +106,7 @@ test "a highlight over several lines teaches that addresses wrap" {
 test "a layout can learn a renamed label, and keeps the old one" {
   renamed = plain.replace("Pallets", "Skids")
   layout = teach(renamed, [(:pallets, "6")], base: teach(plain, usual_marks))
-  expect route(renamed, layout) == two_stops and route(plain, layout) == two_stops
+  expect route(renamed, layout) == plain_route and route(plain, layout) == plain_route
 }
 
 test "a sender's habits are guessed from what's likely" {
@@ -141,7 +141,7 @@ test "the guessed order of day and month never puts a load before its email" (
 
 test "a shipper's name at the top isn't taken for the first stop's heading" {
   layout = teach("Shipper: Acme\n\n{plain}", usual_marks)
-  expect route("Shipper: Acme\n\n{plain}\n\n{plain}", layout) == two_stops + two_stops
+  expect route("Shipper: Acme\n\n{plain}\n\n{plain}", layout) == plain_route + plain_route
 }
 
 fn tabled(count_name: Str, has_outer_bars: Bool = false) -> Text {
@@ -160,7 +160,7 @@ test "a column named “#” isn't mistaken for one named “$”" {
 
 test "a column named “#” can be taught in a table with outer bars" {
   text = tabled("#", has_outer_bars: true)
-  expect route(text, teach(text, usual_marks)) == two_stops
+  expect route(text, teach(text, usual_marks)) == plain_route
 }
 
 test "a column is read just when its own name has been taught" {
@@ -168,7 +168,7 @@ test "a column is read just when its own name has been taught" {
   (taught, written) = (each(names), each(names))
   layout = teach(tabled(taught, has_outer_bars: each(false, true)), usual_marks)
   text = tabled(written, has_outer_bars: each(false, true))
-  expect route(text, layout) == if written == taught { two_stops } else { [] }
-  expect route(text, teach(text, [(:pallets, "6")], base: layout)) == two_stops
+  expect route(text, layout) == if written == taught { plain_route } else { [] }
+  expect route(text, teach(text, [(:pallets, "6")], base: layout)) == plain_route
   expect route(tabled(""), layout).is_empty()
 }

@@ -28,13 +28,13 @@ test "a weight for each pallet isn't taken for the stop's" {
 }
 
 test "a dot after its unit doesn't make a weight for each pallet the stop's" {
-  found = reviewed(sentences.replace("16,000 lbs", "6,000 lbs. each"))
+  found = reviewed(feed_run.replace("16,000 lbs", "6,000 lbs. each"))
   expect why_held(found) == "Stop 1: The weight may be for each pallet."
 }
 
 fn with_weight(text: Str, is_labelled: Bool) -> Review {
   if is_labelled { return tender(tender_stops.replace("9,000 lbs", text)) }
-  reviewed(sentences.replace("(16,000 lbs)", "in all, {text}"))
+  reviewed(feed_run.replace("(16,000 lbs)", "in all, {text}"))
 }
 
 test "a weight is held whatever stands between it and its word for each pallet" {
@@ -55,16 +55,9 @@ test "a remark under a weight doesn't make it each pallet's" {
   expect why_held(with_weight("900 lbs\n{remark}", is_labelled: true)) is none
 }
 
-const sentences = """
-  From: dale@prairiefeed.example
-
-  Pick up 8 pallets (16,000 lbs) at Feed, 2 Mill Rd, Salina, KS 67401 on Jan 13 7-9am.
-  Drop 8 pallets (16,000 lbs) at Co-op, 7 Rail St, York, NE 68467 on Jan 14 8-11am.
-  """
-
 test "a weight isn't read from its last three digits" {
-  expect why_held(reviewed(sentences)) is none
-  expect why_held(reviewed(sentences.replace("16,000", "46'500")))
+  expect why_held(reviewed(feed_run)) is none
+  expect why_held(reviewed(feed_run.replace("16,000", "46'500")))
     == "Stop 1: “46'500 lbs” isn't a clear weight."
 }
 
@@ -152,8 +145,8 @@ test "weight that's left over is pointed out from 51 lb" {
 }
 
 test "a stop isn't open at any time because its hours wrapped onto the next line" {
-  wrapped = reviewed(sentences.replace("Jan 13 7-9am", "Jan 13\n7-9am"))
-  expect why_held(wrapped) == "Stop 1: The time on line 4 wasn't read."
+  wrapped = reviewed(feed_run.replace("Jan 13 7-9am", "Jan 13\n7-9am"))
+  expect why_held(wrapped) == "Stop 1: The time on line 6 wasn't read."
 }
 
 // Where some text may stand in a stop, so that its window's label doesn't lead to it.

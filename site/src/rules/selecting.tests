@@ -1,6 +1,4 @@
-fn all_words(email: Email) -> List<Span> {
-  List.filled_by(email.own.size, line => words_on(email.own[line], line)).flat_map(words => words)
-}
+import ./tenders { all_words }
 
 fn click(text: Str, word: Str, field: Field) -> Text {
   email = Email(text)

@@ -1,11 +1,12 @@
 // Skips, like orders, count lines from 0. So Cole, on line 11, is skipped by 10.
 import ../samples/samples
 import ./explaining { cautions, why_held }
+import ./layouts { Freight }
 import ./reviews
 import ./tenders {
   bare_drop, called_off, called_off_with, cole_row, dane, feed_run, paper_run, ready, reviewed,
   reviewed_once, said, second_leg, skip_note, split_table, two_mills, tender_stops, tender_top,
-  two_stops,
+  tender_summary,
 }
 import ./desk
 
@@ -13,7 +14,7 @@ fn without(lines: [Int]) -> Text { called_off_with(lines.map(line => (line, Text
 
 test "a canceled stop holds its load until it's skipped" {
   expect said(reviewed(called_off)) == ["Stop 2 is marked canceled on line 11."]
-  expect said(reviewed(called_off, trailer_id: each(1, 3), skips: [10])) == [two_stops]
+  expect said(reviewed(called_off, trailer_id: each(1, 3), skips: [10])) == [tender_summary]
 }
 
 test "a skipped stop gives no hold or warning, whatever is wrong with it" {
@@ -30,20 +31,20 @@ test "a skipped stop gives no hold or warning, whatever is wrong with it" {
   )
 
   expect reviewed(text).verdict is not :ready(_)
-  expect said(reviewed(text, skips: [10])) == [two_stops]
+  expect said(reviewed(text, skips: [10])) == [tender_summary]
 }
 
 test "messages number the other stops from 1" {
   expect said(reviewed(without([19]), skips: [10])) == ["Stop 2: No “Ready” or “Due” label."]
   expect said(reviewed(called_off_with([(19, "Due: 1/11 6-9am")]), skips: [10]))
-    == [two_stops, "Stop 2 closes before stop 1 opens."]
+    == [tender_summary, "Stop 2 closes before stop 1 opens."]
   expect why_held(reviewed(called_off, skips: [4])) == "Stop 1 is marked canceled on line 11."
 }
 
 test "text beyond a skipped stop still holds its load or gets a warning" {
   noted = called_off_with([(16, "\nThe rest may be canceled too.\n")])
   expect said(reviewed(noted, skips: [10]))
-    == [two_stops, "Line 17 says “canceled”. Does this load still stand?"]
+    == [tender_summary, "Line 17 says “canceled”. Does this load still stand?"]
   expect why_held(reviewed(called_off_with([(17, "TRANSFER")]), skips: [10]))
       ?.starts_with("Line 18 seems to be part of a stop")
     == true
@@ -57,7 +58,7 @@ test "skipped freight takes no room on the trailer" {
   ])
 
   expect said(reviewed(text)) == ["Stop 2 makes it 30 pallets, and the 53′ van holds 26."]
-  expect said(reviewed(text, skips: [10, 16])) == [two_stops]
+  expect said(reviewed(text, skips: [10, 16])) == [tender_summary]
   expect said(reviewed(text, skips: [10])) == ["Stop 2 delivers 20 pallets, with only 10 aboard."]
 }
 
@@ -83,25 +84,25 @@ test "the size limits count skipped stops" {
 test "a skip keeps the order of the others, and doesn't bring back one that was ignored" {
   expect why_held(reviewed(called_off, order: [16, 10, 4], skips: [10]))
     == "Stop 1 delivers 10 pallets, with only 0 aboard."
-  expect said(reviewed(called_off, order: [16, 4], skips: [10])) == [two_stops]
+  expect said(reviewed(called_off, order: [16, 4], skips: [10])) == [tender_summary]
 }
 
 test "values are worked out from the other stops alone, with a warning" {
   (gone, skip): (List<Int>, Int) = each(([15, 21], 10), ([14, 15, 20, 21], 10), ([8, 9], 8))
   found = reviewed_once(without(gone), skips: [skip])
-  expect said(found) == [two_stops, skip_note]
+  expect said(found) == [tender_summary, skip_note]
   expect ready(found, :pallets) == ["10 pallets", "10 pallets"]
   expect ready(found, :weight) == ["9,000 lb", "9,000 lb"]
 }
 
 test "there's no warning if only the skipped stop lacked a value, or the skip is ignored" {
-  expect said(reviewed_once(without([14, 15]), skips: [10])) == [two_stops]
+  expect said(reviewed_once(without([14, 15]), skips: [10])) == [tender_summary]
   expect cautions(reviewed_once(bare_drop, skips: [3])).is_empty()
 }
 
 test "a skipped stop's slip doesn't keep the others waiting" {
   text = called_off_with([(15, each("Weight: TBD", "Gross wt: 3,600")), (21, "")])
-  expect said(reviewed_once(text, skips: [10])) == [two_stops, skip_note]
+  expect said(reviewed_once(text, skips: [10])) == [tender_summary, skip_note]
 }
 
 test "a sentence with no known heading isn't lost with the skipped stop above it" {
@@ -124,7 +125,7 @@ test "a total that may be a pickup's goes with it, and is clear once the other i
 
 test "a total inside a skipped delivery gives no hold" {
   own = each("Total weight: 3,600 lbs", "Weight: 3,600 lbs\nTotal pallets: TBD")
-  expect said(reviewed_once(called_off_with([(15, own)]), skips: [10])) == [two_stops]
+  expect said(reviewed_once(called_off_with([(15, own)]), skips: [10])) == [tender_summary]
   last = "{bare_drop}\nDrop 2 pallets, total 900 lbs at Bolt, 20 Bay St on Jan 15 8-11am."
   expect ready(reviewed_once(last, skips: [6]), :weight) == ["16,000 lb", "16,000 lb"]
 }
@@ -203,8 +204,8 @@ const cole_last = "{tender_top}\n\n{tender_stops}\n\n" + """
 
 test "a skip doesn't silence a “canceled” that's under a blank line" {
   expect said(reviewed("{cole_last}\n\nUpdate: the whole load is canceled.", skips: [16]))
-    == [two_stops, "Line 23 says “canceled”. Does this load still stand?"]
-  expect said(reviewed(cole_last, skips: [16])) == [two_stops]
+    == [tender_summary, "Line 23 says “canceled”. Does this load still stand?"]
+  expect said(reviewed(cole_last, skips: [16])) == [tender_summary]
 }
 
 // A stop's values as it's written. Any of them may be left out.
@@ -231,22 +232,21 @@ fn Style.write(self, heading: Str, stop: Written) -> Text {
 }
 
 // A ready load, and then a stop that's skipped, with `more` straight after it.
-fn Style.skipping(self, stop: Written, more: Str, is_once: Bool) -> reviews.Review {
+fn Style.skipping(self, stop: Written, more: Str, freight: Freight) -> reviews.Review {
   top = match self {
     :labelled => "{tender_top}\n\n{tender_stops}\n"
     :sentence => feed_run
     :row => paper_run
   }
 
-  text = "{top}\n{@write(@known, stop)}{more}"
-  if is_once { reviewed_once(text, skips: [@skip]) } else { reviewed(text, skips: [@skip]) }
+  reviewed("{top}\n{@write(@known, stop)}{more}", skips: [@skip], freight: freight)
 }
 
 const cole = Written { address: "Cole, 3 Oak St", window: "Jan 15 1-3pm", pallets: "4" }
 const shed = Written { address: "Shed, 6 Ash Rd", window: "Jan 16 8-11am", pallets: "3" }
 
 test "no stop with an address and a window goes with a skipped one, however it's written" (
-  is_once: Bool,
+  freight: Freight,
   remarks: Bool,
   is_counted: Bool,
 ) {
@@ -254,28 +254,28 @@ test "no stop with an address and a window goes with a skipped one, however it's
   skipped = each(cole, Written { ..cole, address: "TBD", window: "TBD" })
   wanted = Written { ..shed, pallets: if is_counted { "3" } else { "" } }
   above = if remarks { "\nCanceled on Jan 7, so call Dale at the office" } else { "" }
-  found = style.skipping(skipped, "{above}\n{other.write(other.unknown, wanted)}", is_once)
+  found = style.skipping(skipped, "{above}\n{other.write(other.unknown, wanted)}", freight)
   heading = found.email.lines.find_where(line => line.starts_with(other.unknown))
     else panic("it's in the email")
   expect why_held(found) == lost_on(heading + if other == :labelled { 2 } else { 1 })
 }
 
-test "nor does one that has a value which the skipped stop lacks" (is_once: Bool) {
+test "nor does one that has a value which the skipped stop lacks" (freight: Freight) {
   style = each(Style.all)
   skipped = each(Written { ..cole, address: "" }, Written { ..cole, window: "" })
   gap = if style == :sentence { each("\n", ". ") } else { "\n" }
-  found = style.skipping(skipped, "{gap}{style.write(style.unknown, shed)}", is_once)
+  found = style.skipping(skipped, "{gap}{style.write(style.unknown, shed)}", freight)
   expect why_held(found)?.ends_with("lost with the skipped one.") == true
 }
 
-test "nor does one under a skipped stop that has any one value" (is_once: Bool) {
+test "nor does one under a skipped stop that has any one value" (freight: Freight) {
   style = each(Style.all)
   skipped = each(
     Written { address: cole.address },
     Written { window: cole.window },
     Written { pallets: "4" },
   )
-  found = style.skipping(skipped, "\n{style.write(style.unknown, shed)}", is_once)
+  found = style.skipping(skipped, "\n{style.write(style.unknown, shed)}", freight)
   expect why_held(found)?.ends_with("lost with the skipped one.") == true
 }
 
@@ -294,12 +294,12 @@ test "nor does one whose address or window is unclear" {
   style = each(Style.all)
   wanted = each(Written { ..shed, address: "Shed" }, Written { ..shed, window: "Friday morning" })
   gap = if style == :sentence { each("\n", ". ") } else { "\n" }
-  found = style.skipping(cole, "{gap}{style.write(style.unknown, wanted)}", false)
+  found = style.skipping(cole, "{gap}{style.write(style.unknown, wanted)}", :at_every_stop)
   expect why_held(found)?.ends_with("lost with the skipped one.") == true
 }
 
 test "a skipped stop's remarks don't hold a load without both an address and a window" (
-  is_once: Bool,
+  freight: Freight,
 ) {
   style = each(Style.all)
   remark = each(
@@ -316,25 +316,26 @@ test "a skipped stop's remarks don't hold a load without both an address and a w
   found = style.skipping(
     cole,
     "{if style == :sentence { each("\n", ", ") } else { "\n" }}{remark}",
-    is_once,
+    freight,
   )
   expect found.verdict is :ready(_) and found.reading.drafts.size == 2
 }
 
 test "nor do the parts of its own address, or its own sentence under its heading" {
   for lines in ["\nAddress: Cole\nSuite 4\n3 Oak St", "\nAddress: Cole\nAddress: 3 Oak St"] {
-    expect Style.labelled.skipping(Written {}, "{lines}\nDue: 1/15", false).verdict is :ready(_)
+    expect Style.labelled.skipping(Written {}, "{lines}\nDue: 1/15", :at_every_stop).verdict
+      is :ready(_)
   }
 
   expect Style.labelled.skipping(
     Written {},
     "\nAddress: Cole | 3 Oak St | Due: 1/15",
-    false,
+    :at_every_stop,
   ).verdict is :ready(_)
   expect Style.sentence.skipping(
     Written {},
     "\n{Style.sentence.write("Leave", cole)}",
-    false,
+    :at_every_stop,
   ).verdict is :ready(_)
 }
 
@@ -354,5 +355,5 @@ test "a “canceled” in a skipped stop gets a warning just when it's under a b
     }
   }
 
-  expect said(reviewed(lines.join("\n"), skips: [16])) == [two_stops] + notes
+  expect said(reviewed(lines.join("\n"), skips: [16])) == [tender_summary] + notes
 }

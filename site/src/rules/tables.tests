@@ -1,4 +1,5 @@
 import ./explaining { why_held }
+import ./layouts { Freight }
 import ./tenders { cole_row, paper_run, ready, reviewed, said, second_leg }
 
 const names = "Type | Site | Slot | Skids | Gross (kg)"
@@ -30,7 +31,7 @@ test "no row is read by an earlier table's names, whatever figures the new ones 
   is_renamed: [Bool; 5],
   has_known_headings: Bool,
   is_under_skip: Bool,
-  is_once: Bool,
+  freight: Freight,
 ) {
   old_names = ["Type", "Site", "Slot", "Skids", "Gross (kg)"]
   new_names = ["Kind", "Place", "When", "Count", "Gross (lb)"]
@@ -51,7 +52,7 @@ test "no row is read by an earlier table's names, whatever figures the new ones 
   }
 
   text = "{paper_run}\n{if is_under_skip { cole_row } else { "" }}\n{line}\n{rows}"
-  found = if is_once { tenders.reviewed_once(text, skips: [7]) } else { reviewed(text, skips: [7]) }
+  found = reviewed(text, skips: [7], freight: freight)
   expect found.verdict is not :ready(_)
   for draft in found.lineup {
     expect draft.sources.all(source => source.value.all(span => span.line < 9))

@@ -1,14 +1,8 @@
 import ../samples/samples { received }
 import ./explaining
 import ./selecting
-import ./stops { Span }
+import ./tenders { all_words }
 import ./tracing
-
-fn all_words(email: Email) -> List<Span> {
-  List
-    .filled_by(email.own.size, line => selecting.words_on(email.own[line], line))
-    .flat_map(words => words)
-}
 
 // Clicks each word with the pen that the page asks for, and returns the stops that are then read.
 fn follow_prompts(text: Str, clicks: [Str], freight: Freight = :at_every_stop) -> List<Text> {
@@ -31,7 +25,7 @@ fn follow_prompts(text: Str, clicks: [Str], freight: Freight = :at_every_stop) -
   )
 }
 
-const two_stops: List<Text> = [
+const acme_and_bolt: List<Text> = [
   "pickup; Acme, 15 Mill Rd; Tue Jan 12, 08:00–12:00; 6 pallets; 900 lb",
   "delivery; Bolt, 20 Bay St; Wed Jan 13, 09:00–11:00; 6 pallets; 900 lb",
 ]
@@ -47,7 +41,7 @@ test "the address may follow the heading on its line" {
     Appt 1/13 09:00-11:00
     6 plts / 900 lbs
     """
-  expect follow_prompts(text, ["Mill", "1/12", "6", "900", "Bay"]) == two_stops
+  expect follow_prompts(text, ["Mill", "1/12", "6", "900", "Bay"]) == acme_and_bolt
 }
 
 test "every label may begin with the heading's own word" {
@@ -62,20 +56,20 @@ test "every label may begin with the heading's own word" {
     Pallets: 6
     Weight: 900 lb
     """
-  expect follow_prompts(text, ["Mill", "1/12", "6", "900", "Bay", "1/13"]) == two_stops
+  expect follow_prompts(text, ["Mill", "1/12", "6", "900", "Bay", "1/13"]) == acme_and_bolt
 }
 
 test "a form's two columns may be pasted with tabs between them" {
   text = "PICKUP\nSite\tAcme, 15 Mill Rd\nWhen\t1/12 8-12\nSkids\t6\nLbs\t900\n"
     + "DROP\nSite\tBolt, 20 Bay St\nWhen\t1/13 9-11\nSkids\t6\nLbs\t900"
   expect follow_prompts(text.replace("\t", each("\t", "     ")), ["Mill", "1/12", "6", "900"])
-    == two_stops
+    == acme_and_bolt
 }
 
 test "labels may share a line with only spaces between them" {
   text = "PU 1   Site: Acme, 15 Mill Rd   When: 1/12 8-12   Qty: 6   Wt: 900#\n"
     + "DEL 1   Site: Bolt, 20 Bay St   When: 1/13 9-11   Qty: 6   Wt: 900#"
-  expect follow_prompts(text, ["Mill", "1/12", "6", "900#"]) == two_stops
+  expect follow_prompts(text, ["Mill", "1/12", "6", "900#"]) == acme_and_bolt
 }
 
 test "the samples' layouts can be taught by clicks" {
@@ -94,7 +88,7 @@ test "a click on any word of an Ontario address teaches its sentence" {
     Drop 6 pallets (900 lb) at Bolt, 20 Bay St on 1/13 9-11.
     """
   expect follow_prompts(text, [each(address.words().list()), "1/12", "6", "900"])
-    == two_stops.map(stop => stop.replace("Acme, 15 Mill Rd", address))
+    == acme_and_bolt.map(stop => stop.replace("Acme, 15 Mill Rd", address))
 }
 
 const debris: List<Text> = ["", "\n", "\n> ", ":", "|", "\t", "  ", "é", "–", "(", "#", "7", " at "]
@@ -135,7 +129,7 @@ test "whatever is clicked in a damaged email, all that's read is traced to its o
 test "hours that have a label of their own are asked for" {
   text = "PICKUP\nSite: Acme, 15 Mill Rd\nDay: 1/12\nHours: 8-12\nSkids: 6\nLbs: 900\n\n"
     + "DROP\nSite: Bolt, 20 Bay St\nDay: 1/13\nHours: 9-11\nSkids: 6\nLbs: 900"
-  expect follow_prompts(text, ["Mill", "1/12", "6", "900", "8-12"]) == two_stops
+  expect follow_prompts(text, ["Mill", "1/12", "6", "900", "8-12"]) == acme_and_bolt
 }
 
 const bare_stops =
@@ -149,7 +143,7 @@ test "a value outside every stop teaches its label" {
     "Type | Site | When | Skids | Lbs\nPU | Acme, 15 Mill Rd | 1/12 8-12 | |\nDEL | Bolt, 20 Bay St | 1/13 9-11 | |\nTotal | | | 6 | 900",
   )
 
-  expect follow_prompts(text, ["Mill", "1/12", "6", "900"], freight: :may_be_once) == two_stops
+  expect follow_prompts(text, ["Mill", "1/12", "6", "900"], freight: :may_be_once) == acme_and_bolt
 }
 
 test "a total's label under the last stop isn't learned as a part of that stop's" {
@@ -179,11 +173,11 @@ test "a total's label under the last stop isn't learned as a part of that stop's
 test "a renamed label that holds a stop is asked for" {
   text = bare_stops.replace("8-12", "8-12\nSkids: 6\nLbs: 900") + "\nNet kg: 408.2"
   expect follow_prompts(text, ["Mill", "1/12", "6", "900", "408.2"], freight: :may_be_once)
-    == two_stops
+    == acme_and_bolt
 }
 
 test "sentences that go straight to their addresses are taught with their total" {
   text = "We have 6 skids (900 lb).\nPick up at Acme, 15 Mill Rd on 1/12 8-12.\nDrop at Bolt, 20 Bay St on 1/13 9-11."
   expect follow_prompts(text, ["Mill", "1/12", "6", "900", "Bay"], freight: :may_be_once)
-    == two_stops
+    == acme_and_bolt
 }

@@ -2,26 +2,27 @@
 import ../samples/samples
 import ./desk { Request }
 import ./explaining
-import ./layouts { Layout }
+import ./emails { Email }
+import ./layouts { Freight, Layout }
 import ./reviews { Review, review }
-import ./stops { Field }
+import ./selecting
+import ./stops { Field, Span }
 
+// An email as the page reviews it at a first visit, with every layout set to `freight`.
 pub fn reviewed(
   text: Str,
   order: List<Int> = [],
   trailer_id: Int = 1,
   skips: List<Int> = [],
+  freight: Freight = :at_every_stop,
 ) -> Review {
   saved = samples.first_desk()
   request = Request { id: 1, text, received: samples.received, trailer_id, order, skips }
-  review(request, saved.layouts, saved.trailers)
+  review(request, saved.layouts.map(one => Layout { ..one, freight }), saved.trailers)
 }
 
-// The same, once every layout has been changed to "may be given once".
 pub fn reviewed_once(text: Str, order: List<Int> = [], skips: List<Int> = []) -> Review {
-  saved = samples.first_desk()
-  request = Request { id: 1, text, received: samples.received, trailer_id: 1, order, skips }
-  review(request, saved.layouts.map(one => Layout { ..one, freight: :may_be_once }), saved.trailers)
+  reviewed(text, order: order, skips: skips, freight: :may_be_once)
 }
 
 pub const tender_top = """
@@ -188,7 +189,22 @@ pub const two_mills = """
   Drop at Co-op, 710 Rail St, York NE on Jan 14 8-11am.
   """
 
-pub const two_stops = "2 stops. 10 pallets on, 10 off. 9,000 lb at its heaviest."
+// The banner of a load that has just Acme and Bolt.
+pub const tender_summary = "2 stops. 10 pallets on, 10 off. 9,000 lb at its heaviest."
 
 pub const skip_note =
   "A stop is skipped, and a value is worked out. Do the email's figures still count that stop?"
+
+// All that can be clicked in a lesson.
+pub fn all_words(email: Email) -> List<Span> {
+  List
+    .filled_by(email.own.size, line => selecting.words_on(email.own[line], line))
+    .flat_map(words => words)
+}
+
+// The sample senders, by how each writes its stops.
+pub table Shipper | domain: Str {
+  lines           | "valleycrest.example"
+  columns         | "nordlac.example"
+  sentences       | "prairiefeed.example"
+}

@@ -8,7 +8,7 @@ import ./tenders {
 const bare_tender = split_with([(8, ""), (9, "")])
 
 // Each stop's pallets and pounds. It's empty unless the load is ready with no warning.
-fn freight(found: Review) -> List<(Int, Int)> {
+fn each_freight(found: Review) -> List<(Int, Int)> {
   :ready(load) = found.verdict else return []
   if not cautions(found).is_empty() { return [] }
   load.route.map(stop => (Int(stop.pallets), amounts.pounds(stop.grams)))
@@ -26,7 +26,7 @@ test "a label outside every stop gives the total" {
     )
   )
 
-  expect freight(found) == split
+  expect each_freight(found) == split
   origins = found.reading.drafts[0].origins
   expect (origins.pallets, origins.weight) is (:worked_out(:total(_)), :worked_out(:total(_)))
 }
@@ -48,7 +48,7 @@ test "so does a label after “Total”, wherever it stands" {
     bare_tender.replace("1/12 6-9am", "1/12 6-9am\n{given}"),
   )
 
-  expect freight(reviewed_once(text)) == split
+  expect each_freight(reviewed_once(text)) == split
 }
 
 test "a total in an older message gives nothing" {
@@ -62,7 +62,7 @@ fn with_end(text: Str) -> Review { reviewed_once("{split_tender}\n\n{text}") }
 test "the pickups have to come to the total, exactly for pallets and within 50 lb" {
   expect why_held(with_end("Total pallets: 24"))
     == "The total is 24 pallets on line 21, but the pickups come to 22 pallets."
-  expect freight(with_end("Total weight: {each("41,550", "41,450")} lbs")) == split
+  expect each_freight(with_end("Total weight: {each("41,550", "41,450")} lbs")) == split
   over = each("41,551", "41,449")
   expect why_held(with_end("Total weight: {over} lbs"))
     == "The total is {over} lb on line 21, but the pickups come to 41,500 lb."
@@ -71,13 +71,13 @@ test "the pickups have to come to the total, exactly for pallets and within 50 l
 test "an unclear total holds the load, and a blank one is no total" {
   expect why_held(with_end("Total weight: TBD"))
     == "The total on line 21: “TBD” isn't a clear weight."
-  expect freight(with_end("Total weight:")) == split
+  expect each_freight(with_end("Total weight:")) == split
 }
 
 test "two totals have to be the same to the pound" {
   expect why_held(with_end("Total weight: 41,500 lbs\nTotal weight: 41,520 lbs"))
     == "The total is 41,500 lb on line 21, but 41,520 lb on line 22."
-  expect freight(with_end("Total weight: 41,500 lbs\nTotal weight: 18,824 kg")) == split
+  expect each_freight(with_end("Total weight: 41,500 lbs\nTotal weight: 18,824 kg")) == split
 }
 
 test "a total isn't shared among pickups, in any order" {
@@ -89,7 +89,7 @@ test "a total isn't shared among pickups, in any order" {
 
 test "one pickup gets the total less the others" {
   text = "{second_pickup.replace("Weight: 2,500 lbs\n", "")}\n\nTotal weight: 44,000 lbs"
-  expect freight(reviewed_once(text, order: [4, 15, 10, 20]))
+  expect each_freight(reviewed_once(text, order: [4, 15, 10, 20]))
     == [(22, 41_500), (2, 2500), (10, 18_333), (14, 25_667)]
 }
 
@@ -103,7 +103,7 @@ test "sentences have totals too" {
   )
   text =
     each("{bare_run}{each(" ", "\n", "\n\n")}{given}", "{bare_run}\n\nIt's 8 pallets (16,000 lbs).")
-  expect freight(reviewed_once(text)) == [(8, 16_000), (8, 16_000)]
+  expect each_freight(reviewed_once(text)) == [(8, 16_000), (8, 16_000)]
 }
 
 test "a total is open to the same doubts as a stop's value" {
@@ -134,7 +134,7 @@ test "a table's total is a row, or its column's name after “Total”" {
     "Total skids: 12\nTotal gross (kg): 12 600",
   )
   text = "{split_table.replace("12 | 12 600", "|")}{each("\n", "\n\n")}"
-  expect freight(reviewed_once(text + given)) == [(12, 27_778), (5, 11_574), (7, 16_204)]
+  expect each_freight(reviewed_once(text + given)) == [(12, 27_778), (5, 11_574), (7, 16_204)]
   expect reviewed_once("{split_table}\nTotal | | | 13 | 12 600").verdict is :vetoed(:unmet_total(_))
   expect reviewed_once("{split_table}\nTotal | | | TBD | TBD").verdict
     is :vetoed(:doubtful_total(_))
@@ -170,9 +170,9 @@ fn whose(line: Int, noun: Str) -> Text {
 test "“Total” in the sentence of one of two pickups holds the load" {
   expect why_held(reviewed_once(two_mills)) == whose(5, "weight")
   alone = two_mills.lines().filter(line => not line.contains("Barn")).join("\n")
-  expect freight(reviewed_once(alone)) == [(8, 16_000), (8, 16_000)]
+  expect each_freight(reviewed_once(alone)) == [(8, 16_000), (8, 16_000)]
   apart = "{two_mills.replace(", total 16,000 lbs", "")}\n\nTotal 19,000 lbs."
-  expect freight(reviewed_once(apart)) == [(8, 16_000), (2, 3000), (10, 19_000)]
+  expect each_freight(reviewed_once(apart)) == [(8, 16_000), (2, 3000), (10, 19_000)]
 }
 
 // Two pickups and a delivery, with other text for the first one's lines 8 and 9.
@@ -185,7 +185,7 @@ const docked: List<(Int, Int)> = [(10, 9000), (2, 1800), (12, 10_800)]
 
 test "so does a total among the lines of a pickup that lacks that value" {
   expect why_held(two_docks("Pallets: 10", "Total weight: 9,000 lbs")) == whose(9, "weight")
-  expect freight(two_docks("Pallets: 10", "Weight: 9,000 lbs")) == docked
+  expect each_freight(two_docks("Pallets: 10", "Weight: 9,000 lbs")) == docked
   expect why_held(two_docks("Total pallets: 10", "Weight: 9,000 lbs")) == whose(8, "pallet count")
   above = each("Weight:", "--", "> Weight: 900 lbs")
   expect why_held(two_docks("Pallets: 10", "{above}\nTotal weight: 9,000 lbs"))
@@ -194,12 +194,12 @@ test "so does a total among the lines of a pickup that lacks that value" {
 
 test "it's the whole load's if that pickup has its own, or it's under a blank line or the stop's end" {
   above = each("Weight: 9,000 lbs\n", "\n", " \n", "Totals:\n")
-  expect freight(two_docks("Pallets: 10", "{above}Total weight: 10,800 lbs")) == docked
+  expect each_freight(two_docks("Pallets: 10", "{above}Total weight: 10,800 lbs")) == docked
 }
 
 test "a pickup that lacks one value casts no doubt on a total of the other" {
   found = two_docks("Pallets: 10", "Total pallets: 12\n\nTotal weight: 10,800 lbs")
-  expect freight(found) == docked
+  expect each_freight(found) == docked
 }
 
 test "nothing is worked out from a total that may be one pickup's" {

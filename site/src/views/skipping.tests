@@ -1,5 +1,5 @@
 import test_tabs { BrowserTab, css }
-import ../rules/tenders { called_off, called_off_with, skip_note, two_stops }
+import ../rules/tenders { called_off, called_off_with, skip_note, tender_summary }
 import ../steps { banner, facts, highlighted, paste, paste_once }
 
 with test_tabs
@@ -16,7 +16,7 @@ fn cards(tab: BrowserTab) -> List<Text> {
 }
 
 fn expect_cole_skipped(tab: BrowserTab) {
-  expect banner(tab) == two_stops and tab.count(css(".caution")) == 0
+  expect banner(tab) == tender_summary and tab.count(css(".caution")) == 0
   expect cards(tab) == ["1 Acme", "Skipped Cole", "2 Bolt"]
   expect tab.texts(css(".skip")) == ["Skip", "Put back", "Skip"]
   expect tab.texts(css(".truck b")) == ["10", "9,000", "0", "0"]
@@ -41,7 +41,7 @@ test "a skipped stop keeps its place through a reload and another trailer, until
 test "a skipped stop doesn't say what it lacks" {
   tab = paste(called_off_with([(12, ""), (13, ""), (14, ""), (15, "")]))
   skip(tab, 2)
-  expect banner(tab) == two_stops and tab.count(css(".caution, .gap")) == 0
+  expect banner(tab) == tender_summary and tab.count(css(".caution, .gap")) == 0
   expect tab.texts(css(".skipped")) == ["Delivery Skipped Put back"]
 }
 
@@ -61,7 +61,7 @@ test "an estimate becomes exact once the other is skipped, and isn't traced to t
   tab = paste_once(called_off_with([(15, ""), (21, "")]))
   expect facts(tab, :weight) == ["9,000 lb", "about 2,571 lb", "about 6,429 lb"]
   skip(tab, 2)
-  expect banner(tab) == two_stops and tab.texts(css(".caution")) == [skip_note]
+  expect banner(tab) == tender_summary and tab.texts(css(".caution")) == [skip_note]
   expect facts(tab, :weight) == ["9,000 lb", "9,000 lb"]
   tab.hover(css(".fact.worked"))
   expect highlighted(tab) == ["9: 9,000 lbs"]
@@ -93,7 +93,7 @@ test "a stop can be moved past a skipped one" {
   tab.press_in(css("li:has([data-stop='2']) button:not(.fact, .skip)"), "space")
   for key in ["up", "space"] { tab.press(key) }
   expect cards(tab) == ["1 Acme", "2 Bolt", "Skipped Cole"]
-  expect banner(tab) == two_stops and tab.count(css(".caution")) == 0
+  expect banner(tab) == tender_summary and tab.count(css(".caution")) == 0
   tab.click("Put back")
   expect banner(tab) == "Stop 3 is marked canceled on line 11."
 }
@@ -130,7 +130,8 @@ test "a released load leaves its skipped stop off the sheet and the rows, and sa
     """
 
   tab.reload()
-  expect banner(tab) == "{two_stops} 1 stop was skipped." and cards(tab) == ["1 Acme", "2 Bolt"]
+  expect banner(tab) == "{tender_summary} 1 stop was skipped."
+    and cards(tab) == ["1 Acme", "2 Bolt"]
   expect tab.count("Skip") + tab.count("Put back") + tab.count(css(".caution")) == 0
   tab.click("Dispatch rows")
   expect tab.texts(css("tbody tr")) == [
@@ -146,7 +147,7 @@ test "a released load still warns of a value that was worked out beside its skip
   tab = paste_once(called_off_with([(16, "\n{tenders.dane(2, "1,800")}\n"), (21, "")]))
   for _ in 0..2 { skip(tab, 2) }
   for step in ["Release", "Close"] { tab.click(step) }
-  expect banner(tab) == "{two_stops} 2 stops were skipped."
+  expect banner(tab) == "{tender_summary} 2 stops were skipped."
   expect tab.texts(css(".caution")) == [skip_note]
 }
 
