@@ -152,3 +152,27 @@ test "hours in an address hold a stop, and its own numbers don't" {
 
   expect is_open_all_day(with_address_end(address))
 }
+
+// What a figure is read as in a window, and whether it's noticed on a line under one.
+table Figure | text: Str | read_as: Str? | is_noticed: Bool | is_noticed_after_open: Bool {
+  french     | "14h30"   | "14:30"       | true             | true
+  short      | "730"     | "07:30"       | false            | false
+  day_end    | "2400"    | none          | false            | true
+  bad_minute | "8:75"    | none          | true             | true
+  bad_hour   | "25:00"   | none          | false            | false
+}
+
+test "a figure may be read as a time and not noticed as one, or the other way round" {
+  figure = each(Figure.all)
+  found = tender(tender_stops.replace("1/12 6-9am", "1/12 {figure.text}"))
+  if figure.read_as is some(time) {
+    expect ready(found, :window)[0] == "Tue Jan 12, at {time}"
+  } else {
+    expect why_held(found) == "Stop 1: “1/12 {figure.text}” isn't a clear time window."
+  }
+
+  for (label, is_noticed) in [("Ref", figure.is_noticed), ("Open", figure.is_noticed_after_open)] {
+    under = with_lines("{label}: {figure.text}")
+    expect if is_noticed { why_held(under) == unread_on(8) } else { is_open_all_day(under) }
+  }
+}

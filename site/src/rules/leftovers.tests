@@ -185,3 +185,12 @@ test "or in a remark under it, or in the next stop" {
   expect first_freight(tender(tender_stops.replace("\n\nDELIVERY 1", "\nDELIVERY 1 X-dock")))
     == "10 pallets, 9,000 lb"
 }
+
+test "whether a word makes a weight each pallet's depends on where it stands" {
+  expect why_held(with_freight("8 pallets (16,000 lbs ea)"))
+    == "Stop 1: “16,000 lbs ea” isn't a clear weight."
+  expect why_held(with_freight("8 pallets (16,000 lbs{each(". ea", " a skid")})")) == per_pallet
+  expect first_freight(
+    with_freight("8 pallets ({each("16,000 lbs a day", "per Dale, 16,000 lbs")})")
+  ) == "8 pallets, 16,000 lb"
+}

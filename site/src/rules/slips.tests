@@ -1,4 +1,7 @@
-import ./tenders { bare_drop, reviewed_once, split_table, split_with }
+import ./explaining { why_held }
+import ./tenders {
+  bare_drop, ready, reviewed_once, split_table, split_with, tender, tender_stops, tender_with,
+}
 
 // The line that holds a stop, as the page numbers both.
 fn slip(text: Str, stop: Int, field: Field) -> Int? {
@@ -61,4 +64,14 @@ test "the rule's limits are as README.md gives them" {
 
 test "a label that's cut off from its figure isn't blank" {
   expect slip(split_with([(19, "Pallets: {each("|", "•")} 11")]), 3, :pallets) == 19
+}
+
+test "a rarer word for pallets is read after a label, but is no slip without one" {
+  word = each("palettes", "tarimas", "skds")
+  expect ready(tender(tender_stops.replace("Pallets: 10", "Pallets: 10 {word}")), :pallets)
+    == ["10 pallets", "10 pallets"]
+  expect why_held(reviewed_once(tender_with([(14, "Load 11 skids")])))
+    == "Stop 2: Line 14 may have a pallet count that wasn't read."
+  expect ready(reviewed_once(tender_with([(14, "Load 11 {word}")])), :pallets)
+    == ["10 pallets", "10 pallets"]
 }

@@ -47,6 +47,11 @@ pub const tender_stops = """
 
 pub fn tender(body: Str) -> Review { reviewed("{tender_top}\n\n{body}") }
 
+// Its stops are on lines 5 to 9 and 11 to 15.
+pub fn tender_with(changes: [(Int, Text)]) -> Text {
+  edited("{tender_top}\n\n{tender_stops}", changes)
+}
+
 // What each stop shows for a field. It's empty unless the load is ready.
 pub fn ready(found: Review, field: Field) -> List<Text> {
   if found.verdict is not :ready(_) { return [] }

@@ -4,7 +4,10 @@ import ./desk { Request }
 import ./explaining { cautions, why_held }
 import ./layouts { Layout }
 import ./reviews { Review }
-import ./tenders { feed_run, reviewed, tender, tender_stops, tender_top }
+import ./tenders {
+  cole_row, feed_run, paper_run, reviewed, reviewed_once, second_leg, tender, tender_stops,
+  tender_top, tender_with,
+}
 
 test "a stop that's marked canceled holds its load" {
   expect why_held(tender(tender_stops.replace("PICKUP 1", "PICKUP 1 - CANCELED")))
@@ -159,4 +162,46 @@ test "a line may have 100 labels, and no more" {
   expect tender("{tender_stops}\n\nTotals\n{"Weight: 1 ".repeat(100)}").verdict is :ready(_)
   expect why_held(tender("{tender_stops}\n\nTotals\n{"Weight: 1 ".repeat(101)}"))
     == "Line 18 has more than 100 labels."
+}
+
+test "as each of an email's faults is corrected, the banner gives the next" {
+  var text = tender_with([
+    (7, "Ready: 1/12/2026 6-9am"),
+    (8, "Pallets: 27"),
+    (11, "DELIVERY 1 - CANCELED"),
+    (12, "Address: TBD"),
+    (14, "Pallets: 27"),
+    (15, "Weight: 9,000 lbs\n\nTotal pallets: TBD"),
+  ])
+
+  expect why_held(reviewed_once(text)) == "Stop 2 is marked canceled on line 11."
+  for (written, instead, reason) in [
+    (" - CANCELED", "", "The total on line 17: “TBD” isn't a clear pallet count."),
+    ("Total pallets: TBD", "Total pallets: 28", "Stop 2: “TBD” isn't a clear address."),
+    (
+      "TBD",
+      "Bolt, 20 Bay St, Reno, NV 89502",
+      "The total is 28 pallets on line 17, but the pickups come to 27 pallets.",
+    ),
+    (
+      "pallets: 28",
+      "pallets: 27",
+      "Stop 1 closed on Jan 12, 2026, 361 days before the email was sent.",
+    ),
+    ("/2026", "", "Stop 1 makes it 27 pallets, and the 53′ van holds 26."),
+  ] {
+    text = text.replace(written, instead)
+    expect why_held(reviewed_once(text)) == reason
+  }
+}
+
+test "a canceled stop is named before a second line of names, and that before a lost stop" {
+  names = "Day 2 | Type | Site | Slot | Skids | Gross (lb)"
+  text = "{paper_run}\n{cole_row}\n{second_leg.replace("PU", "P/U").replace("\n", "\n{names}\n")}"
+  expect why_held(reviewed(text, skips: [7]))
+    == "Line 10 seems to name the columns again. It has a figure or a colon, so the rows under it weren't read."
+  expect why_held(reviewed(text, skips: [7, 10]))
+    == "Line 9 seems to be part of another stop, which would be lost with the skipped one."
+  expect why_held(reviewed(text.replace("Maple", "Maple (canceled)"), skips: [7]))
+    == "Stop 2 is marked canceled on line 7."
 }

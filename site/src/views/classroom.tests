@@ -1,5 +1,5 @@
 import test_tabs { BrowserTab, css, open_tab }
-import ../rules/tenders { tender_top }
+import ../rules/tenders { tender_top, tender_with }
 import ../samples/samples
 import ../steps { banner, facts, go_to, open_load }
 
@@ -204,4 +204,17 @@ test "a new sender's totals are taught, whether that's chosen before the clicks 
   expect banner(tab) == "2 stops. 18 pallets on, 18 off. 30,000 lb at its heaviest."
   tab.paste(css("h1"), newco(27, "30,000"))
   expect banner(tab) == "Stop 1 makes it 27 pallets, and the 53′ van holds 26."
+}
+
+test "hours on two lines of their own are taught, and are then taken in the order written" {
+  tab = steps.paste(tender_with([(7, "Ready: 1/12\nOpen: 0600\nClose: 0900")]))
+  tab.click("Teach a label")
+  expect advice(tab) == "Highlight the time on line 8 too."
+  for step in [word(8, "0600"), "Time window", word(9, "0900"), "Save layout"] { tab.click(step) }
+  expect tab.is_visible("Ready to release") and tab.count(css(".caution")) == 0
+  expect facts(tab, :window)[0] == "Tue Jan 12, 06:00–09:00"
+  tab.paste(css("h1"), tender_with([]))
+  expect tab.is_visible("Ready to release")
+  tab.paste(css("h1"), tender_with([(7, "Ready: 1/12\nClose: 15:00\nOpen: 09:00")]))
+  expect facts(tab, :window)[0] == "Tue Jan 12, 15:00 – Wed Jan 13, 09:00"
 }

@@ -1,6 +1,7 @@
 import csv
 import test_tabs { BrowserTab, css, open_tab }
 import ../rules/tenders { split_tender }
+import ../rules/tenders
 import ../samples/samples
 import ../steps { choose_freight, go_to, open_load, paste_once }
 
@@ -114,4 +115,25 @@ test "an estimate's row has plain numbers and says where they came from, whateve
   tab.reload()
   expect steps.facts(tab, :weight) == ["41,500 lb", "about 18,863 lb", "about 22,637 lb"]
   expect copied_rows(tab) == copied
+}
+
+test "an address of parts and lines is whole on the sheet and in its row, if it has a code" {
+  text = tenders.tender_with([(6, "Address: Acme DC 2 · 15 Mill Rd\nFresno, CA 93706")])
+  whole = "Acme DC 2, 15 Mill Rd, Fresno, CA 93706"
+  tab = steps.paste(text)
+  expect tab.count(css(".caution")) == 0
+  tab.click("Release")
+  expect tab.texts(css(".orders"))[0].contains(whole)
+  for step in ["Close", "Dispatch rows", "Download CSV"] { tab.click(step) }
+  row = csv.decode<Exported>(tab.downloads()[0].body.utf8_lossy(), ',')[0]
+  expect row.address == whole
+  expect row.source.starts_with("Line 6, Address: “Acme DC 2 · 15 Mill Rd Fresno, CA 93706”")
+
+  tab.click("Inbox")
+  tab.paste(css("h1"), text.replace(" 93706", "").replace("88300", "88301"))
+  expect steps.facts(tab, :address)[0] == "Acme DC 2"
+  expect tab.texts(css(".caution")) == [
+    "Line 6 has more that was left out of stop 1's address, but may be part of it.",
+    "Line 7 was left out of stop 1's address, but may be part of it.",
+  ]
 }

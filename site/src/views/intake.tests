@@ -28,6 +28,12 @@ test "an email that's pasted on the page twice is added once" {
   expect tab.is_visible("That email is already here, as L-1008.")
 }
 
+test "an email that's too long is refused, and isn't added" {
+  tab = steps.paste("x".repeat(100_001))
+  expect tab.is_visible("That's too long. Paste just the newest message.")
+  expect tab.count(css(".mail")) == 7
+}
+
 test "dropped files are read, and one with no text is reported" {
   tab = open_tab("/")
   tab.add_file("load.eml", "message/rfc822", next_week.bytes)

@@ -81,6 +81,16 @@ test "a reply to a released load is pointed out" {
   expect tab.is_visible("L-1007 has the same sender and subject, and is already released.")
 }
 
+test "a forward of a released load is pointed out, and a longer subject isn't" {
+  tab = steps.paste(tenders.tender_with([(3, "Subject: Tender 5")]))
+  for step in ["Release", "Close"] { tab.click(step) }
+  twin = "L-1008 has the same sender and subject, and is already released."
+  (subject, notes): (Text, List<Text>) =
+    each(("FW: Tender 5", [twin]), ("Fwd: RE: tender 5", [twin]), ("Tender 50", []))
+  tab.paste(css("h1"), tenders.tender_with([(3, "Subject: {subject}")]))
+  expect tab.is_visible("Ready to release") and tab.texts(css(".caution")) == notes
+}
+
 test "a trailer is offered only if the load would pass on it" {
   tab = open_load(1002)
   expect tab.count("Use the 48′ flatbed") == 0
