@@ -3,9 +3,9 @@ import csv
 import fields
 import ./amounts
 import ./desk { Request }
+import ./drafts { Draft }
 import ./emails { Email }
 import ./loads { Aboard, Load }
-import ./reading { Draft }
 import ./reviews
 import ./stops { Field }
 import ./tracing

@@ -1,12 +1,12 @@
 // Says in a dispatcher's words why a load is held, and what else is worth a look.
 import zone
 import ./amounts
+import ./drafts { Draft, Gap, Total }
 import ./layouts { Label }
 import ./loads { Fault, Load, Refusal, Trailer }
-import ./reading { Draft, Gap, Reading }
+import ./reading { Reading }
 import ./reviews { Review }
 import ./stops { Field, Kind, Origins, Stop }
-import ./totals { Total }
 import ./vetoes { Veto }
 
 pub fn summary(load: Load) -> Text {
@@ -211,7 +211,7 @@ pub fn cautions(review: Review) -> List<Text> {
   }
 
   for at, draft in review.reading.drafts {
-    for line in draft.left_out {
+    for line in draft.leftovers.address_lines {
       is_partly_read =
         draft.sources.any(source => source.field == :address and source.label.line == line)
       what = if is_partly_read { "has more that was" } else { "was" }
@@ -222,7 +222,7 @@ pub fn cautions(review: Review) -> List<Text> {
 
     if draft.address is :known(_)
         and draft.leftovers.code is some(line)
-        and not draft.left_out.has(line) {
+        and not draft.leftovers.address_lines.has(line) {
       notes.push("Line {line + 1} has a postal code that isn't in stop {at + 1}'s address.")
     }
 

@@ -2,12 +2,12 @@
 import time { Date }
 import ./amounts
 import ./blocks { Block }
+import ./drafts { Total }
 import ./emails { Email }
 import ./layouts { Hit, Label, Layout }
 import ./loads
 import ./scanning { Line }
 import ./stops { Field, Kind, Origins, Source, Span, Stop }
-import ./totals { Total }
 
 // The kind and the place of each heading that was found, in the email's order.
 pub spec fn headings(lines: [Line]) -> [(Kind, Span)] {

@@ -2,6 +2,7 @@
 // is ever read as a value.
 import ./amounts { is_pallet_word }
 import ./blocks { Block }
+import ./drafts { Leftovers }
 import ./fidelity
 import ./hours
 import ./layouts { Hit }
@@ -12,20 +13,6 @@ import ./scanning { Line }
 import ./stops { Field, Span }
 import ./tokens { Token, text_at }
 
-pub data Leftovers {
-  // The first line that has a time of day, and the first that has a postal code.
-  time: Int? = none,
-  code: Int? = none,
-  is_weight_per_pallet: Bool = false,
-  is_weight_joined_to_count: Bool = false,
-  has_partial_weight: Bool = false,
-  has_second_count: Bool = false,
-  // The fields that a blank line divides from the stop's first value.
-  set_apart: List<Field> = [],
-  // The first line that says "canceled", even inside a value.
-  canceled: Int? = none,
-}
-
 pub fn find(lines: [Line], block: Block) -> Leftovers {
   claim (result.canceled is none) == fidelity.is_uncanceled(lines, block.opening.at)
 
@@ -33,6 +20,7 @@ pub fn find(lines: [Line], block: Block) -> Leftovers {
   stretches = neighbors.stretches(words)
   Leftovers {
     ..beside_amounts(lines, words, block.hits),
+    address_lines: block.hits.flat_map(hit => hit.left_out),
     time: hours.first_unread(lines, words, stretches),
     code: stretches.first_where(
       stretch => stretch.field is none and postal_codes.has_code(stretch.tokens, [])

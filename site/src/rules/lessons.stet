@@ -2,12 +2,13 @@
 import time { Date }
 import ./amounts
 import ./blocks { Block }
+import ./drafts { Draft }
 import ./emails { Email }
 import ./heading_learning
 import ./label_learning
 import ./layouts { Habits, Heading, Label, Layout, Wording, distinct }
 import ./phrases { words_of }
-import ./reading { Draft }
+import ./reading
 import ./scanning
 import ./stops { Field, Kind, Span }
 

@@ -3,12 +3,13 @@ import time { Date }
 import ./amounts { Grams, Pallets, Unit }
 import ./blocks { Block, Grouping }
 import ./dates { Calendar }
+import ./drafts { Draft, Gap, Leftovers, Total, Value, headings }
 import ./emails { Email }
 import ./fidelity { has_labels }
 import ./hours
 import ./labels { Sought }
 import ./layouts { Habits, Hit, Label, Layout, Wording }
-import ./leftovers { Leftovers }
+import ./leftovers
 import ./phrases
 import ./postal_codes
 import ./scanning { Line }
@@ -16,90 +17,9 @@ import ./skipping
 import ./slips
 import ./stops { Field, Kind, Origins, Source, Span, Stop }
 import ./tokens
-import ./totals { Total }
+import ./totals
 import ./windows { TimeWindow }
-import ./working_out { Snag }
-
-// Why a value is missing. `no_label` has each of the layout's labels for it that the stop lacks.
-pub type Gap =
-  | no_label(List<Text>)
-  | repeated(label: Text)
-  | blank
-  | unreadable(text: Text)
-  | unread_time(line: Int)
-  | per_pallet
-  | partial_weight
-  | second_count
-  | unread_amount(line: Int)
-  | inside_pickup
-  | lacking(Snag)
-
-pub type Value<T> = known(T) | missing(Gap)
-
-pub fn Value.gap(self) -> Gap? {
-  if self is :missing(gap) { gap } else { none }
-}
-
-// A stop as far as it could be read.
-pub data Draft {
-  kind: Kind,
-  address: Value<Text>,
-  window: Value<TimeWindow>,
-  pallets: Value<Pallets>,
-  grams: Value<Grams>,
-  heading: Span,
-  sources: List<Source>,
-  origins: Origins = Origins {},
-  // The lines that weren't taken into its address, but may be part of it.
-  left_out: List<Int> = [],
-  leftovers: Leftovers = Leftovers {},
-}
-
-pub fn Draft.gap(self, field: Field) -> Gap? {
-  match field {
-    :address => @address.gap()
-    :window => @window.gap()
-    :pallets => @pallets.gap()
-    :weight => @grams.gap()
-  }
-}
-
-// Its pallets or its grams.
-pub fn Draft.amount(self, field: Field) -> Int? {
-  match field {
-    :pallets if @pallets is :known(count) => Int(count)
-    :weight if @grams is :known(grams) => Int(grams)
-    else => none
-  }
-}
-
-pub fn Draft.lacks(self, field: Field) -> Bool { @gap(field) is some(:lacking(_)) }
-
-pub fn Draft.stop(self) -> Stop? {
-  claim (result is none) == any field: Field { @gap(field) is not none }
-  claim if result is some(stop) {
-    (stop.kind, stop.heading, stop.sources, stop.origins) == (@kind, @heading, @sources, @origins)
-      and (@address, @window) == (:known(stop.address), :known(stop.window))
-      and (@pallets, @grams) == (:known(stop.pallets), :known(stop.grams))
-  }
-
-  (:known(address), :known(window)) = (@address, @window) else return none
-  (:known(pallets), :known(grams)) = (@pallets, @grams) else return none
-  Stop {
-    kind: @kind,
-    address,
-    window,
-    pallets,
-    grams,
-    heading: @heading,
-    sources: @sources,
-    origins: @origins,
-  }
-}
-
-pub spec fn headings(drafts: [Draft]) -> [(Kind, Span)] {
-  drafts.map(draft => (draft.kind, draft.heading))
-}
+import ./working_out
 
 pub data Reading {
   // The stops that count. Those that the dispatcher skipped are kept apart, just to be shown.
@@ -488,7 +408,6 @@ fn read_block(
     ),
     heading: block.opening.at,
     sources: sources_of(block),
-    left_out: block.hits.flat_map(hit => hit.left_out),
     leftovers: unread,
   }
 }

@@ -258,7 +258,7 @@ test "an address doesn't run on into a signature" {
   text =
     pickup.replace("Site: 12  Main St\n", "") + "Site: 12 Main St\nThanks,\nAnn\nReno, NV 89502"
   found = read_text(text).drafts[0]
-  expect found.address == :known("12 Main St") and found.left_out.is_empty()
+  expect found.address == :known("12 Main St") and found.leftovers.address_lines.is_empty()
 }
 
 type Name = alpha | bravo | charlie | delta

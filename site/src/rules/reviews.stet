@@ -1,12 +1,13 @@
 // Takes an email from its text to a verdict, and releases it if that allows.
 import time { Date }
 import ./desk { Desk, Request }
+import ./drafts { Draft, headings }
 import ./emails { Email }
 import ./fidelity
 import ./layouts { Layout }
 import ./loads { Load, Refusal, Trailer }
 import ./matching
-import ./reading { Draft, Reading }
+import ./reading { Reading }
 import ./stops { Stop }
 import ./vetoes { Veto }
 
@@ -93,7 +94,7 @@ pub fn review(request: Request, saved: [Layout], trailers: [Trailer]) -> Review 
   claim if request.order.is_empty()
       and not result.is_oversized()
       and result.layout is some(layout) {
-    reading.headings(result.reading.drafts)
+    headings(result.reading.drafts)
       == fidelity.kept_headings(reading.scanned(result.email, layout), request.skips)
   }
 
@@ -108,7 +109,7 @@ pub fn review(request: Request, saved: [Layout], trailers: [Trailer]) -> Review 
   // The skipped stops are just those whose headings are on the dispatcher's lines.
   claim if not result.is_oversized() and result.layout is some(layout) {
     skipped = fidelity.skipped_headings(reading.scanned(result.email, layout), request.skips)
-    reading.headings(result.reading.skipped) == skipped and result.skip_count == skipped.size
+    headings(result.reading.skipped) == skipped and result.skip_count == skipped.size
   }
 
   // Each stop is listed once, skipped or not, with the values that were read for it.
@@ -282,8 +283,8 @@ pub fn review(request: Request, saved: [Layout], trailers: [Trailer]) -> Review 
   }
 
   verdict = judge(found, unread.sent, unread.trailer)
-  spec pickups = reading.headings(as_read).count(heading => heading.0 == :pickup)
-  prove reading.headings(found.drafts).count(heading => heading.0 == :pickup) == pickups
+  spec pickups = headings(as_read).count(heading => heading.0 == :pickup)
+  prove headings(found.drafts).count(heading => heading.0 == :pickup) == pickups
   prove if verdict is :ready(load) { load.route.count(stop => stop.kind == :pickup) == pickups }
   prove if verdict is :ready(load) {
     every stop in load.route {
@@ -298,7 +299,7 @@ fn judge(found: Reading, sent: Date, trailer: Trailer) -> Verdict {
   claim if result is :ready(load) {
     found.route() == load.route
       and load.trailer == trailer
-      and load.route.map(stop => (stop.kind, stop.heading)) == reading.headings(found.drafts)
+      and load.route.map(stop => (stop.kind, stop.heading)) == headings(found.drafts)
       and every stop in load.route {
         any draft in found.drafts { draft.stop() == stop }
       }
@@ -339,7 +340,7 @@ fn judge(found: Reading, sent: Date, trailer: Trailer) -> Verdict {
 // An order that was made for other stops, before a layout changed, is ignored.
 fn in_order(drafts: [Draft], order: [Int]) -> List<Draft> {
   claim is_permutation(result, drafts)
-  claim is_permutation(reading.headings(result), reading.headings(drafts))
+  claim is_permutation(headings(result), headings(drafts))
   claim if every draft in drafts { order.has(draft.heading.line) } {
     every at in 1..result.size {
       (order.find(result[at - 1].heading.line) else 0)

@@ -1,23 +1,15 @@
 // Finds and reads the pallets and the weight that an email gives for its whole load.
 import ./amounts
 import ./blocks { Block }
+import ./drafts { Leftovers, Total, Value }
 import ./emails { Email }
 import ./fidelity
 import ./layouts { Habits, Hit }
-import ./leftovers { Leftovers }
+import ./leftovers
 import ./neighbors
-import ./reading { Value }
+import ./reading
 import ./scanning { Line }
 import ./stops { Field, Source }
-
-// Its amount is a number of pallets or of grams.
-pub data Total { field: Field, line: Int, amount: Value<Int>, sources: List<Source> }
-
-// Its pallets, or its weight to the nearest pound.
-pub fn Total.figure(self) -> Int? {
-  :known(amount) = @amount else return none
-  if @field == :weight { amounts.pounds(amount) } else { amount }
-}
 
 // A blank label gives no total, and nor does one in a stop whose heading wasn't known.
 fn taken_from(run: [Hit]) -> List<Hit> {

@@ -1,8 +1,9 @@
 // Ties each value on a stop to the text that it was read from.
+import ./drafts { Draft }
 import ./emails { Email }
 import ./layouts
 import ./lessons { Pen, pen_for }
-import ./reading { Draft, Reading }
+import ./reading { Reading }
 import ./stops { Field, Source, Span }
 
 // One value of the stop whose heading is on `stop_line`, or a total if that's none.

@@ -1,14 +1,15 @@
 // What holds an email even if each of its values can be read.
 import time { Date }
 import ./amounts
+import ./drafts { Draft, Total }
 import ./emails { Email }
 import ./fidelity
 import ./leftovers { says_canceled }
 import ./loads
-import ./reading { Draft, Reading }
+import ./reading { Reading }
 import ./stops { Field, Stop }
 import ./tokens
-import ./totals { Doubt, Total }
+import ./totals { Doubt }
 import ./windows { TimeWindow }
 
 // Tenders get resent after their pickups, so a window may be this far in the past.

@@ -1,12 +1,9 @@
 // Works out the counts and weights that stops lack, from those that the email gives.
 import ./amounts { Grams, Pallets }
+import ./drafts { Draft, Snag, Total, Value }
 import ./fidelity
-import ./reading { Draft, Value }
 import ./stops { Basis, Field, Kind, Origin, Origins }
-import ./totals { Total }
-
-// Why a value that's lacking wasn't worked out. It's `waiting` if it needs one that's unclear.
-pub type Snag = waiting | no_figure | several | too_little | too_much
+import ./totals
 
 // An amount is a number of pallets or of grams.
 type Answer = found(amount: Int, Origin) | stuck(Snag)

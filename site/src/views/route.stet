@@ -2,10 +2,10 @@
 import extra/sortable { Sortable }
 import widgets/toasts
 import ../rules/desk { Request }
+import ../rules/drafts { Draft }
 import ../rules/explaining
 import ../rules/layouts { Layout }
 import ../rules/loads { Load }
-import ../rules/reading { Draft }
 import ../rules/reviews { Review }
 import ../rules/tracing { Trace }
 import ../rules/vetoes

@@ -1,9 +1,9 @@
 // One stop, as far as it could be read.
 import icons { Icon }
+import ../rules/drafts { Draft }
 import ../rules/explaining
 import ../rules/lessons
 import ../rules/loads
-import ../rules/reading { Draft }
 import ../rules/reviews { Review }
 import ../rules/stops { Field }
 import ../rules/tracing { Trace }
