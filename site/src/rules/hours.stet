@@ -1,9 +1,10 @@
 // Finds a time of day that's in a stop's text, but wasn't read into its window.
+import ./clocks { cut_clock, is_half_day_letter, is_hours_word, starts_time }
 import ./labels
 import ./neighbors { Stretch, Word }
 import ./scanning { Line }
 import ./tables
-import ./tokens { Token, joined_at, text_at }
+import ./tokens { Token, text_at }
 import ./windows
 
 // Its line, among a stop's words. An address takes in any text, so it's searched too.
@@ -34,12 +35,6 @@ pub fn first_unread(lines: [Line], words: [Word], stretches: [Stretch]) -> Int? 
   }
 
   none
-}
-
-// Beside one of these, "0600" isn't an order's number.
-fn is_hours_word(word: Str) -> Bool {
-  word.trim_suffix("s") is "open" | "opening" | "close" | "closing" | "appt" | "appointment"
-    | "time" | "hour" | "hr"
 }
 
 // The columns whose names have such a word.
@@ -88,9 +83,12 @@ fn is_range_at(text: [Token], at: Int) -> Bool {
 fn is_doubtful_at(text: [Token], at: Int) -> Bool {
   if continues_figure(text, at) and not closes_hours(text, at) { return false }
   rest = text[at..]
-  if joined_at(rest, half_day_at(rest) else return false) is "a" | "p" { return true }
-  goes_on = rest.get(1)?.gap == 0 and is_figure_mark(rest, 1, 2) and not is_military(rest[2].text)
-  is_military(rest[0].text) and not goes_on
+  clock = cut_clock(rest) else return false
+  if is_half_day_letter(rest, clock.half_day_at() else return false) { return true }
+  goes_on = rest.get(1)?.gap == 0
+    and is_figure_mark(rest, 1, 2)
+    and cut_clock(rest[2..])?.is_military() != true
+  clock.is_military() and not goes_on
 }
 
 // The end of "600-1400" does, unlike that of "555-1200" or "1-12-2027".
@@ -111,20 +109,6 @@ fn is_figure_mark(text: [Token], mark: Int, other: Int) -> Bool {
   text_at(text, mark) is "-" | "–" | "/" | "." and text.get(other)?.shape == :number
 }
 
-// It's like "14:00", "7am" or "730am", which can be nothing else.
-pub fn starts_time(rest: [Token]) -> Bool {
-  if text_at(rest, 0) == "noon" { return true }
-  size = half_day_at(rest) else return false
-  is_dotted = text_at(rest, size) is "a" | "p" and joined_at(rest, size + 2) == "m"
-  (size == 3 and rest[1].text != ".") or text_at(rest, size) is "am" | "pm" or is_dotted
-}
-
-// Where an "am" would be. Only that can make a time of three digits, such as "730".
-fn half_day_at(rest: [Token]) -> Int? {
-  digits = text_at(rest, 0)
-  if digits.size == 3 and is_military("0{digits}") { 1 } else { clock_size(rest) }
-}
-
 // It's like "8-12" or "0800 to 1100", but not "2-3 days".
 fn starts_hours(rest: [Token]) -> Bool {
   link = end_size(rest) else return false
@@ -140,21 +124,7 @@ fn starts_hours(rest: [Token]) -> Bool {
 
 // One end of some hours may be like "8a".
 fn end_size(rest: [Token]) -> Int? {
-  size = try clock_size(rest)
-  if joined_at(rest, size) is "a" | "p" { size + 1 } else { size }
-}
-
-fn is_military(digits: Str) -> Bool {
-  digits.size == 4 and digits.to_int() is some(number) and number <= 2400 and number % 100 < 60
-}
-
-// How many tokens an "8", "0830", "8:30" or "8.30" takes.
-fn clock_size(rest: [Token]) -> Int? {
-  digits = text_at(rest, 0)
-  number = try digits.to_int()
-  if not is_military(digits) and (digits.size > 2 or number > 24) { return none }
-  minutes = joined_at(rest, 2)
-  has_minutes =
-    joined_at(rest, 1) is ":" | "h" | "." and minutes.size == 2 and minutes.to_int() is not none
-  if has_minutes { 3 } else { 1 }
+  clock = try cut_clock(rest)
+  if not clock.is_likely() { return none }
+  if is_half_day_letter(rest, clock.size) { clock.size + 1 } else { clock.size }
 }

@@ -2,11 +2,11 @@
 import time { Date }
 import ./amounts { Grams, Pallets, Unit }
 import ./blocks { Block, Grouping }
+import ./clocks
 import ./dates { Calendar }
 import ./drafts { Draft, Gap, Leftovers, Total, Value, headings }
 import ./emails { Email }
 import ./fidelity { has_labels }
-import ./hours
 import ./labels { Sought }
 import ./layouts { Habits, Hit, Label, Layout, Wording }
 import ./leftovers
@@ -534,7 +534,7 @@ pub fn read_address(text: Str) -> Text? {
   words = phrases.words_of(text)
   is_pending = words.has("tbd") or words.has("tba") or words.has("tbc")
   (line, spaced) = (tokens.tokenize(text), " {words.join(" ")} ")
-  is_stand_in = hours.starts_time(line) or stand_ins.any(phrase => spaced.contains(" {phrase} "))
+  is_stand_in = clocks.starts_time(line) or stand_ins.any(phrase => spaced.contains(" {phrase} "))
   if is_stand_in and not postal_codes.has_code(line, []) { return none }
   if has_detail and words.size >= 2 and not is_pending {
     text.words().list().join(" ")

@@ -1,6 +1,7 @@
 // Time windows. Every word has to be understood, so "not before 3pm" is never read as "3pm".
 import time { Date }
 import zone
+import ./clocks
 import ./dates { Calendar }
 import ./tokens { Token }
 
@@ -412,20 +413,14 @@ fn read_hour(rest: [Token]) -> (Hour, Int)? {
     found.dial == :full_day and found.minute == whole * 60 + past
   }
 
-  digits = tokens.text_at(rest, 0)
-  if digits == "noon" { return (Hour { minute: noon, dial: :am_pm }, 1) }
+  if tokens.text_at(rest, 0) == "noon" { return (Hour { minute: noon, dial: :am_pm }, 1) }
+  clock = try clocks.cut_clock(rest)
+  (digits, minute) = (clock.digits, clock.minute)
+  var hour = clock.hour, size = clock.size
 
-  // "14.15" isn't from 14 to 15. It may be a time or a date, so it isn't read at all.
-  if tokens.joined_at(rest, 1) == "." and tokens.joined_at(rest, 2).to_int() is not none {
-    return none
-  }
-
-  var hour = try digits.to_int(), minute = 0, size = 1
-  if digits.size is 3 | 4 {
-    (hour, minute) = (hour / 100, hour % 100)
-  } else if tokens.joined_at(rest, 1) is ":" | "h" and tokens.joined_at(rest, 2).size == 2 {
-    (minute, size) = (try rest[2].text.to_int(), 3)
-  }
+  // "14.15" isn't from 14 to 15. It may be a time or a date, so it isn't read at all. Nor is
+  // "0830:15", which has its minutes twice.
+  if clock.is_dotted or (digits.size is 3 | 4 and size > 1) { return none }
 
   if (hour, minute) == (24, 0) and (size == 3 or digits.size == 4) {
     return (Hour { minute: 0, dial: :day_end }, size)
@@ -434,10 +429,10 @@ fn read_hour(rest: [Token]) -> (Hour, Int)? {
   if hour > 23 or minute > 59 { return none }
   is_vague = 1 <= hour <= 12 and digits.size < 4 and not digits.starts_with("0")
   var dial: Dial = if is_vague { :vague } else { :full_day }
-  if read_half_day(rest[size..]) is some((is_afternoon, more)) {
+  if clocks.cut_half_day(rest[size..]) is some(half) {
     if hour is not 1..=12 { return none }
-    hour = hour % 12 + if is_afternoon { 12 } else { 0 }
-    size += more
+    hour = hour % 12 + if half.is_afternoon { 12 } else { 0 }
+    size += half.size
     dial = :am_pm
   }
 
@@ -454,12 +449,4 @@ fn read_hour(rest: [Token]) -> (Hour, Int)? {
   is_bare_number = size == 1 and digits.size <= 2
   has_am_pm = dial == :am_pm
   (Hour { minute: try Minute.of(hour * 60 + minute), dial, is_bare_number, has_am_pm }, size)
-}
-
-// Reads "am" or "p.m.", as whether it's the afternoon and how many tokens it took.
-fn read_half_day(rest: [Token]) -> (Bool, Int)? {
-  word = tokens.text_at(rest, 0)
-  if word is not "am" | "pm" | "a" | "p" { return none }
-  is_dotted = tokens.joined_at(rest, 1) == "." and tokens.joined_at(rest, 2) == "m"
-  (word.starts_with("p"), if is_dotted { 3 } else { 1 })
 }
