@@ -1,24 +1,23 @@
 // Reads an email's stops with a layout, and says what's lacking where it can't.
 import time { Date }
-import ./amounts { Grams, Pallets, Unit }
+import ./addresses { read_address }
+import ./amounts
 import ./blocks { Block, Grouping }
-import ./clocks
 import ./dates { Calendar }
-import ./drafts { Draft, Gap, Leftovers, Total, Value, headings }
+import ./drafting { read_block }
+import ./drafts { Draft, Gap, Total, headings }
 import ./emails { Email }
 import ./fidelity { has_labels }
 import ./labels { Sought }
-import ./layouts { Habits, Hit, Label, Layout, Wording }
+import ./layouts { Hit, Layout }
 import ./leftovers
-import ./phrases
-import ./postal_codes
 import ./scanning { Line }
 import ./skipping
 import ./slips
-import ./stops { Field, Kind, Origins, Source, Span, Stop }
-import ./tokens
+import ./stops { Field, Origins, Span, Stop }
 import ./totals
-import ./windows { TimeWindow }
+import ./values { cited_text, reads_as }
+import ./windows
 import ./working_out
 
 pub data Reading {
@@ -348,197 +347,4 @@ pub spec fn is_as_cited(stop: Stop, email: Email, layout: Layout, calendar: Cale
     and (stop.origins.pallets != :stated
       or amounts.read_pallets(cited_text(email, stop.sources, :pallets)) == stop.pallets)
     and (stop.origins.weight != :stated or reads_as(weight, has_comma, stop.grams))
-}
-
-spec fn reads_as(weight: Str, has_comma: Bool, grams: Grams) -> Bool {
-  opaque
-
-  any unit: Unit? { amounts.read_weight(weight, unit, has_comma) == grams }
-}
-
-fn read_block(
-  email: Email,
-  layout: Layout,
-  calendar: Calendar,
-  block: Block,
-  unread: Leftovers,
-) -> Draft {
-  // No value is read without all its labels, or without some text that it can be traced to.
-  claim every field: Field {
-    if result.gap(field) is none {
-      has_labels(layout, block, field) and fidelity.is_sourced(result.sources, field)
-    }
-  }
-
-  claim result.kind == block.opening.heading.kind and result.heading == block.opening.at
-  claim result.sources == block.sources() and result.leftovers == unread
-
-  claim result.origins == Origins {} and not result.lacks(:pallets) and not result.lacks(:weight)
-
-  // Each value is that of the text that's cited for it.
-  claim if result.address is :known(address) {
-    read_address(cited_text(email, result.sources, :address)) == address
-  }
-
-  claim if result.window is :known(found) {
-    windows.read_window(cited_text(email, result.sources, :window), calendar) == found
-  }
-
-  claim if result.pallets is :known(count) {
-    amounts.read_pallets(cited_text(email, result.sources, :pallets)) == count
-  }
-
-  claim if result.grams is :known(grams) {
-    reads_as(cited_text(email, result.sources, :weight), layout.habits.has_decimal_comma, grams)
-  }
-
-  window =
-    parsed(field_text(email, layout, block, :window), text => windows.read_window(text, calendar))
-
-  Draft {
-    kind: block.opening.heading.kind,
-    address: parsed(field_text(email, layout, block, :address), read_address),
-    window: with_all_hours(window, unread),
-    pallets: count_from(field_text(email, layout, block, :pallets), unread),
-    grams: weight_from(
-      field_text(email, layout, block, :weight),
-      block.hits,
-      layout.habits,
-      unread,
-    ),
-    heading: block.opening.at,
-    sources: sources_of(block),
-    leftovers: unread,
-  }
-}
-
-// A date by itself means any time of day, which is in doubt if the stop has a time somewhere else.
-fn with_all_hours(take window: Value<TimeWindow>, unread: Leftovers) -> Value<TimeWindow> {
-  if window is :known(found) and found.is_all_day() and unread.time is some(line) {
-    return :missing(:unread_time(line))
-  }
-
-  window
-}
-
-pub fn count_from(written: Value<Text>, unread: Leftovers) -> Value<Pallets> {
-  pallets = parsed(written, amounts.read_pallets)
-  if pallets is :known(_) and unread.has_second_count { :missing(:second_count) } else { pallets }
-}
-
-// A weight over this can't be one pallet's, so "8 pallets @ 16,000 lbs" is the stop's.
-const heaviest_pallet_pounds = 5000
-
-pub fn weight_from(
-  written: Value<Text>,
-  hits: [Hit],
-  habits: Habits,
-  unread: Leftovers,
-) -> Value<Grams> {
-  claim if result is :missing(:lacking(_)) { written is :missing(:lacking(_)) }
-  claim if result is :known(found) {
-    written is :known(text) and reads_as(text, habits.has_decimal_comma, found)
-  }
-
-  implied = unit_in_label(hits) else habits.bare_unit
-  grams = parsed(written, text => amounts.read_weight(text, implied, habits.has_decimal_comma))
-  :known(found) = grams else return grams
-  is_light = amounts.pounds(found) <= heaviest_pallet_pounds
-  if unread.is_weight_per_pallet or (unread.is_weight_joined_to_count and is_light) {
-    return :missing(:per_pallet)
-  }
-
-  if unread.has_partial_weight { :missing(:partial_weight) } else { grams }
-}
-
-fn parsed<T: Owned>(written: Value<Text>, parse: fn(Str) -> T?) -> Value<T> {
-  match written {
-    :known(text) => :known(parse(text) else return :missing(:unreadable(text)))
-    :missing(gap) => :missing(gap)
-  }
-}
-
-fn field_text(email: Email, layout: Layout, block: Block, field: Field) -> Value<Text> {
-  claim result is not :missing(:lacking(_))
-  claim if result is :known(_) { has_labels(layout, block, field) }
-  claim if result is :known(_) {
-    any hit in block.hits { hit.label.field == field and hit.value.size > 0 }
-  }
-
-  claim if result is :known(text) { text == cited_text(email, sources_of(block), field) }
-
-  wordings = layout.wordings.filter(wording => wording.field == field)
-  hits = block.hits.filter(hit => hit.label.field == field)
-  if not wordings.any(wording => is_exactly(wording, hits)) {
-    return :missing(mismatch(wordings, hits))
-  }
-
-  if hits.any(hit => hit.value.is_empty()) { return :missing(:blank) }
-
-  :known(cited_text(email, sources_of(block), field))
-}
-
-fn sources_of(block: Block) -> List<Source> { block.hits.map(hit => hit.source()) }
-
-// The text at a field's sources, which is what the page highlights for it.
-pub fn cited_text(email: Email, sources: [Source], field: Field) -> Text {
-  parts = sources.filter(source => source.field == field).flat_map(source => {
-    source.value.map(span => if field == :address and span.line == source.label.line {
-      phrases.with_commas_between(email.text_at(span))
-    } else {
-      email.text_at(span)
-    })
-  })
-
-  parts.map(part => part.trim_suffix(",")).join(if field == :address { ", " } else { " " })
-}
-
-fn is_exactly(wording: Wording, hits: [Hit]) -> Bool {
-  0 < hits.size == wording.labels.size
-    and wording.labels.all(label => not is_lacking(wording, label, hits))
-}
-
-// A wording can have one label twice, as with "Address 1" and "Address 2".
-fn is_lacking(wording: Wording, label: Label, hits: [Hit]) -> Bool {
-  hits.count(hit => hit.label == label) < wording.labels.count(other => other == label)
-}
-
-fn mismatch(wordings: [Wording], hits: [Hit]) -> Gap {
-  nearest = wordings.min_by(wording => -hits.count(hit => wording.labels.has(hit.label)))
-    else return :no_label([])
-  if not nearest.labels.any(label => is_lacking(nearest, label, hits))
-      and hits.last() is some(hit) {
-    return :repeated(hit.label.text)
-  }
-
-  lacking = wordings.flat_map(one => one.labels.filter(label => is_lacking(one, label, hits)))
-  :no_label(layouts.distinct(lacking.map(label => label.text)))
-}
-
-// A label such as "Gross (kg)" gives the unit of a bare number, but "Gross (kg/lb)" doesn't.
-fn unit_in_label(hits: [Hit]) -> Unit? {
-  hit = try hits.first_where(hit => hit.label.field == :weight)
-  units = phrases.words_of(hit.label.text).filter_map(word => amounts.unit_named(word))
-  if layouts.distinct(units) is [unit] { unit } else { none }
-}
-
-const stand_ins: List<Text> = [
-  "same as", "see above", "see below", "see attached", "see bol", "see stop", "will advise",
-  "to be confirmed", "to be advised", "to be determined", "t b d", "t b a", "t b c",
-]
-
-// "TBD" and "Same as stop 2" aren't places that a driver can find. Nor is the time that a
-// sentence's "at" leads to.
-pub fn read_address(text: Str) -> Text? {
-  has_detail = text.has(',') or text.bytes.any(byte => byte.is_digit())
-  words = phrases.words_of(text)
-  is_pending = words.has("tbd") or words.has("tba") or words.has("tbc")
-  (line, spaced) = (tokens.tokenize(text), " {words.join(" ")} ")
-  is_stand_in = clocks.starts_time(line) or stand_ins.any(phrase => spaced.contains(" {phrase} "))
-  if is_stand_in and not postal_codes.has_code(line, []) { return none }
-  if has_detail and words.size >= 2 and not is_pending {
-    text.words().list().join(" ")
-  } else {
-    none
-  }
 }

@@ -1,5 +1,8 @@
+import ./amounts { Grams, Pallets }
+import ./drafts { Value }
 import ./explaining
-import ./layouts { Heading }
+import ./layouts { Heading, Label, Wording }
+import ./stops { Kind, Source }
 
 const today = Date { year: 2027, month: 3, day: 1 }
 

@@ -1,5 +1,6 @@
 // Checks that a skipped stop takes no other with it. One whose heading isn't known is part of the
 // stop above it, and would go unnoticed once that stop's gaps no longer hold the load.
+import ./addresses
 import ./blocks { Block }
 import ./dates { Calendar }
 import ./emails { Email }
@@ -9,12 +10,12 @@ import ./layouts { Hit, Label, Layout }
 import ./neighbors { Word }
 import ./phrases
 import ./postal_codes
-import ./reading
 import ./scanning { Line }
 import ./stops { Field }
 import ./tables
 import ./tokens { Token }
 import ./totals
+import ./values
 
 // What's under a blank line may be about the whole load, even if the stop goes on there.
 pub fn lines_of(email: Email, lines: [Line], aside: [Block]) -> Set<Int> {
@@ -176,9 +177,9 @@ fn has_room(layout: Layout, own: [Label], label: Label) -> Bool {
 // a stop. The one in "3 pallets at Shed" has a second count before it.
 fn is_value(email: Email, hit: Hit, before: Sign?) -> Bool {
   if hit.label.place != :inline { return not hit.value.is_empty() }
-  text = reading.cited_text(email, [hit.source()], hit.label.field)
+  text = values.cited_text(email, [hit.source()], hit.label.field)
   if hit.label.field != :address { return tokens.tokenize(text).any(dates.may_start_date) }
-  reading.read_address(text) is not none
+  addresses.read_address(text) is not none
     or (before is some(sign) and sign.field.is_amount() and sign.is_second)
 }
 

@@ -7,9 +7,9 @@ import ./fidelity
 import ./layouts { Habits, Hit }
 import ./leftovers
 import ./neighbors
-import ./reading
 import ./scanning { Line }
 import ./stops { Field, Source }
+import ./values
 
 // A blank label gives no total, and nor does one in a stop whose heading wasn't known.
 fn taken_from(run: [Hit]) -> List<Hit> {
@@ -127,14 +127,14 @@ fn read_amount(
     return :missing(:repeated(hits[hits.size - 1].label.text))
   }
 
-  text = Value<Text>.known(reading.cited_text(email, hits.map(hit => hit.source()), field))
+  text = Value<Text>.known(values.cited_text(email, hits.map(hit => hit.source()), field))
   if field == :pallets {
-    match reading.count_from(text, unread) {
+    match values.count_from(text, unread) {
       :known(count) => :known(Int(count))
       :missing(gap) => :missing(gap)
     }
   } else {
-    match reading.weight_from(text, hits, habits, unread) {
+    match values.weight_from(text, hits, habits, unread) {
       :known(grams) => :known(Int(grams))
       :missing(gap) => :missing(gap)
     }
