@@ -1,4 +1,5 @@
 // Groups the labels that were found under the headings that they follow.
+import ./emails { Email }
 import ./layouts { Freight, Hit, Label, Opening }
 import ./phrases
 import ./scanning { Line }
@@ -128,6 +129,16 @@ pub fn Block.end(self, lines: [Line]) -> Int {
   }
 
   lines.size
+}
+
+// The same, or else the first blank line inside it. A ruled or quoted line isn't blank here.
+pub fn Block.paragraph_end(self, email: Email, lines: [Line]) -> Int {
+  end = @end(lines)
+  for at in @opening.at.line + 1..end {
+    if email.lines[at].is_blank() { return at }
+  }
+
+  end
 }
 
 pub spec fn headings_of(stops: [Block]) -> [(Kind, Span)] {

@@ -1,4 +1,3 @@
-import ./emails { Email }
 import ./layouts { Heading, Label, Place }
 
 const known: List<Heading> = [

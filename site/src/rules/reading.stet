@@ -5,17 +5,15 @@ import ./amounts
 import ./blocks { Block, Grouping }
 import ./dates { Calendar }
 import ./drafting { read_block }
-import ./drafts { Draft, Gap, Total, headings }
+import ./drafts { Draft, Total, headings }
 import ./emails { Email }
 import ./fidelity { has_labels }
-import ./labels { Sought }
+import ./given_once
 import ./layouts { Hit, Layout }
 import ./leftovers
 import ./scanning { Line }
 import ./skipping
-import ./slips
-import ./stops { Field, Origins, Span, Stop }
-import ./totals
+import ./stops { Field, Span, Stop }
 import ./values { cited_text, reads_as }
 import ./windows
 import ./working_out
@@ -118,7 +116,7 @@ pub fn read_email(email: Email, layout: Layout, today: Date, skips: List<Int> = 
     total.field.is_amount() and fidelity.is_own_total(email, total.sources)
   }
 
-  claim doubts_own_totals(email, scanned(email, layout), result.drafts, result.totals)
+  claim given_once.doubts_own_totals(email, scanned(email, layout), result.drafts, result.totals)
 
   calendar = calendar_for(email, layout, today)
   lines = scanned(email, layout)
@@ -150,7 +148,8 @@ pub fn read_email(email: Email, layout: Layout, today: Date, skips: List<Int> = 
   }
 
   if layout.freight == :may_be_once {
-    found = with_freight(found, email, layout, calendar, lines, own, aside)
+    done = given_once.complete(email, layout, calendar, lines, found.drafts, own, aside, strays)
+    found = Reading { ..found, drafts: done.drafts, totals: done.totals, strays: done.strays }
   }
 
   prove found.drafts.size == stated.size
@@ -209,113 +208,6 @@ fn first_renaming(lines: [Line], skips: [Int]) -> Int? {
   }
 
   none
-}
-
-// With several pickups, no total that may be one's own is taken for the whole load's.
-pub spec fn doubts_own_totals(
-  email: Email,
-  lines: [Line],
-  drafts: [Draft],
-  given: [Total],
-) -> Bool {
-  headings(drafts).count(heading => heading.0 == :pickup) < 2 or every total in given {
-    every draft in drafts {
-      if draft.kind == :pickup
-          and fidelity.may_be_own(email, lines, draft.heading, draft.sources, total) {
-        total.figure() is none
-      }
-    }
-  }
-}
-
-// Takes the totals from among the labels, and works out what the stops lack.
-fn with_freight(
-  take found: Reading,
-  email: Email,
-  layout: Layout,
-  calendar: Calendar,
-  lines: [Line],
-  own: [Block],
-  aside: [Block],
-) -> Reading {
-  proved require scanning.has_only_own_words(lines, email) and scanning.has_hits_in_place(lines)
-  proved require blocks.are_found(lines, found.strays)
-  proved require every draft in found.drafts {
-    draft.origins == Origins {} and not draft.lacks(:pallets) and not draft.lacks(:weight)
-  }
-
-  proved require headings(found.drafts) == blocks.headings_of(own)
-  proved require every at, draft in found.drafts { draft.sources == own[at].sources() }
-
-  claim result.skipped == found.skipped and result.lost_stop == found.lost_stop
-  claim result.renaming == found.renaming
-  claim result.label_counts == found.label_counts and result.drafts.size == found.drafts.size
-  claim every at, draft in result.drafts {
-    working_out.only_fills(found.drafts[at], draft, result.totals)
-  }
-
-  claim every total in result.totals {
-    total.field.is_amount() and fidelity.is_own_total(email, total.sources)
-  }
-
-  claim doubts_own_totals(email, lines, result.drafts, result.totals)
-
-  unread = slips.find(lines)
-  marked = List.filled_by(
-    found.drafts.size,
-    at => with_lacks(found.drafts[at], unread[..own[at].end(lines)]),
-  )
-  written = totals.find(email, layout.habits, lines, found.strays)
-  standing = totals.without_skipped(written, email, lines, aside)
-  given = totals.doubting_pickups(standing, email, lines, own)
-  var strays = found.strays.map(run => totals.left_of(run))
-  if marked.any(draft => draft.lacks(:pallets) or draft.lacks(:weight)) {
-    strays += unheaded_sentences(email, layout, calendar, lines)
-  }
-
-  Reading { ..found, drafts: working_out.fill(marked, given), strays, totals: given }
-}
-
-// "Then on to Bolt at 20 Bay St on Jan 15" has no heading, and no count to give it away. Its
-// freight mustn't be worked out for the other stops.
-fn unheaded_sentences(
-  email: Email,
-  layout: Layout,
-  calendar: Calendar,
-  lines: [Line],
-) -> List<List<Hit>> {
-  sought = layout.labels().filter(label => label.place == :inline).map(label => Sought(label))
-  var runs = List<List<Hit>>()
-  for number, line in lines {
-    if line.opening is not none or not line.hits.is_empty() { continue }
-    hits = labels.find_hits(line.tokens, number, sought, true)
-    has_address =
-      hits.any(hit => read_address(cited_text(email, [hit.source()], :address)) is not none)
-    has_window = hits.any(
-      hit => windows.read_window(cited_text(email, [hit.source()], :window), calendar) is not none
-    )
-    if has_address and has_window { runs.push(hits) }
-  }
-
-  runs
-}
-
-// Marks a count or a weight that the stop doesn't give. `unread` goes down to the stop's end.
-fn with_lacks(take draft: Draft, unread: [List<Field>]) -> Draft {
-  if lack_of(draft, :pallets, unread) is some(gap) { draft.pallets = :missing(gap) }
-  if lack_of(draft, :weight, unread) is some(gap) { draft.grams = :missing(gap) }
-  draft
-}
-
-fn lack_of(draft: Draft, field: Field, unread: [List<Field>]) -> Gap? {
-  if draft.sources.any(source => source.field == field and not source.value.is_empty()) {
-    return none
-  }
-
-  first = draft.heading.line
-  :unread_amount(
-    first + (unread[first..].find_where(fields => fields.has(field)) else return :lacking(:waiting))
-  )
 }
 
 // It has every value that its own lines give. Nothing here knows which stops are skipped.

@@ -1,5 +1,5 @@
 import ./amounts { Grams, Pallets }
-import ./drafts { Value }
+import ./drafts { Gap, Value }
 import ./explaining
 import ./layouts { Heading, Label, Wording }
 import ./stops { Kind, Source }

@@ -5,23 +5,22 @@ import ./blocks { Block }
 import ./dates { Calendar }
 import ./emails { Email }
 import ./headings
-import ./labels { Sought }
 import ./layouts { Hit, Label, Layout }
 import ./neighbors { Word }
 import ./phrases
 import ./postal_codes
 import ./scanning { Line }
+import ./sentences { SmallWords }
 import ./stops { Field }
 import ./tables
 import ./tokens { Token }
-import ./totals
 import ./values
 
 // What's under a blank line may be about the whole load, even if the stop goes on there.
 pub fn lines_of(email: Email, lines: [Line], aside: [Block]) -> Set<Int> {
   var found = Set<Int>()
   for block in aside {
-    for at in block.opening.at.line..totals.paragraph_end(email, lines, block) { found.add(at) }
+    for at in block.opening.at.line..block.paragraph_end(email, lines) { found.add(at) }
   }
 
   found
@@ -131,13 +130,10 @@ fn signs_in(
 
 // A sentence with no heading and no count has no hits, so its small words are looked for here.
 fn hits_by_line(layout: Layout, lines: [Line], first: Int, end: Int) -> List<List<Hit>> {
-  sought = layout.labels().filter(label => label.place == :inline).map(label => Sought(label))
+  small_words = SmallWords(layout)
   List.filled_by(end - first, at => {
     line = lines[first + at]
-    if line.hits.is_empty() {
-      return labels.find_hits(line.tokens, first + at, sought, true)
-    }
-
+    if line.hits.is_empty() { return small_words.hits_on(line, first + at) }
     line.hits.filter(hit => not hit.is_total)
   })
 }

@@ -141,20 +141,15 @@ fn read_amount(
   }
 }
 
-// The line that ends a stop, or else the first blank one inside it.
-pub fn paragraph_end(email: Email, lines: [Line], block: Block) -> Int {
+// A total that may be a stop's own is in that stop's first paragraph.
+pub proof fn own_total_is_in_paragraph(email: Email, lines: [Line], block: Block) {
+  require block.paragraph_end(email, lines) returns _
   claim every total: Total {
     if fidelity.may_be_own(email, lines, block.opening.at, block.sources(), total) {
-      block.opening.at.line <= total.line < result and not block.states(total.field)
+      block.opening.at.line <= total.line < block.paragraph_end(email, lines)
+        and not block.states(total.field)
     }
   }
-
-  end = block.end(lines)
-  for at in block.opening.at.line + 1..end {
-    if email.lines[at].is_blank() { return at }
-  }
-
-  end
 }
 
 // A total inside a skipped stop goes with it. One under the last delivery's values sums up the
@@ -166,7 +161,7 @@ pub fn without_skipped(given: [Total], email: Email, lines: [Line], aside: [Bloc
     is_last_delivery = block.opening.heading.kind == :delivery
       and lines[first + 1..].all(line => line.opening is none)
     last_value = block.hits.flat_map(hit => hit.value).map(span => span.line).max() else first
-    for at in first..paragraph_end(email, lines, block) {
+    for at in first..block.paragraph_end(email, lines) {
       if not (is_last_delivery and at > last_value) { gone.add(at) }
     }
   }
@@ -212,7 +207,7 @@ fn own_places(email: Email, lines: [Line], block: Block) -> List<(Int, Field)> {
 
   (has_count, has_weight) = (block.states(:pallets), block.states(:weight))
   var places = List<(Int, Field)>()
-  for at in block.opening.at.line..paragraph_end(email, lines, block) {
+  for at in block.opening.at.line..block.paragraph_end(email, lines) {
     invariant every done in block.opening.at.line..at {
       (has_count or places.has((done, :pallets))) and (has_weight or places.has((done, :weight)))
     }
