@@ -2,6 +2,7 @@
 import zone
 import ./amounts
 import ./drafts { Draft, Gap, Total }
+import ./flaws { Flaw }
 import ./layouts { Label }
 import ./loads { Fault, Load, Refusal, Trailer }
 import ./reading { Reading }
@@ -34,13 +35,8 @@ pub fn why_held(review: Review) -> Text? {
 fn why_vetoed(review: Review, veto: Veto) -> Text {
   given = review.reading.totals
   match veto {
-    :oversized(:stops) => "This email has more than {vetoes.most_stops} stops."
-    :oversized(:labels(line)) =>
-      "Line {line + 1} has more than {vetoes.most_labels_on_line} labels."
+    :flawed(flaw) => describe_flaw(flaw)
     :all_skipped => "Every stop is skipped."
-    :renamed_columns(line) => "Line {line + 1} seems to name the columns again. It has a figure or a colon, so the rows under it weren't read."
-    :lost_stop(line) =>
-      "Line {line + 1} seems to be part of another stop, which would be lost with the skipped one."
     :canceled(at, line) => "Stop {at + 1} is marked canceled on line {line + 1}."
     :long_past(at) => describe_past(review, at) else panic("its window is in the past")
     :doubtful_total(:unclear(at)) => {
@@ -54,6 +50,16 @@ fn why_vetoed(review: Review, veto: Veto) -> Text {
       sum = describe_figure(given[at].field, vetoes.picked_up(route, given[at].field))
       "The total is {describe_total(given[at])}, but the pickups come to {sum}."
     }
+  }
+}
+
+fn describe_flaw(flaw: Flaw) -> Text {
+  match flaw {
+    :too_many_stops => "This email has more than {flaws.most_stops} stops."
+    :too_many_labels(line) => "Line {line + 1} has more than {flaws.most_labels_on_line} labels."
+    :second_names(line) => "Line {line + 1} seems to name the columns again. It has a figure or a colon, so the rows under it weren't read."
+    :lost_stop(line) =>
+      "Line {line + 1} seems to be part of another stop, which would be lost with the skipped one."
   }
 }
 

@@ -24,9 +24,9 @@ pub spec fn skipped_headings(lines: [Line], skips: [Int]) -> [(Kind, Span)] {
 }
 
 // Each row that's under a second line of names, which couldn't be read, is a skipped stop.
-pub spec fn has_no_renamed_row(lines: [Line], skips: [Int]) -> Bool {
+pub spec fn has_no_row_under_second_names(lines: [Line], skips: [Int]) -> Bool {
   every at, line in lines {
-    line.renamed_on is none or (line.opening is not none and skips.has(at))
+    line.second_names is none or (line.opening is not none and skips.has(at))
   }
 }
 

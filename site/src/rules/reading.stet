@@ -1,4 +1,4 @@
-// Reads an email's stops with a layout, and says what's lacking where it can't.
+// Reads a whole email with a layout. `read_email` has each step in turn, so start there.
 import time { Date }
 import ./addresses { read_address }
 import ./amounts
@@ -8,6 +8,7 @@ import ./drafting { read_block }
 import ./drafts { Draft, Total, headings }
 import ./emails { Email }
 import ./fidelity { has_labels }
+import ./flaws { Flaw }
 import ./given_once
 import ./layouts { Hit, Layout }
 import ./leftovers
@@ -24,14 +25,10 @@ pub data Reading {
   skipped: List<Draft> = [],
   // Each line of a skipped stop, from its heading to its end or to a blank line.
   skipped_lines: Set<Int> = Set(),
-  // The line of another stop that's inside a skipped one.
-  lost_stop: Int? = none,
-  // A line that names a table's columns again, above a row that's neither read nor skipped.
-  renaming: Int? = none,
+  // The runs of labels that belong to no stop, and gave no total.
   strays: List<List<Hit>> = [],
   totals: List<Total> = [],
-  // How many labels each line has.
-  label_counts: List<Int> = [],
+  flaw: Flaw? = none,
 }
 
 pub fn Reading.is_skipped(self, draft: Draft) -> Bool { @skipped_lines.has(draft.heading.line) }
@@ -79,9 +76,8 @@ pub fn read_email(email: Email, layout: Layout, today: Date, skips: List<Int> = 
   claim every draft in result.drafts { not skips.has(draft.heading.line) }
   claim result.drafts.size + result.skipped.size == fidelity.headings(scanned(email, layout)).size
 
-  claim result.label_counts == scanned(email, layout).map(line => line.hits.size)
-  claim result.lost_stop is none or not result.skipped.is_empty()
-  claim (result.renaming is none) == fidelity.has_no_renamed_row(scanned(email, layout), skips)
+  claim flaws.is_right(result.flaw, scanned(email, layout), skips)
+  claim result.flaw is not some(:lost_stop(_)) or not result.skipped.is_empty()
 
   // Quoted older messages never add stops, or add to them.
   claim every draft in result.drafts { fidelity.is_unquoted(email, draft.heading, draft.sources) }
@@ -130,10 +126,8 @@ pub fn read_email(email: Email, layout: Layout, today: Date, skips: List<Int> = 
       block => read_block(email, layout, calendar, block, leftovers.find(lines, block))
     ),
     skipped_lines: skipping.lines_of(email, lines, aside),
-    lost_stop: skipping.lost_stop(email, layout, calendar, lines, aside),
-    renaming: first_renaming(lines, skips),
     strays,
-    label_counts: lines.map(line => line.hits.size),
+    flaw: flaws.first(email, layout, calendar, lines, skips, aside),
   }
 
   spec stated = found.drafts
@@ -197,17 +191,6 @@ pub fn read_email(email: Email, layout: Layout, today: Date, skips: List<Int> = 
   }
 
   found
-}
-
-fn first_renaming(lines: [Line], skips: [Int]) -> Int? {
-  claim (result is none) == fidelity.has_no_renamed_row(lines, skips)
-
-  for at, line in lines {
-    is_skipped = line.opening is not none and skips.has(at)
-    if line.renamed_on is not none and not is_skipped { return line.renamed_on }
-  }
-
-  none
 }
 
 // It has every value that its own lines give. Nothing here knows which stops are skipped.

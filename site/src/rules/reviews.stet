@@ -36,7 +36,9 @@ pub data Review {
 }
 
 // Its reading is then empty, since there would be too much to draw.
-pub fn Review.is_oversized(self) -> Bool { @verdict is :vetoed(:oversized(_)) }
+pub fn Review.is_oversized(self) -> Bool {
+  @verdict is :vetoed(:flawed(flaw)) and flaw.is_of_size()
+}
 
 pub fn review(request: Request, saved: [Layout], trailers: [Trailer]) -> Review {
   // What can be released is just what was read, with no stop left out.
@@ -47,8 +49,11 @@ pub fn review(request: Request, saved: [Layout], trailers: [Trailer]) -> Review 
   // A load isn't held without cause.
   claim if result.layout is some(layout)
       and result.reading.route() is some(route)
-      and result.reading.lost_stop is none
-      and fidelity.has_no_renamed_row(reading.scanned(result.email, layout), request.skips)
+      and result.reading.flaw is not some(:lost_stop(_))
+      and fidelity.has_no_row_under_second_names(
+        reading.scanned(result.email, layout),
+        request.skips,
+      )
       and fidelity.meets_totals(route, result.reading.totals)
       and every stop in route {
         fidelity.is_uncanceled(reading.scanned(result.email, layout), stop.heading)
@@ -143,16 +148,19 @@ pub fn review(request: Request, saved: [Layout], trailers: [Trailer]) -> Review 
   // A load isn't ready if another stop was found inside a skipped one, which takes a skip.
   claim if result.verdict is :ready(_) {
     result.layout is some(layout)
-      and reading.read_email(result.email, layout, request.received, skips: request.skips).lost_stop
+      and reading.read_email(result.email, layout, request.received, skips: request.skips).flaw
         is none
   }
 
-  claim result.reading.lost_stop is none or result.skip_count > 0
+  claim result.reading.flaw is not some(:lost_stop(_)) or result.skip_count > 0
 
   // Nor is it ready with a row that was found under a table's second line of names, and not read.
   claim if result.verdict is :ready(_) {
     result.layout is some(layout)
-      and fidelity.has_no_renamed_row(reading.scanned(result.email, layout), request.skips)
+      and fidelity.has_no_row_under_second_names(
+        reading.scanned(result.email, layout),
+        request.skips,
+      )
   }
 
   // Each stop of a ready load has all the labels of the values that it states, and takes nothing
@@ -270,8 +278,8 @@ pub fn review(request: Request, saved: [Layout], trailers: [Trailer]) -> Review 
     else return unread
 
   var found = reading.read_email(unread.email, layout, request.received, skips: request.skips)
-  if vetoes.excess_in(found) is some(excess) {
-    return Review { ..unread, layout, verdict: :vetoed(:oversized(excess)) }
+  if found.flaw is some(flaw) and flaw.is_of_size() {
+    return Review { ..unread, layout, verdict: :vetoed(:flawed(flaw)) }
   }
 
   spec as_read = found.drafts
@@ -309,7 +317,8 @@ fn judge(found: Reading, sent: Date, trailer: Trailer) -> Verdict {
     loads.total_pallets(load.route, :delivery) == loads.total_pallets(load.route, :pickup)
   }
 
-  claim result is not :untaught | :released(_) | :vetoed(:oversized(_))
+  claim result is not :untaught | :released(_)
+  claim if result is :vetoed(:flawed(flaw)) { found.flaw == flaw }
   claim (result == :vetoed(:all_skipped))
     == (found.drafts.is_empty() and not found.skipped.is_empty())
 
@@ -323,8 +332,7 @@ fn judge(found: Reading, sent: Date, trailer: Trailer) -> Verdict {
 
   // This comes early, since the word may be what makes a value unreadable.
   if vetoes.first_canceled(found.drafts) is some(veto) { return :vetoed(veto) }
-  if found.renaming is some(line) { return :vetoed(:renamed_columns(line)) }
-  if found.lost_stop is some(line) { return :vetoed(:lost_stop(line)) }
+  if found.flaw is some(flaw) { return :vetoed(:flawed(flaw)) }
 
   // With no stops, it's not a total that's amiss.
   given = if found.drafts.is_empty() { found.totals[..0] } else { found.totals[..] }

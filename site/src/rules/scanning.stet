@@ -17,7 +17,7 @@ pub data Line {
   // Its cells that are under a name such as "Open".
   hours_cells: List<Span>,
   // It's a row that wasn't read, since that line above it named the columns again.
-  renamed_on: Int?,
+  second_names: Int?,
 }
 
 // A ruled line, such as the "--" above a signature, counts as blank.
@@ -99,7 +99,7 @@ pub fn scan(
 
   hours_columns = Map.of(above_rows.keys(), header => (header, hours.columns_in(all[header])))
 
-  var lines = List<Line>(), names: tables.Names? = none, renaming: Int? = none
+  var lines = List<Line>(), names: tables.Names? = none, unread_names: Int? = none
   for number, line in all {
     invariant lines.size == number and every at, done in lines { done.tokens == all[at] }
     invariant has_headings_in_place(lines)
@@ -117,14 +117,14 @@ pub fn scan(
 
     // Names with a figure aren't read, since "Gross (1,000 kg)" would pass for "Gross (kg)". They
     // still end the table above them.
-    renamed_on = if hits.is_empty() { none } else { renaming }
-    if renamed_on is not none { hits.clear() }
+    second_names = if hits.is_empty() { none } else { unread_names }
+    if second_names is not none { hits.clear() }
     if above_rows.has(number) {
-      (names, renaming) = (tables.Names(line), none)
+      (names, unread_names) = (tables.Names(line), none)
     } else if reads_columns
-        and renaming is none
+        and unread_names is none
         and names?.are_replaced_by(line, opening is not none) == true {
-      renaming = number
+      unread_names = number
     }
 
     if hits.is_empty() and not tables.is_header(line) {
@@ -141,7 +141,7 @@ pub fn scan(
     prove every hit in hits { is_on_line(all, number, hit) }
     hours_cells = headers[number].map(header => filled_cells(line, number, hours_columns[header]))
       else List<Span>()
-    lines.push(Line { tokens: line, opening, hits, hours_cells, renamed_on })
+    lines.push(Line { tokens: line, opening, hits, hours_cells, second_names })
   }
 
   for number in 0..lines.size {

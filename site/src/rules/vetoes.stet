@@ -1,9 +1,10 @@
-// What holds an email even if each of its values can be read.
+// The reasons to hold an email, other than a stop's missing value or what's on the truck.
 import time { Date }
 import ./amounts
 import ./drafts { Draft, Total }
 import ./emails { Email }
 import ./fidelity
+import ./flaws { Flaw }
 import ./leftovers { says_canceled }
 import ./loads
 import ./reading { Reading }
@@ -15,17 +16,10 @@ import ./windows { TimeWindow }
 // Tenders get resent after their pickups, so a window may be this far in the past.
 const most_days_past = 30
 
-pub const most_stops = 200
-pub const most_labels_on_line = 100
-
-pub type Excess = stops | labels(line: Int)
-
 // `stop` is a position on the route, and `total` is one among the totals.
 pub type Veto =
-  | oversized(Excess)
+  | flawed(Flaw)
   | all_skipped
-  | renamed_columns(line: Int)
-  | lost_stop(line: Int)
   | canceled(stop: Int, line: Int)
   | long_past(stop: Int)
   | doubtful_total(Doubt)
@@ -33,17 +27,11 @@ pub type Veto =
 
 pub spec fn allows(found: Reading, route: [Stop], sent: Date) -> Bool {
   fidelity.meets_totals(route, found.totals)
-    and found.renaming is none
-    and found.lost_stop is none
+    and found.flaw is none
     and every draft in found.drafts { draft.leftovers.canceled is none }
     and every stop in route {
       time.days_between(stop.window.closes.date, sent) <= most_days_past
     }
-}
-
-pub fn excess_in(found: Reading) -> Excess? {
-  if found.drafts.size + found.skipped.size > most_stops { return :stops }
-  :labels(try found.label_counts.find_where(count => count > most_labels_on_line))
 }
 
 // It's negative for a window that closes after that day.

@@ -2,9 +2,9 @@
 import icons { Icon }
 import widgets/dialog
 import ../rules/emails { Email }
+import ../rules/flaws
 import ../rules/loads { Load }
 import ../rules/paperwork
-import ../rules/vetoes
 import ./copying
 import ./rows { Rows }
 import ./truck { Truck }
@@ -31,7 +31,7 @@ pub view DriverSheet(number: Str, email: Email, load: Load, on.close) {
       </div>
     </header>
     <ol class="steps">
-      <Rows count={@steps.size} is_lazy={@steps.size > vetoes.most_stops}>
+      <Rows count={@steps.size} is_lazy={@steps.size > flaws.most_stops}>
         view row(at) {
           step = @steps[at]
           <li>

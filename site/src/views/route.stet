@@ -4,11 +4,11 @@ import widgets/toasts
 import ../rules/desk { Request }
 import ../rules/drafts { Draft }
 import ../rules/explaining
+import ../rules/flaws
 import ../rules/layouts { Layout }
 import ../rules/loads { Load }
 import ../rules/reviews { Review }
 import ../rules/tracing { Trace }
-import ../rules/vetoes
 import ../state
 import ./rows { Rows }
 import ./status { Caution, StatusBanner }
@@ -62,7 +62,7 @@ pub view Route(
   }
   if request.released is not none {
     // A load that was released before there was a limit may have thousands of stops.
-    <Rows count={@order.size} is_lazy={@order.size > vetoes.most_stops}>
+    <Rows count={@order.size} is_lazy={@order.size > flaws.most_stops}>
       view row(at) {
         <StopCard draft={review.reading.drafts[at]} review={review} traced={edit @traced}/>
       }
