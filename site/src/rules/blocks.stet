@@ -1,8 +1,8 @@
 // Groups the labels that were found under the headings that they follow.
 import ./emails { Email }
+import ./findings { Line }
 import ./layouts { Freight, Hit, Label, Opening }
 import ./phrases
-import ./scanning { Line }
 import ./stops { Field, Kind, Source, Span }
 
 pub data Block { opening: Opening, hits: List<Hit> }

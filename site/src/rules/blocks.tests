@@ -1,4 +1,5 @@
 import ./layouts { Heading, Label, Place }
+import ./scanning
 
 const known: List<Heading> = [
   Heading { kind: :pickup, text: "Pickup" },

@@ -4,9 +4,9 @@ import ./amounts
 import ./blocks { Block }
 import ./drafts { Total }
 import ./emails { Email }
+import ./findings { Line }
 import ./layouts { Hit, Label, Layout }
 import ./loads
-import ./scanning { Line }
 import ./stops { Field, Kind, Origins, Source, Span, Stop }
 
 // The kind and the place of each heading that was found, in the email's order.
@@ -44,15 +44,15 @@ pub spec fn is_unquoted(email: Email, heading: Span, sources: [Source]) -> Bool 
 }
 
 pub proof fn block_is_unquoted(email: Email, lines: [Line], block: Block) {
-  require scanning.has_only_own_words(lines, email)
-  require scanning.has_headings_in_place(lines) and scanning.has_hits_in_place(lines)
+  require findings.has_only_own_words(lines, email)
+  require findings.has_headings_in_place(lines) and findings.has_hits_in_place(lines)
   require any line in lines { line.opening == block.opening }
   require every hit in block.hits { blocks.is_within(lines, block.opening, hit) }
   claim is_unquoted(email, block.opening.at, block.sources())
 
   prove email.is_own(block.opening.at.line)
   prove every hit in block.hits {
-    any number in 0..lines.size { scanning.is_in_place(lines, number, hit) }
+    any number in 0..lines.size { findings.is_in_place(lines, number, hit) }
   }
 
   prove every hit in block.hits { email.is_own(hit.at.line) }
@@ -144,11 +144,11 @@ pub spec fn is_own_total(email: Email, sources: [Source]) -> Bool {
 }
 
 pub proof fn hit_is_unquoted(email: Email, lines: [Line], hit: Hit) {
-  require scanning.has_only_own_words(lines, email) and scanning.has_hits_in_place(lines)
+  require findings.has_only_own_words(lines, email) and findings.has_hits_in_place(lines)
   require any line in lines { line.hits.has(hit) }
   claim is_own_source(email, hit.source())
 
-  prove any number in 0..lines.size { scanning.is_in_place(lines, number, hit) }
+  prove any number in 0..lines.size { findings.is_in_place(lines, number, hit) }
 }
 
 // A value is only worked out where the layout allows it and the stop gives none, and never from a
@@ -179,7 +179,7 @@ spec fn cites(lines: [Line], heading: Span, sources: [Source], label: Label) -> 
 }
 
 proof fn block_is_bounded(lines: [Line], block: Block) {
-  require scanning.has_headings_in_place(lines) and scanning.has_hits_in_place(lines)
+  require findings.has_headings_in_place(lines) and findings.has_hits_in_place(lines)
   require every hit in block.hits { blocks.is_within(lines, block.opening, hit) }
   claim is_bounded(lines, block.opening.at, block.sources())
 }
@@ -205,7 +205,7 @@ pub proof fn stop_is_faithful(
   lines: [Line],
   block: Block,
 ) {
-  require scanning.has_headings_in_place(lines) and scanning.has_hits_in_place(lines)
+  require findings.has_headings_in_place(lines) and findings.has_hits_in_place(lines)
   require every hit in block.hits { blocks.is_within(lines, block.opening, hit) }
   require every field: Field {
     if stop.origins.of_field(field) == :stated {

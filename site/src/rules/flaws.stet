@@ -3,8 +3,8 @@ import ./blocks { Block }
 import ./dates { Calendar }
 import ./emails { Email }
 import ./fidelity
+import ./findings { Line }
 import ./layouts { Layout }
-import ./scanning { Line }
 import ./skipping
 
 pub const most_stops = 200

@@ -4,8 +4,8 @@ import ./dates { Calendar }
 import ./drafts { Draft, Gap, Total, headings }
 import ./emails { Email }
 import ./fidelity
+import ./findings { Line }
 import ./layouts { Hit, Layout }
-import ./scanning { Line }
 import ./sentences
 import ./slips
 import ./stops { Field, Origins }
@@ -26,7 +26,7 @@ pub fn complete(
   aside: [Block],
   strays: [List<Hit>],
 ) -> Completed {
-  proved require scanning.has_only_own_words(lines, email) and scanning.has_hits_in_place(lines)
+  proved require findings.has_only_own_words(lines, email) and findings.has_hits_in_place(lines)
   proved require blocks.are_found(lines, strays)
   proved require every draft in stated {
     draft.origins == Origins {} and not draft.lacks(:pallets) and not draft.lacks(:weight)

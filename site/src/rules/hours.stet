@@ -1,8 +1,8 @@
 // Finds a time of day that's in a stop's text, but wasn't read into its window.
 import ./clocks { cut_clock, is_half_day_letter, is_hours_word, starts_time }
+import ./findings { Line }
 import ./labels
 import ./neighbors { Stretch, Word }
-import ./scanning { Line }
 import ./tables
 import ./tokens { Token, text_at }
 import ./windows

@@ -2,10 +2,10 @@
 // is kept only if it leads back to the highlighted text.
 import ./amounts
 import ./emails { Email }
+import ./findings
 import ./labels { Sought }
 import ./layouts { Label, Place }
 import ./phrases
-import ./scanning
 import ./stops { Field, Span }
 import ./tables
 import ./tokens { Token, tokenize }
@@ -19,7 +19,7 @@ pub fn labels_for(email: Email, field: Field, spans: [Span]) -> List<Label> {
 
   found.push(label_beside(email, field, first) else label_above(email, field, first) else return [])
   for span in spans[1..] {
-    if scanning.is_plain(tokenize(email.own[span.line])) { continue }
+    if findings.is_plain(tokenize(email.own[span.line])) { continue }
     found.push(label_beside(email, field, span) else continue)
   }
 

@@ -4,12 +4,12 @@ import ./amounts { is_pallet_word }
 import ./blocks { Block }
 import ./drafts { Leftovers }
 import ./fidelity
+import ./findings { Line }
 import ./hours
 import ./layouts { Hit }
 import ./neighbors { Word }
 import ./phrases
 import ./postal_codes
-import ./scanning { Line }
 import ./stops { Field, Span }
 import ./tokens { Token, text_at }
 

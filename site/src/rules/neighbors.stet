@@ -1,7 +1,7 @@
 // Checks whether the words beside a stop's count or weight make it less than the whole amount.
 import ./amounts { is_pallet_word }
+import ./findings { Line }
 import ./layouts { Hit }
-import ./scanning { Line }
 import ./stops { Field }
 import ./tokens { Token }
 

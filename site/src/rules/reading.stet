@@ -8,11 +8,12 @@ import ./drafting { read_block }
 import ./drafts { Draft, Total, headings }
 import ./emails { Email }
 import ./fidelity { has_labels }
+import ./findings { Line }
 import ./flaws { Flaw }
 import ./given_once
 import ./layouts { Hit, Layout }
 import ./leftovers
-import ./scanning { Line }
+import ./scanning
 import ./skipping
 import ./stops { Field, Span, Stop }
 import ./values { cited_text, reads_as }

@@ -1,12 +1,12 @@
 // What a drag or a click over an email's words highlights.
 import ./dates
 import ./emails { Email }
+import ./findings
 import ./heading_learning
 import ./label_learning { last_label_word, names_unit }
 import ./labels
 import ./phrases { span_of }
 import ./postal_codes
-import ./scanning
 import ./stops { Field, Span }
 import ./tables
 import ./tokens { Token, tokenize }
@@ -147,7 +147,7 @@ fn address_around(lines: [List<Token>], number: Int, at: Int) -> List<Span> {
 }
 
 fn is_loose(line: [Token]) -> Bool {
-  scanning.is_plain(line) and not heading_learning.is_usual(line) and not has_other_value(line)
+  findings.is_plain(line) and not heading_learning.is_usual(line) and not has_other_value(line)
 }
 
 // Whether it has a date, a time or an amount, or is a row of a form.

@@ -3,9 +3,9 @@
 import ./addresses { read_address }
 import ./dates { Calendar }
 import ./emails { Email }
+import ./findings { Line }
 import ./labels { Sought }
 import ./layouts { Hit, Layout }
-import ./scanning { Line }
 import ./values { cited_text }
 import ./windows
 

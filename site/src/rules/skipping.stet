@@ -4,12 +4,12 @@ import ./addresses
 import ./blocks { Block }
 import ./dates { Calendar }
 import ./emails { Email }
+import ./findings { Line }
 import ./headings
 import ./layouts { Hit, Label, Layout }
 import ./neighbors { Word }
 import ./phrases
 import ./postal_codes
-import ./scanning { Line }
 import ./sentences { SmallWords }
 import ./stops { Field }
 import ./tables

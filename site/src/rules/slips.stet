@@ -1,7 +1,7 @@
 // Looks for a count or a weight that's written but wasn't read, so that a renamed label doesn't
 // pass for a missing one.
+import ./findings { Line }
 import ./layouts { Hit }
-import ./scanning { Line }
 import ./stops { Field }
 import ./tables
 import ./tokens { Token }

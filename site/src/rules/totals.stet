@@ -4,10 +4,10 @@ import ./blocks { Block }
 import ./drafts { Leftovers, Total, Value }
 import ./emails { Email }
 import ./fidelity
+import ./findings { Line }
 import ./layouts { Habits, Hit }
 import ./leftovers
 import ./neighbors
-import ./scanning { Line }
 import ./stops { Field, Source }
 import ./values
 
@@ -25,7 +25,7 @@ pub fn left_of(run: [Hit]) -> List<Hit> {
 
 // They're in the email's order.
 pub fn find(email: Email, habits: Habits, lines: [Line], strays: [List<Hit>]) -> List<Total> {
-  proved require scanning.has_only_own_words(lines, email) and scanning.has_hits_in_place(lines)
+  proved require findings.has_only_own_words(lines, email) and findings.has_hits_in_place(lines)
   proved require blocks.are_found(lines, strays)
   claim every total in result {
     total.field.is_amount() and fidelity.is_own_total(email, total.sources)
