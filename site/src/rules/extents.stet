@@ -47,8 +47,8 @@ fn address_extent(
 ) -> Extent {
   line = lines[number]
   parts = parts_after(line, index)
-  reach = if can_run_on(line.hits, index, usual) { parts + free } else { parts }
-  if count_to_code(line.tokens, line.hits[index], reach) is some(count) {
+  reach = if can_run_on(line.hits, index, usual) { free.size } else { 0 }
+  if count_to_code(line.tokens, line.hits[index], parts + free[..reach]) is some(count) {
     taken = min(count, parts.size)
     return Extent { parts: parts[..taken], lines: count - taken }
   }
@@ -140,6 +140,11 @@ fn parts_after(line: Line, index: Int) -> List<List<Token>> {
 }
 
 fn extended(take hit: Hit, number: Int, extent: Extent, free: [List<Token>]) -> Hit {
+  claim result.at == hit.at
+  claim every span in result.value {
+    hit.value.has(span) or number <= span.line <= number + free.size
+  }
+
   // The parts stay one span, since a line may have thousands.
   if extent.parts.last()?.last_where(token => not labels.is_loose_end(token)) is some(last) {
     start = hit.value.first()?.start else extent.parts[0][0].start

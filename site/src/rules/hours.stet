@@ -3,7 +3,6 @@ import ./clocks { cut_clock, is_half_day_letter, is_hours_word, starts_time }
 import ./findings { Line }
 import ./labels
 import ./neighbors { Stretch, Word }
-import ./tables
 import ./tokens { Token, text_at }
 import ./windows
 
@@ -35,14 +34,6 @@ pub fn first_unread(lines: [Line], words: [Word], stretches: [Stretch]) -> Int? 
   }
 
   none
-}
-
-// The columns whose names have such a word.
-pub fn columns_in(header: [Token]) -> List<Int> {
-  names = tables.cells_of(header)
-  List.filled_by(names.size, at => at).filter(at => {
-    header[names[at].start..names[at].end].any(token => is_hours_word(token.text))
-  })
 }
 
 // Whether these end like "Open" or "Open:".
