@@ -21,8 +21,20 @@ pub table unit_named(word: Str) -> Unit? {
   else                                        => none
 }
 
-pub fn is_pallet_word(word: Str) -> Bool {
-  word.trim_suffix("s") is "pallet" | "plt" | "pal" | "skid" | "skd" | "palette" | "tarima"
+// Any of these is read beside a count. Only the usual ones are looked for in text that wasn't read,
+// where any figure on their line holds a stop.
+type Usage = usual | rare
+
+table pallet_word_usage(singular: Str) -> Usage? {
+  "pallet" or "plt" or "skid"             => :usual
+  "pal" or "skd" or "palette" or "tarima" => :rare
+  else                                    => none
+}
+
+pub fn is_pallet_word(word: Str) -> Bool { pallet_word_usage(word.trim_suffix("s")) is not none }
+
+pub fn is_usual_pallet_word(word: Str) -> Bool {
+  pallet_word_usage(word.trim_suffix("s")) == :usual
 }
 
 // A pound is 453.59237 grams.

@@ -2,6 +2,7 @@
 import ./layouts { Hit, Label }
 import ./phrases { match_words, past_colon, past_leader, span_of, starts_any_label, starts_phrase }
 import ./postal_codes
+import ./rates
 import ./stops { Span }
 import ./tokens { Token, text_at }
 
@@ -204,13 +205,7 @@ fn links_numbers(link: Token, is_tight: Bool) -> Bool {
 }
 
 fn value_end(line: [Token], found: Found, later: [Found], has_total: Bool) -> Int {
-  if found.label.place == :trailing {
-    // "500 lbs each" isn't the weight of the stop, so the word that spoils it is kept.
-    is_rate = text_at(line, found.end) is "each" | "ea" | "per"
-      or (text_at(line, found.end) == "/" and line.get(found.end + 1)?.shape == :word)
-    return if is_rate { found.end + 1 } else { found.end }
-  }
-
+  if found.label.place == :trailing { return rates.past_unit(line, found.end) }
   next = later.first_where(
     other => other.label.place != :trailing or other.label.field != found.label.field
   )

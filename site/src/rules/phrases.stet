@@ -105,8 +105,21 @@ pub fn past_leader(line: [Token], from: Int) -> Int {
 }
 
 // Whether some label with a colon starts here, whether or not a layout knows it.
-pub fn starts_any_label(line: [Token], at: Int) -> Bool {
-  if not starts_phrase(line, at) { return false }
+pub fn starts_any_label(line: [Token], at: Int) -> Bool { any_label_end(line, at) is not none }
+
+// The same, unless a word in it follows a "." or a ")". A label may be like "Est. weight:", but in
+// the middle of running text, "each. Note:" is likelier the end of one sentence and then a label.
+pub fn starts_unbroken_label(line: [Token], at: Int) -> Bool {
+  end = any_label_end(line, at) else return false
+  for next in at + 1..end {
+    if line[next].shape == :word and line[next - 1].text is "." | ")" { return false }
+  }
+
+  true
+}
+
+fn any_label_end(line: [Token], at: Int) -> Int? {
+  if not starts_phrase(line, at) { return none }
   var end = at + 1
   while end < line.size
       and line[end].gap < 2
@@ -114,7 +127,9 @@ pub fn starts_any_label(line: [Token], at: Int) -> Bool {
     end += 1
   }
 
-  past_colon(line, end) is not none or (text_at(line, end) == "#" and text_at(line, end + 1) == ":")
+  has_colon = past_colon(line, end) is not none
+    or (text_at(line, end) == "#" and text_at(line, end + 1) == ":")
+  if has_colon { end } else { none }
 }
 
 const closings = [

@@ -1,5 +1,6 @@
 // Looks for a count or a weight that's written but wasn't read, so that a renamed label doesn't
 // pass for a missing one.
+import ./amounts
 import ./findings { Line }
 import ./layouts { Hit }
 import ./stops { Field }
@@ -63,15 +64,12 @@ fn unread(text: [Token], is_read: [Bool]) -> List<Token> {
   kept
 }
 
-table field_named(singular: Str) -> Field? {
-  "pallet" or "skid" or "plt"      => :pallets
-  "weight" or "wt" or "lb" or "kg" => :weight
-  else                             => none
+fn field_named(word: Str) -> Field? {
+  if amounts.is_usual_pallet_word(word) { return :pallets }
+  if word.trim_suffix("s") is "weight" | "wt" | "lb" | "kg" { :weight } else { none }
 }
 
-fn named_in(text: [Token]) -> List<Field> {
-  text.filter_map(token => field_named(token.text.trim_suffix("s")))
-}
+fn named_in(text: [Token]) -> List<Field> { text.filter_map(token => field_named(token.text)) }
 
 fn named_by_cells(header: [Token]) -> List<List<Field>> {
   tables.cells_of(header).map(cell => layouts.distinct(named_in(header[cell.start..cell.end])))
