@@ -19,16 +19,16 @@ type Next = pallet_word | other_word | no_word
 table marks_rate(position: Position, word: Str, next: Next) -> Bool {
   // These are taken into the value's own text, which is then unclear. The others leave it readable,
   // and get a hold that says "for each pallet".
-  :after_unit  | "each" or "ea" or "per"    | _                                   => true
-  :after_unit  | "/"                        | :pallet_word or :other_word         => true
+  :after_unit                 | "each" or "ea" or "per"    | _                           => true
+  :after_unit                 | "/"                        | :pallet_word or :other_word => true
   // "Per Dale, 16,000 lbs" and "16,000 lbs a day" aren't rates, so those words need a pallet.
-  :beside      | "each" or "ea" or "apiece" | _                                   => true
-  :beside      | "per" or "a" or "/"        | :pallet_word                        => true
+  :beside                     | "each" or "ea" or "apiece" | _                           => true
+  :beside                     | "per" or "a" or "/"        | :pallet_word                => true
   // After a weight, "per tote", "a piece" and "x 24" are rates whatever they count.
-  :soon_after  | "each" or "ea" or "apiece" | _ => true
-  :soon_after  | "per" or "piece" | _ => true
-  :just_before or :soon_after | "x" or "×" | _ => true
-  _            | _                          | _                                   => false
+  :soon_after                 | "each" or "ea" or "apiece" | _                           => true
+  :soon_after                 | "per" or "piece"           | _                           => true
+  :just_before or :soon_after | "x" or "×"                 | _                           => true
+  _                           | _                          | _                           => false
 }
 
 fn has_mark(line: [Token], at: Int, position: Position) -> Bool {
