@@ -177,11 +177,11 @@ fn carries_on(lines: [Line], at: Int) -> Bool {
 
   // "PO: 4471" is part of a stop, but a "Bill to:" with more lines under it begins something else.
   stands_alone = lines.get(at + 1)?.is_blank() else true
-  lines[at].starts_with_hit() or names_columns or (stands_alone and is_labelled(lines[at]))
+  lines[at].starts_with_hit() or names_columns or (stands_alone and has_label_and_value(lines[at]))
 }
 
-// It takes a value too, since "Load totals:" by itself is a title.
-fn is_labelled(line: Line) -> Bool {
+// A label isn't enough, since "Load totals:" by itself is a title.
+fn has_label_and_value(line: Line) -> Bool {
   word = line.tokens.find_where(token => token.shape == :word) else return false
   colon = line.tokens.find_where(token => token.text is ":" | "=") else return false
   phrases.starts_any_label(line.tokens, word)

@@ -78,7 +78,7 @@ fn candidate_on(text: Str, line: [Token], is_row: Bool) -> (Rank, Heading)? {
     return (if is_label { :label } else { :alone }, opening.heading)
   }
 
-  words = phrases.as_written(label)
+  words = phrases.words_as_written(label)
   start = try usual_on(line)
     .map(one => one.heading)
     .first_where(heading => words.lower_ascii().starts_with("{heading.text.lower_ascii()} "))

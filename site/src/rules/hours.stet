@@ -1,8 +1,8 @@
 // Finds a time of day that's in a stop's text, but wasn't read into its window.
 import ./clocks { cut_clock, is_half_day_letter, is_hours_word, starts_time }
 import ./findings { Line }
-import ./labels
 import ./neighbors { Stretch, Word }
+import ./phrases
 import ./tokens { Token, text_at }
 import ./windows
 
@@ -28,7 +28,7 @@ pub fn first_unread(lines: [Line], words: [Word], stretches: [Stretch]) -> Int? 
       // A mail program may have wrapped the line between the word and its time.
       place = stretch.start + at
       before = words[max(place - 2, 0)..place].map(word => word.token)
-      is_in_column = labels.is_within(lines[line].hours_cells, token)
+      is_in_column = phrases.covers(lines[line].hours_cells, token)
       if worded.has(line) or is_in_column or ends_in_word(before) { return line }
     }
   }

@@ -140,5 +140,5 @@ fn label_above(email: Email, field: Field, span: Span) -> Label? {
     }
   }
 
-  Label { field, place: :above, text: phrases.as_written(text) }
+  Label { field, place: :above, text: phrases.words_as_written(text) }
 }

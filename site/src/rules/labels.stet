@@ -30,15 +30,9 @@ pub fn find_with_totals(
   addresses = hits.filter(hit => hit.label.field == :address).flat_map(hit => hit.value)
 
   // The one in "Total Wine, 2 Elm St" is part of a name.
-  at = line.find_where(token => token.says_total() and not is_within(addresses, token))
+  at = line.find_where(token => token.says_total() and not phrases.covers(addresses, token))
     else return hits
   find_hits(line, number, sought, has_heading, total_at: at)
-}
-
-// The spans are in order.
-pub fn is_within(spans: [Span], token: Token) -> Bool {
-  spans.get(spans.partition_point(span => span.end <= token.start)) is some(span)
-    and span.start <= token.start
 }
 
 pub fn find_hits(

@@ -40,7 +40,7 @@ pub fn Mark.labels(self, email: Email) -> List<Label> {
 }
 
 pub fn Mark.heading(self, email: Email) -> Heading? {
-  text = phrases.as_written(email.text_at(try @spans.first()))
+  text = phrases.words_as_written(email.text_at(try @spans.first()))
   if text.is_empty() { none } else { Heading { kind: try @pen.kind, text } }
 }
 

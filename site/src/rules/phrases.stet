@@ -13,7 +13,7 @@ pub fn name_key(name: [Token]) -> List<Text> {
 }
 
 // Its words with their capitals, so "Stop 1 - Pickup" gives "Stop Pickup".
-pub fn as_written(text: Str) -> Text {
+pub fn words_as_written(text: Str) -> Text {
   words = tokens.tokenize(text).filter(token => token.shape == :word)
   words.map(word => Text(text[word.start..word.end])).join(" ")
 }
@@ -150,4 +150,10 @@ pub fn begins_closing(line: [Token]) -> Bool {
 
 pub fn span_of(line: [Token], number: Int, start: Int, end: Int) -> Span {
   Span { line: number, start: line[start].start, end: line[end - 1].end }
+}
+
+// Whether the token starts inside one of a line's spans, which are in order.
+pub fn covers(spans: [Span], token: Token) -> Bool {
+  spans.get(spans.partition_point(span => span.end <= token.start)) is some(span)
+    and span.start <= token.start
 }

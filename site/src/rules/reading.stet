@@ -2,7 +2,7 @@
 import time { Date }
 import ./addresses { read_address }
 import ./amounts
-import ./blocks { Block, Grouping }
+import ./blocks { Grouping }
 import ./dates { Calendar }
 import ./drafting { read_block }
 import ./drafts { Draft, Total, headings }

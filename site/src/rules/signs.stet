@@ -87,7 +87,8 @@ fn clues_in(layout: Layout, calendar: Calendar, lines: [Line], block: Block) -> 
   (first, end) = (block.opening.at.line, block.end(lines))
   small_words = SmallWords(layout)
   is_row = is_row_of_table(layout, lines, block)
-  by_line = List.filled_by(end - first, at => hits_on(lines[first + at], first + at, small_words))
+  by_line =
+    List.filled_by(end - first, at => possible_hits(lines[first + at], first + at, small_words))
   words = neighbors.words_in(lines, first, end, by_line.flat_map(hits => hits))
   var found = List<Clues>(), done = 0
   for hits in take by_line {
@@ -101,7 +102,7 @@ fn clues_in(layout: Layout, calendar: Calendar, lines: [Line], block: Block) -> 
   found
 }
 
-fn hits_on(line: Line, number: Int, small_words: SmallWords) -> List<Hit> {
+fn possible_hits(line: Line, number: Int, small_words: SmallWords) -> List<Hit> {
   if line.hits.is_empty() { return small_words.hits_on(line, number) }
   line.hits.filter(hit => not hit.is_total)
 }

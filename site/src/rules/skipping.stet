@@ -59,8 +59,8 @@ fn on_line_of_its_own(by_line: [List<Sign>], heading: Int) -> Int? {
 // A street beside the skipped stop's own address may be the rest of that.
 fn is_stop_by_itself(signs: [Sign]) -> Bool {
   has_own_address = signs.any(sign => sign.field == :address and not sign.is_second)
-  gives(signs, :address)
-    and gives(signs, :window)
+  has_sign(signs, :address)
+    and has_sign(signs, :window)
     and signs.any(sign => sign.is_second and not (sign.field == :address and has_own_address))
 }
 
@@ -71,12 +71,12 @@ fn under_unknown_heading(by_line: [List<Sign>], heading: Int) -> Int? {
   gap = heading + try by_line[..again.line - heading].find_last_where(here => here.is_empty())
   below = labelled.filter(sign => sign.line > gap)
   if below.any(sign => sign.field == again.field and not sign.is_second) { return none }
-  if gives(below, :window) { first_line(below, :address) } else { none }
+  if has_sign(below, :window) { first_line(below, :address) } else { none }
 }
 
 // The only window is then the other stop's.
 fn by_second_amount_and_address(signs: [Sign]) -> Int? {
-  if has_second_amount(signs) and gives(signs, :window) {
+  if has_second_amount(signs) and has_sign(signs, :window) {
     line_of_second(signs, :address)
   } else {
     none
@@ -89,7 +89,7 @@ fn by_second_amount_and_window(signs: [Sign]) -> Int? {
   first_line(signs[try signs.find_where(sign => sign.field == :window)..], :address)
 }
 
-fn gives(signs: [Sign], field: Field) -> Bool { signs.any(sign => sign.field == field) }
+fn has_sign(signs: [Sign], field: Field) -> Bool { signs.any(sign => sign.field == field) }
 
 fn first_line(signs: [Sign], field: Field) -> Int? {
   signs.first_where(sign => sign.field == field)?.line

@@ -1,5 +1,4 @@
 // Finds and reads the pallets and the weight that an email gives for its whole load.
-import ./amounts
 import ./blocks { Block }
 import ./drafts { Leftovers, Total, Value }
 import ./emails { Email }
@@ -8,7 +7,7 @@ import ./findings { Line }
 import ./layouts { Habits, Hit }
 import ./leftovers
 import ./neighbors
-import ./stops { Field, Source }
+import ./stops { Field }
 import ./values
 
 // A blank label gives no total, and nor does one in a stop whose heading wasn't known.

@@ -1,3 +1,4 @@
+import ./amounts
 import ./explaining { cautions, why_held }
 import ./reviews { Review }
 import ./tenders {
