@@ -40,10 +40,79 @@ pub fn Review.is_oversized(self) -> Bool {
   @verdict is :vetoed(:flawed(flaw)) and flaw.is_of_size()
 }
 
+// Its claims are grouped as README.md's tables are, under "What's proved in full".
 pub fn review(request: Request, saved: [Layout], trailers: [Trailer]) -> Review {
-  // What can be released is just what was read, with no stop left out.
+  // ---- What's on the truck ----
+
+  // What can be released is just what was read, with no stop left out. A Load's own claims say
+  // that it balances and fits.
   claim if result.verdict is :ready(load) {
     result.reading.route() == load.route and load.trailer == result.trailer
+  }
+
+  // An unreleased load is checked against the trailer that was picked, or the first if that's gone.
+  claim if request.released is none {
+    if any trailer in trailers { trailer.id == request.trailer_id } {
+      trailers.has(result.trailer) and result.trailer.id == request.trailer_id
+    } else {
+      trailers.first() == result.trailer
+    }
+  }
+
+  // ---- What holds a load ----
+
+  // No stop that's marked canceled is on a ready load.
+  claim if result.verdict is :ready(load) {
+    result.layout is some(layout) and every stop in load.route {
+      fidelity.is_uncanceled(reading.scanned(result.email, layout), stop.heading)
+    }
+  }
+
+  // No ready load has a window that closed more than 30 days before its email.
+  claim if result.verdict is :ready(load) {
+    every stop in load.route { fidelity.is_current(stop, result.email, request.received) }
+  }
+
+  // An email is held for its size just when it has over 200 stops, or over 100 labels on a line.
+  claim if result.layout is some(layout) {
+    result.is_oversized() == not fidelity.is_within_limits(reading.scanned(result.email, layout))
+  }
+
+  // A ready load agrees with each total that's found, and delivers all the pallets of one.
+  claim if result.verdict is :ready(load) {
+    result.layout is some(layout)
+      and result.reading.totals
+        == reading.read_email(result.email, layout, request.received, skips: request.skips).totals
+      and fidelity.meets_totals(load.route, result.reading.totals)
+      and every total in result.reading.totals {
+        total.field != :pallets
+          or total.amount == :known(loads.total_pallets(load.route, :delivery))
+      }
+  }
+
+  // With several pickups, no ready load has a total that may be just one's own.
+  claim if result.verdict is :ready(load) and load.route.count(stop => stop.kind == :pickup) >= 2 {
+    result.layout is some(layout) and every total in result.reading.totals {
+      every stop in load.route {
+        stop.kind != :pickup
+          or not fidelity.may_be_own(
+            result.email,
+            reading.scanned(result.email, layout),
+            stop.heading,
+            stop.sources,
+            total,
+          )
+      }
+    }
+  }
+
+  // No load is ready with a row that was found under a table's second line of names, and not read.
+  claim if result.verdict is :ready(_) {
+    result.layout is some(layout)
+      and fidelity.has_no_row_under_second_names(
+        reading.scanned(result.email, layout),
+        request.skips,
+      )
   }
 
   // A load isn't held without cause.
@@ -62,31 +131,48 @@ pub fn review(request: Request, saved: [Layout], trailers: [Trailer]) -> Review 
     if loads.check(route, result.trailer) returns load { result.verdict == :ready(load) }
   }
 
-  // A released load is shown as it was saved, whatever the layouts and trailers are now.
-  claim match request.released {
-    some(load) => result.verdict == :released(load)
-      and result.reading.route() == load.route
-      and result.trailer == load.trailer
-    none => result.verdict is not :released(_)
+  // ---- Stops and skips ----
+
+  // A ready load has one stop for each heading that was found and isn't skipped, and no other.
+  claim if result.verdict is :ready(load) {
+    result.layout is some(layout)
+      and is_permutation(
+        load.route.map(stop => (stop.kind, stop.heading)),
+        fidelity.kept_headings(reading.scanned(result.email, layout), request.skips),
+      )
   }
 
-  // Any other is checked against the trailer that was picked, or the first if that's gone.
-  claim if request.released is none {
-    if any trailer in trailers { trailer.id == request.trailer_id } {
-      trailers.has(result.trailer) and result.trailer.id == request.trailer_id
-    } else {
-      trailers.first() == result.trailer
-    }
+  // No driver is sent to a stop that was skipped. This follows from the last, and is kept since it
+  // would still catch a slip in `kept_headings`.
+  claim if result.verdict is :ready(load) {
+    every stop in load.route { not request.skips.has(stop.heading.line) }
   }
 
-  // Another company's layout is only used if it was picked by hand.
+  // A load isn't ready if another stop was found inside a skipped one, which takes a skip.
+  claim if result.verdict is :ready(_) {
+    result.layout is some(layout)
+      and reading.read_email(result.email, layout, request.received, skips: request.skips).flaw
+        is none
+  }
+
+  claim result.reading.flaw is not some(:lost_stop(_)) or result.skip_count > 0
+
+  // The skipped stops are just those whose headings are on the dispatcher's lines.
+  claim if not result.is_oversized() and result.layout is some(layout) {
+    skipped = fidelity.skipped_headings(reading.scanned(result.email, layout), request.skips)
+    headings(result.reading.skipped) == skipped and result.skip_count == skipped.size
+  }
+
+  // A load is held as all skipped just when it has stops and each is skipped.
+  claim (result.verdict == :vetoed(:all_skipped))
+    == (result.reading.drafts.is_empty() and not result.reading.skipped.is_empty())
+
+  // Each stop is listed once, skipped or not, with the values that were read for it.
+  claim is_permutation(result.lineup, result.reading.drafts + result.reading.skipped)
   claim if result.layout is some(layout) {
-    saved.has(layout)
-      and if any picked in saved { request.layout_id == picked.id } {
-        request.layout_id == layout.id
-      } else if result.email.sender() is some(sender) {
-        layout.company == sender.company()
-      }
+    every draft in result.lineup {
+      reading.is_as_read(draft, result.email, layout, request.received)
+    }
   }
 
   // Skips have no say in the match, since another layout could give the other stops other values.
@@ -111,57 +197,10 @@ pub fn review(request: Request, saved: [Layout], trailers: [Trailer]) -> Review 
     )
   }
 
-  // The skipped stops are just those whose headings are on the dispatcher's lines.
-  claim if not result.is_oversized() and result.layout is some(layout) {
-    skipped = fidelity.skipped_headings(reading.scanned(result.email, layout), request.skips)
-    headings(result.reading.skipped) == skipped and result.skip_count == skipped.size
-  }
+  // ---- Where values come from ----
 
-  // Each stop is listed once, skipped or not, with the values that were read for it.
-  claim is_permutation(result.lineup, result.reading.drafts + result.reading.skipped)
-  claim if result.layout is some(layout) {
-    every draft in result.lineup {
-      reading.is_as_read(draft, result.email, layout, request.received)
-    }
-  }
-
-  // A load is held as such just when every stop is skipped.
-  claim (result.verdict == :vetoed(:all_skipped))
-    == (result.reading.drafts.is_empty() and not result.reading.skipped.is_empty())
-
+  // The email that's read and shown is the request's own.
   claim result.email == Email(request.text)
-
-  // A ready load has one stop for each heading that was found and isn't skipped, and no other.
-  claim if result.verdict is :ready(load) {
-    result.layout is some(layout)
-      and is_permutation(
-        load.route.map(stop => (stop.kind, stop.heading)),
-        fidelity.kept_headings(reading.scanned(result.email, layout), request.skips),
-      )
-  }
-
-  // No driver is sent to a stop that was skipped.
-  claim if result.verdict is :ready(load) {
-    every stop in load.route { not request.skips.has(stop.heading.line) }
-  }
-
-  // A load isn't ready if another stop was found inside a skipped one, which takes a skip.
-  claim if result.verdict is :ready(_) {
-    result.layout is some(layout)
-      and reading.read_email(result.email, layout, request.received, skips: request.skips).flaw
-        is none
-  }
-
-  claim result.reading.flaw is not some(:lost_stop(_)) or result.skip_count > 0
-
-  // Nor is it ready with a row that was found under a table's second line of names, and not read.
-  claim if result.verdict is :ready(_) {
-    result.layout is some(layout)
-      and fidelity.has_no_row_under_second_names(
-        reading.scanned(result.email, layout),
-        request.skips,
-      )
-  }
 
   // Each stop of a ready load has all the labels of the values that it states, and takes nothing
   // from a quoted line or from beyond its own end.
@@ -183,69 +222,39 @@ pub fn review(request: Request, saved: [Layout], trailers: [Trailer]) -> Review 
     }
   }
 
-  // Any other is one that the layout lets it lack, and isn't from an older message's total.
+  // A value that it doesn't state is one that the layout lets it lack, and isn't from an older
+  // message's total.
   claim if result.verdict is :ready(load) {
     result.layout is some(layout) and every stop in load.route {
       fidelity.is_fairly_worked_out(result.email, layout, stop.sources, stop.origins)
     }
   }
 
-  // A ready load agrees with each total that's found, and delivers all the pallets of one.
-  claim if result.verdict is :ready(load) {
-    result.layout is some(layout)
-      and result.reading.totals
-        == reading.read_email(result.email, layout, request.received, skips: request.skips).totals
-      and fidelity.meets_totals(load.route, result.reading.totals)
-      and every total in result.reading.totals {
-        total.field != :pallets
-          or total.amount == :known(loads.total_pallets(load.route, :delivery))
-      }
-  }
-
-  // With several pickups, it has no total that may be just one's own.
-  claim if result.verdict is :ready(load) and load.route.count(stop => stop.kind == :pickup) >= 2 {
-    result.layout is some(layout) and every total in result.reading.totals {
-      every stop in load.route {
-        stop.kind != :pickup
-          or not fidelity.may_be_own(
-            result.email,
-            reading.scanned(result.email, layout),
-            stop.heading,
-            stop.sources,
-            total,
-          )
-      }
-    }
-  }
-
-  // No stop that's marked canceled is on a ready load.
-  claim if result.verdict is :ready(load) {
-    result.layout is some(layout) and every stop in load.route {
-      fidelity.is_uncanceled(reading.scanned(result.email, layout), stop.heading)
-    }
-  }
-
-  // No ready load has a window that closed more than 30 days before its email.
-  claim if result.verdict is :ready(load) {
-    every stop in load.route { fidelity.is_current(stop, result.email, request.received) }
-  }
-
-  // An email is held for its size just when it has over 200 stops, or over 100 labels on a line.
-  claim if result.layout is some(layout) {
-    result.is_oversized() == not fidelity.is_within_limits(reading.scanned(result.email, layout))
-  }
-
-  // Not even a held load shows anything from a quoted line.
-  claim if request.released is none {
-    every draft in result.reading.drafts {
-      fidelity.is_unquoted(result.email, draft.heading, draft.sources)
-    }
-  }
-
+  // Not even a held load, or a skipped stop, shows anything from a quoted line.
   claim if request.released is none {
     every draft in result.lineup {
       fidelity.is_unquoted(result.email, draft.heading, draft.sources)
     }
+  }
+
+  // Another company's layout is only used if it was picked by hand.
+  claim if result.layout is some(layout) {
+    saved.has(layout)
+      and if any picked in saved { request.layout_id == picked.id } {
+        request.layout_id == layout.id
+      } else if result.email.sender() is some(sender) {
+        layout.company == sender.company()
+      }
+  }
+
+  // ---- Released loads ----
+
+  // A released load is shown as it was saved, whatever the layouts and trailers are now.
+  claim match request.released {
+    some(load) => result.verdict == :released(load)
+      and result.reading.route() == load.route
+      and result.trailer == load.trailer
+    none => result.verdict is not :released(_)
   }
 
   email = Email(request.text)
