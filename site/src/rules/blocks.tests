@@ -7,7 +7,7 @@ const known: List<Heading> = [
 ]
 
 // Gives the values of each stop, and then those of each run of strays.
-fn outline(text: Str, place: Place = :colon, wrapping: [Field] = []) -> List<Text> {
+pub fn outline(text: Str, place: Place = :colon, wrapping: [Field] = []) -> List<Text> {
   email = Email(text)
   wanted = Field.all.map(field => Label { field, place, text: field.name })
   grouping = group(scanning.scan(email, known, wanted, wrapping))
@@ -41,14 +41,6 @@ test "a value may be under its label, but is never taken from the next label" {
   expect outline("Drop\nPallets:\nCases: 40") == ["delivery: "]
 }
 
-test "an address runs on if the layout says so, or if it was plainly wrapped" {
-  text = "Drop\nAddress: Acme\n12 Main St\nPhone: 555"
-  expect outline(text, wrapping: [:address]) == ["delivery: Acme/12 Main St"]
-  expect outline(text) == ["delivery: Acme"]
-  expect outline("Drop\nAddress: Acme,\n12 Main St\nReno NV 89502\nCall first")
-    == ["delivery: Acme/12 Main St/Reno NV 89502"]
-}
-
 test "a table is read by the names of its columns, in any order" {
   text = each(
     "Type | Address | Pallets\n---|---|---\nPickup | A | 4\nDrop | B | 3\n | Total | 7",
@@ -68,16 +60,6 @@ test "a cell isn't read if its column is renamed, or its row doesn't line up" {
   expect outline("Type | Address | Cases\nDrop | B | 3", place: :column) == ["delivery: B"]
   expect outline("Type | Address | Pallets | Weight\nDrop | B | 900", place: :column)
     == ["delivery: "]
-}
-
-test "an address runs on to its ZIP code, and no further" {
-  text = "Drop\nAddress: Acme, Inc.\n12 Main St\nReno NV 89502\nPO 88213"
-  expect outline(text) == ["delivery: Acme, Inc./12 Main St/Reno NV 89502"]
-}
-
-test "an address ends at its code even if its sender's addresses wrap" {
-  text = "Drop\nAddress:\nAcme\nToronto ON M5V 2T6\nCall first"
-  expect outline(text, wrapping: [:address]) == ["delivery: Acme/Toronto ON M5V 2T6"]
 }
 
 test "a stop carries on past a blank line under its heading, or before one of its labels" {

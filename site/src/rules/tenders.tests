@@ -1,8 +1,8 @@
 // What the tests of whole emails share.
 import ../samples/samples
 import ./desk { Request }
-import ./explaining
 import ./emails { Email }
+import ./explaining
 import ./layouts { Freight, Layout }
 import ./reviews { Review, review }
 import ./selecting
@@ -213,3 +213,8 @@ pub table Shipper | domain: Str {
   columns         | "nordlac.example"
   sentences       | "prairiefeed.example"
 }
+
+pub const tender_addresses: List<Text> = [
+  "Acme, 15 Mill Rd, Fresno, CA 93706",
+  "Bolt, 20 Bay St, Reno, NV 89502",
+]
