@@ -1,5 +1,7 @@
+import ./explaining { cautions, why_held }
 import ./layouts { Heading, Label, Place }
 import ./scanning
+import ./tenders { ready, tender, tender_addresses, tender_stops }
 
 const known: List<Heading> = [
   Heading { kind: :pickup, text: "Pickup" },
@@ -81,4 +83,56 @@ test "a stop carries on past a blank line into a table of its own" {
 test "a sentence under a stop doesn't give it a number" {
   expect outline("Drop 4 pallets\n\nIn all it's 9 weight", place: :trailing)
     == ["delivery: 4 pallets", "stray: 9 weight"]
+}
+
+test "a delivery doesn't get the address in the signature" {
+  signed =
+    "{tender_stops}\n\nThanks,\nValley Crest Packing\nAddress: 410 Orchard Rd, Fresno, CA 93706"
+  expect ready(tender(signed), :address) == tender_addresses
+  expect why_held(tender(signed.replace("Address: Bolt", "Ship to: Bolt")))
+    == "Stop 2: No “Address” label."
+}
+
+test "a delivery doesn't get the weight of the whole load" {
+  unweighed = tender_stops.trim_suffix("\nWeight: 9,000 lbs")
+  found = tender("{unweighed}\n\nLOAD TOTALS\nWeight: 9,000 lbs")
+  expect why_held(found) == "Stop 2: No “Weight” label."
+  expect cautions(found) == ["“Weight” on line 17 is outside every stop, and wasn't used."]
+}
+
+test "a signature with no blank line above it doesn't give a delivery its address" {
+  renamed = tender_stops.replace("Address: Bolt", "Ship to: Bolt")
+  found = tender("{renamed}\nThanks,\nMarisol\nAddress: 410 Orchard Rd, Fresno, CA 93706")
+  expect why_held(found) == "Stop 2: No “Address” label."
+}
+
+test "a bare label under the last stop isn't taken for its address in silence" {
+  short = tender_stops.replace("Address: {tender_addresses[1]}\n", "")
+  found = tender("{short}\n\nAddress: 410 Orchard Rd, Fresno, CA 93706")
+  expect cautions(found)
+    == ["Stop 2's address is under a blank line, so it may not be that stop's own."]
+}
+
+test "any value that's set apart from its stop is pointed out, unless all the stops are so" {
+  (field, gap) = (each(Field.all), each("\n\n", "\n--\n", "\n\nPhone: 555\n\n"))
+  plain = tender_stops.split_text("\n\n").map(stop => Text(stop))
+  parted = plain.map(stop => {
+    var lines = stop.lines().map(line => Text(line))
+    moved = lines.remove(1 + Int(field))
+    "{lines.join("\n")}{gap}{moved}"
+  })
+
+  note = "'s {field.noun} is under a blank line, so it may not be that stop's own."
+  expect cautions(tender("{plain[0]}\n\n{parted[1]}")) == ["Stop 2{note}"]
+  expect cautions(tender("{parted[0]}\n\n{plain[1]}")) == ["Stop 1{note}"]
+  alike = tender(parted.join("\n\n"))
+  expect alike.verdict is :ready(_) and cautions(alike).is_empty()
+}
+
+test "a stop may have a blank line after each of its lines" {
+  found = tender(tender_stops.replace("93706", "93706\nPO: 4471").replace("\n", "\n\n"))
+  expect ready(found, :address) == tender_addresses and cautions(found).is_empty()
+  for field in Field.all {
+    expect ready(found, field) == ready(tender(tender_stops), field)
+  }
 }

@@ -176,3 +176,88 @@ test "a figure may be read as a time and not noticed as one, or the other way ro
     expect if is_noticed { why_held(under) == unread_on(8) } else { is_open_all_day(under) }
   }
 }
+
+test "a stop isn't open at any time because its hours wrapped onto the next line" {
+  wrapped = reviewed(feed_run.replace("Jan 13 7-9am", "Jan 13\n7-9am"))
+  expect why_held(wrapped) == "Stop 1: The time on line 6 wasn't read."
+}
+
+// Where some text may stand in a stop, so that its window's label doesn't lead to it.
+table Apart   | before: Str          | after: Str    | line: Int {
+  past_bar    | " | "                | ""            | 7
+  past_tab    | "\t"                 | ""            | 7
+  past_bullet | " · "                | ""            | 7
+  labelled    | ", Hours: "          | ""            | 7
+  next_line   | "\n"                 | ""            | 8
+  own_label   | "\nTime:"            | " FCFS"       | 8
+  past_blank  | "\n\nHours: "        | "\n"          | 9
+  in_remark   | "\nPO: 4471\nOpen (" | "), use door" | 9
+}
+
+fn with_apart(window: Str, place: Apart, text: Str) -> Review {
+  // Both stops are spaced alike, or that would get a warning of its own.
+  spacing = if place == :past_blank { "\n" } else { "" }
+  alike = tender_stops.replace("1/14 6-9am", "1/14 6-9am{spacing}")
+  tender(alike.replace("1/12 6-9am", "{window}{place.before}{text}{place.after}"))
+}
+
+test "no time in a stop is lost in silence, wherever it stands" {
+  place = each(Apart.all)
+  time = each(
+    "6-9am",
+    "7 AM",
+    "2:30 p.m.",
+    "2.30pm",
+    "14:00",
+    "07h00",
+    "0800-1100",
+    "8-12",
+    "8 to 12",
+    "8a-12p",
+    "08.00–12.00",
+    "by noon",
+    "8-12 appt",
+    "8-12 by appt",
+    "0800-1100 by appointment",
+  )
+
+  expect why_held(with_apart("1/12", place, time))
+    == "Stop 1: The time on line {place.line} wasn't read."
+  timed = with_apart("1/12 after 5am", place, time)
+  expect timed.verdict is :ready(_)
+  expect cautions(timed) == ["Line {place.line} has a time that isn't in stop 1's window."]
+}
+
+test "a figure that isn't a time leaves a stop open at any time" {
+  figure = each(
+    "559-555-1212",
+    "555-1212",
+    "2-3 days",
+    "34-38F",
+    "88213-12",
+    "0412-0098",
+    "$12.50",
+    "2027-01-12",
+    "1-12-27",
+    "1/13-14",
+  )
+
+  found = with_apart("1/12", each(Apart.all), figure)
+  expect ready(found, :window)[0] == "Tue Jan 12, any time" and cautions(found).is_empty()
+}
+
+test "a dock's number is only taken for a time on a line with a word for hours" {
+  place = each(Apart.all)
+  found = with_apart("1/12", place, "Dock 4A")
+  if place is :labelled | :own_label | :past_blank | :in_remark {
+    expect why_held(found) == "Stop 1: The time on line {place.line} wasn't read."
+  } else {
+    expect ready(found, :window)[0] == "Tue Jan 12, any time" and cautions(found).is_empty()
+  }
+}
+
+test "a time in another stop, or under the last, casts no doubt on a window" {
+  text = tender_stops.replace("1/12 6-9am", "1/12").replace("lbs\n\n", each("lbs\n", "lbs\n\n"))
+  found = tender("{text}\n\nCall me by 5pm")
+  expect ready(found, :window)[0] == "Tue Jan 12, any time" and cautions(found).is_empty()
+}

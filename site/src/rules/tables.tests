@@ -1,5 +1,7 @@
+import ../samples/samples
 import ./explaining { why_held }
 import ./layouts { Freight }
+import ./reviews { Review }
 import ./tenders { cole_row, paper_run, ready, reviewed, said, second_leg }
 
 const names = "Type | Site | Slot | Skids | Gross (kg)"
@@ -88,4 +90,34 @@ test "names with a figure hold nothing once clear ones follow, or if their rows 
   expect ready(reviewed("{top}\n{second_leg}", skips: [9, 10]), :weight).size == 2
   expect ready(reviewed("{paper_run}\n\nLuc | Dispatch | Nordlac | Tel 555-1212"), :weight).size
     == 2
+}
+
+fn with_row_added(cells: Str, is_type_first: Bool) -> Review {
+  rows = [
+    ("Type", "Site | Slot | Skids | Gross (kg)"),
+    ("PU", "Acme, 1 Mill Rd | 12/01 | 4 | 400"),
+    ("DEL", "Bolt, 3 Bay St | 13/01 | 4 | 400"),
+    ("PU", cells),
+  ]
+
+  lines =
+    rows.map(((kind, rest)) => if is_type_first { "{kind} | {rest}" } else { "{rest} | {kind}" })
+  reviewed("From: luc@nordlac.example\n\n{lines.join("\n")}\n\nLuc | Dispatch | Nordlac")
+}
+
+test "a row that can't be read holds its load, though the other rows balance" {
+  cells = each(
+    "Cole, Reno | TBD | TBD | TBD",
+    "Cole | 2 Elm St | 12/01 | 5 | 500",
+    "Cole, 2 Elm St | 5 | 500",
+    "Total Wine, 2 Elm St | 12/01 | TBD | 500",
+  )
+
+  found = with_row_added(cells, each(true, false))
+  expect found.verdict == :incomplete and found.reading.drafts.size == 3
+}
+
+test "the names of a table's columns don't begin a stop" {
+  summary = "Pickup | Delivery | Miles\nFresno | Reno | 300\n"
+  expect why_held(reviewed(samples.valley_run.replace("Morning!", summary))) is none
 }

@@ -218,3 +218,16 @@ pub const tender_addresses: List<Text> = [
   "Acme, 15 Mill Rd, Fresno, CA 93706",
   "Bolt, 20 Bay St, Reno, NV 89502",
 ]
+
+// The feed run, with other words for its count and its weight at both stops.
+pub fn feed_with(words: Str) -> Review {
+  reviewed(feed_run.replace("8 pallets (16,000 lbs)", words))
+}
+
+// The first stop's pallets and weight, if the load is ready with no warning.
+pub fn first_freight(found: Review) -> Text? {
+  if not explaining.cautions(found).is_empty() { return none }
+  "{try ready(found, :pallets).first()}, {try ready(found, :weight).first()}"
+}
+
+pub const per_pallet = "Stop 1: The weight may be for each pallet."
