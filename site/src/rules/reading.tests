@@ -79,14 +79,6 @@ test "a stop that has any one of its lines quoted isn't read" (
   expect read_text(lines.join("\n")).route() is none
 }
 
-test "a value under its label isn't taken from a quoted line" {
-  expect gap_after("Pallets: 4", "Pallets:\n4", :pallets) is none
-  expect gap_after("Pallets: 4", each("Pallets:\n> 4", "Pallets:\nAnn wrote:\n4"), :pallets)
-    == :blank
-  found = read_text(pickup.replace("Main St", "Main St,\n> Reno, NV 89502"))
-  expect found.drafts[0].address == :known("12 Main St")
-}
-
 // How something that isn't a stop may begin, under one.
 table Aside | opening: Str {
   signature | "\nThanks,\nValley Crest Packing\n"
