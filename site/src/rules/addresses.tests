@@ -27,7 +27,7 @@ test "a digit or a comma doesn't make a place of words that aren't one" {
   expect gap_after("12  Main St", address, :address) == :unreadable(address)
 }
 
-test "an address is read though it has some of those words" {
+test "an address is read though it has a word such as “see” or “same”" {
   address = each(
     "See's Candies, 210 El Camino Real",
     "Same Day Foods, 4 Elm St",

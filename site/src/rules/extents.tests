@@ -69,7 +69,7 @@ test "a sentence keeps its address in any province or state, in either case" {
   expect ready(found, :window)[1] == "Thu Jan 14, 08:00–11:00" and cautions(found).is_empty()
 }
 
-test "any other “on” in an address is still a label" {
+test "an “on” in an address that isn't plainly Ontario is a label" {
   address = "Maple Cold, 44 King St, {each("on M5V 2T6", "On", "Stratford ON Avon")}"
   expect reviewed(with_drop_at(address)).verdict == :incomplete
 }
@@ -109,7 +109,7 @@ test "an address isn't cut off at a bar, a bullet or a tab" {
   expect ready(short, :address)[0] == "Acme DC 2" and cautions(short) == [part_left_out(6)]
 }
 
-test "a labelled part isn't the address's" {
+test "a labelled part after a bar isn't taken into the address" {
   found = tender(tender_stops.replace("93706\n", each("93706 | PO: 4471\n", "93706 | ")))
   expect ready(found, :address) == tender_addresses and cautions(found).is_empty()
 }
@@ -245,7 +245,7 @@ test "a part that leads to no code is pointed out, just if it has no label" (
       }
 }
 
-test "a sentence's address has parts too, as far as its next label" (divider: Divider) {
+test "a sentence's address takes its parts, as far as its next label" (divider: Divider) {
   parts = "Co-op, Dock 2{divider.text}710 Rail St{divider.text}York NE"
   found = reviewed(with_drop_at("{parts} 68467"))
   expect ready(found, :address)[1] == "Co-op, Dock 2, 710 Rail St, York NE 68467"
@@ -253,7 +253,7 @@ test "a sentence's address has parts too, as far as its next label" (divider: Di
   expect cautions(reviewed(with_drop_at(parts))) == [part_left_out(6).replace("stop 1", "stop 2")]
 }
 
-test "a line under a row or a sentence is pointed out too" {
+test "a line under a row or a sentence is pointed out as left out of its address" {
   row = samples.nordlac.replace(", Albany, NY", "").replace("15 750", "15 750\nAlbany, NY 12207")
   expect cautions(reviewed(row, trailer_id: 2))
     == ["Line 12 was left out of stop 4's address, but may be part of it."]

@@ -193,7 +193,7 @@ test "a load with figures left out comes out as the model says, whatever its ema
   expect_model(reviewed_once("From: ann@{shipper.domain}\n\n{body}").verdict, plan, pallets, pounds)
 }
 
-test "so does one with other stops among its own, once those are skipped" (
+test "a load with skipped stops among its own comes out as the model says" (
   lots: Lots,
   omissions: [u8; 6],
   is_second_dock_late: Bool,

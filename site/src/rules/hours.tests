@@ -33,11 +33,11 @@ fn with_columns(names: Str, mill: Str, maple: Str) -> Review {
   reviewed(text.replace("08h00-10h00", "| {maple}"))
 }
 
-test "so do hours in columns that haven't been taught" {
+test "hours in columns that haven't been taught hold a stop that has a date alone" {
   expect why_held(with_columns("Open | Close", "0700 | 0900", "0800 | 1000")) == unread_on(6)
 }
 
-test "so do hours that were taken into the address" {
+test "hours that were taken into the address hold a stop that has a date alone" {
   expect why_held(reviewed(feed_run.replace("on Jan 13 7-9am", "by 9am on Jan 13"))) == unread_on(5)
 }
 
@@ -95,11 +95,11 @@ test "a doubtful time counts just where its line or its column has a word for ho
   expect is_open_all_day(with_columns("PO | Dock {word}", "{time} |", "|"))
 }
 
-test "four digits count after a shorter time too" {
+test "the four digits in “600-1400” count as a time, beside a word for hours" {
   expect why_held(with_lines("Hours: {each("600", "730", "6")}-1400 daily")) == unread_on(8)
 }
 
-test "a phone number or a date isn't a time, even beside such a word" {
+test "a phone number or a date isn't a time, even beside a word for hours" {
   figure = each(
     "559-555-1200",
     "559-730-1200",

@@ -27,7 +27,7 @@ test "a body with no header is matched by its labels" {
   expect chosen(each(body(samples.harbor_first), "Lunch?")) is none
 }
 
-test "it isn't matched if two layouts would give it different dates" {
+test "a body with no header isn't matched if two layouts would give it different dates" {
   month_first = Layout { ..samples.first_desk().layouts[1], id: 9, habits: Habits {} }
   text = body(samples.nordlac).replace("13/01", "12/01")
   expect chosen(text) == "Nordlac Paper"

@@ -78,21 +78,21 @@ test "a weight is held if either of its next two words makes it a rate" (gaps: (
   for found in with_words("{gaps.0.text}{lead}{rate}") { expect found.verdict is not :ready(_) }
 }
 
-test "a weight stands if such a word comes later, or only begins another" {
+test "a weight stands if a word like “each” comes later, or only begins another" {
   // Any word after a slash makes a rate, as in "900 lbs/tote".
   gap = each(Gap.all.filter(one => one != :slash))
   words = each("of feed per order", "in all, each wrapped", "400 pieces", "perishable", "xl")
   expect ready(with_words("{gap.text}{words}")[0], :weight) == ["900 lb", "900 lb"]
 }
 
-test "so it does if the word is in another value or a label" {
+test "a weight stands if a word like “each” is in another value or a label" {
   more = each("Piece count: 400", "Per pallet: 90 lbs", "Dims: 48 x 40", "Rate: per mile")
   expect first_freight(with_words("{each("\n", " | ", ", ")}{more}")[1]) == "10 pallets, 900 lb"
   name = each("X Ranch", "Piece Goods", "Per Capita Feed", "Each Way Feed")
   expect first_freight(reviewed(feed_run.replace("Mill", name))) == "8 pallets, 16,000 lb"
 }
 
-test "or in a remark under it, or in the next stop" {
+test "a weight stands if a word like “each” is in a remark under it, or in the next stop" {
   remark = each("Wrap each pallet twice", "PER OUR CALL", "Every piece is fragile", "\nEach")
   expect first_freight(with_words("\n{remark}")[1]) == "10 pallets, 900 lb"
   expect first_freight(tender(tender_stops.replace("\n\nDELIVERY 1", "\nDELIVERY 1 X-dock")))

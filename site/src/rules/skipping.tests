@@ -1,5 +1,6 @@
 // Skips, like orders, count lines from 0. So Cole, on line 11, is skipped by 10.
 import ../samples/samples
+import ./desk
 import ./explaining { cautions, why_held }
 import ./layouts { Freight }
 import ./reviews
@@ -8,7 +9,6 @@ import ./tenders {
   reviewed_once, said, second_leg, skip_note, split_table, two_mills, tender_stops, tender_top,
   tender_summary,
 }
-import ./desk
 
 fn without(lines: [Int]) -> Text { called_off_with(lines.map(line => (line, Text("")))) }
 
@@ -95,7 +95,7 @@ test "values are worked out from the other stops alone, with a warning" {
   expect ready(found, :weight) == ["9,000 lb", "9,000 lb"]
 }
 
-test "there's no warning if only the skipped stop lacked a value, or the skip is ignored" {
+test "a skip gets no warning if only its own stop lacked a value, or if it's ignored" {
   expect said(reviewed_once(without([14, 15]), skips: [10])) == [tender_summary]
   expect cautions(reviewed_once(bare_drop, skips: [3])).is_empty()
 }
@@ -260,7 +260,7 @@ test "no stop with an address and a window goes with a skipped one, however it's
   expect why_held(found) == lost_on(heading + if other == :labelled { 2 } else { 1 })
 }
 
-test "nor does one that has a value which the skipped stop lacks" (freight: Freight) {
+test "no stop is lost under a skipped one that lacks an address or a window" (freight: Freight) {
   style = each(Style.all)
   skipped = each(Written { ..cole, address: "" }, Written { ..cole, window: "" })
   gap = if style == :sentence { each("\n", ". ") } else { "\n" }
@@ -268,7 +268,7 @@ test "nor does one that has a value which the skipped stop lacks" (freight: Frei
   expect why_held(found)?.ends_with("lost with the skipped one.") == true
 }
 
-test "nor does one under a skipped stop that has any one value" (freight: Freight) {
+test "no stop is lost under a skipped one that has just one value" (freight: Freight) {
   style = each(Style.all)
   skipped = each(
     Written { address: cole.address },
@@ -279,7 +279,7 @@ test "nor does one under a skipped stop that has any one value" (freight: Freigh
   expect why_held(found)?.ends_with("lost with the skipped one.") == true
 }
 
-test "nor does a sentence or a row under one that has neither" {
+test "no sentence or row is lost under a skipped stop with no address or window that was read" {
   (top, skip, skipped, wanted) = each(
     (feed_run, 6, "Pick up 2 pallets - CANCELED", Style.sentence.write("Instead take", shed)),
     (feed_run, 6, "Pick up - CANCELED", Style.sentence.write("Then drop", shed)),
@@ -290,7 +290,7 @@ test "nor does a sentence or a row under one that has neither" {
   expect why_held(reviewed("{top}\n{skipped}\n{wanted}", skips: [skip])) == lost_on(skip + 2)
 }
 
-test "nor does one whose address or window is unclear" {
+test "no stop whose address or window is unclear is lost under a skipped one" {
   style = each(Style.all)
   wanted = each(Written { ..shed, address: "Shed" }, Written { ..shed, window: "Friday morning" })
   gap = if style == :sentence { each("\n", ". ") } else { "\n" }
@@ -321,7 +321,7 @@ test "a skipped stop's remarks don't hold a load without both an address and a w
   expect found.verdict is :ready(_) and found.reading.drafts.size == 2
 }
 
-test "nor do the parts of its own address, or its own sentence under its heading" {
+test "a skipped stop's own address in parts, or its own sentence, doesn't hold a load" {
   for lines in ["\nAddress: Cole\nSuite 4\n3 Oak St", "\nAddress: Cole\nAddress: 3 Oak St"] {
     expect Style.labelled.skipping(Written {}, "{lines}\nDue: 1/15", :at_every_stop).verdict
       is :ready(_)

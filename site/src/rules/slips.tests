@@ -55,7 +55,7 @@ test "a figure under a renamed column holds its row, and an empty cell doesn't" 
   expect slip(split_table.replace("Skids", "Skid count"), 3, :pallets) == 8
 }
 
-test "the rule's limits are as README.md gives them" {
+test "a slip is missed, or found needlessly, just as README.md says" {
   missed = each("Units: 11", "Eleven skids", "Skid count:\n11", "Skid count: TBD")
   expect slip(split_with([(19, missed)]), 3, :pallets) is none
   expect slip(split_with([(19, "Pallet jack at dock 4")]), 3, :pallets) == 19

@@ -73,7 +73,7 @@ test "a line that doesn't name columns leaves the rows under it as they were" {
     == ["13,228 lb", "13,228 lb", "8,818 lb", "8,818 lb"]
 }
 
-test "so does a skipped row, however much it looks like names" {
+test "a skipped row that looks like names leaves the rows under it as they were" {
   row = each(
     "DEL | Cole, 3 Oak St | TBD | TBD | TBD",
     "DEL | Site 4 | Slot 2 | 2 skids | TBD",

@@ -32,7 +32,7 @@ test "a label outside every stop gives the total" {
   expect (origins.pallets, origins.weight) is (:worked_out(:total(_)), :worked_out(:total(_)))
 }
 
-test "so does a label after “Total”, wherever it stands" {
+test "a label after “Total” gives the total, wherever it stands" {
   given = each(
     "Total pallets: 22\nTotal weight: 41,500 lbs",
     "TOTAL PALLETS 22 | Weight: 41,500 lbs",
@@ -96,7 +96,7 @@ test "one pickup gets the total less the others" {
 
 const bare_run = bare_drop.replace("Pick up 8 pallets (16,000 lbs) at", "Pick up at")
 
-test "sentences have totals too" {
+test "an email of sentences can give a total" {
   given = each(
     "Total: 8 pallets, 16,000 lbs",
     "Total 8 pallets = 16,000 lbs",
@@ -184,7 +184,7 @@ fn two_docks(pallets: Str, weight: Str) -> Review {
 
 const docked: List<(Int, Int)> = [(10, 9000), (2, 1800), (12, 10_800)]
 
-test "so does a total among the lines of a pickup that lacks that value" {
+test "a total inside one of two pickups holds the load, if that pickup lacks the value" {
   expect why_held(two_docks("Pallets: 10", "Total weight: 9,000 lbs")) == whose(9, "weight")
   expect each_freight(two_docks("Pallets: 10", "Weight: 9,000 lbs")) == docked
   expect why_held(two_docks("Total pallets: 10", "Weight: 9,000 lbs")) == whose(8, "pallet count")
@@ -193,7 +193,7 @@ test "so does a total among the lines of a pickup that lacks that value" {
     == whose(10, "weight")
 }
 
-test "it's the whole load's if that pickup has its own, or it's under a blank line or the stop's end" {
+test "a total in a pickup is the load's if that has its own, or a blank line or its end comes first" {
   above = each("Weight: 9,000 lbs\n", "\n", " \n", "Totals:\n")
   expect each_freight(two_docks("Pallets: 10", "{above}Total weight: 10,800 lbs")) == docked
 }

@@ -127,7 +127,7 @@ test "any stop is judged by the email's date, or by the day it was pasted if it 
   }
 }
 
-test "a load that was released before these rules stays as it is, with no new warning" {
+test "a released load stays as it is, with no warning of “canceled” or a past window" {
   text = "{tender_top}\n\n{tender_stops}"
   :ready(load) = reviewed(text).verdict else panic("it's ready")
   now = text.replace("2027", "2028").replace("PICKUP 1", "PICKUP 1 - CANCELED")

@@ -164,7 +164,7 @@ test "“by appt” means what “appt” does, wherever it stands in a window" 
   }
 }
 
-test "any other “by” still closes a window" {
+test "a “by” that isn't “by appt” closes a window" {
   expect shown("1/12 by 5pm") == "Tue Jan 12, 00:00–17:00"
   expect shown("1/12 by 14:00, from 08:00") is none
 }
@@ -388,11 +388,11 @@ test "every way to write noon means what “noon” does, anywhere in a window" 
   expect shown(text.replace("%", way)) == shown(text.replace("%", "noon"))
 }
 
-test "a time past noon isn't read as one past midnight for having that word" {
+test "a time past noon isn't read as one past midnight for having the word “noon”" {
   expect shown("3/4 {each("", "after ")}12:{each("01", "30", "59")} noon") is none
 }
 
-test "any other time before “noon” still opens the window" {
+test "a time other than 12 before “noon” opens the window" {
   (start, opens) = each(("8", "08:00"), ("11:30", "11:30"), ("12am", "00:00"), ("0012", "00:12"))
   expect shown("3/4 {start} noon") == "Thu Mar 4, {opens}–12:00"
 }

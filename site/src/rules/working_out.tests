@@ -140,7 +140,7 @@ test "a sentence with no known heading doesn't leave its freight to the other st
   expect why_held(reviewed_once(text))?.starts_with("Line 8 seems to be part of a stop") == true
 }
 
-test "a remark with “at” and “on” isn't taken for such a stop" {
+test "a remark with “at” and “on” isn't taken for a stop with no heading" {
   remark = each("Call me at 555-1212 on Jan 12.", "Check in at Gate 4, north side on arrival.")
   expect reviewed_once("{bare_drop}\n\n{remark}").verdict is :ready(_)
 }

@@ -18,7 +18,7 @@ test "a tender with one weight is ready once its layout allows that, and says wh
   expect aboard(tab) == ["41,500 lb", "about 22,637 lb", "0 lb"]
 }
 
-test "the driver's sheet says “about” too" {
+test "the driver's sheet says “about” for an estimate" {
   tab = paste_once(split_tender)
   tab.click("Release")
   expect tab.texts(css(".orders p:last-child")) == [
@@ -51,7 +51,7 @@ test "moving a pickup ahead of the estimates frees its load" {
   expect facts(tab, :weight) == ["41,500 lb", "2,500 lb", "about 18,333 lb", "about 25,667 lb"]
 }
 
-test "sentences and tables are read that way too" {
+test "sentences and tables have their missing values worked out on the page" {
   sentences = paste_once(bare_drop)
   expect banner(sentences) == "2 stops. 8 pallets on, 8 off. 16,000 lb at its heaviest."
   expect facts(paste_once(split_table), :weight)
