@@ -63,6 +63,25 @@ test "releasing a load opens its driver's sheet" {
   expect sheet.ends_with("York NE\nUnload 14 pallets, 28,000 lb. Leave empty.")
 }
 
+test "the email in README.md gives the driver's sheet that's shown there" {
+  top =
+    "From: Ann <ann@valleycrest.example>\nDate: Fri, 8 Jan 2027 07:00:00 -0800\nSubject: Tender 5"
+  tab = steps.paste("{top}\n\n{tenders.tender_stops}")
+  expect tab.is_visible("Ready to release")
+  for step in ["Release", "Copy as text"] { tab.click(step) }
+  expect tab.copied() == """
+    Load L-1008, 53′ van
+
+    1. Pickup: Tue Jan 12, 06:00–09:00
+    Acme, 15 Mill Rd, Fresno, CA 93706
+    Load 10 pallets, 9,000 lb. Leave with 10 pallets, 9,000 lb.
+
+    2. Delivery: Thu Jan 14, 06:00–09:00
+    Bolt, 20 Bay St, Reno, NV 89502
+    Unload 10 pallets, 9,000 lb. Leave empty.
+    """
+}
+
 test "a released load is locked and still traced, until it's recalled" {
   tab = open_load(1007)
   tab.click("Release")
